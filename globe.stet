@@ -1,11 +1,110 @@
 // Turns drags and pinches into views of a sphere, seen from outside or from within.
+//
+// Angles are in degrees, and the screen is measured in pixels from its top left corner.
 
 pub module
 
+import vectors { vec3 }
+import ./src/camera { Camera }
+import ./src/lens
+import ./src/options
 import ./src/sphere
 
-pub type Degrees = sphere.Degrees
-
-pub type Latitude = sphere.Latitude
-
 pub type Place = sphere.Place
+pub type Latitude = sphere.Latitude
+pub type Degrees = sphere.Degrees
+pub type Point = camera.Point
+pub type Coordinate = camera.Coordinate
+pub type Viewport = camera.Viewport
+pub type Extent = camera.Extent
+pub type View = camera.View
+pub type Zoom = camera.Zoom
+pub type Sighting = camera.Sighting
+pub type Lens = lens.Lens
+pub type EyeDistance = lens.EyeDistance
+pub type Options = options.Options
+
+// What a renderer needs to draw the view by itself. The three axes are unit vectors, with x toward
+// latitude 0 and longitude 0, y toward longitude 90 east, and z toward the north pole.
+pub data Frame {
+  // Toward the right of the screen.
+  right: [F64; 3],
+  // Toward the top of the screen.
+  up: [F64; 3],
+  // From the sphere's center toward the place in the middle of the view.
+  middle: [F64; 3],
+  // The pixels per radian of the surface, in the middle of the view.
+  scale: F64,
+  // The radius of the sphere's outline in pixels. From within, it has none.
+  rim: F64?,
+}
+
+pub type Globe { options: Options, camera: Camera }
+  claim @options.allows(@camera.view)
+
+// A view that the options don't allow becomes the nearest one that they do, here and in every
+// other call that takes one.
+export fn Globe.new(
+  viewport: Viewport,
+  options: Options = Options {},
+  view: View = View {},
+) -> Globe {
+  Globe {
+    options,
+    camera: Camera(options.lens, options.is_mirrored, viewport, options.limit(view)),
+  }
+}
+
+export fn Globe.options(self) -> Options { @options }
+
+// The view's longitude and heading are from -180 up to 180.
+export fn Globe.view(self) -> View {
+  claim @options().allows(result)
+  claim if @options().north_up {
+    result.heading == 0.0 and result.center.latitude.abs() <= 90.0
+  }
+
+  @camera.view
+}
+
+export fn Globe.frame(self) -> Frame {
+  rotation = @camera.view.rotation()
+  Frame {
+    right: components(rotation.rotate(vec3(@camera.handedness(), 0.0, 0.0))),
+    up: components(rotation.rotate(vec3(0.0, 1.0, 0.0))),
+    middle: components(rotation.rotate(vec3(0.0, 0.0, 1.0))),
+    scale: @camera.scale(),
+    rim: @camera.rim(),
+  }
+}
+
+fn components(vector: sphere.Vector) -> [F64; 3] { [vector.x, vector.y, vector.z] }
+
+// Returns where a place is drawn, or that it's hidden beyond the horizon.
+export fn Globe.to_screen(self, place: Place) -> Sighting {
+  claim (result is :hidden) == (@camera.seen(place).z < @camera.lens.horizon())
+
+  @camera.to_screen(place)
+}
+
+// Does the same for many places in one call, which is quicker from another language.
+export fn Globe.all_to_screen(self, places: [Place]) -> List<Sighting> {
+  places.map(place => @to_screen(place))
+}
+
+// Returns the place that is drawn at a point, or none if the point is off the rim.
+export fn Globe.place_at(self, point: Point) -> Place? {
+  @camera.place_at(@camera.offset_of(point))
+}
+
+export fn Globe.jump_to(edit self, view: View) { @show(view) }
+
+export fn Globe.resize(edit self, viewport: Viewport) {
+  @camera = Camera(@options.lens, @options.is_mirrored, viewport, @camera.view)
+}
+
+export fn Globe.set_options(edit self, options: Options) {
+  self = Globe(@camera.viewport, options, @camera.view)
+}
+
+fn Globe.show(edit self, view: View) { @camera = @camera.showing(@options.limit(view)) }

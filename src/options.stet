@@ -1,0 +1,46 @@
+// What the caller chooses, and the limits that those choices put on the view.
+
+import ./camera { View, Zoom }
+import ./lens { Lens }
+import ./sphere { Latitude, Place, wrapped }
+
+pub data Options {
+  lens: Lens = :orthographic,
+  // Swaps left and right. From within, east is to the left, as on a star chart, so set this for a
+  // panorama whose longitudes grow to the right.
+  is_mirrored: Bool = false,
+  // Holds the heading at 0. Otherwise the sphere turns freely, like a ball.
+  north_up: Bool = true,
+  min_zoom: Zoom = 0.5,
+  max_zoom: Zoom = 1000.0,
+  // These two limit the middle of the view, and only while north is up.
+  min_latitude: Latitude = -90.0,
+  max_latitude: Latitude = 90.0,
+} where min_zoom <= max_zoom, min_latitude <= max_latitude
+
+pub spec fn Options.allows(self, view: View) -> Bool {
+  @min_zoom <= view.zoom <= @max_zoom
+    and -180.0 <= view.center.longitude < 180.0
+    and -180.0 <= view.heading < 180.0
+    and (not @north_up
+      or view.heading == 0.0 and @min_latitude <= view.center.latitude <= @max_latitude)
+}
+
+// Returns the nearest view that the options allow.
+pub fn Options.limit(self, view: View) -> View {
+  claim @allows(result)
+  claim if @allows(view) { result == view }
+
+  latitude = if @north_up { @limit_latitude(view.center.latitude) } else { view.center.latitude }
+  View {
+    center: Place { latitude, longitude: wrapped(view.center.longitude) },
+    heading: if @north_up { 0.0 } else { wrapped(view.heading) },
+    zoom: @limit_zoom(view.zoom),
+  }
+}
+
+pub fn Options.limit_latitude(self, latitude: F64) -> Latitude {
+  latitude.clamp(@min_latitude, @max_latitude)
+}
+
+pub fn Options.limit_zoom(self, zoom: F64) -> Zoom { zoom.clamp(@min_zoom, @max_zoom) }
