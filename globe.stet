@@ -6,6 +6,7 @@ pub module
 
 import vectors { vec3 }
 import ./src/camera { Camera }
+import ./src/gesture { Gesture }
 import ./src/lens
 import ./src/options
 import ./src/sphere
@@ -23,6 +24,7 @@ pub type Sighting = camera.Sighting
 pub type Lens = lens.Lens
 pub type EyeDistance = lens.EyeDistance
 pub type Options = options.Options
+pub type Gain = options.Gain
 
 // What a renderer needs to draw the view by itself. The three axes are unit vectors, with x toward
 // latitude 0 and longitude 0, y toward longitude 90 east, and z toward the north pole.
@@ -39,7 +41,7 @@ pub data Frame {
   rim: F64?,
 }
 
-pub type Globe { options: Options, camera: Camera }
+pub type Globe { options: Options, camera: Camera, gesture: Gesture = Gesture() }
   claim @options.allows(@camera.view)
 
 // A view that the options don't allow becomes the nearest one that they do, here and in every
@@ -97,14 +99,38 @@ export fn Globe.place_at(self, point: Point) -> Place? {
   @camera.place_at(@camera.offset_of(point))
 }
 
-export fn Globe.jump_to(edit self, view: View) { @show(view) }
+// Grabs the sphere. The id tells pointers apart, and a mouse can use any number.
+export fn Globe.pointer_down(edit self, id: Int, point: Point) {
+  claim identical(@view(), (old self).view())
+
+  @gesture.press(id, point)
+}
+
+// A pointer that isn't down is ignored, so it's fine to pass on every move of a mouse.
+export fn Globe.pointer_move(edit self, id: Int, point: Point) {
+  if @gesture.move(@camera, @options, id, point) is some(view) { @show(view) }
+}
+
+export fn Globe.pointer_up(edit self, id: Int) {
+  claim identical(@view(), (old self).view())
+
+  @gesture.lift(id)
+}
+
+// Any pointers that are down lose their hold.
+export fn Globe.jump_to(edit self, view: View) {
+  @gesture = Gesture()
+  @show(view)
+}
 
 export fn Globe.resize(edit self, viewport: Viewport) {
   @camera = Camera(@options.lens, @options.is_mirrored, viewport, @camera.view)
+  @gesture.regrip()
 }
 
 export fn Globe.set_options(edit self, options: Options) {
-  self = Globe(@camera.viewport, options, @camera.view)
+  self = Globe { ..Globe(@camera.viewport, options, @camera.view), gesture: @gesture }
+  @gesture.regrip()
 }
 
 fn Globe.show(edit self, view: View) { @camera = @camera.showing(@options.limit(view)) }

@@ -109,5 +109,5 @@ pub fn Camera.place_at(self, offset: Offset) -> Place? {
 // returns the direction that it ends at, relative to the viewer.
 pub fn direction_along(arc: Offset) -> Vector {
   angle = arc.length()
-  vectors.Vec3.of(arc.normalize_or_zero() * angle.sin(), angle.cos())
+  vectors.Vec3.of(arc.normalize_or_zero() * angle.sin_full_range(), angle.cos_full_range())
 }

@@ -79,6 +79,13 @@ pub fn Lens.project(self, direction: Vector) -> Offset? {
   vec2(direction.x, direction.y) / (a + b * direction.z)
 }
 
+// Returns how fast the angle from the middle grows with the radius, which is without bound at the
+// rim.
+pub fn Lens.slope_at(self, angle: F64) -> F64 {
+  (a, b) = @shape()
+  (a + b * angle.cos()).powi(2) / (a * angle.cos() + b)
+}
+
 // Returns the angle from the middle of the view, in radians, for a radius within the rim.
 pub fn Lens.angle_at(self, radius: F64) -> F64 {
   (a, b) = @shape()

@@ -4,6 +4,8 @@ import ./camera { View, Zoom }
 import ./lens { Lens }
 import ./sphere { Latitude, Place, wrapped }
 
+pub type Gain = F64 where 1.0 <= it <= 1e6, "must be from 1 to 1e6"
+
 pub data Options {
   lens: Lens = :orthographic,
   // Swaps left and right. From within, east is to the left, as on a star chart, so set this for a
@@ -16,6 +18,9 @@ pub data Options {
   // These two limit the middle of the view, and only while north is up.
   min_latitude: Latitude = -90.0,
   max_latitude: Latitude = 90.0,
+  // How many times faster than a drag in the middle of a whole globe the sphere may turn, to keep a
+  // place under the pointer. A higher gain holds on nearer to the poles, but can whirl there.
+  max_gain: Gain = 12.0,
 } where min_zoom <= max_zoom, min_latitude <= max_latitude
 
 pub spec fn Options.allows(self, view: View) -> Bool {

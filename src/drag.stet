@@ -1,0 +1,52 @@
+// Turns the sphere to follow one pointer.
+
+import extra/space
+import ./camera { Camera, Rotation, View, direction_along, view_of }
+import ./lens { Offset }
+import ./options { Options }
+import ./rim
+import ./sphere { Place }
+
+// One move of a pointer.
+pub data Pull {
+  from_arc: Offset,
+  to_arc: Offset,
+  // The radians that the sphere may turn, beyond what a plain roll from one arc to the other takes.
+  // It's in proportion to the pointer's travel, which is why the view can't jump.
+  allowance: F64,
+}
+
+pub fn Pull.new(camera: Camera, options: Options, from: Offset, to: Offset) -> Pull {
+  Pull {
+    from_arc: rim.arc_at(camera, from),
+    to_arc: rim.arc_at(camera, to),
+    allowance: allowance_for(camera, options, (to - from).length()),
+  }
+}
+
+pub fn allowance_for(camera: Camera, options: Options, pixels: F64) -> F64 {
+  // Zooming in doesn't lower this, since spinning about a pole takes the same angle at any zoom.
+  options.max_gain * pixels / min(camera.scale(), camera.half_side())
+}
+
+pub fn Pull.roll(self) -> Offset { @to_arc - @from_arc }
+
+// Returns the view after a pointer has moved. If it holds no place, the sphere just rolls along.
+pub fn dragged(camera: Camera, options: Options, held: Place?, from: Offset, to: Offset) -> View {
+  freely(camera, held, Pull(camera, options, from, to))
+}
+
+fn freely(camera: Camera, held: Place?, pull: Pull) -> View {
+  start = if held is some(place) { camera.seen(place) } else { direction_along(pull.from_arc) }
+  turn = space.Quat.rotation_between(direction_along(pull.to_arc), start)
+    else panic("both directions are unit vectors")
+  allowed = at_most(turn, pull.roll().length() + pull.allowance)
+  view_of(camera.view.rotation().times(allowed), camera.view.zoom)
+}
+
+// Returns as much of a rotation as fits in an angle, in radians.
+pub fn at_most(turn: Rotation, angle: F64) -> Rotation {
+  whole = turn.to_rotation_vector()
+  if whole.length() <= angle { return turn }
+  space.Quat.from_rotation_vector(whole * (angle / whole.length()))
+}
