@@ -6,6 +6,7 @@ import ./lens { Offset }
 import ./options { Options }
 import ./rim
 import ./sphere { Place }
+import ./upright
 
 // One move of a pointer.
 pub data Pull {
@@ -33,7 +34,13 @@ pub fn Pull.roll(self) -> Offset { @to_arc - @from_arc }
 
 // Returns the view after a pointer has moved. If it holds no place, the sphere just rolls along.
 pub fn dragged(camera: Camera, options: Options, held: Place?, from: Offset, to: Offset) -> View {
-  freely(camera, held, Pull(camera, options, from, to))
+  pull = Pull(camera, options, from, to)
+  if not options.north_up { return freely(camera, held, pull) }
+  if held is some(place) and camera.is_on_sphere(to) {
+    upright.holding(camera, options, place, pull)
+  } else {
+    upright.turned(camera.view, options, -pull.roll().map(angle => angle.to_degrees()))
+  }
 }
 
 fn freely(camera: Camera, held: Place?, pull: Pull) -> View {

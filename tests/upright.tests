@@ -1,0 +1,142 @@
+import globe { Globe, Lens, Options, View }
+import random
+import ../src/helpers { any_point, between, from_middle, lenses, place, screen }
+import ./hand { any_globe, any_point_on, grab, line, miss, slide, turn_between }
+
+fn looking_at(latitude: F64, longitude: F64 = 0.0) -> Globe {
+  Globe(screen, Options {}, View { center: place(latitude, longitude) })
+}
+
+// This knows nothing of the solver. It walks a second globe through views that north up allows, and
+// moves the pointer to wherever that one draws the place. So each point can be held, unless the
+// pointer's path had two readings and the solver's has run into the pole, or the gain is used up.
+test "the grabbed place stays under the pointer along any path that north up allows" (seed: u32) {
+  var rng = random.new(seed)
+  options = Options { lens: lenses[rng.below(lenses.size)], is_mirrored: rng.chance(0.5) }
+  zoom = between(edit rng, 1.0, 3.0)
+  var latitude = between(edit rng, -90.0, 90.0), longitude = between(edit rng, -180.0, 180.0)
+  var earth = Globe(screen, options, View { center: place(latitude, longitude), zoom })
+  var last = any_point_on(earth, edit rng, 0.8)
+  held = grab(edit earth, 1, last)
+  (spin, tilt) = (rng.normal(), rng.normal())
+  for _ in 0..60 {
+    latitude = (latitude + tilt).clamp(-90.0, 90.0)
+    longitude += spin
+    guide = Globe(screen, options, View { center: place(latitude, longitude), zoom })
+    if held.latitude.abs() > 80.0 or held.degrees_to(guide.view().center) > 50.0 { break }
+    :visible(point) = guide.to_screen(held) else panic("it's well inside the horizon")
+    turn = slide(edit earth, 1, [point])[0].to_radians()
+    center = earth.view().center
+    if center.latitude.abs() == 90.0
+        and (held.longitude - center.longitude).to_radians().cos() < 0.0 {
+      break
+    }
+
+    gain = turn * min(earth.frame().scale, 300.0) / (point.x - last.x).hypot(point.y - last.y)
+    expect miss(earth, held, point) < 1e-4 or gain >= options.max_gain
+    last = point
+  }
+}
+
+test "however the pointer wanders, a pixel never turns the view far" (seed: u32) {
+  var rng = random.new(seed), earth = any_globe(edit rng, north_up: true)
+  earth.jump_to(View { ..earth.view(), zoom: max(earth.view().zoom, 1.0) })
+  var point = any_point(edit rng)
+  earth.pointer_down(1, point)
+  for _ in 0..3 {
+    next = any_point(edit rng)
+    pixels = (next.x - point.x).hypot(next.y - point.y).to_int_clamped(0, 1000) + 1
+    expect slide(edit earth, 1, line(point, next, pixels)).all(turn => turn < 8.0)
+    expect earth.view().heading == 0.0
+    point = next
+  }
+}
+
+test "a drag stops at the pole, and holds the place again on the way back" {
+  north = each(1.0, -1.0)
+  var earth = looking_at(70.0 * north, 25.0)
+  (start, end) = (from_middle(0.0, 0.0), from_middle(0.0, -390.0 * north))
+  held = grab(edit earth, 1, start)
+  _ = slide(edit earth, 1, line(start, end, 100))
+  expect turn_between(earth.view(), View { center: place(90.0 * north, 25.0) }) < 1e-9
+  _ = slide(edit earth, 1, line(end, start, 100))
+  expect miss(earth, held, start) < 1e-6
+}
+
+test "pulling a place across the pole doesn't flip the view" {
+  (x, steps) = (each(0.0, 0.5, -3.0, 30.0), each(1, 10, 400))
+  var earth = looking_at(70.0)
+  earth.pointer_down(1, from_middle(x, 200.0))
+  _ = slide(edit earth, 1, line(from_middle(x, 200.0), from_middle(x, -200.0), steps))
+  expect earth.view().center.latitude == 90.0
+  expect earth.view().center.longitude.abs() < 45.0
+}
+
+test "a shaky hand on the pole itself tilts the view, and doesn't whirl it" {
+  var earth = looking_at(90.0)
+  earth.pointer_down(1, from_middle(each(0.0, 1.0), 0.0))
+  for step in 1..=150 {
+    earth.pointer_move(1, from_middle(if step % 20 < 10 { 2.0 } else { -2.0 }, F64(step)))
+    expect earth.view().center.longitude.abs() < 5.0
+  }
+
+  expect earth.view().center.latitude.is_near(60.0, 0.5)
+}
+
+test "circling the pole spins the view like a turntable" {
+  var earth = looking_at(90.0)
+  earth.pointer_down(1, from_middle(0.0, -150.0))
+  for degrees in 1..=720 {
+    angle = F64(degrees).to_radians()
+    earth.pointer_move(1, from_middle(152.0 * angle.sin(), -152.0 * angle.cos()))
+    expect turn_between(earth.view(), View { center: place(90.0, -F64(degrees)) }) < 15.0
+  }
+}
+
+test "a drag across the seam takes small steps" {
+  var earth = looking_at(0.0, 170.0)
+  earth.pointer_down(1, from_middle(0.0, 0.0))
+  turns = slide(edit earth, 1, line(from_middle(0.0, 0.0), from_middle(-150.0, 0.0), 150))
+  expect turns.all(turn => turn < 0.23)
+  expect earth.view().center.longitude.is_near(-160.0, 1e-9)
+}
+
+test "a drag along the equator holds to the rim, eases over it and comes back" {
+  var earth = looking_at(0.0)
+  (start, end) = (from_middle(0.0, 0.0), from_middle(700.0, 0.0))
+  held = grab(edit earth, 1, start)
+  var turns = slide(edit earth, 1, line(start, from_middle(300.0, 0.0), 600))
+  expect miss(earth, held, from_middle(300.0, 0.0)) < 1.0
+  turns += slide(edit earth, 1, line(from_middle(300.0, 0.0), end, 800))
+  for i in 1..turns.size { expect 0.85 < turns[i] / turns[i - 1] < 1.15 }
+  _ = slide(edit earth, 1, line(end, start, each(1, 7, 700)))
+  expect turn_between(earth.view(), View {}) < 1e-9
+}
+
+test "sliding off the side doesn't lurch to a pole" {
+  var earth = looking_at(10.0)
+  earth.pointer_down(1, from_middle(0.0, 0.0))
+  _ = slide(edit earth, 1, line(from_middle(0.0, 0.0), from_middle(390.0, 0.0), each(20, 390)))
+  expect earth.view().center.latitude < 40.0 and earth.view().center.longitude < -90.0
+}
+
+test "a panorama that can't tilt still follows the pointer sideways" {
+  options = Options { lens: :rectilinear, is_mirrored: true, min_latitude: 0.0, max_latitude: 0.0 }
+  var room = Globe(screen, options)
+  room.pointer_down(1, from_middle(-360.0, 0.0))
+  room.pointer_move(1, from_middle(300.0, 120.0))
+  spin = 45.0 + 1.2.atan().to_degrees()
+  expect turn_between(room.view(), View { center: place(0.0, -spin) }) < 1e-9
+}
+
+test "a pointer that leaves on one side and comes back on the other has its place again" {
+  var earth = looking_at(each(0.0, 20.0, -35.0))
+  var at = from_middle(each(0.0, -200.0), 0.0)
+  held = grab(edit earth, 1, at)
+  for (right, up) in [(390.0, 0.0), (390.0, 350.0), (-390.0, 350.0), (-390.0, 0.0), (0.0, 0.0)] {
+    _ = slide(edit earth, 1, line(at, from_middle(right, up), 100))
+    at = from_middle(right, up)
+  }
+
+  expect miss(earth, held, at) < 1e-6
+}
