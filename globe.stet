@@ -6,6 +6,7 @@ pub module
 
 import vectors { vec3 }
 import ./src/camera { Camera }
+import ./src/drag
 import ./src/gesture { Gesture }
 import ./src/lens
 import ./src/options
@@ -99,7 +100,8 @@ export fn Globe.place_at(self, point: Point) -> Place? {
   @camera.place_at(@camera.offset_of(point))
 }
 
-// Grabs the sphere. The id tells pointers apart, and a mouse can use any number.
+// Grabs the sphere. The id tells pointers apart, and a mouse can use any number. One pointer drags
+// and two pinch. Any others wait until one of those lifts.
 export fn Globe.pointer_down(edit self, id: Int, point: Point) {
   claim identical(@view(), (old self).view())
 
@@ -115,6 +117,19 @@ export fn Globe.pointer_up(edit self, id: Int) {
   claim identical(@view(), (old self).view())
 
   @gesture.lift(id)
+}
+
+// Multiplies the zoom, as a wheel does. The place at the point stays there, unless the point is off
+// the rim before or after.
+export fn Globe.zoom_at(edit self, point: Point, factor: F64) {
+  require factor > 0.0, "the factor must be more than 0"
+
+  zoom = @options.limit_zoom(@camera.view.zoom * factor)
+  offset = @camera.offset_of(point)
+  stays_on = @camera.showing(View { ..@camera.view, zoom }).is_on_sphere(offset)
+  held = if stays_on { @camera.place_at(offset) } else { none }
+  @show(drag.zoomed(@camera, @options, held, offset, offset, zoom))
+  @gesture.regrip()
 }
 
 // Any pointers that are down lose their hold.

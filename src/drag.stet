@@ -1,7 +1,7 @@
 // Turns the sphere to follow one pointer.
 
 import extra/space
-import ./camera { Camera, Rotation, View, direction_along, view_of }
+import ./camera { Camera, Rotation, View, Zoom, direction_along, view_of }
 import ./lens { Offset }
 import ./options { Options }
 import ./rim
@@ -41,6 +41,20 @@ pub fn dragged(camera: Camera, options: Options, held: Place?, from: Offset, to:
   } else {
     upright.turned(camera.view, options, -pull.roll().map(angle => angle.to_degrees()))
   }
+}
+
+// Does the same while the zoom changes. Zooming carries a held place toward the middle or away from
+// it, so the drag starts from there.
+pub fn zoomed(
+  camera: Camera,
+  options: Options,
+  held: Place?,
+  from: Offset,
+  to: Offset,
+  zoom: Zoom,
+) -> View {
+  start = if held is none { from } else { from * (zoom / camera.view.zoom) }
+  dragged(camera.showing(View { ..camera.view, zoom }), options, held, start, to)
 }
 
 fn freely(camera: Camera, held: Place?, pull: Pull) -> View {

@@ -1,0 +1,148 @@
+// Follows two fingers.
+//
+// The place between them is dragged along, and the zoom follows their spread. That is all that
+// north up leaves room for. A free sphere also twists, and is then corrected for its curvature, so
+// that each finger keeps its own place.
+
+import vectors { vec3 }
+import extra/space
+import ./camera { Camera, Rotation, View, Zoom, direction_along, view_of }
+import ./drag
+import ./lens { Offset }
+import ./options { Options }
+import ./rim
+import ./sphere { Place, Vector }
+
+pub data Fingers { first: Offset, second: Offset }
+
+fn Fingers.middle(self) -> Offset { (@first + @second) / 2.0 }
+
+// Fingers that meet count as a pixel apart, so that they can still zoom when they part.
+fn Fingers.spread(self) -> F64 { max((@second - @first).length(), 1.0) }
+
+fn Fingers.aims(self, camera: Camera) -> (Vector, Vector) {
+  (direction_along(rim.arc_at(camera, @first)), direction_along(rim.arc_at(camera, @second)))
+}
+
+fn Fingers.places(self, camera: Camera) -> (Place, Place)? {
+  (try camera.place_at(@first), try camera.place_at(@second))
+}
+
+// A pinch that began off the rim only takes hold here. If it caught the very edge of a globe that
+// was growing under it, it would wrench that edge around.
+fn is_well_inside(camera: Camera, offset: Offset) -> Bool { camera.is_on_sphere(offset / 0.8) }
+
+pub type Pinch {
+  // Fingers report their moves one at a time, so a pan spreads and narrows them by turns. Zooming
+  // by each move's ratio would creep away from a zoom limit.
+  zoom_per_pixel: F64,
+  middle: Place?,
+  ends: (Place, Place)?,
+}
+
+pub fn Pinch.new(camera: Camera, fingers: Fingers) -> Pinch {
+  Pinch {
+    zoom_per_pixel: camera.view.zoom / fingers.spread(),
+    middle: camera.place_at(fingers.middle()),
+    ends: fingers.places(camera),
+  }
+}
+
+pub fn Pinch.move(edit self, camera: Camera, options: Options, from: Fingers, to: Fingers) -> View {
+  if @middle is none and is_well_inside(camera, from.middle()) {
+    @middle = camera.place_at(from.middle())
+  }
+
+  zoom = options.limit_zoom(@zoom_per_pixel * to.spread())
+  zoomed = drag.zoomed(camera, options, @middle, from.middle(), to.middle(), zoom)
+  if options.north_up { return zoomed }
+
+  if @ends is none and is_well_inside(camera, from.first) and is_well_inside(camera, from.second) {
+    @ends = from.places(camera)
+  }
+
+  rough = twisted(camera.showing(zoomed), from, to)
+  ends = @ends.take() else return rough
+  exact = holding_both(camera.showing(rough), options, ends, to) else return rough
+  @ends = ends
+
+  // After a zoom limit has made the fingers slip, they catch up no faster than a drag would.
+  travel = (to.first - from.first).length() + (to.second - from.second).length()
+  turn = drag.at_most(exact.turn, drag.allowance_for(camera, options, travel))
+  most = (options.max_gain * travel / min(from.spread(), to.spread())).exp()
+  view = view_of(rough.rotation().times(turn), exact.zoom.clamp(zoom / most, zoom * most))
+  @zoom_per_pixel = view.zoom / to.spread()
+  @middle = camera.showing(view).place_at(to.middle())
+  view
+}
+
+// Returns the view after it has turned about the fingers' middle as far as they have.
+fn twisted(camera: Camera, from: Fingers, to: Fingers) -> View {
+  if min(from.spread(), to.spread()) <= 1.0 { return camera.view }
+  angle = space.signed_angle_between(to.second - to.first, from.second - from.first)
+  pivot = if camera.is_on_sphere(to.middle()) {
+    direction_along(rim.arc_at(camera, to.middle()))
+  } else {
+    vec3(0.0, 0.0, 1.0)
+  }
+
+  turn = space.Quat.from_rotation_vector(pivot * angle)
+  view_of(camera.view.rotation().times(turn), camera.view.zoom)
+}
+
+data Correction { turn: Rotation, zoom: Zoom }
+
+// Returns what puts each place under its finger. At a zoom limit, they miss by the same angle.
+fn holding_both(
+  camera: Camera,
+  options: Options,
+  ends: (Place, Place),
+  fingers: Fingers,
+) -> Correction? {
+  (first, second) = (camera.seen(ends.0), camera.seen(ends.1))
+  zoom = try zoom_to_span(camera, options, fingers, space.angle_between(first, second))
+  zoomed = camera.showing(View { ..camera.view, zoom })
+  if fingers.places(zoomed) is none { return none }
+
+  (first_aim, second_aim) = fingers.aims(zoomed)
+  pivot = try (first + second).normalize()
+  swing = try space.Quat.rotation_between(first_aim + second_aim, pivot)
+  (chord, wanted) = (swing.rotate(second_aim - first_aim), second - first)
+  twist = chord.cross(wanted).dot(pivot).atan2(chord.dot(wanted))
+  Correction { turn: space.Quat.from_rotation_vector(pivot * twist).times(swing), zoom }
+}
+
+// Toward the edge of a wide view from within, zooming hardly changes the angle between two fingers,
+// and further out it works backward. Holding on there would send the zoom racing, or the wrong way.
+// So a 1% zoom has to narrow the angle by at least this many percent.
+const least_response = 0.25
+
+// Finds the zoom at which the fingers are an angle apart, by Newton's method on the logarithms.
+fn zoom_to_span(camera: Camera, options: Options, fingers: Fingers, angle: F64) -> Zoom? {
+  nudge = 1e-5
+  var zoom = camera.view.zoom
+  for _ in 0..30 {
+    zoomed = camera.showing(View { ..camera.view, zoom })
+    span = span_of(zoomed, fingers)
+
+    // Drawing the fingers in toward the middle is the same as zooming, and has no limit.
+    closer = Fingers {
+      first: fingers.first * (1.0 - nudge),
+      second: fingers.second * (1.0 - nudge),
+    }
+
+    response = (span / span_of(zoomed, closer)).ln() / nudge
+    if not (response.is_finite() and response >= least_response and angle > 0.0) { return none }
+
+    next = options.limit_zoom(zoom * ((span / angle).ln() / response).clamp(-0.5, 0.5).exp())
+    if (next / zoom).is_near(1.0, 1e-10) { return next }
+    zoom = next
+  }
+
+  none
+}
+
+fn span_of(camera: Camera, fingers: Fingers) -> F64 {
+  (first, second) = fingers.aims(camera)
+  space.angle_between(first, second)
+}

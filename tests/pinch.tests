@@ -1,0 +1,132 @@
+import globe { Globe, Lens, Options, Point, View }
+import random
+import ../src/helpers { between, from_middle, lenses, place, screen }
+import ./hand { any_globe, any_point_on, grab, line, miss, slide, turn_between }
+
+const free = Options { north_up: false }
+
+// Moves two fingers by turns, as a touch screen reports them.
+fn slide_both(edit earth: Globe, first: [Point], second: [Point]) {
+  for step, point in first {
+    earth.pointer_move(1, point)
+    earth.pointer_move(2, second[step])
+  }
+}
+
+test "on a free sphere, each finger keeps its own place" (seed: u32) {
+  var rng = random.new(seed), earth = any_globe(edit rng, north_up: false)
+  earth.jump_to(View { ..earth.view(), zoom: earth.view().zoom * 4.0 })
+  var at = [from_middle(-100.0, between(edit rng, -99.0, 99.0)), from_middle(100.0, 0.0)]
+  held = [grab(edit earth, 1, at[0]), grab(edit earth, 2, at[1])]
+  for _ in 0..40 {
+    finger = rng.below(2)
+    next = Point {
+      x: at[finger].x + between(edit rng, -30.0, 30.0),
+      y: at[finger].y + between(edit rng, -30.0, 30.0),
+    }
+
+    if (next.x - 400.0).hypot(next.y - 300.0) > 200.0 { continue }
+    if (next.x - at[1 - finger].x).hypot(next.y - at[1 - finger].y) < 100.0 { continue }
+    at[finger] = next
+    earth.pointer_move(finger + 1, next)
+
+    // From within, the fingers may slip toward the edge of a wide view.
+    is_wide = held.any(end => end.degrees_to(earth.view().center) > 30.0)
+    if is_wide and earth.frame().rim is none { break }
+    expect miss(earth, held[0], at[0]) < 1e-3 and miss(earth, held[1], at[1]) < 1e-3
+  }
+}
+
+test "twisting two fingers turns a free sphere, and not one with north up" {
+  (north_up, heading) = each((false, 90.0), (true, 0.0))
+  var earth = Globe(screen, Options { north_up })
+  earth.pointer_down(1, from_middle(-100.0, 0.0))
+  earth.pointer_down(2, from_middle(100.0, 0.0))
+  slide_both(
+    edit earth,
+    line(from_middle(-100.0, 0.0), from_middle(0.0, -100.0), 2000),
+    line(from_middle(100.0, 0.0), from_middle(0.0, 100.0), 2000),
+  )
+  expect turn_between(earth.view(), View { heading }) < 1e-6
+  expect earth.view().zoom.is_near(1.0, 1e-9)
+}
+
+test "with north up, a pinch holds the place between the fingers and zooms by their spread" {
+  options = Options { lens: lenses[each(0..4)], is_mirrored: each(false, true) }
+  var earth = Globe(screen, options, View { center: place(30.0, 178.0) })
+  held = earth.place_at(from_middle(80.0, 40.0)) else panic("that's on the sphere")
+  earth.pointer_down(1, from_middle(30.0, 40.0))
+  earth.pointer_down(2, from_middle(130.0, 40.0))
+  slide_both(
+    edit earth,
+    line(from_middle(30.0, 40.0), from_middle(-200.0, -90.0), 20),
+    line(from_middle(130.0, 40.0), from_middle(40.0, 90.0), 20),
+  )
+  expect miss(earth, held, from_middle(-80.0, 0.0)) < 1e-6
+  expect earth.view().zoom.is_near(3.0, 1e-9)
+}
+
+test "a pinch stops at the zoom limit, and has its places again on the way back" {
+  var earth = Globe(screen, Options { north_up: each(false, true), max_zoom: 2.0 })
+  (near, far) = (from_middle(50.0, 0.0), from_middle(350.0, 0.0))
+  earth.pointer_down(1, from_middle(-50.0, 0.0))
+  held = grab(edit earth, 2, near)
+  _ = slide(edit earth, 2, line(near, far, 60))
+  expect earth.view().zoom == 2.0
+  _ = slide(edit earth, 2, line(far, near, 60))
+  expect miss(earth, held, near) < 1e-6
+}
+
+test "spreading two fingers zooms in, even off the rim or at the edge of a wide view" {
+  lens = each(Lens.orthographic, Lens.rectilinear)
+  var earth = Globe(screen, Options { lens, north_up: each(false, true) }, View { zoom: 0.6 })
+  earth.pointer_down(1, from_middle(250.0, 0.0))
+  earth.pointer_down(2, from_middle(300.0, 0.0))
+  for point in line(from_middle(300.0, 0.0), from_middle(390.0, 0.0), 90) {
+    before = earth.view()
+    earth.pointer_move(2, point)
+    expect 1.0 < earth.view().zoom / before.zoom < 1.1
+    expect turn_between(before, earth.view()) < 1.0
+  }
+}
+
+test "fingers that start together can part" {
+  var earth = Globe(screen, Options { north_up: each(false, true) })
+  earth.pointer_down(1, from_middle(0.0, 0.0))
+  earth.pointer_down(2, from_middle(0.0, 0.0))
+  earth.pointer_move(2, from_middle(4.0, 0.0))
+  expect earth.view().zoom.is_near(4.0, 1e-9)
+}
+
+test "a third finger waits its turn, and the last one left drags" {
+  var earth = Globe(screen, free)
+  earth.pointer_down(1, from_middle(-100.0, 0.0))
+  earth.pointer_down(2, from_middle(100.0, 0.0))
+  earth.pointer_down(3, from_middle(0.0, 50.0))
+  earth.pointer_move(3, from_middle(0.0, 90.0))
+  expect earth.view() == View {}
+
+  held = earth.place_at(from_middle(0.0, 90.0)) else panic("that's on the sphere")
+  earth.pointer_up(1)
+  earth.pointer_move(3, from_middle(-30.0, 120.0))
+  expect miss(earth, held, from_middle(-30.0, 120.0)) < 1e-6 and earth.view().zoom > 1.2
+  earth.pointer_up(2)
+  earth.pointer_move(3, from_middle(70.0, -20.0))
+  expect miss(earth, held, from_middle(70.0, -20.0)) < 1e-6
+}
+
+test "a wheel zooms about the pointer" {
+  options = Options { lens: lenses[each(0..4)], north_up: each(false, true) }
+  var earth = Globe(screen, options, View { center: place(40.0, -179.0) })
+  point = from_middle(-110.0, -60.0)
+  held = earth.place_at(point) else panic("that's on the sphere")
+  (factor, zoom) = each((0.8, 0.8), (1.1, 1.1), (F64.infinity(), 1000.0))
+  earth.zoom_at(point, factor)
+  expect miss(earth, held, point) < 1e-6 and earth.view().zoom == zoom
+}
+
+test "a wheel off the rim zooms about the middle" {
+  var earth = Globe(screen, Options { north_up: each(false, true) })
+  earth.zoom_at(from_middle(each(250.0, 350.0), 0.0), 0.5)
+  expect turn_between(earth.view(), View {}) < 1e-9 and earth.view().zoom == 0.5
+}
