@@ -1,11 +1,13 @@
 // Turns drags and pinches into views of a sphere, seen from outside or from within.
 //
-// Angles are in degrees, and the screen is measured in pixels from its top left corner.
+// Angles are in degrees, and the screen is measured in pixels from its top left corner. A time
+// is a Duration since any fixed moment, such as when the program started.
 
 pub module
 
 import vectors { vec3 }
 import ./src/camera { Camera }
+import ./src/coast { Coast }
 import ./src/drag
 import ./src/gesture { Gesture }
 import ./src/lens
@@ -26,6 +28,7 @@ pub type Lens = lens.Lens
 pub type EyeDistance = lens.EyeDistance
 pub type Options = options.Options
 pub type Gain = options.Gain
+pub type Span = options.Span
 
 // What a renderer needs to draw the view by itself. The three axes are unit vectors, with x toward
 // latitude 0 and longitude 0, y toward longitude 90 east, and z toward the north pole.
@@ -42,7 +45,15 @@ pub data Frame {
   rim: F64?,
 }
 
-pub type Globe { options: Options, camera: Camera, gesture: Gesture = Gesture() }
+// A movement that goes on by itself.
+type Motion { coast: Coast, started: Duration, elapsed: Duration = 0s }
+
+pub type Globe {
+  options: Options,
+  camera: Camera,
+  gesture: Gesture = Gesture(),
+  motion: Motion? = none,
+}
   claim @options.allows(@camera.view)
 
 // A view that the options don't allow becomes the nearest one that they do, here and in every
@@ -100,23 +111,55 @@ export fn Globe.place_at(self, point: Point) -> Place? {
   @camera.place_at(@camera.offset_of(point))
 }
 
-// Grabs the sphere. The id tells pointers apart, and a mouse can use any number. One pointer drags
-// and two pinch. Any others wait until one of those lifts.
-export fn Globe.pointer_down(edit self, id: Int, point: Point) {
-  claim identical(@view(), (old self).view())
+// Grabs the sphere, and stops it where it was last seen. The id tells pointers apart, and a mouse
+// can use any number. One pointer drags and two pinch. Any others wait until one of those lifts.
+export fn Globe.pointer_down(edit self, id: Int, point: Point, now: Duration) {
+  claim identical(@view(), (old self).view()) and not @is_moving()
 
-  @gesture.press(id, point)
+  @motion = none
+  @gesture.press(id, point, now)
 }
 
 // A pointer that isn't down is ignored, so it's fine to pass on every move of a mouse.
-export fn Globe.pointer_move(edit self, id: Int, point: Point) {
-  if @gesture.move(@camera, @options, id, point) is some(view) { @show(view) }
+export fn Globe.pointer_move(edit self, id: Int, point: Point, now: Duration) {
+  if @gesture.move(@camera, @options, id, point, now) is some(view) { @show(view) }
 }
 
-export fn Globe.pointer_up(edit self, id: Int) {
+// If this was the last pointer and it was still moving, the sphere coasts.
+export fn Globe.pointer_up(edit self, id: Int, now: Duration) {
   claim identical(@view(), (old self).view())
 
-  @gesture.lift(id)
+  if @gesture.throw(@camera, @options, id, now) is some(coast) {
+    @motion = Motion { coast, started: now }
+  }
+
+  @gesture.lift(id, now)
+}
+
+// Lifts a pointer without a coast, for when the system takes a touch away.
+export fn Globe.pointer_cancel(edit self, id: Int, now: Duration) {
+  claim identical(@view(), (old self).view()) and @is_moving() == (old self).is_moving()
+
+  @gesture.lift(id, now)
+}
+
+// Whether the view will change by itself, so that it's worth drawing another frame.
+export fn Globe.is_moving(self) -> Bool { @motion is not none }
+
+// Moves the view on to a time, and returns it. Call this before drawing each frame. Going back in
+// time doesn't move the view back.
+export fn Globe.advance(edit self, now: Duration) -> View {
+  claim identical(result, @view())
+  claim if not (old self).is_moving() { identical(result, (old self).view()) and not @is_moving() }
+
+  motion = @motion else return @view()
+  elapsed = now - motion.started
+  if elapsed <= motion.elapsed { return @view() }
+
+  seconds = elapsed.float_seconds()
+  @show(motion.coast.view_after(@options, seconds))
+  @motion = if seconds < motion.coast.seconds { Motion { ..motion, elapsed } } else { none }
+  @view()
 }
 
 // Multiplies the zoom, as a wheel does. The place at the point stays there, unless the point is off
@@ -129,12 +172,21 @@ export fn Globe.zoom_at(edit self, point: Point, factor: F64) {
   stays_on = @camera.showing(View { ..@camera.view, zoom }).is_on_sphere(offset)
   held = if stays_on { @camera.place_at(offset) } else { none }
   @show(drag.zoomed(@camera, @options, held, offset, offset, zoom))
+  @motion = none
   @gesture.regrip()
 }
 
-// Any pointers that are down lose their hold.
-export fn Globe.jump_to(edit self, view: View) {
+// Stops any movement where it was last seen. Any pointers that are down lose their hold.
+export fn Globe.stop(edit self) {
+  claim identical(@view(), (old self).view()) and not @is_moving()
+
   @gesture = Gesture()
+  @motion = none
+}
+
+// Stops, and shows a view at once.
+export fn Globe.jump_to(edit self, view: View) {
+  @stop()
   @show(view)
 }
 
@@ -143,6 +195,7 @@ export fn Globe.resize(edit self, viewport: Viewport) {
   @gesture.regrip()
 }
 
+// This ends any movement, but pointers that are down carry on.
 export fn Globe.set_options(edit self, options: Options) {
   self = Globe { ..Globe(@camera.viewport, options, @camera.view), gesture: @gesture }
   @gesture.regrip()

@@ -1,10 +1,15 @@
 // Keeps track of the pointers that are down, and of what they hold.
 
 import ./camera { Camera, Point, View }
+import ./coast { Coast, Trail }
 import ./drag
 import ./options { Options }
 import ./pinch { Fingers, Pinch }
 import ./sphere { Place }
+
+// Two fingers never lift at quite the same moment. For this long after the first, the second is
+// taken to be ending the pinch, and not throwing the sphere.
+const pinch_grace = 100ms
 
 type Pointer { id: Int, point: Point }
 
@@ -14,31 +19,55 @@ pub type Gesture {
   // While this is none, each move grabs the place that it starts from, if that's on the sphere.
   held: Place?,
   pinch: Pinch?,
+  trail: Trail,
+  pinch_ended: Duration?,
 }
 
-pub fn Gesture.new() -> Gesture { Gesture { pointers: [], held: none, pinch: none } }
+pub fn Gesture.new() -> Gesture {
+  Gesture { pointers: [], held: none, pinch: none, trail: Trail(0s), pinch_ended: none }
+}
 
 // If the pointer is down already, its release was lost, and it starts again from here.
-pub fn Gesture.press(edit self, id: Int, point: Point) {
-  @lift(id)
+pub fn Gesture.press(edit self, id: Int, point: Point, now: Duration) {
+  @lift(id, now)
+  if @pointers.is_empty() { self = Gesture { ..Gesture(), trail: Trail(now) } }
   @pointers.push(Pointer { id, point })
-  if @pointers.size <= 2 { @regrip() }
+  if @pointers.size == 2 { @regrip() }
 }
 
-pub fn Gesture.lift(edit self, id: Int) {
+pub fn Gesture.lift(edit self, id: Int, now: Duration) {
   at = @pointers.find_where(pointer => pointer.id == id) else return
   _ = @pointers.remove(at)
   if at < 2 { @regrip() }
+  if @pointers.size == 1 {
+    @trail = Trail(now)
+    @pinch_ended = now
+  }
+}
+
+// Returns the coast that would follow if this pointer lifted now.
+pub fn Gesture.throw(self, camera: Camera, options: Options, id: Int, now: Duration) -> Coast? {
+  if not (@pointers is [only] and only.id == id) { return none }
+  if @pinch_ended is some(ended) and now - ended < pinch_grace { return none }
+  @trail.released(camera, options, now)
 }
 
 // Lets go of what's held, so that the pointers take hold of what is under them now.
 pub fn Gesture.regrip(edit self) {
   @held = none
   @pinch = none
+  @trail.clear()
 }
 
 // Returns the new view, or none if this pointer doesn't steer.
-pub fn Gesture.move(edit self, camera: Camera, options: Options, id: Int, point: Point) -> View? {
+pub fn Gesture.move(
+  edit self,
+  camera: Camera,
+  options: Options,
+  id: Int,
+  point: Point,
+  now: Duration,
+) -> View? {
   at = try @pointers.find_where(pointer => pointer.id == id)
   before = replace(edit @pointers[at].point, point)
   if at >= 2 or before == point { return none }
@@ -46,17 +75,24 @@ pub fn Gesture.move(edit self, camera: Camera, options: Options, id: Int, point:
   (from, to) = (camera.offset_of(before), camera.offset_of(point))
   if @pointers.size == 1 {
     @held = @held else camera.place_at(from)
-    return drag.dragged(camera, options, @held, from, to)
+    view = drag.dragged(camera, options, @held, from, to)
+    @trail.add(options, camera.view, view, (to - from).length(), now)
+    return view
   }
 
-  now = Fingers {
+  fingers = Fingers {
     first: camera.offset_of(@pointers[0].point),
     second: camera.offset_of(@pointers[1].point),
   }
 
-  earlier = if at == 0 { Fingers { ..now, first: from } } else { Fingers { ..now, second: from } }
+  earlier = if at == 0 {
+    Fingers { ..fingers, first: from }
+  } else {
+    Fingers { ..fingers, second: from }
+  }
+
   var pinch = @pinch else Pinch(camera, earlier)
-  view = pinch.move(camera, options, earlier, now)
+  view = pinch.move(camera, options, earlier, fingers)
   @pinch = pinch
   view
 }

@@ -6,6 +6,8 @@ import ./sphere { Latitude, Place, wrapped }
 
 pub type Gain = F64 where 1.0 <= it <= 1e6, "must be from 1 to 1e6"
 
+pub type Span = Duration where it >= 0s, "can't be negative"
+
 pub data Options {
   lens: Lens = :orthographic,
   // Swaps left and right. From within, east is to the left, as on a star chart, so set this for a
@@ -21,6 +23,8 @@ pub data Options {
   // How many times faster than a drag in the middle of a whole globe the sphere may turn, to keep a
   // place under the pointer. A higher gain holds on nearer to the poles, but can whirl there.
   max_gain: Gain = 12.0,
+  // How long a coast takes to lose 63% of its speed. At 0s, the sphere stops when it's let go.
+  coast_time: Span = 325ms,
 } where min_zoom <= max_zoom, min_latitude <= max_latitude
 
 pub spec fn Options.allows(self, view: View) -> Bool {

@@ -11,16 +11,16 @@ test "a free sphere keeps the grabbed place under the pointer, wherever else it 
   var rng = random.new(seed), earth = any_globe(edit rng, north_up: false)
   held = grab(edit earth, 1, any_point_on(earth, edit rng, 1.0))
   for _ in 0..20 {
-    earth.pointer_move(1, any_point(edit rng))
+    earth.pointer_move(1, any_point(edit rng), 0s)
     point = any_point_on(earth, edit rng, 0.98)
-    earth.pointer_move(1, point)
+    earth.pointer_move(1, point, 0s)
     expect miss(earth, held, point) < 1e-4
   }
 }
 
 test "a free sphere rolls straight over a pole" {
   var earth = Globe(screen, free, View { center: place(80.0, 0.0) })
-  earth.pointer_down(1, from_middle(0.0, 0.0))
+  earth.pointer_down(1, from_middle(0.0, 0.0), 0s)
   turns = slide(edit earth, 1, line(from_middle(0.0, 0.0), from_middle(0.0, -150.0), 150))
   expect turns.all(turn => turn < 0.23)
   expect turn_between(earth.view(), View { center: place(70.0, 180.0), heading: 180.0 }) < 1e-9
@@ -33,7 +33,7 @@ test "the place stays within a pixel of the pointer right up to the rim" {
   held = grab(edit earth, 1, from_middle(0.0, 0.0))
   rim = 300.0 * zoom
   for point in line(from_middle(rim - 5.0, 0.0), from_middle(rim, 0.0), 50) {
-    earth.pointer_move(1, point)
+    earth.pointer_move(1, point, 0s)
     expect miss(earth, held, point) < 1.0
   }
 }
@@ -50,36 +50,36 @@ test "off the rim, the turn eases down to the rate in the middle" {
 
 test "a pointer that comes down off the rim takes hold when it reaches the sphere" {
   var earth = Globe(screen, free)
-  earth.pointer_down(1, from_middle(-390.0, 50.0))
+  earth.pointer_down(1, from_middle(-390.0, 50.0), 0s)
   turns = slide(edit earth, 1, line(from_middle(-390.0, 50.0), from_middle(-200.0, 50.0), 190))
   expect turns.all(turn => 0.1 < turn < 4.0)
   held = earth.place_at(from_middle(-200.0, 50.0)) else panic("that's on the sphere")
-  earth.pointer_move(1, from_middle(100.0, -80.0))
+  earth.pointer_move(1, from_middle(100.0, -80.0), 0s)
   expect miss(earth, held, from_middle(100.0, -80.0)) < 1e-6
 }
 
 test "a tremor on the very rim barely moves the view" {
   var earth = Globe(screen, free)
-  earth.pointer_down(1, from_middle(300.0, 0.0))
-  earth.pointer_move(1, from_middle(299.99, 0.0))
+  earth.pointer_down(1, from_middle(300.0, 0.0), 0s)
+  earth.pointer_move(1, from_middle(299.99, 0.0), 0s)
   expect turn_between(View {}, earth.view()) < 0.05
 }
 
 test "a pointer that isn't down moves nothing" {
   var earth = Globe(screen, free)
-  earth.pointer_move(1, from_middle(50.0, 0.0))
-  earth.pointer_down(1, from_middle(0.0, 0.0))
-  earth.pointer_move(2, from_middle(50.0, 0.0))
-  earth.pointer_up(1)
-  earth.pointer_move(1, from_middle(90.0, 0.0))
+  earth.pointer_move(1, from_middle(50.0, 0.0), 0s)
+  earth.pointer_down(1, from_middle(0.0, 0.0), 0s)
+  earth.pointer_move(2, from_middle(50.0, 0.0), 0s)
+  earth.pointer_up(1, 0s)
+  earth.pointer_move(1, from_middle(90.0, 0.0), 0s)
   expect earth.view() == View {}
 }
 
 test "a second press of the same pointer starts a new drag" {
   var earth = Globe(screen, free)
-  earth.pointer_down(1, from_middle(0.0, 0.0))
-  earth.pointer_move(1, from_middle(50.0, 0.0))
+  earth.pointer_down(1, from_middle(0.0, 0.0), 0s)
+  earth.pointer_move(1, from_middle(50.0, 0.0), 0s)
   held = grab(edit earth, 1, from_middle(-100.0, 100.0))
-  earth.pointer_move(1, from_middle(0.0, 70.0))
+  earth.pointer_move(1, from_middle(0.0, 70.0), 0s)
   expect miss(earth, held, from_middle(0.0, 70.0)) < 1e-6
 }

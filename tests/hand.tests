@@ -18,7 +18,7 @@ pub fn any_point_on(earth: Globe, edit rng: Rng, fraction: F64) -> Point {
 }
 
 pub fn grab(edit earth: Globe, id: Int, point: Point) -> Place {
-  earth.pointer_down(id, point)
+  earth.pointer_down(id, point, 0s)
   earth.place_at(point) else panic("the test grabbed off the rim")
 }
 
@@ -46,9 +46,15 @@ pub fn slide(edit earth: Globe, id: Int, path: [Point]) -> List<F64> {
   var turns = List<F64>()
   for point in path {
     before = earth.view()
-    earth.pointer_move(id, point)
+    earth.pointer_move(id, point, 0s)
     turns.push(turn_between(before, earth.view()))
   }
 
   turns
+}
+
+// Drags pointer 1 along a line, in ten moves over the first 100 ms, and leaves it down.
+pub fn swipe(edit earth: Globe, from: Point, to: Point) {
+  earth.pointer_down(1, from, 0s)
+  for step, point in line(from, to, 10) { earth.pointer_move(1, point, 10ms * (step + 1)) }
 }

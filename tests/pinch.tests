@@ -8,8 +8,8 @@ const free = Options { north_up: false }
 // Moves two fingers by turns, as a touch screen reports them.
 fn slide_both(edit earth: Globe, first: [Point], second: [Point]) {
   for step, point in first {
-    earth.pointer_move(1, point)
-    earth.pointer_move(2, second[step])
+    earth.pointer_move(1, point, 0s)
+    earth.pointer_move(2, second[step], 0s)
   }
 }
 
@@ -28,7 +28,7 @@ test "on a free sphere, each finger keeps its own place" (seed: u32) {
     if (next.x - 400.0).hypot(next.y - 300.0) > 200.0 { continue }
     if (next.x - at[1 - finger].x).hypot(next.y - at[1 - finger].y) < 100.0 { continue }
     at[finger] = next
-    earth.pointer_move(finger + 1, next)
+    earth.pointer_move(finger + 1, next, 0s)
 
     // From within, the fingers may slip toward the edge of a wide view.
     is_wide = held.any(end => end.degrees_to(earth.view().center) > 30.0)
@@ -40,8 +40,8 @@ test "on a free sphere, each finger keeps its own place" (seed: u32) {
 test "twisting two fingers turns a free sphere, and not one with north up" {
   (north_up, heading) = each((false, 90.0), (true, 0.0))
   var earth = Globe(screen, Options { north_up })
-  earth.pointer_down(1, from_middle(-100.0, 0.0))
-  earth.pointer_down(2, from_middle(100.0, 0.0))
+  earth.pointer_down(1, from_middle(-100.0, 0.0), 0s)
+  earth.pointer_down(2, from_middle(100.0, 0.0), 0s)
   slide_both(
     edit earth,
     line(from_middle(-100.0, 0.0), from_middle(0.0, -100.0), 2000),
@@ -55,8 +55,8 @@ test "with north up, a pinch holds the place between the fingers and zooms by th
   options = Options { lens: lenses[each(0..4)], is_mirrored: each(false, true) }
   var earth = Globe(screen, options, View { center: place(30.0, 178.0) })
   held = earth.place_at(from_middle(80.0, 40.0)) else panic("that's on the sphere")
-  earth.pointer_down(1, from_middle(30.0, 40.0))
-  earth.pointer_down(2, from_middle(130.0, 40.0))
+  earth.pointer_down(1, from_middle(30.0, 40.0), 0s)
+  earth.pointer_down(2, from_middle(130.0, 40.0), 0s)
   slide_both(
     edit earth,
     line(from_middle(30.0, 40.0), from_middle(-200.0, -90.0), 20),
@@ -69,7 +69,7 @@ test "with north up, a pinch holds the place between the fingers and zooms by th
 test "a pinch stops at the zoom limit, and has its places again on the way back" {
   var earth = Globe(screen, Options { north_up: each(false, true), max_zoom: 2.0 })
   (near, far) = (from_middle(50.0, 0.0), from_middle(350.0, 0.0))
-  earth.pointer_down(1, from_middle(-50.0, 0.0))
+  earth.pointer_down(1, from_middle(-50.0, 0.0), 0s)
   held = grab(edit earth, 2, near)
   _ = slide(edit earth, 2, line(near, far, 60))
   expect earth.view().zoom == 2.0
@@ -80,11 +80,11 @@ test "a pinch stops at the zoom limit, and has its places again on the way back"
 test "spreading two fingers zooms in, even off the rim or at the edge of a wide view" {
   lens = each(Lens.orthographic, Lens.rectilinear)
   var earth = Globe(screen, Options { lens, north_up: each(false, true) }, View { zoom: 0.6 })
-  earth.pointer_down(1, from_middle(250.0, 0.0))
-  earth.pointer_down(2, from_middle(300.0, 0.0))
+  earth.pointer_down(1, from_middle(250.0, 0.0), 0s)
+  earth.pointer_down(2, from_middle(300.0, 0.0), 0s)
   for point in line(from_middle(300.0, 0.0), from_middle(390.0, 0.0), 90) {
     before = earth.view()
-    earth.pointer_move(2, point)
+    earth.pointer_move(2, point, 0s)
     expect 1.0 < earth.view().zoom / before.zoom < 1.1
     expect turn_between(before, earth.view()) < 1.0
   }
@@ -92,26 +92,26 @@ test "spreading two fingers zooms in, even off the rim or at the edge of a wide 
 
 test "fingers that start together can part" {
   var earth = Globe(screen, Options { north_up: each(false, true) })
-  earth.pointer_down(1, from_middle(0.0, 0.0))
-  earth.pointer_down(2, from_middle(0.0, 0.0))
-  earth.pointer_move(2, from_middle(4.0, 0.0))
+  earth.pointer_down(1, from_middle(0.0, 0.0), 0s)
+  earth.pointer_down(2, from_middle(0.0, 0.0), 0s)
+  earth.pointer_move(2, from_middle(4.0, 0.0), 0s)
   expect earth.view().zoom.is_near(4.0, 1e-9)
 }
 
 test "a third finger waits its turn, and the last one left drags" {
   var earth = Globe(screen, free)
-  earth.pointer_down(1, from_middle(-100.0, 0.0))
-  earth.pointer_down(2, from_middle(100.0, 0.0))
-  earth.pointer_down(3, from_middle(0.0, 50.0))
-  earth.pointer_move(3, from_middle(0.0, 90.0))
+  earth.pointer_down(1, from_middle(-100.0, 0.0), 0s)
+  earth.pointer_down(2, from_middle(100.0, 0.0), 0s)
+  earth.pointer_down(3, from_middle(0.0, 50.0), 0s)
+  earth.pointer_move(3, from_middle(0.0, 90.0), 0s)
   expect earth.view() == View {}
 
   held = earth.place_at(from_middle(0.0, 90.0)) else panic("that's on the sphere")
-  earth.pointer_up(1)
-  earth.pointer_move(3, from_middle(-30.0, 120.0))
+  earth.pointer_up(1, 0s)
+  earth.pointer_move(3, from_middle(-30.0, 120.0), 0s)
   expect miss(earth, held, from_middle(-30.0, 120.0)) < 1e-6 and earth.view().zoom > 1.2
-  earth.pointer_up(2)
-  earth.pointer_move(3, from_middle(70.0, -20.0))
+  earth.pointer_up(2, 0s)
+  earth.pointer_move(3, from_middle(70.0, -20.0), 0s)
   expect miss(earth, held, from_middle(70.0, -20.0)) < 1e-6
 }
 

@@ -42,7 +42,7 @@ test "however the pointer wanders, a pixel never turns the view far" (seed: u32)
   var rng = random.new(seed), earth = any_globe(edit rng, north_up: true)
   earth.jump_to(View { ..earth.view(), zoom: max(earth.view().zoom, 1.0) })
   var point = any_point(edit rng)
-  earth.pointer_down(1, point)
+  earth.pointer_down(1, point, 0s)
   for _ in 0..3 {
     next = any_point(edit rng)
     pixels = (next.x - point.x).hypot(next.y - point.y).to_int_clamped(0, 1000) + 1
@@ -66,7 +66,7 @@ test "a drag stops at the pole, and holds the place again on the way back" {
 test "pulling a place across the pole doesn't flip the view" {
   (x, steps) = (each(0.0, 0.5, -3.0, 30.0), each(1, 10, 400))
   var earth = looking_at(70.0)
-  earth.pointer_down(1, from_middle(x, 200.0))
+  earth.pointer_down(1, from_middle(x, 200.0), 0s)
   _ = slide(edit earth, 1, line(from_middle(x, 200.0), from_middle(x, -200.0), steps))
   expect earth.view().center.latitude == 90.0
   expect earth.view().center.longitude.abs() < 45.0
@@ -74,9 +74,9 @@ test "pulling a place across the pole doesn't flip the view" {
 
 test "a shaky hand on the pole itself tilts the view, and doesn't whirl it" {
   var earth = looking_at(90.0)
-  earth.pointer_down(1, from_middle(each(0.0, 1.0), 0.0))
+  earth.pointer_down(1, from_middle(each(0.0, 1.0), 0.0), 0s)
   for step in 1..=150 {
-    earth.pointer_move(1, from_middle(if step % 20 < 10 { 2.0 } else { -2.0 }, F64(step)))
+    earth.pointer_move(1, from_middle(if step % 20 < 10 { 2.0 } else { -2.0 }, F64(step)), 0s)
     expect earth.view().center.longitude.abs() < 5.0
   }
 
@@ -85,17 +85,17 @@ test "a shaky hand on the pole itself tilts the view, and doesn't whirl it" {
 
 test "circling the pole spins the view like a turntable" {
   var earth = looking_at(90.0)
-  earth.pointer_down(1, from_middle(0.0, -150.0))
+  earth.pointer_down(1, from_middle(0.0, -150.0), 0s)
   for degrees in 1..=720 {
     angle = F64(degrees).to_radians()
-    earth.pointer_move(1, from_middle(152.0 * angle.sin(), -152.0 * angle.cos()))
+    earth.pointer_move(1, from_middle(152.0 * angle.sin(), -152.0 * angle.cos()), 0s)
     expect turn_between(earth.view(), View { center: place(90.0, -F64(degrees)) }) < 15.0
   }
 }
 
 test "a drag across the seam takes small steps" {
   var earth = looking_at(0.0, 170.0)
-  earth.pointer_down(1, from_middle(0.0, 0.0))
+  earth.pointer_down(1, from_middle(0.0, 0.0), 0s)
   turns = slide(edit earth, 1, line(from_middle(0.0, 0.0), from_middle(-150.0, 0.0), 150))
   expect turns.all(turn => turn < 0.23)
   expect earth.view().center.longitude.is_near(-160.0, 1e-9)
@@ -115,7 +115,7 @@ test "a drag along the equator holds to the rim, eases over it and comes back" {
 
 test "sliding off the side doesn't lurch to a pole" {
   var earth = looking_at(10.0)
-  earth.pointer_down(1, from_middle(0.0, 0.0))
+  earth.pointer_down(1, from_middle(0.0, 0.0), 0s)
   _ = slide(edit earth, 1, line(from_middle(0.0, 0.0), from_middle(390.0, 0.0), each(20, 390)))
   expect earth.view().center.latitude < 40.0 and earth.view().center.longitude < -90.0
 }
@@ -123,8 +123,8 @@ test "sliding off the side doesn't lurch to a pole" {
 test "a panorama that can't tilt still follows the pointer sideways" {
   options = Options { lens: :rectilinear, is_mirrored: true, min_latitude: 0.0, max_latitude: 0.0 }
   var room = Globe(screen, options)
-  room.pointer_down(1, from_middle(-360.0, 0.0))
-  room.pointer_move(1, from_middle(300.0, 120.0))
+  room.pointer_down(1, from_middle(-360.0, 0.0), 0s)
+  room.pointer_move(1, from_middle(300.0, 120.0), 0s)
   spin = 45.0 + 1.2.atan().to_degrees()
   expect turn_between(room.view(), View { center: place(0.0, -spin) }) < 1e-9
 }

@@ -1,0 +1,119 @@
+// Measures how fast a drag was turning the sphere when it ended, and lets that run down.
+//
+// A turn here is in radians. With north up, its x is a spin and its y is a tilt. Otherwise it's a
+// rotation vector, relative to the viewer.
+
+import math { tau }
+import vectors { vec3 }
+import extra/space
+import ./camera { Camera, View, view_of }
+import ./options { Options }
+import ./sphere { Vector, shorter_turn }
+import ./upright
+
+// The speed is the average over this much of the drag's end.
+const window = 100ms
+
+// A pointer that rests for longer than this before it lifts has set the sphere down.
+const longest_rest = 60ms
+
+// In pixels per second, the slowest pointer that starts a coast, and the speed at which one stops.
+const slowest_fling = 30.0
+const stopping_speed = 3.0
+
+// Beside the rim or a pole, a few pixels turn the sphere a long way, and the hand didn't mean that
+// as a hard throw. So a coast is at most this many times as fast as the same drag in the middle.
+const highest_gain = 3.0
+
+// In radians per second.
+const top_speed = 2.0 * tau
+
+data Step { start: Duration, end: Duration, turn: Vector, pixels: F64 }
+
+// The last moments of a drag. A new one has no steps, and was last moved when it began.
+pub type Trail { steps: Deque<Step>, last_moved: Duration }
+
+pub fn Trail.new(now: Duration) -> Trail { Trail { steps: Deque(), last_moved: now } }
+
+pub fn Trail.clear(edit self) { @steps = Deque() }
+
+pub fn Trail.add(
+  edit self,
+  options: Options,
+  before: View,
+  after: View,
+  pixels: F64,
+  now: Duration,
+) {
+  var step = Step {
+    start: @last_moved,
+    end: max(now, @last_moved),
+    turn: turn_between(options, before, after),
+    pixels,
+  }
+
+  // Moves that arrive in a batch have one time, and share the interval since the batch before.
+  if step.start == step.end and @steps.pop_back() is some(last) {
+    step = Step { ..last, turn: last.turn + step.turn, pixels: last.pixels + pixels }
+  }
+
+  @steps.push_back(step)
+  @last_moved = step.end
+  while @steps.first() is some(first) and first.end <= step.end - window { _ = @steps.pop_front() }
+}
+
+fn turn_between(options: Options, before: View, after: View) -> Vector {
+  if not options.north_up {
+    return before.rotation().inverse().times(after.rotation()).to_rotation_vector()
+  }
+
+  spin = shorter_turn(before.center.longitude, after.center.longitude)
+  vec3(spin.to_radians(), (after.center.latitude - before.center.latitude).to_radians(), 0.0)
+}
+
+// Returns the coast that follows a release, or none if the sphere wasn't thrown.
+pub fn Trail.released(self, camera: Camera, options: Options, now: Duration) -> Coast? {
+  claim if now - @last_moved > longest_rest or options.coast_time == 0s { result is none }
+
+  if now - @last_moved > longest_rest or options.coast_time == 0s { return none }
+  since = max((try @steps.first()).start, @last_moved - window)
+  if since >= @last_moved { return none }
+
+  var turn = vec3(0.0, 0.0, 0.0), pixels = 0.0
+  for step in @steps {
+    share = if step.start >= since {
+      1.0
+    } else {
+      (step.end - since).float_seconds() / (step.end - step.start).float_seconds()
+    }
+
+    turn += step.turn * share
+    pixels += step.pixels * share
+  }
+
+  seconds = (@last_moved - since).float_seconds()
+  most = highest_gain * pixels / min(camera.scale(), camera.half_side())
+  speed = min(min(turn.length(), most) / seconds, top_speed)
+  final_speed = stopping_speed / camera.scale()
+  if pixels / seconds < slowest_fling or speed <= final_speed { return none }
+
+  Coast {
+    from: camera.view,
+    velocity: turn.normalize_or_zero() * speed,
+    seconds: options.coast_time.float_seconds() * (speed / final_speed).ln(),
+  }
+}
+
+// The velocity is the turn per second at the start, and the seconds are how long the coast lasts.
+pub type Coast { from: View, velocity: Vector, pub readonly seconds: F64 }
+
+// This works from the start each time, so the frame rate makes no difference.
+pub fn Coast.view_after(self, options: Options, seconds: F64) -> View {
+  decay = options.coast_time.float_seconds()
+  turn = @velocity * (decay * -(-min(seconds, @seconds) / decay).expm1())
+  if options.north_up {
+    upright.turned(@from, options, turn.xy().map(angle => angle.to_degrees()))
+  } else {
+    view_of(@from.rotation().times(space.Quat.from_rotation_vector(turn)), @from.zoom)
+  }
+}
