@@ -9,6 +9,7 @@ import vectors { vec3 }
 import ./src/camera { Camera }
 import ./src/coast { Coast }
 import ./src/drag
+import ./src/flight { Flight }
 import ./src/gesture { Gesture }
 import ./src/lens
 import ./src/options
@@ -46,7 +47,8 @@ pub data Frame {
 }
 
 // A movement that goes on by itself.
-type Motion { coast: Coast, started: Duration, elapsed: Duration = 0s }
+type Motion { course: Course, started: Duration, elapsed: Duration = 0s }
+type Course = coast(Coast) | flight(Flight)
 
 pub type Globe {
   options: Options,
@@ -130,7 +132,7 @@ export fn Globe.pointer_up(edit self, id: Int, now: Duration) {
   claim identical(@view(), (old self).view())
 
   if @gesture.throw(@camera, @options, id, now) is some(coast) {
-    @motion = Motion { coast, started: now }
+    @motion = Motion { course: :coast(coast), started: now }
   }
 
   @gesture.lift(id, now)
@@ -157,8 +159,13 @@ export fn Globe.advance(edit self, now: Duration) -> View {
   if elapsed <= motion.elapsed { return @view() }
 
   seconds = elapsed.float_seconds()
-  @show(motion.coast.view_after(@options, seconds))
-  @motion = if seconds < motion.coast.seconds { Motion { ..motion, elapsed } } else { none }
+  (view, length) = match motion.course {
+    :coast(coast) => (coast.view_after(@options, seconds), coast.seconds)
+    :flight(flight) => (flight.view_after(@options, seconds), flight.seconds)
+  }
+
+  @show(view)
+  @motion = if seconds < length { Motion { ..motion, elapsed } } else { none }
   @view()
 }
 
@@ -174,6 +181,22 @@ export fn Globe.zoom_at(edit self, point: Point, factor: F64) {
   @show(drag.zoomed(@camera, @options, held, offset, offset, zoom))
   @motion = none
   @gesture.regrip()
+}
+
+// Starts a flight along the shorter arc to a place, which ends with the present zoom and heading.
+// Any pointers that are down lose their hold.
+export fn Globe.fly_to(edit self, place: Place, now: Duration, duration: Span = 1.5s) {
+  @fly_to_view(View { ..@view(), center: place }, now, duration)
+}
+
+// Does the same, and changes the zoom and the heading on the way.
+export fn Globe.fly_to_view(edit self, view: View, now: Duration, duration: Span = 1.5s) {
+  claim duration == 0s or identical(@view(), (old self).view()) and @is_moving()
+
+  if duration == 0s { return @jump_to(view) }
+  @stop()
+  flight = Flight(@camera, @options.limit(view), duration.float_seconds())
+  @motion = Motion { course: :flight(flight), started: now }
 }
 
 // Stops any movement where it was last seen. Any pointers that are down lose their hold.

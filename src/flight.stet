@@ -1,0 +1,95 @@
+// Carries the view from one place to another, along the shorter arc of their great circle.
+
+import vectors { vec3 }
+import extra/space
+import ./camera { Camera, View, view_of }
+import ./options { Options }
+import ./sphere { Place, Vector, place_toward, shorter_turn }
+
+pub type Flight {
+  from: View,
+  pub readonly to: View,
+  pub readonly seconds: F64,
+  // The middle of the view goes around this unit vector, through this many radians.
+  axis: Vector,
+  arc: F64,
+  // The arc's length on the screen at zoom 1, in shorter sides of the viewport.
+  screens: F64,
+}
+
+pub fn Flight.new(camera: Camera, to: View, seconds: F64) -> Flight {
+  from = camera.view
+  (start, end) = (from.center.direction(), to.center.direction())
+
+  // Every way to the opposite place is as short, and setting off east keeps away from the poles.
+  across = start.cross(end)
+  along = if across.length() < 1e-14 { from.center.east() } else { across.cross(start) }
+  axis = start.cross(along).normalize() else panic("the way along is at a right angle to the start")
+
+  arc = space.angle_between(start, end)
+  Flight { from, to, seconds, axis, arc, screens: arc / (2.0 * camera.lens.fitted_radius()) }
+}
+
+pub fn Flight.view_after(self, options: Options, seconds: F64) -> View {
+  claim if seconds >= @seconds { result == @to }
+
+  if seconds >= @seconds { return @to }
+  time = seconds / @seconds
+  eased = time * time * (3.0 - 2.0 * time)
+  (part, wanted_zoom) = @progress(eased)
+
+  // Pulling back further than zoom 1 would show no more of a globe.
+  zoom = options.limit_zoom(max(wanted_zoom, min(min(@from.zoom, @to.zoom), 1.0)))
+  if options.north_up { return View { center: @upright_center(part), zoom } }
+
+  // The arc alone would arrive with some heading, and a steady twist makes up the difference.
+  arrival = @travel(1.0).times(@from.rotation())
+  twist = arrival.inverse().times(@to.rotation()).to_rotation_vector().z
+  twisted = @from.rotation().times(space.Quat.from_rotation_vector(vec3(0.0, 0.0, twist * eased)))
+  view_of(@travel(part).times(twisted), zoom)
+}
+
+fn Flight.travel(self, part: F64) -> camera.Rotation {
+  space.Quat.from_rotation_vector(@axis * (@arc * part))
+}
+
+// Returns the part of the way that is done, and the zoom. A flight that is long for its zoom pulls
+// back, so that the surface doesn't pass in a blur. The curve is from van Wijk and Nuij, "Smooth
+// and efficient zooming and panning", with their rho at 1.
+fn Flight.progress(self, time: F64) -> (F64, F64) {
+  (first, last) = (1.0 / @from.zoom, 1.0 / @to.zoom)
+  if @screens < 1e-9 * min(first, last) { return (time, @from.zoom * (first / last).pow(time)) }
+
+  widening = (last - first) * (last + first)
+  start = -((widening + @screens * @screens) / (2.0 * first * @screens)).asinh()
+  end = -((widening - @screens * @screens) / (2.0 * last * @screens)).asinh()
+  done = (end - start) * time
+  width = first * start.cosh() / (start + done).cosh()
+  (first / @screens * done.sinh() / (start + done).cosh(), 1.0 / width)
+}
+
+// With north up, passing a pole spins the view by up to half a turn in almost no distance. So the
+// way is measured in degrees of arc plus degrees of spin, which slows the flight down to turn.
+fn Flight.upright_center(self, part: F64) -> Place {
+  spin = shorter_turn(@from.center.longitude, @to.center.longitude)
+  goal = (@arc.to_degrees() + spin.abs()) * part
+
+  // Both grow steadily along the arc, so a bisection finds where their sum reaches the goal.
+  var low = 0.0, high = 1.0
+  for _ in 0..53 {
+    middle = (low + high) / 2.0
+    spun = min(shorter_turn(@from.center.longitude, @place_at(middle).longitude).abs(), spin.abs())
+    if @arc.to_degrees() * middle + spun <= goal { low = middle } else { high = middle }
+  }
+
+  // On the pole itself the arc has no longitude, so the spin is whatever the arc left of the goal.
+  spun = goal - @arc.to_degrees() * low
+  Place {
+    latitude: @place_at(low).latitude,
+    longitude: @from.center.longitude + spun * spin.sign(),
+  }
+}
+
+fn Flight.place_at(self, part: F64) -> Place {
+  place_toward(@travel(part).rotate(@from.center.direction()))
+}

@@ -1,0 +1,106 @@
+import globe { Globe, Options, View }
+import random
+import ../src/helpers { any_camera, any_place, from_middle, place, screen }
+import ./hand { any_globe, turn_between }
+
+// Flies for a second, and returns the view at the start and after each of 200 frames.
+fn flown(edit earth: Globe, to: View) -> List<View> {
+  earth.fly_to_view(to, 7s, 1s)
+  var views = List<View>()
+  for frame in 0..=200 { views.push(earth.advance(7s + 5ms * frame)) }
+  views
+}
+
+fn turns_of(views: [View]) -> List<F64> {
+  List.filled_by(views.size - 1, i => turn_between(views[i], views[i + 1]))
+}
+
+test "a flight keeps to the shorter arc, never turns back, and arrives exactly" (seed: u32) {
+  var rng = random.new(seed), earth = any_globe(edit rng, north_up: rng.chance(0.5))
+  from = earth.view().center
+  to = any_camera(edit rng).view
+  var done = 0.0
+  for view in flown(edit earth, to) {
+    gone = from.degrees_to(view.center)
+    expect (gone + view.center.degrees_to(to.center)).is_near(from.degrees_to(to.center), 1e-9)
+    expect gone >= done - 1e-9
+    done = gone
+  }
+
+  expect earth.view()
+    == View { ..to, heading: if earth.options().north_up { 0.0 } else { to.heading } }
+  expect not earth.is_moving()
+}
+
+test "a flight is smooth, and with north up it spins no more than half a turn" (seed: u32) {
+  var rng = random.new(seed), earth = any_globe(edit rng, north_up: rng.chance(0.5))
+  earth.jump_to(View { ..earth.view(), zoom: 1.0 })
+  views = flown(edit earth, View { center: any_place(edit rng), heading: 360.0 * rng.float() })
+  turns = turns_of(views)
+  expect turns.all(turn => turn < 4.0) and turns[0] < 0.05 and turns[199] < 0.05
+
+  var spin = 0.0
+  for i in 1..views.size {
+    change = (views[i].center.longitude - views[i - 1].center.longitude).abs()
+    spin += min(change, 360.0 - change)
+  }
+
+  if earth.options().north_up { expect spin <= 180.0 + 1e-9 }
+}
+
+test "a flight across the seam goes the short way" {
+  var earth =
+    Globe(screen, Options { north_up: each(false, true) }, View { center: place(0.0, 175.0) })
+  views = flown(edit earth, View { center: place(0.0, each(-175.0, 185.0, 905.0)) })
+  expect turns_of(views).sum().is_near(10.0, 1e-9)
+}
+
+test "with north up, a flight over a pole slows down to turn around" {
+  var earth = Globe(screen, Options {}, View { center: place(80.0, 0.0) })
+  views = flown(edit earth, View { center: place(80.0, each(180.0, 179.999, -179.0)) })
+  expect turns_of(views).all(turn => turn < 1.6)
+  expect views[100].center.latitude > 89.9 and views[100].center.longitude.abs().is_near(90.0, 0.6)
+}
+
+test "a flight to the opposite place keeps away from the poles" {
+  latitude = each(0.0, 40.0)
+  var earth =
+    Globe(screen, Options { north_up: each(false, true) }, View { center: place(latitude, 10.0) })
+  views = flown(edit earth, View { center: place(-latitude, -170.0) })
+  expect views.all(view => view.center.latitude.abs() <= latitude + 1e-9)
+  expect turns_of(views).all(turn => turn < 2.5)
+}
+
+test "a long flight pulls back, and one on the spot only zooms" {
+  var earth = Globe(screen, Options {}, View { zoom: 500.0 })
+  views = flown(edit earth, View { center: place(0.0, 90.0), zoom: 500.0 })
+  expect 1.0 <= views[100].zoom < 3.0 and views[1].zoom > 495.0 and views[199].zoom > 495.0
+
+  closer = flown(edit earth, View { center: place(0.0, 90.0), zoom: 5.0 })
+  expect closer[100].zoom.is_near(50.0, 1e-9) and turns_of(closer).sum() < 1e-9
+}
+
+test "a flight skirts a latitude limit" {
+  var earth = Globe(screen, Options { max_latitude: 60.0 }, View { center: place(50.0, 0.0) })
+  views = flown(edit earth, View { center: place(70.0, 170.0) })
+  expect views[100].center.latitude == 60.0 and views[200].center == place(60.0, 170.0)
+  expect turns_of(views).all(turn => turn < 2.5)
+}
+
+test "a flight takes over from a drag, and a press takes over from a flight" {
+  var earth = Globe(screen, Options {}, View { zoom: 2.0 })
+  earth.pointer_down(1, from_middle(0.0, 0.0), 0s)
+  earth.fly_to(place(0.0, 90.0), 0s)
+  earth.pointer_move(1, from_middle(0.0, 50.0), 10ms)
+  earth.pointer_up(1, 20ms)
+  seen = earth.advance(750ms)
+  expect seen.center.degrees_to(place(0.0, 45.0)) < 1e-9
+  earth.pointer_down(1, from_middle(0.0, 0.0), 760ms)
+  expect earth.advance(5s) == seen
+}
+
+test "a flight that takes no time arrives at once, with the zoom that it had" {
+  var earth = Globe(screen, Options {}, View { zoom: 2.0 })
+  earth.fly_to(place(10.0, 20.0), 0s, 0s)
+  expect earth.view() == View { center: place(10.0, 20.0), zoom: 2.0 } and not earth.is_moving()
+}
