@@ -1,0 +1,14 @@
+fn is_at(earth: Globe, place: Place, point: Point) -> Bool {
+  earth.to_screen(place) is :visible(drawn) and (drawn.x - point.x).hypot(drawn.y - point.y) < 1e-6
+}
+
+test "each scene shows what its caption says" {
+  [grabbed, dragged, coasted, flown, pinched, within] = play() else panic("there are six scenes")
+  expect is_at(grabbed.earth, accra, grabbed.fingers[0])
+  expect is_at(dragged.earth, accra, dragged.fingers[0])
+  expect coasted.earth.view().center.longitude < dragged.earth.view().center.longitude - 30.0
+  expect flown.earth.view().center == auckland and flown.earth.to_screen(accra) is :hidden
+  expect is_at(pinched.earth, auckland, pinched.fingers[0]) and pinched.earth.view().zoom > 2.0
+  expect within.earth.frame().rim is none
+  expect panel(flown, 0.0, 0.0).text().contains(">Suva<")
+}
