@@ -1,0 +1,29 @@
+// Calls the package as a web page would.
+import assert from "node:assert/strict";
+import { Globe, InvalidArgument, Place } from "../dist/js/index.js";
+
+const earth = new Globe({ width: 800, height: 600 });
+const held = earth.placeAt({ x: 400, y: 300 });
+
+// A browser's times are milliseconds with a fraction.
+earth.pointerDown(7, { x: 400, y: 300 }, 1000.1);
+earth.pointerMove(7, { x: 550, y: 300 }, 1100.2999999970198);
+assert.ok(Math.abs(earth.toScreen(held).value.x - 550) < 1e-6);
+assert.ok(Math.abs(earth.view().center.longitude + 30) < 1e-9);
+
+earth.pointerUp(7, 1104.7);
+assert.ok(earth.isMoving());
+earth.advance(9000.5);
+assert.equal(earth.toScreen(held), "hidden");
+assert.ok(!earth.isMoving());
+
+const suva = { latitude: -18.1, longitude: 178.4 };
+earth.flyTo(suva, 9000.5);
+assert.equal(Place.degreesTo(earth.advance(11000).center, suva), 0);
+
+// A bad number is refused, and the globe carries on.
+assert.throws(() => earth.pointerDown(7, { x: NaN, y: 0 }, 0), InvalidArgument);
+assert.throws(() => earth.flyTo({ latitude: 91, longitude: 0 }, 0), InvalidArgument);
+assert.throws(() => earth.zoomAt({ x: 0, y: 0 }, 0), InvalidArgument);
+assert.throws(() => earth.setOptions({ minZoom: 3, maxZoom: 2 }), InvalidArgument);
+assert.deepEqual(earth.view().center, suva);
