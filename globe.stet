@@ -213,13 +213,16 @@ export fn Globe.jump_to(edit self, view: View) {
   @show(view)
 }
 
+// Passing the same size again changes nothing, so it's fine to call this on every frame.
 export fn Globe.resize(edit self, viewport: Viewport) {
+  if viewport == @camera.viewport { return }
   @camera = Camera(@options.lens, @options.is_mirrored, viewport, @camera.view)
   @gesture.regrip()
 }
 
-// This ends any movement, but pointers that are down carry on.
+// Different options end any movement, but pointers that are down carry on.
 export fn Globe.set_options(edit self, options: Options) {
+  if options == @options { return }
   self = Globe { ..Globe(@camera.viewport, options, @camera.view), gesture: @gesture }
   @gesture.regrip()
 }

@@ -116,3 +116,12 @@ test "a press catches the sphere where it was last seen" {
   earth.pointer_up(1, 320ms)
   expect earth.advance(5s) == seen
 }
+
+test "passing the same viewport and options on every frame doesn't spoil a throw" {
+  var earth = Globe(screen), plain = thrown(Options {})
+  swipe(edit earth, from_middle(15.0, 0.0), from_middle(-15.0, 0.0))
+  earth.resize(screen)
+  earth.pointer_up(1, 100ms)
+  earth.set_options(Options {})
+  expect earth.advance(5s) == plain.advance(5s)
+}

@@ -83,3 +83,13 @@ test "a second press of the same pointer starts a new drag" {
   earth.pointer_move(1, from_middle(0.0, 70.0), 0s)
   expect miss(earth, held, from_middle(0.0, 70.0)) < 1e-6
 }
+
+test "a resize during a drag takes hold of what is then under the pointer" {
+  var earth = Globe(screen, Options { north_up: each(false, true) })
+  earth.pointer_down(1, from_middle(0.0, 0.0), 0s)
+  earth.pointer_move(1, from_middle(50.0, 0.0), 0s)
+  earth.resize(globe.Viewport { width: 1000.0, height: 700.0 })
+  held = earth.place_at(from_middle(50.0, 0.0)) else panic("that's on the sphere")
+  earth.pointer_move(1, from_middle(90.0, 30.0), 0s)
+  expect miss(earth, held, from_middle(90.0, 30.0)) < 1e-6
+}
