@@ -29,8 +29,12 @@ pub fn wrapped(angle: Degrees) -> F64 {
 // Returns the turn from one longitude or heading to another, by the shorter way around.
 pub fn shorter_turn(from: Degrees, to: Degrees) -> F64 {
   claim result.abs() <= 180.0
+  claim if -180.0 <= from < 180.0 and -180.0 <= to < 180.0 {
+    result == to - from or result == to - from - 360.0 or result == to - from + 360.0
+  }
 
-  wrapped(wrapped(to) - wrapped(from))
+  turn = wrapped(to) - wrapped(from)
+  if turn < -180.0 { turn + 360.0 } else if turn >= 180.0 { turn - 360.0 } else { turn }
 }
 
 // Returns the angle between two places along the shorter arc, in degrees.
