@@ -5,6 +5,8 @@
 - **Which wins at a pole, the grip or the steady view?** With north up, holding a place right beside
   a pole, or pulling one across it, would take a sudden half turn. That counts as a flip, so the
   place slips instead.
+- **Should a sideways drag tilt the view when north is up?** Away from the equator, an exact grip
+  needs it to, and a long one ends up looking at the pole. The spec puts the grip first, so it does.
 - **What does a flight do when the shorter arc crosses a pole and north is up?** It keeps to the
   arc, and slows down at the pole to turn around smoothly.
 
@@ -16,3 +18,19 @@
 5. The view never jumps: not at the rim, nor when a finger lands or lifts, nor when I catch it.
 6. A coast comes to rest, and it moves the same way at any frame rate.
 7. Nothing that I do takes the view outside its limits, or turns it into NaN.
+
+## Other rules that a user would notice
+- Zooming magnifies the picture, and doesn't move the eye of a perspective lens.
+- A viewport that is less than a pixel across counts as one pixel.
+- A pointer that comes down off the rim rolls the sphere, and takes hold when it reaches the surface.
+  A pinch that starts there takes hold once it's within 80% of the rim.
+- A third finger does nothing until one of the first two lifts.
+- A coast takes its speed from the drag's last 100 ms, up to two turns a second. There's none if the
+  pointer rested for over 60 ms, moved under 30 pixels a second, or was in a pinch in the last 100 ms.
+- With north up, a coast that reaches a latitude limit stops tilting, and goes on spinning.
+- A long flight pulls back on the way, but not beyond zoom 1 or the wider of its two ends.
+- A flight to the exact opposite place sets off east or west, and not over a pole.
+- A flight whose arc would cross a latitude limit follows the limit there instead.
+- A flight, a jump or `stop` drops the pointers that are down, until they're pressed again.
+- A wheel zoom or a change of options ends a coast or a flight. Turning north up on snaps to it.
+- A time that is earlier than one already seen doesn't move the view back.
