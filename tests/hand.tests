@@ -41,6 +41,11 @@ pub fn line(from: Point, to: Point, steps: Size) -> List<Point> {
   })
 }
 
+// Does the same in equal moves of about this many pixels.
+pub fn line_by(from: Point, to: Point, pixels: F64) -> List<Point> {
+  line(from, to, ((to.x - from.x).hypot(to.y - from.y) / pixels).round().to_int_clamped(1, 10_000))
+}
+
 // Moves a pointer through some points, and returns the degrees that the view turned at each.
 pub fn slide(edit earth: Globe, id: Int, path: [Point]) -> List<F64> {
   var turns = List<F64>()
