@@ -1,8 +1,9 @@
 // Drags with north up that go out and come back.
 
 import globe { Globe, Lens, Options, Place, Point, View }
-import ../src/helpers { from_middle, place, screen }
-import ./hand { line_by, miss, turn_between }
+import random { Rng }
+import ../src/helpers { between, from_middle, place, screen }
+import ./hand { any_point_on, line_by, miss, turn_between }
 
 const middle = Point { x: 400.0, y: 300.0 }
 
@@ -12,11 +13,37 @@ type Hand { earth: Globe, fingers: List<Point>, at: Point, held: Place, start: V
 const one_finger: List<Point> = [Point { x: 0.0, y: 0.0 }]
 const two_fingers: List<Point> = [Point { x: -50.0, y: 0.0 }, Point { x: 50.0, y: 0.0 }]
 
+const outside_lenses: List<Lens> = [:orthographic, :perspective(1.5), :perspective(3.0)]
+
 // What one move did: the degrees that the view turned, and that its latitude rose.
 data Move { turn: F64, tilt: F64 }
 
 fn looking_at(latitude: F64, options: Options = Options {}) -> Globe {
   Globe(screen, options, View { center: place(latitude, 0.0) })
+}
+
+// Half of these have latitude limits.
+fn any_upright(edit rng: Rng, lenses: [Lens]) -> Globe {
+  (a, b) = (between(edit rng, -90.0, 90.0), between(edit rng, -90.0, 90.0))
+  (min_latitude, max_latitude) = if rng.chance(0.5) {
+    (min(a, b), max(a, b))
+  } else {
+    (-90.0, 90.0)
+  }
+
+  lens = lenses[rng.below(lenses.size)]
+  options = Options { lens, is_mirrored: rng.chance(0.5), min_latitude, max_latitude }
+  center = place(between(edit rng, min_latitude, max_latitude), between(edit rng, -180.0, 180.0))
+  Globe(screen, options, View { center })
+}
+
+fn any_fingers(edit rng: Rng) -> List<Point> {
+  if rng.chance(0.5) { one_finger } else { two_fingers }
+}
+
+// Returns the point that is this many pixels from the middle, in a direction given in degrees.
+fn around(radius: F64, degrees: F64) -> Point {
+  from_middle(radius * degrees.to_radians().cos(), radius * degrees.to_radians().sin())
 }
 
 fn Hand.new(take earth: Globe, at: Point, fingers: [Point] = one_finger) -> Hand {
@@ -76,4 +103,45 @@ test "a drag that comes back by another route catches up gently" {
   }
 
   hand.expect_back()
+}
+
+test "no move of a straight drag over the rim turns further coming back than going out" (
+  seed: u32,
+) {
+  var rng = random.new(seed)
+  earth = any_upright(edit rng, outside_lenses)
+  start = any_point_on(earth, edit rng, 0.999)
+  var hand = Hand(earth, start, any_fingers(edit rng))
+  out = hand.go(around(between(edit rng, 310.0, 700.0), between(edit rng, 0.0, 360.0)))
+  for i, back in hand.go(start).reversed() { expect back.turn <= out[i].turn + 5.0 }
+}
+
+test "up and down the middle, at any speeds, the view never tilts against the pointer" (seed: u32) {
+  var rng = random.new(seed)
+  earth = any_upright(edit rng, outside_lenses)
+  var hand = Hand(earth, from_middle(0.0, between(edit rng, -299.0, 299.0)), any_fingers(edit rng))
+
+  // Two fingers that took turns at a long move would be a pinch.
+  speeds = if hand.fingers.size == 1 { [1.0, 10.0, 70.0, 2000.0] } else { [1.0, 3.0, 7.0, 10.0] }
+  for _ in 0..4 {
+    to = from_middle(0.0, between(edit rng, -900.0, 900.0))
+    down = 1.0.copysign(to.y - hand.at.y)
+    expect hand.go(to, speeds[rng.below(4)]).all(move => move.tilt * down > -1e-9)
+  }
+}
+
+test "a place that comes back over the rim by another route catches up without a jump" (seed: u32) {
+  var rng = random.new(seed)
+  earth = any_upright(edit rng, outside_lenses)
+  var hand = Hand(earth, any_point_on(earth, edit rng, 0.3))
+  (radius, leaves) = (between(edit rng, 330.0, 500.0), between(edit rng, 0.0, 360.0))
+  sweep = between(edit rng, 30.0, 330.0)
+  for step in 0..=10 {
+    _ = hand.go(around(radius, leaves + sweep * F64(step) / 10.0))
+  }
+
+  for point in line_by(hand.at, middle, 10.0) {
+    expect hand.move(point).turn <= 15.0
+    if miss(hand.earth, hand.held, point) < 1e-6 { break }
+  }
 }
