@@ -1,25 +1,25 @@
 # Notes
 
 ## Open questions
-- **What is the tolerance?** The spec gives no number. It is taken to be one pixel.
-- **Which wins at a pole, the grip or the steady view?** With north up, holding a place right beside
-  a pole, or pulling one across it, would take a sudden half turn. That counts as a flip, so the
-  place slips instead.
-- **Should a sideways drag tilt the view when north is up?** Away from the equator, an exact grip
-  needs it to, and a long one ends up looking at the pole. The spec puts the grip first, so it does.
-- **What does a flight do when the shorter arc crosses a pole and north is up?** It keeps to the
-  arc, and slows down at the pole to turn around smoothly.
+None.
 
 ## Rules that must always hold
 1. The place that I grabbed stays under my pointer, wherever the limits allow.
 2. With north held up, the view never flips over a pole.
 3. A place beyond the horizon is reported as hidden, and any other is where the screen shows it.
 4. Crossing the longitude seam never causes a long spin, and a flight takes the shorter arc.
-5. The view never jumps: not at the rim, nor when a finger lands or lifts, nor when I catch it.
+5. The view never jumps: not at the rim, going out or coming back, at an ordinary speed of the hand
+   as well as a slow one; nor when a finger lands or lifts; nor when I catch it.
 6. A coast comes to rest, and it moves the same way at any frame rate.
 7. Nothing that I do takes the view outside its limits, or turns it into NaN.
 
 ## Other rules that a user would notice
+- The tolerance of the grip is one pixel.
+- With north up, a steady view wins over the grip at a pole. Holding a place right beside one, or
+  pulling it across, would take a sudden half turn, so the place slips instead.
+- With north up, a sideways drag tilts the view if that's what it takes to keep the grip.
+- With north up, a drag straight up or down the middle of a globe never tilts the view against the
+  pointer. At a latitude limit the view waits until the pointer is back, even off the rim.
 - Zooming magnifies the picture, and doesn't move the eye of a perspective lens.
 - A viewport that is less than a pixel across counts as one pixel.
 - A pointer that comes down off the rim rolls the sphere, and takes hold when it reaches the surface.
@@ -30,6 +30,7 @@
 - With north up, a coast that reaches a latitude limit stops tilting, and goes on spinning.
 - A long flight pulls back on the way, but not beyond zoom 1 or the wider of its two ends.
 - A flight to the exact opposite place sets off east or west, and not over a pole.
+- With north up, a flight over a pole keeps to its arc, and slows down there to turn around.
 - A flight whose arc would cross a latitude limit follows the limit there instead.
 - A flight, a jump or `stop` drops the pointers that are down, until they're pressed again.
 - A wheel zoom or a change of options ends a coast or a flight. Turning north up on snaps to it.

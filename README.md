@@ -88,7 +88,9 @@ demo/main.stet plays some gestures, and draws them as a storyboard.
 The grip is exact, or within a pixel in the last two pixels before the rim, apart from these limits.
 A dragged place catches up with the pointer once that is moving within them again.
 
-- **Off the rim,** the sphere rolls on, and eases down to the rate of a drag in the middle.
+- **Off the rim,** the sphere rolls on, and eases down to the rate of a drag in the middle. With
+  north up, the place then catches up at no more than five times that rate, or as fast as the sphere
+  rolls at the rim, until it's held within 80% of the rim.
 - **With north up, some points are out of reach.** The tilt stops at a pole or a latitude limit, a
   place can't go further sideways than its parallel does, and it isn't swung across a pole.
 - **With north up, a pixel can only turn the view so far.** `max_gain` sets that. It mostly shows

@@ -11,6 +11,7 @@ import ./src/coast { Coast }
 import ./src/drag
 import ./src/flight { Flight }
 import ./src/gesture { Gesture }
+import ./src/grip { Grip }
 import ./src/lens
 import ./src/options
 import ./src/sphere
@@ -177,8 +178,8 @@ export fn Globe.zoom_at(edit self, point: Point, factor: F64) {
   zoom = @options.limit_zoom(@camera.view.zoom * factor)
   offset = @camera.offset_of(point)
   stays_on = @camera.showing(View { ..@camera.view, zoom }).is_on_sphere(offset)
-  held = if stays_on { @camera.place_at(offset) } else { none }
-  @show(drag.zoomed(@camera, @options, held, offset, offset, zoom))
+  var held = if stays_on { Grip.at(@camera, offset) } else { none }
+  @show(drag.zoomed(@camera, @options, edit held, offset, offset, zoom))
   @motion = none
   @gesture.regrip()
 }

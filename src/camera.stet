@@ -84,6 +84,9 @@ pub fn Camera.is_on_sphere(self, offset: Offset) -> Bool {
   offset.length() <= rim
 }
 
+// Whether an offset is clear of the rim, where a pixel covers so much of the surface.
+pub fn Camera.is_well_inside(self, offset: Offset) -> Bool { @is_on_sphere(offset / 0.8) }
+
 // Returns a place's direction relative to the viewer.
 pub fn Camera.seen(self, place: Place) -> Vector { @to_viewer.rotate(place.direction()) }
 

@@ -8,7 +8,7 @@ import vectors { vec3 }
 import extra/space
 import ./camera { Camera, View, view_of }
 import ./options { Options }
-import ./sphere { Vector, shorter_turn }
+import ./sphere { Vector }
 import ./upright
 
 // The speed is the average over this much of the drag's end.
@@ -67,8 +67,8 @@ fn turn_between(options: Options, before: View, after: View) -> Vector {
     return before.rotation().inverse().times(after.rotation()).to_rotation_vector()
   }
 
-  spin = shorter_turn(before.center.longitude, after.center.longitude)
-  vec3(spin.to_radians(), (after.center.latitude - before.center.latitude).to_radians(), 0.0)
+  turn = upright.turn_between(before, after)
+  vec3(turn.x.to_radians(), turn.y.to_radians(), 0.0)
 }
 
 // Returns the coast that follows a release, or none if the sphere wasn't thrown.

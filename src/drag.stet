@@ -2,6 +2,7 @@
 
 import extra/space
 import ./camera { Camera, Rotation, View, Zoom, direction_along, view_of }
+import ./grip { Grip }
 import ./lens { Offset }
 import ./options { Options }
 import ./rim
@@ -10,6 +11,8 @@ import ./upright
 
 // One move of a pointer.
 pub data Pull {
+  from: Offset,
+  to: Offset,
   from_arc: Offset,
   to_arc: Offset,
   // The radians that the sphere may turn, beyond what a plain roll from one arc to the other takes.
@@ -19,6 +22,8 @@ pub data Pull {
 
 pub fn Pull.new(camera: Camera, options: Options, from: Offset, to: Offset) -> Pull {
   Pull {
+    from,
+    to,
     from_arc: rim.arc_at(camera, from),
     to_arc: rim.arc_at(camera, to),
     allowance: allowance_for(camera, options, (to - from).length()),
@@ -33,13 +38,19 @@ pub fn allowance_for(camera: Camera, options: Options, pixels: F64) -> F64 {
 pub fn Pull.roll(self) -> Offset { @to_arc - @from_arc }
 
 // Returns the view after a pointer has moved. If it holds no place, the sphere just rolls along.
-pub fn dragged(camera: Camera, options: Options, held: Place?, from: Offset, to: Offset) -> View {
+pub fn dragged(
+  camera: Camera,
+  options: Options,
+  edit held: Grip?,
+  from: Offset,
+  to: Offset,
+) -> View {
   pull = Pull(camera, options, from, to)
-  if not options.north_up { return freely(camera, held, pull) }
-  if held is some(place) and camera.is_on_sphere(to) {
-    upright.holding(camera, options, place, pull)
+  if not options.north_up { return freely(camera, held?.place, pull) }
+  if edit held is some(grip) {
+    grip.moved(camera, options, pull)
   } else {
-    upright.turned(camera.view, options, -pull.roll().map(angle => angle.to_degrees()))
+    upright.turned(camera.view, options, upright.rolling(pull))
   }
 }
 
@@ -48,13 +59,13 @@ pub fn dragged(camera: Camera, options: Options, held: Place?, from: Offset, to:
 pub fn zoomed(
   camera: Camera,
   options: Options,
-  held: Place?,
+  edit held: Grip?,
   from: Offset,
   to: Offset,
   zoom: Zoom,
 ) -> View {
   start = if held is none { from } else { from * (zoom / camera.view.zoom) }
-  dragged(camera.showing(View { ..camera.view, zoom }), options, held, start, to)
+  dragged(camera.showing(View { ..camera.view, zoom }), options, edit held, start, to)
 }
 
 fn freely(camera: Camera, held: Place?, pull: Pull) -> View {

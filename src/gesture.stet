@@ -3,9 +3,9 @@
 import ./camera { Camera, Point, View }
 import ./coast { Coast, Trail }
 import ./drag
+import ./grip { Grip }
 import ./options { Options }
 import ./pinch { Fingers, Pinch }
-import ./sphere { Place }
 
 // Two fingers never lift at quite the same moment. For this long after the first, the second is
 // taken to be ending the pinch, and not throwing the sphere.
@@ -17,7 +17,7 @@ pub type Gesture {
   // In the order that they came down. Only the first two steer.
   pointers: List<Pointer>,
   // While this is none, each move grabs the place that it starts from, if that's on the sphere.
-  held: Place?,
+  held: Grip?,
   pinch: Pinch?,
   trail: Trail,
   pinch_ended: Duration?,
@@ -74,8 +74,8 @@ pub fn Gesture.move(
 
   (from, to) = (camera.offset_of(before), camera.offset_of(point))
   if @pointers.size == 1 {
-    @held = @held else camera.place_at(from)
-    view = drag.dragged(camera, options, @held, from, to)
+    if @held is none { @held = Grip.at(camera, from) }
+    view = drag.dragged(camera, options, edit @held, from, to)
     @trail.add(options, camera.view, view, (to - from).length(), now)
     return view
   }
@@ -91,7 +91,7 @@ pub fn Gesture.move(
     Fingers { ..fingers, second: from }
   }
 
-  var pinch = @pinch else Pinch(camera, earlier)
+  var pinch = @pinch.take() else Pinch(camera, earlier)
   view = pinch.move(camera, options, earlier, fingers)
   @pinch = pinch
   view

@@ -8,6 +8,7 @@ import vectors { vec3 }
 import extra/space
 import ./camera { Camera, Rotation, View, Zoom, direction_along, view_of }
 import ./drag
+import ./grip { Grip }
 import ./lens { Offset }
 import ./options { Options }
 import ./rim
@@ -28,36 +29,34 @@ fn Fingers.places(self, camera: Camera) -> (Place, Place)? {
   (try camera.place_at(@first), try camera.place_at(@second))
 }
 
-// A pinch that began off the rim only takes hold here. If it caught the very edge of a globe that
-// was growing under it, it would wrench that edge around.
-fn is_well_inside(camera: Camera, offset: Offset) -> Bool { camera.is_on_sphere(offset / 0.8) }
-
 pub type Pinch {
   // Fingers report their moves one at a time, so a pan spreads and narrows them by turns. Zooming
   // by each move's ratio would creep away from a zoom limit.
   zoom_per_pixel: F64,
-  middle: Place?,
+  middle: Grip?,
   ends: (Place, Place)?,
 }
 
 pub fn Pinch.new(camera: Camera, fingers: Fingers) -> Pinch {
   Pinch {
     zoom_per_pixel: camera.view.zoom / fingers.spread(),
-    middle: camera.place_at(fingers.middle()),
+    middle: Grip.at(camera, fingers.middle()),
     ends: fingers.places(camera),
   }
 }
 
 pub fn Pinch.move(edit self, camera: Camera, options: Options, from: Fingers, to: Fingers) -> View {
-  if @middle is none and is_well_inside(camera, from.middle()) {
-    @middle = camera.place_at(from.middle())
+  // A pinch that began off the rim only takes hold well inside it. If it caught the very edge of a
+  // globe that was growing under it, it would wrench that edge around.
+  if @middle is none and camera.is_well_inside(from.middle()) {
+    @middle = Grip.at(camera, from.middle())
   }
 
   zoom = options.limit_zoom(@zoom_per_pixel * to.spread())
-  zoomed = drag.zoomed(camera, options, @middle, from.middle(), to.middle(), zoom)
+  zoomed = drag.zoomed(camera, options, edit @middle, from.middle(), to.middle(), zoom)
   if options.north_up { return zoomed }
 
-  if @ends is none and is_well_inside(camera, from.first) and is_well_inside(camera, from.second) {
+  if @ends is none and camera.is_well_inside(from.first) and camera.is_well_inside(from.second) {
     @ends = from.places(camera)
   }
 
@@ -72,7 +71,7 @@ pub fn Pinch.move(edit self, camera: Camera, options: Options, from: Fingers, to
   most = (options.max_gain * travel / min(from.spread(), to.spread())).exp()
   view = view_of(rough.rotation().times(turn), exact.zoom.clamp(zoom / most, zoom * most))
   @zoom_per_pixel = view.zoom / to.spread()
-  @middle = camera.showing(view).place_at(to.middle())
+  @middle = Grip.at(camera.showing(view), to.middle())
   view
 }
 

@@ -12,6 +12,9 @@ import ./lens { Offset }
 import ./options { Options }
 import ./sphere { Place, Vector, shorter_turn, wrapped }
 
+// A parallel passes the pointer's x twice: on the viewer's side of the pole, and past it.
+pub type Side = near | far
+
 // A way to view the held place.
 data Stance {
   // How far east of the view's middle the place is. Beyond 90 either way, it's past the pole.
@@ -29,17 +32,41 @@ pub fn turned(view: View, options: Options, turn: Offset) -> View {
   View { ..view, center: Place { latitude, longitude: wrapped(view.center.longitude + turn.x) } }
 }
 
+// Returns the spin and the tilt from one view to another.
+pub fn turn_between(from: View, to: View) -> Offset {
+  spin = shorter_turn(from.center.longitude, to.center.longitude)
+  vec2(spin, to.center.latitude - from.center.latitude)
+}
+
+// Returns the spin and the tilt that just roll the sphere along with the pointer.
+pub fn rolling(pull: Pull) -> Offset { -pull.roll().map(angle => angle.to_degrees()) }
+
+pub fn side_of(view: View, place: Place) -> Side { side_at(stance_in(view, place).east) }
+
+// Whether a place is exactly where a pointer aims.
+pub fn is_held(view: View, place: Place, arc: Offset) -> Bool {
+  (view.rotation().rotate(direction_along(arc)) - place.direction()).length() < 1e-9
+}
+
+// If a view is waiting at a latitude limit, returns how much further it would have to tilt to bring
+// a place level with the pointer.
+pub fn overshoot(view: View, options: Options, place: Place, arc: Offset) -> F64 {
+  now = stance_in(view, place)
+  level = stance_at(place, direction_along(arc), now, now.east).latitude
+  if options.limit_latitude(level) == now.latitude { level - now.latitude } else { 0.0 }
+}
+
 // Returns the view that has a place under the pointer, or that comes as near as the limits allow.
-pub fn holding(camera: Camera, options: Options, place: Place, pull: Pull) -> View {
-  center = camera.view.center
-  now = Stance { east: shorter_turn(center.longitude, place.longitude), latitude: center.latitude }
+// Unless a side is given, the place may go around the pole.
+pub fn holding(camera: Camera, options: Options, place: Place, pull: Pull, side: Side?) -> View {
+  now = stance_in(camera.view, place)
   aim = direction_along(pull.to_arc)
   most = largest_turn(camera, options, place, pull)
 
   // The tilt goes with the spin that is really made, so the place keeps to the pointer's height
   // even while the spin falls behind.
-  spin =
-    shorter_turn(wanted_east(camera, options, place, aim, now), now.east).clamp(-most.x, most.x)
+  east = wanted_east(camera, options, place, aim, now, side)
+  spin = shorter_turn(east, now.east).clamp(-most.x, most.x)
   tilt = stance_at(place, aim, now, now.east - spin).latitude - now.latitude
   turned(camera.view, options, vec2(spin, tilt.clamp(-most.y, most.y)))
 }
@@ -55,23 +82,29 @@ fn largest_turn(camera: Camera, options: Options, place: Place, pull: Pull) -> O
 }
 
 // Returns how far east of the view's middle the place should be.
-fn wanted_east(camera: Camera, options: Options, place: Place, aim: Vector, now: Stance) -> F64 {
-  // The parallel passes the pointer's x twice, once on each side of the pole. If it doesn't reach
-  // that far, both of these are its widest point.
+fn wanted_east(
+  camera: Camera,
+  options: Options,
+  place: Place,
+  aim: Vector,
+  now: Stance,
+  side: Side?,
+) -> F64 {
+  // If the parallel doesn't reach the pointer's x, both sides give its widest point.
   radius = space.direction_from_degrees<F64>(place.latitude).x
   depth = max((radius - aim.x) * (radius + aim.x), 0.0).sqrt()
-  own_depth = if is_past_pole(now.east) { -depth } else { depth }
+  own_depth = if (side else side_at(now.east)) == :far { -depth } else { depth }
   own = stance_at(place, aim, now, aim.x.atan2(own_depth).to_degrees())
   other = stance_at(place, aim, now, aim.x.atan2(-own_depth).to_degrees())
 
-  if other.is_within(options) and other.effort_from(now) < own.effort_from(now) {
+  if side is none and other.is_within(options) and other.effort_from(now) < own.effort_from(now) {
     return other.east
   }
 
   if own.is_within(options) { return own.east }
 
   // A place that has rolled over the horizon isn't seen to be past the pole, so it may come around.
-  if camera.to_screen(place) is :hidden { return aim.x.atan2(depth).to_degrees() }
+  if side is none and camera.to_screen(place) is :hidden { return aim.x.atan2(depth).to_degrees() }
 
   // The tilt has reached its limit, so the nearest that the place can get is the pointer's
   // meridian. But following that around a close pass by the pole, or across it, would be a flip.
@@ -79,7 +112,7 @@ fn wanted_east(camera: Camera, options: Options, place: Place, aim: Vector, now:
   from_axis = vec2(aim.z * stop.x - aim.y * stop.y, aim.x)
   if from_axis.length() < radius / 2.0 { return now.east }
   east = space.angle_of(from_axis).to_degrees()
-  is_across = is_past_pole(east) != is_past_pole(now.east)
+  is_across = side_at(east) != side_at(now.east)
   if is_across and shorter_turn(now.east, east).abs() > 90.0 { now.east } else { east }
 }
 
@@ -87,10 +120,25 @@ fn wanted_east(camera: Camera, options: Options, place: Place, aim: Vector, now:
 fn stance_at(place: Place, aim: Vector, now: Stance, east: F64) -> Stance {
   direction = Place { ..place, longitude: east }.direction()
   latitude = (direction.z.atan2(direction.x) - aim.y.atan2(aim.z)).to_degrees()
+
+  // This can't wrap around while the aim is within a quarter turn of the middle, and taking the
+  // shorter turn there could tilt the view against the pointer.
+  if aim.z > 0.0 { return Stance { east, latitude } }
   Stance { east, latitude: now.latitude + shorter_turn(now.latitude, latitude) }
 }
 
-fn is_past_pole(east: F64) -> Bool { east.abs() > 90.0 }
+fn stance_in(view: View, place: Place) -> Stance {
+  Stance {
+    east: shorter_turn(view.center.longitude, place.longitude),
+    latitude: view.center.latitude,
+  }
+}
+
+// A place that's out of reach waits at the widest point. That's the near side, however it's
+// rounded.
+fn side_at(east: F64) -> Side {
+  if east.abs() > 90.0 + 1e-9 { :far } else { :near }
+}
 
 fn Stance.is_within(self, options: Options) -> Bool {
   options.min_latitude <= @latitude <= options.max_latitude
