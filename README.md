@@ -98,6 +98,11 @@ A dragged place catches up with the pointer once that is moving within them agai
 - **A pinch with north up** holds the place between the fingers. A free sphere holds both fingers'
   places, except at a zoom limit, off the rim, or toward the edge of a wide view from within.
 
+## Coming back, with north up
+A pointer that has left the sphere and comes back along the way it went, or within 20 pixels of it,
+takes the view back through the views that it had on the way out. The drag remembers its moves for
+that until the pointer lifts.
+
 ## What's proved
 - After any call, the zoom is within its limits. With north up, the heading is 0 and the latitude
   is within its limits, so the view is never upside down or beyond a pole.

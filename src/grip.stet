@@ -5,6 +5,7 @@ import ./camera { Camera, View }
 import ./drag { Pull }
 import ./lens { Offset }
 import ./options { Options }
+import ./route { Mark, Return, Route }
 import ./sphere { Place }
 import ./upright { Side }
 
@@ -14,6 +15,7 @@ const catch_up_gain = 5.0
 
 pub type Grip {
   pub readonly place: Place,
+  route: Route,
   // Off the rim, the degrees of tilt that a latitude limit has refused. The pointer has to take
   // them back before the view leaves the limit, or the view would be out of step at the rim.
   overshoot: F64 = 0.0,
@@ -25,19 +27,29 @@ pub type Grip {
 
 // Grabs the place at an offset, unless that's off the rim.
 pub fn Grip.at(camera: Camera, offset: Offset) -> Grip? {
-  Grip { place: try camera.place_at(offset) }
+  place = try camera.place_at(offset)
+  start = Mark { offset, view: camera.view, side: upright.side_of(camera.view, place) }
+  Grip { place, route: Route(start) }
 }
 
 // Returns the view after a pointer has moved, while north is up.
 pub fn Grip.moved(edit self, camera: Camera, options: Options, pull: Pull) -> View {
-  if not camera.is_on_sphere(pull.to) { return @rolled(camera, options, pull) }
+  back = @route.returning(pull.to)
+  is_on_sphere = camera.is_on_sphere(pull.to)
+  var view = if is_on_sphere {
+    @held(camera, options, pull, if back is some(way) { way.side } else { none })
+  } else {
+    @rolled(camera, options, pull)
+  }
 
-  view = @held(camera, options, pull)
-  if @is_catching_up and upright.is_held(view, @place, pull.to_arc) {
+  if back is some(way) { view = @in_step(camera, options, pull, view, way) }
+  if @is_catching_up and is_on_sphere and upright.is_held(view, @place, pull.to_arc) {
     @left_on = none
     @is_catching_up = not camera.is_well_inside(pull.to)
   }
 
+  side = @left_on else upright.side_of(view, @place)
+  @route.add(Mark { offset: pull.to, view, side }, back is not none, not is_on_sphere)
   view
 }
 
@@ -55,14 +67,37 @@ fn Grip.rolled(edit self, camera: Camera, options: Options, pull: Pull) -> View 
   upright.turned(view, options, turn)
 }
 
-fn Grip.held(self, camera: Camera, options: Options, pull: Pull) -> View {
-  // Rolling carries a place past the pole, but the hand didn't take it around.
-  side: Side? = if @left_on is some(:near) { :near } else { none }
-  view = upright.holding(camera, options, @place, pull, side)
+fn Grip.held(self, camera: Camera, options: Options, pull: Pull, side: Side?) -> View {
+  // Rolling carries a place past the pole, but the hand didn't take it around. One that left on the
+  // far side comes back there too, but is then free to come around, since it may not fit there.
+  is_bound = @left_on is some(:near) or not camera.is_on_sphere(pull.from)
+  by_default = if is_bound { @left_on } else { none }
+  view = upright.holding(camera, options, @place, pull, side else by_default)
   if not @is_catching_up { return view }
 
   turn = upright.turn_between(camera.view, view)
   most = max(pull.roll().length(), pull.allowance * catch_up_gain / options.max_gain).to_degrees()
   if turn.length() <= most { return view }
   upright.turned(camera.view, options, turn * (most / turn.length()))
+}
+
+// Keeps a view near enough to a mark's that it can be there when the pointer is. So coming back
+// undoes each move out, even where the place had slipped.
+fn Grip.in_step(
+  self,
+  camera: Camera,
+  options: Options,
+  pull: Pull,
+  view: View,
+  way: Return,
+) -> View {
+  rest = Pull(camera, options, pull.to, way.mark.offset * (view.zoom / way.mark.view.zoom))
+  wanted = upright.within(view, options, way.mark.view, rest)
+
+  // That mustn't be a jump. But two fingers move by turns, and between their moves the zoom isn't
+  // what it was on the way out. The difference counts twice: it let the last view drift from its
+  // mark, and it gave the move out a different allowance.
+  difference = pull.from - @route.pointer * (view.zoom / way.zoom_going_out)
+  allowance = pull.allowance + 2.0 * drag.allowance_for(camera, options, difference.length())
+  upright.within(wanted, options, camera.view, Pull { ..pull, allowance })
 }

@@ -38,6 +38,13 @@ pub fn turn_between(from: View, to: View) -> Offset {
   vec2(spin, to.center.latitude - from.center.latitude)
 }
 
+// Returns the nearest view to this one that a pull could reach from another.
+pub fn within(view: View, options: Options, from: View, pull: Pull) -> View {
+  most = pull.roll().map(angle => (angle.abs() + pull.allowance).to_degrees())
+  turn = turn_between(from, view)
+  turned(view, options, turn.max(-most).min(most) - turn)
+}
+
 // Returns the spin and the tilt that just roll the sphere along with the pointer.
 pub fn rolling(pull: Pull) -> Offset { -pull.roll().map(angle => angle.to_degrees()) }
 

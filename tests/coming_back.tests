@@ -145,3 +145,18 @@ test "a place that comes back over the rim by another route catches up without a
     if miss(hand.earth, hand.held, point) < 1e-6 { break }
   }
 }
+
+test "a long move back over the rim doesn't swing a place that is past the pole around it" {
+  var hand = Hand(looking_at(-78.0), from_middle(0.0, -248.0))
+  _ = hand.go(from_middle(0.0, 436.0))
+  for up in [-366.0, -186.0] { _ = hand.move(from_middle(0.0, up)) }
+  expect turn_between(hand.earth.view(), View { center: place(-90.0, 0.0) }) < 1e-6
+}
+
+// Side by side, the fingers spread on each step out, and don't on the step back.
+test "two fingers undo a swing that took the whole gain" {
+  start = from_middle(256.7, 90.8)
+  var hand = Hand(looking_at(89.9, Options { lens: :perspective(1.5) }), start, two_fingers)
+  out = hand.go(from_middle(225.9, -510.1))
+  for i, back in hand.go(start).reversed() { expect back.turn <= out[i].turn + 5.0 }
+}
