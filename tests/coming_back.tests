@@ -160,3 +160,18 @@ test "two fingers undo a swing that took the whole gain" {
   out = hand.go(from_middle(225.9, -510.1))
   for i, back in hand.go(start).reversed() { expect back.turn <= out[i].turn + 5.0 }
 }
+
+test "a sideways drag that stays on the sphere has its place again" {
+  start = Point { x: 340.0, y: 280.0 }
+  var hand = Hand(looking_at(40.0), start)
+  pixels = each(10.0, 1.0)
+  for point in [Point { x: 140.0, y: 294.0 }, start] { _ = hand.go(point, pixels) }
+  hand.expect_back()
+}
+
+test "a sideways drag that leaves the sphere has its place again" {
+  start = Point { x: 320.0, y: 240.0 }
+  var hand = Hand(looking_at(45.0, Options { lens: :perspective(3.0) }), start)
+  for point in [Point { x: 0.0, y: 300.0 }, start] { _ = hand.go(point) }
+  hand.expect_back()
+}
