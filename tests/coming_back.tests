@@ -2,7 +2,7 @@
 
 import globe { Globe, Lens, Options, Place, Point, View }
 import random { Rng }
-import ../src/helpers { between, from_middle, place, screen }
+import ../src/helpers { any_point, between, from_middle, lenses, place, screen }
 import ./hand { any_point_on, line_by, miss, turn_between }
 
 const middle = Point { x: 400.0, y: 300.0 }
@@ -23,7 +23,7 @@ fn looking_at(latitude: F64, options: Options = Options {}) -> Globe {
 }
 
 // Half of these have latitude limits.
-fn any_upright(edit rng: Rng, lenses: [Lens]) -> Globe {
+fn any_upright(edit rng: Rng, choices: [Lens]) -> Globe {
   (a, b) = (between(edit rng, -90.0, 90.0), between(edit rng, -90.0, 90.0))
   (min_latitude, max_latitude) = if rng.chance(0.5) {
     (min(a, b), max(a, b))
@@ -31,7 +31,7 @@ fn any_upright(edit rng: Rng, lenses: [Lens]) -> Globe {
     (-90.0, 90.0)
   }
 
-  lens = lenses[rng.below(lenses.size)]
+  lens = choices[rng.below(choices.size)]
   options = Options { lens, is_mirrored: rng.chance(0.5), min_latitude, max_latitude }
   center = place(between(edit rng, min_latitude, max_latitude), between(edit rng, -180.0, 180.0))
   Globe(screen, options, View { center })
@@ -39,6 +39,12 @@ fn any_upright(edit rng: Rng, lenses: [Lens]) -> Globe {
 
 fn any_fingers(edit rng: Rng) -> List<Point> {
   if rng.chance(0.5) { one_finger } else { two_fingers }
+}
+
+// Returns the pixels in a move. Two fingers that took turns at a long one would be a pinch.
+fn Hand.any_speed(self, edit rng: Rng) -> F64 {
+  speeds = if @fingers.size == 1 { [1.0, 10.0, 70.0, 2000.0] } else { [1.0, 3.0, 7.0, 10.0] }
+  speeds[rng.below(4)]
 }
 
 // Returns the point that is this many pixels from the middle, in a direction given in degrees.
@@ -120,13 +126,10 @@ test "up and down the middle, at any speeds, the view never tilts against the po
   var rng = random.new(seed)
   earth = any_upright(edit rng, outside_lenses)
   var hand = Hand(earth, from_middle(0.0, between(edit rng, -299.0, 299.0)), any_fingers(edit rng))
-
-  // Two fingers that took turns at a long move would be a pinch.
-  speeds = if hand.fingers.size == 1 { [1.0, 10.0, 70.0, 2000.0] } else { [1.0, 3.0, 7.0, 10.0] }
   for _ in 0..4 {
     to = from_middle(0.0, between(edit rng, -900.0, 900.0))
     down = 1.0.copysign(to.y - hand.at.y)
-    expect hand.go(to, speeds[rng.below(4)]).all(move => move.tilt * down > -1e-9)
+    expect hand.go(to, hand.any_speed(edit rng)).all(move => move.tilt * down > -1e-9)
   }
 }
 
@@ -174,4 +177,34 @@ test "a sideways drag that leaves the sphere has its place again" {
   var hand = Hand(looking_at(45.0, Options { lens: :perspective(3.0) }), start)
   for point in [Point { x: 0.0, y: 300.0 }, start] { _ = hand.go(point) }
   hand.expect_back()
+}
+
+test "a straight drag that comes back has its place again, for any lens and speeds" (seed: u32) {
+  var rng = random.new(seed)
+  for _ in 0..20 {
+    earth = any_upright(edit rng, lenses)
+    start = any_point_on(earth, edit rng, 0.99)
+    var hand = Hand(earth, start, any_fingers(edit rng))
+    is_near_side = (hand.held.longitude - hand.start.center.longitude).to_radians().cos() > 0.0
+    for point in [any_point(edit rng), start] { _ = hand.go(point, hand.any_speed(edit rng)) }
+    if is_near_side { expect miss(hand.earth, hand.held, start) < 1.0 }
+  }
+}
+
+// A real pointer reports whole pixels, and doesn't come back on just the same line.
+test "a sideways drag that comes back a little to one side has its place again" (seed: u32) {
+  var rng = random.new(seed)
+  for _ in 0..20 {
+    north = if rng.chance(0.5) { 1.0 } else { -1.0 }
+    start = from_middle(between(edit rng, -60.0, 60.0), between(edit rng, -30.0, 30.0))
+    var hand = Hand(looking_at(north * between(edit rng, 30.0, 60.0)), start)
+    end = around(between(edit rng, 200.0, 295.0), between(edit rng, -20.0, 20.0))
+    aside = Point { ..end, y: end.y + between(edit rng, -10.0, 10.0) }
+    pixels = hand.any_speed(edit rng)
+    for point in line_by(start, end, pixels) + line_by(aside, start, pixels) {
+      _ = hand.move(Point { x: point.x.round(), y: point.y.round() })
+    }
+
+    expect miss(hand.earth, hand.held, hand.at) < 1.0
+  }
 }
