@@ -1,10 +1,14 @@
 # Notes
 
 ## Open questions
-None.
+- **May a drag that stays within reach change, in order to have its place again?** The ticket on
+  coming back asks both that it has its place and that it behaves as before. They clash for a place
+  grabbed near the rim or the widest point of its parallel, where the gain ran out on the way back.
+  Rule 1 wins: such a drag turns early enough to end with the view that it began with.
 
 ## Rules that must always hold
-1. The place that I grabbed stays under my pointer, wherever the limits allow.
+1. The place that I grabbed stays under my pointer, wherever the limits allow, and is there again
+   when I bring the pointer back the way it went.
 2. With north held up, the view never flips over a pole.
 3. A place beyond the horizon is reported as hidden, and any other is where the screen shows it.
 4. Crossing the longitude seam never causes a long spin, and a flight takes the shorter arc.

@@ -99,9 +99,14 @@ A dragged place catches up with the pointer once that is moving within them agai
   places, except at a zoom limit, off the rim, or toward the edge of a wide view from within.
 
 ## Coming back, with north up
-A pointer that has left the sphere and comes back along the way it went, or within 20 pixels of it,
-takes the view back through the views that it had on the way out. The drag remembers its moves for
-that until the pointer lifts.
+A straight drag that comes back along its line has its place again, at any speed. If it left the
+sphere or its place's reach, it goes back through the views that it had on the way out, and the line
+may be 20 pixels to one side. The drag remembers its moves for that until the pointer lifts.
+
+A place can often be held on either side of the pole. Coming back along its way out, it takes the
+side that it had there. **Where the path can't tell, it takes the side that needs the smaller turn,**
+which is what makes circling a pole spin the view like a turntable. Rolling off the rim doesn't count
+as going around, so a place that left on the near side comes back on the near side.
 
 ## What's proved
 - After any call, the zoom is within its limits. With north up, the heading is 0 and the latitude

@@ -49,7 +49,8 @@ pub fn Grip.moved(edit self, camera: Camera, options: Options, pull: Pull) -> Vi
   }
 
   side = @left_on else upright.side_of(view, @place)
-  @route.add(Mark { offset: pull.to, view, side }, back is not none, not is_on_sphere)
+  is_in_reach = is_on_sphere and upright.is_in_reach(view, options, @place, pull.to_arc)
+  @route.add(Mark { offset: pull.to, view, side }, back is not none, not is_in_reach)
   view
 }
 
@@ -91,6 +92,10 @@ fn Grip.in_step(
   view: View,
   way: Return,
 ) -> View {
+  // A place that has come around to the near side stays there for as long as it's held.
+  has_come_around = way.mark.side == :far and upright.side_of(view, @place) == :near
+  if has_come_around and upright.is_held(view, @place, pull.to_arc) { return view }
+
   rest = Pull(camera, options, pull.to, way.mark.offset * (view.zoom / way.mark.view.zoom))
   wanted = upright.within(view, options, way.mark.view, rest)
 

@@ -8,7 +8,9 @@ import ./lens { Offset }
 import ./upright { Side }
 
 // In pixels, how far to one side of its way out a pointer still counts as coming back along it.
-const corridor = 20.0
+// Until it has strayed, the grip can follow any path, so only the same line counts.
+const wide_corridor = 20.0
+const narrow_corridor = 1.0
 
 // The same point may be worked out with different rounding on the way back.
 const rounding = 1e-6
@@ -18,7 +20,7 @@ pub data Mark { offset: Offset, view: View, side: Side }
 
 // A move back along the way out.
 pub data Return {
-  // The mark that the pointer is at, or is coming to.
+  // The view has to be this mark's when the pointer gets there.
   mark: Mark,
   // The side of the pole that the place belongs on, if the move says.
   side: Side?,
@@ -35,19 +37,24 @@ pub fn Route.new(start: Mark) -> Route { Route { marks: [start], pointer: start.
 // Returns none unless a move to this offset would come back along the way out.
 pub fn Route.returning(self, to: Offset) -> Return? {
   progress = @distance(@pointer) - @distance(to)
-  if progress <= 0.0 or not @has_strayed { return none }
+  if progress <= 0.0 { return none }
 
   count = @count_up_to(to)
   mark = @marks[count - 1]
   outer = @marks.get(count) else mark
-  if distance_to_segment(to, mark.offset, outer.offset) > corridor { return none }
+  if distance_to_segment(to, mark.offset, outer.offset) > @corridor() { return none }
+
+  // A drag that hasn't strayed is left to itself, so long as it ends where it began.
+  if not @has_strayed {
+    return Return { mark: @marks[0], side: none, zoom_going_out: outer.view.zoom }
+  }
 
   // A circle also begins to come back at its furthest point, but not head on.
   is_head_on = progress > 0.7 * (to - @pointer).length()
   Return { mark, side: if is_head_on { mark.side } else { none }, zoom_going_out: outer.view.zoom }
 }
 
-// Takes note of a move. A drag has strayed if it left the sphere.
+// Takes note of a move. A drag has strayed if it left the sphere or its place's reach.
 pub fn Route.add(edit self, mark: Mark, is_returning: Bool, has_strayed: Bool) {
   if @distance(mark.offset) > @distance(@pointer) {
     @marks.truncate(@count_up_to(@pointer))
@@ -58,6 +65,10 @@ pub fn Route.add(edit self, mark: Mark, is_returning: Bool, has_strayed: Bool) {
   }
 
   @pointer = mark.offset
+}
+
+fn Route.corridor(self) -> F64 {
+  if @has_strayed { wide_corridor } else { narrow_corridor }
 }
 
 fn Route.distance(self, offset: Offset) -> F64 { (offset - @marks[0].offset).length() }

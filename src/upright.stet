@@ -12,6 +12,9 @@ import ./lens { Offset }
 import ./options { Options }
 import ./sphere { Place, Vector, shorter_turn, wrapped }
 
+// Far more than rounding can add to an angle or a direction, and far less than can be seen.
+const rounding = 1e-9
+
 // A parallel passes the pointer's x twice: on the viewer's side of the pole, and past it.
 pub type Side = near | far
 
@@ -52,7 +55,15 @@ pub fn side_of(view: View, place: Place) -> Side { side_at(stance_in(view, place
 
 // Whether a place is exactly where a pointer aims.
 pub fn is_held(view: View, place: Place, arc: Offset) -> Bool {
-  (view.rotation().rotate(direction_along(arc)) - place.direction()).length() < 1e-9
+  (view.rotation().rotate(direction_along(arc)) - place.direction()).length() < rounding
+}
+
+// Whether the limits let a place be where a pointer aims, on the side that it's on.
+pub fn is_in_reach(view: View, options: Options, place: Place, arc: Offset) -> Bool {
+  (now, aim) = (stance_in(view, place), direction_along(arc))
+  latitude = stance_on(side_at(now.east), place, aim, now).latitude
+  aim.x.abs() <= radius_of(place) + rounding
+    and options.limit_latitude(latitude).is_near(latitude, rounding)
 }
 
 // If a view is waiting at a latitude limit, returns how much further it would have to tilt to bring
@@ -97,13 +108,8 @@ fn wanted_east(
   now: Stance,
   side: Side?,
 ) -> F64 {
-  // If the parallel doesn't reach the pointer's x, both sides give its widest point.
-  radius = space.direction_from_degrees<F64>(place.latitude).x
-  depth = max((radius - aim.x) * (radius + aim.x), 0.0).sqrt()
-  own_depth = if (side else side_at(now.east)) == :far { -depth } else { depth }
-  own = stance_at(place, aim, now, aim.x.atan2(own_depth).to_degrees())
-  other = stance_at(place, aim, now, aim.x.atan2(-own_depth).to_degrees())
-
+  (near, far) = (stance_on(:near, place, aim, now), stance_on(:far, place, aim, now))
+  (own, other) = if (side else side_at(now.east)) == :far { (far, near) } else { (near, far) }
   if side is none and other.is_within(options) and other.effort_from(now) < own.effort_from(now) {
     return other.east
   }
@@ -111,17 +117,28 @@ fn wanted_east(
   if own.is_within(options) { return own.east }
 
   // A place that has rolled over the horizon isn't seen to be past the pole, so it may come around.
-  if side is none and camera.to_screen(place) is :hidden { return aim.x.atan2(depth).to_degrees() }
+  if side is none and camera.to_screen(place) is :hidden { return near.east }
 
   // The tilt has reached its limit, so the nearest that the place can get is the pointer's
   // meridian. But following that around a close pass by the pole, or across it, would be a flip.
   stop = space.direction_from_degrees<F64>(options.limit_latitude(own.latitude))
   from_axis = vec2(aim.z * stop.x - aim.y * stop.y, aim.x)
-  if from_axis.length() < radius / 2.0 { return now.east }
+  if from_axis.length() < radius_of(place) / 2.0 { return now.east }
   east = space.angle_of(from_axis).to_degrees()
   is_across = side_at(east) != side_at(now.east)
   if is_across and shorter_turn(now.east, east).abs() > 90.0 { now.east } else { east }
 }
+
+// Returns the stance that holds the place on one side of the pole. If its parallel doesn't reach
+// the pointer's x, both sides give the widest point.
+fn stance_on(side: Side, place: Place, aim: Vector, now: Stance) -> Stance {
+  radius = radius_of(place)
+  depth = max((radius - aim.x) * (radius + aim.x), 0.0).sqrt()
+  stance_at(place, aim, now, aim.x.atan2(if side == :far { -depth } else { depth }).to_degrees())
+}
+
+// Returns the radius of a place's parallel.
+fn radius_of(place: Place) -> F64 { space.direction_from_degrees<F64>(place.latitude).x }
 
 // Returns the stance that brings the place level with the pointer, when it's this far east.
 fn stance_at(place: Place, aim: Vector, now: Stance, east: F64) -> Stance {
@@ -130,8 +147,8 @@ fn stance_at(place: Place, aim: Vector, now: Stance, east: F64) -> Stance {
 
   // This can't wrap around while the aim is within a quarter turn of the middle, and taking the
   // shorter turn there could tilt the view against the pointer.
-  if aim.z > 0.0 { return Stance { east, latitude } }
-  Stance { east, latitude: now.latitude + shorter_turn(now.latitude, latitude) }
+  tilt = if aim.z > 0.0 { latitude - now.latitude } else { shorter_turn(now.latitude, latitude) }
+  Stance { east, latitude: now.latitude + tilt }
 }
 
 fn stance_in(view: View, place: Place) -> Stance {
@@ -144,7 +161,7 @@ fn stance_in(view: View, place: Place) -> Stance {
 // A place that's out of reach waits at the widest point. That's the near side, however it's
 // rounded.
 fn side_at(east: F64) -> Side {
-  if east.abs() > 90.0 + 1e-9 { :far } else { :near }
+  if east.abs() > 90.0 + rounding { :far } else { :near }
 }
 
 fn Stance.is_within(self, options: Options) -> Bool {
