@@ -73,6 +73,10 @@ fn Hand.go(edit self, to: Point, pixels: F64 = 10.0) -> List<Move> {
   line_by(@at, to, pixels).map(point => @move(point))
 }
 
+fn Hand.grabbed_near_side(self) -> Bool {
+  (@held.longitude - @start.center.longitude).to_radians().cos() > 0.0
+}
+
 fn Hand.expect_back(self) {
   expect miss(@earth, @held, @at) < 1e-6
   expect turn_between(@start, @earth.view()) < 1e-6
@@ -185,9 +189,8 @@ test "a straight drag that comes back has its place again, for any lens and spee
     earth = any_upright(edit rng, lenses)
     start = any_point_on(earth, edit rng, 0.99)
     var hand = Hand(earth, start, any_fingers(edit rng))
-    is_near_side = (hand.held.longitude - hand.start.center.longitude).to_radians().cos() > 0.0
     for point in [any_point(edit rng), start] { _ = hand.go(point, hand.any_speed(edit rng)) }
-    if is_near_side { expect miss(hand.earth, hand.held, start) < 1.0 }
+    if hand.grabbed_near_side() { expect miss(hand.earth, hand.held, start) < 1.0 }
   }
 }
 
@@ -206,5 +209,19 @@ test "a sideways drag that comes back a little to one side has its place again" 
     }
 
     expect miss(hand.earth, hand.held, hand.at) < 1.0
+  }
+}
+
+test "a drag that turns corners has its place again when it comes back the way it went" (
+  seed: u32,
+) {
+  var rng = random.new(seed)
+  for _ in 0..20 {
+    earth = any_upright(edit rng, lenses)
+    start = any_point_on(earth, edit rng, 0.99)
+    var hand = Hand(earth, start)
+    (first, second, pixels) = (any_point(edit rng), any_point(edit rng), hand.any_speed(edit rng))
+    for point in [first, second, first, start] { _ = hand.go(point, pixels) }
+    if hand.grabbed_near_side() { expect miss(hand.earth, hand.held, start) < 1.0 }
   }
 }
