@@ -99,9 +99,10 @@ A dragged place catches up with the pointer once that is moving within them agai
   places, except at a zoom limit, off the rim, or toward the edge of a wide view from within.
 
 ## Coming back, with north up
-A straight drag that comes back along its line has its place again, at any speed. If it left the
-sphere or its place's reach, it goes back through the views that it had on the way out, and the line
-may be 20 pixels to one side. The drag remembers its moves for that until the pointer lifts.
+A drag that comes back the way it went has its place again, at any speed. That can fail for a place
+right beside a pole, or one that was grabbed past it. If the drag left the sphere or its place's
+reach, it goes back through the views that it had on the way out, and the hand may be 20 pixels to
+one side. For that, a drag remembers its moves, back through its last 100 changes of course.
 
 A place can often be held on either side of the pole. Coming back along its way out, it takes the
 side that it had there. **Where the path can't tell, it takes the side that needs the smaller turn,**
@@ -120,6 +121,7 @@ as going around, so a place that left on the near side comes back on the near si
   the other. That drags, coasts and flights take that turn at the seam is only tested.
 
 The rest is tested, on examples and on generated gestures: that the grabbed place stays under the
-pointer, that the view doesn't whirl at a pole or jump at the rim, that a flight keeps to the shorter
-arc, and that a coast stops and ignores the frame rate. That no view holds a NaN is checked at run
-time, as is the remainder that wraps an angle, and tests try both with extreme input.
+pointer and is there again when a drag comes back, that the view doesn't whirl at a pole or jump at
+the rim in either direction, that a flight keeps to the shorter arc, and that a coast stops and
+ignores the frame rate. That no view holds a NaN is checked at run time, as is the remainder that
+wraps an angle, and tests try both with extreme input.

@@ -1,16 +1,20 @@
 // Remembers the way that a pointer went, and notices when it comes back that way.
 //
-// The pointer's distance from the start says how far along it is. So a hand that turns around in a
-// small loop, and comes back a little to one side, is still matched with its way out.
+// The way is kept in legs, each of which only gets further from its own start. That distance says
+// how far along a leg the pointer is. So a hand that turns around in a small loop, and comes back a
+// little to one side, is still matched with its way out.
 
 import ./camera { View, Zoom }
 import ./lens { Offset }
 import ./upright { Side }
 
 // In pixels, how far to one side of its way out a pointer still counts as coming back along it.
-// Until it has strayed, the grip can follow any path, so only the same line counts.
+// Until it has strayed, the grip can follow any other path, so only the very same line counts.
 const wide_corridor = 20.0
-const narrow_corridor = 1.0
+const narrow_corridor = 0.01
+
+// No hand retraces more than this, and a pointer whose release was lost may wander for hours.
+const remembered_legs = 100
 
 // The same point may be worked out with different rounding on the way back.
 const rounding = 1e-6
@@ -28,53 +32,74 @@ pub data Return {
   zoom_going_out: Zoom,
 }
 
-// The marks are in order of their distance from the first. The last is where the pointer is, unless
-// it has come back since.
-pub type Route { marks: List<Mark>, pub readonly pointer: Offset, has_strayed: Bool = false }
+// The marks are in order of their distance from the first. A leg has strayed if it left the sphere
+// or its place's reach.
+type Leg { marks: List<Mark>, has_strayed: Bool = false }
 
-pub fn Route.new(start: Mark) -> Route { Route { marks: [start], pointer: start.offset } }
+pub type Route { leg: Leg, earlier: Deque<Leg>, pub readonly pointer: Offset }
 
-// Returns none unless a move to this offset would come back along the way out.
-pub fn Route.returning(self, to: Offset) -> Return? {
-  progress = @distance(@pointer) - @distance(to)
-  if progress <= 0.0 { return none }
-
-  count = @count_up_to(to)
-  mark = @marks[count - 1]
-  outer = @marks.get(count) else mark
-  if distance_to_segment(to, mark.offset, outer.offset) > @corridor() { return none }
-
-  // A drag that hasn't strayed is left to itself, so long as it ends where it began.
-  if not @has_strayed {
-    return Return { mark: @marks[0], side: none, zoom_going_out: outer.view.zoom }
-  }
-
-  // A circle also begins to come back at its furthest point, but not head on.
-  is_head_on = progress > 0.7 * (to - @pointer).length()
-  Return { mark, side: if is_head_on { mark.side } else { none }, zoom_going_out: outer.view.zoom }
+pub fn Route.new(start: Mark) -> Route {
+  Route { leg: Leg { marks: [start] }, earlier: Deque(), pointer: start.offset }
 }
 
-// Takes note of a move. A drag has strayed if it left the sphere or its place's reach.
+// Returns none unless a move to this offset comes back along the way out. One that turns back down
+// the leg before takes that leg up again.
+pub fn Route.returning(edit self, to: Offset) -> Return? {
+  if @earlier.last() is some(leg)
+      and leg.ends_near(@pointer)
+      and leg.returning(@pointer, to) is not none {
+    @leg = @earlier.pop_back() else panic("there was a last leg")
+  }
+
+  @leg.returning(@pointer, to)
+}
+
+// Takes note of a move.
 pub fn Route.add(edit self, mark: Mark, is_returning: Bool, has_strayed: Bool) {
-  if @distance(mark.offset) > @distance(@pointer) {
-    @marks.truncate(@count_up_to(@pointer))
-    @marks.push(mark)
-    @has_strayed = @has_strayed or has_strayed
+  if @leg.distance(mark.offset) > @leg.distance(@pointer) {
+    @leg.marks.truncate(@leg.count_up_to(@pointer))
+    @leg.marks.push(mark)
+    @leg.has_strayed = @leg.has_strayed or has_strayed
   } else if not is_returning {
-    self = Route(mark)
+    @earlier.push_back(replace(edit @leg, Leg { marks: [mark] }))
+    if @earlier.size > remembered_legs { _ = @earlier.pop_front() }
   }
 
   @pointer = mark.offset
 }
 
-fn Route.corridor(self) -> F64 {
+fn Leg.returning(self, from: Offset, to: Offset) -> Return? {
+  progress = @distance(from) - @distance(to)
+  if progress <= 0.0 { return none }
+
+  count = @count_up_to(to)
+  inner = @marks[count - 1]
+  outer = @marks.get(count) else inner
+  if distance_to_segment(to, inner.offset, outer.offset) > @corridor() { return none }
+
+  // A leg that hasn't strayed is left to itself, so long as it ends where it began.
+  zoom_going_out = outer.view.zoom
+  if not @has_strayed {
+    return Return { mark: @marks[0], side: none, zoom_going_out }
+  }
+
+  // A circle also begins to come back at its furthest point, but not within 45 degrees of head on.
+  is_head_on = progress > 0.7 * (to - from).length()
+  Return { mark: inner, side: if is_head_on { inner.side } else { none }, zoom_going_out }
+}
+
+fn Leg.corridor(self) -> F64 {
   if @has_strayed { wide_corridor } else { narrow_corridor }
 }
 
-fn Route.distance(self, offset: Offset) -> F64 { (offset - @marks[0].offset).length() }
+fn Leg.ends_near(self, offset: Offset) -> Bool {
+  (offset - @marks[@marks.size - 1].offset).length() <= @corridor()
+}
+
+fn Leg.distance(self, offset: Offset) -> F64 { (offset - @marks[0].offset).length() }
 
 // Counts the marks that are no further from the start than an offset is.
-fn Route.count_up_to(self, offset: Offset) -> Int {
+fn Leg.count_up_to(self, offset: Offset) -> Int {
   furthest = @distance(offset) + rounding
   @marks.partition_point(mark => @distance(mark.offset) <= furthest)
 }

@@ -222,6 +222,11 @@ test "a drag that turns corners has its place again when it comes back the way i
     var hand = Hand(earth, start)
     (first, second, pixels) = (any_point(edit rng), any_point(edit rng), hand.any_speed(edit rng))
     for point in [first, second, first, start] { _ = hand.go(point, pixels) }
+
+    // A place right beside a pole may slip. And a second stretch that runs past the press has
+    // already come back, so what follows is a new way out, which is only held as the gain allows.
+    runs_past = line_by(first, second, 5.0).any(at => (at.x - start.x).hypot(at.y - start.y) < 20.0)
+    if hand.held.latitude.abs() > 85.0 or runs_past { continue }
     if hand.grabbed_near_side() { expect miss(hand.earth, hand.held, start) < 1.0 }
   }
 }

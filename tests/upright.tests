@@ -10,7 +10,7 @@ fn looking_at(latitude: F64, longitude: F64 = 0.0) -> Globe {
 // This knows nothing of the solver. It walks a second globe through views that north up allows, and
 // moves the pointer to wherever that one draws the place. So each point can be held, unless the
 // pointer's path had two readings and the solver's has run into the pole, or the gain is used up.
-test "the grabbed place stays under the pointer along any path that north up allows" (seed: u32) {
+fn expect_grip_along_guide(seed: u32) {
   var rng = random.new(seed)
   options = Options { lens: lenses[rng.below(lenses.size)], is_mirrored: rng.chance(0.5) }
   zoom = between(edit rng, 1.0, 3.0)
@@ -36,6 +36,14 @@ test "the grabbed place stays under the pointer along any path that north up all
     expect miss(earth, held, point) < 1e-4 or gain >= options.max_gain
     last = point
   }
+}
+
+test "the grabbed place stays under the pointer along any path that north up allows" (seed: u32) {
+  expect_grip_along_guide(seed)
+}
+
+test "a path that comes back a fraction of a pixel beside its way out keeps its grip" {
+  expect_grip_along_guide(1_896_789_120)
 }
 
 test "however the pointer wanders, a pixel never turns the view far" (seed: u32) {
