@@ -89,8 +89,8 @@ The grip is exact, or within a pixel in the last two pixels before the rim, apar
 A dragged place catches up with the pointer once that is moving within them again.
 
 - **Off the rim,** the sphere rolls on, and eases down to the rate of a drag in the middle. With
-  north up, the place then catches up at no more than five times that rate, or as fast as the sphere
-  rolls at the rim, until it's held within 80% of the rim.
+  north up, a place that comes back by another route catches up at no more than five times that
+  rate, or as fast as the sphere rolls at the rim, until it's held within 80% of the rim.
 - **With north up, some points are out of reach.** The tilt stops at a pole or a latitude limit, a
   place can't go further sideways than its parallel does, and it isn't swung across a pole.
 - **With north up, a pixel can only turn the view so far.** `max_gain` sets that. It mostly shows
@@ -101,13 +101,14 @@ A dragged place catches up with the pointer once that is moving within them agai
 ## Coming back, with north up
 A drag that comes back the way it went has its place again, at any speed. That can fail for a place
 right beside a pole, or one that was grabbed past it. If the drag left the sphere or its place's
-reach, it goes back through the views that it had on the way out, and the hand may be 20 pixels to
-one side. For that, a drag remembers its moves, back through its last 100 changes of course.
+reach, it goes back through the views that it had on the way out. A hand that's up to 20 pixels to
+one side is guided by those views too. A drag remembers its last 100 changes of course, and
+forgets a stretch once it has come back along it and set out again.
 
 A place can often be held on either side of the pole. Coming back along its way out, it takes the
-side that it had there. **Where the path can't tell, it takes the side that needs the smaller turn,**
-which is what makes circling a pole spin the view like a turntable. Rolling off the rim doesn't count
-as going around, so a place that left on the near side comes back on the near side.
+side that it had there. **Where the path can't tell, it takes the side that needs the least turn,**
+which is what makes circling a pole spin the view like a turntable. Rolling off the rim doesn't
+count as going around, so a place that left on the near side comes back on the near side.
 
 ## What's proved
 - After any call, the zoom is within its limits. With north up, the heading is 0 and the latitude
