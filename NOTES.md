@@ -22,8 +22,9 @@
 - With north up, a steady view wins over the grip at a pole. Holding a place right beside one, or
   pulling it across, would take a sudden half turn, so the place slips instead.
 - With north up, a sideways drag tilts the view if that's what it takes to keep the grip.
-- With north up, a drag straight up or down the middle of a globe never tilts the view against the
-  pointer. At a latitude limit the view waits until the pointer is back, even off the rim.
+- With north up, a drag, a pinch or a wheel on the line down the middle of any lens never tilts the
+  view against the hand, unless the place is catching up after the rim. At a latitude limit the
+  view waits until the pointer is back, even off the rim.
 - Zooming magnifies the picture, and doesn't move the eye of a perspective lens.
 - A viewport that is less than a pixel across counts as one pixel.
 - A pointer that comes down off the rim rolls the sphere, and takes hold when it reaches the surface.

@@ -4,11 +4,11 @@
 // A spin carries the held place around its parallel, and a tilt doesn't move it sideways. So the
 // pointer's x alone says where on that parallel the place must be, and then its y gives the tilt.
 
-import vectors { vec2 }
+import vectors { vec2, vec3 }
 import extra/space
 import ./camera { Camera, View, direction_along }
 import ./drag { Pull }
-import ./lens { Offset }
+import ./lens { Lens, Offset }
 import ./options { Options }
 import ./sphere { Place, Vector, shorter_turn, wrapped }
 
@@ -61,7 +61,7 @@ pub fn is_held(view: View, place: Place, arc: Offset) -> Bool {
 // Whether the limits let a place be where a pointer aims, on the side that it's on.
 pub fn is_in_reach(view: View, options: Options, place: Place, arc: Offset) -> Bool {
   (now, aim) = (stance_in(view, place), direction_along(arc))
-  latitude = stance_on(side_at(now.east), place, aim, now).latitude
+  latitude = stance_on(options.lens, side_at(now.east), place, aim, now).latitude
   aim.x.abs() <= radius_of(place) + rounding
     and options.limit_latitude(latitude).is_near(latitude, rounding)
 }
@@ -70,7 +70,7 @@ pub fn is_in_reach(view: View, options: Options, place: Place, arc: Offset) -> B
 // a place level with the pointer.
 pub fn overshoot(view: View, options: Options, place: Place, arc: Offset) -> F64 {
   now = stance_in(view, place)
-  level = stance_at(place, direction_along(arc), now, now.east).latitude
+  level = stance_at(options.lens, place, direction_along(arc), now, now.east).latitude
   if options.limit_latitude(level) == now.latitude { level - now.latitude } else { 0.0 }
 }
 
@@ -85,7 +85,7 @@ pub fn holding(camera: Camera, options: Options, place: Place, pull: Pull, side:
   // even while the spin falls behind.
   east = wanted_east(camera, options, place, aim, now, side)
   spin = shorter_turn(east, now.east).clamp(-most.x, most.x)
-  tilt = stance_at(place, aim, now, now.east - spin).latitude - now.latitude
+  tilt = stance_at(options.lens, place, aim, now, now.east - spin).latitude - now.latitude
   turned(camera.view, options, vec2(spin, tilt.clamp(-most.y, most.y)))
 }
 
@@ -108,7 +108,8 @@ fn wanted_east(
   now: Stance,
   side: Side?,
 ) -> F64 {
-  (near, far) = (stance_on(:near, place, aim, now), stance_on(:far, place, aim, now))
+  near = stance_on(options.lens, :near, place, aim, now)
+  far = stance_on(options.lens, :far, place, aim, now)
   (own, other) = if (side else side_at(now.east)) == :far { (far, near) } else { (near, far) }
   if side is none and other.is_within(options) and other.effort_from(now) < own.effort_from(now) {
     return other.east
@@ -131,24 +132,43 @@ fn wanted_east(
 
 // Returns the stance that holds the place on one side of the pole. If its parallel doesn't reach
 // the pointer's x, both sides give the widest point.
-fn stance_on(side: Side, place: Place, aim: Vector, now: Stance) -> Stance {
+fn stance_on(lens: Lens, side: Side, place: Place, aim: Vector, now: Stance) -> Stance {
   radius = radius_of(place)
   depth = max((radius - aim.x) * (radius + aim.x), 0.0).sqrt()
-  stance_at(place, aim, now, aim.x.atan2(if side == :far { -depth } else { depth }).to_degrees())
+  east = aim.x.atan2(if side == :far { -depth } else { depth }).to_degrees()
+  stance_at(lens, place, aim, now, east)
 }
 
 // Returns the radius of a place's parallel.
 fn radius_of(place: Place) -> F64 { space.direction_from_degrees<F64>(place.latitude).x }
 
 // Returns the stance that brings the place level with the pointer, when it's this far east.
-fn stance_at(place: Place, aim: Vector, now: Stance, east: F64) -> Stance {
+fn stance_at(lens: Lens, place: Place, aim: Vector, now: Stance, east: F64) -> Stance {
   direction = Place { ..place, longitude: east }.direction()
-  latitude = (direction.z.atan2(direction.x) - aim.y.atan2(aim.z)).to_degrees()
+  if lens is :stereographic {
+    return Stance { east, latitude: now.latitude + tilt_on_chart(direction, aim, now.latitude) }
+  }
 
-  // This can't wrap around while the aim is within a quarter turn of the middle, and taking the
-  // shorter turn there could tilt the view against the pointer.
-  tilt = if aim.z > 0.0 { latitude - now.latitude } else { shorter_turn(now.latitude, latitude) }
-  Stance { east, latitude: now.latitude + tilt }
+  // Any other lens aims within a quarter turn of the middle, so this can't wrap around. Taking the
+  // shorter turn could tilt the view against the pointer.
+  Stance { east, latitude: (direction.z.atan2(direction.x) - aim.y.atan2(aim.z)).to_degrees() }
+}
+
+// A chart shows the whole sphere, so a tilt either way could bring a place level with the pointer.
+// This takes the one that carries it across the screen toward the pointer. The shorter one may lead
+// behind the viewer, and would send a view that is waiting at one pole to the other.
+fn tilt_on_chart(direction: Vector, aim: Vector, latitude: F64) -> F64 {
+  height = wrapped(direction.z.atan2(direction.x).to_degrees() - latitude)
+  tilt = height - aim.y.atan2(aim.z).to_degrees()
+  if tilt.abs() <= 180.0 { return tilt }
+
+  // One is above the middle and the other below. A tilt turns the picture about the two points a
+  // quarter turn to the left and right, so beyond those it carries a place the opposite way.
+  around = space.direction_from_degrees<F64>(height) * direction.x.hypot(direction.z)
+  seen = vec3(direction.y, around.y, around.x)
+  crossing = seen * aim.y.abs() + aim * seen.y.abs()
+  is_beyond = crossing.x.abs() >= aim.y.abs() + seen.y.abs() + crossing.z
+  if is_beyond { wrapped(tilt) } else { tilt }
 }
 
 fn stance_in(view: View, place: Place) -> Stance {

@@ -3,7 +3,7 @@
 import globe { Globe, Lens, Options, Place, Point, View }
 import random { Rng }
 import ../src/helpers { any_point, between, from_middle, lenses, place, screen }
-import ./hand { any_point_on, line_by, miss, turn_between }
+import ./hand { any_point_on, any_upright, line_by, miss, turn_between }
 
 const middle = Point { x: 400.0, y: 300.0 }
 
@@ -20,21 +20,6 @@ data Move { turn: F64, tilt: F64 }
 
 fn looking_at(latitude: F64, options: Options = Options {}) -> Globe {
   Globe(screen, options, View { center: place(latitude, 0.0) })
-}
-
-// Half of these have latitude limits.
-fn any_upright(edit rng: Rng, choices: [Lens]) -> Globe {
-  (a, b) = (between(edit rng, -90.0, 90.0), between(edit rng, -90.0, 90.0))
-  (min_latitude, max_latitude) = if rng.chance(0.5) {
-    (min(a, b), max(a, b))
-  } else {
-    (-90.0, 90.0)
-  }
-
-  lens = choices[rng.below(choices.size)]
-  options = Options { lens, is_mirrored: rng.chance(0.5), min_latitude, max_latitude }
-  center = place(between(edit rng, min_latitude, max_latitude), between(edit rng, -180.0, 180.0))
-  Globe(screen, options, View { center })
 }
 
 fn any_fingers(edit rng: Rng) -> List<Point> {

@@ -1,13 +1,28 @@
 // Works a Globe through its public calls, as a hand would.
 
-import globe { Globe, Options, Place, Point, View }
+import globe { Globe, Lens, Options, Place, Point, View }
 import random { Rng }
-import ../src/helpers { any_camera, between, from_middle, screen }
+import ../src/helpers { any_camera, between, from_middle, place, screen }
 
 pub fn any_globe(edit rng: Rng, north_up: Bool) -> Globe {
   camera = any_camera(edit rng)
   options = Options { lens: camera.lens, is_mirrored: rng.chance(0.5), north_up, max_zoom: 1e9 }
   Globe(screen, options, camera.view)
+}
+
+// Half of these have latitude limits.
+pub fn any_upright(edit rng: Rng, choices: [Lens]) -> Globe {
+  (a, b) = (between(edit rng, -90.0, 90.0), between(edit rng, -90.0, 90.0))
+  (min_latitude, max_latitude) = if rng.chance(0.5) {
+    (min(a, b), max(a, b))
+  } else {
+    (-90.0, 90.0)
+  }
+
+  lens = choices[rng.below(choices.size)]
+  options = Options { lens, is_mirrored: rng.chance(0.5), min_latitude, max_latitude }
+  center = place(between(edit rng, min_latitude, max_latitude), between(edit rng, -180.0, 180.0))
+  Globe(screen, options, View { center })
 }
 
 // Returns a point that is within 300 pixels of the middle, and within this fraction of the rim.
@@ -22,11 +37,27 @@ pub fn grab(edit earth: Globe, id: Int, point: Point) -> Place {
   earth.place_at(point) else panic("the test grabbed off the rim")
 }
 
+pub fn pixels_between(a: Point, b: Point) -> F64 { (a.x - b.x).hypot(a.y - b.y) }
+
 // Returns how many pixels from a point a place is drawn, which is infinite if it's hidden.
-pub fn miss(earth: Globe, place: Place, point: Point) -> F64 {
-  :visible(drawn) = earth.to_screen(place) else return F64.infinity()
-  (drawn.x - point.x).hypot(drawn.y - point.y)
+pub fn miss(earth: Globe, target: Place, point: Point) -> F64 {
+  :visible(drawn) = earth.to_screen(target) else return F64.infinity()
+  pixels_between(drawn, point)
 }
+
+// This is negative off the rim. From within, there's none.
+pub fn pixels_inside_rim(earth: Globe, point: Point) -> F64? {
+  earth.frame().rim.map(rim => rim - pixels_between(point, from_middle(0.0, 0.0)))
+}
+
+// Returns a globe that shows the same picture, to compare with after a move.
+pub fn without_pointers(earth: Globe) -> Globe { Globe(screen, earth.options(), earth.view()) }
+
+// Returns an angle in degrees as a turn of at most 180 either way.
+pub fn centered(degrees: F64) -> F64 { degrees - 360.0 * (degrees / 360.0).round() }
+
+// Returns the degrees that a view's middle went east.
+pub fn spin_between(a: View, b: View) -> F64 { centered(b.center.longitude - a.center.longitude) }
 
 // Returns the degrees of the rotation between two views.
 pub fn turn_between(a: View, b: View) -> F64 {
@@ -43,7 +74,7 @@ pub fn line(from: Point, to: Point, steps: Size) -> List<Point> {
 
 // Does the same in equal moves of about this many pixels.
 pub fn line_by(from: Point, to: Point, pixels: F64) -> List<Point> {
-  line(from, to, ((to.x - from.x).hypot(to.y - from.y) / pixels).round().to_int_clamped(1, 10_000))
+  line(from, to, (pixels_between(from, to) / pixels).round().to_int_clamped(1, 10_000))
 }
 
 // Moves a pointer through some points, and returns the degrees that the view turned at each.
@@ -56,6 +87,25 @@ pub fn slide(edit earth: Globe, id: Int, path: [Point]) -> List<F64> {
   }
 
   turns
+}
+
+// Returns the moves of two fingers that go in straight lines by turns, as a touch screen reports
+// them. Each is a finger's index and its new point, and none is longer than this many pixels.
+pub fn by_turns(from: [Point; 2], to: [Point; 2], pixels: F64) -> List<(Int, Point)> {
+  longer = max(pixels_between(from[0], to[0]), pixels_between(from[1], to[1]))
+  steps = (longer / pixels).ceil().to_int_clamped(1, 10_000)
+  paths = [line(from[0], to[0], steps), line(from[1], to[1], steps)]
+  List.filled_by(2 * steps, i => (i % 2, paths[i % 2][i / 2]))
+}
+
+// Returns two fingers on either side of a point, along a direction given in degrees.
+pub fn astride(middle: Point, spread: F64, degrees: F64) -> [Point; 2] {
+  (x, y) = (spread / 2.0 * degrees.to_radians().cos(), spread / 2.0 * degrees.to_radians().sin())
+  [Point { x: middle.x - x, y: middle.y - y }, Point { x: middle.x + x, y: middle.y + y }]
+}
+
+pub fn middle_of(fingers: [Point; 2]) -> Point {
+  Point { x: (fingers[0].x + fingers[1].x) / 2.0, y: (fingers[0].y + fingers[1].y) / 2.0 }
 }
 
 // Drags pointer 1 along a line, in ten moves over the first 100 ms, and leaves it down.
