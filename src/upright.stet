@@ -61,9 +61,8 @@ pub fn is_held(view: View, place: Place, arc: Offset) -> Bool {
 // Whether the limits let a place be where a pointer aims, on the side that it's on.
 pub fn is_in_reach(view: View, options: Options, place: Place, arc: Offset) -> Bool {
   (now, aim) = (stance_in(view, place), direction_along(arc))
-  latitude = stance_on(options.lens, side_at(now.east), place, aim, now).latitude
   aim.x.abs() <= radius_of(place) + rounding
-    and options.limit_latitude(latitude).is_near(latitude, rounding)
+    and stance_on(options.lens, side_at(now.east), place, aim, now).is_within(options)
 }
 
 // If a view is waiting at a latitude limit, returns how much further it would have to tilt to bring
@@ -185,7 +184,7 @@ fn side_at(east: F64) -> Side {
 }
 
 fn Stance.is_within(self, options: Options) -> Bool {
-  options.min_latitude <= @latitude <= options.max_latitude
+  options.min_latitude - rounding <= @latitude <= options.max_latitude + rounding
 }
 
 // A small spin counts for little, so that a place going around its parallel carries on past the

@@ -101,6 +101,20 @@ test "circling the pole spins the view like a turntable" {
   }
 }
 
+// The view that holds the place is exactly on the pole, and rounding can put that either side.
+test "an exact circle about the pole holds its place all the way around" {
+  (north, radius) = (each(1.0, -1.0), each(60.0, 150.0, 207.0))
+  var earth =
+    Globe(screen, Options { lens: lenses[each(0..4)] }, View { center: place(90.0 * north, 0.0) })
+  held = grab(edit earth, 1, from_middle(0.0, -radius))
+  for degrees in 1..=360 {
+    angle = F64(degrees).to_radians()
+    point = from_middle(radius * angle.sin(), -radius * angle.cos())
+    earth.pointer_move(1, point, 0s)
+    expect miss(earth, held, point) < 1e-3 and earth.view().center.latitude * north > 89.999
+  }
+}
+
 test "a drag across the seam takes small steps" {
   var earth = looking_at(0.0, 170.0)
   earth.pointer_down(1, from_middle(0.0, 0.0), 0s)
