@@ -58,6 +58,7 @@ pub type Globe {
   motion: Motion? = none,
 }
   claim @options.allows(@camera.view)
+  claim @camera.lens == @options.lens and @camera.is_mirrored == @options.is_mirrored
 
 // A view that the options don't allow becomes the nearest one that they do, here and in every
 // other call that takes one.
@@ -101,11 +102,19 @@ fn components(vector: sphere.Vector) -> [F64; 3] { [vector.x, vector.y, vector.z
 export fn Globe.to_screen(self, place: Place) -> Sighting {
   claim (result is :hidden) == (@camera.seen(place).z < @camera.lens.horizon())
 
+  // This one goes by the view and the options that a caller sees. The depth is a cosine, which the
+  // prover can't tell.
+  spec depth = @view().rotation().inverse().rotate(place.direction()).z
+  claim if depth.abs() <= 2.0 { @options().lens.is_right_to_hide(depth, result is :hidden) }
+
   @camera.to_screen(place)
 }
 
 // Does the same for many places in one call, which is quicker from another language.
 export fn Globe.all_to_screen(self, places: [Place]) -> List<Sighting> {
+  claim result.size == places.size
+  claim every i, place in places { identical(result[i], @to_screen(place)) }
+
   places.map(place => @to_screen(place))
 }
 

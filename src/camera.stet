@@ -51,9 +51,10 @@ pub type Camera {
   pub readonly lens: Lens,
   pub readonly viewport: Viewport,
   pub readonly view: View,
-  is_mirrored: Bool,
+  pub readonly is_mirrored: Bool,
   to_viewer: Rotation,
 }
+  claim identical(@to_viewer, @view.rotation().inverse())
 
 pub fn Camera.new(lens: Lens, is_mirrored: Bool, viewport: Viewport, view: View) -> Camera {
   Camera { lens, viewport, view, is_mirrored, to_viewer: view.rotation().inverse() }

@@ -67,9 +67,26 @@ pub fn Lens.fitted_radius(self) -> F64 {
   }
 }
 
+// Says whether a place has to be hidden or shown, from where the eye is and without `horizon`. The
+// depth is the cosine of its angle from the middle of the view. Within rounding, either will do.
+pub spec fn Lens.is_right_to_hide(self, depth: F64, is_hidden: Bool) -> Bool {
+  // This is positive on the side that can be seen.
+  clearance = match self {
+    // The eye is above the plane that touches the sphere at the place.
+    :perspective(distance) => depth * distance - 1.0
+    // The place is on the near half of a globe, or in front of a camera.
+    :orthographic | :rectilinear => depth
+    // The place isn't straight behind.
+    :stereographic => depth + 1.0
+  }
+
+  if is_hidden { clearance < 2e-12 } else { not (clearance < -2e-12) }
+}
+
 // Returns where a direction is drawn, or none if it's beyond the horizon.
 pub fn Lens.project(self, direction: Vector) -> Offset? {
   claim (result is none) == (direction.z < @horizon())
+  claim if direction.z.abs() <= 2.0 { @is_right_to_hide(direction.z, result is none) }
 
   // Nothing on the far half shows through a globe, and nothing behind you is in a photograph.
   claim if direction.z < 0.0 and self is not :stereographic { result is none }
