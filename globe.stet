@@ -60,6 +60,14 @@ pub type Globe {
   claim @options.allows(@camera.view)
   claim @camera.lens == @options.lens and @camera.is_mirrored == @options.is_mirrored
 
+  // A hand and a motion never both steer.
+  claim @motion is none or @gesture.is_idle()
+
+  // A grip on a picture that has changed under it would pull the view back on the next move.
+  claim every pub method except [pointer_move] {
+    identical(@camera, old @camera) or @gesture.holds_nothing()
+  }
+
 // A view that the options don't allow becomes the nearest one that they do, here and in every
 // other call that takes one.
 export fn Globe.new(
@@ -134,6 +142,8 @@ export fn Globe.pointer_down(edit self, id: Int, point: Point, now: Duration) {
 
 // A pointer that isn't down is ignored, so it's fine to pass on every move of a mouse.
 export fn Globe.pointer_move(edit self, id: Int, point: Point, now: Duration) {
+  claim if not (old @gesture).is_down(id) { identical(self, old self) }
+
   if @gesture.move(@camera, @options, id, point, now) is some(view) { @show(view) }
 }
 
@@ -184,6 +194,9 @@ export fn Globe.advance(edit self, now: Duration) -> View {
 export fn Globe.zoom_at(edit self, point: Point, factor: F64) {
   require factor > 0.0, "the factor must be more than 0"
 
+  claim not @is_moving()
+  claim @view().zoom == @options().limit_zoom((old self).view().zoom * factor)
+
   zoom = @options.limit_zoom(@camera.view.zoom * factor)
   offset = @camera.offset_of(point)
   stays_on = @camera.showing(View { ..@camera.view, zoom }).is_on_sphere(offset)
@@ -219,12 +232,16 @@ export fn Globe.stop(edit self) {
 
 // Stops, and shows a view at once.
 export fn Globe.jump_to(edit self, view: View) {
+  claim @view() == @options().limit(view) and not @is_moving()
+
   @stop()
   @show(view)
 }
 
 // Passing the same size again changes nothing, so it's fine to call this on every frame.
 export fn Globe.resize(edit self, viewport: Viewport) {
+  claim identical(@view(), (old self).view()) and @is_moving() == (old self).is_moving()
+
   if viewport == @camera.viewport { return }
   @camera = Camera(@options.lens, @options.is_mirrored, viewport, @camera.view)
   @gesture.regrip()
@@ -232,6 +249,9 @@ export fn Globe.resize(edit self, viewport: Viewport) {
 
 // Different options end any movement, but pointers that are down carry on.
 export fn Globe.set_options(edit self, options: Options) {
+  claim @options() == options and @view() == options.limit((old self).view())
+  claim if options == old @options { identical(self, old self) } else { not @is_moving() }
+
   if options == @options { return }
   self = Globe { ..Globe(@camera.viewport, options, @camera.view), gesture: @gesture }
   @gesture.regrip()

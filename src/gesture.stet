@@ -22,6 +22,13 @@ pub type Gesture {
   trail: Trail,
   pinch_ended: Duration?,
 }
+  claim not @pointers.is_empty() or @held is none and @pinch is none
+
+pub spec fn Gesture.is_idle(self) -> Bool { @pointers.is_empty() }
+
+pub spec fn Gesture.is_down(self, id: Int) -> Bool { @pointers.any(pointer => pointer.id == id) }
+
+pub spec fn Gesture.holds_nothing(self) -> Bool { @held is none and @pinch is none }
 
 pub fn Gesture.new() -> Gesture {
   Gesture { pointers: [], held: none, pinch: none, trail: Trail(0s), pinch_ended: none }
@@ -37,8 +44,8 @@ pub fn Gesture.press(edit self, id: Int, point: Point, now: Duration) {
 
 pub fn Gesture.lift(edit self, id: Int, now: Duration) {
   at = @pointers.find_where(pointer => pointer.id == id) else return
-  _ = @pointers.remove(at)
   if at < 2 { @regrip() }
+  _ = @pointers.remove(at)
   if @pointers.size == 1 {
     @trail = Trail(now)
     @pinch_ended = now
