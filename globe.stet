@@ -51,6 +51,26 @@ pub data Frame {
 type Motion { course: Course, started: Duration, elapsed: Duration = 0s }
 type Course = coast(Coast) | flight(Flight)
 
+fn Course.seconds(self) -> F64 {
+  match self {
+    :coast(coast) => coast.seconds
+    :flight(flight) => flight.seconds
+  }
+}
+
+fn Course.is_over(self, elapsed: Duration) -> Bool { elapsed.float_seconds() >= @seconds() }
+
+fn Course.seconds_run(self, elapsed: Duration) -> F64 {
+  if @is_over(elapsed) { @seconds() } else { elapsed.float_seconds() }
+}
+
+fn Course.view_after(self, options: Options, seconds: F64) -> View {
+  match self {
+    :coast(coast) => coast.view_after(options, seconds)
+    :flight(flight) => flight.view_after(options, seconds)
+  }
+}
+
 pub type Globe {
   options: Options,
   camera: Camera,
@@ -174,18 +194,31 @@ export fn Globe.advance(edit self, now: Duration) -> View {
   claim identical(result, @view())
   claim if not (old self).is_moving() { identical(result, (old self).view()) and not @is_moving() }
 
+  // The view depends on the time since the motion began, and not on the frames in between.
+  claim identical(@options, old @options)
+  claim if old @motion is some(was) {
+    spec since = now - was.started
+    if since <= was.elapsed {
+      identical(self, old self)
+    } else {
+      identical(
+        result,
+        @options.limit(was.course.view_after(@options, was.course.seconds_run(since))),
+      )
+        and if was.course.is_over(since) {
+          @motion is none
+        } else {
+          @motion is some(next) and identical(next, Motion { ..was, elapsed: since })
+        }
+    }
+  }
+
   motion = @motion else return @view()
   elapsed = now - motion.started
   if elapsed <= motion.elapsed { return @view() }
 
-  seconds = elapsed.float_seconds()
-  (view, length) = match motion.course {
-    :coast(coast) => (coast.view_after(@options, seconds), coast.seconds)
-    :flight(flight) => (flight.view_after(@options, seconds), flight.seconds)
-  }
-
-  @show(view)
-  @motion = if seconds < length { Motion { ..motion, elapsed } } else { none }
+  @show(motion.course.view_after(@options, motion.course.seconds_run(elapsed)))
+  @motion = if motion.course.is_over(elapsed) { none } else { Motion { ..motion, elapsed } }
   @view()
 }
 
@@ -215,6 +248,15 @@ export fn Globe.fly_to(edit self, place: Place, now: Duration, duration: Span = 
 // Does the same, and changes the zoom and the heading on the way.
 export fn Globe.fly_to_view(edit self, view: View, now: Duration, duration: Span = 1.5s) {
   claim duration == 0s or identical(@view(), (old self).view()) and @is_moving()
+  claim identical(@options, old @options)
+  claim if duration == 0s {
+    @view() == @options.limit(view) and not @is_moving()
+  } else {
+    @motion is some(Motion { course: :flight(flight), started, elapsed })
+      and (started, elapsed) == (now, 0s)
+      and flight.to == @options.limit(view)
+      and flight.seconds == duration.float_seconds()
+  }
 
   if duration == 0s { return @jump_to(view) }
   @stop()
@@ -258,3 +300,14 @@ export fn Globe.set_options(edit self, options: Options) {
 }
 
 fn Globe.show(edit self, view: View) { @camera = @camera.showing(@options.limit(view)) }
+
+// Once a coast or a flight is over, it stays over. proved.stet can't see a Globe's fields, so this
+// tells it.
+internal proof fn Globe.a_motion_stays_over(self, early: Duration, late: Duration) {
+  require early <= late
+
+  claim if @motion is some(was) {
+    spec (first, last) = (early - was.started, late - was.started)
+    first <= last and (not was.course.is_over(first) or was.course.is_over(last))
+  }
+}

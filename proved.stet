@@ -1,0 +1,49 @@
+// Rules that compare several calls. Each function makes the calls, and returns whether the rule
+// held, so its claim proves the rule for any globe.
+
+import ./globe { Globe, Span, View }
+
+// Drawing one more frame on the way makes no difference to a coast or a flight. So by repeating
+// this, neither does the frame rate.
+pub fn an_extra_frame_changes_nothing(earth: Globe, early: Duration, late: Duration) -> Bool {
+  require early <= late
+
+  claim result
+
+  var smooth = copy earth, choppy = copy earth
+  _ = smooth.advance(early)
+  proof earth.a_motion_stays_over(early, late)
+  (a, b) = (smooth.advance(late), choppy.advance(late))
+  prove smooth.is_moving() == choppy.is_moving()
+  prove identical(a, b)
+  a == b and smooth.is_moving() == choppy.is_moving()
+}
+
+// Going back in time doesn't move the view back.
+pub fn an_earlier_time_changes_nothing(take earth: Globe, early: Duration, late: Duration) -> Bool {
+  require early <= late
+
+  claim result
+
+  earth.advance(late) == earth.advance(early)
+}
+
+// When its time is up, a flight is at the nearest view that the options allow, and has stopped.
+pub fn a_flight_arrives(
+  take earth: Globe,
+  to: View,
+  start: Duration,
+  duration: Span,
+  now: Duration,
+) -> Bool {
+  require now - start >= duration
+
+  claim result
+
+  earth.fly_to_view(to, start, duration)
+  prove duration.float_seconds() <= (now - start).float_seconds()
+  view = earth.advance(now)
+  prove not earth.is_moving()
+  prove view == earth.options().limit(to)
+  view == earth.options().limit(to) and not earth.is_moving()
+}
