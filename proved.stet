@@ -13,10 +13,7 @@ pub fn an_extra_frame_changes_nothing(earth: Globe, early: Duration, late: Durat
   var smooth = copy earth, choppy = copy earth
   _ = smooth.advance(early)
   proof earth.a_motion_stays_over(early, late)
-  (a, b) = (smooth.advance(late), choppy.advance(late))
-  prove smooth.is_moving() == choppy.is_moving()
-  prove identical(a, b)
-  a == b and smooth.is_moving() == choppy.is_moving()
+  smooth.advance(late) == choppy.advance(late) and smooth.is_moving() == choppy.is_moving()
 }
 
 // Going back in time doesn't move the view back.
