@@ -21,6 +21,9 @@
 - The tolerance of the grip is one pixel.
 - With north up, a steady view wins over the grip at a pole. Holding a place right beside one, or
   pulling it across, would take a sudden half turn, so the place slips instead.
+- With north up, `max_gain` limits the spin and the tilt separately, on top of a plain roll. The
+  spin's share fades for a place beside a pole. The tilt's fades from 45 degrees to the left or
+  right of the middle, and is gone at 90.
 - With north up, a sideways drag tilts the view if that's what it takes to keep the grip.
 - With north up, a drag, a pinch or a wheel on the line down the middle of any lens never tilts the
   view against the hand, unless the place is catching up after the rim. At a latitude limit the

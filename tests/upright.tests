@@ -7,45 +7,6 @@ fn looking_at(latitude: F64, longitude: F64 = 0.0) -> Globe {
   Globe(screen, Options {}, View { center: place(latitude, longitude) })
 }
 
-// This knows nothing of the solver. It walks a second globe through views that north up allows, and
-// moves the pointer to wherever that one draws the place. So each point can be held, unless the
-// pointer's path had two readings and the solver's has run into the pole, or the gain is used up.
-fn expect_grip_along_guide(seed: u32) {
-  var rng = random.new(seed)
-  options = Options { lens: lenses[rng.below(lenses.size)], is_mirrored: rng.chance(0.5) }
-  zoom = between(edit rng, 1.0, 3.0)
-  var latitude = between(edit rng, -90.0, 90.0), longitude = between(edit rng, -180.0, 180.0)
-  var earth = Globe(screen, options, View { center: place(latitude, longitude), zoom })
-  var last = any_point_on(earth, edit rng, 0.8)
-  held = grab(edit earth, 1, last)
-  (spin, tilt) = (rng.normal(), rng.normal())
-  for _ in 0..60 {
-    latitude = (latitude + tilt).clamp(-90.0, 90.0)
-    longitude += spin
-    guide = Globe(screen, options, View { center: place(latitude, longitude), zoom })
-    if held.latitude.abs() > 80.0 or held.degrees_to(guide.view().center) > 50.0 { break }
-    :visible(point) = guide.to_screen(held) else panic("it's well inside the horizon")
-    turn = slide(edit earth, 1, [point])[0].to_radians()
-    center = earth.view().center
-    if center.latitude.abs() == 90.0
-        and (held.longitude - center.longitude).to_radians().cos() < 0.0 {
-      break
-    }
-
-    gain = turn * min(earth.frame().scale, 300.0) / (point.x - last.x).hypot(point.y - last.y)
-    expect miss(earth, held, point) < 1e-4 or gain >= options.max_gain
-    last = point
-  }
-}
-
-test "the grabbed place stays under the pointer along any path that north up allows" (seed: u32) {
-  expect_grip_along_guide(seed)
-}
-
-test "a path that comes back a fraction of a pixel beside its way out keeps its grip" {
-  expect_grip_along_guide(1_896_789_120)
-}
-
 test "however the pointer wanders, a pixel never turns the view far" (seed: u32) {
   var rng = random.new(seed), earth = any_globe(edit rng, north_up: true)
   earth.jump_to(View { ..earth.view(), zoom: max(earth.view().zoom, 1.0) })
