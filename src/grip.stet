@@ -62,6 +62,10 @@ fn Grip.rolled(edit self, camera: Camera, options: Options, pull: Pull) -> View 
     @is_catching_up = true
   }
 
+  // Retracing may have taken the view off its limit, and going back there would be a jump.
+  owed = options.limit_latitude(view.center.latitude + @overshoot) - view.center.latitude
+  if owed.abs() > upright.rounding { @overshoot = 0.0 }
+
   turn = upright.rolling(pull) + vec2(0.0, @overshoot)
   latitude = view.center.latitude + turn.y
   @overshoot = latitude - options.limit_latitude(latitude)

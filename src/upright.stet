@@ -13,7 +13,7 @@ import ./options { Options }
 import ./sphere { Place, Vector, shorter_turn, wrapped }
 
 // Far more than rounding can add to an angle or a direction, and far less than can be seen.
-const rounding = 1e-9
+pub const rounding = 1e-9
 
 // A parallel passes the pointer's x twice: on the viewer's side of the pole, and past it.
 pub type Side = near | far

@@ -150,12 +150,24 @@ fn expect_steady_round_trip(seed: u32) {
     from = [touch.points[0], touch.points[1]]
     for (finger, point) in by_turns(from, astride(end, spread, angle), 10.0) {
       touch.move(finger, point)
-      if rng.chance(0.3) {
-        touch.move(finger, Point {
-          x: point.x + rng.normal() / 100.0,
-          y: point.y + rng.normal() / 100.0,
-        })
-      }
+      if rng.chance(0.3) { touch.move(finger, trembled(edit rng, point)) }
+    }
+  }
+}
+
+fn trembled(edit rng: Rng, point: Point) -> Point {
+  Point { x: point.x + rng.normal() / 100.0, y: point.y + rng.normal() / 100.0 }
+}
+
+test "a drag that comes back to one side of its way out doesn't jump" (seed: u32) {
+  var rng = random.new(seed), touch = any_hand(edit rng, north_up: true)
+  touch.earth.jump_to(View { ..touch.earth.view(), zoom: between(edit rng, 0.6, 1.2) })
+  (start, far) = (any_point_on(touch.earth, edit rng, 0.9), any_point(edit rng))
+  touch.press(0, start)
+  for end in [far, any_step(edit rng, far), any_step(edit rng, start)] {
+    for point in line_by(touch.points[0], end, between(edit rng, 5.0, 30.0)) {
+      touch.move(0, point)
+      if rng.chance(0.3) { touch.move(0, trembled(edit rng, point)) }
     }
   }
 }
@@ -165,3 +177,7 @@ test "a pinch that comes back at another zoom doesn't jump" (seed: u32) {
 }
 
 test "a trembling finger doesn't snap the view back to its way out" { expect_steady_round_trip(0) }
+
+test "a view that retracing has taken off its limit doesn't snap back to it" {
+  expect_steady_round_trip(4134)
+}
