@@ -37,6 +37,7 @@ pub data Return {
 type Leg { marks: List<Mark>, has_strayed: Bool = false }
 
 pub type Route { leg: Leg, earlier: Deque<Leg>, pub readonly pointer: Offset }
+  claim @earlier.size <= 100
 
 pub fn Route.new(start: Mark) -> Route {
   Route { leg: Leg { marks: [start] }, earlier: Deque(), pointer: start.offset }

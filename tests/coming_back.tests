@@ -215,3 +215,36 @@ test "a drag that turns corners has its place again when it comes back the way i
     if hand.grabbed_near_side() { expect miss(hand.earth, hand.held, start) < 1.0 }
   }
 }
+
+test "a drag with 100 corners goes back through the views of its way out" {
+  var hand = Hand(looking_at(30.0), middle), way_out = List<(Point, View, Bool)>()
+  for corner in 0..=100 {
+    for step, point in line_by(hand.at, around(380.0, 119.0 * F64(corner)), 20.0) {
+      way_out.push((hand.at, hand.earth.view(), step == 0))
+      _ = hand.move(point)
+    }
+  }
+
+  // The one move back into a corner is between two legs, and isn't guided.
+  for (point, view, is_corner) in reverse way_out {
+    _ = hand.move(point)
+    if not is_corner { expect turn_between(view, hand.earth.view()) < 1e-6 }
+  }
+
+  hand.expect_back()
+}
+
+// Holding this place takes a gain of about 8, and one that is catching up only gets 5.
+test "a place that has caught up after the rim has its whole gain again" {
+  start = from_middle(0.0, -36.0)
+  var hand = Hand(looking_at(90.0), start)
+  for point in [from_middle(0.0, 340.0), from_middle(120.0, 340.0), start] {
+    _ = hand.go(point, 2.0)
+  }
+
+  expect miss(hand.earth, hand.held, start) < 1e-6
+  for point in line_by(start, from_middle(each(-20.0, 20.0), -28.0), 1.0) {
+    _ = hand.move(point)
+    expect miss(hand.earth, hand.held, point) < 1e-6
+  }
+}
