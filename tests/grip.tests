@@ -6,7 +6,7 @@
 
 import globe { Globe, Options, Place, Point, View }
 import random { Rng }
-import ../src/helpers { between, from_middle, lenses, place, screen }
+import ../src/helpers { any_point, between, from_middle, lenses, place, screen }
 import ./hand { any_point_on, any_upright, astride, by_turns, centered, line_by, middle_of, miss }
 import ./hand { pixels_between, pixels_inside_rim, spin_between }
 import ./textbook
@@ -279,13 +279,27 @@ test "a place at the far left slips by no more than the faded gain makes it" {
   expect_grip_along_guide(602_799_446)
 }
 
+fn any_clear_point(earth: Globe, edit rng: Rng) -> Point {
+  if earth.frame().rim is none { any_point(edit rng) } else { any_point_on(earth, edit rng, 0.98) }
+}
+
+test "a place at the far side of a chart is held as it passes behind the viewer" {
+  (right, up) = (each(390.0, -390.0), each(30.0, -30.0))
+  start = from_middle(right, up)
+  var watch = Watch(Globe(screen, Options { lens: :stereographic }), [start], start)
+  for point in line_by(start, from_middle(right, -up), 5.5) {
+    watch.drag(point)
+    expect miss(watch.earth, watch.held, point) < 1e-6
+  }
+}
+
 test "a drag holds its place wherever the limits allow, at any gain" (seed: u32) {
   var rng = random.new(seed)
   earth = any_geared(edit rng)
-  press = any_point_on(earth, edit rng, 0.98)
+  press = any_clear_point(earth, edit rng)
   var watch = Watch(earth, [press], press)
   for _ in 0..3 {
-    end = any_point_on(earth, edit rng, 0.98)
+    end = any_clear_point(earth, edit rng)
     for point in line_by(watch.at(), end, [3.0, 10.0, 60.0][rng.below(3)]) { watch.drag(point) }
   }
 }
