@@ -1,7 +1,7 @@
 import globe { Globe, Options, View }
 import random
 import ../src/helpers { any_point, from_middle, place, screen }
-import ./hand { any_globe, swipe, turn_between }
+import ./hand { any_globe, spin_between, swipe, turn_between }
 
 // Returns a globe that was let go at 100 ms, while it was being dragged left at 300 pixels a
 // second.
@@ -98,7 +98,7 @@ test "a nudge at the rim isn't a hard throw" {
 }
 
 test "the end of a pinch doesn't throw, but a drag after it does" {
-  (lifted, is_thrown) = each((20ms, false), (150ms, true))
+  (lifted, is_thrown) = each((20ms, false), (109ms, false), (110ms, true), (150ms, true))
   var earth = Globe(screen)
   earth.pointer_down(1, from_middle(-50.0, 0.0), 0s)
   earth.pointer_down(2, from_middle(50.0, 0.0), 0s)
@@ -124,4 +124,97 @@ test "passing the same viewport and options on every frame doesn't spoil a throw
   earth.pointer_up(1, 100ms)
   earth.set_options(Options {})
   expect earth.advance(5s) == plain.advance(5s)
+}
+
+// Drags left along the equator, by some pixels until each of some times, and lets go at the last.
+// The globe is so large that a pixel is the same angle all the way.
+fn let_go(moves: [(F64, Duration)], options: Options = Options {}) -> Globe {
+  var earth = Globe(screen, options, View { zoom: 500.0 }), right = 0.0, now = 0s
+  earth.pointer_down(1, from_middle(0.0, 0.0), now)
+  for (pixels, time) in moves {
+    right -= pixels
+    now = max(now, time)
+    earth.pointer_move(1, from_middle(right, 0.0), time)
+  }
+
+  earth.pointer_up(1, now)
+  earth
+}
+
+// Returns the pixels that the middle of the view goes east by a time.
+fn pixels_by(take earth: Globe, time: Duration) -> F64 {
+  start = earth.view()
+  spin_between(start, earth.advance(time)).to_radians() * earth.frame().scale
+}
+
+test "a coast loses 63% of its speed in its coast time, and stops at 3 pixels a second" {
+  (coast_time, north_up) = (each(50ms, 325ms, 2s), each(false, true))
+  var earth = let_go([(30.0, 100ms)], Options { coast_time, north_up })
+  seconds = coast_time.float_seconds()
+  expect pixels_by(earth, 100ms + coast_time).is_near(300.0 * seconds * 0.632, 0.1)
+  expect pixels_by(earth, 1h).is_near(297.0 * seconds, 0.001)
+
+  // A hundredth of the speed is left after 4.605 times as long.
+  expect earth.advance(100ms + coast_time * 460 / 100).zoom == 500.0 and earth.is_moving()
+  expect earth.advance(100ms + coast_time * 461 / 100).zoom == 500.0 and not earth.is_moving()
+}
+
+test "a coast takes the average speed of the drag's last 100 ms" {
+  moves: List<(F64, Duration)> = each(
+    [(50.0, 50ms), (10.0, 100ms)],
+    // Half of the second move is in time.
+    [(500.0, 100ms), (80.0, 200ms), (20.0, 250ms)],
+    // A move with an earlier time counts with the one before it.
+    [(20.0, 50ms), (30.0, 100ms), (10.0, 20ms)],
+  )
+
+  expect pixels_by(let_go(moves), 1h).is_near((600.0 - 3.0) * 0.325, 0.01)
+}
+
+test "a throw takes 30 pixels a second, and no more than 60 ms of rest" {
+  expect let_go([(3.01, 100ms)]).is_moving() and not let_go([(2.99, 100ms)]).is_moving()
+  (rest, is_thrown) = each((60ms, true), (61ms, false))
+  var earth = Globe(screen)
+  swipe(edit earth, from_middle(0.0, 0.0), from_middle(90.0, 0.0))
+  earth.pointer_up(1, 100ms + rest)
+  expect earth.is_moving() == is_thrown
+}
+
+test "the hardest throw is two turns a second" {
+  var earth = Globe(screen, Options { north_up: each(false, true) })
+  earth.pointer_down(1, from_middle(0.0, 0.0), 0s)
+  earth.pointer_move(1, from_middle(200.0, 0.0), 10ms)
+  earth.pointer_up(1, 10ms)
+  start = earth.view()
+  expect turn_between(start, earth.advance(11ms)).is_near(0.72, 0.002)
+}
+
+test "with north up, a coast that reaches a latitude limit goes on spinning" {
+  var limited = Globe(screen, Options { max_latitude: 25.0 }), plain = Globe(screen)
+  swipe(edit limited, from_middle(0.0, 0.0), from_middle(-60.0, -60.0))
+  swipe(edit plain, from_middle(0.0, 0.0), from_middle(-60.0, -60.0))
+  limited.pointer_up(1, 100ms)
+  plain.pointer_up(1, 100ms)
+  end = plain.advance(5s).center
+  expect end.latitude > 40.0 and limited.advance(5s).center == place(25.0, end.longitude)
+}
+
+test "any coast starts without a jump, only slows down, and is over in 25 coast times" (seed: u32) {
+  var rng = random.new(seed), earth = any_globe(edit rng, north_up: rng.chance(0.5))
+  coast_time = 1ms * rng.between(20, 3000)
+  earth.set_options(Options { ..earth.options(), coast_time })
+  swipe(edit earth, any_point(edit rng), any_point(edit rng))
+  earth.pointer_up(1, 100ms)
+
+  frame = coast_time / 100
+  var most = 720.0 * frame.float_seconds()
+  for count in 1..=100 {
+    before = earth.view()
+    turn = turn_between(before, earth.advance(100ms + frame * count))
+    expect turn <= most + 1e-9 and earth.view().zoom == before.zoom
+    most = turn
+  }
+
+  _ = earth.advance(100ms + coast_time * 25)
+  expect not earth.is_moving()
 }
