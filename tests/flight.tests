@@ -1,7 +1,7 @@
 import globe { Globe, Options, View }
 import random
 import ../src/helpers { any_camera, any_place, from_middle, place, screen }
-import ./hand { any_globe, turn_between }
+import ./hand { any_globe, miss, turn_between }
 
 // Flies for a second, and returns the view at the start and after each of 200 frames.
 fn flown(edit earth: Globe, to: View) -> List<View> {
@@ -103,4 +103,33 @@ test "a flight that takes no time arrives at once, with the zoom that it had" {
   var earth = Globe(screen, Options {}, View { zoom: 2.0 })
   earth.fly_to(place(10.0, 20.0), 0s, 0s)
   expect earth.view() == View { center: place(10.0, 20.0), zoom: 2.0 } and not earth.is_moving()
+}
+
+test "between any two zooms, a flight leaves, zooms and lands without a jump" (seed: u32) {
+  var rng = random.new(seed), earth = any_globe(edit rng, north_up: rng.chance(0.5))
+  from = earth.view()
+  anywhere = any_camera(edit rng).view
+  to = if rng.chance(0.2) { View { ..anywhere, center: from.center } } else { anywhere }
+  var landing = copy earth
+  views = flown(edit earth, to)
+  widest = min(min(from.zoom, to.zoom), 1.0)
+  for i in 1..views.size {
+    expect 0.75 < views[i].zoom / views[i - 1].zoom < 1.0 / 0.75
+    expect views[i].zoom >= widest * (1.0 - 1e-9)
+  }
+
+  landing.fly_to_view(to, 0s, 1s)
+  for (time, end) in [(10us, from), (1s - 10us, earth.view())] {
+    view = landing.advance(time)
+    expect (view.zoom / end.zoom).is_near(1.0, 1e-6) and turn_between(view, end) < 1e-4
+    expect miss(landing, end.center, from_middle(0.0, 0.0)) < 0.01
+  }
+}
+
+test "a flight takes 1.5s unless it's told otherwise, and one to a place keeps the heading" {
+  start = View { heading: 40.0, zoom: 2.0 }
+  end = View { ..start, center: place(10.0, 20.0) }
+  var earth = Globe(screen, Options { north_up: false }, start)
+  if each(false, true) { earth.fly_to(end.center, 0s) } else { earth.fly_to_view(end, 0s) }
+  expect earth.advance(1499ms) != end and earth.advance(1500ms) == end
 }

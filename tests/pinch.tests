@@ -1,7 +1,9 @@
 import globe { Globe, Lens, Options, Point, View }
 import random
-import ../src/helpers { between, from_middle, lenses, place, screen }
-import ./hand { any_globe, any_point_on, grab, line, miss, slide, turn_between }
+import ../src/helpers { any_point, between, from_middle, lenses, place, screen }
+import ./hand {
+  any_globe, any_point_on, astride, by_turns, grab, line, middle_of, miss, slide, turn_between,
+}
 
 const free = Options { north_up: false }
 
@@ -129,4 +131,58 @@ test "a wheel off the rim zooms about the middle" {
   var earth = Globe(screen, Options { north_up: each(false, true) })
   earth.zoom_at(from_middle(each(250.0, 350.0), 0.0), 0.5)
   expect turn_between(earth.view(), View {}) < 1e-9 and earth.view().zoom == 0.5
+}
+
+test "a pinch that starts off the rim takes hold once it's within 80% of the rim" {
+  north_up = each(false, true)
+  var earth = Globe(screen, Options { north_up })
+  (outside, inside) =
+    (astride(from_middle(350.0, 0.0), 40.0, 90.0), astride(from_middle(230.0, 0.0), 40.0, 90.0))
+  for finger, point in outside { earth.pointer_down(finger, point, 0s) }
+  for (finger, point) in by_turns(outside, inside, 2.0) { earth.pointer_move(finger, point, 0s) }
+
+  end = astride(from_middle(-50.0, 80.0), 60.0, 120.0)
+  (from, to) = if north_up { (middle_of(inside), middle_of(end)) } else { (inside[0], end[0]) }
+  held = earth.place_at(from) else panic("that's on the sphere")
+  for (finger, point) in by_turns(inside, end, 2.0) { earth.pointer_move(finger, point, 0s) }
+  expect miss(earth, held, to) < 1e-4
+}
+
+test "twisting two fingers off the rim turns a free sphere with them" {
+  var earth = Globe(screen, free), at = astride(from_middle(0.0, 0.0), 700.0, 0.0)
+  for finger, point in at { earth.pointer_down(finger, point, 0s) }
+  for degrees in 1..=30 {
+    for finger, point in astride(from_middle(0.0, 0.0), 700.0, -F64(degrees)) {
+      earth.pointer_move(finger, point, 0s)
+    }
+  }
+
+  expect turn_between(earth.view(), View { heading: 30.0 }) < 0.1
+}
+
+test "from within, each finger keeps its place out to 40 degrees from the middle" {
+  var room = Globe(screen, Options { ..free, lens: :rectilinear })
+  (from, to) =
+    (astride(from_middle(0.0, 0.0), 500.0, 0.0), astride(from_middle(0.0, 0.0), 600.0, 10.0))
+  held = [grab(edit room, 0, from[0]), grab(edit room, 1, from[1])]
+  for (finger, point) in by_turns(from, to, 5.0) { room.pointer_move(finger, point, 0s) }
+  expect miss(room, held[0], to[0]) < 1e-4 and miss(room, held[1], to[1]) < 1e-4
+}
+
+test "a third finger that comes and goes makes no difference to a pinch" (seed: u32) {
+  var rng = random.new(seed), plain = any_globe(edit rng, north_up: rng.chance(0.5))
+  for finger in 0..2 { plain.pointer_down(finger, any_point(edit rng), 0s) }
+  var crowded = copy plain
+  for _ in 0..10 {
+    match rng.below(3) {
+      0 => crowded.pointer_down(2, any_point(edit rng), 0s)
+      1 => crowded.pointer_move(2, any_point(edit rng), 0s)
+      else => crowded.pointer_up(2, 0s)
+    }
+
+    (finger, point) = (rng.below(2), any_point(edit rng))
+    plain.pointer_move(finger, point, 0s)
+    crowded.pointer_move(finger, point, 0s)
+    expect crowded.view() == plain.view()
+  }
 }
