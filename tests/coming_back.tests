@@ -248,3 +248,22 @@ test "a place that has caught up after the rim has its whole gain again" {
     expect miss(hand.earth, hand.held, point) < 1e-6
   }
 }
+
+test "a place catches up at five times the rate of a drag in the middle" {
+  var hand = Hand(looking_at(50.0), middle)
+  for degrees in 0..=180 by 10 { _ = hand.go(around(350.0, F64(degrees))) }
+  _ = hand.go(from_middle(-285.0, 0.0), 1.0)
+  fastest = hand.go(middle, 1.0).map(move => move.turn).max() else 0.0
+  expect fastest.is_near((5.0 / 300.0).to_degrees(), 1e-3)
+  hand.expect_back()
+}
+
+test "a place that has caught up after the rim can circle the pole again" {
+  start = from_middle(0.0, -150.0)
+  var hand = Hand(looking_at(90.0), start)
+  for point in [from_middle(0.0, 340.0), start] { _ = hand.go(point) }
+  for degrees in 1..=360 {
+    _ = hand.move(around(152.0, F64(degrees) - 90.0))
+    expect turn_between(hand.earth.view(), View { center: place(90.0, -F64(degrees)) }) < 15.0
+  }
+}

@@ -160,10 +160,10 @@ test "twisting two fingers off the rim turns a free sphere with them" {
   expect turn_between(earth.view(), View { heading: 30.0 }) < 0.1
 }
 
-test "from within, each finger keeps its place out to 40 degrees from the middle" {
+test "from within, each finger keeps its place out to 50 degrees from the middle" {
   var room = Globe(screen, Options { ..free, lens: :rectilinear })
   (from, to) =
-    (astride(from_middle(0.0, 0.0), 500.0, 0.0), astride(from_middle(0.0, 0.0), 600.0, 10.0))
+    (astride(from_middle(0.0, 0.0), 715.0, 0.0), astride(from_middle(40.0, 80.0), 700.0, 10.0))
   held = [grab(edit room, 0, from[0]), grab(edit room, 1, from[1])]
   for (finger, point) in by_turns(from, to, 5.0) { room.pointer_move(finger, point, 0s) }
   expect miss(room, held[0], to[0]) < 1e-4 and miss(room, held[1], to[1]) < 1e-4

@@ -28,6 +28,10 @@ test "the globe fills the shorter side of a resized viewport" {
     and point.y.is_near(500.0, 1e-9)
 }
 
+test "a viewport that is less than a pixel across counts as one pixel" {
+  expect Globe(Viewport { width: each(0.0, 0.3, 1.0), height: 600.0 }).frame().rim == 0.5
+}
+
 test "a renderer that uses the frame draws a place where the package does" {
   (options, is_flat) = each(
     (Options { north_up: false }, true),

@@ -1,0 +1,39 @@
+import vectors { vec2 }
+
+// Each mark's heading says which it is.
+fn mark(x: F64, y: F64, heading: F64 = 0.0) -> Mark {
+  Mark { offset: vec2(x, y), view: View { heading }, side: :near }
+}
+
+// Goes right from the middle to 100 pixels, with a mark at every tenth.
+fn way_out(has_strayed: Bool) -> Route {
+  var route = Route(mark(0.0, 0.0))
+  for step in 1..=10 {
+    route.add(mark(10.0 * F64(step), 0.0, F64(step)), false, has_strayed)
+  }
+
+  route
+}
+
+test "a pointer is coming back within 20 pixels of a way that strayed, or else on the same line" {
+  (has_strayed, aside, is_back) =
+    each((true, 19.9, true), (true, 20.1, false), (false, 0.009, true), (false, 0.011, false))
+
+  var route = way_out(has_strayed)
+  expect (route.returning(vec2(31.0, aside)) is not none) == is_back
+}
+
+test "only a pointer that comes back head on is told the side of the pole" {
+  var route = way_out(true)
+  expect route.returning(vec2(90.0, 5.0)) is some(way) and way.side == :near
+  expect route.returning(vec2(95.0, 15.0)) is some(way) and way.side is none
+}
+
+test "a stretch is forgotten once the pointer has come back along it and set out again" {
+  var route = way_out(true)
+  route.add(mark(40.0, 0.0), true, true)
+  route.add(mark(65.0, 0.0, -1.0), false, true)
+  route.add(mark(90.0, 0.0, -2.0), false, true)
+  expect route.returning(vec2(80.0, 0.0)) is some(way) and way.mark.view.heading == -1.0
+  expect route.returning(vec2(60.0, 0.0)) is some(way) and way.mark.view.heading == 4.0
+}
