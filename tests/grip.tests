@@ -147,8 +147,9 @@ fn Move.expect_best_grip(self) {
   nearest = holds.filter(hold => not holds.any(other => is_less(other, hold)))
   if nearest.any(hold => goes_toward(made.spin, hold.spin, gain.spin)) { return }
 
-  // It didn't spin toward a hold, so a limit must be in the way on its own side of the pole.
-  expect @hold_with(own) is none
+  // It didn't spin toward a hold, so a limit must be in the way on its own side of the pole. That
+  // may be by less than the rounding that `hold_with` allows.
+  expect @tilt_after(own) is some(tilt) and not @limited(tilt).is_near(tilt, 1e-10)
   @expect_no_swing(own)
 }
 
@@ -304,7 +305,7 @@ test "a drag holds its place wherever the limits allow, at any gain" (seed: u32)
   }
 }
 
-test "a pinch holds the place between its fingers wherever the limits allow" (seed: u32) {
+fn expect_grip_in_pinch(seed: u32) {
   var rng = random.new(seed)
   earth = any_geared(edit rng)
   var at = astride(any_point_on(earth, edit rng, 0.6), 150.0, between(edit rng, 0.0, 360.0))
@@ -318,6 +319,14 @@ test "a pinch holds the place between its fingers wherever the limits allow" (se
     if not is_clear_of_rim(ahead, middle_of(at)) { break }
     watch.move(finger, point, middle_of(at))
   }
+}
+
+test "a pinch holds the place between its fingers wherever the limits allow" (seed: u32) {
+  expect_grip_in_pinch(seed)
+}
+
+test "a pinch waits at a pole when its hold is only just beyond it" {
+  expect_grip_in_pinch(1_408_245_292)
 }
 
 test "a wheel holds the place under it wherever the limits allow" (seed: u32) {
