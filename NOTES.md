@@ -5,6 +5,9 @@
   coming back asks both that it has its place and that it behaves as before. They clash for a place
   grabbed near the rim or the widest point of its parallel, where the gain ran out on the way back.
   Rule 1 wins: such a drag turns early enough to end with the view that it began with.
+- **Is a long turn from one notch of the wheel a jump?** With north up, holding a place near the rim
+  or the widest point of its parallel can turn the view up to about 80 degrees for a factor of 0.8.
+  That's within the gain, since the zoom carries the place some 50 pixels, so rule 1 wins for now.
 
 ## Rules that must always hold
 1. The place that I grabbed stays under my pointer, wherever the limits allow, and is there again

@@ -94,16 +94,20 @@ A dragged place catches up with the pointer once that is moving within them agai
 - **With north up, some points are out of reach.** The tilt stops at a pole or a latitude limit, a
   place can't go further sideways than its parallel does, and it isn't swung across a pole.
 - **With north up, a pixel can only turn the view so far.** `max_gain` sets that. It mostly shows
-  for a place very near a pole (25 pixels, in a viewport 600 high), and at a globe's far left and right.
+  for a place very near a pole (25 pixels, in a viewport 600 high), and at the far left and right of
+  a globe or a chart. A wheel or a pinch also counts the pixels that its zoom would carry the place.
+- **With north up, a drag that is retracing its way** keeps to the views of its way out, as the next
+  section says, even where another view would hold the place.
 - **A pinch with north up** holds the place between the fingers. A free sphere holds both fingers'
   places, except at a zoom limit, off the rim, or toward the edge of a wide view from within.
 
 ## Coming back, with north up
 A drag that comes back the way it went has its place again, at any speed. That can fail for a place
 right beside a pole, or one that was grabbed past it. If the drag left the sphere or its place's
-reach, it goes back through the views that it had on the way out. A hand that's up to 20 pixels to
-one side is guided by those views too. A drag remembers its last 100 changes of course, and
-forgets a stretch once it has come back along it and set out again.
+reach, it goes back through the views that it had on the way out, apart from the one move into each
+corner. A hand that's up to 20 pixels to one side is guided by those views too, and so is a pinch,
+which may take several times the gain to keep up. A drag remembers its last 100 changes of course,
+and forgets a stretch once it has come back along it and set out again.
 
 A place can often be held on either side of the pole. Coming back along its way out, it takes the
 side that it had there. **Where the path can't tell, it takes the side that needs the least turn,**
@@ -111,18 +115,50 @@ which is what makes circling a pole spin the view like a turntable. Rolling off 
 count as going around, so a place that left on the near side comes back on the near side.
 
 ## What's proved
-- After any call, the zoom is within its limits. With north up, the heading is 0 and the latitude
-  is within its limits, so the view is never upside down or beyond a pole.
-- A place is reported as hidden exactly when its direction from the viewer is beyond the lens's
-  horizon, which takes in the whole far half of a globe. Working out that direction, and the exact
-  horizon of each lens, are only tested.
-- Pressing, lifting or canceling a pointer doesn't move the view, and a press ends a coast or a
-  flight. A globe that's at rest stays put as time passes.
-- The turn that is worked out between two longitudes is at most 180 degrees, and leads from one to
-  the other. That drags, coasts and flights take that turn at the seam is only tested.
+Each of these holds for any call that returns, whatever came before it.
 
-The rest is tested, on examples and on generated gestures: that the grabbed place stays under the
-pointer and is there again when a drag comes back, that the view doesn't whirl at a pole or jump at
-the rim in either direction, that a flight keeps to the shorter arc, and that a coast stops and
-ignores the frame rate. That no view holds a NaN is checked at run time, as is the remainder that
-wraps an angle, and tests try both with extreme input.
+- **Limits.** The zoom is within its limits. With north up, the heading is 0 and the latitude is
+  within its limits, so the view is never upside down or beyond a pole. That it doesn't whirl around
+  a pole, or swing from one to the other, is only tested.
+- **Hidden places.** Given a place's angle from the middle of the view, it's hidden when the globe is
+  in the way, or it's behind the camera, or straight behind on a chart. Otherwise it's visible, to
+  within rounding. That goes by the present view and lens, and `all_to_screen` gives the same
+  answers. The trigonometry that finds the angle, and where a visible place is drawn, are only tested.
+- **Pointers.** Pressing, lifting or canceling a pointer doesn't move the view, and moving one that
+  isn't down changes nothing. Nothing coasts or flies while a pointer has a hold. That a move follows
+  the pointer is only tested.
+- **Interruptions.** A press, a wheel, a jump, `stop` or different options end a coast or a flight,
+  and a resize doesn't. Any call but a pointer's move that changes the picture lets go of the
+  grabbed place. That the pointer then takes hold afresh is only tested.
+- **Time.** An extra frame makes no difference to where a coast or a flight is later, or to when it
+  ends, so the frame rate doesn't either. An earlier time doesn't move the view back, and a globe at
+  rest stays put. That a coast slows down, and how soon it stops, are only tested.
+- **Flights.** When its time is up, a flight has stopped exactly on its view, if the options allow
+  that view. The way that it takes there is only tested.
+- **The seam.** The turn that is worked out between two of a view's longitudes is at most 180
+  degrees, and leads from one to the other. That gestures and flights take it is only tested.
+
+## What's tested
+These run on generated input, with every lens, as well as on examples.
+
+| Rule | How it's tested | In tests/ |
+|-|-|-|
+| The grip, with north up | Each move of a drag, a pinch or a wheel has to reach a view that holds the place, or go toward one as far as the gain and the limits allow. | grip.tests |
+| The grip, on a free sphere | Each finger keeps its place. | drag.tests, pinch.tests |
+| Coming back | A drag has its place again, and over the rim no move turns 5 degrees more than it did going out. | coming_back.tests |
+| No flips | On the middle line, nothing spins the view, or tilts it against the hand except to settle at the rim or after it. Elsewhere, a notch of the wheel or a pinch across the pole spins it less than a quarter turn. | flips.tests |
+| No jumps | What a move does is in proportion to its length, from 0.01 to 100 pixels. A coast and a flight start and end smoothly. | jumps.tests, coast.tests, flight.tests |
+| The picture | Places, the horizon and `frame()` match a model that shares no code with the package. | picture.tests |
+| The seam | A gesture or a flight across it is the same as one half a turn away, and a flight keeps to the shorter arc. | seam.tests, flight.tests |
+
+The move-by-move test of the grip stops two pixels inside the rim. It leaves out a gesture that has
+turned back, if that's on the very same line or it has left its place's reach. There, the tests only
+bound each move and check where a drag that retraces its way ends up. The bound is loose at an
+ordinary speed: a drag that comes back by another route can still turn the view 15 to 25 degrees in
+a move of 10 pixels.
+
+## What's checked at run time
+Arguments are checked against their types' ranges, and so is every view that is worked out, which
+keeps a NaN out of it. So is the remainder that wraps an angle. A failed check is a panic. It isn't
+proved that valid arguments never cause one, but tests/abuse.tests tries every call in any order,
+with extreme values.
