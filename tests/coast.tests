@@ -218,3 +218,12 @@ test "any coast starts without a jump, only slows down, and is over in 25 coast 
   _ = earth.advance(100ms + coast_time * 25)
   expect not earth.is_moving()
 }
+
+test "a click that slips by a pixel doesn't throw the sphere" {
+  (moved, lifted) = each((1ms, 60ms), (8ms, 20ms), (16ms, 70ms))
+  var earth = Globe(screen, Options { north_up: each(false, true) })
+  earth.pointer_down(1, from_middle(0.0, 0.0), 0s)
+  earth.pointer_move(1, from_middle(1.0, 0.0), moved)
+  earth.pointer_up(1, lifted)
+  expect turn_between(View {}, earth.advance(5s)) < 0.2
+}
