@@ -1,6 +1,6 @@
 import globe { Globe, Options, View }
 import random
-import ../src/helpers { any_point, from_middle, place, screen }
+import ../src/helpers { any_point, between, from_middle, place, screen }
 import ./hand { any_globe, spin_between, swipe, turn_between }
 
 // Returns a globe that was let go at 100 ms, while it was being dragged left at 300 pixels a
@@ -226,4 +226,22 @@ test "a click that slips by a pixel doesn't throw the sphere" {
   earth.pointer_move(1, from_middle(1.0, 0.0), moved)
   earth.pointer_up(1, lifted)
   expect turn_between(View {}, earth.advance(5s)) < 0.2
+}
+
+test "however brief a drag is, its coast is no faster than the hand was while it was down" (
+  seed: u32,
+) {
+  var rng = random.new(seed), now = 0s, pixels = 0.0
+  var earth = Globe(screen, Options { north_up: rng.chance(0.5) }, View { zoom: 500.0 })
+  earth.pointer_down(1, from_middle(0.0, 0.0), now)
+  for _ in 0..=rng.below(4) {
+    now += 1ms * rng.below(10)
+    pixels += 10.0.pow(between(edit rng, -1.0, 1.5))
+    earth.pointer_move(1, from_middle(-pixels, 0.0), now)
+  }
+
+  now += 1ms * rng.between(1, 60)
+  earth.pointer_up(1, now)
+  if pixels < 3.0 { expect not earth.is_moving() }
+  expect pixels_by(earth, now + 1ms) / 0.001 <= pixels / now.float_seconds()
 }
