@@ -36,8 +36,9 @@
 - A pointer that comes down off the rim rolls the sphere, and takes hold when it reaches the surface.
   A pinch that starts there takes hold once it's within 80% of the rim.
 - A third finger does nothing until one of the first two lifts.
-- A coast takes its speed from the drag's last 100 ms, up to two turns a second. There's none if the
-  pointer rested for over 60 ms, moved under 30 pixels a second, or was in a pinch in the last 100 ms.
+- A coast takes its speed from the drag's last 100 ms, up to two turns a second. A shorter drag is
+  timed from the press to the lift. There's no coast if the pointer rested for over 60 ms, or if in
+  the last 100 ms it moved under 3 pixels or was in a pinch.
 - With north up, a coast that reaches a latitude limit stops tilting, and goes on spinning.
 - A long flight pulls back on the way, but not beyond zoom 1 or the wider of its two ends.
 - A flight to the exact opposite place sets off east or west, and not over a pole.

@@ -91,11 +91,14 @@ pub fn Trail.released(self, camera: Camera, options: Options, now: Duration) -> 
     pixels += step.pixels * share
   }
 
-  seconds = (@last_moved - since).float_seconds()
+  // A click can slip by a few pixels in an instant. So a drag that is shorter than the window
+  // counts its rest before the lift too, and has to go as far as one that fills it.
+  if pixels / window.float_seconds() < slowest_fling { return none }
+  seconds = min(max(now, @last_moved) - since, window).float_seconds()
   most = highest_gain * pixels / min(camera.scale(), camera.half_side())
   speed = min(min(turn.length(), most) / seconds, top_speed)
   final_speed = stopping_speed / camera.scale()
-  if pixels / seconds < slowest_fling or speed <= final_speed { return none }
+  if speed <= final_speed { return none }
 
   Coast {
     from: camera.view,
