@@ -186,3 +186,15 @@ test "a third finger that comes and goes makes no difference to a pinch" (seed: 
     expect crowded.view() == plain.view()
   }
 }
+
+test "two fingers that pan a free sphere to its edge and back have their places again" {
+  var earth = Globe(screen, Options { ..free, lens: lenses[each(0..4)] })
+  (start, far) =
+    (astride(from_middle(0.0, 0.0), 100.0, 0.0), astride(from_middle(340.0, 250.0), 100.0, 0.0))
+  held = [grab(edit earth, 0, start[0]), grab(edit earth, 1, start[1])]
+  for (finger, point) in by_turns(start, far, 10.0) + by_turns(far, start, 10.0) {
+    earth.pointer_move(finger, point, 0s)
+  }
+
+  expect miss(earth, held[0], start[0]) < 1e-4 and miss(earth, held[1], start[1]) < 1e-4
+}
