@@ -1,6 +1,6 @@
-import globe { Globe, Lens, Options, Point, View }
-import random
-import ../src/helpers { any_point, between, from_middle, lenses, place, screen }
+import globe { Globe, Lens, Options, Place, Point, View }
+import random { Rng }
+import ../src/helpers { any_place, any_point, between, from_middle, lenses, place, screen }
 import ./hand {
   any_globe, any_point_on, astride, by_turns, grab, line, middle_of, miss, slide, turn_between,
 }
@@ -197,4 +197,67 @@ test "two fingers that pan a free sphere to its edge and back have their places 
   }
 
   expect miss(earth, held[0], start[0]) < 1e-4 and miss(earth, held[1], start[1]) < 1e-4
+}
+
+// Two fingers on a free sphere, and the places that they grabbed.
+type Pair { earth: Globe, at: [Point; 2], held: [Place; 2] }
+
+// They start near the middle, where any lens can hold both.
+fn any_pair(edit rng: Rng, choices: [Lens]) -> Pair {
+  lens = choices[rng.below(choices.size)]
+  (min_zoom, max_zoom) = if rng.chance(0.5) { (0.5, 1000.0) } else { (0.9, 2.1) }
+  options = Options { ..free, lens, is_mirrored: rng.chance(0.5), min_zoom, max_zoom }
+  view = View { center: any_place(edit rng), zoom: between(edit rng, 1.0, 2.0) }
+  var earth = Globe(screen, options, view)
+  middle = from_middle(between(edit rng, -40.0, 40.0), between(edit rng, -40.0, 40.0))
+  at = astride(middle, between(edit rng, 120.0, 200.0), between(edit rng, -20.0, 20.0))
+  held = [grab(edit earth, 0, at[0]), grab(edit earth, 1, at[1])]
+  Pair { earth, at, held }
+}
+
+fn any_fingers(edit rng: Rng) -> [Point; 2] {
+  astride(any_point(edit rng), between(edit rng, 120.0, 300.0), between(edit rng, -20.0, 20.0))
+}
+
+// Moves in steps of 10 pixels, and returns the views before the first and after each.
+fn Pair.go(edit self, to: [Point; 2]) -> List<View> {
+  var views: List<View> = [@earth.view()]
+  for (finger, point) in by_turns(@at, to, 10.0) {
+    @earth.pointer_move(finger, point, 0s)
+    views.push(@earth.view())
+  }
+
+  @at = to
+  views
+}
+
+fn Pair.expect_held(self) {
+  for finger in 0..2 { expect miss(@earth, @held[finger], @at[finger]) < 1e-4 }
+}
+
+test "wherever a free pinch goes, it has its places when it comes back the way it went" (
+  seed: u32,
+) {
+  var rng = random.new(seed), pair = any_pair(edit rng, lenses)
+  (start, first, second) = (pair.at, any_fingers(edit rng), any_fingers(edit rng))
+  for fingers in [first, second, first, start] { _ = pair.go(fingers) }
+  pair.expect_held()
+}
+
+// On a globe, a move near the rim turns the view further than this even with a perfect grip.
+test "a free pinch that comes back by another route catches up, without a jump" (seed: u32) {
+  var rng = random.new(seed), pair = any_pair(edit rng, [:rectilinear, :stereographic])
+  start = pair.at
+  aside = astride(from_middle(0.0, 60.0), 150.0, 0.0)
+  for fingers in [any_fingers(edit rng), any_fingers(edit rng), start] {
+    views = pair.go(fingers)
+    for i in 1..views.size {
+      expect turn_between(views[i - 1], views[i]) < 15.0
+      expect 0.75 < views[i].zoom / views[i - 1].zoom < 1.0 / 0.75
+    }
+  }
+
+  // Catching up takes some travel.
+  for fingers in [aside, start, aside, start, aside, start] { _ = pair.go(fingers) }
+  pair.expect_held()
 }
