@@ -99,7 +99,8 @@ A dragged place catches up with the pointer once that is moving within them agai
 - **With north up, a drag that is retracing its way** keeps to the views of its way out, as the next
   section says, even where another view would hold the place.
 - **A pinch with north up** holds the place between the fingers. A free sphere holds both fingers'
-  places, except at a zoom limit, off the rim, or toward the edge of a wide view from within.
+  places, except at a zoom limit, off the rim, or toward the edge of a wide view from within. After
+  the rim or the edge they catch up, which moves the picture up to five times as fast as the hand.
 
 ## Coming back, with north up
 A drag that comes back the way it went has its place again, at any speed. That can fail for a place
@@ -144,7 +145,7 @@ These run on generated input, with every lens, as well as on examples.
 | Rule | How it's tested | In tests/ |
 |-|-|-|
 | The grip, with north up | Each move of a drag, a pinch or a wheel has to reach a view that holds the place, or go toward one as far as the gain and the limits allow. | grip.tests |
-| The grip, on a free sphere | Each finger keeps its place. | drag.tests, pinch.tests |
+| The grip, on a free sphere | Each finger keeps its place, and has it again after it has slipped. | drag.tests, pinch.tests |
 | Coming back | A drag has its place again, and over the rim no move turns 5 degrees more than it did going out. | coming_back.tests |
 | No flips | On the middle line, nothing spins the view, or tilts it against the hand except to settle at the rim or after it. Elsewhere, a notch of the wheel or a pinch across the pole spins it less than a quarter turn. | flips.tests |
 | No jumps | What a move does is in proportion to its length, from 0.01 to 100 pixels. A coast and a flight start and end smoothly. | jumps.tests, coast.tests, flight.tests |

@@ -9,6 +9,10 @@ import ./rim
 import ./sphere { Place }
 import ./upright
 
+// A place that is catching up turns the view at most this many times as fast as a drag in the
+// middle. That's about as fast as the sphere rolls at the rim.
+pub const catch_up_gain = 5.0
+
 // One move of a pointer.
 pub data Pull {
   from: Offset,

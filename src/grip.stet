@@ -2,16 +2,12 @@
 
 import vectors { vec2 }
 import ./camera { Camera, View }
-import ./drag { Pull }
+import ./drag { Pull, catch_up_gain }
 import ./lens { Offset }
 import ./options { Options }
 import ./route { Mark, Return, Route }
 import ./sphere { Place }
 import ./upright { Side }
-
-// A place that is catching up turns the view at most this many times as fast as a drag in the
-// middle. That's about as fast as the sphere rolls at the rim.
-const catch_up_gain = 5.0
 
 pub type Grip {
   pub readonly place: Place,

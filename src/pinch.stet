@@ -29,19 +29,41 @@ fn Fingers.places(self, camera: Camera) -> (Place, Place)? {
   (try camera.place_at(@first), try camera.place_at(@second))
 }
 
+// Toward the edge of a wide view from within, zooming hardly changes the angle between two fingers,
+// and further out it works backward. Holding on there would send the zoom racing, or the wrong way.
+// So a 1% zoom has to narrow the angle by at least this many percent.
+const least_response = 0.25
+
+// Returns the percent by which a 1% zoom narrows the fingers' angle, or none if that's too little.
+fn Fingers.response(self, camera: Camera) -> F64? {
+  // Drawing the fingers in toward the middle is the same as zooming, and has no limit.
+  nudge = 1e-5
+  closer = Fingers { first: @first * (1.0 - nudge), second: @second * (1.0 - nudge) }
+  response = (span_of(camera, self) / span_of(camera, closer)).ln() / nudge
+  if response.is_finite() and response >= least_response { response } else { none }
+}
+
+// Returns the places under the fingers, if both can be held.
+fn Fingers.grab(self, camera: Camera) -> (Place, Place)? {
+  if @response(camera) is none { none } else { @places(camera) }
+}
+
 pub type Pinch {
   // Fingers report their moves one at a time, so a pan spreads and narrows them by turns. Zooming
   // by each move's ratio would creep away from a zoom limit.
   zoom_per_pixel: F64,
   middle: Grip?,
+  // Once these are grabbed they're kept, even while they can't be held.
   ends: (Place, Place)?,
+  // Lasts from when they can't be held until they're under the fingers again.
+  is_catching_up: Bool = false,
 }
 
 pub fn Pinch.new(camera: Camera, fingers: Fingers) -> Pinch {
   Pinch {
     zoom_per_pixel: camera.view.zoom / fingers.spread(),
     middle: Grip.at(camera, fingers.middle()),
-    ends: fingers.places(camera),
+    ends: fingers.grab(camera),
   }
 }
 
@@ -57,19 +79,26 @@ pub fn Pinch.move(edit self, camera: Camera, options: Options, from: Fingers, to
   if options.north_up { return zoomed }
 
   if @ends is none and camera.is_well_inside(from.first) and camera.is_well_inside(from.second) {
-    @ends = from.places(camera)
+    @ends = from.grab(camera)
   }
 
-  rough = twisted(camera.showing(zoomed), from, to)
-  ends = @ends.take() else return rough
-  exact = holding_both(camera.showing(rough), options, ends, to) else return rough
-  @ends = ends
+  rough = camera.showing(twisted(camera.showing(zoomed), from, to))
+  ends = @ends else return rough.view
+  exact = holding_both(rough, options, ends, to) else {
+    @is_catching_up = true
+    return rough.view
+  }
 
-  // After a zoom limit has made the fingers slip, they catch up no faster than a drag would.
+  // Each finger carries the pinch half as far as it moves itself.
   travel = (to.first - from.first).length() + (to.second - from.second).length()
-  turn = drag.at_most(exact.turn, drag.allowance_for(camera, options, travel))
+  (pixels, gentle) = (exact.pixels(rough), drag.catch_up_gain * travel / 2.0)
+  @is_catching_up = @is_catching_up and pixels > gentle
+  wanted = if @is_catching_up { exact.part(rough, gentle / pixels) } else { exact }
+
+  // Holding on near the rim can take any amount of turn and zoom, so the gain limits both.
+  turn = drag.at_most(wanted.turn, drag.allowance_for(camera, options, travel))
   most = (options.max_gain * travel / min(from.spread(), to.spread())).exp()
-  view = view_of(rough.rotation().times(turn), exact.zoom.clamp(zoom / most, zoom * most))
+  view = view_of(rough.view.rotation().times(turn), wanted.zoom.clamp(zoom / most, zoom * most))
   @zoom_per_pixel = view.zoom / to.spread()
   @middle = Grip.at(camera.showing(view), to.middle())
   view
@@ -91,6 +120,23 @@ fn twisted(camera: Camera, from: Fingers, to: Fingers) -> View {
 
 data Correction { turn: Rotation, zoom: Zoom }
 
+// Returns how far this moves the picture. A twist or a zoom counts at the viewport's nearer edge.
+// So does a roll in a wide view, whose edge moves much further than its middle.
+fn Correction.pixels(self, camera: Camera) -> F64 {
+  turn = @turn.to_rotation_vector()
+  at_edge = turn.z.hypot((@zoom / camera.view.zoom).ln()) * camera.half_side()
+  at_edge.hypot(turn.xy().length() * max(camera.scale(), camera.half_side()))
+}
+
+fn Correction.part(self, camera: Camera, share: F64) -> Correction {
+  (from, to) = (camera.view.zoom, @zoom)
+  Correction {
+    turn: space.Quat.from_rotation_vector(@turn.to_rotation_vector() * share),
+    // Rounding mustn't take this past a limit that one of the two is on.
+    zoom: (from * (to / from).pow(share)).clamp(min(from, to), max(from, to)),
+  }
+}
+
 // Returns what puts each place under its finger. At a zoom limit, they miss by the same angle.
 fn holding_both(
   camera: Camera,
@@ -111,29 +157,14 @@ fn holding_both(
   Correction { turn: space.Quat.from_rotation_vector(pivot * twist).times(swing), zoom }
 }
 
-// Toward the edge of a wide view from within, zooming hardly changes the angle between two fingers,
-// and further out it works backward. Holding on there would send the zoom racing, or the wrong way.
-// So a 1% zoom has to narrow the angle by at least this many percent.
-const least_response = 0.25
-
 // Finds the zoom at which the fingers are an angle apart, by Newton's method on the logarithms.
 fn zoom_to_span(camera: Camera, options: Options, fingers: Fingers, angle: F64) -> Zoom? {
-  nudge = 1e-5
+  if angle == 0.0 { return none }
   var zoom = camera.view.zoom
   for _ in 0..30 {
     zoomed = camera.showing(View { ..camera.view, zoom })
-    span = span_of(zoomed, fingers)
-
-    // Drawing the fingers in toward the middle is the same as zooming, and has no limit.
-    closer = Fingers {
-      first: fingers.first * (1.0 - nudge),
-      second: fingers.second * (1.0 - nudge),
-    }
-
-    response = (span / span_of(zoomed, closer)).ln() / nudge
-    if not (response.is_finite() and response >= least_response and angle > 0.0) { return none }
-
-    next = options.limit_zoom(zoom * ((span / angle).ln() / response).clamp(-0.5, 0.5).exp())
+    step = (span_of(zoomed, fingers) / angle).ln() / try fingers.response(zoomed)
+    next = options.limit_zoom(zoom * step.clamp(-0.5, 0.5).exp())
     if (next / zoom).is_near(1.0, 1e-10) { return next }
     zoom = next
   }

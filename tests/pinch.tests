@@ -219,20 +219,21 @@ fn any_fingers(edit rng: Rng) -> [Point; 2] {
   astride(any_point(edit rng), between(edit rng, 120.0, 300.0), between(edit rng, -20.0, 20.0))
 }
 
-// Moves in steps of 10 pixels, and returns the views before the first and after each.
-fn Pair.go(edit self, to: [Point; 2]) -> List<View> {
-  var views: List<View> = [@earth.view()]
+// Moves in steps of 10 pixels. Returns the views before and after each step that began with a slip.
+fn Pair.go(edit self, to: [Point; 2]) -> List<(View, View)> {
+  var slipping = List<(View, View)>()
   for (finger, point) in by_turns(@at, to, 10.0) {
+    (before, was_held) = (@earth.view(), @is_held())
     @earth.pointer_move(finger, point, 0s)
-    views.push(@earth.view())
+    @at[finger] = point
+    if not was_held { slipping.push((before, @earth.view())) }
   }
 
-  @at = to
-  views
+  slipping
 }
 
-fn Pair.expect_held(self) {
-  for finger in 0..2 { expect miss(@earth, @held[finger], @at[finger]) < 1e-4 }
+fn Pair.is_held(self) -> Bool {
+  miss(@earth, @held[0], @at[0]) < 1e-4 and miss(@earth, @held[1], @at[1]) < 1e-4
 }
 
 test "wherever a free pinch goes, it has its places when it comes back the way it went" (
@@ -241,23 +242,30 @@ test "wherever a free pinch goes, it has its places when it comes back the way i
   var rng = random.new(seed), pair = any_pair(edit rng, lenses)
   (start, first, second) = (pair.at, any_fingers(edit rng), any_fingers(edit rng))
   for fingers in [first, second, first, start] { _ = pair.go(fingers) }
-  pair.expect_held()
+  expect pair.is_held()
 }
 
 // On a globe, a move near the rim turns the view further than this even with a perfect grip.
-test "a free pinch that comes back by another route catches up, without a jump" (seed: u32) {
+fn expect_gentle_catching_up(seed: u32) {
   var rng = random.new(seed), pair = any_pair(edit rng, [:rectilinear, :stereographic])
   start = pair.at
   aside = astride(from_middle(0.0, 60.0), 150.0, 0.0)
   for fingers in [any_fingers(edit rng), any_fingers(edit rng), start] {
-    views = pair.go(fingers)
-    for i in 1..views.size {
-      expect turn_between(views[i - 1], views[i]) < 15.0
-      expect 0.75 < views[i].zoom / views[i - 1].zoom < 1.0 / 0.75
+    for (before, after) in pair.go(fingers) {
+      expect turn_between(before, after) < 15.0
+      expect 0.75 < after.zoom / before.zoom < 1.0 / 0.75
     }
   }
 
   // Catching up takes some travel.
   for fingers in [aside, start, aside, start, aside, start] { _ = pair.go(fingers) }
-  pair.expect_held()
+  expect pair.is_held()
+}
+
+test "a free pinch that comes back by another route catches up, without a jump" (seed: u32) {
+  expect_gentle_catching_up(seed)
+}
+
+test "a pinch catches up gently on a chart that is zoomed far out" {
+  expect_gentle_catching_up(each(1_966_179, 36_703_409))
 }
