@@ -97,6 +97,15 @@ test "a nudge at the rim isn't a hard throw" {
   expect 1.0 < turn_between(start, earth.advance(5s)) < 12.0
 }
 
+test "a nudge at the rim isn't a hard throw from close by either" {
+  var earth = Globe(screen, Options { lens: :perspective(1.1), north_up: each(false, true) })
+  swipe(edit earth, from_middle(292.0, 0.0), from_middle(298.0, 0.0))
+  earth.pointer_up(1, 100ms)
+
+  // In the middle, a drag of 60 pixels a second coasts for about 20 pixels.
+  expect 20.0 < pixels_by(earth, 5s).abs() < 60.0
+}
+
 test "the end of a pinch doesn't throw, but a drag after it does" {
   (lifted, is_thrown) = each((20ms, false), (109ms, false), (110ms, true), (150ms, true))
   var earth = Globe(screen)

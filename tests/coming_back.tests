@@ -267,3 +267,16 @@ test "a place that has caught up after the rim can circle the pole again" {
     expect turn_between(hand.earth.view(), View { center: place(90.0, -F64(degrees)) }) < 15.0
   }
 }
+
+test "seen from close by, a place catches up no faster than it does on a whole globe" {
+  var hand = Hand(looking_at(50.0, Options { lens: :perspective(1.1) }), middle)
+  for degrees in 0..=180 by 10 { _ = hand.go(around(350.0, F64(degrees))) }
+  _ = hand.go(from_middle(-285.0, 0.0), 1.0)
+  for point in line_by(hand.at, middle, 1.0) {
+    was_in_middle = hand.earth.view().center
+    _ = hand.move(point)
+    expect miss(hand.earth, was_in_middle, middle) < 5.01
+  }
+
+  hand.expect_back()
+}
