@@ -1,7 +1,7 @@
-import globe { Globe, Options, View }
+import globe { Globe, Options, Point, View }
 import random
 import ../src/helpers { any_point, between, from_middle, place, screen }
-import ./hand { any_globe, spin_between, swipe, turn_between }
+import ./hand { any_globe, any_magnified, miss, pixels_between, spin_between, swipe, turn_between }
 
 // Returns a globe that was let go at 100 ms, while it was being dragged left at 300 pixels a
 // second.
@@ -253,4 +253,20 @@ test "however brief a drag is, its coast is no faster than the hand was while it
   earth.pointer_up(1, now)
   if pixels < 3.0 { expect not earth.is_moving() }
   expect pixels_by(earth, now + 1ms) / 0.001 <= pixels / now.float_seconds()
+}
+
+test "at any magnification, a coast moves the picture at most three times as fast as the hand" (
+  seed: u32,
+) {
+  var rng = random.new(seed), earth = any_magnified(edit rng, north_up: rng.chance(0.5))
+  rim = earth.frame().rim else panic("a globe has a rim")
+  (radius, angle) = (rim * between(edit rng, 0.8, 1.0), between(edit rng, 0.0, 6.3))
+  from = from_middle(radius * angle.cos(), radius * angle.sin())
+  to = Point { x: from.x + 10.0 * rng.normal(), y: from.y + 10.0 * rng.normal() }
+  swipe(edit earth, from, to)
+  earth.pointer_up(1, 100ms)
+
+  was_in_middle = earth.view().center
+  _ = earth.advance(101ms)
+  expect miss(earth, was_in_middle, from_middle(0.0, 0.0)) < 3.01 * pixels_between(from, to) / 100.0
 }

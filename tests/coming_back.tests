@@ -3,7 +3,9 @@
 import globe { Globe, Lens, Options, Place, Point, View }
 import random { Rng }
 import ../src/helpers { any_point, between, from_middle, lenses, place, screen }
-import ./hand { any_point_on, any_upright, line_by, miss, turn_between }
+import ./hand {
+  any_magnified, any_point_on, any_upright, line_by, miss, pixels_between, turn_between,
+}
 
 const middle = Point { x: 400.0, y: 300.0 }
 
@@ -279,4 +281,25 @@ test "seen from close by, a place catches up no faster than it does on a whole g
   }
 
   hand.expect_back()
+}
+
+test "at any magnification, catching up moves the picture at most five times as fast as the hand" (
+  seed: u32,
+) {
+  var rng = random.new(seed), hand = Hand(any_magnified(edit rng, north_up: true), middle)
+  rim = hand.earth.frame().rim else panic("a globe has a rim")
+  (leaves, sweep) = (between(edit rng, 0.0, 360.0), between(edit rng, 60.0, 300.0))
+  for step in 0..=10 {
+    _ = hand.go(around(rim + 80.0, leaves + sweep * F64(step) / 10.0), 30.0)
+  }
+
+  // Near the rim the sphere rolls faster than that anyway, and near the middle is the way out.
+  (from, to) = (around(0.8 * rim, leaves + sweep), around(30.0, leaves + sweep))
+  _ = hand.go(from)
+  for point in line_by(from, to, 2.0) {
+    if miss(hand.earth, hand.held, hand.at) < 0.01 { break }
+    (was_in_middle, pixels) = (hand.earth.view().center, pixels_between(hand.at, point))
+    _ = hand.move(point)
+    expect miss(hand.earth, was_in_middle, middle) < 5.1 * pixels
+  }
 }

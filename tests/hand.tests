@@ -2,7 +2,7 @@
 
 import globe { Globe, Lens, Options, Place, Point, View }
 import random { Rng }
-import ../src/helpers { any_camera, between, from_middle, place, screen }
+import ../src/helpers { any_camera, any_place, between, from_middle, place, screen }
 
 pub fn any_globe(edit rng: Rng, north_up: Bool) -> Globe {
   camera = any_camera(edit rng)
@@ -23,6 +23,13 @@ pub fn any_upright(edit rng: Rng, choices: [Lens]) -> Globe {
   options = Options { lens, is_mirrored: rng.chance(0.5), min_latitude, max_latitude }
   center = place(between(edit rng, min_latitude, max_latitude), between(edit rng, -180.0, 180.0))
   Globe(screen, options, View { center })
+}
+
+// Returns a globe seen from any distance down to a hundredth of its radius, and zoomed up to 4.
+pub fn any_magnified(edit rng: Rng, north_up: Bool) -> Globe {
+  distance = 1.0 + 10.0.pow(between(edit rng, -2.0, 2.0))
+  view = View { center: any_place(edit rng), zoom: 2.0.pow(between(edit rng, -1.0, 2.0)) }
+  Globe(screen, Options { lens: :perspective(distance), north_up }, view)
 }
 
 // Returns a point that is within 300 pixels of the middle, and within this fraction of the rim.
