@@ -40,6 +40,7 @@
 - A coast takes its speed from the drag's last 100 ms, up to two turns a second. A shorter drag is
   timed from the press to the lift. There's no coast if the pointer rested for over 60 ms, or if in
   the last 100 ms it moved under 3 pixels or was in a pinch.
+- A coast sets off at most three times as fast across the screen as the hand was going.
 - With north up, a coast that reaches a latitude limit stops tilting, and goes on spinning.
 - A long flight pulls back on the way, but not beyond zoom 1 or the wider of its two ends.
 - A flight to the exact opposite place sets off east or west, and not over a pole.

@@ -68,6 +68,12 @@ pub fn Camera.half_side(self) -> F64 { max(min(@viewport.width, @viewport.height
 // Returns the pixels per radian in the middle of the view.
 pub fn Camera.scale(self) -> F64 { @view.zoom * @half_side() / @lens.fitted_radius() }
 
+// Returns how many pixels a small turn moves the picture. It's a rotation vector, relative to the
+// viewer. Magnifying the picture makes a roll go further, but a twist only turns what's in view.
+pub fn Camera.pixels_for(self, turn: Vector) -> F64 {
+  (turn.xy().length() * @scale()).hypot(turn.z * min(@scale(), @half_side()))
+}
+
 // Returns the radius of the sphere's outline in pixels.
 pub fn Camera.rim(self) -> F64? { @lens.rim().map(_ => @view.zoom * @half_side()) }
 

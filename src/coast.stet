@@ -71,6 +71,11 @@ fn turn_between(options: Options, before: View, after: View) -> Vector {
   vec3(turn.x.to_radians(), turn.y.to_radians(), 0.0)
 }
 
+fn pixels_for(camera: Camera, options: Options, turn: Vector) -> F64 {
+  if not options.north_up { return camera.pixels_for(turn) }
+  upright.pixels_for(camera, turn.xy().map(angle => angle.to_degrees()))
+}
+
 // Returns the coast that follows a release, or none if the sphere wasn't thrown.
 pub fn Trail.released(self, camera: Camera, options: Options, now: Duration) -> Coast? {
   claim if now - @last_moved > longest_rest or options.coast_time == 0s { result is none }
@@ -95,8 +100,8 @@ pub fn Trail.released(self, camera: Camera, options: Options, now: Duration) -> 
   // counts its rest before the lift too, and has to go as far as one that fills it.
   if pixels / window.float_seconds() < slowest_fling { return none }
   seconds = min(max(now, @last_moved) - since, window).float_seconds()
-  most = highest_gain * pixels / min(camera.scale(), camera.half_side())
-  speed = min(min(turn.length(), most) / seconds, top_speed)
+  gain = pixels_for(camera, options, turn) / pixels
+  speed = min(turn.length() * min(highest_gain / gain, 1.0) / seconds, top_speed)
   final_speed = stopping_speed / camera.scale()
   if speed <= final_speed { return none }
 

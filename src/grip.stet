@@ -77,9 +77,10 @@ fn Grip.held(self, camera: Camera, options: Options, pull: Pull, side: Side?) ->
   if not @is_catching_up { return view }
 
   turn = upright.turn_between(camera.view, view)
-  most = max(pull.roll().length(), pull.allowance * catch_up_gain / options.max_gain).to_degrees()
-  if turn.length() <= most { return view }
-  upright.turned(camera.view, options, turn * (most / turn.length()))
+  (roll, most) = (pull.roll().length().to_degrees(), catch_up_gain * (pull.to - pull.from).length())
+  pixels = upright.pixels_for(camera, turn)
+  if turn.length() <= roll or pixels <= most { return view }
+  upright.turned(camera.view, options, turn * max(roll / turn.length(), most / pixels))
 }
 
 // Keeps a view near enough to a mark's that it can be there when the pointer is. So coming back

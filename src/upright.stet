@@ -41,6 +41,13 @@ pub fn turn_between(from: View, to: View) -> Offset {
   vec2(spin, to.center.latitude - from.center.latitude)
 }
 
+// Returns how many pixels a small spin and tilt move the picture. Toward a pole, a spin is less of
+// a roll and more of a twist.
+pub fn pixels_for(camera: Camera, turn: Offset) -> F64 {
+  spin = space.direction_from_degrees<F64>(camera.view.center.latitude) * turn.x.to_radians()
+  camera.pixels_for(vec3(turn.y.to_radians(), spin.x, spin.y))
+}
+
 // Returns the nearest view to this one that a pull could reach from another.
 pub fn within(view: View, options: Options, from: View, pull: Pull) -> View {
   most = pull.roll().map(angle => (angle.abs() + pull.allowance).to_degrees())

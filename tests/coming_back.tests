@@ -124,7 +124,7 @@ test "up and down the middle, at any speeds, the view never tilts against the po
   }
 }
 
-test "a place that comes back over the rim by another route catches up without a jump" (seed: u32) {
+fn expect_gentle_return(seed: u32) {
   var rng = random.new(seed)
   earth = any_upright(edit rng, outside_lenses)
   var hand = Hand(earth, any_point_on(earth, edit rng, 0.3))
@@ -138,6 +138,14 @@ test "a place that comes back over the rim by another route catches up without a
     expect hand.move(point).turn <= 15.0
     if miss(hand.earth, hand.held, point) < 1e-6 { break }
   }
+}
+
+test "a place that comes back over the rim by another route catches up without a jump" (seed: u32) {
+  expect_gentle_return(seed)
+}
+
+test "the roll at the rim doesn't buy a faster spin near a pole" {
+  expect_gentle_return(2_258_642_704)
 }
 
 test "a long move back over the rim doesn't swing a place that is past the pole around it" {
