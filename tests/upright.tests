@@ -76,6 +76,16 @@ test "an exact circle about the pole holds its place all the way around" {
   }
 }
 
+test "circling the pole spins the view like a turntable when it's zoomed in" {
+  var earth = Globe(screen, Options {}, View { center: place(90.0, 0.0), zoom: 100.0 })
+  earth.pointer_down(1, from_middle(0.0, -150.0), 0s)
+  for degrees in 7..=720 by 7 {
+    angle = F64(degrees).to_radians()
+    earth.pointer_move(1, from_middle(150.0 * angle.sin(), -150.0 * angle.cos()), 0s)
+    expect turn_between(earth.view(), View { center: place(90.0, -F64(degrees)) }) < 1e-3
+  }
+}
+
 test "a drag across the seam takes small steps" {
   var earth = looking_at(0.0, 170.0)
   earth.pointer_down(1, from_middle(0.0, 0.0), 0s)
