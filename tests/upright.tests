@@ -86,6 +86,23 @@ test "circling the pole spins the view like a turntable when it's zoomed in" {
   }
 }
 
+test "any circle about a pole spins the view with the hand, at any zoom and speed" (seed: u32) {
+  var rng = random.new(seed), angle = between(edit rng, 0.0, 6.3)
+  options = Options { lens: lenses[rng.below(lenses.size)], is_mirrored: rng.chance(0.5) }
+  pole = place(90.0.copysign(rng.normal()), between(edit rng, -180.0, 180.0))
+  zoom = 1000.0.pow(rng.float())
+  var earth = Globe(screen, options, View { center: pole, zoom })
+  radius = between(edit rng, 40.0, 250.0)
+  step = between(edit rng, 1.0, 15.0).to_radians().copysign(rng.normal())
+  held = grab(edit earth, 1, from_middle(radius * angle.cos(), radius * angle.sin()))
+  for _ in 0..200 {
+    angle += step
+    point = from_middle(radius * angle.cos(), radius * angle.sin())
+    earth.pointer_move(1, point, 0s)
+    expect miss(earth, held, point) < 0.01 and miss(earth, pole, from_middle(0.0, 0.0)) < 0.01
+  }
+}
+
 test "a drag across the seam takes small steps" {
   var earth = looking_at(0.0, 170.0)
   earth.pointer_down(1, from_middle(0.0, 0.0), 0s)
