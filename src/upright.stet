@@ -117,9 +117,8 @@ fn wanted_east(
   near = stance_on(options.lens, :near, place, aim, now)
   far = stance_on(options.lens, :far, place, aim, now)
   (own, other) = if (side else side_at(now.east)) == :far { (far, near) } else { (near, far) }
-  if side is none and other.is_within(options) and other.effort_from(now) < own.effort_from(now) {
-    return other.east
-  }
+  is_easier = other.effort_from(now, place) < own.effort_from(now, place)
+  if side is none and other.is_within(options) and is_easier { return other.east }
 
   if own.is_within(options) { return own.east }
 
@@ -195,7 +194,9 @@ fn Stance.is_within(self, options: Options) -> Bool {
 }
 
 // A small spin counts for little, so that a place going around its parallel carries on past the
-// widest point. A half turn counts for more than any tilt.
-fn Stance.effort_from(self, now: Stance) -> F64 {
-  shorter_turn(now.east, @east).powi(2) / 90.0 + (@latitude - now.latitude).abs()
+// widest point. A half turn counts for more than any tilt between the two sides. That tilt shrinks
+// with the parallel, so the spin's weight does too.
+fn Stance.effort_from(self, now: Stance, place: Place) -> F64 {
+  weight = min(2.0 * radius_of(place), 1.0) / 90.0
+  weight * shorter_turn(now.east, @east).powi(2) + (@latitude - now.latitude).abs()
 }
