@@ -178,6 +178,14 @@ test "a sideways drag that leaves the sphere has its place again" {
   hand.expect_back()
 }
 
+test "a place that was grabbed just past the pole has its place again" {
+  start = from_middle(293.0, 20.0)
+  var hand = Hand(looking_at(83.0), start)
+  _ = hand.go(from_middle(35.0, -80.0), 70.0)
+  _ = hand.go(start)
+  hand.expect_back()
+}
+
 test "a straight drag that comes back has its place again, for any lens and speeds" (seed: u32) {
   var rng = random.new(seed)
   for _ in 0..20 {
