@@ -193,7 +193,28 @@ test "a straight drag that comes back has its place again, for any lens and spee
     start = any_point_on(earth, edit rng, 0.99)
     var hand = Hand(earth, start, any_fingers(edit rng))
     for point in [any_point(edit rng), start] { _ = hand.go(point, hand.any_speed(edit rng)) }
-    if hand.grabbed_near_side() { expect miss(hand.earth, hand.held, start) < 1.0 }
+    expect miss(hand.earth, hand.held, start) < 1.0
+  }
+}
+
+// Such a place changes sides on the way out, and holding it takes the most gain.
+test "a straight drag from near the widest point of a parallel has its place again, at any gain" (
+  seed: u32,
+) {
+  var rng = random.new(seed)
+  for _ in 0..20 {
+    options = Options {
+      lens: lenses[rng.below(lenses.size)],
+      max_gain: between(edit rng, 1.0, 20.0),
+    }
+
+    earth = looking_at(between(edit rng, 60.0, 90.0), options)
+    held =
+      place(between(edit rng, 20.0, 80.0), between(edit rng, 75.0, 105.0).copysign(rng.normal()))
+    :visible(start) = earth.to_screen(held) else continue
+    var hand = Hand(earth, start)
+    for point in [any_point(edit rng), start] { _ = hand.go(point, hand.any_speed(edit rng)) }
+    expect miss(hand.earth, hand.held, start) < 1.0
   }
 }
 
