@@ -93,10 +93,6 @@ fn Grip.in_step(
   view: View,
   way: Return,
 ) -> View {
-  // A place that has come around to the near side stays there for as long as it's held.
-  has_come_around = way.mark.side == :far and upright.side_of(view, @place) == :near
-  if has_come_around and upright.is_held(view, @place, pull.to_arc) { return view }
-
   rest = Pull(camera, options, pull.to, way.mark.offset * (view.zoom / way.mark.view.zoom))
   wanted = upright.within(view, options, way.mark.view, rest)
 
