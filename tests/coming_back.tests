@@ -186,6 +186,14 @@ test "a place that was grabbed just past the pole has its place again" {
   hand.expect_back()
 }
 
+test "a fast drag that comes back doesn't take its place the long way around the pole" {
+  start = from_middle(-79.6, 181.5)
+  var hand = Hand(looking_at(64.7, Options { lens: :perspective(2.5), max_gain: 3.87 }), start)
+  _ = hand.move(from_middle(222.8, 225.5))
+  _ = hand.go(start, 70.0)
+  hand.expect_back()
+}
+
 test "a straight drag that comes back has its place again, for any lens and speeds" (seed: u32) {
   var rng = random.new(seed)
   for _ in 0..20 {
