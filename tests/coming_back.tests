@@ -226,6 +226,24 @@ test "a straight drag from near the widest point of a parallel has its place aga
   }
 }
 
+// Each move back can spin the view a long way, but it takes several to make a half turn.
+test "a fast drag past a pole has its place again, at a low gain" (seed: u32) {
+  var rng = random.new(seed)
+  for _ in 0..100 {
+    options = Options {
+      lens: lenses[rng.below(lenses.size)],
+      max_gain: between(edit rng, 2.0, 8.0),
+    }
+
+    earth = looking_at(between(edit rng, 50.0, 90.0), options)
+    held = place(between(edit rng, 70.0, 85.0), between(edit rng, -180.0, 180.0))
+    :visible(start) = earth.to_screen(held) else panic("it's within 60 degrees of the middle")
+    var hand = Hand(earth, start)
+    for point in [any_point(edit rng), start] { _ = hand.go(point, between(edit rng, 40.0, 200.0)) }
+    expect miss(hand.earth, hand.held, start) < 1.0
+  }
+}
+
 // A real pointer reports whole pixels, and doesn't come back on just the same line.
 test "a sideways drag that comes back a little to one side has its place again" (seed: u32) {
   var rng = random.new(seed)
