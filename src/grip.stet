@@ -94,7 +94,7 @@ fn Grip.in_step(
   way: Return,
 ) -> View {
   rest = Pull(camera, options, pull.to, way.mark.offset * (view.zoom / way.mark.view.zoom))
-  wanted = upright.within(view, options, way.mark.view, rest)
+  wanted = upright.within(camera.view, view, options, way.mark.view, rest)
 
   // That mustn't be a jump. But two fingers move by turns, and between their moves the zoom isn't
   // what it was on the way out. The difference counts twice: it let the last view drift from its
@@ -104,5 +104,5 @@ fn Grip.in_step(
   travel = (pull.to - pull.from).length() + (pull.to - @route.pointer).length()
   extra = drag.allowance_for(camera, options, min(difference, 2.0 * travel))
   allowance = pull.allowance + 2.0 * extra
-  upright.within(wanted, options, camera.view, Pull { ..pull, allowance })
+  upright.within(camera.view, wanted, options, camera.view, Pull { ..pull, allowance })
 }

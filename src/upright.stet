@@ -48,11 +48,15 @@ pub fn pixels_for(camera: Camera, turn: Offset) -> F64 {
   camera.pixels_for(vec3(turn.y.to_radians(), spin.x, spin.y))
 }
 
-// Returns the nearest view to this one that a pull could reach from another.
-pub fn within(view: View, options: Options, from: View, pull: Pull) -> View {
+// Returns as much of the turn from the present view to another as stays within a pull's reach of a
+// third. Any view can be reached by spinning either way, so this stops at the edge that it comes
+// to.
+pub fn within(now: View, wanted: View, options: Options, anchor: View, pull: Pull) -> View {
   most = pull.roll().map(angle => (angle.abs() + pull.allowance).to_degrees())
-  turn = turn_between(from, view)
-  turned(view, options, turn.max(-most).min(most) - turn)
+  direct = turn_between(anchor, wanted)
+  is_spin_free = direct.x.abs() <= most.x
+  turn = if is_spin_free { direct } else { turn_between(anchor, now) + turn_between(now, wanted) }
+  turned(wanted, options, turn.max(-most).min(most) - turn)
 }
 
 // Returns the spin and the tilt that just roll the sphere along with the pointer.
