@@ -199,6 +199,22 @@ test "two fingers that pan a free sphere to its edge and back have their places 
   expect miss(earth, held[0], start[0]) < 1e-4 and miss(earth, held[1], start[1]) < 1e-4
 }
 
+test "as two fingers begin to slip at the edge of a wide view, the place between them stays there" {
+  var sky = Globe(screen, Options { ..free, lens: each(Lens.rectilinear, Lens.stereographic) })
+  var at = astride(from_middle(0.0, 0.0), 100.0, 0.0)
+  held = [grab(edit sky, 0, at[0]), grab(edit sky, 1, at[1])]
+  for (finger, point) in by_turns(at, astride(from_middle(390.0, 280.0), 100.0, 0.0), 5.0) {
+    in_middle = sky.place_at(middle_of(at)) else panic("a view from within has no rim")
+    at[finger] = point
+    sky.pointer_move(finger, point, 0s)
+    if miss(sky, held[finger], point) < 1e-4 { continue }
+    expect miss(sky, in_middle, middle_of(at)) < 1e-4
+    return
+  }
+
+  panic("the fingers never slipped")
+}
+
 // Two fingers on a free sphere, and the places that they grabbed.
 type Pair { earth: Globe, at: [Point; 2], held: [Place; 2] }
 
