@@ -60,10 +60,6 @@ fn Hand.go(edit self, to: Point, pixels: F64 = 10.0) -> List<Move> {
   line_by(@at, to, pixels).map(point => @move(point))
 }
 
-fn Hand.grabbed_near_side(self) -> Bool {
-  (@held.longitude - @start.center.longitude).to_radians().cos() > 0.0
-}
-
 fn Hand.expect_back(self) {
   expect miss(@earth, @held, @at) < 1e-6
   expect turn_between(@start, @earth.view()) < 1e-6
@@ -277,8 +273,16 @@ test "a drag that turns corners has its place again when it comes back the way i
     // already come back, so what follows is a new way out, which is only held as the gain allows.
     runs_past = line_by(first, second, 5.0).any(at => (at.x - start.x).hypot(at.y - start.y) < 20.0)
     if hand.held.latitude.abs() > 85.0 or runs_past { continue }
-    if hand.grabbed_near_side() { expect miss(hand.earth, hand.held, start) < 1.0 }
+    expect miss(hand.earth, hand.held, start) < 1.0
   }
+}
+
+test "a fast drag that doubles back beside its press has its place again" {
+  options = Options { lens: :stereographic, min_latitude: -4.5, max_latitude: 59.4 }
+  (start, first) = (from_middle(194.0, 85.0), from_middle(198.0, 163.0))
+  var hand = Hand(looking_at(9.4, options), start)
+  for point in [first, from_middle(280.0, -142.0), first, start] { _ = hand.go(point, 70.0) }
+  hand.expect_back()
 }
 
 test "a drag with 100 corners goes back through the views of its way out" {
