@@ -1,4 +1,6 @@
+import random
 import vectors { vec2 }
+import ./helpers { between }
 
 // Each mark's heading says which it is.
 fn mark(x: F64, y: F64, heading: F64 = 0.0) -> Mark {
@@ -36,4 +38,15 @@ test "a stretch is forgotten once the pointer has come back along it and set out
   route.add(mark(90.0, 0.0, -2.0), false, true)
   expect route.returning(vec2(80.0, 0.0)) is some(way) and way.mark.view.heading == -1.0
   expect route.returning(vec2(60.0, 0.0)) is some(way) and way.mark.view.heading == 4.0
+}
+
+test "wherever a pointer sets out again, it's coming back when it returns there" (seed: u32) {
+  var rng = random.new(seed), route = way_out(true)
+  turn = mark(between(edit rng, 5.0, 90.0), between(edit rng, -10.0, 10.0), -1.0)
+  expect route.returning(turn.offset) is not none
+  route.add(turn, true, true)
+
+  (pixels, angle) = (between(edit rng, 100.0, 300.0), between(edit rng, 0.0, 6.3))
+  route.add(mark(pixels * angle.cos(), pixels * angle.sin()), false, true)
+  expect route.returning(turn.offset) is some(way) and way.mark == turn
 }
