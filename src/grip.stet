@@ -100,8 +100,8 @@ fn Grip.in_step(
   // what it was on the way out. The difference counts twice: it let the last view drift from its
   // mark, and it gave the move out a different allowance. A pinch that has really zoomed since then
   // has a difference however little it moves, so no more counts than a move like this could leave.
-  difference = (pull.from - @route.pointer * (view.zoom / way.zoom_going_out)).length()
-  travel = (pull.to - pull.from).length() + (pull.to - @route.pointer).length()
+  difference = (pull.from - @route.pointer() * (view.zoom / way.zoom_going_out)).length()
+  travel = (pull.to - pull.from).length() + (pull.to - @route.pointer()).length()
   extra = drag.allowance_for(camera, options, min(difference, 2.0 * travel))
   allowance = pull.allowance + 2.0 * extra
   upright.within(camera.view, wanted, options, camera.view, Pull { ..pull, allowance })

@@ -36,29 +36,34 @@ pub data Return {
 // or its place's reach.
 type Leg { marks: List<Mark>, has_strayed: Bool = false }
 
-pub type Route { leg: Leg, earlier: Deque<Leg>, pub readonly pointer: Offset }
+pub type Route { leg: Leg, earlier: Deque<Leg>, latest: Mark }
   claim @earlier.size <= 100
 
 pub fn Route.new(start: Mark) -> Route {
-  Route { leg: Leg { marks: [start] }, earlier: Deque(), pointer: start.offset }
+  Route { leg: Leg { marks: [start] }, earlier: Deque(), latest: start }
 }
+
+pub fn Route.pointer(self) -> Offset { @latest.offset }
 
 // Returns none unless a move to this offset comes back along the way out. One that turns back down
 // the leg before takes that leg up again.
 pub fn Route.returning(edit self, to: Offset) -> Return? {
   if @earlier.last() is some(leg)
-      and leg.ends_near(@pointer)
-      and leg.returning(@pointer, to) is not none {
+      and leg.ends_within(leg.corridor(), @pointer())
+      and leg.returning(@pointer(), to) is not none {
     @leg = @earlier.pop_back() else panic("there was a last leg")
   }
 
-  @leg.returning(@pointer, to)
+  @leg.returning(@pointer(), to)
 }
 
 // Takes note of a move.
 pub fn Route.add(edit self, mark: Mark, is_returning: Bool, has_strayed: Bool) {
-  if @leg.distance(mark.offset) > @leg.distance(@pointer) {
-    @leg.marks.truncate(@leg.count_up_to(@pointer))
+  if @leg.distance(mark.offset) > @leg.distance(@pointer()) {
+    @leg.marks.truncate(@leg.count_up_to(@pointer()))
+
+    // A pointer that sets out again may have turned between two marks, or to one side of them.
+    if not @leg.ends_within(rounding, @pointer()) { @leg.marks.push(@latest) }
     @leg.marks.push(mark)
     @leg.has_strayed = @leg.has_strayed or has_strayed
   } else if not is_returning {
@@ -66,7 +71,7 @@ pub fn Route.add(edit self, mark: Mark, is_returning: Bool, has_strayed: Bool) {
     if @earlier.size > remembered_legs { _ = @earlier.pop_front() }
   }
 
-  @pointer = mark.offset
+  @latest = mark
 }
 
 fn Leg.returning(self, from: Offset, to: Offset) -> Return? {
@@ -93,8 +98,8 @@ fn Leg.corridor(self) -> F64 {
   if @has_strayed { wide_corridor } else { narrow_corridor }
 }
 
-fn Leg.ends_near(self, offset: Offset) -> Bool {
-  (offset - @marks[@marks.size - 1].offset).length() <= @corridor()
+fn Leg.ends_within(self, pixels: F64, offset: Offset) -> Bool {
+  (offset - @marks[@marks.size - 1].offset).length() <= pixels
 }
 
 fn Leg.distance(self, offset: Offset) -> F64 { (offset - @marks[0].offset).length() }
