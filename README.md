@@ -125,17 +125,19 @@ Each of these holds for any call that returns, whatever came before it.
   in the way, or it's behind the camera, or straight behind on a chart. Otherwise it's visible, to
   within rounding. That goes by the present view and lens, and `all_to_screen` gives the same
   answers. The trigonometry that finds the angle, and where a visible place is drawn, are only tested.
-- **Pointers.** Pressing, lifting or canceling a pointer doesn't move the view, and moving one that
-  isn't down changes nothing. Nothing coasts or flies while a pointer has a hold. That a move follows
-  the pointer is only tested.
-- **Interruptions.** A press, a wheel, a jump, `stop` or different options end a coast or a flight,
-  and a resize doesn't. Any call but a pointer's move that changes the picture lets go of the
-  grabbed place. That the pointer then takes hold afresh is only tested.
+- **Pointers.** Pressing, lifting or canceling a pointer doesn't move the view. A pointer is down
+  after its press, and isn't after a lift, a cancel, a jump or `stop`. Moving one that isn't down
+  changes nothing. Nothing coasts or flies while a pointer has a hold. That a move follows the
+  pointer is only tested.
+- **Interruptions.** A press, a wheel, a jump, `stop` or different options end a coast or a flight.
+  A resize, a lift or a cancel leaves it as it was. Any call but a pointer's move that changes the
+  picture lets go of the grabbed place. That the pointer then takes hold afresh is only tested.
 - **Time.** An extra frame makes no difference to where a coast or a flight is later, or to when it
   ends, so the frame rate doesn't either. An earlier time doesn't move the view back, and a globe at
   rest stays put. That a coast slows down, and how soon it stops, are only tested.
 - **Flights.** When its time is up, a flight has stopped exactly on its view, if the options allow
-  that view. The way that it takes there is only tested.
+  that view. One to a place ends with the zoom and the heading that it began with. The way that it
+  takes there is only tested.
 - **The seam.** The turn that is worked out between two of a view's longitudes is at most 180
   degrees, and leads from one to the other. That gestures and flights take it is only tested.
 

@@ -155,6 +155,7 @@ export fn Globe.place_at(self, point: Point) -> Place? {
 // can use any number. One pointer drags and two pinch. Any others wait until one of those lifts.
 export fn Globe.pointer_down(edit self, id: Int, point: Point, now: Duration) {
   claim identical(@view(), (old self).view()) and not @is_moving()
+  claim @gesture.is_down(id)
 
   @motion = none
   @gesture.press(id, point, now)
@@ -169,7 +170,8 @@ export fn Globe.pointer_move(edit self, id: Int, point: Point, now: Duration) {
 
 // If this was the last pointer and it was still moving, the sphere coasts.
 export fn Globe.pointer_up(edit self, id: Int, now: Duration) {
-  claim identical(@view(), (old self).view())
+  claim identical(@view(), (old self).view()) and not @gesture.is_down(id)
+  claim if (old self).is_moving() { identical(self, old self) }
 
   if @gesture.throw(@camera, @options, id, now) is some(coast) {
     @motion = Motion { course: :coast(coast), started: now }
@@ -180,7 +182,8 @@ export fn Globe.pointer_up(edit self, id: Int, now: Duration) {
 
 // Lifts a pointer without a coast, for when the system takes a touch away.
 export fn Globe.pointer_cancel(edit self, id: Int, now: Duration) {
-  claim identical(@view(), (old self).view()) and @is_moving() == (old self).is_moving()
+  claim identical(@view(), (old self).view()) and not @gesture.is_down(id)
+  claim identical(@motion, old @motion) and identical(@options, old @options)
 
   @gesture.lift(id, now)
 }
@@ -266,7 +269,7 @@ export fn Globe.fly_to_view(edit self, view: View, now: Duration, duration: Span
 
 // Stops any movement where it was last seen. Any pointers that are down lose their hold.
 export fn Globe.stop(edit self) {
-  claim identical(@view(), (old self).view()) and not @is_moving()
+  claim identical(@view(), (old self).view()) and not @is_moving() and @gesture.is_idle()
 
   @gesture = Gesture()
   @motion = none
@@ -274,7 +277,7 @@ export fn Globe.stop(edit self) {
 
 // Stops, and shows a view at once.
 export fn Globe.jump_to(edit self, view: View) {
-  claim @view() == @options().limit(view) and not @is_moving()
+  claim @view() == @options().limit(view) and not @is_moving() and @gesture.is_idle()
 
   @stop()
   @show(view)
@@ -282,7 +285,8 @@ export fn Globe.jump_to(edit self, view: View) {
 
 // Passing the same size again changes nothing, so it's fine to call this on every frame.
 export fn Globe.resize(edit self, viewport: Viewport) {
-  claim identical(@view(), (old self).view()) and @is_moving() == (old self).is_moving()
+  claim identical(@view(), (old self).view()) and @camera.viewport == viewport
+  claim identical(@motion, old @motion) and identical(@options, old @options)
 
   if viewport == @camera.viewport { return }
   @camera = Camera(@options.lens, @options.is_mirrored, viewport, @camera.view)

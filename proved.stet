@@ -1,7 +1,7 @@
 // Rules that compare several calls. Each function makes the calls, and returns whether the rule
 // held, so its claim proves the rule for any globe.
 
-import ./globe { Globe, Span, View }
+import ./globe { Globe, Place, Span, View }
 
 // Drawing one more frame on the way makes no difference to a coast or a flight. So by repeating
 // this, neither does the frame rate.
@@ -38,6 +38,27 @@ pub fn a_flight_arrives(
   claim result
 
   earth.fly_to_view(to, start, duration)
+  prove duration.float_seconds() <= (now - start).float_seconds()
+  view = earth.advance(now)
+  prove not earth.is_moving()
+  prove view == earth.options().limit(to)
+  view == earth.options().limit(to) and not earth.is_moving()
+}
+
+// So is a flight to a place, which keeps the zoom and the heading that it began with.
+pub fn a_flight_to_a_place_arrives(
+  take earth: Globe,
+  place: Place,
+  start: Duration,
+  duration: Span,
+  now: Duration,
+) -> Bool {
+  require now - start >= duration
+
+  claim result
+
+  to = View { ..earth.view(), center: place }
+  earth.fly_to(place, start, duration)
   prove duration.float_seconds() <= (now - start).float_seconds()
   view = earth.advance(now)
   prove not earth.is_moving()

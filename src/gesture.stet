@@ -23,6 +23,9 @@ pub type Gesture {
   pinch_ended: Duration?,
 }
   claim not @pointers.is_empty() or @held is none and @pinch is none
+  claim every i in 0..@pointers.size {
+    every j in 0..i { @pointers[i].id != @pointers[j].id }
+  }
 
 pub spec fn Gesture.is_idle(self) -> Bool { @pointers.is_empty() }
 
@@ -43,6 +46,8 @@ pub fn Gesture.press(edit self, id: Int, point: Point, now: Duration) {
 }
 
 pub fn Gesture.lift(edit self, id: Int, now: Duration) {
+  claim not @is_down(id)
+
   at = @pointers.find_where(pointer => pointer.id == id) else return
   if at < 2 { @regrip() }
   _ = @pointers.remove(at)
