@@ -6,8 +6,23 @@
   grabbed near the rim or the widest point of its parallel, where the gain ran out on the way back.
   Rule 1 wins: such a drag turns early enough to end with the view that it began with.
 - **Is a long turn from one notch of the wheel a jump?** With north up, holding a place near the rim
-  or the widest point of its parallel can turn the view up to about 80 degrees for a factor of 0.8.
+  or the widest point of its parallel can turn the view up to 87 degrees for a factor of 0.8.
   That's within the gain, since the zoom carries the place some 50 pixels, so rule 1 wins for now.
+  The alternative is to let the place slip, and zoom more about the middle toward the rim.
+- **Is the default gain of 12 too high?** With north up, it lets a move of 10 pixels turn a globe 25
+  to 35 degrees, and a chart about 65. A lower one is steadier, but loses the grip more often.
+- **How exact must coming back be, for a drag that isn't straight?** One that doubles back within 20
+  pixels of its press and is then retraced misses about one time in a hundred, by up to 50 pixels.
+  Mending that means remembering every stretch, even those that the drag has come back along.
+- **Should a place that was taken around the pole swing back?** After a loop, it can be left past
+  the pole and hundreds of pixels from the pointer, with the view at its limit. Rarely, coming back
+  a few pixels to one side does the same. Rule 2 wins, since holding it would take a half turn.
+- **Should a circle that is narrower than the place's parallel spin the view?** It tilts the view to
+  and fro, since that keeps the grip. A turntable there would have to let the place slip.
+- **Should a flight take longer when it's zoomed in?** With north up at zoom 1000, the default 1.5s
+  can spin past a pole at 20 degrees a frame, or pass 600 pixels a frame. At zoom 1 it's 3 degrees.
+- **Which zoom should `fly_to` end with, if it interrupts a flight?** It keeps the zoom on screen,
+  which may be pulled far back: 2.5, halfway through a flight at 500. It could keep the first one's.
 
 ## Rules that must always hold
 1. The place that I grabbed stays under my pointer, wherever the limits allow, and is there again
