@@ -48,9 +48,10 @@
   view waits until the pointer is back, even off the rim.
 - Zooming magnifies the picture, and doesn't move the eye of a perspective lens.
 - A viewport that is less than a pixel across counts as one pixel.
-- A pointer that comes down off the rim rolls the sphere, and takes hold when it reaches the surface.
-  A pinch that starts there takes hold once it's within 80% of the rim. On a free sphere, one that
-  starts toward the edge of a wide view from within takes hold once both its places can be held.
+- A pointer that comes down off the rim rolls the sphere, and takes hold when it reaches the
+  surface. A pinch that starts there takes hold once it's within 80% of the rim. On a free sphere,
+  one that starts toward the edge of a wide view from within takes hold once both its places can be
+  held.
 - A third finger does nothing until one of the first two lifts.
 - A coast takes its speed from the drag's last 100 ms, up to two turns a second. A shorter drag is
   timed from the press to the lift. There's no coast if the pointer rested for over 60 ms, or if in

@@ -102,12 +102,12 @@ A dragged place catches up with the pointer once that is moving within them agai
   places, except at a zoom limit, off the rim, or toward the edge of a wide view from within. After
   the rim or the edge they catch up, which moves the picture up to five times as fast as the hand.
 
-## Coming back, with north up
-A drag that comes back the way it went has its place again, at any speed. If the drag left the sphere
-or its place's reach, it goes back through the views that it had on the way out, apart from the one
-move into each corner. A hand that's up to 20 pixels to one side is guided by those views too, and
-so is a pinch, which may take several times the gain to keep up. A drag remembers its last 100
-changes of course, and forgets a stretch once it has come back along it and set out again.
+## Coming back, with north up A drag that comes back the way it went has its place again, at any
+speed. If the drag left the sphere or its place's reach, it goes back through the views that it had
+on the way out, apart from the one move into each corner. A hand that's up to 20 pixels to one side
+is guided by those views too, and so is a pinch, which may take several times the gain to keep up. A
+drag remembers its last 100 changes of course, and forgets a stretch once it has come back along it
+and set out again.
 
 A place that takes the whole gain to hold can still end up some pixels off, if the drag isn't
 straight, comes back to one side or is a pinch that only zooms. That's mostly a place beside a pole,
@@ -126,10 +126,11 @@ Each of these holds for any call that returns, whatever came before it.
 - **Limits.** The zoom is within its limits. With north up, the heading is 0 and the latitude is
   within its limits, so the view is never upside down or beyond a pole. That it doesn't whirl around
   a pole, or swing from one to the other, is only tested.
-- **Hidden places.** Given a place's angle from the middle of the view, it's hidden when the globe is
-  in the way, or it's behind the camera, or straight behind on a chart. Otherwise it's visible, to
-  within rounding. That goes by the present view and lens, and `all_to_screen` gives the same
-  answers. The trigonometry that finds the angle, and where a visible place is drawn, are only tested.
+- **Hidden places.** Given a place's angle from the middle of the view, it's hidden when the globe
+  is in the way, or it's behind the camera, or straight behind on a chart. Otherwise it's visible,
+  to within rounding. That goes by the present view and lens, and `all_to_screen` gives the same
+  answers. The trigonometry that finds the angle, and where a visible place is drawn, are only
+  tested.
 - **Pointers.** Pressing, lifting or canceling a pointer doesn't move the view. A pointer is down
   after its press, and isn't after a lift, a cancel, a jump or `stop`. Moving one that isn't down
   changes nothing. Nothing coasts or flies while a pointer has a hold. That a move follows the
