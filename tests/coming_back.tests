@@ -4,7 +4,7 @@ import globe { Globe, Lens, Options, Place, Point, View }
 import random { Rng }
 import ../src/helpers { any_point, between, from_middle, lenses, place, screen }
 import ./hand {
-  any_magnified, any_point_on, any_upright, line_by, miss, pixels_between, turn_between,
+  any_magnified, any_point_on, any_upright, line, line_by, miss, pixels_between, turn_between,
 }
 
 const middle = Point { x: 400.0, y: 300.0 }
@@ -282,6 +282,23 @@ test "a fast drag that doubles back beside its press has its place again" {
   (start, first) = (from_middle(194.0, 85.0), from_middle(198.0, 163.0))
   var hand = Hand(looking_at(9.4, options), start)
   for point in [first, from_middle(280.0, -142.0), first, start] { _ = hand.go(point, 70.0) }
+  hand.expect_back()
+}
+
+fn point_at(x: F64, y: F64) -> Point { Point { x, y } }
+
+test "a drag that doubles back beside its press, or its first stretch, has its place again" {
+  (latitude, start, first, second, moves) = each(
+    (-45.0, point_at(150.0, 320.0), point_at(70.0, 300.0), point_at(150.0, 310.0), 100),
+    (55.0, point_at(430.0, 80.0), point_at(600.0, -60.0), point_at(190.0, 310.0), 40),
+    (-65.0, point_at(440.0, 490.0), point_at(700.0, 620.0), point_at(170.0, 380.0), 40),
+  )
+
+  var hand = Hand(looking_at(latitude), start)
+  for corner in [first, second, first, start] {
+    for point in line(hand.at, corner, moves) { _ = hand.move(point) }
+  }
+
   hand.expect_back()
 }
 
