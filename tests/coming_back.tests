@@ -268,11 +268,6 @@ test "a drag that turns corners has its place again when it comes back the way i
     var hand = Hand(earth, start)
     (first, second, pixels) = (any_point(edit rng), any_point(edit rng), hand.any_speed(edit rng))
     for point in [first, second, first, start] { _ = hand.go(point, pixels) }
-
-    // A place right beside a pole may slip. And a second stretch that runs past the press has
-    // already come back, so what follows is a new way out, which is only held as the gain allows.
-    runs_past = line_by(first, second, 5.0).any(at => (at.x - start.x).hypot(at.y - start.y) < 20.0)
-    if hand.held.latitude.abs() > 85.0 or runs_past { continue }
     expect miss(hand.earth, hand.held, start) < 1.0
   }
 }
@@ -303,21 +298,82 @@ test "a drag that doubles back beside its press, or its first stretch, has its p
 }
 
 test "a drag with 100 corners goes back through the views of its way out" {
-  var hand = Hand(looking_at(30.0), middle), way_out = List<(Point, View, Bool)>()
+  // The stretches make a star, or a zigzag with a pixel or two between them.
+  var hand = Hand(looking_at(30.0), middle), path: List<Point> = [middle]
+  degrees = each(119.0, 179.8)
   for corner in 0..=100 {
-    for step, point in line_by(hand.at, around(380.0, 119.0 * F64(corner)), 20.0) {
-      way_out.push((hand.at, hand.earth.view(), step == 0))
-      _ = hand.move(point)
+    path += line_by(path[path.size - 1], around(380.0, degrees * F64(corner)), 20.0)
+  }
+
+  hand.expect_same_views_back(path)
+}
+
+// Goes along a path that starts at the hand, and back through the same points.
+fn Hand.expect_same_views_back(edit self, path: [Point]) {
+  var views = List<View>()
+  for point in path {
+    _ = @move(point)
+    views.push(@earth.view())
+  }
+
+  for i, point in reverse path {
+    _ = @move(point)
+    expect turn_between(views[i], @earth.view()) < 1e-6
+  }
+}
+
+// These have any lens, limits, gain and zoom.
+fn any_hand(edit rng: Rng) -> Hand {
+  var earth = any_upright(edit rng, lenses)
+  max_gain = if rng.chance(0.5) { 12.0 } else { between(edit rng, 1.0, 20.0) }
+  earth.set_options(Options { ..earth.options(), max_gain })
+  earth.jump_to(View { ..earth.view(), zoom: 2.0.pow(between(edit rng, -1.0, 1.5)) })
+  start = any_point_on(earth, edit rng, 0.99)
+  Hand(earth, start)
+}
+
+// Returns a point that is from a hundredth of a pixel to 30 pixels from another.
+fn any_point_beside(edit rng: Rng, point: Point) -> Point {
+  (pixels, angle) = (10.0.pow(between(edit rng, -2.0, 1.5)), between(edit rng, 0.0, 6.3))
+  shifted(point, point_at(pixels * angle.cos(), pixels * angle.sin()))
+}
+
+test "however near its stretches pass, a retraced drag goes back through the same views" (
+  seed: u32,
+) {
+  var rng = random.new(seed)
+  for _ in 0..10 {
+    var hand = any_hand(edit rng), path: List<Point> = [hand.at]
+    path += line_by(hand.at, any_point(edit rng), between(edit rng, 2.0, 70.0))
+    for _ in 0..=rng.below(5) {
+      earlier = if rng.chance(0.5) { path[0] } else { path[rng.below(path.size)] }
+      corner = if rng.chance(0.7) {
+        any_point_beside(edit rng, earlier)
+      } else {
+        any_point(edit rng)
+      }
+
+      path += line_by(path[path.size - 1], corner, between(edit rng, 2.0, 70.0))
     }
-  }
 
-  // The one move back into a corner is between two legs, and isn't guided.
-  for (point, view, is_corner) in reverse way_out {
-    _ = hand.move(point)
-    if not is_corner { expect turn_between(view, hand.earth.view()) < 1e-6 }
+    hand.expect_same_views_back(path)
   }
+}
 
-  hand.expect_back()
+// On a coarse grid, stretches run along each other, through the press and past their own corners.
+test "a drag that runs over its own way has its place again, at any speeds" (seed: u32) {
+  var rng = random.new(seed)
+  for _ in 0..10 {
+    var hand = any_hand(edit rng), corners: List<Point> = [hand.at]
+    (side, rows) = (between(edit rng, 10.0, 200.0), rng.below(2))
+    for _ in 0..8 {
+      (column, row) = (rng.below(5) - 2, rng.below(2 * rows + 1) - rows)
+      corners.push(shifted(hand.at, point_at(side * F64(column), side * F64(row))))
+    }
+
+    for corner in corners + corners.reversed() { _ = hand.go(corner, hand.any_speed(edit rng)) }
+    hand.expect_back()
+  }
 }
 
 // Holding this place takes a gain of about 8, and one that is catching up only gets 5.

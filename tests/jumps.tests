@@ -172,6 +172,20 @@ test "a drag that comes back to one side of its way out doesn't jump" (seed: u32
   }
 }
 
+// Each stretch is along one line, so it goes back over the last one, or on beyond its start.
+test "a drag that goes to and fro on the very same line doesn't jump" (seed: u32) {
+  var rng = random.new(seed), touch = any_hand(edit rng, north_up: true)
+  touch.earth.jump_to(View { ..touch.earth.view(), zoom: between(edit rng, 0.6, 1.2) })
+  start = any_point_on(touch.earth, edit rng, 0.9)
+  ends = astride(start, 900.0, between(edit rng, 0.0, 360.0))
+  stops = line_by(ends[0], ends[1], 50.0)
+  touch.press(0, start)
+  for _ in 0..6 {
+    (end, pixels) = (stops[rng.below(stops.size)], 10.0.pow(between(edit rng, 0.5, 2.5)))
+    for point in line_by(touch.points[0], end, pixels) { touch.move(0, point) }
+  }
+}
+
 test "a pinch that comes back at another zoom doesn't jump" (seed: u32) {
   expect_steady_round_trip(seed)
 }
