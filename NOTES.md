@@ -1,19 +1,12 @@
 # Notes
 
 ## Open questions
-- **May a drag that stays within reach change, in order to have its place again?** The ticket on
-  coming back asks both that it has its place and that it behaves as before. They clash for a place
-  grabbed near the rim or the widest point of its parallel, where the gain ran out on the way back.
-  Rule 1 wins: such a drag turns early enough to end with the view that it began with.
 - **Is a long turn from one notch of the wheel a jump?** With north up, holding a place near the rim
   or the widest point of its parallel can turn the view up to 87 degrees for a factor of 0.8.
   That's within the gain, since the zoom carries the place some 50 pixels, so rule 1 wins for now.
   The alternative is to let the place slip, and zoom more about the middle toward the rim.
 - **Is the default gain of 12 too high?** With north up, it lets a move of 10 pixels turn a globe 25
   to 35 degrees, and a chart about 65. A lower one is steadier, but loses the grip more often.
-- **How exact must coming back be, for a drag that isn't straight?** One that doubles back within 20
-  pixels of its press and is then retraced misses about one time in a hundred, by up to 50 pixels.
-  Mending that means remembering every stretch, even those that the drag has come back along.
 - **Should a place that was taken around the pole swing back?** After a loop, it can be left past
   the pole and hundreds of pixels from the pointer, with the view at its limit. Rarely, coming back
   a few pixels to one side does the same. Rule 2 wins, since holding it would take a half turn.
@@ -25,8 +18,8 @@
   which may be pulled far back: 2.5, halfway through a flight at 500. It could keep the first one's.
 
 ## Rules that must always hold
-1. The place that I grabbed stays under my pointer, wherever the limits allow, and is there again
-   when I bring the pointer back the way it went.
+1. The place that I grabbed stays under my pointer, wherever the limits allow. When I bring the
+   pointer back exactly the way it went, it's there again, with no jump.
 2. With north held up, the view never flips over a pole.
 3. A place beyond the horizon is reported as hidden, and any other is where the screen shows it.
 4. Crossing the longitude seam never causes a long spin, and a flight takes the shorter arc.
@@ -46,6 +39,8 @@
 - With north up, a drag, a pinch or a wheel on the line down the middle of any lens never tilts the
   view against the hand, unless the place is catching up after the rim. At a latitude limit the
   view waits until the pointer is back, even off the rim.
+- With north up, a drag changes course each time it stops getting further from its last corner.
+  Going back exactly over a stretch isn't a change of course, and takes back those that it undoes.
 - Zooming magnifies the picture, and doesn't move the eye of a perspective lens.
 - A viewport that is less than a pixel across counts as one pixel.
 - A pointer that comes down off the rim rolls the sphere, and takes hold when it reaches the

@@ -102,16 +102,18 @@ A dragged place catches up with the pointer once that is moving within them agai
   places, except at a zoom limit, off the rim, or toward the edge of a wide view from within. After
   the rim or the edge they catch up, which moves the picture up to five times as fast as the hand.
 
-## Coming back, with north up A drag that comes back the way it went has its place again, at any
-speed. If the drag left the sphere or its place's reach, it goes back through the views that it had
-on the way out, apart from the one move into each corner. A hand that's up to 20 pixels to one side
-is guided by those views too, and so is a pinch, which may take several times the gain to keep up. A
-drag remembers its last 100 changes of course, and forgets a stretch once it has come back along it
-and set out again.
+## Coming back, with north up
+A drag that comes back exactly the way it went has its place again, at any speed, however near its
+stretches pass to each other or to the press. Each move back undoes the way out, so a drag that
+comes back through the same points has the same views there. It remembers its last 100 changes of
+course.
 
-A place that takes the whole gain to hold can still end up some pixels off, if the drag isn't
-straight, comes back to one side or is a pinch that only zooms. That's mostly a place beside a pole,
-or a drag that doubles back past its press.
+If a drag left the sphere or its place's reach, a hand that's up to 20 pixels to one side is guided
+by those views too, and so is a pinch, which may take several times the gain to keep up. For those,
+a stretch is forgotten once they have come back along it and set out again. A place that takes the
+whole gain to hold can still end up some pixels off, after a drag that comes back to one side, or a
+pinch that isn't straight or only zooms. That's mostly a place beside a pole, or a gesture that
+doubles back past its press.
 
 A place can often be held on either side of the pole. Coming back along its way out, it takes the
 side that it had there. **Where the path can't tell, it takes the side that needs the least turn,**
@@ -154,7 +156,7 @@ These run on generated input, with every lens, as well as on examples.
 |-|-|-|
 | The grip, with north up | Each move of a drag, a pinch or a wheel has to reach a view that holds the place, or go toward one as far as the gain and the limits allow. | grip.tests |
 | The grip, on a free sphere | Each finger keeps its place, and has it again after it has slipped. | drag.tests, pinch.tests |
-| Coming back | A drag has its place again, and over the rim no move turns 5 degrees more than it did going out. | coming_back.tests |
+| Coming back | A drag has its place again, even if it ran beside or over its own way, and goes back through the same views. Over the rim no move turns 5 degrees more than it did going out. | coming_back.tests |
 | Catching up | A place that has slipped at the rim or the edge comes back at a bounded rate. | coming_back.tests, pinch.tests |
 | A throw | A coast is no faster than the hand allows, however brief the drag or close the eye. | coast.tests |
 | No flips | On the middle line, nothing spins the view, or tilts it against the hand except to settle at the rim or after it. Elsewhere, a notch of the wheel or a pinch across the pole spins it less than a quarter turn. | flips.tests |
@@ -164,9 +166,9 @@ These run on generated input, with every lens, as well as on examples.
 
 The move-by-move test of the grip stops two pixels inside the rim. It leaves out a gesture that has
 turned back, if that's on the very same line or it has left its place's reach. There, the tests only
-bound each move and check where a drag that retraces its way ends up. The bound is the gain, which
-is loose at an ordinary speed. Wherever a place nears the widest point of its parallel, a move of 10
-pixels can turn a globe 25 to 35 degrees, and a chart twice that.
+bound each move, and check that a drag that retraces its way has its views and its place again. The
+bound is the gain, which is loose at an ordinary speed. Wherever a place nears the widest point of
+its parallel, a move of 10 pixels can turn a globe 25 to 35 degrees, and a chart twice that.
 
 ## What's checked at run time
 Arguments are checked against their types' ranges, and so is every view that is worked out, which

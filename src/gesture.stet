@@ -86,7 +86,7 @@ pub fn Gesture.move(
 
   (from, to) = (camera.offset_of(before), camera.offset_of(point))
   if @pointers.size == 1 {
-    if @held is none { @held = Grip.at(camera, from) }
+    if @held is none { @held = Grip.for_drag(camera, from) }
     view = drag.dragged(camera, options, edit @held, from, to)
     @trail.add(options, camera.view, view, (to - from).length(), now)
     return view

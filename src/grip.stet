@@ -7,11 +7,19 @@ import ./lens { Offset }
 import ./options { Options }
 import ./route { Mark, Return, Route }
 import ./sphere { Place }
+import ./track { Footprint, Track }
 import ./upright { Side }
 
 pub type Grip {
   pub readonly place: Place,
   route: Route,
+  // Only a drag has one, since the same points of a pinch may come at another zoom.
+  track: Track? = none,
+  slip: Slip = Slip {},
+}
+
+// What is left over from leaving the rim.
+pub data Slip {
   // Off the rim, the degrees of tilt that a latitude limit has refused. The pointer has to take
   // them back before the view leaves the limit, or the view would be out of step at the rim.
   overshoot: F64 = 0.0,
@@ -28,6 +36,11 @@ pub fn Grip.at(camera: Camera, offset: Offset) -> Grip? {
   Grip { place, route: Route(start) }
 }
 
+// Does the same for a drag with one pointer.
+pub fn Grip.for_drag(camera: Camera, offset: Offset) -> Grip? {
+  Grip { ..try Grip.at(camera, offset), track: Track(Footprint { offset, view: camera.view }) }
+}
+
 // Returns the view after a pointer has moved, while north is up.
 pub fn Grip.moved(edit self, camera: Camera, options: Options, pull: Pull) -> View {
   back = @route.returning(pull.to)
@@ -39,12 +52,24 @@ pub fn Grip.moved(edit self, camera: Camera, options: Options, pull: Pull) -> Vi
   }
 
   if back is some(way) { view = @in_step(camera, options, pull, view, way) }
-  if @is_catching_up and is_on_sphere and upright.is_held(view, @place, pull.to_arc) {
-    @left_on = none
-    @is_catching_up = not camera.is_well_inside(pull.to)
+
+  // The track has the last word. That's no jump, since the way out took as many pixels.
+  if edit @track is some(track) and track.rewind(pull.to) is some(next) {
+    rest = Pull(camera, options, pull.to, next.offset)
+    view = upright.within(camera.view, view, options, next.view, rest)
   }
 
-  side = @left_on else upright.side_of(view, @place)
+  if @slip.is_catching_up and is_on_sphere and upright.is_held(view, @place, pull.to_arc) {
+    @slip.left_on = none
+    @slip.is_catching_up = not camera.is_well_inside(pull.to)
+  }
+
+  if edit @track is some(track) {
+    track.add(Footprint { offset: pull.to, view, slip: @slip })
+    @slip = track.end().slip
+  }
+
+  side = @slip.left_on else upright.side_of(view, @place)
   is_in_reach = is_on_sphere and upright.is_in_reach(view, options, @place, pull.to_arc)
   @route.add(Mark { offset: pull.to, view, side }, back is not none, not is_in_reach)
   view
@@ -53,28 +78,28 @@ pub fn Grip.moved(edit self, camera: Camera, options: Options, pull: Pull) -> Vi
 fn Grip.rolled(edit self, camera: Camera, options: Options, pull: Pull) -> View {
   view = camera.view
   if camera.is_on_sphere(pull.from) {
-    @overshoot = upright.overshoot(view, options, @place, pull.from_arc)
-    @left_on = @left_on else upright.side_of(view, @place)
-    @is_catching_up = true
+    @slip.overshoot = upright.overshoot(view, options, @place, pull.from_arc)
+    @slip.left_on = @slip.left_on else upright.side_of(view, @place)
+    @slip.is_catching_up = true
   }
 
   // Retracing may have taken the view off its limit, and going back there would be a jump.
-  owed = options.limit_latitude(view.center.latitude + @overshoot) - view.center.latitude
-  if owed.abs() > upright.rounding { @overshoot = 0.0 }
+  owed = options.limit_latitude(view.center.latitude + @slip.overshoot) - view.center.latitude
+  if owed.abs() > upright.rounding { @slip.overshoot = 0.0 }
 
-  turn = upright.rolling(pull) + vec2(0.0, @overshoot)
+  turn = upright.rolling(pull) + vec2(0.0, @slip.overshoot)
   latitude = view.center.latitude + turn.y
-  @overshoot = latitude - options.limit_latitude(latitude)
+  @slip.overshoot = latitude - options.limit_latitude(latitude)
   upright.turned(view, options, turn)
 }
 
 fn Grip.held(self, camera: Camera, options: Options, pull: Pull, side: Side?) -> View {
   // Rolling carries a place past the pole, but the hand didn't take it around. One that left on the
   // far side comes back there too, but is then free to come around, since it may not fit there.
-  is_bound = @left_on is some(:near) or not camera.is_on_sphere(pull.from)
-  by_default = if is_bound { @left_on } else { none }
+  is_bound = @slip.left_on is some(:near) or not camera.is_on_sphere(pull.from)
+  by_default = if is_bound { @slip.left_on } else { none }
   view = upright.holding(camera, options, @place, pull, side else by_default)
-  if not @is_catching_up { return view }
+  if not @slip.is_catching_up { return view }
 
   turn = upright.turn_between(camera.view, view)
   (roll, most) = (pull.roll().length().to_degrees(), catch_up_gain * (pull.to - pull.from).length())

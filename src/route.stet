@@ -14,7 +14,7 @@ const wide_corridor = 20.0
 const narrow_corridor = 0.01
 
 // No hand retraces more than this, and a pointer whose release was lost may wander for hours.
-const remembered_legs = 100
+pub const remembered_legs = 100
 
 // The same point may be worked out with different rounding on the way back.
 const rounding = 1e-6
@@ -110,7 +110,7 @@ fn Leg.count_up_to(self, offset: Offset) -> Int {
   @marks.partition_point(mark => @distance(mark.offset) <= furthest)
 }
 
-fn distance_to_segment(point: Offset, start: Offset, end: Offset) -> F64 {
+pub fn distance_to_segment(point: Offset, start: Offset, end: Offset) -> F64 {
   along = (end - start).normalize_or_zero()
   nearest = start + along * (point - start).dot(along).clamp(0.0, (end - start).length())
   (point - nearest).length()

@@ -360,6 +360,17 @@ test "however near its stretches pass, a retraced drag goes back through the sam
   }
 }
 
+test "going out and back leaves no trace, so the same way out has the same views again" (
+  seed: u32,
+) {
+  var rng = random.new(seed)
+  for _ in 0..20 {
+    var hand = any_hand(edit rng)
+    out = [hand.at] + line_by(hand.at, any_point(edit rng), between(edit rng, 5.0, 70.0))
+    hand.expect_same_views_back(out + out.reversed() + line(hand.at, any_point(edit rng), 10))
+  }
+}
+
 // On a coarse grid, stretches run along each other, through the press and past their own corners.
 test "a drag that runs over its own way has its place again, at any speeds" (seed: u32) {
   var rng = random.new(seed)
