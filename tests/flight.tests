@@ -1,4 +1,4 @@
-import globe { Globe, Options, View }
+import globe { Globe, Options, Place, View }
 import random
 import ../src/helpers { any_camera, any_place, from_middle, place, screen }
 import ./hand { any_globe, miss, turn_between }
@@ -132,4 +132,39 @@ test "a flight takes 1.5s unless it's told otherwise, and one to a place keeps t
   var earth = Globe(screen, Options { north_up: false }, start)
   if each(false, true) { earth.fly_to(end.center, 0s) } else { earth.fly_to_view(end, 0s) }
   expect earth.advance(1499ms) != end and earth.advance(1500ms) == end
+}
+
+const tokyo = Place { latitude: 35.7, longitude: 139.7 }
+const sydney = Place { latitude: -33.9, longitude: 151.2 }
+
+fn halfway_to_tokyo() -> Globe {
+  var earth = Globe(screen, Options {}, View { center: place(51.5, 0.0), zoom: 50.0 })
+  earth.fly_to(tokyo, 0s)
+  expect earth.advance(750ms).zoom.is_near(2.66, 0.005)
+  earth
+}
+
+test "choosing a second city during a flight keeps the zoom" {
+  var earth = halfway_to_tokyo()
+  seen = earth.view()
+  earth.fly_to(sydney, 750ms)
+  expect earth.view() == seen
+  expect earth.advance(2250ms) == View { center: sydney, zoom: 50.0 } and not earth.is_moving()
+}
+
+test "once a press has ended a flight, the next one keeps the zoom on screen" {
+  var earth = halfway_to_tokyo()
+  seen = earth.view()
+  earth.pointer_down(1, from_middle(0.0, 0.0), 750ms)
+  earth.pointer_up(1, 750ms)
+  earth.fly_to(sydney, 750ms)
+  expect earth.advance(2250ms) == View { center: sydney, zoom: seen.zoom }
+}
+
+test "a flight to a place takes over the heading and the zoom of a flight to a view" {
+  var earth = Globe(screen, Options { north_up: false })
+  earth.fly_to_view(View { center: place(0.0, 90.0), heading: 60.0, zoom: 8.0 }, 0s)
+  _ = earth.advance(750ms)
+  earth.fly_to(place(10.0, 20.0), 750ms, each(1.5s, 0s))
+  expect earth.advance(2250ms) == View { center: place(10.0, 20.0), heading: 60.0, zoom: 8.0 }
 }
