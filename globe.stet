@@ -191,6 +191,12 @@ export fn Globe.pointer_cancel(edit self, id: Int, now: Duration) {
 // Whether the view will change by itself, so that it's worth drawing another frame.
 export fn Globe.is_moving(self) -> Bool { @motion is not none }
 
+internal fn Globe.is_flying(self) -> Bool {
+  claim if result { @is_moving() }
+
+  @motion is some(Motion { course: :flight(_), .. })
+}
+
 // Moves the view on to a time, and returns it. Call this before drawing each frame. Going back in
 // time doesn't move the view back.
 export fn Globe.advance(edit self, now: Duration) -> View {

@@ -45,9 +45,35 @@ pub fn a_flight_arrives(
   view == earth.options().limit(to) and not earth.is_moving()
 }
 
-// So is a flight to a place, which keeps the zoom and the heading that it began with.
+// So is a flight to a place. Unless it interrupts another, it keeps the zoom and the heading that it
+// began with.
 pub fn a_flight_to_a_place_arrives(
   take earth: Globe,
+  place: Place,
+  start: Duration,
+  duration: Span,
+  now: Duration,
+) -> Bool {
+  require now - start >= duration and not earth.is_flying()
+
+  claim result
+
+  to = View { ..earth.view(), center: place }
+  earth.fly_to(place, start, duration)
+  prove duration.float_seconds() <= (now - start).float_seconds()
+  view = earth.advance(now)
+  prove not earth.is_moving()
+  prove view == earth.options().limit(to)
+  view == earth.options().limit(to) and not earth.is_moving()
+}
+
+// However far a flight has got, choosing another place loses neither its zoom nor its heading.
+pub fn a_second_place_keeps_the_first_view(
+  take earth: Globe,
+  first: View,
+  first_start: Duration,
+  first_duration: Span,
+  last_frame: Duration,
   place: Place,
   start: Duration,
   duration: Span,
@@ -57,7 +83,9 @@ pub fn a_flight_to_a_place_arrives(
 
   claim result
 
-  to = View { ..earth.view(), center: place }
+  to = View { ..earth.options().limit(first), center: place }
+  earth.fly_to_view(first, first_start, first_duration)
+  _ = earth.advance(last_frame)
   earth.fly_to(place, start, duration)
   prove duration.float_seconds() <= (now - start).float_seconds()
   view = earth.advance(now)

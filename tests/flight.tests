@@ -168,3 +168,27 @@ test "a flight to a place takes over the heading and the zoom of a flight to a v
   earth.fly_to(place(10.0, 20.0), 750ms, each(1.5s, 0s))
   expect earth.advance(2250ms) == View { center: place(10.0, 20.0), heading: 60.0, zoom: 8.0 }
 }
+
+test "however often the place changes, a flight leaves from the screen and keeps its first goal" (
+  seed: u32,
+) {
+  var rng = random.new(seed), earth = any_globe(edit rng, north_up: rng.chance(0.5)), now = 0s
+  var goal = earth.options().limit(any_camera(edit rng).view)
+  earth.fly_to_view(goal, now, 1s)
+  for _ in 0..5 {
+    now += 1ms * rng.below(1200)
+    seen = earth.advance(now)
+    if rng.chance(0.2) {
+      if rng.chance(0.5) { earth.stop() } else { earth.zoom_at(from_middle(0.0, 0.0), 1.0) }
+      goal = copy seen
+    }
+
+    goal.center = any_place(edit rng)
+    earth.fly_to(goal.center, now, 1s)
+    now += 10us
+    leaving = earth.advance(now)
+    expect (leaving.zoom / seen.zoom).is_near(1.0, 1e-6) and turn_between(leaving, seen) < 1e-4
+  }
+
+  expect earth.advance(now + 1s) == goal
+}
