@@ -14,8 +14,6 @@
   and fro, since that keeps the grip. A turntable there would have to let the place slip.
 - **Should a flight take longer when it's zoomed in?** With north up at zoom 1000, the default 1.5s
   can spin past a pole at 20 degrees a frame, or pass 600 pixels a frame. At zoom 1 it's 3 degrees.
-- **Which zoom should `fly_to` end with, if it interrupts a flight?** It keeps the zoom on screen,
-  which may be pulled far back: 2.5, halfway through a flight at 500. It could keep the first one's.
 
 ## Rules that must always hold
 1. The place that I grabbed stays under my pointer, wherever the limits allow. When I bring the

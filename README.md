@@ -37,7 +37,7 @@ Stet and an `InvalidArgument` in JavaScript.
 | `pointer_down`, `pointer_move`, `pointer_up`, `pointer_cancel` | One pointer drags, and two pinch. |
 | `zoom_at(point, factor)` | Zooms about a point, as a wheel does. |
 | `advance(now)`, `is_moving()` | Moves a coast or a flight on. Call it before drawing each frame. |
-| `fly_to(place, now)`, `fly_to_view(view, now)` | Flies along the shorter arc, in 1.5s unless you give a duration. |
+| `fly_to(place, now)`, `fly_to_view(view, now)` | Flies along the shorter arc, in 1.5s unless you give a duration. `fly_to` keeps the zoom and the heading, or those that a flight under way is bound for. |
 | `jump_to(view)`, `stop()`, `resize(viewport)`, `set_options(options)` | Take effect at once. |
 | `view()` | Returns the center, the heading and the zoom. |
 | `frame()` | Returns the view's axes, scale and rim, for a renderer. |
@@ -144,8 +144,9 @@ Each of these holds for any call that returns, whatever came before it.
   ends, so the frame rate doesn't either. An earlier time doesn't move the view back, and a globe at
   rest stays put. That a coast slows down, and how soon it stops, are only tested.
 - **Flights.** When its time is up, a flight has stopped exactly on its view, if the options allow
-  that view. One to a place ends with the zoom and the heading that it began with. The way that it
-  takes there is only tested.
+  that view. One to a place ends with the zoom and the heading that it began with, or, if it
+  interrupts another flight, with those that the other was bound for. The way that it takes there is
+  only tested.
 - **The seam.** The turn that is worked out between two of a view's longitudes is at most 180
   degrees, and leads from one to the other. That gestures and flights take it is only tested.
 

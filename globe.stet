@@ -248,10 +248,12 @@ export fn Globe.zoom_at(edit self, point: Point, factor: F64) {
   @gesture.regrip()
 }
 
-// Starts a flight along the shorter arc to a place, which ends with the present zoom and heading.
-// Any pointers that are down lose their hold.
+// Starts a flight along the shorter arc to a place. It ends with the present zoom and heading, or
+// those that the flight that it interrupts was bound for. Any pointers that are down lose their
+// hold.
 export fn Globe.fly_to(edit self, place: Place, now: Duration, duration: Span = 1.5s) {
-  @fly_to_view(View { ..@view(), center: place }, now, duration)
+  goal = if @motion is some(Motion { course: :flight(flight), .. }) { flight.to } else { @view() }
+  @fly_to_view(View { ..goal, center: place }, now, duration)
 }
 
 // Does the same, and changes the zoom and the heading on the way.

@@ -45,8 +45,8 @@ pub fn a_flight_arrives(
   view == earth.options().limit(to) and not earth.is_moving()
 }
 
-// So is a flight to a place. Unless it interrupts another, it keeps the zoom and the heading that it
-// began with.
+// So is a flight to a place. Unless it interrupts another, it keeps the zoom and the heading that
+// it began with.
 pub fn a_flight_to_a_place_arrives(
   take earth: Globe,
   place: Place,

@@ -180,7 +180,7 @@ test "however often the place changes, a flight leaves from the screen and keeps
     seen = earth.advance(now)
     if rng.chance(0.2) {
       if rng.chance(0.5) { earth.stop() } else { earth.zoom_at(from_middle(0.0, 0.0), 1.0) }
-      goal = copy seen
+      goal = earth.view()
     }
 
     goal.center = any_place(edit rng)
