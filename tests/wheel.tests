@@ -1,8 +1,9 @@
 // With north up, the wheel only turns the view so far, and makes up the rest as it zooms on in.
 
 import globe { Globe, Lens, Options, Place, Point, View }
-import ../src/helpers { place, screen }
-import ./hand { miss, turn_between }
+import random { Rng }
+import ../src/helpers { any_point, between, lenses, place, screen }
+import ./hand { any_upright, miss, turn_between }
 
 fn looking_at(latitude: F64, lens: Lens = :orthographic) -> Globe {
   Globe(screen, Options { lens }, View { center: place(latitude, 0.0) })
@@ -60,4 +61,52 @@ test "zooming out of a star chart has the same limit" {
   var sky = looking_at(70.0, :stereographic)
   expect notch(edit sky, Point { x: 610.0, y: 220.0 }, 0.8).is_near(35.1, 0.05)
   expect sky.view().zoom == 0.8
+}
+
+// Returns the degrees that the view may turn between two zooms.
+fn limit_between(before: View, after: View) -> F64 {
+  15.0 * (after.zoom.log10() - before.zoom.log10()).abs() / 1.1.log10()
+}
+
+test "whatever the wheel does, it turns the view at most 15 degrees for each factor of 1.1" (
+  seed: u32,
+) {
+  var rng = random.new(seed)
+  for _ in 0..20 {
+    var earth = any_upright(edit rng, lenses), point = any_point(edit rng)
+    max_gain = [1.0, 12.0, 12.0, 1e6][rng.below(4)]
+    earth.set_options(Options { ..earth.options(), max_gain, min_zoom: 0.7, max_zoom: 1.6 })
+    for _ in 0..10 {
+      if rng.chance(0.3) { point = any_point(edit rng) }
+      point.x += between(edit rng, -1.0, 1.0)
+      (before, factor) = (earth.view(), between(edit rng, -0.7, 0.9).powi(3).exp())
+      expect notch(edit earth, point, factor) <= limit_between(before, earth.view()) + 1e-9
+      expect earth.view().zoom == (before.zoom * factor).clamp(0.7, 1.6)
+    }
+  }
+}
+
+test "a place on this side of the pole comes back as the wheel goes on, under a shaky hand" (
+  seed: u32,
+) {
+  var rng = random.new(seed)
+  for _ in 0..50 {
+    var earth = looking_at(between(edit rng, -90.0, 90.0), lenses[rng.below(lenses.size)])
+    (point, factor) = (any_point(edit rng), between(edit rng, 1.02, 1.3))
+    held = earth.place_at(point) else continue
+    before = earth.view()
+    turn = notch(edit earth, point, factor)
+    if held.longitude.abs() > 90.0 or turn < limit_between(before, earth.view()) - 1e-9 { continue }
+
+    var at = point
+    while miss(earth, held, at) > 1e-3 {
+      expect earth.view().zoom < 10.0
+      at = Point {
+        x: point.x + between(edit rng, -2.1, 2.1),
+        y: point.y + between(edit rng, -2.1, 2.1),
+      }
+
+      earth.zoom_at(at, factor)
+    }
+  }
 }
