@@ -1,10 +1,10 @@
 # Notes
 
 ## Open questions
-- **Is a long turn from one notch of the wheel a jump?** With north up, holding a place near the rim
-  or the widest point of its parallel can turn the view up to 87 degrees for a factor of 0.8.
-  That's within the gain, since the zoom carries the place some 50 pixels, so rule 1 wins for now.
-  The alternative is to let the place slip, and zoom more about the middle toward the rim.
+- **Should the wheel bring back a place that is right across the pole?** After a zoom in that was
+  held back, the place mustn't be lost. But if it's past the pole, it can only be held by spinning
+  around to it. Up to a quarter turn, the view does. Beyond that rule 2 wins, and the place slips.
+  That's about 1 in 60 of the zooms that are held back, all of them on a globe.
 - **Is the default gain of 12 too high?** With north up, it lets a move of 10 pixels turn a globe 25
   to 35 degrees, and a chart about 65. A lower one is steadier, but loses the grip more often.
 - **Should a place that was taken around the pole swing back?** After a loop, it can be left past
@@ -25,6 +25,7 @@
    as well as a slow one; nor when a finger lands or lifts; nor when I catch it.
 6. A coast comes to rest, and it moves the same way at any frame rate.
 7. Nothing that I do takes the view outside its limits, or turns it into NaN.
+8. With north up, the wheel never turns the view more than 15 degrees for each factor of 1.1.
 
 ## Other rules that a user would notice
 - The tolerance of the grip is one pixel.
@@ -56,5 +57,9 @@
 - With north up, a flight over a pole keeps to its arc, and slows down there to turn around.
 - A flight whose arc would cross a latitude limit follows the limit there instead.
 - A flight, a jump or `stop` drops the pointers that are down, until they're pressed again.
+- The wheel's 3 pixels are measured from the zoom that was first held back, and don't follow the
+  pointer. Making up the turn is also bound by `max_gain`, and waits at the highest zoom.
+- A call that leaves the picture as it was, such as `stop`, a lift or a zoom by 1 at the same point,
+  doesn't end the wheel's hold on its place. A press does.
 - A wheel zoom or a change of options ends a coast or a flight. Turning north up on snaps to it.
 - A time that is earlier than one already seen doesn't move the view back.

@@ -96,6 +96,11 @@ A dragged place catches up with the pointer once that is moving within them agai
 - **With north up, a pixel can only turn the view so far.** `max_gain` sets that. It mostly shows
   for a place very near a pole (25 pixels, in a viewport 600 high), and at the far left and right of
   a globe or a chart. A wheel or a pinch also counts the pixels that its zoom would carry the place.
+- **With north up, a wheel turns the view at most 15 degrees for each factor of 1.1,** in or out. A
+  zoom that needs more still zooms fully, and lets the place slip. After such a zoom in, each further
+  one within 3 pixels carries on with that place, until it's under the pointer again. A zoom out, a
+  zoom elsewhere, a press or any other change to the picture ends that. A place past the pole comes
+  around to the near side if it has to, unless that takes more than a quarter turn.
 - **With north up, a drag that is retracing its way** keeps to the views of its way out, as the next
   section says, even where another view would hold the place.
 - **A pinch with north up** holds the place between the fingers. A free sphere holds both fingers'
@@ -155,10 +160,11 @@ These run on generated input, with every lens, as well as on examples.
 
 | Rule | How it's tested | In tests/ |
 |-|-|-|
-| The grip, with north up | Each move of a drag, a pinch or a wheel has to reach a view that holds the place, or go toward one as far as the gain and the limits allow. | grip.tests |
+| The grip, with north up | Each move of a drag, a pinch or a wheel has to reach a view that holds the place, or go toward one as far as the gain and the limits allow. A wheel that turns its full 15 degrees is tested below. | grip.tests |
 | The grip, on a free sphere | Each finger keeps its place, and has it again after it has slipped. | drag.tests, pinch.tests |
 | Coming back | A drag has its place again, even if it ran beside or over its own way, and goes back through the same views. Over the rim no move turns 5 degrees more than it did going out. | coming_back.tests |
 | Catching up | A place that has slipped at the rim or the edge comes back at a bounded rate. | coming_back.tests, pinch.tests |
+| The wheel | With north up, a zoom keeps to its limit, turns as far as that allows, and is unchanged within it. A place on the near side of the pole comes back under a shaky pointer. | wheel.tests, and src/wheel.tests |
 | A throw | A coast is no faster than the hand allows, however brief the drag or close the eye. | coast.tests |
 | No flips | On the middle line, nothing spins the view, or tilts it against the hand except to settle at the rim or after it. Elsewhere, a notch of the wheel or a pinch across the pole spins it less than a quarter turn. | flips.tests |
 | No jumps | What a move does is in proportion to its length, from 0.01 to 100 pixels. A coast and a flight start and end smoothly. | jumps.tests, coast.tests, flight.tests |

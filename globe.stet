@@ -8,13 +8,12 @@ pub module
 import vectors { vec3 }
 import ./src/camera { Camera }
 import ./src/coast { Coast }
-import ./src/drag
 import ./src/flight { Flight }
 import ./src/gesture { Gesture }
-import ./src/grip { Grip }
 import ./src/lens
 import ./src/options
 import ./src/sphere
+import ./src/wheel { Lag }
 
 pub type Place = sphere.Place
 pub type Latitude = sphere.Latitude
@@ -76,6 +75,7 @@ pub type Globe {
   camera: Camera,
   gesture: Gesture = Gesture(),
   motion: Motion? = none,
+  lag: Lag? = none,
 }
   claim @options.allows(@camera.view)
   claim @camera.lens == @options.lens and @camera.is_mirrored == @options.is_mirrored
@@ -158,6 +158,7 @@ export fn Globe.pointer_down(edit self, id: Int, point: Point, now: Duration) {
   claim @gesture.is_down(id)
 
   @motion = none
+  @lag = none
   @gesture.press(id, point, now)
 }
 
@@ -232,7 +233,8 @@ export fn Globe.advance(edit self, now: Duration) -> View {
 }
 
 // Multiplies the zoom, as a wheel does. The place at the point stays there, unless the point is off
-// the rim before or after.
+// the rim before or after. With north up, the view turns at most 15 degrees for each factor of 1.1.
+// If that holds a zoom in back, further ones within 3 pixels bring its place back to the pointer.
 export fn Globe.zoom_at(edit self, point: Point, factor: F64) {
   require factor > 0.0, "the factor must be more than 0"
 
@@ -240,10 +242,9 @@ export fn Globe.zoom_at(edit self, point: Point, factor: F64) {
   claim @view().zoom == @options().limit_zoom((old self).view().zoom * factor)
 
   zoom = @options.limit_zoom(@camera.view.zoom * factor)
-  offset = @camera.offset_of(point)
-  stays_on = @camera.showing(View { ..@camera.view, zoom }).is_on_sphere(offset)
-  var held = if stays_on { Grip.at(@camera, offset) } else { none }
-  @show(drag.zoomed(@camera, @options, edit held, offset, offset, zoom))
+  (view, lag) = wheel.zoomed(@camera, @options, @lag, @camera.offset_of(point), zoom)
+  @show(view)
+  @lag = lag
   @motion = none
   @gesture.regrip()
 }
@@ -298,6 +299,7 @@ export fn Globe.resize(edit self, viewport: Viewport) {
 
   if viewport == @camera.viewport { return }
   @camera = Camera(@options.lens, @options.is_mirrored, viewport, @camera.view)
+  @lag = none
   @gesture.regrip()
 }
 
@@ -307,11 +309,21 @@ export fn Globe.set_options(edit self, options: Options) {
   claim if options == old @options { identical(self, old self) } else { not @is_moving() }
 
   if options == @options { return }
-  self = Globe { ..Globe(@camera.viewport, options, @camera.view), gesture: @gesture }
+  fresh = Globe(@camera.viewport, options, @camera.view)
+  self = Globe {
+    ..fresh,
+    gesture: @gesture,
+    lag: if fresh.camera == @camera { @lag } else { none },
+  }
+
   @gesture.regrip()
 }
 
-fn Globe.show(edit self, view: View) { @camera = @camera.showing(@options.limit(view)) }
+fn Globe.show(edit self, view: View) {
+  allowed = @options.limit(view)
+  if allowed != @camera.view { @lag = none }
+  @camera = @camera.showing(allowed)
+}
 
 // Once a coast or a flight is over, it stays over. proved.stet can't see a Globe's fields, so this
 // tells it.

@@ -76,6 +76,16 @@ pub fn is_in_reach(view: View, options: Options, place: Place, arc: Offset) -> B
     and stance_on(options.lens, side_at(now.east), place, aim, now).is_within(options)
 }
 
+// Whether a place can only be where a pointer aims by coming around to the near side of the pole.
+// That doesn't count if it takes more than a quarter turn, which would be a flip.
+pub fn must_come_around(view: View, options: Options, place: Place, arc: Offset) -> Bool {
+  now = stance_in(view, place)
+  near = stance_on(options.lens, :near, place, direction_along(arc), now)
+  not is_in_reach(view, options, place, arc)
+    and near.is_within(options)
+    and shorter_turn(now.east, near.east).abs() <= 90.0
+}
+
 // If a view is waiting at a latitude limit, returns how much further it would have to tilt to bring
 // a place level with the pointer.
 pub fn overshoot(view: View, options: Options, place: Place, arc: Offset) -> F64 {

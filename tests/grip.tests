@@ -8,7 +8,7 @@ import globe { Globe, Options, Place, Point, View }
 import random { Rng }
 import ../src/helpers { any_point, between, from_middle, lenses, place, screen }
 import ./hand { any_point_on, any_upright, astride, by_turns, centered, line_by, middle_of, miss }
-import ./hand { pixels_between, pixels_inside_rim, spin_between }
+import ./hand { pixels_between, pixels_inside_rim, spin_between, turn_between, wheel_limit }
 import ./textbook
 
 // In degrees. Beside the widest point of a parallel, an angle loses half of its digits.
@@ -335,6 +335,12 @@ test "a wheel holds the place under it wherever the limits allow" (seed: u32) {
     (before, point) = (earth.view(), any_point_on(earth, edit rng, 0.65))
     held = earth.place_at(point) else panic("that's on the sphere")
     earth.zoom_at(point, between(edit rng, 0.7, 1.4))
-    Move(held, before, point, earth, point).expect_best_grip()
+
+    // A zoom that turned as far as the wheel may lets its place slip, which wheel.tests checks.
+    if turn_between(before, earth.view()).is_near(wheel_limit(before, earth.view()), 1e-9) {
+      earth = hand.without_pointers(earth)
+    } else {
+      Move(held, before, point, earth, point).expect_best_grip()
+    }
   }
 }

@@ -71,6 +71,11 @@ pub fn turn_between(a: View, b: View) -> F64 {
   a.rotation().inverse().times(b.rotation()).to_rotation_vector().length().to_degrees()
 }
 
+// Returns the degrees that a wheel may turn the view between two zooms, with north up.
+pub fn wheel_limit(before: View, after: View) -> F64 {
+  15.0 * (after.zoom.log10() - before.zoom.log10()).abs() / 1.1.log10()
+}
+
 // Returns the points of a straight line, leaving out its start.
 pub fn line(from: Point, to: Point, steps: Size) -> List<Point> {
   List.filled_by(steps, step => {

@@ -1,9 +1,9 @@
 // With north up, the wheel only turns the view so far, and makes up the rest as it zooms on in.
 
-import globe { Globe, Lens, Options, Place, Point, View }
+import globe { Globe, Lens, Options, Place, Point, View, Viewport }
 import random { Rng }
 import ../src/helpers { any_point, between, lenses, place, screen }
-import ./hand { any_upright, miss, turn_between }
+import ./hand { any_upright, miss, spin_between, turn_between, wheel_limit, without_pointers }
 
 fn looking_at(latitude: F64, lens: Lens = :orthographic) -> Globe {
   Globe(screen, Options { lens }, View { center: place(latitude, 0.0) })
@@ -63,11 +63,6 @@ test "zooming out of a star chart has the same limit" {
   expect sky.view().zoom == 0.8
 }
 
-// Returns the degrees that the view may turn between two zooms.
-fn limit_between(before: View, after: View) -> F64 {
-  15.0 * (after.zoom.log10() - before.zoom.log10()).abs() / 1.1.log10()
-}
-
 test "whatever the wheel does, it turns the view at most 15 degrees for each factor of 1.1" (
   seed: u32,
 ) {
@@ -80,7 +75,7 @@ test "whatever the wheel does, it turns the view at most 15 degrees for each fac
       if rng.chance(0.3) { point = any_point(edit rng) }
       point.x += between(edit rng, -1.0, 1.0)
       (before, factor) = (earth.view(), between(edit rng, -0.7, 0.9).powi(3).exp())
-      expect notch(edit earth, point, factor) <= limit_between(before, earth.view()) + 1e-9
+      expect notch(edit earth, point, factor) <= wheel_limit(before, earth.view()) + 1e-9
       expect earth.view().zoom == (before.zoom * factor).clamp(0.7, 1.6)
     }
   }
@@ -96,7 +91,7 @@ test "a place on this side of the pole comes back as the wheel goes on, under a 
     held = earth.place_at(point) else continue
     before = earth.view()
     turn = notch(edit earth, point, factor)
-    if held.longitude.abs() > 90.0 or turn < limit_between(before, earth.view()) - 1e-9 { continue }
+    if held.longitude.abs() > 90.0 or turn < wheel_limit(before, earth.view()) - 1e-9 { continue }
 
     var at = point
     while miss(earth, held, at) > 1e-3 {
@@ -109,4 +104,96 @@ test "a place on this side of the pole comes back as the wheel goes on, under a 
       earth.zoom_at(at, factor)
     }
   }
+}
+
+// Whether the next notch does anything that it wouldn't on a new globe with the same picture.
+fn carries_on(take earth: Globe, point: Point) -> Bool {
+  var fresh = without_pointers(earth)
+  earth.zoom_at(point, 1.1)
+  fresh.zoom_at(point, 1.1)
+  earth.view() != fresh.view()
+}
+
+fn beside(right: F64, down: F64) -> Point { Point { x: far_out.x + right, y: far_out.y + down } }
+
+test "only a zoom within 3 pixels of the one that was first held back carries on" {
+  var earth = looking_at(50.0)
+  earth.zoom_at(far_out, 1.1)
+  expect carries_on(earth, beside(3.0, 0.0)) and not carries_on(earth, beside(2.2, 2.2))
+  earth.zoom_at(beside(2.0, 0.0), 1.01)
+  expect carries_on(earth, beside(-2.0, 0.0)) and not carries_on(earth, beside(4.0, 0.0))
+}
+
+test "once the place is under the pointer again, the next notch takes a new one" {
+  var earth = looking_at(50.0)
+  for _ in 0..10 { earth.zoom_at(far_out, 1.1) }
+  expect not carries_on(earth, beside(2.0, 0.0))
+}
+
+test "a zoom out that was held back isn't made up" {
+  var sky = looking_at(70.0, :stereographic)
+  point = Point { x: 610.0, y: 220.0 }
+  sky.zoom_at(point, 0.8)
+  expect not carries_on(sky, point)
+}
+
+type Ending = zoom_out | zoom_elsewhere | press | drag | jump | flight | resize | other_lens
+
+test "a zoom out or elsewhere, a press or a change to the picture ends it, even one that's undone" {
+  var earth = looking_at(50.0)
+  earth.pointer_down(1, far_out, 0s)
+  earth.zoom_at(far_out, 1.1)
+  (view, options) = (earth.view(), earth.options())
+  match each(Ending.all) {
+    :zoom_out => earth.zoom_at(far_out, 0.99)
+    :zoom_elsewhere => earth.zoom_at(beside(4.0, 0.0), 1.0001)
+    :press => earth.pointer_down(2, far_out, 0s)
+    :drag => for point in [beside(-50.0, 0.0), far_out] { earth.pointer_move(1, point, 0s) }
+    :jump => for to in [View {}, view] { earth.jump_to(to) }
+    :flight => {
+      earth.fly_to(place(0.0, 0.0), 0s)
+      _ = earth.advance(50ms)
+    }
+    :resize => for to in [Viewport { width: 900.0, height: 600.0 }, screen] { earth.resize(to) }
+    :other_lens => for to in [Options { lens: :rectilinear }, options] { earth.set_options(to) }
+  }
+
+  expect not carries_on(earth, far_out)
+}
+
+test "calls that leave the picture alone don't end it" {
+  var earth = looking_at(50.0)
+  earth.pointer_down(1, far_out, 0s)
+  earth.zoom_at(far_out, 1.1)
+  earth.pointer_up(1, 0s)
+  earth.pointer_move(1, beside(1.0, 0.0), 0s)
+  _ = earth.advance(1s)
+  earth.zoom_at(far_out, 1.0)
+  earth.resize(screen)
+  earth.set_options(Options { coast_time: 0s })
+  earth.stop()
+  expect carries_on(earth, far_out)
+}
+
+test "a zoom that the zoom limit stops makes up nothing" {
+  var earth = Globe(screen, Options { max_zoom: 1.1 }, View { center: place(50.0, 0.0) })
+  expect notch(edit earth, far_out, 2.0).is_near(15.0, 1e-9)
+  expect notch(edit earth, far_out, 2.0) < 1e-9
+}
+
+test "a place that is just past the pole comes around it, and isn't lost" {
+  var earth = looking_at(47.8)
+  point = Point { x: 165.5, y: 148.9 }
+  held = place_under(earth, point)
+  expect held.longitude.abs() > 95.0 and notch(edit earth, point).is_near(15.0, 1e-9)
+  for _ in 0..15 { expect notch(edit earth, point) < 15.0 + 1e-9 }
+  expect miss(earth, held, point) < 1e-6
+}
+
+test "a place that is right across the pole slips, since bringing it back would be a flip" {
+  var earth = looking_at(60.0)
+  (start, point) = (earth.view(), Point { x: 400.0 + each(0.0, 10.0, -30.0), y: 3.0 })
+  expect notch(edit earth, point).is_near(15.0, 1e-9)
+  for _ in 0..30 { earth.zoom_at(point, 1.1) }
+  expect earth.view().center.latitude == 90.0 and spin_between(start, earth.view()).abs() < 5.0
 }

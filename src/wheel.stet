@@ -1,0 +1,85 @@
+// Zooms about a point, as a wheel does. Angles here are in degrees.
+//
+// With north up, holding the place there can take a long turn for a small zoom. So the turn is
+// limited, and what a zoom in loses by that is made up by the next ones.
+
+import ./camera { Camera, View, Zoom }
+import ./drag { Pull }
+import ./grip { Grip }
+import ./lens { Offset }
+import ./options { Options }
+import ./sphere { Place, shorter_turn }
+import ./upright
+
+// With north up, each zoom by this factor, in or out, may turn the view this far.
+const notch = 1.1
+const turn_per_notch = 15.0
+
+// In pixels, how far the pointer may wander and still be zooming in on the same place.
+const same_point = 3.0
+
+// A place that isn't under the pointer yet, and where the zoom in that was held back was aimed.
+pub data Lag { place: Place, offset: Offset }
+
+// Returns the view after a zoom, and any place that the next zoom in is to carry on with.
+pub fn zoomed(
+  camera: Camera,
+  options: Options,
+  earlier: Lag?,
+  offset: Offset,
+  zoom: Zoom,
+) -> (View, Lag?) {
+  unturned = camera.showing(View { ..camera.view, zoom })
+  if not options.north_up {
+    var held = if unturned.is_on_sphere(offset) { Grip.at(camera, offset) } else { none }
+    return (drag.zoomed(camera, options, edit held, offset, offset, zoom), none)
+  }
+
+  is_out = zoom < camera.view.zoom
+  goes_on = not is_out and earlier is some(was) and (offset - was.offset).length() <= same_point
+  lag = if goes_on { earlier } else { none }
+  if not unturned.is_on_sphere(offset) { return (unturned.view, lag) }
+  place = (lag?.place else camera.place_at(offset)) else return (unturned.view, none)
+
+  // Zooming in on a place that is past the pole soon puts it out of reach on that side.
+  pull = Pull(unturned, options, offset * (zoom / camera.view.zoom), offset)
+  must_come_around = goes_on and upright.must_come_around(camera.view, options, place, pull.to_arc)
+  side = if must_come_around { some(upright.Side.near) } else { none }
+  wanted = upright.holding(unturned, options, place, pull, side)
+  view = held_back(unturned.view, wanted, options, largest_turn(camera.view.zoom, zoom))
+
+  if is_out or upright.is_held(view, place, pull.to_arc) { return (view, none) }
+  (view, if view != wanted { lag else Lag { place, offset } } else { lag })
+}
+
+pub fn largest_turn(from: Zoom, to: Zoom) -> F64 {
+  turn_per_notch * (to / from).ln().abs() / notch.ln()
+}
+
+// Returns the angle of the one rotation between the views of two places, with north up.
+pub fn angle_between(from: Place, to: Place) -> F64 {
+  spin = shorter_turn(from.longitude, to.longitude).to_radians() / 2.0
+  tilt = (to.latitude - from.latitude).to_radians() / 2.0
+  2.0 * spin.sin().hypot(spin.cos() * tilt.sin()).atan2(spin.cos() * tilt.cos()).to_degrees()
+}
+
+// Returns the view that has turned as far toward another as an angle allows.
+fn held_back(from: View, wanted: View, options: Options, angle: F64) -> View {
+  if angle_between(from.center, wanted.center) <= angle { return wanted }
+
+  // The angle grows with the share of the spin and the tilt, so a bisection finds that share.
+  turn = upright.turn_between(from, wanted)
+  var low = 0.0, high = 1.0, furthest = from
+  for _ in 0..53 {
+    middle = (low + high) / 2.0
+    view = upright.turned(from, options, turn * middle)
+    if angle_between(from.center, view.center) <= angle {
+      low = middle
+      furthest = view
+    } else {
+      high = middle
+    }
+  }
+
+  furthest
+}
