@@ -152,6 +152,11 @@ Each of these holds for any call that returns, whatever came before it.
   that view. One to a place ends with the zoom and the heading that it began with, or, if it
   interrupts another flight, with those that the other was bound for. The way that it takes there is
   only tested.
+- **The wheel.** With north up, a zoom turns the view by at most 15 degrees for each factor of 1.1
+  that the zoom limits let through. The code measures each turn to keep to that, and the
+  trigonometry of that measure is only tested. A press, or any call but a zoom that changes the
+  picture, ends the wheel's hold on its place. That it turns as far as it may, which zooms carry on
+  with the place, and that the place comes back, are only tested.
 - **The seam.** The turn that is worked out between two of a view's longitudes is at most 180
   degrees, and leads from one to the other. That gestures and flights take it is only tested.
 

@@ -83,6 +83,9 @@ pub type Globe {
   // A hand and a motion never both steer.
   claim @motion is none or @gesture.is_idle()
 
+  // A wheel that carried on with its place after the picture had changed would turn back to it.
+  claim every pub method except [zoom_at] { @lag is none or @camera.is_same(old @camera) }
+
   // A grip on a picture that has changed under it would pull the view back on the next move.
   claim every pub method except [pointer_move] {
     identical(@camera, old @camera) or @gesture.holds_nothing()
@@ -155,7 +158,7 @@ export fn Globe.place_at(self, point: Point) -> Place? {
 // can use any number. One pointer drags and two pinch. Any others wait until one of those lifts.
 export fn Globe.pointer_down(edit self, id: Int, point: Point, now: Duration) {
   claim identical(@view(), (old self).view()) and not @is_moving()
-  claim @gesture.is_down(id)
+  claim @gesture.is_down(id) and @lag is none
 
   @motion = none
   @lag = none
@@ -240,6 +243,7 @@ export fn Globe.zoom_at(edit self, point: Point, factor: F64) {
 
   claim not @is_moving()
   claim @view().zoom == @options().limit_zoom((old self).view().zoom * factor)
+  claim if @options().north_up { wheel.is_steady((old self).view(), @view()) }
 
   zoom = @options.limit_zoom(@camera.view.zoom * factor)
   (view, lag) = wheel.zoomed(@camera, @options, @lag, @camera.offset_of(point), zoom)
@@ -313,7 +317,7 @@ export fn Globe.set_options(edit self, options: Options) {
   self = Globe {
     ..fresh,
     gesture: @gesture,
-    lag: if fresh.camera == @camera { @lag } else { none },
+    lag: if fresh.camera.is_same(@camera) { @lag } else { none },
   }
 
   @gesture.regrip()

@@ -62,6 +62,12 @@ pub fn Camera.new(lens: Lens, is_mirrored: Bool, viewport: Viewport, view: View)
 
 pub fn Camera.showing(self, view: View) -> Camera { Camera(@lens, @is_mirrored, @viewport, view) }
 
+// Whether two cameras show the same picture.
+pub fn Camera.is_same(self, other: Camera) -> Bool {
+  (@lens, @is_mirrored, @viewport, @view)
+    == (other.lens, other.is_mirrored, other.viewport, other.view)
+}
+
 // A viewport that has collapsed, as a hidden one does, counts as one pixel across.
 pub fn Camera.half_side(self) -> F64 { max(min(@viewport.width, @viewport.height), 1.0) / 2.0 }
 

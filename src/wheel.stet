@@ -29,6 +29,11 @@ pub fn zoomed(
   offset: Offset,
   zoom: Zoom,
 ) -> (View, Lag?) {
+  claim result.0.zoom == zoom
+  claim if options.north_up and options.allows(camera.view) and options.limit_zoom(zoom) == zoom {
+    is_steady(camera.view, options.limit(result.0))
+  }
+
   unturned = camera.showing(View { ..camera.view, zoom })
   if not options.north_up {
     var held = if unturned.is_on_sphere(offset) { Grip.at(camera, offset) } else { none }
@@ -52,12 +57,18 @@ pub fn zoomed(
   (view, if view != wanted { lag else Lag { place, offset } } else { lag })
 }
 
-pub fn largest_turn(from: Zoom, to: Zoom) -> F64 {
+// Whether a view with north up has turned at most 15 degrees for each factor of 1.1 in its zoom.
+pub spec fn is_steady(from: View, to: View) -> Bool {
+  to.center == from.center
+    or angle_between(from.center, to.center) <= 15.0 * (to.zoom / from.zoom).ln().abs() / 1.1.ln()
+}
+
+fn largest_turn(from: Zoom, to: Zoom) -> F64 {
   turn_per_notch * (to / from).ln().abs() / notch.ln()
 }
 
 // Returns the angle of the one rotation between the views of two places, with north up.
-pub fn angle_between(from: Place, to: Place) -> F64 {
+fn angle_between(from: Place, to: Place) -> F64 {
   spin = shorter_turn(from.longitude, to.longitude).to_radians() / 2.0
   tilt = (to.latitude - from.latitude).to_radians() / 2.0
   2.0 * spin.sin().hypot(spin.cos() * tilt.sin()).atan2(spin.cos() * tilt.cos()).to_degrees()
@@ -65,12 +76,22 @@ pub fn angle_between(from: Place, to: Place) -> F64 {
 
 // Returns the view that has turned as far toward another as an angle allows.
 fn held_back(from: View, wanted: View, options: Options, angle: F64) -> View {
+  claim identical(result, from) or angle_between(from.center, result.center) <= angle
+  claim identical(result.zoom, from.zoom) or identical(result, wanted)
+  claim if options.north_up and options.allows(from) and options.allows(wanted) {
+    options.allows(result)
+  }
+
   if angle_between(from.center, wanted.center) <= angle { return wanted }
 
   // The angle grows with the share of the spin and the tilt, so a bisection finds that share.
   turn = upright.turn_between(from, wanted)
   var low = 0.0, high = 1.0, furthest = from
   for _ in 0..53 {
+    invariant identical(furthest, from) or angle_between(from.center, furthest.center) <= angle
+    invariant identical(furthest.zoom, from.zoom)
+    invariant if options.north_up and options.allows(from) { options.allows(furthest) }
+
     middle = (low + high) / 2.0
     view = upright.turned(from, options, turn * middle)
     if angle_between(from.center, view.center) <= angle {
