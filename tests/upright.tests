@@ -150,3 +150,17 @@ test "a pointer that leaves on one side and comes back on the other has its plac
 
   expect miss(earth, held, at) < 1e-6
 }
+
+// The pointer takes the place over the top of the rim, and past the pole, where it can't be seen.
+test "a place that has rolled over the horizon comes around the pole to the pointer" {
+  (north, east) = (each(1.0, -1.0), each(1.0, -1.0))
+  var earth = looking_at(70.0 * north), at = from_middle(-270.0 * east, 130.0 * north)
+  held = grab(edit earth, 1, at)
+  for (right, up) in [(-230.0, 360.0), (-20.0, -20.0)] {
+    corner = from_middle(right * east, up * north)
+    _ = slide(edit earth, 1, line(at, corner, 20))
+    at = corner
+  }
+
+  expect miss(earth, held, at) < 1.0
+}
