@@ -5,15 +5,6 @@
   held back, the place mustn't be lost. But if it's past the pole, it can only be held by spinning
   around to it. Up to a quarter turn, the view does. Beyond that rule 2 wins, and the place slips.
   That's about 1 in 60 of the zooms that are held back, all of them on a globe.
-- **Is the default gain of 12 too high?** With north up, it lets a move of 10 pixels turn a globe 25
-  to 35 degrees, and a chart about 65. A lower one is steadier, but loses the grip more often.
-- **Should a place that was taken around the pole swing back?** After a loop, it can be left past
-  the pole and hundreds of pixels from the pointer, with the view at its limit. Rarely, coming back
-  a few pixels to one side does the same. Rule 2 wins, since holding it would take a half turn.
-- **Should a circle that is narrower than the place's parallel spin the view?** It tilts the view to
-  and fro, since that keeps the grip. A turntable there would have to let the place slip.
-- **Should a flight take longer when it's zoomed in?** With north up at zoom 1000, the default 1.5s
-  can spin past a pole at 20 degrees a frame, or pass 600 pixels a frame. At zoom 1 it's 3 degrees.
 
 ## Rules that must always hold
 1. The place that I grabbed stays under my pointer, wherever the limits allow. When I bring the

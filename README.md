@@ -122,10 +122,16 @@ doubles back past its press.
 
 A place can often be held on either side of the pole. Coming back along its way out, it takes the
 side that it had there. **Where the path can't tell, it takes the side that needs the least turn,**
-which is what makes circling a pole spin the view like a turntable, at any zoom. That takes a circle
-at least as wide as the place's parallel, since a narrower one holds the place by tilting. Rolling
-off the rim doesn't count as going around, so a place that left on the near side comes back on the
-near side.
+which is what makes circling a pole spin the view like a turntable, at any zoom. Rolling off the rim
+doesn't count as going around, so a place that left on the near side comes back on the near side.
+
+## Other limits
+- **A place that was taken around the pole doesn't swing back.** With north up, a loop can leave it
+  past the pole and hundreds of pixels from the pointer, since holding it would take a half turn.
+- **A circle that is narrower than the place's parallel tilts the view** to and fro, with north up,
+  since that keeps the grip. Only one that is at least as wide spins it.
+- **A flight takes the time that it's given, at any zoom.** At zoom 1000, the default 1.5s can spin
+  past a pole at 20 degrees a frame, or pass 600 pixels a frame. Give it longer if that's too fast.
 
 ## What's proved
 Each of these holds for any call that returns, whatever came before it.
