@@ -197,3 +197,14 @@ test "a place that is right across the pole slips, since bringing it back would 
   for _ in 0..30 { earth.zoom_at(point, 1.1) }
   expect earth.view().center.latitude == 90.0 and spin_between(start, earth.view()).abs() < 5.0
 }
+
+// At this zoom, the few pixels that the place slips are no more than rounding is at zoom 1.
+test "a place beside the pole isn't lost at a very high zoom" {
+  (zoom, factor) = each((872_124.0, 1.00132), (1e8, 1.1))
+  options = Options { lens: :rectilinear, max_zoom: 1e9 }
+  var earth = Globe(screen, options, View { center: place(90.0, 51.0), zoom })
+  point = Point { x: 589.0, y: 310.0 }
+  before = earth.view()
+  expect notch(edit earth, point, factor).is_near(wheel_limit(before, earth.view()), 1e-9)
+  expect carries_on(earth, point)
+}
