@@ -97,10 +97,10 @@ A dragged place catches up with the pointer once that is moving within them agai
   for a place very near a pole (25 pixels, in a viewport 600 high), and at the far left and right of
   a globe or a chart. A wheel or a pinch also counts the pixels that its zoom would carry the place.
 - **With north up, a wheel turns the view at most 15 degrees for each factor of 1.1,** in or out. A
-  zoom that needs more still zooms fully, and lets the place slip. After such a zoom in, each further
-  one within 3 pixels carries on with that place, until it's under the pointer again. A zoom out, a
-  zoom elsewhere, a press or any other change to the picture ends that. A place past the pole comes
-  around to the near side if it has to, unless that takes more than a quarter turn.
+  zoom that needs more still zooms fully, and lets the place slip. After such a zoom in, each
+  further one within 3 pixels carries on with that place, until it's under the pointer again. A zoom
+  out, a zoom elsewhere, a press or any other change to the picture ends that. A place past the pole
+  comes around to the near side if it has to, unless that takes more than a quarter turn.
 - **With north up, a drag that is retracing its way** keeps to the views of its way out, as the next
   section says, even where another view would hold the place.
 - **A pinch with north up** holds the place between the fingers. A free sphere holds both fingers'

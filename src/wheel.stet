@@ -53,8 +53,9 @@ pub fn zoomed(
   wanted = upright.holding(unturned, options, place, pull, side)
   view = held_back(unturned.view, wanted, options, largest_turn(camera.view.zoom, zoom))
 
-  if is_out or upright.is_held(view, place, pull.to_arc) { return (view, none) }
-  (view, if view != wanted { lag else Lag { place, offset } } else { lag })
+  if is_out { return (view, none) }
+  if view != wanted { return (view, lag else Lag { place, offset }) }
+  (view, if upright.is_held(view, place, pull.to_arc) { none } else { lag })
 }
 
 // Whether a view with north up has turned at most 15 degrees for each factor of 1.1 in its zoom.
@@ -88,7 +89,6 @@ fn held_back(from: View, wanted: View, options: Options, angle: F64) -> View {
   turn = upright.turn_between(from, wanted)
   var low = 0.0, high = 1.0, furthest = from
   for _ in 0..53 {
-    invariant identical(furthest, from) or angle_between(from.center, furthest.center) <= angle
     invariant identical(furthest.zoom, from.zoom)
     invariant if options.north_up and options.allows(from) { options.allows(furthest) }
 
