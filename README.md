@@ -110,8 +110,8 @@ A dragged place catches up with the pointer once that is moving within them agai
 ## Coming back, with north up
 A drag that comes back exactly the way it went has its place again, at any speed, however near its
 stretches pass to each other or to the press. Each move back undoes the way out, so a drag that
-comes back through the same points has the same views there. It remembers its last 100 changes of
-course.
+comes back through the same points has the same views there, apart from any stretch that it had
+already undone. It remembers its last 100 changes of course.
 
 If a drag left the sphere or its place's reach, a hand that's up to 20 pixels to one side is guided
 by those views too, and so is a pinch, which may take several times the gain to keep up. For those,

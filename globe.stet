@@ -257,6 +257,11 @@ export fn Globe.zoom_at(edit self, point: Point, factor: F64) {
 // those that the flight that it interrupts was bound for. Any pointers that are down lose their
 // hold.
 export fn Globe.fly_to(edit self, place: Place, now: Duration, duration: Span = 1.5s) {
+  claim if old @motion is some(Motion { course: :flight(first), .. }) and duration > 0s {
+    @motion is some(Motion { course: :flight(second), .. })
+      and second.to == @options.limit(View { ..first.to, center: place })
+  }
+
   goal = if @motion is some(Motion { course: :flight(flight), .. }) { flight.to } else { @view() }
   @fly_to_view(View { ..goal, center: place }, now, duration)
 }
