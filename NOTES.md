@@ -1,22 +1,25 @@
 # Notes
 
 ## Open questions
-- **Should the wheel bring back a place that is right across the pole?** After a zoom in that was
-  held back, the place mustn't be lost. But if it's past the pole, it can only be held by spinning
-  around to it. Up to a quarter turn, the view does. Beyond that rule 2 wins, and the place slips.
-  That's about 1 in 60 of the zooms that are held back, all of them on a globe.
+None.
 
 ## Rules that must always hold
 1. The place that I grabbed stays under my pointer, wherever the limits allow. When I bring the
    pointer back exactly the way it went, it's there again, with no jump.
 2. With north held up, the view never flips over a pole.
 3. A place beyond the horizon is reported as hidden, and any other is where the screen shows it.
-4. Crossing the longitude seam never causes a long spin, and a flight takes the shorter arc.
+4. Crossing the longitude seam never causes a long spin, and a flight takes the shorter arc, unless
+   that crosses the gap between a photograph's sides.
 5. The view never jumps: not at the rim, going out or coming back, at an ordinary speed of the hand
-   as well as a slow one; nor when a finger lands or lifts; nor when I catch it.
+   as well as a slow one; nor when a finger lands or lifts; nor when I catch it; nor as it meets a
+   photograph's edge, slides along it or leaves it.
 6. A coast comes to rest, and it moves the same way at any frame rate.
 7. Nothing that I do takes the view outside its limits, or turns it into NaN.
-8. With north up, the wheel never turns the view more than 15 degrees for each factor of 1.1.
+8. With north up, the wheel never turns the view more than 15 degrees for each factor of 1.1. Only
+   the push of a photograph's edge, in a zoom out, may go further.
+9. With bounds, nothing that I do ever shows a place outside the photograph, in any frame, beyond
+   rounding. No drag, pinch, wheel, coast or flight crosses the gap between its sides.
+10. With bounds, I can jump to any view that fits and is within the zoom limits.
 
 ## Other rules that a user would notice
 - The tolerance of the grip is one pixel.
@@ -32,7 +35,8 @@
 - With north up, a drag changes course each time it stops getting further from its last corner.
   Going back exactly over a stretch isn't a change of course, and takes back those that it undoes.
 - Zooming magnifies the picture, and doesn't move the eye of a perspective lens.
-- A viewport that is less than a pixel across counts as one pixel.
+- A viewport that is less than a pixel across counts as one pixel. For bounds, one with no width
+  or no height at all is just its middle.
 - A pointer that comes down off the rim rolls the sphere, and takes hold when it reaches the
   surface. A pinch that starts there takes hold once it's within 80% of the rim. On a free sphere,
   one that starts toward the edge of a wide view from within takes hold once both its places can be
@@ -54,3 +58,12 @@
   doesn't end the wheel's hold on its place. A press does.
 - A wheel zoom or a change of options ends a coast or a flight. Turning north up on snaps to it.
 - A time that is earlier than one already seen doesn't move the view back.
+- Bounds allow a billionth of a degree for rounding, both in their least span and in whether west
+  and east are the same meridian.
+- At a photograph's side, a drag keeps its place level with the pointer, so a sideways move leaves
+  the view still. Where the side slants steeply, that tilts at most three times as fast as the hand.
+- A wheel whose push is over its 15 degrees turns no further to hold its place.
+- A flight that goes the other way around changes its latitude and its longitude in step.
+- After a resize, a coast or a flight carries on from the view on screen. A coast keeps that zoom. A
+  flight still ends on time, at the goal that it set off for, mended for the viewport it has then.
+- A least zoom that is above the maximum gives way to the maximum while the viewer is hidden.
