@@ -11,6 +11,7 @@ import ./src/coast { Coast }
 import ./src/flight { Flight }
 import ./src/gesture { Gesture }
 import ./src/lens
+import ./src/limits { Limits }
 import ./src/options
 import ./src/sphere
 import ./src/wheel { Lag }
@@ -63,22 +64,23 @@ fn Course.seconds_run(self, elapsed: Duration) -> F64 {
   if @is_over(elapsed) { @seconds() } else { elapsed.float_seconds() }
 }
 
-fn Course.view_after(self, options: Options, seconds: F64) -> View {
+fn Course.view_after(self, limits: Limits, seconds: F64) -> View {
   match self {
-    :coast(coast) => coast.view_after(options, seconds)
-    :flight(flight) => flight.view_after(options, seconds)
+    :coast(coast) => coast.view_after(limits, seconds)
+    :flight(flight) => flight.view_after(limits, seconds)
   }
 }
 
 pub type Globe {
-  options: Options,
+  limits: Limits,
   camera: Camera,
   gesture: Gesture = Gesture(),
   motion: Motion? = none,
   lag: Lag? = none,
 }
-  claim @options.allows(@camera.view)
-  claim @camera.lens == @options.lens and @camera.is_mirrored == @options.is_mirrored
+  claim @limits.allows(@camera.view)
+  claim @camera.lens == @limits.options.lens and @camera.is_mirrored == @limits.options.is_mirrored
+  claim @camera.viewport == @limits.viewport
 
   // A hand and a motion never both steer.
   claim @motion is none or @gesture.is_idle()
@@ -98,17 +100,15 @@ export fn Globe.new(
   options: Options = Options {},
   view: View = View {},
 ) -> Globe {
-  Globe {
-    options,
-    camera: Camera(options.lens, options.is_mirrored, viewport, options.limit(view)),
-  }
+  limits = Limits(options, viewport)
+  Globe { limits, camera: Camera(options.lens, options.is_mirrored, viewport, limits.limit(view)) }
 }
 
-export fn Globe.options(self) -> Options { @options }
+export fn Globe.options(self) -> Options { @limits.options }
 
 // The view's longitude and heading are from -180 up to 180.
 export fn Globe.view(self) -> View {
-  claim @options().allows(result)
+  claim @limits.allows(result)
   claim if @options().north_up {
     result.heading == 0.0 and result.center.latitude.abs() <= 90.0
   }
@@ -169,7 +169,7 @@ export fn Globe.pointer_down(edit self, id: Int, point: Point, now: Duration) {
 export fn Globe.pointer_move(edit self, id: Int, point: Point, now: Duration) {
   claim if not (old @gesture).is_down(id) { identical(self, old self) }
 
-  if @gesture.move(@camera, @options, id, point, now) is some(view) { @show(view) }
+  if @gesture.move(@camera, @limits, id, point, now) is some(view) { @show(view) }
 }
 
 // If this was the last pointer and it was still moving, the sphere coasts.
@@ -177,7 +177,7 @@ export fn Globe.pointer_up(edit self, id: Int, now: Duration) {
   claim identical(@view(), (old self).view()) and not @gesture.is_down(id)
   claim if (old self).is_moving() { identical(self, old self) }
 
-  if @gesture.throw(@camera, @options, id, now) is some(coast) {
+  if @gesture.throw(@camera, @limits, id, now) is some(coast) {
     @motion = Motion { course: :coast(coast), started: now }
   }
 
@@ -187,7 +187,7 @@ export fn Globe.pointer_up(edit self, id: Int, now: Duration) {
 // Lifts a pointer without a coast, for when the system takes a touch away.
 export fn Globe.pointer_cancel(edit self, id: Int, now: Duration) {
   claim identical(@view(), (old self).view()) and not @gesture.is_down(id)
-  claim identical(@motion, old @motion) and identical(@options, old @options)
+  claim identical(@motion, old @motion) and identical(@limits, old @limits)
 
   @gesture.lift(id, now)
 }
@@ -208,7 +208,7 @@ export fn Globe.advance(edit self, now: Duration) -> View {
   claim if not (old self).is_moving() { identical(result, (old self).view()) and not @is_moving() }
 
   // The view depends on the time since the motion began, and not on the frames in between.
-  claim identical(@options, old @options)
+  claim identical(@limits, old @limits)
   claim if old @motion is some(was) {
     spec since = now - was.started
     if since <= was.elapsed {
@@ -216,7 +216,7 @@ export fn Globe.advance(edit self, now: Duration) -> View {
     } else {
       identical(
         result,
-        @options.limit(was.course.view_after(@options, was.course.seconds_run(since))),
+        @limits.limit(was.course.view_after(@limits, was.course.seconds_run(since))),
       )
         and if was.course.is_over(since) {
           @motion is none
@@ -230,7 +230,7 @@ export fn Globe.advance(edit self, now: Duration) -> View {
   elapsed = now - motion.started
   if elapsed <= motion.elapsed { return @view() }
 
-  @show(motion.course.view_after(@options, motion.course.seconds_run(elapsed)))
+  @show(motion.course.view_after(@limits, motion.course.seconds_run(elapsed)))
   @motion = if motion.course.is_over(elapsed) { none } else { Motion { ..motion, elapsed } }
   @view()
 }
@@ -242,11 +242,11 @@ export fn Globe.zoom_at(edit self, point: Point, factor: F64) {
   require factor > 0.0, "the factor must be more than 0"
 
   claim not @is_moving()
-  claim @view().zoom == @options().limit_zoom((old self).view().zoom * factor)
+  claim @view().zoom == @limits.limit_zoom((old self).view().zoom * factor)
   claim if @options().north_up { wheel.is_steady((old self).view(), @view()) }
 
-  zoom = @options.limit_zoom(@camera.view.zoom * factor)
-  (view, lag) = wheel.zoomed(@camera, @options, @lag, @camera.offset_of(point), zoom)
+  zoom = @limits.limit_zoom(@camera.view.zoom * factor)
+  (view, lag) = wheel.zoomed(@camera, @limits, @lag, @camera.offset_of(point), zoom)
   @show(view)
   @lag = lag
   @motion = none
@@ -259,7 +259,7 @@ export fn Globe.zoom_at(edit self, point: Point, factor: F64) {
 export fn Globe.fly_to(edit self, place: Place, now: Duration, duration: Span = 1.5s) {
   claim if old @motion is some(Motion { course: :flight(first), .. }) and duration > 0s {
     @motion is some(Motion { course: :flight(second), .. })
-      and second.to == @options.limit(View { ..first.to, center: place })
+      and second.to == @limits.limit(View { ..first.to, center: place })
   }
 
   goal = if @motion is some(Motion { course: :flight(flight), .. }) { flight.to } else { @view() }
@@ -269,19 +269,19 @@ export fn Globe.fly_to(edit self, place: Place, now: Duration, duration: Span = 
 // Does the same, and changes the zoom and the heading on the way.
 export fn Globe.fly_to_view(edit self, view: View, now: Duration, duration: Span = 1.5s) {
   claim duration == 0s or identical(@view(), (old self).view()) and @is_moving()
-  claim identical(@options, old @options)
+  claim identical(@limits, old @limits)
   claim if duration == 0s {
-    @view() == @options.limit(view) and not @is_moving()
+    @view() == @limits.limit(view) and not @is_moving()
   } else {
     @motion is some(Motion { course: :flight(flight), started, elapsed })
       and (started, elapsed) == (now, 0s)
-      and flight.to == @options.limit(view)
+      and flight.to == @limits.limit(view)
       and flight.seconds == duration.float_seconds()
   }
 
   if duration == 0s { return @jump_to(view) }
   @stop()
-  flight = Flight(@camera, @options.limit(view), duration.float_seconds())
+  flight = Flight(@camera, @limits.limit(view), duration.float_seconds())
   @motion = Motion { course: :flight(flight), started: now }
 }
 
@@ -295,7 +295,7 @@ export fn Globe.stop(edit self) {
 
 // Stops, and shows a view at once.
 export fn Globe.jump_to(edit self, view: View) {
-  claim @view() == @options().limit(view) and not @is_moving() and @gesture.is_idle()
+  claim @view() == @limits.limit(view) and not @is_moving() and @gesture.is_idle()
 
   @stop()
   @show(view)
@@ -304,20 +304,21 @@ export fn Globe.jump_to(edit self, view: View) {
 // Passing the same size again changes nothing, so it's fine to call this on every frame.
 export fn Globe.resize(edit self, viewport: Viewport) {
   claim identical(@view(), (old self).view()) and @camera.viewport == viewport
-  claim identical(@motion, old @motion) and identical(@options, old @options)
+  claim identical(@motion, old @motion) and identical(@options(), (old self).options())
 
   if viewport == @camera.viewport { return }
-  @camera = Camera(@options.lens, @options.is_mirrored, viewport, @camera.view)
+  @limits = Limits(@limits.options, viewport)
+  @camera = Camera(@limits.options.lens, @limits.options.is_mirrored, viewport, @camera.view)
   @lag = none
   @gesture.regrip()
 }
 
 // Different options end any movement, but pointers that are down carry on.
 export fn Globe.set_options(edit self, options: Options) {
-  claim @options() == options and @view() == options.limit((old self).view())
-  claim if options == old @options { identical(self, old self) } else { not @is_moving() }
+  claim @options() == options and @view() == @limits.limit((old self).view())
+  claim if options == old @limits.options { identical(self, old self) } else { not @is_moving() }
 
-  if options == @options { return }
+  if options == @limits.options { return }
   fresh = Globe(@camera.viewport, options, @camera.view)
   self = Globe {
     ..fresh,
@@ -328,8 +329,11 @@ export fn Globe.set_options(edit self, options: Options) {
   @gesture.regrip()
 }
 
+// Returns the view that a jump to this one would show.
+internal fn Globe.limit(self, view: View) -> View { @limits.limit(view) }
+
 fn Globe.show(edit self, view: View) {
-  allowed = @options.limit(view)
+  allowed = @limits.limit(view)
   if allowed != @camera.view { @lag = none }
   @camera = @camera.showing(allowed)
 }

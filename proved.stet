@@ -41,8 +41,8 @@ pub fn a_flight_arrives(
   prove duration.float_seconds() <= (now - start).float_seconds()
   view = earth.advance(now)
   prove not earth.is_moving()
-  prove view == earth.options().limit(to)
-  view == earth.options().limit(to) and not earth.is_moving()
+  prove view == earth.limit(to)
+  view == earth.limit(to) and not earth.is_moving()
 }
 
 // So is a flight to a place. Unless it interrupts another, it keeps the zoom and the heading that
@@ -63,8 +63,8 @@ pub fn a_flight_to_a_place_arrives(
   prove duration.float_seconds() <= (now - start).float_seconds()
   view = earth.advance(now)
   prove not earth.is_moving()
-  prove view == earth.options().limit(to)
-  view == earth.options().limit(to) and not earth.is_moving()
+  prove view == earth.limit(to)
+  view == earth.limit(to) and not earth.is_moving()
 }
 
 // However far a flight has got, choosing another place loses neither its zoom nor its heading.
@@ -83,13 +83,13 @@ pub fn a_second_place_keeps_the_first_view(
 
   claim result
 
-  to = View { ..earth.options().limit(first), center: place }
+  to = View { ..earth.limit(first), center: place }
   earth.fly_to_view(first, first_start, first_duration)
   _ = earth.advance(last_frame)
   earth.fly_to(place, start, duration)
   prove duration.float_seconds() <= (now - start).float_seconds()
   view = earth.advance(now)
   prove not earth.is_moving()
-  prove view == earth.options().limit(to)
-  view == earth.options().limit(to) and not earth.is_moving()
+  prove view == earth.limit(to)
+  view == earth.limit(to) and not earth.is_moving()
 }

@@ -7,7 +7,7 @@ import math { tau }
 import vectors { vec3 }
 import extra/space
 import ./camera { Camera, View, view_of }
-import ./options { Options }
+import ./limits { Limits }
 import ./sphere { Vector }
 import ./upright
 
@@ -37,18 +37,11 @@ pub fn Trail.new(now: Duration) -> Trail { Trail { steps: Deque(), last_moved: n
 
 pub fn Trail.clear(edit self) { @steps = Deque() }
 
-pub fn Trail.add(
-  edit self,
-  options: Options,
-  before: View,
-  after: View,
-  pixels: F64,
-  now: Duration,
-) {
+pub fn Trail.add(edit self, limits: Limits, before: View, after: View, pixels: F64, now: Duration) {
   var step = Step {
     start: @last_moved,
     end: max(now, @last_moved),
-    turn: turn_between(options, before, after),
+    turn: turn_between(limits, before, after),
     pixels,
   }
 
@@ -62,8 +55,8 @@ pub fn Trail.add(
   while @steps.first() is some(first) and first.end <= step.end - window { _ = @steps.pop_front() }
 }
 
-fn turn_between(options: Options, before: View, after: View) -> Vector {
-  if not options.north_up {
+fn turn_between(limits: Limits, before: View, after: View) -> Vector {
+  if not limits.options.north_up {
     return before.rotation().inverse().times(after.rotation()).to_rotation_vector()
   }
 
@@ -71,16 +64,16 @@ fn turn_between(options: Options, before: View, after: View) -> Vector {
   vec3(turn.x.to_radians(), turn.y.to_radians(), 0.0)
 }
 
-fn pixels_for(camera: Camera, options: Options, turn: Vector) -> F64 {
-  if not options.north_up { return camera.pixels_for(turn) }
+fn pixels_for(camera: Camera, limits: Limits, turn: Vector) -> F64 {
+  if not limits.options.north_up { return camera.pixels_for(turn) }
   upright.pixels_for(camera, turn.xy().map(angle => angle.to_degrees()))
 }
 
 // Returns the coast that follows a release, or none if the sphere wasn't thrown.
-pub fn Trail.released(self, camera: Camera, options: Options, now: Duration) -> Coast? {
-  claim if now - @last_moved > longest_rest or options.coast_time == 0s { result is none }
+pub fn Trail.released(self, camera: Camera, limits: Limits, now: Duration) -> Coast? {
+  claim if now - @last_moved > longest_rest or limits.options.coast_time == 0s { result is none }
 
-  if now - @last_moved > longest_rest or options.coast_time == 0s { return none }
+  if now - @last_moved > longest_rest or limits.options.coast_time == 0s { return none }
   since = max((try @steps.first()).start, @last_moved - window)
   if since >= @last_moved { return none }
 
@@ -100,7 +93,7 @@ pub fn Trail.released(self, camera: Camera, options: Options, now: Duration) -> 
   // counts its rest before the lift too, and has to go as far as one that fills it.
   if pixels / window.float_seconds() < slowest_fling { return none }
   seconds = min(max(now, @last_moved) - since, window).float_seconds()
-  gain = pixels_for(camera, options, turn) / pixels
+  gain = pixels_for(camera, limits, turn) / pixels
   speed = min(turn.length() * min(highest_gain / gain, 1.0) / seconds, top_speed)
   final_speed = stopping_speed / camera.scale()
   if speed <= final_speed { return none }
@@ -108,7 +101,7 @@ pub fn Trail.released(self, camera: Camera, options: Options, now: Duration) -> 
   Coast {
     from: camera.view,
     velocity: turn.normalize_or_zero() * speed,
-    seconds: options.coast_time.float_seconds() * (speed / final_speed).ln(),
+    seconds: limits.options.coast_time.float_seconds() * (speed / final_speed).ln(),
   }
 }
 
@@ -116,11 +109,11 @@ pub fn Trail.released(self, camera: Camera, options: Options, now: Duration) -> 
 pub type Coast { from: View, velocity: Vector, pub readonly seconds: F64 }
 
 // This works from the start each time, so the frame rate makes no difference.
-pub fn Coast.view_after(self, options: Options, seconds: F64) -> View {
-  decay = options.coast_time.float_seconds()
+pub fn Coast.view_after(self, limits: Limits, seconds: F64) -> View {
+  decay = limits.options.coast_time.float_seconds()
   turn = @velocity * (decay * -(-min(seconds, @seconds) / decay).expm1())
-  if options.north_up {
-    upright.turned(@from, options, turn.xy().map(angle => angle.to_degrees()))
+  if limits.options.north_up {
+    upright.turned(@from, limits, turn.xy().map(angle => angle.to_degrees()))
   } else {
     view_of(@from.rotation().times(space.Quat.from_rotation_vector(turn)), @from.zoom)
   }

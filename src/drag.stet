@@ -4,7 +4,7 @@ import extra/space
 import ./camera { Camera, Rotation, View, Zoom, direction_along, view_of }
 import ./grip { Grip }
 import ./lens { Offset }
-import ./options { Options }
+import ./limits { Limits }
 import ./rim
 import ./sphere { Place }
 import ./upright
@@ -24,37 +24,31 @@ pub data Pull {
   allowance: F64,
 }
 
-pub fn Pull.new(camera: Camera, options: Options, from: Offset, to: Offset) -> Pull {
+pub fn Pull.new(camera: Camera, limits: Limits, from: Offset, to: Offset) -> Pull {
   Pull {
     from,
     to,
     from_arc: rim.arc_at(camera, from),
     to_arc: rim.arc_at(camera, to),
-    allowance: allowance_for(camera, options, (to - from).length()),
+    allowance: allowance_for(camera, limits, (to - from).length()),
   }
 }
 
-pub fn allowance_for(camera: Camera, options: Options, pixels: F64) -> F64 {
+pub fn allowance_for(camera: Camera, limits: Limits, pixels: F64) -> F64 {
   // Zooming in doesn't lower this, since spinning about a pole takes the same angle at any zoom.
-  options.max_gain * pixels / min(camera.scale(), camera.half_side())
+  limits.options.max_gain * pixels / min(camera.scale(), camera.half_side())
 }
 
 pub fn Pull.roll(self) -> Offset { @to_arc - @from_arc }
 
 // Returns the view after a pointer has moved. If it holds no place, the sphere just rolls along.
-pub fn dragged(
-  camera: Camera,
-  options: Options,
-  edit held: Grip?,
-  from: Offset,
-  to: Offset,
-) -> View {
-  pull = Pull(camera, options, from, to)
-  if not options.north_up { return freely(camera, held?.place, pull) }
+pub fn dragged(camera: Camera, limits: Limits, edit held: Grip?, from: Offset, to: Offset) -> View {
+  pull = Pull(camera, limits, from, to)
+  if not limits.options.north_up { return freely(camera, held?.place, pull) }
   if edit held is some(grip) {
-    grip.moved(camera, options, pull)
+    grip.moved(camera, limits, pull)
   } else {
-    upright.turned(camera.view, options, upright.rolling(pull))
+    upright.turned(camera.view, limits, upright.rolling(pull))
   }
 }
 
@@ -62,14 +56,14 @@ pub fn dragged(
 // it, so the drag starts from there.
 pub fn zoomed(
   camera: Camera,
-  options: Options,
+  limits: Limits,
   edit held: Grip?,
   from: Offset,
   to: Offset,
   zoom: Zoom,
 ) -> View {
   start = if held is none { from } else { from * (zoom / camera.view.zoom) }
-  dragged(camera.showing(View { ..camera.view, zoom }), options, edit held, start, to)
+  dragged(camera.showing(View { ..camera.view, zoom }), limits, edit held, start, to)
 }
 
 fn freely(camera: Camera, held: Place?, pull: Pull) -> View {

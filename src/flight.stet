@@ -3,7 +3,7 @@
 import vectors { vec3 }
 import extra/space
 import ./camera { Camera, View, view_of }
-import ./options { Options }
+import ./limits { Limits }
 import ./sphere { Place, Vector, place_toward, shorter_turn }
 
 pub type Flight {
@@ -30,7 +30,7 @@ pub fn Flight.new(camera: Camera, to: View, seconds: F64) -> Flight {
   Flight { from, to, seconds, axis, arc, screens: arc / (2.0 * camera.lens.fitted_radius()) }
 }
 
-pub fn Flight.view_after(self, options: Options, seconds: F64) -> View {
+pub fn Flight.view_after(self, limits: Limits, seconds: F64) -> View {
   claim if seconds >= @seconds { result == @to }
 
   if seconds >= @seconds { return @to }
@@ -39,8 +39,8 @@ pub fn Flight.view_after(self, options: Options, seconds: F64) -> View {
   (part, wanted_zoom) = @progress(eased)
 
   // Pulling back further than zoom 1 would show no more of a globe.
-  zoom = options.limit_zoom(max(wanted_zoom, min(min(@from.zoom, @to.zoom), 1.0)))
-  if options.north_up { return View { center: @upright_center(part), zoom } }
+  zoom = limits.limit_zoom(max(wanted_zoom, min(min(@from.zoom, @to.zoom), 1.0)))
+  if limits.options.north_up { return View { center: @upright_center(part), zoom } }
 
   // The arc alone would arrive with some heading, and a steady twist makes up the difference.
   arrival = @travel(1.0).times(@from.rotation())

@@ -4,7 +4,7 @@ import ./camera { Camera, Point, View }
 import ./coast { Coast, Trail }
 import ./drag
 import ./grip { Grip }
-import ./options { Options }
+import ./limits { Limits }
 import ./pinch { Fingers, Pinch }
 
 // Two fingers never lift at quite the same moment. For this long after the first, the second is
@@ -58,10 +58,10 @@ pub fn Gesture.lift(edit self, id: Int, now: Duration) {
 }
 
 // Returns the coast that would follow if this pointer lifted now.
-pub fn Gesture.throw(self, camera: Camera, options: Options, id: Int, now: Duration) -> Coast? {
+pub fn Gesture.throw(self, camera: Camera, limits: Limits, id: Int, now: Duration) -> Coast? {
   if not (@pointers is [only] and only.id == id) { return none }
   if @pinch_ended is some(ended) and now - ended < pinch_grace { return none }
-  @trail.released(camera, options, now)
+  @trail.released(camera, limits, now)
 }
 
 // Lets go of what's held, so that the pointers take hold of what is under them now.
@@ -75,7 +75,7 @@ pub fn Gesture.regrip(edit self) {
 pub fn Gesture.move(
   edit self,
   camera: Camera,
-  options: Options,
+  limits: Limits,
   id: Int,
   point: Point,
   now: Duration,
@@ -87,8 +87,8 @@ pub fn Gesture.move(
   (from, to) = (camera.offset_of(before), camera.offset_of(point))
   if @pointers.size == 1 {
     if @held is none { @held = Grip.for_drag(camera, from) }
-    view = drag.dragged(camera, options, edit @held, from, to)
-    @trail.add(options, camera.view, view, (to - from).length(), now)
+    view = drag.dragged(camera, limits, edit @held, from, to)
+    @trail.add(limits, camera.view, view, (to - from).length(), now)
     return view
   }
 
@@ -104,7 +104,7 @@ pub fn Gesture.move(
   }
 
   var pinch = @pinch.take() else Pinch(camera, earlier)
-  view = pinch.move(camera, options, earlier, fingers)
+  view = pinch.move(camera, limits, earlier, fingers)
   @pinch = pinch
   view
 }

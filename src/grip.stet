@@ -4,7 +4,7 @@ import vectors { vec2 }
 import ./camera { Camera, View }
 import ./drag { Pull, catch_up_gain }
 import ./lens { Offset }
-import ./options { Options }
+import ./limits { Limits }
 import ./route { Mark, Return, Route }
 import ./sphere { Place }
 import ./track { Footprint, Track }
@@ -42,21 +42,21 @@ pub fn Grip.for_drag(camera: Camera, offset: Offset) -> Grip? {
 }
 
 // Returns the view after a pointer has moved, while north is up.
-pub fn Grip.moved(edit self, camera: Camera, options: Options, pull: Pull) -> View {
+pub fn Grip.moved(edit self, camera: Camera, limits: Limits, pull: Pull) -> View {
   back = @route.returning(pull.to)
   is_on_sphere = camera.is_on_sphere(pull.to)
   var view = if is_on_sphere {
-    @held(camera, options, pull, if back is some(way) { way.side } else { none })
+    @held(camera, limits, pull, if back is some(way) { way.side } else { none })
   } else {
-    @rolled(camera, options, pull)
+    @rolled(camera, limits, pull)
   }
 
-  if back is some(way) { view = @in_step(camera, options, pull, view, way) }
+  if back is some(way) { view = @in_step(camera, limits, pull, view, way) }
 
   // The track has the last word. That's no jump, since the way out took as many pixels.
   if edit @track is some(track) and track.rewind(pull.to) is some(next) {
-    rest = Pull(camera, options, pull.to, next.offset)
-    view = upright.within(camera.view, view, options, next.view, rest)
+    rest = Pull(camera, limits, pull.to, next.offset)
+    view = upright.within(camera.view, view, limits, next.view, rest)
   }
 
   if @slip.is_catching_up and is_on_sphere and upright.is_held(view, @place, pull.to_arc) {
@@ -70,56 +70,49 @@ pub fn Grip.moved(edit self, camera: Camera, options: Options, pull: Pull) -> Vi
   }
 
   side = @slip.left_on else upright.side_of(view, @place)
-  is_in_reach = is_on_sphere and upright.is_in_reach(view, options, @place, pull.to_arc)
+  is_in_reach = is_on_sphere and upright.is_in_reach(view, limits, @place, pull.to_arc)
   @route.add(Mark { offset: pull.to, view, side }, back is not none, not is_in_reach)
   view
 }
 
-fn Grip.rolled(edit self, camera: Camera, options: Options, pull: Pull) -> View {
+fn Grip.rolled(edit self, camera: Camera, limits: Limits, pull: Pull) -> View {
   view = camera.view
   if camera.is_on_sphere(pull.from) {
-    @slip.overshoot = upright.overshoot(view, options, @place, pull.from_arc)
+    @slip.overshoot = upright.overshoot(view, limits, @place, pull.from_arc)
     @slip.left_on = @slip.left_on else upright.side_of(view, @place)
     @slip.is_catching_up = true
   }
 
   // Retracing may have taken the view off its limit, and going back there would be a jump.
-  owed = options.limit_latitude(view.center.latitude + @slip.overshoot) - view.center.latitude
+  owed = limits.limit_latitude(view.center.latitude + @slip.overshoot) - view.center.latitude
   if owed.abs() > upright.rounding { @slip.overshoot = 0.0 }
 
   turn = upright.rolling(pull) + vec2(0.0, @slip.overshoot)
   latitude = view.center.latitude + turn.y
-  @slip.overshoot = latitude - options.limit_latitude(latitude)
-  upright.turned(view, options, turn)
+  @slip.overshoot = latitude - limits.limit_latitude(latitude)
+  upright.turned(view, limits, turn)
 }
 
-fn Grip.held(self, camera: Camera, options: Options, pull: Pull, side: Side?) -> View {
+fn Grip.held(self, camera: Camera, limits: Limits, pull: Pull, side: Side?) -> View {
   // Rolling carries a place past the pole, but the hand didn't take it around. One that left on the
   // far side comes back there too, but is then free to come around, since it may not fit there.
   is_bound = @slip.left_on is some(:near) or not camera.is_on_sphere(pull.from)
   by_default = if is_bound { @slip.left_on } else { none }
-  view = upright.holding(camera, options, @place, pull, side else by_default)
+  view = upright.holding(camera, limits, @place, pull, side else by_default)
   if not @slip.is_catching_up { return view }
 
   turn = upright.turn_between(camera.view, view)
   (roll, most) = (pull.roll().length().to_degrees(), catch_up_gain * (pull.to - pull.from).length())
   pixels = upright.pixels_for(camera, turn)
   if turn.length() <= roll or pixels <= most { return view }
-  upright.turned(camera.view, options, turn * max(roll / turn.length(), most / pixels))
+  upright.turned(camera.view, limits, turn * max(roll / turn.length(), most / pixels))
 }
 
 // Keeps a view near enough to a mark's that it can be there when the pointer is. So coming back
 // undoes each move out, even where the place had slipped.
-fn Grip.in_step(
-  self,
-  camera: Camera,
-  options: Options,
-  pull: Pull,
-  view: View,
-  way: Return,
-) -> View {
-  rest = Pull(camera, options, pull.to, way.mark.offset * (view.zoom / way.mark.view.zoom))
-  wanted = upright.within(camera.view, view, options, way.mark.view, rest)
+fn Grip.in_step(self, camera: Camera, limits: Limits, pull: Pull, view: View, way: Return) -> View {
+  rest = Pull(camera, limits, pull.to, way.mark.offset * (view.zoom / way.mark.view.zoom))
+  wanted = upright.within(camera.view, view, limits, way.mark.view, rest)
 
   // That mustn't be a jump. But two fingers move by turns, and between their moves the zoom isn't
   // what it was on the way out. The difference counts twice: it let the last view drift from its
@@ -127,7 +120,7 @@ fn Grip.in_step(
   // has a difference however little it moves, so no more counts than a move like this could leave.
   difference = (pull.from - @route.pointer() * (view.zoom / way.zoom_going_out)).length()
   travel = (pull.to - pull.from).length() + (pull.to - @route.pointer()).length()
-  extra = drag.allowance_for(camera, options, min(difference, 2.0 * travel))
+  extra = drag.allowance_for(camera, limits, min(difference, 2.0 * travel))
   allowance = pull.allowance + 2.0 * extra
-  upright.within(camera.view, wanted, options, camera.view, Pull { ..pull, allowance })
+  upright.within(camera.view, wanted, limits, camera.view, Pull { ..pull, allowance })
 }

@@ -10,7 +10,7 @@ import ./camera { Camera, Rotation, View, Zoom, direction_along, view_of }
 import ./drag
 import ./grip { Grip }
 import ./lens { Offset }
-import ./options { Options }
+import ./limits { Limits }
 import ./rim
 import ./sphere { Place, Vector }
 
@@ -67,16 +67,16 @@ pub fn Pinch.new(camera: Camera, fingers: Fingers) -> Pinch {
   }
 }
 
-pub fn Pinch.move(edit self, camera: Camera, options: Options, from: Fingers, to: Fingers) -> View {
+pub fn Pinch.move(edit self, camera: Camera, limits: Limits, from: Fingers, to: Fingers) -> View {
   // A pinch that began off the rim only takes hold well inside it. If it caught the very edge of a
   // globe that was growing under it, it would wrench that edge around.
   if @middle is none and camera.is_well_inside(from.middle()) {
     @middle = Grip.at(camera, from.middle())
   }
 
-  zoom = options.limit_zoom(@zoom_per_pixel * to.spread())
-  zoomed = drag.zoomed(camera, options, edit @middle, from.middle(), to.middle(), zoom)
-  if options.north_up { return zoomed }
+  zoom = limits.limit_zoom(@zoom_per_pixel * to.spread())
+  zoomed = drag.zoomed(camera, limits, edit @middle, from.middle(), to.middle(), zoom)
+  if limits.options.north_up { return zoomed }
 
   if @ends is none and camera.is_well_inside(from.first) and camera.is_well_inside(from.second) {
     @ends = from.grab(camera)
@@ -84,7 +84,7 @@ pub fn Pinch.move(edit self, camera: Camera, options: Options, from: Fingers, to
 
   rough = camera.showing(twisted(camera.showing(zoomed), from, to))
   ends = @ends else return rough.view
-  exact = holding_both(rough, options, ends, to) else {
+  exact = holding_both(rough, limits, ends, to) else {
     @is_catching_up = true
     return rough.view
   }
@@ -96,8 +96,8 @@ pub fn Pinch.move(edit self, camera: Camera, options: Options, from: Fingers, to
   wanted = if @is_catching_up { exact.part(rough, gentle / pixels) } else { exact }
 
   // Holding on near the rim can take any amount of turn and zoom, so the gain limits both.
-  turn = drag.at_most(wanted.turn, drag.allowance_for(camera, options, travel))
-  most = (options.max_gain * travel / min(from.spread(), to.spread())).exp()
+  turn = drag.at_most(wanted.turn, drag.allowance_for(camera, limits, travel))
+  most = (limits.options.max_gain * travel / min(from.spread(), to.spread())).exp()
   view = view_of(rough.view.rotation().times(turn), wanted.zoom.clamp(zoom / most, zoom * most))
   @zoom_per_pixel = view.zoom / to.spread()
   @middle = Grip.at(camera.showing(view), to.middle())
@@ -140,12 +140,12 @@ fn Correction.part(self, camera: Camera, share: F64) -> Correction {
 // Returns what puts each place under its finger. At a zoom limit, they miss by the same angle.
 fn holding_both(
   camera: Camera,
-  options: Options,
+  limits: Limits,
   ends: (Place, Place),
   fingers: Fingers,
 ) -> Correction? {
   (first, second) = (camera.seen(ends.0), camera.seen(ends.1))
-  zoom = try zoom_to_span(camera, options, fingers, space.angle_between(first, second))
+  zoom = try zoom_to_span(camera, limits, fingers, space.angle_between(first, second))
   zoomed = camera.showing(View { ..camera.view, zoom })
   if fingers.places(zoomed) is none { return none }
 
@@ -158,13 +158,13 @@ fn holding_both(
 }
 
 // Finds the zoom at which the fingers are an angle apart, by Newton's method on the logarithms.
-fn zoom_to_span(camera: Camera, options: Options, fingers: Fingers, angle: F64) -> Zoom? {
+fn zoom_to_span(camera: Camera, limits: Limits, fingers: Fingers, angle: F64) -> Zoom? {
   if angle == 0.0 { return none }
   var zoom = camera.view.zoom
   for _ in 0..30 {
     zoomed = camera.showing(View { ..camera.view, zoom })
     step = (span_of(zoomed, fingers) / angle).ln() / try fingers.response(zoomed)
-    next = options.limit_zoom(zoom * step.clamp(-0.5, 0.5).exp())
+    next = limits.limit_zoom(zoom * step.clamp(-0.5, 0.5).exp())
     if (next / zoom).is_near(1.0, 1e-10) { return next }
     zoom = next
   }

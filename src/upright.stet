@@ -9,7 +9,7 @@ import extra/space
 import ./camera { Camera, View, direction_along }
 import ./drag { Pull }
 import ./lens { Lens, Offset }
-import ./options { Options }
+import ./limits { Limits }
 import ./sphere { Place, Vector, shorter_turn, wrapped }
 
 // Far more than rounding can add to an angle or a direction, and far less than can be seen.
@@ -27,11 +27,11 @@ data Stance {
 }
 
 // Returns a view after a spin (x) and a tilt (y). The tilt stops at the limits.
-pub fn turned(view: View, options: Options, turn: Offset) -> View {
-  claim options.min_latitude <= result.center.latitude <= options.max_latitude
+pub fn turned(view: View, limits: Limits, turn: Offset) -> View {
+  claim limits.options.min_latitude <= result.center.latitude <= limits.options.max_latitude
   claim result.heading == view.heading and result.zoom == view.zoom
 
-  latitude = options.limit_latitude(view.center.latitude + turn.y)
+  latitude = limits.limit_latitude(view.center.latitude + turn.y)
   View { ..view, center: Place { latitude, longitude: wrapped(view.center.longitude + turn.x) } }
 }
 
@@ -51,12 +51,12 @@ pub fn pixels_for(camera: Camera, turn: Offset) -> F64 {
 // Returns as much of the turn from the present view to another as stays within a pull's reach of a
 // third. Any view can be reached by spinning either way, so this stops at the edge that it comes
 // to.
-pub fn within(now: View, wanted: View, options: Options, anchor: View, pull: Pull) -> View {
+pub fn within(now: View, wanted: View, limits: Limits, anchor: View, pull: Pull) -> View {
   most = pull.roll().map(angle => (angle.abs() + pull.allowance).to_degrees())
   direct = turn_between(anchor, wanted)
   is_spin_free = direct.x.abs() <= most.x
   turn = if is_spin_free { direct } else { turn_between(anchor, now) + turn_between(now, wanted) }
-  turned(wanted, options, turn.max(-most).min(most) - turn)
+  turned(wanted, limits, turn.max(-most).min(most) - turn)
 }
 
 // Returns the spin and the tilt that just roll the sphere along with the pointer.
@@ -70,50 +70,50 @@ pub fn is_held(view: View, place: Place, arc: Offset) -> Bool {
 }
 
 // Whether the limits let a place be where a pointer aims, on the side that it's on.
-pub fn is_in_reach(view: View, options: Options, place: Place, arc: Offset) -> Bool {
+pub fn is_in_reach(view: View, limits: Limits, place: Place, arc: Offset) -> Bool {
   (now, aim) = (stance_in(view, place), direction_along(arc))
   aim.x.abs() <= radius_of(place) + rounding
-    and stance_on(options.lens, side_at(now.east), place, aim, now).is_within(options)
+    and stance_on(limits.options.lens, side_at(now.east), place, aim, now).is_within(limits)
 }
 
 // Whether a place can only be where a pointer aims by coming around to the near side of the pole.
 // That doesn't count if it takes more than a quarter turn, which would be a flip.
-pub fn must_come_around(view: View, options: Options, place: Place, arc: Offset) -> Bool {
+pub fn must_come_around(view: View, limits: Limits, place: Place, arc: Offset) -> Bool {
   now = stance_in(view, place)
-  near = stance_on(options.lens, :near, place, direction_along(arc), now)
-  not is_in_reach(view, options, place, arc)
-    and near.is_within(options)
+  near = stance_on(limits.options.lens, :near, place, direction_along(arc), now)
+  not is_in_reach(view, limits, place, arc)
+    and near.is_within(limits)
     and shorter_turn(now.east, near.east).abs() <= 90.0
 }
 
 // If a view is waiting at a latitude limit, returns how much further it would have to tilt to bring
 // a place level with the pointer.
-pub fn overshoot(view: View, options: Options, place: Place, arc: Offset) -> F64 {
+pub fn overshoot(view: View, limits: Limits, place: Place, arc: Offset) -> F64 {
   now = stance_in(view, place)
-  level = stance_at(options.lens, place, direction_along(arc), now, now.east).latitude
-  if options.limit_latitude(level) == now.latitude { level - now.latitude } else { 0.0 }
+  level = stance_at(limits.options.lens, place, direction_along(arc), now, now.east).latitude
+  if limits.limit_latitude(level) == now.latitude { level - now.latitude } else { 0.0 }
 }
 
 // Returns the view that has a place under the pointer, or that comes as near as the limits allow.
 // Unless a side is given, the place may go around the pole.
-pub fn holding(camera: Camera, options: Options, place: Place, pull: Pull, side: Side?) -> View {
+pub fn holding(camera: Camera, limits: Limits, place: Place, pull: Pull, side: Side?) -> View {
   now = stance_in(camera.view, place)
   aim = direction_along(pull.to_arc)
-  most = largest_turn(camera, options, place, pull)
+  most = largest_turn(camera, limits, place, pull)
 
   // The tilt goes with the spin that is really made, so the place keeps to the pointer's height
   // even while the spin falls behind.
-  east = wanted_east(camera, options, place, aim, now, side)
+  east = wanted_east(camera, limits, place, aim, now, side)
   spin = shorter_turn(east, now.east).clamp(-most.x, most.x)
-  tilt = stance_at(options.lens, place, aim, now, now.east - spin).latitude - now.latitude
-  turned(camera.view, options, vec2(spin, tilt.clamp(-most.y, most.y)))
+  tilt = stance_at(limits.options.lens, place, aim, now, now.east - spin).latitude - now.latitude
+  turned(camera.view, limits, vec2(spin, tilt.clamp(-most.y, most.y)))
 }
 
 // A spin hardly moves a place that is beside a pole, and a tilt hardly moves one at the far left or
 // right. An exact grip would whirl or lurch there, so each allowance fades with its leverage.
-fn largest_turn(camera: Camera, options: Options, place: Place, pull: Pull) -> Offset {
+fn largest_turn(camera: Camera, limits: Limits, place: Place, pull: Pull) -> Offset {
   pixels_from_axis = place.latitude.to_radians().cos() * camera.scale()
-  spin_leverage = pixels_from_axis * drag.allowance_for(camera, options, 1.0)
+  spin_leverage = pixels_from_axis * drag.allowance_for(camera, limits, 1.0)
   tilt_leverage = 2.0 * (1.0 - direction_along(pull.to_arc).x.powi(2))
   fade = vec2(min(spin_leverage.powi(2), 1.0), min(tilt_leverage, 1.0))
   (pull.roll().abs() + fade * pull.allowance).map(angle => angle.to_degrees())
@@ -122,26 +122,26 @@ fn largest_turn(camera: Camera, options: Options, place: Place, pull: Pull) -> O
 // Returns how far east of the view's middle the place should be.
 fn wanted_east(
   camera: Camera,
-  options: Options,
+  limits: Limits,
   place: Place,
   aim: Vector,
   now: Stance,
   side: Side?,
 ) -> F64 {
-  near = stance_on(options.lens, :near, place, aim, now)
-  far = stance_on(options.lens, :far, place, aim, now)
+  near = stance_on(limits.options.lens, :near, place, aim, now)
+  far = stance_on(limits.options.lens, :far, place, aim, now)
   (own, other) = if (side else side_at(now.east)) == :far { (far, near) } else { (near, far) }
   is_easier = other.effort_from(now, place) < own.effort_from(now, place)
-  if side is none and other.is_within(options) and is_easier { return other.east }
+  if side is none and other.is_within(limits) and is_easier { return other.east }
 
-  if own.is_within(options) { return own.east }
+  if own.is_within(limits) { return own.east }
 
   // A place that has rolled over the horizon isn't seen to be past the pole, so it may come around.
   if side is none and camera.to_screen(place) is :hidden { return near.east }
 
   // The tilt has reached its limit, so the nearest that the place can get is the pointer's
   // meridian. But following that around a close pass by the pole, or across it, would be a flip.
-  stop = space.direction_from_degrees<F64>(options.limit_latitude(own.latitude))
+  stop = space.direction_from_degrees<F64>(limits.limit_latitude(own.latitude))
   from_axis = vec2(aim.z * stop.x - aim.y * stop.y, aim.x)
   if from_axis.length() < radius_of(place) / 2.0 { return now.east }
   east = space.angle_of(from_axis).to_degrees()
@@ -203,8 +203,8 @@ fn side_at(east: F64) -> Side {
   if east.abs() > 90.0 + rounding { :far } else { :near }
 }
 
-fn Stance.is_within(self, options: Options) -> Bool {
-  options.min_latitude - rounding <= @latitude <= options.max_latitude + rounding
+fn Stance.is_within(self, limits: Limits) -> Bool {
+  limits.options.min_latitude - rounding <= @latitude <= limits.options.max_latitude + rounding
 }
 
 // A small spin counts for little, so that a place going around its parallel carries on past the

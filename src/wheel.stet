@@ -7,7 +7,7 @@ import ./camera { Camera, View, Zoom }
 import ./drag { Pull }
 import ./grip { Grip }
 import ./lens { Offset }
-import ./options { Options }
+import ./limits { Limits }
 import ./sphere { Place, shorter_turn }
 import ./upright
 
@@ -24,20 +24,22 @@ pub data Lag { place: Place, offset: Offset }
 // Returns the view after a zoom, and any place that the next zoom in is to carry on with.
 pub fn zoomed(
   camera: Camera,
-  options: Options,
+  limits: Limits,
   earlier: Lag?,
   offset: Offset,
   zoom: Zoom,
 ) -> (View, Lag?) {
   claim result.0.zoom == zoom
-  claim if options.north_up and options.allows(camera.view) and options.limit_zoom(zoom) == zoom {
-    is_steady(camera.view, options.limit(result.0))
+  claim if limits.options.north_up
+      and limits.allows(camera.view)
+      and limits.limit_zoom(zoom) == zoom {
+    is_steady(camera.view, limits.limit(result.0))
   }
 
   unturned = camera.showing(View { ..camera.view, zoom })
-  if not options.north_up {
+  if not limits.options.north_up {
     var held = if unturned.is_on_sphere(offset) { Grip.at(camera, offset) } else { none }
-    return (drag.zoomed(camera, options, edit held, offset, offset, zoom), none)
+    return (drag.zoomed(camera, limits, edit held, offset, offset, zoom), none)
   }
 
   is_out = zoom < camera.view.zoom
@@ -47,11 +49,11 @@ pub fn zoomed(
   place = (lag?.place else camera.place_at(offset)) else return (unturned.view, none)
 
   // Zooming in on a place that is past the pole soon puts it out of reach on that side.
-  pull = Pull(unturned, options, offset * (zoom / camera.view.zoom), offset)
-  must_come_around = goes_on and upright.must_come_around(camera.view, options, place, pull.to_arc)
+  pull = Pull(unturned, limits, offset * (zoom / camera.view.zoom), offset)
+  must_come_around = goes_on and upright.must_come_around(camera.view, limits, place, pull.to_arc)
   side = if must_come_around { some(upright.Side.near) } else { none }
-  wanted = upright.holding(unturned, options, place, pull, side)
-  view = held_back(unturned.view, wanted, options, largest_turn(camera.view.zoom, zoom))
+  wanted = upright.holding(unturned, limits, place, pull, side)
+  view = held_back(unturned.view, wanted, limits, largest_turn(camera.view.zoom, zoom))
 
   if is_out { return (view, none) }
   if view != wanted { return (view, lag else Lag { place, offset }) }
@@ -76,11 +78,11 @@ fn angle_between(from: Place, to: Place) -> F64 {
 }
 
 // Returns the view that has turned as far toward another as an angle allows.
-fn held_back(from: View, wanted: View, options: Options, angle: F64) -> View {
+fn held_back(from: View, wanted: View, limits: Limits, angle: F64) -> View {
   claim identical(result, from) or angle_between(from.center, result.center) <= angle
   claim identical(result.zoom, from.zoom) or identical(result, wanted)
-  claim if options.north_up and options.allows(from) and options.allows(wanted) {
-    options.allows(result)
+  claim if limits.options.north_up and limits.allows(from) and limits.allows(wanted) {
+    limits.allows(result)
   }
 
   if angle_between(from.center, wanted.center) <= angle { return wanted }
@@ -90,10 +92,10 @@ fn held_back(from: View, wanted: View, options: Options, angle: F64) -> View {
   var low = 0.0, high = 1.0, furthest = from
   for _ in 0..53 {
     invariant identical(furthest.zoom, from.zoom)
-    invariant if options.north_up and options.allows(from) { options.allows(furthest) }
+    invariant if limits.options.north_up and limits.allows(from) { limits.allows(furthest) }
 
     middle = (low + high) / 2.0
-    view = upright.turned(from, options, turn * middle)
+    view = upright.turned(from, limits, turn * middle)
     if angle_between(from.center, view.center) <= angle {
       low = middle
       furthest = view

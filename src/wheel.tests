@@ -1,4 +1,5 @@
 import random
+import ./options { Options }
 import ./helpers { any_camera, any_point, between }
 
 fn rotation_between(from: View, to: View) -> F64 {
@@ -11,14 +12,15 @@ test "a wheel does what a drag's zoom would, or as much of that as the limit all
   for _ in 0..50 {
     seen = any_camera(edit rng)
     options = Options { lens: seen.lens, north_up: rng.chance(0.8), min_zoom: 0.1, max_zoom: 1e9 }
-    before = seen.showing(options.limit(seen.view))
+    limits = Limits(options, seen.viewport)
+    before = seen.showing(limits.limit(seen.view))
     (offset, factor) = (before.offset_of(any_point(edit rng)), between(edit rng, 0.7, 1.4))
     zoom = before.view.zoom * factor
     stays_on = before.showing(View { ..before.view, zoom }).is_on_sphere(offset)
     var held = if stays_on { Grip.at(before, offset) } else { none }
-    unlimited = drag.zoomed(before, options, edit held, offset, offset, zoom)
+    unlimited = drag.zoomed(before, limits, edit held, offset, offset, zoom)
 
-    (view, lag) = zoomed(before, options, none, offset, zoom)
+    (view, lag) = zoomed(before, limits, none, offset, zoom)
     limit = 15.0 * factor.log10().abs() / 1.1.log10()
     if not options.north_up or rotation_between(before.view, unlimited) <= limit {
       expect view == unlimited and lag is none
