@@ -6,6 +6,7 @@
 pub module
 
 import vectors { vec3 }
+import ./src/bounds
 import ./src/camera { Camera }
 import ./src/coast { Coast }
 import ./src/flight { Flight }
@@ -29,6 +30,7 @@ pub type Sighting = camera.Sighting
 pub type Lens = lens.Lens
 pub type EyeDistance = lens.EyeDistance
 pub type Options = options.Options
+pub type Bounds = bounds.Bounds
 pub type Gain = options.Gain
 pub type Span = options.Span
 
@@ -94,7 +96,8 @@ pub type Globe {
   }
 
 // A view that the options don't allow becomes the nearest one that they do, here and in every
-// other call that takes one.
+// other call that takes one. With bounds, that's first by its zoom, then by its latitude, and then
+// by its longitude.
 export fn Globe.new(
   viewport: Viewport,
   options: Options = Options {},
@@ -106,9 +109,19 @@ export fn Globe.new(
 
 export fn Globe.options(self) -> Options { @limits.options }
 
+// Returns the lowest zoom at which some view fits the bounds, or the minimum zoom if that's higher.
+// It changes with the viewport. If it's above the maximum zoom, it's the only zoom.
+export fn Globe.least_zoom(self) -> Zoom {
+  claim @options().min_zoom <= result <= @view().zoom <= max(@options().max_zoom, result)
+  claim if @options().bounds is none { result == @options().min_zoom }
+
+  @limits.least_zoom
+}
+
 // The view's longitude and heading are from -180 up to 180.
 export fn Globe.view(self) -> View {
   claim @limits.allows(result)
+  claim if @options().bounds is none { @options().allows(result) }
   claim if @options().north_up {
     result.heading == 0.0 and result.center.latitude.abs() <= 90.0
   }
@@ -301,14 +314,17 @@ export fn Globe.jump_to(edit self, view: View) {
   @show(view)
 }
 
-// Passing the same size again changes nothing, so it's fine to call this on every frame.
+// Passing the same size again changes nothing, so it's fine to call this on every frame. With
+// bounds, a view that no longer fits is mended.
 export fn Globe.resize(edit self, viewport: Viewport) {
-  claim identical(@view(), (old self).view()) and @camera.viewport == viewport
+  claim @view() == @limits.limit((old self).view()) and @camera.viewport == viewport
+  claim if @options().bounds is none { identical(@view(), (old self).view()) }
   claim identical(@motion, old @motion) and identical(@options(), (old self).options())
 
   if viewport == @camera.viewport { return }
   @limits = Limits(@limits.options, viewport)
-  @camera = Camera(@limits.options.lens, @limits.options.is_mirrored, viewport, @camera.view)
+  @camera =
+    Camera(@limits.options.lens, @limits.options.is_mirrored, viewport, @limits.limit(@camera.view))
   @lag = none
   @gesture.regrip()
 }

@@ -17,6 +17,9 @@ pub data Point { x: Coordinate, y: Coordinate }
 
 pub data Viewport { width: Extent, height: Extent }
 
+// A viewport that has collapsed, as a hidden one does, counts as one pixel across.
+internal fn Viewport.half_side(self) -> F64 { max(min(@width, @height), 1.0) / 2.0 }
+
 pub data View {
   // The place in the middle of the viewport.
   center: Place = Place { latitude: 0.0, longitude: 0.0 },
@@ -68,8 +71,7 @@ pub fn Camera.is_same(self, other: Camera) -> Bool {
     == (other.lens, other.is_mirrored, other.viewport, other.view)
 }
 
-// A viewport that has collapsed, as a hidden one does, counts as one pixel across.
-pub fn Camera.half_side(self) -> F64 { max(min(@viewport.width, @viewport.height), 1.0) / 2.0 }
+pub fn Camera.half_side(self) -> F64 { @viewport.half_side() }
 
 // Returns the pixels per radian in the middle of the view.
 pub fn Camera.scale(self) -> F64 { @view.zoom * @half_side() / @lens.fitted_radius() }

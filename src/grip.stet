@@ -84,12 +84,12 @@ fn Grip.rolled(edit self, camera: Camera, limits: Limits, pull: Pull) -> View {
   }
 
   // Retracing may have taken the view off its limit, and going back there would be a jump.
-  owed = limits.limit_latitude(view.center.latitude + @slip.overshoot) - view.center.latitude
-  if owed.abs() > upright.rounding { @slip.overshoot = 0.0 }
+  pulled = limits.limit_latitude(view.center.latitude + @slip.overshoot, view.zoom)
+  if (pulled - view.center.latitude).abs() > upright.rounding { @slip.overshoot = 0.0 }
 
   turn = upright.rolling(pull) + vec2(0.0, @slip.overshoot)
   latitude = view.center.latitude + turn.y
-  @slip.overshoot = latitude - limits.limit_latitude(latitude)
+  @slip.overshoot = latitude - limits.limit_latitude(latitude, view.zoom)
   upright.turned(view, limits, turn)
 }
 

@@ -1,23 +1,102 @@
 // Says which views a globe may show, given its options and its viewport. Angles are in degrees.
 
+import vectors { vec2 }
+import ./bounds { Leeway }
 import ./camera { View, Viewport, Zoom }
+import ./lens { Offset }
 import ./options { Options }
-import ./sphere { Latitude }
+import ./sphere { Latitude, Place }
 
-pub type Limits { pub readonly options: Options, pub readonly viewport: Viewport }
+pub type Limits {
+  pub readonly options: Options,
+  pub readonly viewport: Viewport,
+  pub readonly least_zoom: Zoom,
+}
+  claim @least_zoom >= @options.min_zoom
+  claim if @options.bounds is none { @least_zoom == @options.min_zoom }
 
-pub fn Limits.new(options: Options, viewport: Viewport) -> Limits { Limits { options, viewport } }
+pub fn Limits.new(options: Options, viewport: Viewport) -> Limits {
+  Limits { options, viewport, least_zoom: least_zoom_for(options, viewport) }
+}
 
-pub spec fn Limits.allows(self, view: View) -> Bool { @options.allows(view) }
+// Zooming in only shows a part of the same picture, so a bisection finds where views begin to fit.
+// Some view always does at the highest zoom that there is.
+fn least_zoom_for(options: Options, viewport: Viewport) -> Zoom {
+  claim result >= options.min_zoom
+  claim if options.bounds is none { result == options.min_zoom }
 
-// Returns the nearest view that is allowed.
+  bounds = options.bounds else return options.min_zoom
+  if bounds.has_room(reach_of(viewport, options.min_zoom)) { return options.min_zoom }
+  var low: F64 = options.min_zoom, high = 1e9
+  for _ in 0..64 {
+    middle = (low * high).sqrt()
+    if bounds.has_room(reach_of(viewport, middle)) { high = middle } else { low = middle }
+  }
+
+  max(high, options.min_zoom)
+}
+
+// Returns how far a rectilinear view goes to each side, and up or down. A viewport with no width or
+// no height is just its middle.
+fn reach_of(viewport: Viewport, zoom: F64) -> Offset {
+  if viewport.width == 0.0 or viewport.height == 0.0 { return vec2(0.0, 0.0) }
+  vec2(max(viewport.width, 1.0), max(viewport.height, 1.0)) / (2.0 * zoom * viewport.half_side())
+}
+
+pub spec fn Limits.allows(self, view: View) -> Bool {
+  if @options.bounds is none {
+    @options.allows(view)
+  } else {
+    (lowest, highest) = @latitudes(view.zoom)
+    @least_zoom <= view.zoom <= max(@options.max_zoom, @least_zoom)
+      and view.heading == 0.0
+      and lowest <= view.center.latitude <= highest
+      and -180.0 <= view.center.longitude < 180.0
+      and if @leeway(view.center.latitude, view.zoom) is some(leeway) {
+        leeway.has(view.center.longitude)
+      }
+  }
+}
+
+// Mends a view that isn't allowed: first its zoom, then its latitude, and then its longitude.
 pub fn Limits.limit(self, view: View) -> View {
   claim @allows(result)
   claim if @allows(view) { result == view }
 
-  @options.limit(view)
+  if @options.bounds is none { return @options.limit(view) }
+  zoom = @limit_zoom(view.zoom)
+  latitude = @limit_latitude(view.center.latitude, zoom)
+  longitude = if @leeway(latitude, zoom) is some(leeway) {
+    leeway.nearest(view.center.longitude)
+  } else {
+    sphere.wrapped(view.center.longitude)
+  }
+
+  View { center: Place { latitude, longitude }, zoom }
 }
 
-pub fn Limits.limit_zoom(self, zoom: F64) -> Zoom { @options.limit_zoom(zoom) }
+// A least zoom that is above the maximum is the only zoom.
+pub fn Limits.limit_zoom(self, zoom: F64) -> Zoom {
+  zoom.clamp(@least_zoom, max(@options.max_zoom, @least_zoom))
+}
 
-pub fn Limits.limit_latitude(self, latitude: F64) -> Latitude { @options.limit_latitude(latitude) }
+pub fn Limits.limit_latitude(self, latitude: F64, zoom: Zoom) -> Latitude {
+  (lowest, highest) = @latitudes(zoom)
+  latitude.clamp(lowest, highest)
+}
+
+// Returns the lowest and the highest latitude of a view with north up.
+pub fn Limits.latitudes(self, zoom: Zoom) -> (Latitude, Latitude) {
+  claim result.0 <= result.1
+
+  bounds = @options.bounds else return (@options.min_latitude, @options.max_latitude)
+  (lowest, highest) = bounds.latitudes(reach_of(@viewport, zoom))
+
+  // At the least zoom the two meet, and rounding may take them past each other.
+  top: Latitude = highest.clamp(-90.0, 90.0)
+  (lowest.clamp(-90.0, top), top)
+}
+
+fn Limits.leeway(self, latitude: F64, zoom: Zoom) -> Leeway? {
+  (try @options.bounds).leeway(reach_of(@viewport, zoom), latitude)
+}

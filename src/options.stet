@@ -1,5 +1,6 @@
 // What the caller chooses, and the limits that those choices put on the view.
 
+import ./bounds { Bounds }
 import ./camera { View, Zoom }
 import ./lens { Lens }
 import ./sphere { Latitude, Place, wrapped }
@@ -25,7 +26,15 @@ pub data Options {
   max_gain: Gain = 12.0,
   // How long a coast takes to lose 63% of its speed. At 0s, the sphere stops when it's let go.
   coast_time: Span = 325ms,
-} where min_zoom <= max_zoom, min_latitude <= max_latitude
+  // The edges of a photograph, which the whole picture stays inside.
+  bounds: Bounds? = none,
+}
+  where min_zoom <= max_zoom,
+    min_latitude <= max_latitude,
+    bounds is none or lens is :rectilinear and north_up,
+    "bounds need the rectilinear lens, and north up",
+    bounds is none or min_latitude == -90.0 and max_latitude == 90.0,
+    "bounds need latitude limits of -90 and 90"
 
 pub spec fn Options.allows(self, view: View) -> Bool {
   @min_zoom <= view.zoom <= @max_zoom
@@ -35,7 +44,8 @@ pub spec fn Options.allows(self, view: View) -> Bool {
       or view.heading == 0.0 and @min_latitude <= view.center.latitude <= @max_latitude)
 }
 
-// Returns the nearest view that the options allow.
+// Returns the nearest view that the options allow, apart from any bounds. Those depend on the
+// viewport, so limits.stet applies them.
 pub fn Options.limit(self, view: View) -> View {
   claim @allows(result)
   claim if @allows(view) { result == view }

@@ -28,10 +28,10 @@ data Stance {
 
 // Returns a view after a spin (x) and a tilt (y). The tilt stops at the limits.
 pub fn turned(view: View, limits: Limits, turn: Offset) -> View {
-  claim limits.options.min_latitude <= result.center.latitude <= limits.options.max_latitude
+  claim limits.latitudes(view.zoom).0 <= result.center.latitude <= limits.latitudes(view.zoom).1
   claim result.heading == view.heading and result.zoom == view.zoom
 
-  latitude = limits.limit_latitude(view.center.latitude + turn.y)
+  latitude = limits.limit_latitude(view.center.latitude + turn.y, view.zoom)
   View { ..view, center: Place { latitude, longitude: wrapped(view.center.longitude + turn.x) } }
 }
 
@@ -91,7 +91,7 @@ pub fn must_come_around(view: View, limits: Limits, place: Place, arc: Offset) -
 pub fn overshoot(view: View, limits: Limits, place: Place, arc: Offset) -> F64 {
   now = stance_in(view, place)
   level = stance_at(limits.options.lens, place, direction_along(arc), now, now.east).latitude
-  if limits.limit_latitude(level) == now.latitude { level - now.latitude } else { 0.0 }
+  if limits.limit_latitude(level, view.zoom) == now.latitude { level - now.latitude } else { 0.0 }
 }
 
 // Returns the view that has a place under the pointer, or that comes as near as the limits allow.
@@ -141,7 +141,7 @@ fn wanted_east(
 
   // The tilt has reached its limit, so the nearest that the place can get is the pointer's
   // meridian. But following that around a close pass by the pole, or across it, would be a flip.
-  stop = space.direction_from_degrees<F64>(limits.limit_latitude(own.latitude))
+  stop = space.direction_from_degrees<F64>(limits.limit_latitude(own.latitude, camera.view.zoom))
   from_axis = vec2(aim.z * stop.x - aim.y * stop.y, aim.x)
   if from_axis.length() < radius_of(place) / 2.0 { return now.east }
   east = space.angle_of(from_axis).to_degrees()

@@ -38,7 +38,9 @@ fn make(edit earth: Globe, edit now: Duration, call: Call) {
   }
 
   view = earth.advance(now)
-  expect earth.options().min_zoom <= view.zoom <= earth.options().max_zoom
+  (options, least) = (earth.options(), earth.least_zoom())
+  expect options.min_zoom <= least <= view.zoom <= max(options.max_zoom, least)
+  expect options.bounds is not none or least == options.min_zoom
   expect earth.to_screen(view.center) is :visible(_)
 }
 

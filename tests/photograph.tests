@@ -1,0 +1,136 @@
+// Makes panoramas, and says whether a view fits one by looking at points of its viewport. That
+// takes none of the package's code, so that a slip there can't change both.
+
+import globe { Bounds, Globe, Options, Place, View, Viewport }
+import random { Rng }
+import ../src/helpers { between, place, screen }
+import ./hand { centered }
+import ./textbook
+
+pub const sweep = Bounds { south: -30.0, north: 30.0, west: -100.0, east: 100.0 }
+
+pub fn within(bounds: Bounds) -> Options {
+  Options { lens: :rectilinear, is_mirrored: true, bounds }
+}
+
+pub fn view_of(latitude: F64, longitude: F64, zoom: F64) -> View {
+  View { center: place(latitude, longitude), zoom }
+}
+
+pub fn panorama(bounds: Bounds, view: View = View {}) -> Globe {
+  Globe(screen, within(bounds), view)
+}
+
+// Whether a globe has this view, to the digits that the ticket's cases give.
+pub fn shows(earth: Globe, latitude: F64, longitude: F64, zoom: F64) -> Bool {
+  view = earth.view()
+  view.center.latitude.is_near(latitude, 0.005)
+    and view.center.longitude.is_near(longitude, 0.005)
+    and view.zoom.is_near(zoom, 0.0005)
+}
+
+// A photograph in a viewport.
+pub data Print { bounds: Bounds, viewport: Viewport }
+
+// Half of these are on the usual screen, and a few are slits.
+pub fn any_viewport(edit rng: Rng) -> Viewport {
+  if rng.chance(0.5) { return screen }
+  least = if rng.chance(0.2) { 1.0 } else { 300.0 }
+  Viewport {
+    width: least * (1500.0 / least).pow(rng.float()),
+    height: between(edit rng, least, 1500.0),
+  }
+}
+
+// Many reach a pole, go all the way around, are narrow, or leave only a thin gap.
+pub fn any_print(edit rng: Rng) -> Print {
+  (a, b) = (between(edit rng, -90.0, 85.0), between(edit rng, -90.0, 85.0))
+  south = if rng.chance(0.25) { -90.0 } else { min(a, b) }
+  north = if rng.chance(0.25) { 90.0 } else { max(a, b) + 5.0 }
+  west = between(edit rng, -180.0, 180.0)
+  width = match rng.below(8) {
+    0..=1 => 0.0
+    2 => between(edit rng, 5.0, 20.0)
+    3 => between(edit rng, 340.0, 359.9)
+    4 => 180.0
+    else => between(edit rng, 20.0, 340.0)
+  }
+
+  Print {
+    bounds: Bounds { south, north, west, east: west + width },
+    viewport: any_viewport(edit rng),
+  }
+}
+
+// Returns a view in or near the photograph, at a zoom that is seldom far above the least.
+pub fn Print.any_view(self, edit rng: Rng, least_zoom: F64) -> View {
+  latitude = between(edit rng, @bounds.south - 5.0, @bounds.north + 5.0).clamp(-90.0, 90.0)
+  longitude = centered(@bounds.west + between(edit rng, -10.0, @width() + 10.0))
+  doublings = between(edit rng, -0.3, if rng.chance(0.2) { 7.0 } else { 2.0 })
+  view_of(latitude, longitude, min(least_zoom * 2.0.pow(doublings), 1e9))
+}
+
+pub fn Print.any_globe(self, edit rng: Rng) -> Globe {
+  options = Options { ..within(@bounds), is_mirrored: rng.chance(0.5), max_zoom: 1e9 }
+  var earth = Globe(@viewport, options)
+  earth.jump_to(@any_view(edit rng, earth.least_zoom()))
+  earth
+}
+
+pub fn Print.width(self) -> F64 { 360.0 - (@bounds.west - @bounds.east).floor_mod(360.0) }
+
+pub fn Print.has_sides(self) -> Bool { @width() < 360.0 }
+
+// Returns how far east of the photograph's middle a longitude is.
+pub fn Print.east_of_middle(self, longitude: F64) -> F64 {
+  centered(longitude - @bounds.west - @width() / 2.0)
+}
+
+// Returns the place that is this many pixels east of the viewport's middle, and this many above it.
+fn Print.shown(self, view: View, east: F64, up: F64) -> Place {
+  focal = view.zoom * max(min(@viewport.width, @viewport.height), 1.0) / 2.0
+  way = textbook.Course { angle: east.hypot(up).atan2(focal), bearing: east.atan2(up) }
+  textbook.destination(view.center, way)
+}
+
+// Returns the most degrees by which the picture is outside the photograph. That's 0 at an edge, and
+// less if the view fits with room to spare.
+pub fn Print.excess(self, view: View) -> F64 {
+  var most = -360.0
+  is_hidden = @viewport.width == 0.0 or @viewport.height == 0.0
+  (right, top) = if is_hidden {
+    (0.0, 0.0)
+  } else {
+    (@viewport.width / 2.0, @viewport.height / 2.0)
+  }
+
+  for column in -4..=4 {
+    for row in -4..=4 {
+      seen = @shown(view, right * F64(column) / 4.0, top * F64(row) / 4.0)
+      if @bounds.north < 90.0 { most = max(most, seen.latitude - @bounds.north) }
+      if @bounds.south > -90.0 { most = max(most, @bounds.south - seen.latitude) }
+
+      // Counting from the view's middle catches a gap that falls between two of these points.
+      east =
+        @east_of_middle(view.center.longitude) + centered(seen.longitude - view.center.longitude)
+      beyond = (east.abs() - @width() / 2.0) * seen.latitude.to_radians().cos()
+      if @has_sides() and seen.latitude.abs() < 90.0 - 1e-9 { most = max(most, beyond) }
+    }
+  }
+
+  // A pole may fall between them too.
+  to_top = textbook.course(view.center, @shown(view, 0.0, top)).angle.to_degrees()
+  if @has_sides() or @bounds.north < 90.0 { most = max(most, view.center.latitude + to_top - 90.0) }
+  if @has_sides() or @bounds.south > -90.0 {
+    most = max(most, to_top - view.center.latitude - 90.0)
+  }
+
+  most
+}
+
+pub fn Print.fits(self, view: View) -> Bool { @excess(view) <= 1e-9 }
+
+// Whether any longitude fits, which the photograph's middle is the first to do.
+pub fn Print.has_room(self, latitude: F64, zoom: F64) -> Bool {
+  @excess(view_of(latitude, @bounds.west + @width() / 2.0, zoom)) <= 0.0
+}
