@@ -75,15 +75,17 @@ internal fn Bounds.leeway(self, reach: Offset, latitude: F64) -> Leeway? {
   Leeway { middle: wrapped(@west) + @width() / 2.0, each_way: max(@width() / 2.0 - corner, 0.0) }
 }
 
+// Returns how far east of the photograph's middle a longitude is. Unlike a longitude, this has its
+// seam in the gap between the sides.
+pub fn Leeway.position(self, longitude: Degrees) -> F64 { shorter_turn(@middle, longitude) }
+
 fn Leeway.west_end(self) -> F64 { wrapped(@middle - @each_way) }
 
 fn Leeway.east_end(self) -> F64 { wrapped(@middle + @each_way) }
 
 // The ends are named, since rounding may put them just too far from the middle.
 pub fn Leeway.has(self, longitude: Degrees) -> Bool {
-  shorter_turn(@middle, longitude).abs() <= @each_way
-    or longitude == @west_end()
-    or longitude == @east_end()
+  @position(longitude).abs() <= @each_way or longitude == @west_end() or longitude == @east_end()
 }
 
 // Returns the longitude that fits and is the shortest turn away.
@@ -92,5 +94,14 @@ pub fn Leeway.nearest(self, longitude: Degrees) -> F64 {
   claim if -180.0 <= longitude < 180.0 and @has(longitude) { result == longitude }
 
   if @has(wrapped(longitude)) { return wrapped(longitude) }
-  if shorter_turn(@middle, longitude) < 0.0 { @west_end() } else { @east_end() }
+  if @position(longitude) < 0.0 { @west_end() } else { @east_end() }
+}
+
+// Returns the longitude after a spin, which stops at the end that it comes to, however long it is.
+pub fn Leeway.spun(self, longitude: Degrees, spin: F64) -> F64 {
+  claim -180.0 <= result < 180.0 and @has(result)
+
+  position = @position(longitude) + spin
+  if position < -@each_way { return @west_end() }
+  if position > @each_way { @east_end() } else { @nearest(longitude + spin) }
 }

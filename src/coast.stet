@@ -60,7 +60,7 @@ fn turn_between(limits: Limits, before: View, after: View) -> Vector {
     return before.rotation().inverse().times(after.rotation()).to_rotation_vector()
   }
 
-  turn = upright.turn_between(before, after)
+  turn = upright.turn_between(limits, before, after)
   vec3(turn.x.to_radians(), turn.y.to_radians(), 0.0)
 }
 

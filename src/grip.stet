@@ -101,7 +101,7 @@ fn Grip.held(self, camera: Camera, limits: Limits, pull: Pull, side: Side?) -> V
   view = upright.holding(camera, limits, @place, pull, side else by_default)
   if not @slip.is_catching_up { return view }
 
-  turn = upright.turn_between(camera.view, view)
+  turn = upright.turn_between(limits, camera.view, view)
   (roll, most) = (pull.roll().length().to_degrees(), catch_up_gain * (pull.to - pull.from).length())
   pixels = upright.pixels_for(camera, turn)
   if turn.length() <= roll or pixels <= most { return view }

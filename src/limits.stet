@@ -97,6 +97,7 @@ pub fn Limits.latitudes(self, zoom: Zoom) -> (Latitude, Latitude) {
   (lowest.clamp(-90.0, top), top)
 }
 
-fn Limits.leeway(self, latitude: F64, zoom: Zoom) -> Leeway? {
+// Returns none if any longitude is allowed.
+pub fn Limits.leeway(self, latitude: F64, zoom: Zoom) -> Leeway? {
   (try @options.bounds).leeway(reach_of(@viewport, zoom), latitude)
 }

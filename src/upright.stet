@@ -6,7 +6,7 @@
 
 import vectors { vec2, vec3 }
 import extra/space
-import ./camera { Camera, View, direction_along }
+import ./camera { Camera, View, Zoom, direction_along }
 import ./drag { Pull }
 import ./lens { Lens, Offset }
 import ./limits { Limits }
@@ -14,6 +14,9 @@ import ./sphere { Place, Vector, shorter_turn, wrapped }
 
 // Far more than rounding can add to an angle or a direction, and far less than can be seen.
 pub const rounding = 1e-9
+
+// Along a photograph's side, the view tilts at most this many times as fast as the hand.
+const slide_gain = 3.0
 
 // A parallel passes the pointer's x twice: on the viewer's side of the pole, and past it.
 pub type Side = near | far
@@ -26,18 +29,31 @@ data Stance {
   latitude: F64,
 }
 
-// Returns a view after a spin (x) and a tilt (y). The tilt stops at the limits.
+// Returns a view after a spin (x) and a tilt (y). The tilt stops at the limits, and the spin at a
+// photograph's sides.
 pub fn turned(view: View, limits: Limits, turn: Offset) -> View {
   claim limits.latitudes(view.zoom).0 <= result.center.latitude <= limits.latitudes(view.zoom).1
   claim result.heading == view.heading and result.zoom == view.zoom
 
   latitude = limits.limit_latitude(view.center.latitude + turn.y, view.zoom)
-  View { ..view, center: Place { latitude, longitude: wrapped(view.center.longitude + turn.x) } }
+  longitude = if limits.leeway(latitude, view.zoom) is some(leeway) {
+    leeway.spun(view.center.longitude, turn.x)
+  } else {
+    wrapped(view.center.longitude + turn.x)
+  }
+
+  View { ..view, center: Place { latitude, longitude } }
 }
 
-// Returns the spin and the tilt from one view to another.
-pub fn turn_between(from: View, to: View) -> Offset {
-  spin = shorter_turn(from.center.longitude, to.center.longitude)
+// Returns the spin and the tilt from one view to another. The spin is the shorter one, unless that
+// crosses the gap between a photograph's sides.
+pub fn turn_between(limits: Limits, from: View, to: View) -> Offset {
+  spin = if limits.leeway(to.center.latitude, to.zoom) is some(leeway) {
+    leeway.position(to.center.longitude) - leeway.position(from.center.longitude)
+  } else {
+    shorter_turn(from.center.longitude, to.center.longitude)
+  }
+
   vec2(spin, to.center.latitude - from.center.latitude)
 }
 
@@ -53,9 +69,14 @@ pub fn pixels_for(camera: Camera, turn: Offset) -> F64 {
 // to.
 pub fn within(now: View, wanted: View, limits: Limits, anchor: View, pull: Pull) -> View {
   most = pull.roll().map(angle => (angle.abs() + pull.allowance).to_degrees())
-  direct = turn_between(anchor, wanted)
+  direct = turn_between(limits, anchor, wanted)
   is_spin_free = direct.x.abs() <= most.x
-  turn = if is_spin_free { direct } else { turn_between(anchor, now) + turn_between(now, wanted) }
+  turn = if is_spin_free {
+    direct
+  } else {
+    turn_between(limits, anchor, now) + turn_between(limits, now, wanted)
+  }
+
   turned(wanted, limits, turn.max(-most).min(most) - turn)
 }
 
@@ -73,7 +94,7 @@ pub fn is_held(view: View, place: Place, arc: Offset) -> Bool {
 pub fn is_in_reach(view: View, limits: Limits, place: Place, arc: Offset) -> Bool {
   (now, aim) = (stance_in(view, place), direction_along(arc))
   aim.x.abs() <= radius_of(place) + rounding
-    and stance_on(limits.options.lens, side_at(now.east), place, aim, now).is_within(limits)
+    and stance_on(limits.options.lens, side_at(now.east), place, aim, now).fits(limits, view, now)
 }
 
 // Whether a place can only be where a pointer aims by coming around to the near side of the pole.
@@ -82,16 +103,15 @@ pub fn must_come_around(view: View, limits: Limits, place: Place, arc: Offset) -
   now = stance_in(view, place)
   near = stance_on(limits.options.lens, :near, place, direction_along(arc), now)
   not is_in_reach(view, limits, place, arc)
-    and near.is_within(limits)
+    and near.fits(limits, view, now)
     and shorter_turn(now.east, near.east).abs() <= 90.0
 }
 
 // If a view is waiting at a latitude limit, returns how much further it would have to tilt to bring
 // a place level with the pointer.
 pub fn overshoot(view: View, limits: Limits, place: Place, arc: Offset) -> F64 {
-  now = stance_in(view, place)
-  level = stance_at(limits.options.lens, place, direction_along(arc), now, now.east).latitude
-  if limits.limit_latitude(level, view.zoom) == now.latitude { level - now.latitude } else { 0.0 }
+  (level, latitude) = (level_in(view, limits.options.lens, place, arc), view.center.latitude)
+  if limits.limit_latitude(level, view.zoom) == latitude { level - latitude } else { 0.0 }
 }
 
 // Returns the view that has a place under the pointer, or that comes as near as the limits allow.
@@ -106,7 +126,51 @@ pub fn holding(camera: Camera, limits: Limits, place: Place, pull: Pull, side: S
   east = wanted_east(camera, limits, place, aim, now, side)
   spin = shorter_turn(east, now.east).clamp(-most.x, most.x)
   tilt = stance_at(limits.options.lens, place, aim, now, now.east - spin).latitude - now.latitude
-  turned(camera.view, limits, vec2(spin, tilt.clamp(-most.y, most.y)))
+  view = turned(camera.view, limits, vec2(spin, tilt.clamp(-most.y, most.y)))
+  if limits.options.bounds is none { return view }
+
+  // A side may be in the way of the hold itself, or push a view that's on its way there too hard.
+  level = stance_at(limits.options.lens, place, aim, now, east).latitude
+  wanted = Stance { east, latitude: limits.limit_latitude(level, view.zoom) }
+  is_clear = wanted.fits(limits, camera.view, now)
+    and turn_between(limits, camera.view, view).x.abs() <= most.x + rounding
+  if is_clear { view } else { sliding(camera.view, limits, place, pull, spin, most) }
+}
+
+// Returns the view that keeps a place level with the pointer, when a photograph's side stops a
+// spin. The side slants, so a tilt changes the spin that's left, and that changes the tilt that's
+// needed.
+fn sliding(from: View, limits: Limits, place: Place, pull: Pull, spin: F64, most: Offset) -> View {
+  lens = limits.options.lens
+  start = turned(from, limits, vec2(spin, 0.0))
+  most_spin = max(most.x, turn_between(limits, from, start).x.abs())
+
+  // Where it slants steeply, that would run away. So this only tilts as this move itself calls for,
+  // and at most a few times as far.
+  called_for =
+    level_in(start, lens, place, pull.to_arc) - level_in(from, lens, place, pull.from_arc)
+  tilt = (slide_gain * called_for).clamp(-most.y, most.y)
+
+  var low = 0.0, high = 1.0, furthest = start
+  for _ in 0..53 {
+    middle = (low + high) / 2.0
+    view = turned(from, limits, vec2(spin, tilt * middle))
+    is_short = (level_in(view, lens, place, pull.to_arc) - view.center.latitude) * tilt >= 0.0
+    if is_short and turn_between(limits, from, view).x.abs() <= most_spin {
+      low = middle
+      furthest = view
+    } else {
+      high = middle
+    }
+  }
+
+  furthest
+}
+
+// Returns the latitude that would bring a place level with where a pointer aims, with no spin.
+fn level_in(view: View, lens: Lens, place: Place, arc: Offset) -> F64 {
+  now = stance_in(view, place)
+  stance_at(lens, place, direction_along(arc), now, now.east).latitude
 }
 
 // A spin hardly moves a place that is beside a pole, and a tilt hardly moves one at the far left or
@@ -132,9 +196,9 @@ fn wanted_east(
   far = stance_on(limits.options.lens, :far, place, aim, now)
   (own, other) = if (side else side_at(now.east)) == :far { (far, near) } else { (near, far) }
   is_easier = other.effort_from(now, place) < own.effort_from(now, place)
-  if side is none and other.is_within(limits) and is_easier { return other.east }
+  if side is none and is_easier and other.fits(limits, camera.view, now) { return other.east }
 
-  if own.is_within(limits) { return own.east }
+  if own.is_within(limits, camera.view.zoom) { return own.east }
 
   // A place that has rolled over the horizon isn't seen to be past the pole, so it may come around.
   if side is none and camera.to_screen(place) is :hidden { return near.east }
@@ -203,8 +267,18 @@ fn side_at(east: F64) -> Side {
   if east.abs() > 90.0 + rounding { :far } else { :near }
 }
 
-fn Stance.is_within(self, limits: Limits) -> Bool {
-  limits.options.min_latitude - rounding <= @latitude <= limits.options.max_latitude + rounding
+// Whether the latitude is within its limits.
+fn Stance.is_within(self, limits: Limits, zoom: Zoom) -> Bool {
+  (lowest, highest) = limits.latitudes(zoom)
+  lowest - rounding <= @latitude <= highest + rounding
+}
+
+// Whether a view can also spin here from its own stance, without passing a photograph's side.
+fn Stance.fits(self, limits: Limits, view: View, now: Stance) -> Bool {
+  if not @is_within(limits, view.zoom) { return false }
+  leeway = limits.leeway(@latitude, view.zoom) else return true
+  position = leeway.position(view.center.longitude) + shorter_turn(@east, now.east)
+  position.abs() <= leeway.each_way + rounding
 }
 
 // A small spin counts for little, so that a place going around its parallel carries on past the

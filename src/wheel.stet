@@ -88,7 +88,7 @@ fn held_back(from: View, wanted: View, limits: Limits, angle: F64) -> View {
   if angle_between(from.center, wanted.center) <= angle { return wanted }
 
   // The angle grows with the share of the spin and the tilt, so a bisection finds that share.
-  turn = upright.turn_between(from, wanted)
+  turn = upright.turn_between(limits, from, wanted)
   var low = 0.0, high = 1.0, furthest = from
   for _ in 0..53 {
     invariant identical(furthest.zoom, from.zoom)

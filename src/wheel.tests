@@ -27,8 +27,8 @@ test "a wheel does what a drag's zoom would, or as much of that as the limit all
     } else {
       expect view.zoom == zoom and rotation_between(before.view, view).is_near(limit, 1e-9)
       expect (lag is none) == (factor < 1.0)
-      made = upright.turn_between(before.view, view)
-      whole = upright.turn_between(before.view, unlimited)
+      made = upright.turn_between(limits, before.view, view)
+      whole = upright.turn_between(limits, before.view, unlimited)
       expect (made.normalize_or_zero() - whole.normalize_or_zero()).length() < 1e-6
     }
   }
