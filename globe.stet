@@ -251,12 +251,21 @@ export fn Globe.advance(edit self, now: Duration) -> View {
 // Multiplies the zoom, as a wheel does. The place at the point stays there, unless the point is off
 // the rim before or after. With north up, the view turns at most 15 degrees for each factor of 1.1.
 // If that holds a zoom in back, further ones within 3 pixels bring its place back to the pointer.
+// In a zoom out, a photograph's edge pushes the view inward, however far that is.
 export fn Globe.zoom_at(edit self, point: Point, factor: F64) {
   require factor > 0.0, "the factor must be more than 0"
 
   claim not @is_moving()
   claim @view().zoom == @limits.limit_zoom((old self).view().zoom * factor)
-  claim if @options().north_up { wheel.is_steady((old self).view(), @view()) }
+  claim if @options().north_up and @options().bounds is none {
+    wheel.is_steady((old self).view(), @view())
+  }
+
+  // A turn that is any longer is nothing but the push of a photograph's edge.
+  claim if @options().north_up {
+    wheel.is_steady((old self).view(), @view())
+      or @view() == @limits.limit(View { ..(old self).view(), zoom: @view().zoom })
+  }
 
   zoom = @limits.limit_zoom(@camera.view.zoom * factor)
   (view, lag) = wheel.zoomed(@camera, @limits, @lag, @camera.offset_of(point), zoom)

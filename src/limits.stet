@@ -58,6 +58,13 @@ pub spec fn Limits.allows(self, view: View) -> Bool {
   }
 }
 
+// Whether a view has north up and an allowed zoom, so that a spin and a tilt can make it allowed.
+pub spec fn Limits.can_turn(self, view: View) -> Bool {
+  @options.north_up
+    and view.heading == 0.0
+    and @least_zoom <= view.zoom <= max(@options.max_zoom, @least_zoom)
+}
+
 // Mends a view that isn't allowed: first its zoom, then its latitude, and then its longitude.
 pub fn Limits.limit(self, view: View) -> View {
   claim @allows(result)

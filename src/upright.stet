@@ -33,6 +33,7 @@ data Stance {
 // photograph's sides.
 pub fn turned(view: View, limits: Limits, turn: Offset) -> View {
   claim limits.latitudes(view.zoom).0 <= result.center.latitude <= limits.latitudes(view.zoom).1
+  claim if limits.can_turn(view) { limits.allows(result) }
   claim result.heading == view.heading and result.zoom == view.zoom
 
   latitude = limits.limit_latitude(view.center.latitude + turn.y, view.zoom)

@@ -34,6 +34,7 @@ pub fn zoomed(
       and limits.allows(camera.view)
       and limits.limit_zoom(zoom) == zoom {
     is_steady(camera.view, limits.limit(result.0))
+      or limits.limit(result.0) == limits.limit(View { ..camera.view, zoom })
   }
 
   unturned = camera.showing(View { ..camera.view, zoom })
@@ -50,7 +51,7 @@ pub fn zoomed(
 
   // Zooming in on a place that is past the pole soon puts it out of reach on that side.
   pull = Pull(unturned, limits, offset * (zoom / camera.view.zoom), offset)
-  must_come_around = goes_on and upright.must_come_around(camera.view, limits, place, pull.to_arc)
+  must_come_around = goes_on and upright.must_come_around(unturned.view, limits, place, pull.to_arc)
   side = if must_come_around { some(upright.Side.near) } else { none }
   wanted = upright.holding(unturned, limits, place, pull, side)
   view = held_back(unturned.view, wanted, limits, largest_turn(camera.view.zoom, zoom))
@@ -77,12 +78,13 @@ fn angle_between(from: Place, to: Place) -> F64 {
   2.0 * spin.sin().hypot(spin.cos() * tilt.sin()).atan2(spin.cos() * tilt.cos()).to_degrees()
 }
 
-// Returns the view that has turned as far toward another as an angle allows.
+// Returns the view that has turned as far toward another as an angle allows. A photograph's edge
+// may push it further than that. Then this returns it unturned, to be mended when it's shown.
 fn held_back(from: View, wanted: View, limits: Limits, angle: F64) -> View {
   claim identical(result, from) or angle_between(from.center, result.center) <= angle
   claim identical(result.zoom, from.zoom) or identical(result, wanted)
-  claim if limits.options.north_up and limits.allows(from) and limits.allows(wanted) {
-    limits.allows(result)
+  claim if limits.can_turn(from) and limits.allows(wanted) {
+    identical(result, from) or limits.allows(result)
   }
 
   if angle_between(from.center, wanted.center) <= angle { return wanted }
@@ -92,7 +94,7 @@ fn held_back(from: View, wanted: View, limits: Limits, angle: F64) -> View {
   var low = 0.0, high = 1.0, furthest = from
   for _ in 0..53 {
     invariant identical(furthest.zoom, from.zoom)
-    invariant if limits.options.north_up and limits.allows(from) { limits.allows(furthest) }
+    invariant if limits.can_turn(from) { identical(furthest, from) or limits.allows(furthest) }
 
     middle = (low + high) / 2.0
     view = upright.turned(from, limits, turn * middle)

@@ -1,12 +1,13 @@
 // Drags that meet a photograph's edges.
 
-import globe { Bounds, Globe, Options, Place, Point, View, Viewport }
+import globe { Bounds, Globe, Options, Place, Point, View }
 import random { Rng }
 import ../src/helpers { any_point, between, screen }
 import ./hand { grab, line, line_by, miss, pixels_between, slide, turn_between }
-import ./photograph { Print, any_print, panorama, shows, sweep, view_of, within }
-
-fn at(x: F64, y: F64) -> Point { Point { x, y } }
+import ./photograph {
+  Print, any_point_of, any_print, at, most_for, panorama, shows, spin_in, sweep,
+}
+import ./photograph { view_of, within }
 
 test "a drag stops at a side, and waits there until the pointer is back" {
   var earth = panorama(sweep, view_of(0.0, 70.0, 3.0))
@@ -44,24 +45,6 @@ test "one move doesn't leap a thin gap, though a view across it would hold the p
   _ = grab(edit earth, 1, at(700.0, 300.0))
   earth.pointer_move(1, at(each(-1500.0, -1e6), 300.0), 0s)
   expect shows(earth, 0.0, 175.19, 20.0)
-}
-
-// Returns a point of the viewport, or one that is up to this many times as far from its middle.
-pub fn any_point_of(viewport: Viewport, edit rng: Rng, times: F64 = 1.0) -> Point {
-  (x, y) = (between(edit rng, -times, times), between(edit rng, -times, times))
-  at(viewport.width * (1.0 + x) / 2.0, viewport.height * (1.0 + y) / 2.0)
-}
-
-// Returns the degrees that a view went east, without crossing any gap.
-pub fn spin_in(print: Print, from: View, to: View) -> F64 {
-  if not print.has_sides() { return hand.spin_between(from, to) }
-  print.east_of_middle(to.center.longitude) - print.east_of_middle(from.center.longitude)
-}
-
-// Returns the degrees of spin, or of tilt, that a plain roll and the gain allow for some pixels.
-pub fn most_for(print: Print, earth: Globe, pixels: F64) -> F64 {
-  (scale, half_side) = (earth.frame().scale, min(print.viewport.width, print.viewport.height) / 2.0)
-  (pixels / scale + earth.options().max_gain * pixels / min(scale, half_side)).to_degrees()
 }
 
 test "a drag never leaves the photograph or jumps, and going back undoes it" (seed: u32) {

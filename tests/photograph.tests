@@ -1,7 +1,7 @@
 // Makes panoramas, and says whether a view fits one by looking at points of its viewport. That
 // takes none of the package's code, so that a slip there can't change both.
 
-import globe { Bounds, Globe, Options, Place, View, Viewport }
+import globe { Bounds, Globe, Options, Place, Point, View, Viewport }
 import random { Rng }
 import ../src/helpers { between, place, screen }
 import ./hand { centered }
@@ -12,6 +12,8 @@ pub const sweep = Bounds { south: -30.0, north: 30.0, west: -100.0, east: 100.0 
 pub fn within(bounds: Bounds) -> Options {
   Options { lens: :rectilinear, is_mirrored: true, bounds }
 }
+
+pub fn at(x: F64, y: F64) -> Point { Point { x, y } }
 
 pub fn view_of(latitude: F64, longitude: F64, zoom: F64) -> View {
   View { center: place(latitude, longitude), zoom }
@@ -133,4 +135,22 @@ pub fn Print.fits(self, view: View) -> Bool { @excess(view) <= 1e-9 }
 // Whether any longitude fits, which the photograph's middle is the first to do.
 pub fn Print.has_room(self, latitude: F64, zoom: F64) -> Bool {
   @excess(view_of(latitude, @bounds.west + @width() / 2.0, zoom)) <= 0.0
+}
+
+// Returns a point of the viewport, or one that is up to this many times as far from its middle.
+pub fn any_point_of(viewport: Viewport, edit rng: Rng, times: F64 = 1.0) -> Point {
+  (x, y) = (between(edit rng, -times, times), between(edit rng, -times, times))
+  at(viewport.width * (1.0 + x) / 2.0, viewport.height * (1.0 + y) / 2.0)
+}
+
+// Returns the degrees that a view went east, without crossing any gap.
+pub fn spin_in(print: Print, from: View, to: View) -> F64 {
+  if not print.has_sides() { return hand.spin_between(from, to) }
+  print.east_of_middle(to.center.longitude) - print.east_of_middle(from.center.longitude)
+}
+
+// Returns the degrees of spin, or of tilt, that a plain roll and the gain allow for some pixels.
+pub fn most_for(print: Print, earth: Globe, pixels: F64) -> F64 {
+  (scale, half_side) = (earth.frame().scale, min(print.viewport.width, print.viewport.height) / 2.0)
+  (pixels / scale + earth.options().max_gain * pixels / min(scale, half_side)).to_degrees()
 }
