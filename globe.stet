@@ -275,9 +275,9 @@ export fn Globe.zoom_at(edit self, point: Point, factor: F64) {
   @gesture.regrip()
 }
 
-// Starts a flight along the shorter arc to a place. It ends with the present zoom and heading, or
-// those that the flight that it interrupts was bound for. Any pointers that are down lose their
-// hold.
+// Starts a flight along the shorter arc to a place, or around any gap in a photograph. It ends with
+// the present zoom and heading, or those that the flight that it interrupts was bound for. Any
+// pointers that are down lose their hold.
 export fn Globe.fly_to(edit self, place: Place, now: Duration, duration: Span = 1.5s) {
   claim if old @motion is some(Motion { course: :flight(first), .. }) and duration > 0s {
     @motion is some(Motion { course: :flight(second), .. })
@@ -303,7 +303,7 @@ export fn Globe.fly_to_view(edit self, view: View, now: Duration, duration: Span
 
   if duration == 0s { return @jump_to(view) }
   @stop()
-  flight = Flight(@camera, @limits.limit(view), duration.float_seconds())
+  flight = Flight(@camera, @limits, @limits.limit(view), duration.float_seconds())
   @motion = Motion { course: :flight(flight), started: now }
 }
 

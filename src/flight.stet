@@ -1,10 +1,12 @@
-// Carries the view from one place to another, along the shorter arc of their great circle.
+// Carries the view from one place to another, along the shorter arc of their great circle. If that
+// crosses the gap between a photograph's sides, it goes the other way around.
 
 import vectors { vec3 }
 import extra/space
 import ./camera { Camera, View, view_of }
 import ./limits { Limits }
 import ./sphere { Place, Vector, place_toward, shorter_turn }
+import ./upright
 
 pub type Flight {
   from: View,
@@ -13,11 +15,13 @@ pub type Flight {
   // The middle of the view goes around this unit vector, through this many radians.
   axis: Vector,
   arc: F64,
-  // The arc's length on the screen at zoom 1, in shorter sides of the viewport.
+  // With north up, the degrees that it goes east. More than half a turn is the other way around.
+  spin: F64,
+  // The way's length on the screen at zoom 1, in shorter sides of the viewport.
   screens: F64,
 }
 
-pub fn Flight.new(camera: Camera, to: View, seconds: F64) -> Flight {
+pub fn Flight.new(camera: Camera, limits: Limits, to: View, seconds: F64) -> Flight {
   from = camera.view
   (start, end) = (from.center.direction(), to.center.direction())
 
@@ -27,7 +31,16 @@ pub fn Flight.new(camera: Camera, to: View, seconds: F64) -> Flight {
   axis = start.cross(along).normalize() else panic("the way along is at a right angle to the start")
 
   arc = space.angle_between(start, end)
-  Flight { from, to, seconds, axis, arc, screens: arc / (2.0 * camera.lens.fitted_radius()) }
+  turn = upright.turn_between(limits, from, to)
+  length = if turn.x.abs() <= 180.0 {
+    arc
+  } else {
+    parallel = (from.center.latitude + turn.y / 2.0).to_radians().cos()
+    (turn.x * parallel).hypot(turn.y).to_radians()
+  }
+
+  screens = length / (2.0 * camera.lens.fitted_radius())
+  Flight { from, to, seconds, axis, arc, spin: turn.x, screens }
 }
 
 pub fn Flight.view_after(self, limits: Limits, seconds: F64) -> View {
@@ -40,6 +53,7 @@ pub fn Flight.view_after(self, limits: Limits, seconds: F64) -> View {
 
   // Pulling back further than zoom 1 would show no more of a globe.
   zoom = limits.limit_zoom(max(wanted_zoom, min(min(@from.zoom, @to.zoom), 1.0)))
+  if @spin.abs() > 180.0 { return View { center: @center_going_around(part), zoom } }
   if limits.options.north_up { return View { center: @upright_center(part), zoom } }
 
   // The arc alone would arrive with some heading, and a steady twist makes up the difference.
@@ -71,14 +85,13 @@ fn Flight.progress(self, time: F64) -> (F64, F64) {
 // With north up, passing a pole spins the view by up to half a turn in almost no distance. So the
 // way is measured in degrees of arc plus degrees of spin, which slows the flight down to turn.
 fn Flight.upright_center(self, part: F64) -> Place {
-  spin = shorter_turn(@from.center.longitude, @to.center.longitude)
-  goal = (@arc.to_degrees() + spin.abs()) * part
+  goal = (@arc.to_degrees() + @spin.abs()) * part
 
   // Both grow steadily along the arc, so a bisection finds where their sum reaches the goal.
   var low = 0.0, high = 1.0
   for _ in 0..53 {
     middle = (low + high) / 2.0
-    spun = min(shorter_turn(@from.center.longitude, @place_at(middle).longitude).abs(), spin.abs())
+    spun = min(shorter_turn(@from.center.longitude, @place_at(middle).longitude).abs(), @spin.abs())
     if @arc.to_degrees() * middle + spun <= goal { low = middle } else { high = middle }
   }
 
@@ -86,7 +99,18 @@ fn Flight.upright_center(self, part: F64) -> Place {
   spun = goal - @arc.to_degrees() * low
   Place {
     latitude: @place_at(low).latitude,
-    longitude: @from.center.longitude + spun * spin.sign(),
+    longitude: @from.center.longitude + spun * @spin.sign(),
+  }
+}
+
+// The longer arc could swing out to both poles on the way, so this changes the latitude in step
+// with the longitude.
+fn Flight.center_going_around(self, part: F64) -> Place {
+  (first, last) = (@from.center.latitude, @to.center.latitude)
+  Place {
+    // Rounding mustn't take this past a pole.
+    latitude: (first + (last - first) * part).clamp(min(first, last), max(first, last)),
+    longitude: @from.center.longitude + @spin * part,
   }
 }
 
