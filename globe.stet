@@ -73,6 +73,23 @@ fn Course.view_after(self, limits: Limits, seconds: F64) -> View {
   }
 }
 
+fn Course.resumed(self, limits: Limits, seconds: F64, view: View) -> Course {
+  match self {
+    :coast(coast) => :coast(coast.resumed(limits, seconds, view))
+    :flight(flight) => :flight(flight.resumed(limits, seconds, view))
+  }
+}
+
+// Whether a motion is as far on as another, ends when it does, and flies to the same view.
+spec fn Motion.carries_on(self, other: Motion) -> Bool {
+  (@started, @elapsed) == (other.started, other.elapsed)
+    and identical(@course.seconds(), other.course.seconds())
+    and match other.course {
+      :coast(_) => @course is :coast(_)
+      :flight(first) => @course is :flight(second) and identical(second.to, first.to)
+    }
+}
+
 pub type Globe {
   limits: Limits,
   camera: Camera,
@@ -324,11 +341,13 @@ export fn Globe.jump_to(edit self, view: View) {
 }
 
 // Passing the same size again changes nothing, so it's fine to call this on every frame. With
-// bounds, a view that no longer fits is mended.
+// bounds, a view that no longer fits is mended, and a coast or a flight carries on from there.
 export fn Globe.resize(edit self, viewport: Viewport) {
   claim @view() == @limits.limit((old self).view()) and @camera.viewport == viewport
   claim if @options().bounds is none { identical(@view(), (old self).view()) }
-  claim identical(@motion, old @motion) and identical(@options(), (old self).options())
+  claim identical(@options(), (old self).options()) and @is_moving() == (old self).is_moving()
+  claim if @options().bounds is none { identical(@motion, old @motion) }
+  claim if old @motion is some(was) { @motion is some(next) and next.carries_on(was) }
 
   if viewport == @camera.viewport { return }
   @limits = Limits(@limits.options, viewport)
@@ -336,6 +355,12 @@ export fn Globe.resize(edit self, viewport: Viewport) {
     Camera(@limits.options.lens, @limits.options.is_mirrored, viewport, @limits.limit(@camera.view))
   @lag = none
   @gesture.regrip()
+
+  // The edges have moved, so a motion that kept to its old way would jump on the next frame.
+  if @limits.options.bounds is not none and @motion is some(motion) {
+    course = motion.course.resumed(@limits, motion.elapsed.float_seconds(), @camera.view)
+    @motion = Motion { ..motion, course }
+  }
 }
 
 // Different options end any movement, but pointers that are down carry on.

@@ -106,15 +106,30 @@ pub fn Trail.released(self, camera: Camera, limits: Limits, now: Duration) -> Co
 }
 
 // The velocity is the turn per second at the start, and the seconds are how long the coast lasts.
-pub type Coast { from: View, velocity: Vector, pub readonly seconds: F64 }
+pub type Coast {
+  from: View,
+  velocity: Vector,
+  pub readonly seconds: F64,
+  // The part of the turn that had been made when the view was `from`.
+  done: Vector = vec3(0.0, 0.0, 0.0),
+}
 
 // This works from the start each time, so the frame rate makes no difference.
 pub fn Coast.view_after(self, limits: Limits, seconds: F64) -> View {
-  decay = limits.options.coast_time.float_seconds()
-  turn = @velocity * (decay * -(-min(seconds, @seconds) / decay).expm1())
+  turn = @turn_after(limits, seconds) - @done
   if limits.options.north_up {
     upright.turned(@from, limits, turn.xy().map(angle => angle.to_degrees()))
   } else {
     view_of(@from.rotation().times(space.Quat.from_rotation_vector(turn)), @from.zoom)
   }
+}
+
+fn Coast.turn_after(self, limits: Limits, seconds: F64) -> Vector {
+  decay = limits.options.coast_time.float_seconds()
+  @velocity * (decay * -(-min(seconds, @seconds) / decay).expm1())
+}
+
+// Returns the same coast, carrying on from the view that it has after some seconds.
+pub fn Coast.resumed(self, limits: Limits, seconds: F64, view: View) -> Coast {
+  Coast { ..self, from: view, done: @turn_after(limits, seconds) }
 }

@@ -4,6 +4,7 @@
 import vectors { vec3 }
 import extra/space
 import ./camera { Camera, View, view_of }
+import ./lens { Offset }
 import ./limits { Limits }
 import ./sphere { Place, Vector, place_toward, shorter_turn }
 import ./upright
@@ -19,7 +20,12 @@ pub type Flight {
   spin: F64,
   // The way's length on the screen at zoom 1, in shorter sides of the viewport.
   screens: F64,
+  detour: Detour? = none,
 }
+
+// How far a resize left the view from where the flight would have it: a spin and a tilt, and a
+// factor of zoom. That fades out over the part of the flight that was left.
+data Detour { turn: Offset, zoom: F64, left: F64 }
 
 pub fn Flight.new(camera: Camera, limits: Limits, to: View, seconds: F64) -> Flight {
   from = camera.view
@@ -47,6 +53,32 @@ pub fn Flight.view_after(self, limits: Limits, seconds: F64) -> View {
   claim if seconds >= @seconds { result == @to }
 
   if seconds >= @seconds { return @to }
+  detour = @detour else return @planned(limits, seconds)
+  planned = limits.limit(@planned(limits, seconds))
+  share = @left_after(seconds) / detour.left
+  zoom = limits.limit_zoom(planned.zoom * detour.zoom.pow(share))
+  upright.turned(View { ..planned, zoom }, limits, detour.turn * share)
+}
+
+// Returns the same flight, carrying on from the view that it has after some seconds. North is up.
+pub fn Flight.resumed(self, limits: Limits, seconds: F64, view: View) -> Flight {
+  planned = limits.limit(@planned(limits, seconds))
+  detour = Detour {
+    turn: upright.turn_between(limits, planned, view),
+    zoom: view.zoom / planned.zoom,
+    left: @left_after(seconds),
+  }
+
+  Flight { ..self, detour }
+}
+
+// Returns 1 less the eased time, in a form that doesn't round to 0 before the end.
+fn Flight.left_after(self, seconds: F64) -> F64 {
+  time = seconds / @seconds
+  (1.0 - time).powi(2) * (1.0 + 2.0 * time)
+}
+
+fn Flight.planned(self, limits: Limits, seconds: F64) -> View {
   time = seconds / @seconds
   eased = time * time * (3.0 - 2.0 * time)
   (part, wanted_zoom) = @progress(eased)

@@ -1,10 +1,11 @@
 // Coasts and flights in a photograph, which follow its edges and never cross the gap between them.
 
 import globe { Bounds, Globe, Options, View }
-import random { Rng }
+import random
 import ../src/helpers { place }
 import ./hand { swipe, turn_between }
-import ./photograph { Print, any_point_of, any_print, at, panorama, shows, spin_in, sweep, view_of }
+import ./photograph { Print, any_print, at, degrees_apart, panorama, set_off, shows, spin_in }
+import ./photograph { sweep, view_of }
 
 const wide = Bounds { south: -30.0, north: 30.0, west: -170.0, east: 170.0 }
 
@@ -64,22 +65,6 @@ test "a slanting coast slides along a side into the corner" {
   expect shows(earth, 11.57, 74.04, 3.0) and not earth.is_moving()
 }
 
-// Starts a coast or a flight at 100 ms, and returns the view that a flight is bound for.
-pub fn set_off(print: Print, edit earth: Globe, edit rng: Rng) -> View? {
-  if rng.chance(0.5) {
-    (from, to) = (any_point_of(print.viewport, edit rng), any_point_of(print.viewport, edit rng))
-    swipe(edit earth, from, to)
-    earth.pointer_up(1, 100ms)
-    return none
-  }
-
-  var landed = copy earth
-  goal = print.any_view(edit rng, earth.least_zoom())
-  landed.jump_to(goal)
-  earth.fly_to_view(goal, 100ms)
-  landed.view()
-}
-
 // Expects the view to get from one time to the next with no jump. A jump would still be there when
 // the time around it has been halved again and again.
 fn expect_no_jump(print: Print, earth: Globe, from: Duration, to: Duration) {
@@ -97,10 +82,6 @@ fn expect_no_jump(print: Print, earth: Globe, from: Duration, to: Duration) {
 
   var twin = copy earth
   expect degrees_apart(print, twin.advance(early), twin.advance(late)) < 1.0
-}
-
-pub fn degrees_apart(print: Print, a: View, b: View) -> F64 {
-  spin_in(print, a, b).hypot(b.center.latitude - a.center.latitude)
 }
 
 test "a coast or a flight stays inside, never jumps, and ends the same at any frame rate" (

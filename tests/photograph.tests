@@ -4,7 +4,7 @@
 import globe { Bounds, Globe, Options, Place, Point, View, Viewport }
 import random { Rng }
 import ../src/helpers { between, place, screen }
-import ./hand { centered }
+import ./hand { centered, swipe }
 import ./textbook
 
 pub const sweep = Bounds { south: -30.0, north: 30.0, west: -100.0, east: 100.0 }
@@ -153,4 +153,24 @@ pub fn spin_in(print: Print, from: View, to: View) -> F64 {
 pub fn most_for(print: Print, earth: Globe, pixels: F64) -> F64 {
   (scale, half_side) = (earth.frame().scale, min(print.viewport.width, print.viewport.height) / 2.0)
   (pixels / scale + earth.options().max_gain * pixels / min(scale, half_side)).to_degrees()
+}
+
+// Starts a coast or a flight at 100 ms, and returns the view that a flight is bound for.
+pub fn set_off(print: Print, edit earth: Globe, edit rng: Rng) -> View? {
+  if rng.chance(0.5) {
+    (from, to) = (any_point_of(print.viewport, edit rng), any_point_of(print.viewport, edit rng))
+    swipe(edit earth, from, to)
+    earth.pointer_up(1, 100ms)
+    return none
+  }
+
+  var landed = copy earth
+  goal = print.any_view(edit rng, earth.least_zoom())
+  landed.jump_to(goal)
+  earth.fly_to_view(goal, 100ms)
+  landed.view()
+}
+
+pub fn degrees_apart(print: Print, a: View, b: View) -> F64 {
+  spin_in(print, a, b).hypot(b.center.latitude - a.center.latitude)
 }
