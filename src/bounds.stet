@@ -58,8 +58,9 @@ fn highest_under(parallel: F64, reach: Offset) -> F64 {
 // Returns how far from the equator a view still fits between two meridians, which close in toward a
 // pole. If they're half a turn apart or more, only the pole itself stops it.
 fn furthest_between_sides(width: F64, reach: Offset) -> F64 {
-  cosine = reach.x / reach.y.hypot(1.0) / (width / 2.0).to_radians().tan()
-  (cosine.clamp(0.0, 1.0).acos() - reach.y.atan()).to_degrees()
+  // Both angles are from the top of the viewport to the pole. Latitudes would lose digits there.
+  sine = reach.x / reach.y.hypot(1.0) / (width / 2.0).to_radians().tan()
+  (1.0.atan2(reach.y) - sine.clamp(0.0, 1.0).asin()).to_degrees()
 }
 
 // The longitudes that fit, which go this far to either side of the photograph's middle.

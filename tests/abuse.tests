@@ -1,9 +1,10 @@
 // Makes every call in any order, with the most extreme values that the types allow.
 
-import globe { Globe, Options, Place, Point, Span, View, Viewport }
+import globe { Bounds, Globe, Options, Place, Point, Span, View, Viewport }
 import random { Rng }
 import ../src/helpers { between }
 import ./hand { turn_between }
+import ./photograph { Print, any_print }
 
 type Finger = Int where 0 <= it <= 2
 type Factor = F64 where it > 0.0
@@ -60,29 +61,87 @@ test "no sequence of calls breaks the view" (
 }
 
 // Generated calls seldom make a whole gesture, so these are mostly moves, at every scale.
+fn any_gesture_call(edit rng: Rng, viewport: Viewport) -> Call {
+  reach = if rng.chance(0.7) {
+    viewport.height / 2.0
+  } else {
+    10.0.pow(between(edit rng, -30.0, 29.0))
+  }
+
+  point = Point {
+    x: viewport.width / 2.0 + reach * coarse(edit rng),
+    y: viewport.height / 2.0 + reach * coarse(edit rng),
+  }
+
+  finger: Finger = rng.below(3)
+  match rng.below(20) {
+    0..=1 => :down(finger, point)
+    2..=4 => :up(finger)
+    5..=9 => :wait(1us * rng.between(-5000, 30_000))
+    10 => :wheel(point, between(edit rng, 0.1, 3.0))
+    else => :move(finger, point)
+  }
+}
+
 test "no gesture breaks the view" (seed: u32, viewport: Viewport, options: Options, view: View) {
   var rng = random.new(seed), earth = Globe(viewport, options, view), now = 0s
   for _ in 0..200 {
-    reach = if rng.chance(0.7) {
-      viewport.height / 2.0
-    } else {
-      10.0.pow(between(edit rng, -30.0, 29.0))
-    }
-
-    point = Point {
-      x: viewport.width / 2.0 + reach * coarse(edit rng),
-      y: viewport.height / 2.0 + reach * coarse(edit rng),
-    }
-
-    finger: Finger = rng.below(3)
-    make(edit earth, edit now, match rng.below(20) {
-      0..=1 => :down(finger, point)
-      2..=4 => :up(finger)
-      5..=9 => :wait(1us * rng.between(-5000, 30_000))
-      10 => :wheel(point, between(edit rng, 0.1, 3.0))
-      else => :move(finger, point)
-    })
+    make(edit earth, edit now, any_gesture_call(edit rng, viewport))
   }
+}
+
+// Generated options hardly ever suit bounds, so this makes them.
+fn bounded(options: Options, bounds: Bounds) -> Options {
+  limits = Options { ..options, min_latitude: -90.0, max_latitude: 90.0, bounds: none }
+  Options { ..limits, lens: :rectilinear, north_up: true, bounds }
+}
+
+test "no sequence of calls or gestures shows a place outside a photograph" (
+  seed: u32,
+  viewport: Viewport,
+  options: Options,
+  view: View,
+  calls: List<Call>,
+) {
+  var rng = random.new(seed), print = any_print(edit rng), now = 0s
+  if rng.chance(0.5) { print.viewport = viewport }
+  var earth = Globe(print.viewport, bounded(options, print.bounds), view)
+  for call in calls {
+    match call {
+      :configure(other) => {
+        print.bounds = any_print(edit rng).bounds
+        make(edit earth, edit now, :configure(bounded(other, print.bounds)))
+      }
+      else => make(edit earth, edit now, call)
+    }
+
+    if call is :resize(size) { print.viewport = size }
+    expect print.fits(earth.view())
+    for _ in 0..rng.below(8) {
+      make(edit earth, edit now, any_gesture_call(edit rng, print.viewport))
+      expect print.fits(earth.view())
+    }
+  }
+}
+
+test "a very tall viewport fits between two sides at the least zoom" {
+  bounds = Bounds { south: -90.0, north: 90.0, west: -134.6257373231313, east: 16.427369146527894 }
+  print = Print { bounds, viewport: Viewport { width: 1.0, height: 382_037.0 } }
+  options = bounded(Options { min_zoom: 0.0045926333405735785 }, bounds)
+  expect print.fits(Globe(print.viewport, options, View { zoom: 0.005 }).view())
+}
+
+test "the thinnest viewport has a view that fits the smallest photograph" {
+  (south, length, breadth) = (each(-90.0, -2.5, 85.0), 1e6, each(5e-324, 1.0))
+  print = Print {
+    bounds: Bounds { south, north: south + 5.0, west: 177.0, east: each(177.0, -178.0) },
+    viewport: each(
+      Viewport { width: length, height: breadth },
+      Viewport { width: breadth, height: length },
+    ),
+  }
+
+  expect print.fits(Globe(print.viewport, bounded(Options {}, print.bounds)).view())
 }
 
 // Half of these are -1, 0 or 1, which land exactly on the rim, the middle or another finger.
