@@ -298,7 +298,7 @@ export fn Globe.zoom_at(edit self, point: Point, factor: F64) {
 export fn Globe.fly_to(edit self, place: Place, now: Duration, duration: Span = 1.5s) {
   claim if old @motion is some(Motion { course: :flight(first), .. }) and duration > 0s {
     @motion is some(Motion { course: :flight(second), .. })
-      and second.to == @limits.limit(View { ..first.to, center: place })
+      and identical(second.to, @limits.limit(View { ..first.to, center: place }))
   }
 
   goal = if @motion is some(Motion { course: :flight(flight), .. }) { flight.to } else { @view() }
@@ -314,7 +314,7 @@ export fn Globe.fly_to_view(edit self, view: View, now: Duration, duration: Span
   } else {
     @motion is some(Motion { course: :flight(flight), started, elapsed })
       and (started, elapsed) == (now, 0s)
-      and flight.to == @limits.limit(view)
+      and identical(flight.to, @limits.limit(view))
       and flight.seconds == duration.float_seconds()
   }
 
@@ -335,6 +335,7 @@ export fn Globe.stop(edit self) {
 // Stops, and shows a view at once.
 export fn Globe.jump_to(edit self, view: View) {
   claim @view() == @limits.limit(view) and not @is_moving() and @gesture.is_idle()
+  claim if @limits.allows(view) { @view() == view }
 
   @stop()
   @show(view)
@@ -343,30 +344,40 @@ export fn Globe.jump_to(edit self, view: View) {
 // Passing the same size again changes nothing, so it's fine to call this on every frame. With
 // bounds, a view that no longer fits is mended, and a coast or a flight carries on from there.
 export fn Globe.resize(edit self, viewport: Viewport) {
-  claim @view() == @limits.limit((old self).view()) and @camera.viewport == viewport
-  claim if @options().bounds is none { identical(@view(), (old self).view()) }
+  claim @camera.viewport == viewport
+  claim if @options().bounds is none or viewport == old @camera.viewport {
+    identical(@view(), (old self).view())
+  } else {
+    @view() == @limits.limit((old self).view())
+  }
+
   claim identical(@options(), (old self).options()) and @is_moving() == (old self).is_moving()
   claim if @options().bounds is none { identical(@motion, old @motion) }
   claim if old @motion is some(was) { @motion is some(next) and next.carries_on(was) }
 
   if viewport == @camera.viewport { return }
-  @limits = Limits(@limits.options, viewport)
-  @camera =
-    Camera(@limits.options.lens, @limits.options.is_mirrored, viewport, @limits.limit(@camera.view))
+  options = @limits.options
+  @limits = Limits(options, viewport)
+  view = if options.bounds is none { @camera.view } else { @limits.limit(@camera.view) }
+  @camera = Camera(options.lens, options.is_mirrored, viewport, view)
   @lag = none
   @gesture.regrip()
 
   // The edges have moved, so a motion that kept to its old way would jump on the next frame.
-  if @limits.options.bounds is not none and @motion is some(motion) {
-    course = motion.course.resumed(@limits, motion.elapsed.float_seconds(), @camera.view)
+  if options.bounds is not none and @motion is some(motion) {
+    course = motion.course.resumed(@limits, motion.elapsed.float_seconds(), view)
     @motion = Motion { ..motion, course }
   }
 }
 
 // Different options end any movement, but pointers that are down carry on.
 export fn Globe.set_options(edit self, options: Options) {
-  claim @options() == options and @view() == @limits.limit((old self).view())
-  claim if options == old @limits.options { identical(self, old self) } else { not @is_moving() }
+  claim @options() == options
+  claim if options == old @limits.options {
+    identical(self, old self)
+  } else {
+    @view() == @limits.limit((old self).view()) and not @is_moving()
+  }
 
   if options == @limits.options { return }
   fresh = Globe(@camera.viewport, options, @camera.view)

@@ -37,12 +37,13 @@ pub fn a_flight_arrives(
 
   claim result
 
-  earth.fly_to_view(to, start, duration)
   prove duration.float_seconds() <= (now - start).float_seconds()
+  goal = earth.limit(to)
+  earth.fly_to_view(to, start, duration)
   view = earth.advance(now)
   prove not earth.is_moving()
-  prove view == earth.limit(to)
-  view == earth.limit(to) and not earth.is_moving()
+  prove view == goal
+  view == goal and not earth.is_moving()
 }
 
 // So is a flight to a place. Unless it interrupts another, it keeps the zoom and the heading that
@@ -58,13 +59,13 @@ pub fn a_flight_to_a_place_arrives(
 
   claim result
 
-  to = View { ..earth.view(), center: place }
-  earth.fly_to(place, start, duration)
   prove duration.float_seconds() <= (now - start).float_seconds()
+  goal = earth.limit(View { ..earth.view(), center: place })
+  earth.fly_to(place, start, duration)
   view = earth.advance(now)
   prove not earth.is_moving()
-  prove view == earth.limit(to)
-  view == earth.limit(to) and not earth.is_moving()
+  prove view == goal
+  view == goal and not earth.is_moving()
 }
 
 // However far a flight has got, choosing another place loses neither its zoom nor its heading.
@@ -83,13 +84,13 @@ pub fn a_second_place_keeps_the_first_view(
 
   claim result
 
-  to = View { ..earth.limit(first), center: place }
+  prove duration.float_seconds() <= (now - start).float_seconds()
+  goal = earth.limit(View { ..earth.limit(first), center: place })
   earth.fly_to_view(first, first_start, first_duration)
   _ = earth.advance(last_frame)
   earth.fly_to(place, start, duration)
-  prove duration.float_seconds() <= (now - start).float_seconds()
   view = earth.advance(now)
   prove not earth.is_moving()
-  prove view == earth.limit(to)
-  view == earth.limit(to) and not earth.is_moving()
+  prove view == goal
+  view == goal and not earth.is_moving()
 }

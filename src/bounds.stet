@@ -103,6 +103,6 @@ pub fn Leeway.spun(self, longitude: Degrees, spin: F64) -> F64 {
   claim -180.0 <= result < 180.0 and @has(result)
 
   position = @position(longitude) + spin
-  if position < -@each_way { return @west_end() }
-  if position > @each_way { @east_end() } else { @nearest(longitude + spin) }
+  end = if position < 0.0 { @west_end() } else { @east_end() }
+  @nearest(if position.abs() > @each_way { end } else { longitude + spin })
 }

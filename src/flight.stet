@@ -50,7 +50,7 @@ pub fn Flight.new(camera: Camera, limits: Limits, to: View, seconds: F64) -> Fli
 }
 
 pub fn Flight.view_after(self, limits: Limits, seconds: F64) -> View {
-  claim if seconds >= @seconds { result == @to }
+  claim if seconds >= @seconds { identical(result, @to) }
 
   if seconds >= @seconds { return @to }
   detour = @detour else return @planned(limits, seconds)

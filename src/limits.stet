@@ -16,6 +16,8 @@ pub type Limits {
   claim if @options.bounds is none { @least_zoom == @options.min_zoom }
 
 pub fn Limits.new(options: Options, viewport: Viewport) -> Limits {
+  claim identical(result.options, options) and identical(result.viewport, viewport)
+
   Limits { options, viewport, least_zoom: least_zoom_for(options, viewport) }
 }
 
@@ -69,6 +71,7 @@ pub spec fn Limits.can_turn(self, view: View) -> Bool {
 pub fn Limits.limit(self, view: View) -> View {
   claim @allows(result)
   claim if @allows(view) { result == view }
+  claim if @options.bounds is none { identical(result, @options.limit(view)) }
 
   if @options.bounds is none { return @options.limit(view) }
   zoom = @limit_zoom(view.zoom)

@@ -118,6 +118,9 @@ pub fn overshoot(view: View, limits: Limits, place: Place, arc: Offset) -> F64 {
 // Returns the view that has a place under the pointer, or that comes as near as the limits allow.
 // Unless a side is given, the place may go around the pole.
 pub fn holding(camera: Camera, limits: Limits, place: Place, pull: Pull, side: Side?) -> View {
+  claim result.zoom == camera.view.zoom
+  claim if limits.can_turn(camera.view) { limits.allows(result) }
+
   now = stance_in(camera.view, place)
   aim = direction_along(pull.to_arc)
   most = largest_turn(camera, limits, place, pull)
@@ -142,6 +145,9 @@ pub fn holding(camera: Camera, limits: Limits, place: Place, pull: Pull, side: S
 // spin. The side slants, so a tilt changes the spin that's left, and that changes the tilt that's
 // needed.
 fn sliding(from: View, limits: Limits, place: Place, pull: Pull, spin: F64, most: Offset) -> View {
+  claim result.zoom == from.zoom
+  claim if limits.can_turn(from) { limits.allows(result) }
+
   lens = limits.options.lens
   start = turned(from, limits, vec2(spin, 0.0))
   most_spin = max(most.x, turn_between(limits, from, start).x.abs())
@@ -154,6 +160,9 @@ fn sliding(from: View, limits: Limits, place: Place, pull: Pull, spin: F64, most
 
   var low = 0.0, high = 1.0, furthest = start
   for _ in 0..53 {
+    invariant furthest.zoom == from.zoom
+    invariant if limits.can_turn(from) { limits.allows(furthest) }
+
     middle = (low + high) / 2.0
     view = turned(from, limits, vec2(spin, tilt * middle))
     is_short = (level_in(view, lens, place, pull.to_arc) - view.center.latitude) * tilt >= 0.0

@@ -33,8 +33,8 @@ pub fn zoomed(
   claim if limits.options.north_up
       and limits.allows(camera.view)
       and limits.limit_zoom(zoom) == zoom {
-    is_steady(camera.view, limits.limit(result.0))
-      or limits.limit(result.0) == limits.limit(View { ..camera.view, zoom })
+    identical(result.0, View { ..camera.view, zoom })
+      or limits.allows(result.0) and is_steady(camera.view, result.0)
   }
 
   unturned = camera.showing(View { ..camera.view, zoom })
