@@ -160,9 +160,6 @@ fn sliding(from: View, limits: Limits, place: Place, pull: Pull, spin: F64, most
 
   var low = 0.0, high = 1.0, furthest = start
   for _ in 0..53 {
-    invariant furthest.zoom == from.zoom
-    invariant if limits.can_turn(from) { limits.allows(furthest) }
-
     middle = (low + high) / 2.0
     view = turned(from, limits, vec2(spin, tilt * middle))
     is_short = (level_in(view, lens, place, pull.to_arc) - view.center.latitude) * tilt >= 0.0

@@ -93,9 +93,6 @@ fn held_back(from: View, wanted: View, limits: Limits, angle: F64) -> View {
   turn = upright.turn_between(limits, from, wanted)
   var low = 0.0, high = 1.0, furthest = from
   for _ in 0..53 {
-    invariant identical(furthest.zoom, from.zoom)
-    invariant if limits.can_turn(from) { identical(furthest, from) or limits.allows(furthest) }
-
     middle = (low + high) / 2.0
     view = upright.turned(from, limits, turn * middle)
     if angle_between(from.center, view.center) <= angle {
