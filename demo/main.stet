@@ -1,6 +1,6 @@
 // Plays some gestures on a globe, and prints an SVG storyboard of what a user would see.
 
-import globe { Globe, Options, Place, Point, View, Viewport }
+import globe { Bounds, Globe, Options, Place, Point, View, Viewport }
 import markup
 
 const side = 300.0
@@ -19,6 +19,8 @@ const cities: List<City> = [
   City { name: "Suva", place: Place { latitude: -18.1, longitude: 178.4 } },
   City { name: "Tahiti", place: Place { latitude: -17.5, longitude: -149.6 } },
 ]
+
+const photograph = Bounds { south: -40.0, north: 30.0, west: -100.0, east: 20.0 }
 
 data Scene { caption: Text, earth: Globe, fingers: List<Point> = [] }
 
@@ -61,6 +63,24 @@ fn play() -> List<Scene> {
   earth.set_options(Options { lens: :stereographic })
   earth.jump_to(View { center: earth.view().center })
   scenes.push(Scene { caption: "Look from within", earth })
+
+  earth.set_options(Options { lens: :rectilinear, is_mirrored: true, bounds: photograph })
+  earth.jump_to(View { center: Place { latitude: -5.0, longitude: -30.0 }, zoom: 2.5 })
+  finger = Point { x: 270.0, y: 40.0 }
+  earth.pointer_down(1, finger, 6s)
+  scenes.push(Scene { caption: "Grab a panorama", earth, fingers: [finger] })
+
+  for step in 1..=10 {
+    finger = Point { x: finger.x - 24.0, y: finger.y + 22.0 }
+    earth.pointer_move(1, finger, 6s + 20ms * step)
+  }
+
+  scenes.push(Scene {
+    caption: "It's held at a corner of its photograph",
+    earth,
+    fingers: [finger],
+  })
+
   scenes
 }
 
@@ -96,6 +116,18 @@ fn grid(earth: Globe) -> Text {
   path
 }
 
+// Returns an SVG path around a photograph that doesn't cross the seam.
+fn outline(earth: Globe, bounds: Bounds) -> Text {
+  step = (bounds.east - bounds.west) / 60.0
+  top = List.filled_by(61, i => Place {
+    latitude: bounds.north,
+    longitude: bounds.west + step * F64(i),
+  })
+
+  bottom = top.reversed().map(place => Place { ..place, latitude: bounds.south })
+  path_through(earth, top + bottom + [top[0]])
+}
+
 fn panel(scene: Scene, x: F64, y: F64) -> Html {
   var marks = List<Html>()
   for finger in scene.fingers {
@@ -110,10 +142,23 @@ fn panel(scene: Scene, x: F64, y: F64) -> Html {
     marks.push("<text x='{point.x + 14.0}' y='{point.y + 4.0}'>{city.name}</text>")
   }
 
+  // A panorama is drawn smaller, to show the edges of its photograph around the viewport.
+  var margin = 0.0
+  if scene.earth.options().bounds is some(bounds) {
+    margin = 60.0
+    marks.push(
+      "<path d='{outline(scene.earth, bounds)}' fill='none' stroke='#ff6b81' stroke-width='3'/>"
+    )
+    marks.push("<rect width='{side}' height='{side}' fill='none' stroke='white' stroke-width='2'/>")
+  }
+
+  whole = side + 2.0 * margin
   """
     <svg x='{x}' y='{y}' width='{side}' height='{side}' fill='white'>
+    <svg viewBox='{0.0 - margin} {0.0 - margin} {whole} {whole}'>
     <circle cx='{side / 2.0}' cy='{side / 2.0}' r='{scene.earth.frame().rim else side}' fill='#17406b'/>
     <path d='{grid(scene.earth)}' fill='none' stroke='#5f93c4'/>{marks}
+    </svg>
     <text x='8' y='16' font-weight='bold'>{scene.caption}</text>
     </svg>
     """
@@ -122,12 +167,12 @@ fn panel(scene: Scene, x: F64, y: F64) -> Html {
 fn main() {
   var panels = List<Html>()
   for at, scene in play() {
-    panels.push(panel(scene, F64(at % 3) * (side + 10.0), F64(at / 3) * (side + 10.0)))
+    panels.push(panel(scene, F64(at % 4) * (side + 10.0), F64(at / 4) * (side + 10.0)))
   }
 
   picture: Html = """
-    <svg xmlns='http://www.w3.org/2000/svg' viewBox='0 0 920 610' font-family='sans-serif' font-size='13'>
-    <rect width='920' height='610' fill='#0b1320'/>{panels}
+    <svg xmlns='http://www.w3.org/2000/svg' viewBox='0 0 1230 610' font-family='sans-serif' font-size='13'>
+    <rect width='1230' height='610' fill='#0b1320'/>{panels}
     </svg>
     """
 

@@ -27,3 +27,24 @@ assert.throws(() => earth.flyTo({ latitude: 91, longitude: 0 }, 0), InvalidArgum
 assert.throws(() => earth.zoomAt({ x: 0, y: 0 }, 0), InvalidArgument);
 assert.throws(() => earth.setOptions({ minZoom: 3, maxZoom: 2 }), InvalidArgument);
 assert.deepEqual(earth.view().center, suva);
+
+// A panorama stays inside its photograph.
+const bounds = { south: -40, north: 40, west: 150, east: -150 };
+const options = { lens: "rectilinear", isMirrored: true, bounds };
+const panorama = new Globe({ width: 800, height: 600 }, options);
+assert.equal(panorama.leastZoom().toFixed(3), "2.309");
+panorama.jumpTo({ center: { latitude: 20, longitude: 175 }, zoom: 1 });
+assert.equal(panorama.view().center.longitude.toFixed(2), "-180.00");
+assert.equal(earth.leastZoom(), 0.5);
+
+for (const bad of [
+  { lens: "orthographic" },
+  { northUp: false },
+  { maxLatitude: 60 },
+  { bounds: { ...bounds, south: 30, north: -30 } },
+  { bounds: { ...bounds, west: 178, east: -179 } },
+  { bounds: { ...bounds, west: NaN } },
+]) {
+  assert.throws(() => panorama.setOptions({ ...options, ...bad }), InvalidArgument);
+}
+assert.deepEqual(panorama.options().bounds, bounds);
