@@ -62,7 +62,7 @@ None.
   and east are the same meridian.
 - At a photograph's side, a drag keeps its place level with the pointer, so a sideways move leaves
   the view still. Where the side slants steeply, that tilts at most three times as fast as the hand.
-- A wheel whose push is over its 15 degrees turns no further to hold its place.
+- An edge's push counts toward the wheel's 15 degrees. Holding the place never takes it past them.
 - A flight that goes the other way around changes its latitude and its longitude in step.
 - After a resize, a coast or a flight carries on from the view on screen. A coast keeps that zoom. A
   flight still ends on time, at the goal that it set off for, mended for the viewport it has then.

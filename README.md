@@ -40,6 +40,7 @@ Stet and an `InvalidArgument` in JavaScript.
 | `fly_to(place, now)`, `fly_to_view(view, now)` | Flies along the shorter arc, in 1.5s unless you give a duration. `fly_to` keeps the zoom and the heading, or those that a flight under way is bound for. |
 | `jump_to(view)`, `stop()`, `resize(viewport)`, `set_options(options)` | Take effect at once. |
 | `view()` | Returns the center, the heading and the zoom. |
+| `least_zoom()` | Returns the lowest zoom that is allowed, for a zoom slider. Without bounds, that's the minimum zoom. |
 | `frame()` | Returns the view's axes, scale and rim, for a renderer. |
 | `to_screen(place)`, `all_to_screen(places)` | Returns `:visible(point)`, or `:hidden` beyond the horizon. |
 | `place_at(point)` | Returns the place, or none off the rim. |
@@ -54,6 +55,27 @@ latitude, and the length of a coast.
 | A globe seen from 3 radii away | `Options { lens: :perspective(3.0) }` |
 | A star chart, with east to the left | `Options { lens: :stereographic }` |
 | A panorama, with longitude growing to the right | `Options { lens: :rectilinear, is_mirrored: true }` |
+| One that doesn't cover the sphere | The same, with `bounds: Bounds { south: -30.0, north: 30.0, west: -100.0, east: 100.0 }` |
+
+### A panorama's bounds
+`bounds` gives a photograph's edges, and keeps the whole picture inside them, corners included. The
+photograph runs eastward from west to east, and may cross the seam. If those are the same meridian,
+as -180 and 180 are, it has no sides. A pole can only be in the picture if the photograph reaches it
+and has no sides. Bounds are refused unless they span at least 5 degrees each way, the lens is
+rectilinear, north is up, and the latitude limits are -90 and 90.
+
+- **The least zoom** is the lowest at which some view fits, or the minimum zoom if that's higher. It
+  acts as the minimum zoom, and changes with the viewport. If it's above the maximum zoom, it's the
+  only zoom.
+- **A view that doesn't fit is mended,** whether it's the first view, a jump or a flight's goal, or
+  follows new options or a resize. Its zoom is brought within its limits, then its latitude changes
+  as little as it must, and then its longitude does.
+- **A drag or a coast** stops at an edge, and slides along it. A drag waits there until the pointer
+  is back. Zooming out goes on down to the least zoom, and the edge pushes the view inward.
+- **A flight** follows the edge where its arc doesn't fit. If the shorter arc crosses the gap
+  between the sides, it goes the other way around, in the same time. No gesture crosses that gap.
+- **In a viewport with no width or no height,** only the middle of the view has to be inside, so
+  hiding a viewer doesn't disturb it.
 
 ### In a web page
 Build it with `stet build --lib js globe.stet -o dist/js`. Times are then in milliseconds.
@@ -80,7 +102,8 @@ requestAnimationFrame(function frame(now) {
 ```
 
 ### The demo
-demo/main.stet plays some gestures, and draws them as a storyboard.
+demo/main.stet plays some gestures, and draws them as a storyboard. It ends with a panorama that is
+held at a corner of its photograph.
 
     stet build demo/main.stet -o tmp/demo && tmp/demo > tmp/storyboard.svg
 
@@ -93,6 +116,7 @@ A dragged place catches up with the pointer once that is moving within them agai
   rate, or as fast as the sphere rolls at the rim, until it's held within 80% of the rim.
 - **With north up, some points are out of reach.** The tilt stops at a pole or a latitude limit, a
   place can't go further sideways than its parallel does, and it isn't swung across a pole.
+- **With bounds,** a place is only held where a view that fits can hold it.
 - **With north up, a pixel can only turn the view so far.** `max_gain` sets that. It mostly shows
   for a place very near a pole (25 pixels, in a viewport 600 high), and at the far left and right of
   a globe or a chart. A wheel or a pinch also counts the pixels that its zoom would carry the place.
@@ -130,6 +154,10 @@ doesn't count as going around, so a place that left on the near side comes back 
   past the pole and hundreds of pixels from the pointer, since holding it would take a half turn.
 - **A circle that is narrower than the place's parallel tilts the view** to and fro, with north up,
   since that keeps the grip. Only one that is at least as wide spins it.
+- **The push of a photograph's edge has no limit.** In a zoom out, that push alone may exceed
+  `max_gain`, or the wheel's 15 degrees, as it can on a narrow photograph. On one that is 10 degrees
+  wide and reaches a pole, the last factor of 1.1 tilts the view by over 20 degrees. A long flight
+  pulls back on its way, and is pushed inward too.
 - **A flight takes the time that it's given, at any zoom.** At zoom 1000, the default 1.5s can spin
   past a pole at 20 degrees a frame, or pass 600 pixels a frame. Give it longer if that's too fast.
 
@@ -139,6 +167,12 @@ Each of these holds for any call that returns, whatever came before it.
 - **Limits.** The zoom is within its limits. With north up, the heading is 0 and the latitude is
   within its limits, so the view is never upside down or beyond a pole. That it doesn't whirl around
   a pole, or swing from one to the other, is only tested.
+- **Bounds.** Every view has a zoom from the least zoom up to the maximum, or just the least zoom if
+  that's higher. Its latitude and longitude are in the ranges that the code works out for that zoom
+  and the present viewport and options, and a jump to any view in those ranges shows just that. That
+  the ranges are exactly the views that fit, and the least zoom the lowest, rests on trigonometry
+  that is only tested. So are how a view is mended, sliding along an edge, and keeping out of the
+  gap.
 - **Hidden places.** Given a place's angle from the middle of the view, it's hidden when the globe
   is in the way, or it's behind the camera, or straight behind on a chart. Otherwise it's visible,
   to within rounding. That goes by the present view and lens, and `all_to_screen` gives the same
@@ -149,17 +183,20 @@ Each of these holds for any call that returns, whatever came before it.
   changes nothing. Nothing coasts or flies while a pointer has a hold. That a move follows the
   pointer is only tested.
 - **Interruptions.** A press, a wheel, a jump, `stop` or different options end a coast or a flight.
-  A resize, a lift or a cancel leaves it as it was. Any call but a pointer's move that changes the
-  picture lets go of the grabbed place. That the pointer then takes hold afresh is only tested.
+  A resize, a lift or a cancel leaves it as it was, except that with bounds a resize only keeps its
+  timing and its goal. That it then carries on from the view on screen is only tested. Any call but
+  a pointer's move that changes the picture lets go of the grabbed place. That the pointer then
+  takes hold afresh is only tested.
 - **Time.** An extra frame makes no difference to where a coast or a flight is later, or to when it
   ends, so the frame rate doesn't either. An earlier time doesn't move the view back, and a globe at
   rest stays put. That a coast slows down, and how soon it stops, are only tested.
-- **Flights.** When its time is up, a flight has stopped exactly on its view, if the options allow
-  that view. One to a place ends with the zoom and the heading that it began with, or, if it
-  interrupts another flight, with those that the other was bound for. The way that it takes there is
-  only tested.
+- **Flights.** When its time is up, a flight has stopped exactly on its view, if the options and any
+  bounds allow that view. One to a place ends with the zoom and the heading that it began with, or,
+  if it interrupts another flight, with those that the other was bound for. Bounds may mend that
+  view too. The way that it takes there is only tested.
 - **The wheel.** With north up, a zoom turns the view by at most 15 degrees for each factor of 1.1
-  that the zoom limits let through. The code measures each turn to keep to that, and the
+  that the zoom limits let through, or else by just the push of a photograph's edge. That only a
+  zoom out is pushed is only tested. The code measures each turn to keep to that, and the
   trigonometry of that measure is only tested. A press, or any call but a zoom that changes the
   picture, ends the wheel's hold on its place. That it turns as far as it may, which zooms carry on
   with the place, and that the place comes back, are only tested.
@@ -167,7 +204,7 @@ Each of these holds for any call that returns, whatever came before it.
   degrees, and leads from one to the other. That gestures and flights take it is only tested.
 
 ## What's tested
-These run on generated input, with every lens, as well as on examples.
+These run on generated input, with every lens that the rule applies to, as well as on examples.
 
 | Rule | How it's tested | In tests/ |
 |-|-|-|
@@ -180,6 +217,9 @@ These run on generated input, with every lens, as well as on examples.
 | No flips | On the middle line, nothing spins the view, or tilts it against the hand except to settle at the rim or after it. Elsewhere, a notch of the wheel or a pinch across the pole spins it less than a quarter turn. | flips.tests |
 | No jumps | What a move does is in proportion to its length, from 0.01 to 100 pixels. A coast and a flight start and end smoothly. | jumps.tests, coast.tests, flight.tests |
 | The picture | Places, the horizon and `frame()` match a model that shares no code with the package. | picture.tests |
+| Bounds | A view is judged by points across its viewport, with a model that shares no code with the package. Every view fits, after any calls. One that fits is kept, any other changes as little as it must, and none fits below the least zoom. | bounds.tests, abuse.tests |
+| At an edge | A drag holds its place wherever a view that fits allows, waits, slides within the gain, and is undone by going back. A zoom only exceeds its limit by the push. | edges.tests, pushes.tests |
+| The gap | A coast or a flight stays inside and doesn't jump, even after a resize. A flight keeps to its arc wherever that fits. | gap.tests, resizes.tests |
 | The seam | A gesture or a flight across it is the same as one half a turn away, and a flight keeps to the shorter arc. | seam.tests, flight.tests |
 
 The move-by-move test of the grip stops two pixels inside the rim. It leaves out a gesture that has
@@ -190,6 +230,6 @@ its parallel, a move of 10 pixels can turn a globe 25 to 35 degrees, and a chart
 
 ## What's checked at run time
 Arguments are checked against their types' ranges, and so is every view that is worked out, which
-keeps a NaN out of it. So is the remainder that wraps an angle. A failed check is a panic. It isn't
-proved that valid arguments never cause one, but tests/abuse.tests tries every call in any order,
-with extreme values.
+keeps a NaN out of it. So are the least zoom, the ranges that bounds allow, and the remainder that
+wraps an angle. A failed check is a panic. It isn't proved that valid arguments never cause one, but
+tests/abuse.tests tries every call in any order, with extreme values.
