@@ -1,7 +1,9 @@
 # Notes
 
 ## Open questions
-None.
+- What should a spin do on a photograph with sides? It's meant to go round and round, but rules 5
+  and 9 forbid that there. For now it waits at the side that it comes to, and still counts as
+  moving. It could instead end there, or turn back, which might suit a screen in a lobby.
 
 ## Rules that must always hold
 1. The place that I grabbed stays under my pointer, wherever the limits allow. When I bring the
@@ -18,8 +20,10 @@ None.
 8. With north up, the wheel never turns the view more than 15 degrees for each factor of 1.1. Only
    the push of a photograph's edge, in a zoom out, may go further.
 9. With bounds, nothing that I do ever shows a place outside the photograph, in any frame, beyond
-   rounding. No drag, pinch, wheel, coast or flight crosses the gap between its sides.
+   rounding. No drag, pinch, wheel, coast, flight or spin crosses the gap between its sides.
 10. With bounds, I can jump to any view that fits and is within the zoom limits.
+11. A spin shows the same view at the same time, at any frame rate.
+12. A spin itself never changes the latitude, the heading or the zoom.
 
 ## Other rules that a user would notice
 - The tolerance of the grip is one pixel.
@@ -51,12 +55,13 @@ None.
 - A flight to the exact opposite place sets off east or west, and not over a pole.
 - With north up, a flight over a pole keeps to its arc, and slows down there to turn around.
 - A flight whose arc would cross a latitude limit follows the limit there instead.
-- A flight, a jump or `stop` drops the pointers that are down, until they're pressed again.
+- A flight, a spin, a jump or `stop` drops the pointers that are down, until they're pressed again.
 - The wheel's 3 pixels are measured from the zoom that was first held back, and don't follow the
   pointer. Making up the turn is also bound by `max_gain`, and waits at the highest zoom.
 - A call that leaves the picture as it was, such as `stop`, a lift or a zoom by 1 at the same point,
   doesn't end the wheel's hold on its place. A press does.
-- A wheel zoom or a change of options ends a coast or a flight. Turning north up on snaps to it.
+- A wheel zoom or a change of options ends a coast, a flight or a spin. Turning north up on snaps to
+  it.
 - A time that is earlier than one already seen doesn't move the view back.
 - Bounds allow a billionth of a degree for rounding, both in their least span and in whether west
   and east are the same meridian.
@@ -66,4 +71,6 @@ None.
 - A flight that goes the other way around changes its latitude and its longitude in step.
 - After a resize, a coast or a flight carries on from the view on screen. A coast keeps that zoom. A
   flight still ends on time, at the goal that it set off for, mended for the viewport it has then.
+- A spin carries on from the view on screen too, as of the last frame, and keeps that latitude and
+  zoom. If it was waiting at a side and the resize makes room, it goes on at its full rate.
 - A least zoom that is above the maximum gives way to the maximum while the viewer is hidden.
