@@ -15,6 +15,7 @@ import ./src/lens
 import ./src/limits { Limits }
 import ./src/options
 import ./src/sphere
+import ./src/spin { Spin }
 import ./src/wheel { Lag }
 
 pub type Place = sphere.Place
@@ -33,6 +34,7 @@ pub type Options = options.Options
 pub type Bounds = bounds.Bounds
 pub type Gain = options.Gain
 pub type Span = options.Span
+pub type SpinRate = spin.SpinRate
 
 // What a renderer needs to draw the view by itself. The three axes are unit vectors, with x toward
 // latitude 0 and longitude 0, y toward longitude 90 east, and z toward the north pole.
@@ -51,12 +53,13 @@ pub data Frame {
 
 // A movement that goes on by itself.
 type Motion { course: Course, started: Duration, elapsed: Duration = 0s }
-type Course = coast(Coast) | flight(Flight)
+type Course = coast(Coast) | flight(Flight) | spin(Spin)
 
 fn Course.seconds(self) -> F64 {
   match self {
     :coast(coast) => coast.seconds
     :flight(flight) => flight.seconds
+    :spin(_) => F64.infinity()
   }
 }
 
@@ -70,6 +73,7 @@ fn Course.view_after(self, limits: Limits, seconds: F64) -> View {
   match self {
     :coast(coast) => coast.view_after(limits, seconds)
     :flight(flight) => flight.view_after(limits, seconds)
+    :spin(spin) => spin.view_after(seconds)
   }
 }
 
@@ -77,16 +81,18 @@ fn Course.resumed(self, limits: Limits, seconds: F64, view: View) -> Course {
   match self {
     :coast(coast) => :coast(coast.resumed(limits, seconds, view))
     :flight(flight) => :flight(flight.resumed(limits, seconds, view))
+    :spin(spin) => :spin(spin.resumed(seconds, view))
   }
 }
 
-// Whether a motion is as far on as another, ends when it does, and flies to the same view.
+// Whether a motion is as far on as another, ends when it does, and has the same goal or rate.
 spec fn Motion.carries_on(self, other: Motion) -> Bool {
   (@started, @elapsed) == (other.started, other.elapsed)
     and identical(@course.seconds(), other.course.seconds())
     and match other.course {
       :coast(_) => @course is :coast(_)
       :flight(first) => @course is :flight(second) and identical(second.to, first.to)
+      :spin(first) => @course is :spin(second) and second.rate == first.rate
     }
 }
 
@@ -324,6 +330,14 @@ export fn Globe.fly_to_view(edit self, view: View, now: Duration, duration: Span
   @motion = Motion { course: :flight(flight), started: now }
 }
 
+// Turns the view about the poles, from where it was last seen, until something ends that as it
+// would a coast. Any pointers that are down lose their hold. A rate of 0 is the same as `stop`.
+export fn Globe.spin(edit self, rate: SpinRate, now: Duration) {
+  @stop()
+  if rate == 0.0 { return }
+  @motion = Motion { course: :spin(Spin { from: @view(), rate }), started: now }
+}
+
 // Stops any movement where it was last seen. Any pointers that are down lose their hold.
 export fn Globe.stop(edit self) {
   claim identical(@view(), (old self).view()) and not @is_moving() and @gesture.is_idle()
@@ -342,7 +356,7 @@ export fn Globe.jump_to(edit self, view: View) {
 }
 
 // Passing the same size again changes nothing, so it's fine to call this on every frame. With
-// bounds, a view that no longer fits is mended, and a coast or a flight carries on from there.
+// bounds, a view that no longer fits is mended, and any movement carries on from there.
 export fn Globe.resize(edit self, viewport: Viewport) {
   claim @camera.viewport == viewport
   claim if @options().bounds is none or viewport == old @camera.viewport {
