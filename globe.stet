@@ -73,7 +73,7 @@ fn Course.view_after(self, limits: Limits, seconds: F64) -> View {
   match self {
     :coast(coast) => coast.view_after(limits, seconds)
     :flight(flight) => flight.view_after(limits, seconds)
-    :spin(spin) => spin.view_after(seconds)
+    :spin(spin) => spin.view_after(limits, seconds)
   }
 }
 
@@ -332,6 +332,7 @@ export fn Globe.fly_to_view(edit self, view: View, now: Duration, duration: Span
 
 // Turns the view about the poles, from where it was last seen, until something ends that as it
 // would a coast. Any pointers that are down lose their hold. A rate of 0 is the same as `stop`.
+// At a photograph's side it waits, and still counts as moving.
 export fn Globe.spin(edit self, rate: SpinRate, now: Duration) {
   @stop()
   if rate == 0.0 { return }

@@ -107,6 +107,15 @@ pub fn Limits.latitudes(self, zoom: Zoom) -> (Latitude, Latitude) {
   (lowest.clamp(-90.0, top), top)
 }
 
+// Returns the longitude of a view's middle after a spin, which stops at a photograph's sides.
+pub fn Limits.spun(self, center: Place, zoom: Zoom, spin: F64) -> F64 {
+  if @leeway(center.latitude, zoom) is some(leeway) {
+    leeway.spun(center.longitude, spin)
+  } else {
+    sphere.wrapped(center.longitude + spin)
+  }
+}
+
 // Returns none if any longitude is allowed.
 pub fn Limits.leeway(self, latitude: F64, zoom: Zoom) -> Leeway? {
   (try @options.bounds).leeway(reach_of(@viewport, zoom), latitude)

@@ -1,7 +1,8 @@
 // Turns the view about the poles at a steady rate, with no end of its own.
 
 import ./camera { View }
-import ./sphere { Place, wrapped }
+import ./limits { Limits }
+import ./sphere { Place }
 
 // In degrees per second. A positive rate raises the longitude of the view's middle.
 pub type SpinRate = F64 where -720.0 <= it <= 720.0, "must be from -720 to 720 degrees a second"
@@ -14,9 +15,9 @@ pub data Spin {
 }
 
 // This works from the start each time, so the frame rate makes no difference, and rounding doesn't
-// build up over months.
-pub fn Spin.view_after(self, seconds: F64) -> View {
-  longitude = wrapped(@from.center.longitude + @rate * (seconds - @done))
+// build up over months. It can't cross the gap between a photograph's sides, so it waits at one.
+pub fn Spin.view_after(self, limits: Limits, seconds: F64) -> View {
+  longitude = limits.spun(@from.center, @from.zoom, @rate * (seconds - @done))
   View { ..@from, center: Place { ..@from.center, longitude } }
 }
 

@@ -37,12 +37,7 @@ pub fn turned(view: View, limits: Limits, turn: Offset) -> View {
   claim result.heading == view.heading and result.zoom == view.zoom
 
   latitude = limits.limit_latitude(view.center.latitude + turn.y, view.zoom)
-  longitude = if limits.leeway(latitude, view.zoom) is some(leeway) {
-    leeway.spun(view.center.longitude, turn.x)
-  } else {
-    wrapped(view.center.longitude + turn.x)
-  }
-
+  longitude = limits.spun(Place { ..view.center, latitude }, view.zoom, turn.x)
   View { ..view, center: Place { latitude, longitude } }
 }
 

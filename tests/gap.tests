@@ -1,8 +1,8 @@
-// Coasts and flights in a photograph, which follow its edges and never cross the gap between them.
+// Coasts, flights and spins in a photograph, which never cross the gap between its sides.
 
 import globe { Bounds, Globe, Options, View }
 import random
-import ../src/helpers { place }
+import ../src/helpers { between, place }
 import ./hand { swipe, turn_between }
 import ./photograph { Print, any_print, at, degrees_apart, panorama, set_off, shows, spin_in }
 import ./photograph { sweep, view_of }
@@ -120,5 +120,51 @@ test "a flight keeps to its arc wherever that fits" (seed: u32) {
   for frame in 1..=30 {
     landed.jump_to(unbounded.advance(50ms * frame))
     expect turn_between(earth.advance(50ms * frame), landed.view()) < 1e-6
+  }
+}
+
+test "a spin waits at a side, however far apart the frames are" {
+  way = each(1.0, -1.0)
+  var earth = panorama(wide, view_of(0.0, 130.0 * way, 3.0))
+  earth.spin(10.0 * way, 0s)
+  expect earth.advance(1s) == view_of(0.0, 140.0 * way, 3.0)
+  if each(false, true) {
+    for ms in 1016..9000 by 16 {
+      expect 140.0 < earth.advance(1ms * ms).center.longitude * way < 146.05
+    }
+  }
+
+  // By each of these times, it would be back inside the photograph if it had gone on.
+  _ = earth.advance(each(10s, 36s, 400 * 24h))
+  expect shows(earth, 0.0, 146.04 * way, 3.0) and earth.is_moving()
+
+  earth.spin(-10.0 * way, 400 * 24h)
+  _ = earth.advance(400 * 24h + 1s)
+  expect shows(earth, 0.0, 136.04 * way, 3.0)
+}
+
+test "a spin keeps its rate until the picture touches a side, and never goes past" (seed: u32) {
+  var rng = random.new(seed), now = 0s
+  print = any_print(edit rng)
+  var earth = print.any_globe(edit rng)
+  (start, rate) = (earth.view(), 720.0 * 10.0.pow(between(edit rng, -3.0, 0.0)) * each(1.0, -1.0))
+  earth.spin(rate, now)
+  unseen = copy earth
+  for frame in 0..30 {
+    now += 1us * rng.between(1, 2.pow(frame + 1))
+    view = earth.advance(now)
+    expect print.fits(view) and earth.is_moving()
+    expect view == view_of(start.center.latitude, view.center.longitude, start.zoom)
+
+    var choppy = copy unseen
+    expect choppy.advance(now) == view
+
+    (turn, wanted) = (spin_in(print, start, view), rate * now.float_seconds())
+    if not print.has_sides() {
+      expect hand.centered(turn - wanted).abs() < 1e-6
+    } else if not turn.is_near(wanted, 1e-9) {
+      further = view_of(view.center.latitude, view.center.longitude + 0.01 * rate.sign(), view.zoom)
+      expect -1e-9 < turn * rate.sign() < wanted.abs() and not print.fits(further)
+    }
   }
 }

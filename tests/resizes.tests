@@ -1,8 +1,8 @@
-// A resize moves a photograph's edges under a coast or a flight.
+// A resize moves a photograph's edges under a coast, a flight or a spin.
 
-import globe { Globe, Viewport }
+import globe { Bounds, Globe, Viewport }
 import random
-import ../src/helpers { place, screen }
+import ../src/helpers { between, place, screen }
 import ./hand { swipe }
 import ./photograph { Print, any_print, any_viewport, at, degrees_apart, panorama, set_off, shows }
 import ./photograph { sweep, view_of }
@@ -85,5 +85,45 @@ test "after any resize, a motion carries on from the screen, inside, and ends on
   if goal is some(end) {
     expect not earth.is_moving()
     expect earth.view() == Globe(print.viewport, earth.options(), end).view()
+  }
+}
+
+test "a spin that has waited at a side for months goes on from there when a resize makes room" {
+  var earth = panorama(sweep, view_of(0.0, 0.0, 2.0))
+  earth.spin(5.0, 0s)
+  later = 400 * 24h
+  expect earth.advance(later).center.longitude.is_near(66.31, 0.005)
+  earth.resize(Viewport { width: 600.0, height: 600.0 })
+  _ = earth.advance(later + 1s)
+  expect shows(earth, 0.0, 71.31, 2.0)
+  _ = earth.advance(later + 9s)
+  expect shows(earth, 0.0, 73.43, 2.0) and earth.is_moving()
+}
+
+test "with no sides, a spin keeps time through a resize, and keeps the view that it mended" {
+  ring = Bounds { ..sweep, west: -180.0, east: 180.0 }
+  var earth = panorama(ring, view_of(3.0, 0.0, 2.0))
+  earth.spin(10.0, 0s)
+  _ = earth.advance(each(0s, 1s, 19s))
+  earth.resize(phone)
+  earth.resize(screen)
+  _ = earth.advance(20s)
+  expect shows(earth, 0.0, -160.0, 3.748) and earth.is_moving()
+}
+
+test "after any resize, a spin goes on as a new one from the screen would" (seed: u32) {
+  var rng = random.new(seed), print = any_print(edit rng), earth = print.any_globe(edit rng)
+  rate = between(edit rng, 1.0, 200.0) * each(1.0, -1.0)
+  earth.spin(rate, 0s)
+  for frame in 0..15 {
+    print.viewport = if rng.chance(0.2) { hidden } else { any_viewport(edit rng) }
+    earth.resize(print.viewport)
+    var fresh = Globe(print.viewport, earth.options(), earth.view())
+    fresh.spin(rate, 100ms * frame)
+    for now in [100ms * frame + 1us, 100ms * (frame + 1)] {
+      (view, expected) = (earth.advance(now), fresh.advance(now))
+      expect print.fits(view) and earth.is_moving()
+      expect degrees_apart(print, view, expected) < 1e-9 and view.zoom == expected.zoom
+    }
   }
 }
