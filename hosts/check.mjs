@@ -28,6 +28,17 @@ assert.throws(() => earth.zoomAt({ x: 0, y: 0 }, 0), InvalidArgument);
 assert.throws(() => earth.setOptions({ minZoom: 3, maxZoom: 2 }), InvalidArgument);
 assert.deepEqual(earth.view().center, suva);
 
+// A spin runs for months, and a bad rate doesn't disturb it.
+const lobby = new Globe({ width: 800, height: 600 });
+lobby.spin(6, 0.25);
+for (const rate of [721, -721, NaN, Infinity]) {
+  assert.throws(() => lobby.spin(rate, 1000), InvalidArgument);
+}
+assert.deepEqual(lobby.advance(400 * 86_400_000 + 5000.25).center, { latitude: 0, longitude: 30 });
+assert.ok(lobby.isMoving());
+lobby.spin(0, 0);
+assert.ok(!lobby.isMoving());
+
 // A panorama stays inside its photograph.
 const bounds = { south: -40, north: 40, west: 150, east: -150 };
 const options = { lens: "rectilinear", isMirrored: true, bounds };

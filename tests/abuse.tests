@@ -1,6 +1,6 @@
 // Makes every call in any order, with the most extreme values that the types allow.
 
-import globe { Bounds, Globe, Options, Place, Point, Span, View, Viewport }
+import globe { Bounds, Globe, Options, Place, Point, Span, SpinRate, View, Viewport }
 import random { Rng }
 import ../src/helpers { between }
 import ./hand { turn_between }
@@ -16,6 +16,7 @@ type Call =
   | cancel(Finger)
   | wheel(Point, Factor)
   | fly(View, Span)
+  | spin(SpinRate)
   | jump(View)
   | resize(Viewport)
   | configure(Options)
@@ -31,6 +32,7 @@ fn make(edit earth: Globe, edit now: Duration, call: Call) {
     :cancel(id) => earth.pointer_cancel(id, now)
     :wheel(point, factor) => earth.zoom_at(point, factor)
     :fly(view, duration) => earth.fly_to_view(view, now, duration)
+    :spin(rate) => earth.spin(rate, now)
     :jump(view) => earth.jump_to(view)
     :resize(viewport) => earth.resize(viewport)
     :configure(options) => earth.set_options(options)

@@ -179,3 +179,10 @@ test "what leaves a coast running leaves a spin running" {
 
   expect earth.is_moving() and draws(edit earth, 9s, 0.0, 90.0)
 }
+
+test "the fastest spin lasts from the earliest time that there is to the latest" {
+  forever = Duration.from_seconds(Int.max_value())
+  var earth = Globe(screen, view: view_of(45.0, 10.0, 1.0))
+  earth.spin(each(720.0, -720.0), -forever)
+  expect earth.advance(forever).center.latitude == 45.0 and earth.is_moving()
+}
