@@ -70,6 +70,10 @@ fn Course.seconds_run(self, elapsed: Duration) -> F64 {
 }
 
 fn Course.view_after(self, limits: Limits, seconds: F64) -> View {
+  claim if self is :spin(spin) and limits.allows(spin.from) {
+    limits.allows(result) and result.is_spun_from(spin.from)
+  }
+
   match self {
     :coast(coast) => coast.view_after(limits, seconds)
     :flight(flight) => flight.view_after(limits, seconds)
@@ -109,6 +113,11 @@ pub type Globe {
 
   // A hand and a motion never both steer.
   claim @motion is none or @gesture.is_idle()
+
+  // A spin is always on the parallel of the view on screen, with its heading and its zoom.
+  claim if @motion is some(Motion { course: :spin(spin), .. }) {
+    @limits.allows(spin.from) and spin.from.is_spun_from(@camera.view)
+  }
 
   // A wheel that carried on with its place after the picture had changed would turn back to it.
   claim every pub method except [zoom_at] { @lag is none or @camera.is_same(old @camera) }
@@ -237,11 +246,21 @@ internal fn Globe.is_flying(self) -> Bool {
   @motion is some(Motion { course: :flight(_), .. })
 }
 
+internal spec fn Globe.is_spinning(self) -> Bool {
+  @motion is some(Motion { course: :spin(_), .. })
+}
+
 // Moves the view on to a time, and returns it. Call this before drawing each frame. Going back in
 // time doesn't move the view back.
 export fn Globe.advance(edit self, now: Duration) -> View {
   claim identical(result, @view())
   claim if not (old self).is_moving() { identical(result, (old self).view()) and not @is_moving() }
+
+  // No time ends a spin, and it changes nothing but the longitude.
+  claim if (old self).is_spinning() { @is_spinning() and result.is_spun_from((old self).view()) }
+  claim if old @motion is some(Motion { course: :spin(spin), started, elapsed }) {
+    now - started <= elapsed or result == spin.view_after(@limits, (now - started).float_seconds())
+  }
 
   // The view depends on the time since the motion began, and not on the frames in between.
   claim identical(@limits, old @limits)
@@ -292,9 +311,9 @@ export fn Globe.zoom_at(edit self, point: Point, factor: F64) {
 
   zoom = @limits.limit_zoom(@camera.view.zoom * factor)
   (view, lag) = wheel.zoomed(@camera, @limits, @lag, @camera.offset_of(point), zoom)
+  @motion = none
   @show(view)
   @lag = lag
-  @motion = none
   @gesture.regrip()
 }
 
@@ -334,6 +353,16 @@ export fn Globe.fly_to_view(edit self, view: View, now: Duration, duration: Span
 // would a coast. Any pointers that are down lose their hold. A rate of 0 is the same as `stop`.
 // At a photograph's side it waits, and still counts as moving.
 export fn Globe.spin(edit self, rate: SpinRate, now: Duration) {
+  claim identical(@view(), (old self).view()) and @gesture.is_idle()
+  claim identical(@limits, old @limits)
+  claim if rate == 0.0 {
+    not @is_moving()
+  } else {
+    @motion is some(Motion { course: :spin(spin), started, elapsed })
+      and (started, elapsed) == (now, 0s)
+      and identical(spin, Spin { from: @view(), rate })
+  }
+
   @stop()
   if rate == 0.0 { return }
   @motion = Motion { course: :spin(Spin { from: @view(), rate }), started: now }
@@ -409,6 +438,8 @@ export fn Globe.set_options(edit self, options: Options) {
 internal fn Globe.limit(self, view: View) -> View { @limits.limit(view) }
 
 fn Globe.show(edit self, view: View) {
+  proved require if @is_spinning() { @limits.allows(view) and view.is_spun_from(@camera.view) }
+
   allowed = @limits.limit(view)
   if allowed != @camera.view { @lag = none }
   @camera = @camera.showing(allowed)

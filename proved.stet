@@ -1,10 +1,11 @@
 // Rules that compare several calls. Each function makes the calls, and returns whether the rule
 // held, so its claim proves the rule for any globe.
 
-import ./globe { Globe, Place, Span, View }
+import ./globe { Globe, Place, Span, SpinRate, View }
+import ./src/sphere { wrapped }
 
-// Drawing one more frame on the way makes no difference to a coast or a flight. So by repeating
-// this, neither does the frame rate.
+// Drawing one more frame on the way makes no difference to a coast, a flight or a spin. So by
+// repeating this, neither does the frame rate.
 pub fn an_extra_frame_changes_nothing(earth: Globe, early: Duration, late: Duration) -> Bool {
   require early <= late
 
@@ -93,4 +94,41 @@ pub fn a_second_place_keeps_the_first_view(
   prove not earth.is_moving()
   prove view == goal
   view == goal and not earth.is_moving()
+}
+
+// Whatever came before, a spin is still going at any later time, and has changed nothing but the
+// longitude. Without bounds, it has raised that by its rate for each second.
+pub fn a_spin_keeps_its_rate(
+  take earth: Globe,
+  rate: SpinRate,
+  start: Duration,
+  now: Duration,
+) -> Bool {
+  require rate != 0.0 and now > start
+
+  claim result
+
+  first = earth.view()
+  earth.spin(rate, start)
+  prove now - start > 0s
+  view = earth.advance(now)
+  seconds = (now - start).float_seconds()
+  prove identical(seconds - 0.0, seconds)
+  longitude = wrapped(first.center.longitude + rate * seconds)
+  prove earth.is_moving()
+  prove if earth.options().bounds is none { view.center.longitude == longitude }
+  earth.is_moving()
+    and (view.center.latitude, view.heading, view.zoom)
+      == (first.center.latitude, first.heading, first.zoom)
+    and (earth.options().bounds is not none or view.center.longitude == longitude)
+}
+
+// Nothing that a caller does later can tell a rate of 0 from a stop.
+pub fn a_spin_of_nothing_is_a_stop(earth: Globe, now: Duration) -> (Globe, Globe) {
+  claim identical(result.0, result.1)
+
+  var spun = copy earth, stopped = copy earth
+  spun.spin(0.0, now)
+  stopped.stop()
+  (spun, stopped)
 }

@@ -30,6 +30,11 @@ pub data View {
   zoom: Zoom = 1.0,
 }
 
+// Whether two views differ in nothing but their longitude.
+pub spec fn View.is_spun_from(self, other: View) -> Bool {
+  @center.latitude == other.center.latitude and @heading == other.heading and @zoom == other.zoom
+}
+
 // Where a place is drawn. A visible place may still be outside the viewport.
 pub type Sighting = visible(Point) | hidden
 
