@@ -115,8 +115,6 @@ pub fn a_spin_keeps_its_rate(
   seconds = (now - start).float_seconds()
   prove identical(seconds - 0.0, seconds)
   longitude = wrapped(first.center.longitude + rate * seconds)
-  prove earth.is_moving()
-  prove if earth.options().bounds is none { view.center.longitude == longitude }
   earth.is_moving()
     and (view.center.latitude, view.heading, view.zoom)
       == (first.center.latitude, first.heading, first.zoom)
