@@ -72,5 +72,6 @@
 - After a resize, a coast or a flight carries on from the view on screen. A coast keeps that zoom. A
   flight still ends on time, at the goal that it set off for, mended for the viewport it has then.
 - A spin carries on from the view on screen too, as of the last frame, and keeps that latitude and
-  zoom. If it was waiting at a side and the resize makes room, it goes on at its full rate.
+  zoom. If it was waiting at a side and the resize makes room, it goes on at its full rate from
+  that frame. A resize has no time, so only a jump could keep rule 11 there, and rule 5 wins.
 - A least zoom that is above the maximum gives way to the maximum while the viewer is hidden.

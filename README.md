@@ -2,7 +2,8 @@
 
 Turns drags and pinches into views of a sphere, for globes, star charts and panoramic photographs.
 You pass in the viewport, pointer events and the time. It keeps the grabbed place under the pointer,
-eases over the rim, coasts after a throw and flies between places. You do the drawing.
+eases over the rim, coasts after a throw, flies between places and can spin by itself. You do the
+drawing.
 
 ## Using it
 Add it with `stet add PATH/TO/globe local/globe`, and then:
@@ -25,6 +26,9 @@ fn main() {
   earth.fly_to(suva, 3s)
   _ = earth.advance(5s)
   if earth.to_screen(suva) is :visible(point) { Console.print(point.x.to_fixed(1)) }  // 400.0
+
+  earth.spin(-6.0, 5s)
+  Console.print(earth.advance(15s).center.longitude.to_fixed(1))  // 118.4, and still turning
 }
 ```
 
@@ -36,8 +40,9 @@ Stet and an `InvalidArgument` in JavaScript.
 |-|-|
 | `pointer_down`, `pointer_move`, `pointer_up`, `pointer_cancel` | One pointer drags, and two pinch. |
 | `zoom_at(point, factor)` | Zooms about a point, as a wheel does. |
-| `advance(now)`, `is_moving()` | Moves a coast or a flight on. Call it before drawing each frame. |
+| `advance(now)`, `is_moving()` | Moves a coast, a flight or a spin on. Call it before drawing each frame. |
 | `fly_to(place, now)`, `fly_to_view(view, now)` | Flies along the shorter arc, in 1.5s unless you give a duration. `fly_to` keeps the zoom and the heading, or those that a flight under way is bound for. |
+| `spin(rate, now)` | Turns the view about the poles until something ends that. The rate is from -720 to 720 degrees a second, and 0 is the same as `stop`. |
 | `jump_to(view)`, `stop()`, `resize(viewport)`, `set_options(options)` | Take effect at once. |
 | `view()` | Returns the center, the heading and the zoom. |
 | `least_zoom()` | Returns the lowest zoom that is allowed, for a zoom slider. Without bounds, that's the minimum zoom. |
@@ -57,6 +62,15 @@ latitude, and the length of a coast.
 | A panorama, with longitude growing to the right | `Options { lens: :rectilinear, is_mirrored: true }` |
 | One that doesn't cover the sphere | The same, with `bounds: Bounds { south: -30.0, north: 30.0, west: -100.0, east: 100.0 }` |
 
+### Spinning by itself
+`spin` turns a globe or a panorama until someone takes hold of it, for months if need be. A positive
+rate raises the longitude of the view's middle, on every lens, mirrored or not. The latitude, the
+heading and the zoom stay as they are.
+
+It sets off at its full rate from the view on screen, ends any other movement, and drops the
+pointers that are down. A press, a wheel, a flight, a jump, `stop` or different options end it where
+it was last seen, and it doesn't start again by itself. A resize leaves it running.
+
 ### A panorama's bounds
 `bounds` gives a photograph's edges, and keeps the whole picture inside them, corners included. The
 photograph runs eastward from west to east, and may cross the seam. If those are the same meridian,
@@ -74,6 +88,8 @@ rectilinear, north is up, and the latitude limits are -90 and 90.
   is back. Zooming out goes on down to the least zoom, and the edge pushes the view inward.
 - **A flight** follows the edge where its arc doesn't fit. If the shorter arc crosses the gap
   between the sides, it goes the other way around, in the same time. No gesture crosses that gap.
+- **A spin** only goes round and round if there are no sides. Otherwise it waits at the side that it
+  comes to, where it still counts as moving, and goes on if a resize makes room.
 - **In a viewport with no width or no height,** only the middle of the view has to be inside, so
   hiding a viewer doesn't disturb it.
 
@@ -94,6 +110,8 @@ canvas.onpointerdown = (e) => {
 canvas.onpointermove = (e) => earth.pointerMove(e.pointerId, at(e), e.timeStamp);
 canvas.onpointerup = (e) => earth.pointerUp(e.pointerId, e.timeStamp);
 canvas.onpointercancel = (e) => earth.pointerCancel(e.pointerId, e.timeStamp);
+
+earth.spin(6, performance.now()); // One turn a minute, until someone takes hold of it.
 
 requestAnimationFrame(function frame(now) {
   draw(earth.advance(now)); // Your own drawing.
@@ -160,6 +178,8 @@ doesn't count as going around, so a place that left on the near side comes back 
   pulls back on its way, and is pushed inward too.
 - **A flight takes the time that it's given, at any zoom.** At zoom 1000, the default 1.5s can spin
   past a pole at 20 degrees a frame, or pass 600 pixels a frame. Give it longer if that's too fast.
+- **A resize has no time of its own,** so it counts as of the last frame. If it moves a photograph's
+  side that a spin is up against, the spin goes on from that frame, and so depends on when that was.
 
 ## What's proved
 Each of these holds for any call that returns, whatever came before it.
@@ -179,17 +199,22 @@ Each of these holds for any call that returns, whatever came before it.
   answers. The trigonometry that finds the angle, and where a visible place is drawn, are only
   tested.
 - **Pointers.** Pressing, lifting or canceling a pointer doesn't move the view. A pointer is down
-  after its press, and isn't after a lift, a cancel, a jump or `stop`. Moving one that isn't down
-  changes nothing. Nothing coasts or flies while a pointer has a hold. That a move follows the
-  pointer is only tested.
-- **Interruptions.** A press, a wheel, a jump, `stop` or different options end a coast or a flight.
-  A resize, a lift or a cancel leaves it as it was, except that with bounds a resize only keeps its
-  timing and its goal. That it then carries on from the view on screen is only tested. Any call but
-  a pointer's move that changes the picture lets go of the grabbed place. That the pointer then
-  takes hold afresh is only tested.
-- **Time.** An extra frame makes no difference to where a coast or a flight is later, or to when it
-  ends, so the frame rate doesn't either. An earlier time doesn't move the view back, and a globe at
-  rest stays put. That a coast slows down, and how soon it stops, are only tested.
+  after its press, and isn't after a lift, a cancel, a jump, a spin or `stop`. Moving one that isn't
+  down changes nothing. Nothing coasts, flies or spins while a pointer has a hold. That a move
+  follows the pointer is only tested.
+- **Interruptions.** A press, a wheel, a jump, `stop` or different options end a coast, a flight or
+  a spin. A resize, a lift or a cancel leaves it as it was, except that with bounds a resize only
+  keeps its timing, and its goal or its rate. That it then carries on from the view on screen is
+  only tested. Any call but a pointer's move that changes the picture lets go of the grabbed place.
+  That the pointer then takes hold afresh is only tested.
+- **Time.** An extra frame makes no difference to where a coast, a flight or a spin is at the next
+  frame, or to when it ends, so the frame rate doesn't either. An earlier time doesn't move the view
+  back, and a globe at rest stays put. That a coast slows down, and how soon it stops, are only
+  tested.
+- **Spins.** A spin starts from the view on screen, and no frame ends it or changes the latitude,
+  the heading or the zoom. Without bounds, the longitude is the first one plus the rate times the
+  time since, wrapped. A rate of 0 does exactly what `stop` does. The wrapping itself, the rounding
+  after months, and the longitude within bounds are only tested.
 - **Flights.** When its time is up, a flight has stopped exactly on its view, if the options and any
   bounds allow that view. One to a place ends with the zoom and the heading that it began with, or,
   if it interrupts another flight, with those that the other was bound for. Bounds may mend that
@@ -220,6 +245,7 @@ These run on generated input, with every lens that the rule applies to, as well 
 | Bounds | A view is judged by points across its viewport, with a model that shares no code with the package. Every view fits, after any calls. One that fits is kept, any other changes as little as it must, and none fits below the least zoom. | bounds.tests, abuse.tests |
 | At an edge | A drag holds its place wherever a view that fits allows, waits, slides within the gain, and is undone by going back. A zoom only exceeds its limit by the push. | edges.tests, pushes.tests |
 | The gap | A coast or a flight stays inside and doesn't jump, even after a resize. A flight keeps to its arc wherever that fits. | gap.tests, resizes.tests |
+| A spin | For months, it's within a tenth of a microsecond of the turn that whole numbers give. In a photograph it keeps its rate until the picture touches a side, and waits there. After a resize it goes on from the screen. | spin.tests, gap.tests, resizes.tests |
 | The seam | A gesture or a flight across it is the same as one half a turn away, and a flight keeps to the shorter arc. | seam.tests, flight.tests |
 
 The move-by-move test of the grip stops two pixels inside the rim. It leaves out a gesture that has
