@@ -179,20 +179,21 @@ doesn't count as going around, so a place that left on the near side comes back 
 - **A flight takes the time that it's given, at any zoom.** At zoom 1000, the default 1.5s can spin
   past a pole at 20 degrees a frame, or pass 600 pixels a frame. Give it longer if that's too fast.
 - **A resize has no time of its own,** so it counts as of the last frame. If it moves a photograph's
-  side that a spin is up against, the spin goes on from that frame, and so depends on when that was.
+  edge that a coast, a flight or a spin is up against, that goes on from the last frame, and so
+  depends on when that was.
 
 ## What's proved
-Each of these holds for any call that returns, whatever came before it.
+Each of these holds for any call that returns, whatever came before it. Two of the main rules are
+only tested: that the grabbed place stays under the pointer, and that the view never jumps.
 
-- **Limits.** The zoom is within its limits. With north up, the heading is 0 and the latitude is
-  within its limits, so the view is never upside down or beyond a pole. That it doesn't whirl around
-  a pole, or swing from one to the other, is only tested.
-- **Bounds.** Every view has a zoom from the least zoom up to the maximum, or just the least zoom if
-  that's higher. Its latitude and longitude are in the ranges that the code works out for that zoom
-  and the present viewport and options, and a jump to any view in those ranges shows just that. That
-  the ranges are exactly the views that fit, and the least zoom the lowest, rests on trigonometry
-  that is only tested. So are how a view is mended, sliding along an edge, and keeping out of the
-  gap.
+- **Limits.** Without bounds, the zoom is within its limits. With north up, the heading is 0 and the
+  latitude is within its limits, so the view is never upside down or beyond a pole. That it doesn't
+  whirl around a pole, or swing from one to the other, is only tested.
+- **Bounds.** The zoom is from the least zoom up to the maximum, or just the least zoom if that's
+  higher. The latitude and the longitude stay in the ranges that the code works out for the present
+  zoom, viewport and options, and you can jump to any view in those ranges. That the ranges keep the
+  picture inside the photograph, and leave out no view that fits, is only tested. So are the least
+  zoom's value, how a view is mended, sliding along an edge, and keeping out of the gap.
 - **Hidden places.** Given a place's angle from the middle of the view, it's hidden when the globe
   is in the way, or it's behind the camera, or straight behind on a chart. Otherwise it's visible,
   to within rounding. That goes by the present view and lens, and `all_to_screen` gives the same
@@ -200,31 +201,31 @@ Each of these holds for any call that returns, whatever came before it.
   tested.
 - **Pointers.** Pressing, lifting or canceling a pointer doesn't move the view. A pointer is down
   after its press, and isn't after a lift, a cancel, a jump, a spin or `stop`. Moving one that isn't
-  down changes nothing. Nothing coasts, flies or spins while a pointer has a hold. That a move
-  follows the pointer is only tested.
+  down changes nothing. Nothing coasts, flies or spins while a pointer is down. If anything but a
+  pointer's move changes the picture, the grabbed place is let go. That the pointer then takes hold
+  afresh is only tested.
 - **Interruptions.** A press, a wheel, a jump, `stop` or different options end a coast, a flight or
-  a spin. A resize, a lift or a cancel leaves it as it was, except that with bounds a resize only
-  keeps its timing, and its goal or its rate. That it then carries on from the view on screen is
-  only tested. Any call but a pointer's move that changes the picture lets go of the grabbed place.
-  That the pointer then takes hold afresh is only tested.
-- **Time.** An extra frame makes no difference to where a coast, a flight or a spin is at the next
-  frame, or to when it ends, so the frame rate doesn't either. An earlier time doesn't move the view
-  back, and a globe at rest stays put. That a coast slows down, and how soon it stops, are only
-  tested.
+  a spin. A lift or a cancel leaves it as it was, and so does a resize without bounds. After a
+  resize with bounds, it still ends at the same time, a flight has the same goal, and a spin has the
+  same rate. That it carries on from the view on screen is only tested.
+- **Time.** Left to itself, a coast, a flight or a spin shows the same view at the same time, and
+  ends at the same time, at any frame rate. A call that interrupts it works from the last frame, as
+  does a resize with bounds, so what follows those can depend on the frame rate. An earlier time
+  doesn't move the view back, and a globe at rest stays put. That a coast slows down, and how soon
+  it stops, are only tested.
 - **Spins.** A spin starts from the view on screen, and no frame ends it or changes the latitude,
-  the heading or the zoom. Without bounds, the longitude is the first one plus the rate times the
-  time since, wrapped. A rate of 0 does exactly what `stop` does. The wrapping itself, the rounding
-  after months, and the longitude within bounds are only tested.
+  the heading or the zoom. Without bounds, the longitude changes by the rate for each second. A rate
+  of 0 does exactly what `stop` does. Wrapping the longitude at the seam, rounding after months, and
+  keeping the rate on a photograph are only tested.
 - **Flights.** When its time is up, a flight has stopped exactly on its view, if the options and any
   bounds allow that view. One to a place ends with the zoom and the heading that it began with, or,
   if it interrupts another flight, with those that the other was bound for. Bounds may mend that
   view too. The way that it takes there is only tested.
-- **The wheel.** With north up, a zoom turns the view by at most 15 degrees for each factor of 1.1
-  that the zoom limits let through, or else by just the push of a photograph's edge. That only a
-  zoom out is pushed is only tested. The code measures each turn to keep to that, and the
-  trigonometry of that measure is only tested. A press, or any call but a zoom that changes the
-  picture, ends the wheel's hold on its place. That it turns as far as it may, which zooms carry on
-  with the place, and that the place comes back, are only tested.
+- **The wheel.** With north up, `zoom_at` turns the view by at most 15 degrees for each factor of
+  1.1 that the zoom changes by, unless the whole turn is the push of a photograph's edge. The
+  trigonometry that measures a turn is only tested, and so is that a zoom in is never pushed. The
+  wheel forgets a place that has slipped after a press, or once anything but the wheel changes the
+  picture. That it turns as far as it may, and when it brings that place back, are only tested.
 - **The seam.** The turn that is worked out between two of a view's longitudes is at most 180
   degrees, and leads from one to the other. That gestures and flights take it is only tested.
 
