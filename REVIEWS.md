@@ -64,3 +64,80 @@ These are known limits, or follow from the rules as they're written, but could h
   degrees.
 - **A narrow photograph's push is sudden.** From pole to pole and 10 degrees wide, at the top of its
   range, the last notch out to the least zoom tilts the view 21 degrees.
+
+## 2027-01-09, at 6ec412d
+I found two more bugs: a star chart swings from pole to pole, and a free pinch that is retraced
+doesn't have its places again. The code hasn't changed since the review above.
+
+### What I tried
+I looked where that review didn't, mostly by calling the JavaScript build from Node. Apart from what
+follows, this went as README.md and NOTES.md say:
+- Drags and pinches that wander, and come back by the same way or another, on every lens. Some had
+  north free, latitude limits, an eye near the surface, or a photograph with no sides.
+- Straight drags across star charts, at several zooms and sizes of viewport.
+- 14,000 flicks, comparing the coast's direction and speed with the hand's, and 8,000 deep zooms by
+  the wheel.
+- The grip of a drag, a pinch and a wheel at zooms up to 100 million. It was exact.
+- The same 300,000 mixed calls through the JavaScript build, its release and the Wasm build. Every
+  view was the same, digit for digit.
+- A pinch of 400,000 moves, and `all_to_screen` of a million places. The time grows in proportion.
+
+I didn't try a browser, and found nothing new in spins or flights, which I mostly just read.
+
+Each case below has an 800 by 600 viewport and the default options, unless it says otherwise. Views
+are (latitude, longitude).
+
+### Bug 1: a sideways drag swings a star chart from one pole to the other
+The lens is stereographic, with north up. Start at (60, 0) and zoom 0.5. Press in the middle, at
+(400, 300), and move straight right to (700, 300), 10 pixels at a time.
+
+- **The right answer** is that the view reaches the north pole and waits there, as it does with the
+  other three lenses. The place can't go further right than its parallel, and the hand never moves
+  up or down. README.md says that the tilt stops at a pole, and gives swinging from one pole to the
+  other as something that doesn't happen. See also rule 2 in NOTES.md.
+- **What it did.** The view waits on (90, 90) from x = 450 to 550, with the place at (440, 300).
+  Then it tilts through the whole sky: to latitude 56.18 at x = 600, and **-90 at x = 650.** That
+  isn't to keep the grip. It throws the place over the top and off the screen, to (960, 300), and
+  takes it from 110 pixels off the pointer to 310.
+
+It's the same in steps of 1, 5 or 20 pixels, from latitudes 40 to 80, and in a native build. A drag
+that rises 3 pixels in 10 swings 148 degrees. One that sinks 2 pixels in 100 doesn't swing at all.
+
+It happens at zoom 1 too, on an ordinary screen. In a viewport of 1920 by 1080, start at (60, 0),
+press at (960, 540) and move right to (1900, 540). The latitude is 90 at x = 1500, and -90 at 1880.
+The place ends 1,075 pixels from the pointer.
+
+### Bug 2: a pinch on a free globe doesn't have its places again when it comes back
+North isn't held up. Start at (0, 0) and zoom 1. Press pointer 1 at (370, 200) and pointer 2 at
+(610, 200), which are both within 80% of the rim. Bring them together a pixel at a time, 1 and then
+2, to (470, 200) and (510, 200). Then spread them again through the same points, 2 and then 1.
+
+- **The right answer** is that each finger has its place again, within a pixel, at (0, 0) and zoom
+  1. Rule 1 in NOTES.md says so for a pointer that comes back exactly the way it went. README.md
+  lets the places slip at the rim and at a zoom limit, but its only exceptions to coming back are
+  for north up. With north up, this pinch does end on (0, 0) at zoom 1.
+- **What it did.** It ends on (3.18, 0.15), with heading 4.8 and **zoom 1.305. The places are 20 and
+  66 pixels from their fingers.** On the way back the zoom overshoots to 1.58, and then falls while
+  the fingers are still spreading. In steps of 2, 5 or 10 pixels, the miss is 58 to 68.
+
+A pinch that twists can end further off. From the same view, press at (350, 250) and (250, 150).
+Move the first by (-4, -4) and the second by (2, -2), by turns, 50 times each, and then retrace
+that. It ends on (33.88, 6.41) with heading -62.3, and the places are 114 and 82 pixels off.
+
+This is rare. Of 1,475 straight pinches in and back that began within 80% of the rim, 4 missed.
+
+### For the owner to decide
+These are known limits, or aren't ruled out, but could hurt a user.
+- **A loop on a star chart can leave the view stuck on a pole.** From (20, 0) at zoom 1, drag from
+  (310, 300) to (0, 180), to (20, 460) and back to (310, 300), 5 pixels at a time. It ends on
+  (-90, -54.94), with the place 312 pixels off. README.md warns of a place that was taken around the
+  pole, but this one is at latitude 17, and the loop goes around no pole.
+- **A wheel at the side of a star chart loses its star,** even one on the near side of the pole.
+  From (60, 0) at zoom 1, zoom by 1.1 at (760, 360), 25 times. The star ends 394 pixels from the
+  pointer. README.md allows a slip there, but each further notch magnifies it.
+- **Well off the rim, a free globe turns against the hand.** From (0, 0) at zoom 0.5, drag from
+  (400, 300) to (670, 300), and then up 100 pixels. That last stretch moves the middle of the
+  picture 20 pixels down. With north up, it moves 114 pixels up.
+- **In JavaScript, a field that is left out gets its default, and not its present value.** So
+  `setOptions({ maxZoom: 20 })` turns a panorama into a globe with no bounds, and
+  `flyToView({ zoom: 8 }, now)` flies toward (0, 0). README.md doesn't mention that.
