@@ -1,8 +1,9 @@
 // Drags on a star chart with north up, which can reach further than a quarter turn from the middle.
 
-import globe { Globe, Options, Viewport }
-import ../src/helpers { screen }
-import ./hand { grab, line_by, slide }
+import globe { Globe, Options, Place, Point, View, Viewport }
+import random { Rng }
+import ../src/helpers { any_point, between, lenses, screen }
+import ./hand { any_point_on, grab, line_by, slide }
 import ./photograph { at, shows, view_of }
 
 const chart = Options { lens: :stereographic }
@@ -26,4 +27,71 @@ test "a sideways drag waits at the pole, and comes back" {
 
   _ = slide(edit sky, 1, line_by(far, start, 10.0))
   expect shows(sky, 60.0 * north, 0.0, zoom)
+}
+
+// A fifth of these look down on a pole.
+fn any_wide_view(edit rng: Rng) -> View {
+  latitude = between(edit rng, -112.5, 112.5).clamp(-90.0, 90.0)
+  view_of(latitude, between(edit rng, -180.0, 180.0), 2.0.pow(between(edit rng, -1.0, 0.5)))
+}
+
+// Returns the points of a drag to the left or right, and well off the screen.
+fn any_sideways(edit rng: Rng, from: Point) -> List<Point> {
+  end = Point { ..from, x: if rng.chance(0.5) { -400.0 } else { 1200.0 } }
+  line_by(from, end, [3.0, 10.0, 50.0, 2000.0][rng.below(4)])
+}
+
+test "on any lens, a sideways drag never takes the view from one pole to the other" (seed: u32) {
+  var rng = random.new(seed)
+  for _ in 0..10 {
+    options = Options {
+      lens: if rng.chance(0.7) { :stereographic } else { lenses[rng.below(lenses.size)] },
+      is_mirrored: rng.chance(0.5),
+      max_gain: [3.0, 12.0, 1e6][rng.below(3)],
+    }
+
+    var earth = Globe(screen, options, any_wide_view(edit rng))
+    var start = if earth.frame().rim is none {
+      any_point(edit rng)
+    } else {
+      any_point_on(earth, edit rng, 0.99)
+    }
+
+    if rng.chance(0.3) { start.y = 300.0 }
+    _ = grab(edit earth, 1, start)
+    var lowest: F64 = earth.view().center.latitude, highest = lowest
+    for point in any_sideways(edit rng, start) {
+      earth.pointer_move(1, point, 0s)
+      lowest = min(lowest, earth.view().center.latitude)
+      highest = max(highest, earth.view().center.latitude)
+    }
+
+    expect lowest > -60.0 or highest < 60.0
+  }
+}
+
+// Whether a point is further to the left or right than a place's parallel goes.
+fn is_out_of_reach(zoom: F64, held: Place, point: Point) -> Bool {
+  level = Globe(screen, chart, View { zoom })
+  aim = level.place_at(point) else panic("a chart has no rim")
+  aim.direction().y.abs() > held.latitude.to_radians().cos() + 1e-6
+}
+
+// These have so much gain that the view is never still on its way.
+test "while a star is out of reach to one side, moving sideways doesn't tilt the view" (seed: u32) {
+  var rng = random.new(seed)
+  for _ in 0..10 {
+    var sky = Globe(screen, Options { ..chart, max_gain: 1e6 }, any_wide_view(edit rng))
+    var from = any_point(edit rng)
+    held = grab(edit sky, 1, from)
+    for to in any_sideways(edit rng, from) {
+      before = sky.view()
+      sky.pointer_move(1, to, 0s)
+      if [from, to].all(point => is_out_of_reach(before.zoom, held, point)) {
+        expect sky.view().center.latitude.is_near(before.center.latitude, 1e-6)
+      }
+
+      from = to
+    }
+  }
 }
