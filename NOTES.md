@@ -4,11 +4,16 @@
 - What should a spin do on a photograph with sides? It's meant to go round and round, but rules 5
   and 9 forbid that there. For now it waits at the side that it comes to, and still counts as
   moving. It could instead end there, or turn back, which might suit a screen in a lobby.
+- On a star chart, a pointer that goes on through its place's reach comes to points where a view
+  near the other pole could hold the place again. Rule 1 asks for that, and rule 2 forbids it. For
+  now the place is only taken up there if that takes at most 45 degrees of tilt. Is that the right
+  line? It keeps the grip on a star near the equator, and loses it on most others.
 
 ## Rules that must always hold
 1. The place that I grabbed stays under my pointer, wherever the limits allow. When I bring the
    pointer back exactly the way it went, it's there again, with no jump.
-2. With north held up, the view never flips over a pole.
+2. With north held up, the view never flips over a pole, and a sideways drag never swings it from
+   one pole to the other.
 3. A place beyond the horizon is reported as hidden, and any other is where the screen shows it.
 4. Crossing the longitude seam never causes a long spin, and a flight takes the shorter arc, unless
    that crosses the gap between a photograph's sides.

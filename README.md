@@ -134,6 +134,11 @@ A dragged place catches up with the pointer once that is moving within them agai
   rate, or as fast as the sphere rolls at the rim, until it's held within 80% of the rim.
 - **With north up, some points are out of reach.** The tilt stops at a pole or a latitude limit, a
   place can't go further sideways than its parallel does, and it isn't swung across a pole.
+- **On a star chart with north up, a place that goes out of reach is left behind.** The view waits
+  at the latitude that has the place's furthest point level with the pointer, or at a pole, and
+  moving further sideways doesn't change that. The place is held again once the pointer is back, or
+  has gone around the stretch that is out of reach. Beyond that stretch, it's only taken up if that
+  takes at most 45 degrees of tilt, as it does for a star near the equator.
 - **With bounds,** a place is only held where a view that fits can hold it.
 - **With north up, a pixel can only turn the view so far.** `max_gain` sets that. It mostly shows
   for a place very near a pole (25 pixels, in a viewport 600 high), and at the far left and right of
@@ -241,6 +246,7 @@ These run on generated input, with every lens that the rule applies to, as well 
 | The wheel | With north up, a zoom keeps to its limit, turns as far as that allows, and is unchanged within it. A place on the near side of the pole comes back under a shaky pointer. | wheel.tests, and src/wheel.tests |
 | A throw | A coast is no faster than the hand allows, however brief the drag or close the eye. | coast.tests |
 | No flips | On the middle line, nothing spins the view, or tilts it against the hand except to settle at the rim or after it. Elsewhere, a notch of the wheel or a pinch across the pole spins it less than a quarter turn. | flips.tests |
+| No swings | A sideways drag never takes the view from within 30 degrees of one pole to within 30 of the other. On a chart, it doesn't tilt the view while its place is out of reach. | chart.tests |
 | No jumps | What a move does is in proportion to its length, from 0.01 to 100 pixels. A coast and a flight start and end smoothly. | jumps.tests, coast.tests, flight.tests |
 | The picture | Places, the horizon and `frame()` match a model that shares no code with the package. | picture.tests |
 | Bounds | A view is judged by points across its viewport, with a model that shares no code with the package. Every view fits, after any calls. One that fits is kept, any other changes as little as it must, and none fits below the least zoom. | bounds.tests, abuse.tests |
@@ -250,10 +256,11 @@ These run on generated input, with every lens that the rule applies to, as well 
 | The seam | A gesture or a flight across it is the same as one half a turn away, and a flight keeps to the shorter arc. | seam.tests, flight.tests |
 
 The move-by-move test of the grip stops two pixels inside the rim. It leaves out a gesture that has
-turned back, if that's on the very same line or it has left its place's reach. There, the tests only
-bound each move, and check that a drag that retraces its way has its views and its place again. The
-bound is the gain, which is loose at an ordinary speed. Wherever a place nears the widest point of
-its parallel, a move of 10 pixels can turn a globe 25 to 35 degrees, and a chart twice that.
+turned back, if that's on the very same line or it has left its place's reach. It also leaves out a
+chart's place that no tilt of up to 45 degrees would hold. There, the tests only bound each move,
+and check that a drag that retraces its way has its views and its place again. The bound is the
+gain, which is loose at an ordinary speed. Wherever a place nears the widest point of its parallel,
+a move of 10 pixels can turn a globe 25 to 35 degrees, and a chart twice that.
 
 ## What's checked at run time
 Arguments are checked against their types' ranges, and so is every view that is worked out, which

@@ -2,6 +2,7 @@
 
 import vectors { vec2 }
 import ./camera { Camera, View }
+import ./chart { Zone }
 import ./drag { Pull, catch_up_gain }
 import ./lens { Offset }
 import ./limits { Limits }
@@ -18,7 +19,7 @@ pub type Grip {
   slip: Slip = Slip {},
 }
 
-// What is left over from leaving the rim.
+// What is left over from leaving the rim, or the place's reach.
 pub data Slip {
   // Off the rim, the degrees of tilt that a latitude limit has refused. The pointer has to take
   // them back before the view leaves the limit, or the view would be out of step at the rim.
@@ -27,6 +28,8 @@ pub data Slip {
   left_on: Side? = none,
   // Lasts until the place is held well inside the rim, since holding it at the rim can be a lurch.
   is_catching_up: Bool = false,
+  // On a chart, the zone that the place waits in while it can't follow the pointer.
+  left_in: Zone? = none,
 }
 
 // Grabs the place at an offset, unless that's off the rim.
@@ -45,7 +48,11 @@ pub fn Grip.for_drag(camera: Camera, offset: Offset) -> Grip? {
 pub fn Grip.moved(edit self, camera: Camera, limits: Limits, pull: Pull) -> View {
   back = @route.returning(pull.to)
   is_on_sphere = camera.is_on_sphere(pull.to)
-  var view = if is_on_sphere {
+  @slip.left_in = chart.left_in(camera, limits, @place, pull, @slip.left_in)
+  var view = if @slip.left_in is some(zone) {
+    latitude = chart.waiting_latitude(camera, @place, pull, zone)
+    upright.waiting(camera, limits, @place, pull, latitude)
+  } else if is_on_sphere {
     @held(camera, limits, pull, if back is some(way) { way.side } else { none })
   } else {
     @rolled(camera, limits, pull)
@@ -70,7 +77,9 @@ pub fn Grip.moved(edit self, camera: Camera, limits: Limits, pull: Pull) -> View
   }
 
   side = @slip.left_on else upright.side_of(view, @place)
-  is_in_reach = is_on_sphere and upright.is_in_reach(view, limits, @place, pull.to_arc)
+  is_in_reach = is_on_sphere
+    and @slip.left_in is none
+    and upright.is_in_reach(view, limits, @place, pull.to_arc)
   @route.add(Mark { offset: pull.to, view, side }, back is not none, not is_in_reach)
   view
 }

@@ -136,6 +136,23 @@ pub fn holding(camera: Camera, limits: Limits, place: Place, pull: Pull, side: S
   if is_clear { view } else { sliding(camera.view, limits, place, pull, spin, most) }
 }
 
+// Returns the view that tilts toward a latitude, and spins a place as near to the pointer as it can
+// get from there.
+pub fn waiting(camera: Camera, limits: Limits, place: Place, pull: Pull, latitude: F64) -> View {
+  (now, stop) = (stance_in(camera.view, place), limits.limit_latitude(latitude, camera.view.zoom))
+  east = nearest_east(place, direction_along(pull.to_arc), now, stop)
+  most = largest_turn(camera, limits, place, pull)
+  turn = vec2(shorter_turn(east, now.east), latitude - now.latitude)
+  turned(camera.view, limits, turn.max(-most).min(most))
+}
+
+// Returns the tilt that `holding` would hold a place with, or none if that goes over a pole.
+pub fn tilt_to_hold(camera: Camera, limits: Limits, place: Place, arc: Offset) -> F64? {
+  (now, aim) = (stance_in(camera.view, place), direction_along(arc))
+  stance = wanted_stance(camera, limits, place, aim, now, none)
+  if stance.latitude.abs() <= 90.0 + rounding { stance.latitude - now.latitude } else { none }
+}
+
 // Returns the view that keeps a place level with the pointer, when a photograph's side stops a
 // spin. The side slants, so a tilt changes the spin that's left, and that changes the tilt that's
 // needed.
@@ -185,6 +202,22 @@ fn largest_turn(camera: Camera, limits: Limits, place: Place, pull: Pull) -> Off
   (pull.roll().abs() + fade * pull.allowance).map(angle => angle.to_degrees())
 }
 
+// Returns the stance that holds the place on the side that it should be on.
+fn wanted_stance(
+  camera: Camera,
+  limits: Limits,
+  place: Place,
+  aim: Vector,
+  now: Stance,
+  side: Side?,
+) -> Stance {
+  near = stance_on(limits.options.lens, :near, place, aim, now)
+  far = stance_on(limits.options.lens, :far, place, aim, now)
+  (own, other) = if (side else side_at(now.east)) == :far { (far, near) } else { (near, far) }
+  is_easier = other.effort_from(now, place) < own.effort_from(now, place)
+  if side is none and is_easier and other.fits(limits, camera.view, now) { other } else { own }
+}
+
 // Returns how far east of the view's middle the place should be.
 fn wanted_east(
   camera: Camera,
@@ -194,20 +227,21 @@ fn wanted_east(
   now: Stance,
   side: Side?,
 ) -> F64 {
-  near = stance_on(limits.options.lens, :near, place, aim, now)
-  far = stance_on(limits.options.lens, :far, place, aim, now)
-  (own, other) = if (side else side_at(now.east)) == :far { (far, near) } else { (near, far) }
-  is_easier = other.effort_from(now, place) < own.effort_from(now, place)
-  if side is none and is_easier and other.fits(limits, camera.view, now) { return other.east }
-
-  if own.is_within(limits, camera.view.zoom) { return own.east }
+  wanted = wanted_stance(camera, limits, place, aim, now, side)
+  if wanted.is_within(limits, camera.view.zoom) { return wanted.east }
 
   // A place that has rolled over the horizon isn't seen to be past the pole, so it may come around.
-  if side is none and camera.to_screen(place) is :hidden { return near.east }
+  if side is none and camera.to_screen(place) is :hidden {
+    return stance_on(limits.options.lens, :near, place, aim, now).east
+  }
 
-  // The tilt has reached its limit, so the nearest that the place can get is the pointer's
-  // meridian. But following that around a close pass by the pole, or across it, would be a flip.
-  stop = space.direction_from_degrees<F64>(limits.limit_latitude(own.latitude, camera.view.zoom))
+  nearest_east(place, aim, now, limits.limit_latitude(wanted.latitude, camera.view.zoom))
+}
+
+// When the tilt has to stop at a latitude, the nearest that a place can get is the pointer's
+// meridian. But following that around a close pass by the pole, or across it, would be a flip.
+fn nearest_east(place: Place, aim: Vector, now: Stance, latitude: F64) -> F64 {
+  stop = space.direction_from_degrees<F64>(latitude)
   from_axis = vec2(aim.z * stop.x - aim.y * stop.y, aim.x)
   if from_axis.length() < radius_of(place) / 2.0 { return now.east }
   east = space.angle_of(from_axis).to_degrees()

@@ -1,4 +1,5 @@
 import random
+import ./chart
 import ./options { Options }
 import ./helpers { any_camera, any_point, between }
 
@@ -18,7 +19,16 @@ test "a wheel does what a drag's zoom would, or as much of that as the limit all
     zoom = before.view.zoom * factor
     stays_on = before.showing(View { ..before.view, zoom }).is_on_sphere(offset)
     var held = if stays_on { Grip.at(before, offset) } else { none }
-    unlimited = drag.zoomed(before, limits, edit held, offset, offset, zoom)
+    var unlimited = drag.zoomed(before, limits, edit held, offset, offset, zoom)
+
+    // On a chart a drag may leave its place behind, where a wheel goes on bringing it level.
+    if options.north_up and held is some(grip) {
+      unturned = before.showing(View { ..before.view, zoom })
+      pull = Pull(unturned, limits, offset * (zoom / before.view.zoom), offset)
+      if chart.left_in(unturned, limits, grip.place, pull, none) is not none {
+        unlimited = upright.holding(unturned, limits, grip.place, pull, none)
+      }
+    }
 
     (view, lag) = zoomed(before, limits, none, offset, zoom)
     limit = 15.0 * factor.log10().abs() / 1.1.log10()

@@ -2,8 +2,8 @@
 
 import globe { Globe, Options, Place, Point, View, Viewport }
 import random { Rng }
-import ../src/helpers { any_point, between, lenses, screen }
-import ./hand { any_point_on, grab, line_by, slide }
+import ../src/helpers { any_point, between, from_middle, lenses, screen }
+import ./hand { any_point_on, grab, line_by, miss, slide }
 import ./photograph { at, shows, view_of }
 
 const chart = Options { lens: :stereographic }
@@ -27,6 +27,41 @@ test "a sideways drag waits at the pole, and comes back" {
 
   _ = slide(edit sky, 1, line_by(far, start, 10.0))
   expect shows(sky, 60.0 * north, 0.0, zoom)
+}
+
+test "a star that is out of reach follows a slanting drag up, and no further" {
+  var sky = Globe(screen, chart, view_of(60.0, 0.0, 0.5))
+  _ = grab(edit sky, 1, from_middle(0.0, 0.0))
+  _ = slide(edit sky, 1, line_by(from_middle(0.0, 0.0), from_middle(300.0, 90.0), 10.0))
+  expect sky.view().center.latitude.is_near(22.59, 0.005)
+}
+
+test "a drag in from the edge waits at the pole too" {
+  var sky = Globe(screen, chart, view_of(60.0, 0.0, 0.5))
+  _ = grab(edit sky, 1, at(790.0, 300.0))
+  for point in line_by(at(790.0, 300.0), at(10.0, 300.0), 10.0) {
+    sky.pointer_move(1, point, 0s)
+    expect sky.view().center.latitude >= 60.0
+  }
+}
+
+test "a star near the equator follows the pointer past a quarter turn" {
+  var sky = Globe(screen, chart, view_of(each(0.0, 2.0, -4.0), 0.0, 0.5))
+  held = grab(edit sky, 1, at(400.0, 300.0))
+  _ = slide(edit sky, 1, line_by(at(400.0, 300.0), at(700.0, 300.0), 10.0))
+  expect miss(sky, held, at(700.0, 300.0)) < 1e-6
+}
+
+test "a star that was left behind is held again by a pointer that comes back another way" {
+  var sky = Globe(screen, chart, view_of(30.0, 0.0, 0.5)), from = from_middle(0.0, 0.0)
+  held = grab(edit sky, 1, from)
+  up = each(-40.0, 40.0, 150.0)
+  for to in [from_middle(380.0, 0.0), from_middle(380.0, up), from_middle(20.0, up)] {
+    _ = slide(edit sky, 1, line_by(from, to, 5.0))
+    from = to
+  }
+
+  expect miss(sky, held, from) < 1e-6
 }
 
 // A fifth of these look down on a pole.

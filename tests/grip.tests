@@ -129,10 +129,22 @@ fn goes_toward(made: F64, wanted: F64, least: F64) -> Bool {
   made.is_near(wanted, rounding) or least - rounding <= made * wanted.sign() <= wanted.abs()
 }
 
-fn Move.expect_best_grip(self) {
+// Whether a drag may leave its place behind on a chart, since no tilt of up to 45 degrees holds it.
+fn Move.is_beyond_chart(self) -> Bool {
+  tilts = @spins().filter_map(spin => @tilt_after(spin))
+  @after.options().lens is :stereographic
+    and not tilts.any(tilt => tilt.abs() <= 45.0 and (@before.center.latitude + tilt).abs() <= 90.0)
+}
+
+fn Move.expect_within_gain(self) {
   (made, gain) = (@made(), @faded_gain())
   expect made.spin.abs() <= (@to.roll.spin - @from.roll.spin).abs() + gain.spin + rounding
   expect made.tilt.abs() <= (@to.roll.tilt - @from.roll.tilt).abs() + gain.tilt + rounding
+}
+
+fn Move.expect_best_grip(self) {
+  (made, gain) = (@made(), @faded_gain())
+  @expect_within_gain()
   if @tilt_after(made.spin) is some(tilt) {
     expect goes_toward(made.tilt, @limited(tilt), gain.tilt)
   }
@@ -205,7 +217,10 @@ fn Watch.move(edit self, finger: Int, point: Point, to: Point) {
   // A gesture that comes back may be guided by the views of its way out, which coming_back.tests
   // checks. That takes the very same line, unless it has left its place's reach.
   may_be_guided = @has_turned_back and (@has_left_reach or is_on_path(to, @path))
-  if not may_be_guided { move.expect_best_grip() }
+  if not may_be_guided {
+    // Where a chart waits instead of swinging is for chart.tests to check.
+    if move.is_beyond_chart() { move.expect_within_gain() } else { move.expect_best_grip() }
+  }
 
   is_in_reach =
     move.spin_beside(move.made().spin) is some(spin) and move.hold_with(spin) is not none
