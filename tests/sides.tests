@@ -1,8 +1,10 @@
 // Gestures that leave a photograph's side, measured by how far they shift the picture.
 
 import globe { Bounds, Globe, Point }
-import ./hand { grab, line, miss }
-import ./photograph { at, panorama, shows, sweep, view_of }
+import random { Rng }
+import ../src/helpers { any_point, between, screen }
+import ./hand { astride, by_turns, grab, line, line_by, miss, pixels_between }
+import ./photograph { Print, at, panorama, shows, sweep, view_of }
 
 const half = Bounds { south: -90.0, north: 90.0, west: -90.0, east: 90.0 }
 
@@ -40,4 +42,60 @@ test "a place that slipped at a steep side catches up gradually" {
   }
 
   expect miss(earth, held, end) < 1e-6 and shows(earth, -58.49, 22.88, 4.0)
+}
+
+// Returns a photograph with sides, and a globe that is at one or near it. Many reach a pole.
+fn any_near_side(edit rng: Rng) -> (Print, Globe) {
+  width = between(edit rng, 40.0, 170.0)
+  other = Bounds { south: -90.0, north: between(edit rng, 10.0, 90.0), west: -width, east: width }
+  bounds = [sweep, half, other][rng.below(3)]
+  var earth = panorama(bounds)
+  zoom = earth.least_zoom() * 2.0.pow(between(edit rng, 0.0, 4.0))
+  longitude = (bounds.east - between(edit rng, 0.0, 60.0) / zoom).copysign(rng.normal())
+  earth.jump_to(view_of(between(edit rng, bounds.south, bounds.north), longitude, zoom))
+  (Print { bounds, viewport: screen }, earth)
+}
+
+// Whether the picture touches a side, so that a view a little further out wouldn't fit.
+fn is_at_side(print: Print, earth: Globe) -> Bool {
+  view = earth.view()
+  further = view.center.longitude + 1e-4.copysign(view.center.longitude)
+  not print.fits(view_of(view.center.latitude, further, view.zoom))
+}
+
+// It goes anywhere, and then back along its way or beside it, more slowly.
+test "a place that slipped at a side catches up no more than a few times as fast as the hand" (
+  seed: u32,
+) {
+  var rng = random.new(seed)
+  for _ in 0..3 {
+    var (print, earth) = any_near_side(edit rng)
+    corners = List.filled_by(3, _ => any_point(edit rng))
+    (held, aside) = (grab(edit earth, 1, corners[0]), [0.0, 4.0][rng.below(2)])
+    var from = corners[0], has_slipped = false
+    for i, corner in corners + corners.reversed() {
+      (end, pixels) = if i <= 3 { (corner, 30.0) } else { (at(corner.x + aside, corner.y), 2.0) }
+      for to in line_by(from, end, pixels) {
+        moved = shift(edit earth, 1, to)
+        if has_slipped { expect moved <= 8.0 * pixels_between(from, to) + 1e-6 }
+        has_slipped = miss(earth, held, to) > 1e-3 and (has_slipped or is_at_side(print, earth))
+        from = to
+      }
+    }
+  }
+}
+
+// The fingers come back half a pixel to one side, as no real ones retrace their way exactly.
+test "a pinch leaves a side hardly any faster than it came to it" (seed: u32) {
+  var rng = random.new(seed)
+  var (_, earth) = any_near_side(edit rng)
+  (middle, angle) = (any_point(edit rng), between(edit rng, 0.0, 360.0))
+  wide = astride(middle, between(edit rng, 200.0, 400.0), angle)
+  narrow = astride(middle, between(edit rng, 60.0, 150.0), angle)
+  _ = (grab(edit earth, 0, wide[0]), grab(edit earth, 1, wide[1]))
+  going_out =
+    by_turns(wide, narrow, 1.0).map(((id, to)) => shift(edit earth, id, to)).max() else 0.0
+  for (id, to) in by_turns(narrow, wide, 1.0) {
+    expect shift(edit earth, id, at(to.x + 0.3, to.y + 0.4)) <= 1.5 * going_out + 8.0
+  }
 }
