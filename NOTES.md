@@ -72,6 +72,8 @@
   and east are the same meridian.
 - At a photograph's side, a drag keeps its place level with the pointer, so a sideways move leaves
   the view still. Where the side slants steeply, that tilts at most three times as fast as the hand.
+- In a photograph with sides, a place that has slipped catches up at no more than five times the
+  speed of the hand. A pinch may add as much as its zoom carries the place and moves the edge.
 - An edge's push counts toward the wheel's 15 degrees. Holding the place never takes it past them.
 - A flight that goes the other way around changes its latitude and its longitude in step.
 - After a resize, a coast or a flight carries on from the view on screen. A coast keeps that zoom. A

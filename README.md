@@ -139,7 +139,9 @@ A dragged place catches up with the pointer once that is moving within them agai
   moving further sideways doesn't change that. The place is held again once the pointer is back, or
   has gone around the stretch that is out of reach. Beyond that stretch, it's only taken up if that
   takes at most 45 degrees of tilt, as it does for a star near the equator.
-- **With bounds,** a place is only held where a view that fits can hold it.
+- **With bounds,** a place is only held where a view that fits can hold it. In a photograph with
+  sides, one that has slipped catches up gradually, which moves the picture up to five times as fast
+  as the hand. As a pinch spreads, the picture also follows an edge that had pushed it.
 - **With north up, a pixel can only turn the view so far.** `max_gain` sets that. It mostly shows
   for a place very near a pole (25 pixels, in a viewport 600 high), and at the far left and right of
   a globe or a chart. A wheel or a pinch also counts the pixels that its zoom would carry the place.
@@ -251,6 +253,7 @@ These run on generated input, with every lens that the rule applies to, as well 
 | The picture | Places, the horizon and `frame()` match a model that shares no code with the package. | picture.tests |
 | Bounds | A view is judged by points across its viewport, with a model that shares no code with the package. Every view fits, after any calls. One that fits is kept, any other changes as little as it must, and none fits below the least zoom. | bounds.tests, abuse.tests |
 | At an edge | A drag holds its place wherever a view that fits allows, waits, slides within the gain, and is undone by going back. A zoom only exceeds its limit by the push. | edges.tests, pushes.tests |
+| Leaving a side | In pixels of the picture, a dragged place catches up at most eight times as fast as the hand, and a pinch leaves hardly any faster than it came. | sides.tests |
 | The gap | A coast or a flight stays inside and doesn't jump, even after a resize. A flight keeps to its arc wherever that fits. | gap.tests, resizes.tests |
 | A spin | For months, it's within a tenth of a microsecond of the turn that whole numbers give. In a photograph it keeps its rate until the picture touches a side, and waits there. After a resize it goes on from the screen. | spin.tests, gap.tests, resizes.tests |
 | The seam | A gesture or a flight across it is the same as one half a turn away, and a flight keeps to the shorter arc. | seam.tests, flight.tests |

@@ -25,7 +25,7 @@ fn degrees_east(west: Degrees, east: Degrees) -> F64 {
 
 fn Bounds.width(self) -> F64 { degrees_east(@west, @east) }
 
-fn Bounds.has_sides(self) -> Bool { @width() < 360.0 }
+internal fn Bounds.has_sides(self) -> Bool { @width() < 360.0 }
 
 // Returns the lowest and the highest latitude at which some view fits. If none does, the lowest is
 // above the highest.

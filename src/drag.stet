@@ -22,6 +22,8 @@ pub data Pull {
   // The radians that the sphere may turn, beyond what a plain roll from one arc to the other takes.
   // It's in proportion to the pointer's travel, which is why the view can't jump.
   allowance: F64,
+  // The zoom before the move. If that has changed, `from` is where it carried the place to.
+  from_zoom: Zoom,
 }
 
 pub fn Pull.new(camera: Camera, limits: Limits, from: Offset, to: Offset) -> Pull {
@@ -31,6 +33,7 @@ pub fn Pull.new(camera: Camera, limits: Limits, from: Offset, to: Offset) -> Pul
     from_arc: rim.arc_at(camera, from),
     to_arc: rim.arc_at(camera, to),
     allowance: allowance_for(camera, limits, (to - from).length()),
+    from_zoom: camera.view.zoom,
   }
 }
 
@@ -41,9 +44,21 @@ pub fn allowance_for(camera: Camera, limits: Limits, pixels: F64) -> F64 {
 
 pub fn Pull.roll(self) -> Offset { @to_arc - @from_arc }
 
+// A move back toward an earlier view: the pixels that it went, and those that are left to go.
+pub data Pace { gone: F64, left: F64 }
+
+// Returns how many pixels the picture may be from that view, given how many it was before the move.
+// The rest can then be made up at the rate of catching up, or else at an even pace.
+pub fn Pace.most_apart(self, before: F64) -> F64 {
+  if @left == 0.0 { 0.0 } else { max(catch_up_gain, before / (@gone + @left)) * @left }
+}
+
 // Returns the view after a pointer has moved. If it holds no place, the sphere just rolls along.
 pub fn dragged(camera: Camera, limits: Limits, edit held: Grip?, from: Offset, to: Offset) -> View {
-  pull = Pull(camera, limits, from, to)
+  pulled(camera, limits, edit held, Pull(camera, limits, from, to))
+}
+
+fn pulled(camera: Camera, limits: Limits, edit held: Grip?, pull: Pull) -> View {
   if not limits.options.north_up { return freely(camera, held?.place, pull) }
   if edit held is some(grip) {
     grip.moved(camera, limits, pull)
@@ -63,7 +78,9 @@ pub fn zoomed(
   zoom: Zoom,
 ) -> View {
   start = if held is none { from } else { from * (zoom / camera.view.zoom) }
-  dragged(camera.showing(View { ..camera.view, zoom }), limits, edit held, start, to)
+  unturned = camera.showing(View { ..camera.view, zoom })
+  pull = Pull { ..Pull(unturned, limits, start, to), from_zoom: camera.view.zoom }
+  pulled(unturned, limits, edit held, pull)
 }
 
 fn freely(camera: Camera, held: Place?, pull: Pull) -> View {

@@ -3,7 +3,7 @@
 import vectors { vec2 }
 import ./camera { Camera, View }
 import ./chart { Zone }
-import ./drag { Pull, catch_up_gain }
+import ./drag { Pace, Pull, catch_up_gain }
 import ./lens { Offset }
 import ./limits { Limits }
 import ./route { Mark, Return, Route }
@@ -30,6 +30,8 @@ pub data Slip {
   is_catching_up: Bool = false,
   // On a chart, the zone that the place waits in while it can't follow the pointer.
   left_in: Zone? = none,
+  // In a photograph with sides, lasts from when the place slips until it's held again.
+  is_easing: Bool = false,
 }
 
 // Grabs the place at an offset, unless that's off the rim.
@@ -59,11 +61,26 @@ pub fn Grip.moved(edit self, camera: Camera, limits: Limits, pull: Pull) -> View
   }
 
   if back is some(way) { view = @in_step(camera, limits, pull, view, way) }
+  if limits.has_sides() and not upright.is_held(view, @place, pull.to_arc) {
+    @slip.is_easing = true
+  }
+
+  if @slip.is_easing { view = eased(camera, limits, pull, view) }
 
   // The track has the last word. That's no jump, since the way out took as many pixels.
   if edit @track is some(track) and track.rewind(pull.to) is some(next) {
-    rest = Pull(camera, limits, pull.to, next.offset)
-    view = upright.within(camera.view, view, limits, next.view, rest)
+    if next.slip.is_easing { @slip.is_easing = true }
+    view = if @slip.is_easing {
+      pace = Pace { gone: (pull.to - pull.from).length(), left: (next.offset - pull.to).length() }
+      upright.paced(camera, limits, view, next.view, pace)
+    } else {
+      rest = Pull(camera, limits, pull.to, next.offset)
+      upright.within(camera.view, view, limits, next.view, rest)
+    }
+  }
+
+  if @slip.is_easing {
+    @slip.is_easing = not upright.is_held(view, @place, pull.to_arc)
   }
 
   if @slip.is_catching_up and is_on_sphere and upright.is_held(view, @place, pull.to_arc) {
@@ -115,6 +132,17 @@ fn Grip.held(self, camera: Camera, limits: Limits, pull: Pull, side: Side?) -> V
   pixels = upright.pixels_for(camera, turn)
   if turn.length() <= roll or pixels <= most { return view }
   upright.turned(camera.view, limits, turn * max(roll / turn.length(), most / pixels))
+}
+
+// Lets a place that slipped between a photograph's sides catch up gradually. The gain is no bound
+// there, since at a high zoom it allows hundreds of pixels. A pinch may also make up for what its
+// zoom does, which is to carry the place and to move the edges.
+fn eased(camera: Camera, limits: Limits, pull: Pull, wanted: View) -> View {
+  hand = pull.from * (pull.from_zoom / camera.view.zoom)
+  pushed = limits.limit(View { ..wanted, zoom: pull.from_zoom })
+  edge = upright.pixels_for(camera, upright.turn_between(limits, pushed, wanted))
+  most = catch_up_gain * (pull.to - hand).length() + (pull.from - hand).length() + edge
+  upright.toward(camera.showing(limits.limit(camera.view)), limits, wanted, most)
 }
 
 // Keeps a view near enough to a mark's that it can be there when the pointer is. So coming back

@@ -107,6 +107,8 @@ pub fn Limits.latitudes(self, zoom: Zoom) -> (Latitude, Latitude) {
   (lowest.clamp(-90.0, top), top)
 }
 
+pub fn Limits.has_sides(self) -> Bool { @options.bounds is some(bounds) and bounds.has_sides() }
+
 // Returns the longitude of a view's middle after a spin, which stops at a photograph's sides.
 pub fn Limits.spun(self, center: Place, zoom: Zoom, spin: F64) -> F64 {
   if @leeway(center.latitude, zoom) is some(leeway) {

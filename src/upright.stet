@@ -7,7 +7,7 @@
 import vectors { vec2, vec3 }
 import extra/space
 import ./camera { Camera, View, Zoom, direction_along }
-import ./drag { Pull }
+import ./drag { Pace, Pull }
 import ./lens { Lens, Offset }
 import ./limits { Limits }
 import ./sphere { Place, Vector, shorter_turn, wrapped }
@@ -74,6 +74,20 @@ pub fn within(now: View, wanted: View, limits: Limits, anchor: View, pull: Pull)
   }
 
   turned(wanted, limits, turn.max(-most).min(most) - turn)
+}
+
+// Returns the view that has turned from a camera's toward another by at most some pixels.
+pub fn toward(camera: Camera, limits: Limits, wanted: View, most: F64) -> View {
+  turn = turn_between(limits, camera.view, wanted)
+  pixels = pixels_for(camera, turn)
+  if pixels <= most { wanted } else { turned(camera.view, limits, turn * (most / pixels)) }
+}
+
+// Returns the wanted view, or the nearest that lets a move back keep pace with an earlier one.
+pub fn paced(camera: Camera, limits: Limits, wanted: View, earlier: View, pace: Pace) -> View {
+  goal = camera.showing(View { ..earlier, zoom: wanted.zoom })
+  before = turn_between(limits, goal.view, View { ..camera.view, zoom: wanted.zoom })
+  toward(goal, limits, wanted, pace.most_apart(pixels_for(goal, before)))
 }
 
 // Returns the spin and the tilt that just roll the sphere along with the pointer.
@@ -165,10 +179,12 @@ fn sliding(from: View, limits: Limits, place: Place, pull: Pull, spin: F64, most
   most_spin = max(most.x, turn_between(limits, from, start).x.abs())
 
   // Where it slants steeply, that would run away. So this only tilts as this move itself calls for,
-  // and at most a few times as far.
-  called_for =
-    level_in(start, lens, place, pull.to_arc) - level_in(from, lens, place, pull.from_arc)
-  tilt = (slide_gain * called_for).clamp(-most.y, most.y)
+  // or as its zoom makes room for at the top or the bottom, and at most a few times as far.
+  level = level_in(start, lens, place, pull.to_arc)
+  way = (level - start.center.latitude).sign()
+  called_for = level - level_in(from, lens, place, pull.from_arc)
+  room = limits.limit_latitude(level, from.zoom) - limits.limit_latitude(level, pull.from_zoom)
+  tilt = way * min(slide_gain * (max(called_for * way, 0.0) + max(room * way, 0.0)), most.y)
 
   var low = 0.0, high = 1.0, furthest = start
   for _ in 0..53 {
