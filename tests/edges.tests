@@ -115,15 +115,26 @@ fn at_east_side(print: Print, edit rng: Rng) -> Globe {
   earth
 }
 
-// Whether some view that fits has a place at a point. One move without bounds finds the only view
-// that has, if it's given all the gain that it needs.
-fn can_hold(print: Print, earth: Globe, held: Place, point: Point) -> Bool {
+// Returns the only view that has a place at a point. One move without bounds finds it, if it's
+// given all the gain that it needs.
+fn view_holding(print: Print, earth: Globe, held: Place, point: Point) -> View? {
   options = Options { ..earth.options(), bounds: none, max_gain: 1e6 }
   var free = Globe(print.viewport, options, earth.view())
-  :visible(drawn) = earth.to_screen(held) else return false
+  :visible(drawn) = earth.to_screen(held) else return none
   _ = grab(edit free, 1, drawn)
   free.pointer_move(1, point, 0s)
-  print.fits(free.view())
+  free.view()
+}
+
+fn can_hold(print: Print, earth: Globe, held: Place, point: Point) -> Bool {
+  view_holding(print, earth, held, point) is some(view) and print.fits(view)
+}
+
+// Whether a side isn't in the way of holding a place, though the top or the bottom may be.
+fn is_clear_of_side(print: Print, earth: Globe, held: Place, point: Point) -> Bool {
+  view = view_holding(print, earth, held, point) else return false
+  mended = Globe(print.viewport, earth.options(), view).view()
+  print.fits(view) or mended.center.longitude == view.center.longitude
 }
 
 fn expect_steady_at_side(seed: u32) {
@@ -135,7 +146,7 @@ fn expect_steady_at_side(seed: u32) {
   end = at(far.x, any_point_of(print.viewport, edit rng).y)
   for point in line(from, far, 10) + line(far, end, 20) {
     // Toward a pole, the side can slant so steeply that the place comes back within reach.
-    if can_hold(print, earth, held, point) { return }
+    if is_clear_of_side(print, earth, held, point) { return }
 
     before = earth.view()
     earth.pointer_move(1, point, 0s)
@@ -152,7 +163,7 @@ test "at a side, pulling further leaves the view still, and sliding follows the 
 }
 
 test "on a steep side, a place that is out of reach doesn't make the view lurch" {
-  expect_steady_at_side(each(1_310_728, 3_354_306_567, 3_969_971_337))
+  expect_steady_at_side(each(1_310_728, 1_657_660_092, 3_354_306_567, 3_969_971_337))
 }
 
 test "a place that comes back from an edge by another way is held at once, with no lurch" (
