@@ -246,6 +246,9 @@ internal fn Globe.is_flying(self) -> Bool {
   @motion is some(Motion { course: :flight(_), .. })
 }
 
+// Whether neither a hand nor a motion is steering.
+internal fn Globe.is_at_rest(self) -> Bool { @motion is none and @gesture.is_idle() }
+
 internal spec fn Globe.is_spinning(self) -> Bool {
   @motion is some(Motion { course: :spin(_), .. })
 }

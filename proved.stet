@@ -1,7 +1,7 @@
 // Rules that compare several calls. Each function makes the calls, and returns whether the rule
 // held, so its claim proves the rule for any globe.
 
-import ./globe { Globe, Place, Span, SpinRate, View }
+import ./globe { Globe, Place, Span, SpinRate, View, Viewport }
 import ./src/sphere { wrapped }
 
 // Drawing one more frame on the way makes no difference to a coast, a flight or a spin. So by
@@ -129,4 +129,24 @@ pub fn a_spin_of_nothing_is_a_stop(earth: Globe, now: Duration) -> (Globe, Globe
   spun.spin(0.0, now)
   stopped.stop()
   (spun, stopped)
+}
+
+// At rest, one more resize on the way, with a frame after it, makes no difference to the next. So
+// by repeating this, any run of resizes gives what a single one to the last size would.
+pub fn an_extra_resize_changes_nothing(
+  earth: Globe,
+  extra: Viewport,
+  now: Duration,
+  last: Viewport,
+) -> Bool {
+  require earth.is_at_rest()
+
+  claim result
+
+  var winding = copy earth, straight = copy earth
+  winding.resize(extra)
+  _ = winding.advance(now)
+  winding.resize(last)
+  straight.resize(last)
+  winding.view() == straight.view() and winding.is_at_rest()
 }

@@ -27,7 +27,7 @@ pub type Gesture {
     every j in 0..i { @pointers[i].id != @pointers[j].id }
   }
 
-pub spec fn Gesture.is_idle(self) -> Bool { @pointers.is_empty() }
+pub fn Gesture.is_idle(self) -> Bool { @pointers.is_empty() }
 
 pub spec fn Gesture.is_down(self, id: Int) -> Bool { @pointers.any(pointer => pointer.id == id) }
 

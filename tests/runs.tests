@@ -1,8 +1,11 @@
 // Resizes in a row don't add up.
 
-import globe { Globe, Viewport }
-import ../src/helpers { screen }
-import ./photograph { at, panorama, shows, sweep, view_of, within }
+import globe { Globe, Options, Place, Viewport }
+import random { Rng }
+import ../src/helpers { between, screen }
+import ./photograph {
+  any_print, any_viewport, at, panorama, set_off, shows, sweep, view_of, within,
+}
 
 const sliding: List<F64> = [400.0, 100.0, 20.0, 4.0, 0.0, 4.0, 20.0, 100.0, 400.0]
 
@@ -52,4 +55,87 @@ test "a phone that is turned upright and back has its zoom again, unless I zoome
   expect shows(earth, 0.0, 0.0, 4.123)
   earth.resize(wide)
   expect shows(earth, 0.0, 0.0, 4.123)
+}
+
+fn any_size(edit rng: Rng) -> Viewport {
+  if rng.chance(0.1) { Viewport { width: 0.0, height: 600.0 } } else { any_viewport(edit rng) }
+}
+
+// Makes a call that isn't meant to end a run.
+fn do_nothing(edit earth: Globe, edit rng: Rng, now: Duration) {
+  match rng.below(5) {
+    0 => earth.pointer_move(1, at(5.0, 5.0), now)
+    1 => earth.pointer_up(1, now)
+    2 => earth.set_options(earth.options())
+    3 => if not earth.is_moving() { earth.stop() }
+    else => _ = earth.advance(now)
+  }
+}
+
+test "at rest, any run of resizes gives what one resize to the last size would" (seed: u32) {
+  var rng = random.new(seed), print = any_print(edit rng), earth = print.any_globe(edit rng)
+  (first, start) = (print.viewport, copy earth)
+  for step in 0..12 {
+    print.viewport = if rng.chance(0.2) { first } else { any_size(edit rng) }
+    var straight = copy start
+    straight.resize(print.viewport)
+    earth.resize(print.viewport)
+    do_nothing(edit earth, edit rng, 100ms * step)
+    expect earth.view() == straight.view() and print.fits(earth.view())
+  }
+}
+
+test "in a spin, so do the latitude and the zoom, and the longitude is the screen's" (seed: u32) {
+  var rng = random.new(seed), print = any_print(edit rng), earth = print.any_globe(edit rng)
+  start = earth.view()
+  earth.spin(between(edit rng, -200.0, 200.0), 0s)
+  for step in 0..12 {
+    do_nothing(edit earth, edit rng, 100ms * step)
+    center = Place { ..start.center, longitude: earth.view().center.longitude }
+
+    // A spin that stops isn't over with its run, and doesn't go back to an earlier longitude.
+    if step == 11 { earth.stop() }
+    print.viewport = any_size(edit rng)
+    earth.resize(print.viewport)
+    expected =
+      Globe(print.viewport, earth.options(), view_of(center.latitude, center.longitude, start.zoom))
+    expect earth.view() == expected.view() and print.fits(earth.view())
+  }
+}
+
+test "whatever ends a run goes on from the view on screen" (seed: u32) {
+  var rng = random.new(seed), print = any_print(edit rng), earth = print.any_globe(edit rng)
+  if rng.chance(0.5) { earth.spin(30.0, 0s) }
+  earth.resize(any_size(edit rng))
+  match each(0..6) {
+    0 => {
+      earth.pointer_down(1, at(5.0, 5.0), 0s)
+      earth.pointer_up(1, 0s)
+    }
+    1 => earth.zoom_at(at(5.0, 5.0), 1.0)
+    2 => earth.jump_to(earth.view())
+    3 => {
+      earth.fly_to(earth.view().center, 0s)
+      _ = earth.advance(2s)
+    }
+    4 => earth.spin(-10.0, 0s)
+    else => earth.set_options(Options { ..earth.options(), max_gain: 3.0 })
+  }
+
+  expected = Globe(print.viewport, earth.options(), earth.view())
+  earth.resize(print.viewport)
+  expect earth.view() == expected.view()
+}
+
+test "in a drag, a coast or a flight, and after it, a resize mends the view on screen" (seed: u32) {
+  var rng = random.new(seed), print = any_print(edit rng), earth = print.any_globe(edit rng)
+  if each(false, true) { _ = set_off(print, edit earth, edit rng) }
+  if not earth.is_moving() { earth.pointer_down(1, at(5.0, 5.0), 0s) }
+  for step in 0..4 {
+    if step == 3 { earth.stop() }
+    print.viewport = any_size(edit rng)
+    expected = Globe(print.viewport, earth.options(), earth.view())
+    earth.resize(print.viewport)
+    expect earth.view() == expected.view()
+  }
 }
