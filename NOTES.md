@@ -29,6 +29,8 @@
 10. With bounds, I can jump to any view that fits and is within the zoom limits.
 11. A spin shows the same view at the same time, at any frame rate.
 12. A spin itself never changes the latitude, the heading or the zoom.
+13. Resizes in a row don't add up. At rest, the view is what a single resize to the last size would
+    give. In a spin, so are the latitude and the zoom.
 
 ## Other rules that a user would notice
 - The tolerance of the grip is one pixel.
@@ -78,7 +80,9 @@
 - A flight that goes the other way around changes its latitude and its longitude in step.
 - After a resize, a coast or a flight carries on from the view on screen. A coast keeps that zoom. A
   flight still ends on time, at the goal that it set off for, mended for the viewport it has then.
-- A spin carries on from the view on screen too, as of the last frame, and keeps that latitude and
-  zoom. If it was waiting at a side and the resize makes room, it goes on at its full rate from
-  that frame. A resize has no time, so only a jump could keep rule 11 there, and rule 5 wins.
+- A spin's longitude carries on from the screen too, as of the last frame. If it was waiting at a
+  side and the resize makes room, it goes on at its full rate from that frame. A resize has no time,
+  so only a jump could keep rule 11 there, and rule 5 wins.
+- `stop`, a spin at a rate of 0, a stray move or lift, and the same options again don't end a run of
+  resizes. A resize while a pointer is down doesn't begin one.
 - A least zoom that is above the maximum gives way to the maximum while the viewer is hidden.

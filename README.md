@@ -84,6 +84,11 @@ rectilinear, north is up, and the latitude limits are -90 and 90.
 - **A view that doesn't fit is mended,** whether it's the first view, a jump or a flight's goal, or
   follows new options or a resize. Its zoom is brought within its limits, then its latitude changes
   as little as it must, and then its longitude does.
+- **Resizes in a row don't add up.** At rest, the view is what a single resize, straight to the last
+  size, would have given, so a panel that slides shut and opens again has its view back. In a spin,
+  the latitude and the zoom come back too, and the longitude carries on from the screen. A press, a
+  wheel, a jump, a flight, a new spin or different options end the run, and go on from the view on
+  screen. In a drag, a coast or a flight, each resize mends the view on screen.
 - **A drag or a coast** stops at an edge, and slides along it. A drag waits there until the pointer
   is back. Zooming out goes on down to the least zoom, and the edge pushes the view inward.
 - **A flight** follows the edge where its arc doesn't fit. If the shorter arc crosses the gap
@@ -215,6 +220,9 @@ only tested: that the grabbed place stays under the pointer, and that the view n
   a spin. A lift or a cancel leaves it as it was, and so does a resize without bounds. After a
   resize with bounds, it still ends at the same time, a flight has the same goal, and a spin has the
   same rate. That it carries on from the view on screen is only tested.
+- **Resizes.** At rest, one more resize and a frame make no difference to the next resize to a new
+  size, and going to another size and back gives the same view. What ends a run, and what a run does
+  in a spin, are only tested.
 - **Time.** Left to itself, a coast, a flight or a spin shows the same view at the same time, and
   ends at the same time, at any frame rate. A call that interrupts it works from the last frame, as
   does a resize with bounds, so what follows those can depend on the frame rate. An earlier time
@@ -255,6 +263,7 @@ These run on generated input, with every lens that the rule applies to, as well 
 | At an edge | A drag holds its place wherever a view that fits allows, waits, slides within the gain, and is undone by going back. A zoom only exceeds its limit by the push. | edges.tests, pushes.tests |
 | Leaving a side | In pixels of the picture, a dragged place catches up at most eight times as fast as the hand, and a pinch leaves hardly any faster than it came. | sides.tests |
 | The gap | A coast or a flight stays inside and doesn't jump, even after a resize. A flight keeps to its arc wherever that fits. | gap.tests, resizes.tests |
+| Runs of resizes | At rest or in a spin, any run gives what a single resize would, until one of the calls that end it. | runs.tests |
 | A spin | For months, it's within a tenth of a microsecond of the turn that whole numbers give. In a photograph it keeps its rate until the picture touches a side, and waits there. After a resize it goes on from the screen. | spin.tests, gap.tests, resizes.tests |
 | The seam | A gesture or a flight across it is the same as one half a turn away, and a flight keeps to the shorter arc. | seam.tests, flight.tests |
 

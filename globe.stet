@@ -106,6 +106,9 @@ pub type Globe {
   gesture: Gesture = Gesture(),
   motion: Motion? = none,
   lag: Lag? = none,
+  // The view that a run of resizes began with, which each of them mends afresh. A spin keeps its
+  // longitude up to date.
+  before_resizes: View? = none,
 }
   claim @limits.allows(@camera.view)
   claim @camera.lens == @limits.options.lens and @camera.is_mirrored == @limits.options.is_mirrored
@@ -117,6 +120,11 @@ pub type Globe {
   // A spin is always on the parallel of the view on screen, with its heading and its zoom.
   claim if @motion is some(Motion { course: :spin(spin), .. }) {
     @limits.allows(spin.from) and spin.from.is_spun_from(@camera.view)
+  }
+
+  // Nothing but a spin steers during a run of resizes.
+  claim if @before_resizes is not none {
+    @gesture.is_idle() and (@motion is none or @motion is some(Motion { course: :spin(_), .. }))
   }
 
   // A wheel that carried on with its place after the picture had changed would turn back to it.
@@ -207,6 +215,7 @@ export fn Globe.pointer_down(edit self, id: Int, point: Point, now: Duration) {
 
   @motion = none
   @lag = none
+  @before_resizes = none
   @gesture.press(id, point, now)
 }
 
@@ -249,15 +258,21 @@ internal fn Globe.is_flying(self) -> Bool {
 // Whether neither a hand nor a motion is steering.
 internal fn Globe.is_at_rest(self) -> Bool { @motion is none and @gesture.is_idle() }
 
-internal spec fn Globe.is_spinning(self) -> Bool {
-  @motion is some(Motion { course: :spin(_), .. })
+internal fn Globe.viewport(self) -> Viewport {
+  claim identical(@limits, Limits(@options(), result))
+
+  @limits.viewport
 }
+
+internal fn Globe.is_in_run(self) -> Bool { @before_resizes is not none }
+
+internal fn Globe.is_spinning(self) -> Bool { @motion is some(Motion { course: :spin(_), .. }) }
 
 // Moves the view on to a time, and returns it. Call this before drawing each frame. Going back in
 // time doesn't move the view back.
 export fn Globe.advance(edit self, now: Duration) -> View {
   claim identical(result, @view())
-  claim if not (old self).is_moving() { identical(result, (old self).view()) and not @is_moving() }
+  claim if not (old self).is_moving() { identical(self, old self) }
 
   // No time ends a spin, and it changes nothing but the longitude.
   claim if (old self).is_spinning() { @is_spinning() and result.is_spun_from((old self).view()) }
@@ -315,6 +330,7 @@ export fn Globe.zoom_at(edit self, point: Point, factor: F64) {
   zoom = @limits.limit_zoom(@camera.view.zoom * factor)
   (view, lag) = wheel.zoomed(@camera, @limits, @lag, @camera.offset_of(point), zoom)
   @motion = none
+  @before_resizes = none
   @show(view)
   @lag = lag
   @gesture.regrip()
@@ -347,7 +363,7 @@ export fn Globe.fly_to_view(edit self, view: View, now: Duration, duration: Span
   }
 
   if duration == 0s { return @jump_to(view) }
-  @stop()
+  @take_over()
   flight = Flight(@camera, @limits, @limits.limit(view), duration.float_seconds())
   @motion = Motion { course: :flight(flight), started: now }
 }
@@ -366,8 +382,8 @@ export fn Globe.spin(edit self, rate: SpinRate, now: Duration) {
       and identical(spin, Spin { from: @view(), rate })
   }
 
-  @stop()
-  if rate == 0.0 { return }
+  if rate == 0.0 { return @stop() }
+  @take_over()
   @motion = Motion { course: :spin(Spin { from: @view(), rate }), started: now }
 }
 
@@ -379,23 +395,39 @@ export fn Globe.stop(edit self) {
   @motion = none
 }
 
+// Stops, and ends any run of resizes, so that what comes next goes on from the view on screen.
+fn Globe.take_over(edit self) {
+  @before_resizes = none
+  @stop()
+}
+
 // Stops, and shows a view at once.
 export fn Globe.jump_to(edit self, view: View) {
   claim @view() == @limits.limit(view) and not @is_moving() and @gesture.is_idle()
   claim if @limits.allows(view) { @view() == view }
 
-  @stop()
+  @take_over()
   @show(view)
 }
 
 // Passing the same size again changes nothing, so it's fine to call this on every frame. With
-// bounds, a view that no longer fits is mended, and any movement carries on from there.
+// bounds, a view that no longer fits is mended, and any movement carries on from there. At rest or
+// in a spin, resizes in a row don't add up: each mends the view that the first one began with.
 export fn Globe.resize(edit self, viewport: Viewport) {
   claim @camera.viewport == viewport
-  claim if @options().bounds is none or viewport == old @camera.viewport {
-    identical(@view(), (old self).view())
+  claim if @options().bounds is none { identical(@view(), (old self).view()) }
+
+  spec began = (old @before_resizes) else (old self).view()
+  claim if viewport == old @camera.viewport {
+    identical(self, old self)
   } else {
-    @view() == @limits.limit((old self).view())
+    identical(@limits, Limits(@options(), viewport))
+      and if @options().bounds is not none {
+        @view() == @limits.limit(began)
+          and if (old self).is_at_rest() {
+            identical(@before_resizes, some(began)) and @is_at_rest()
+          }
+      }
   }
 
   claim identical(@options(), (old self).options()) and @is_moving() == (old self).is_moving()
@@ -403,15 +435,20 @@ export fn Globe.resize(edit self, viewport: Viewport) {
   claim if old @motion is some(was) { @motion is some(next) and next.carries_on(was) }
 
   if viewport == @camera.viewport { return }
-  options = @limits.options
+  (is_at_rest, is_spinning) = (@is_at_rest(), @is_spinning())
+  (options, first) = (@limits.options, @before_resizes else @camera.view)
   @limits = Limits(options, viewport)
-  view = if options.bounds is none { @camera.view } else { @limits.limit(@camera.view) }
+  view = if options.bounds is none { @camera.view } else { @limits.limit(first) }
   @camera = Camera(options.lens, options.is_mirrored, viewport, view)
   @lag = none
   @gesture.regrip()
+  if options.bounds is none { return }
+
+  if is_at_rest { @before_resizes = first }
+  if is_spinning { @before_resizes = first.spun_to(view) }
 
   // The edges have moved, so a motion that kept to its old way would jump on the next frame.
-  if options.bounds is not none and @motion is some(motion) {
+  if @motion is some(motion) {
     course = motion.course.resumed(@limits, motion.elapsed.float_seconds(), view)
     @motion = Motion { ..motion, course }
   }
@@ -438,13 +475,20 @@ export fn Globe.set_options(edit self, options: Options) {
 }
 
 // Returns the view that a jump to this one would show.
-internal fn Globe.limit(self, view: View) -> View { @limits.limit(view) }
+internal fn Globe.limit(self, view: View) -> View {
+  claim if identical(view, @view()) { result == view }
+
+  @limits.limit(view)
+}
 
 fn Globe.show(edit self, view: View) {
   proved require if @is_spinning() { @limits.allows(view) and view.is_spun_from(@camera.view) }
+  proved require @before_resizes is none or @is_spinning()
 
   allowed = @limits.limit(view)
   if allowed != @camera.view { @lag = none }
+  if @before_resizes is some(first) { @before_resizes = first.spun_to(allowed) }
+
   @camera = @camera.showing(allowed)
 }
 

@@ -133,13 +133,14 @@ pub fn a_spin_of_nothing_is_a_stop(earth: Globe, now: Duration) -> (Globe, Globe
 
 // At rest, one more resize on the way, with a frame after it, makes no difference to the next. So
 // by repeating this, any run of resizes gives what a single one to the last size would.
+// The same size again changes nothing, and the next rule is for a run that ends where it began.
 pub fn an_extra_resize_changes_nothing(
   earth: Globe,
   extra: Viewport,
   now: Duration,
   last: Viewport,
 ) -> Bool {
-  require earth.is_at_rest()
+  require earth.is_at_rest() and last != earth.viewport() and last != extra
 
   claim result
 
@@ -149,4 +150,18 @@ pub fn an_extra_resize_changes_nothing(
   winding.resize(last)
   straight.resize(last)
   winding.view() == straight.view() and winding.is_at_rest()
+}
+
+// Going to another size and back gives the view that there was, which needed no mending.
+pub fn a_resize_back_undoes_it(take earth: Globe, other: Viewport, now: Duration) -> Bool {
+  require earth.is_at_rest() and not earth.is_in_run()
+
+  claim result
+
+  (viewport, view) = (earth.viewport(), earth.view())
+  mended = earth.limit(view)
+  earth.resize(other)
+  _ = earth.advance(now)
+  earth.resize(viewport)
+  earth.view() == view and mended == view
 }

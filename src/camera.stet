@@ -35,6 +35,11 @@ pub spec fn View.is_spun_from(self, other: View) -> Bool {
   @center.latitude == other.center.latitude and @heading == other.heading and @zoom == other.zoom
 }
 
+// Returns this view, with another's longitude.
+pub fn View.spun_to(self, other: View) -> View {
+  View { ..self, center: Place { ..@center, longitude: other.center.longitude } }
+}
+
 // Where a place is drawn. A visible place may still be outside the viewport.
 pub type Sighting = visible(Point) | hidden
 

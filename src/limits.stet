@@ -12,6 +12,7 @@ pub type Limits {
   pub readonly viewport: Viewport,
   pub readonly least_zoom: Zoom,
 }
+  claim identical(@least_zoom, least_zoom_for(@options, @viewport))
   claim @least_zoom >= @options.min_zoom
   claim if @options.bounds is none { @least_zoom == @options.min_zoom }
 

@@ -39,7 +39,7 @@ test "hiding a viewer doesn't disturb it, and a narrow one zooms in" {
   earth.resize(Viewport { width: 390.0, height: 844.0 })
   expect shows(earth, 0.0, 0.0, 3.748)
   earth.resize(screen)
-  expect shows(earth, 0.0, 0.0, 3.748)
+  expect earth.view() == view_of(0.0, 0.0, 2.0)
 }
 
 test "a hidden viewer only keeps its middle inside" {
@@ -134,7 +134,9 @@ test "a view that fits is kept, and any other changes as little as it must" (see
         _ = earth.advance(1s)
       }
       2 => {
+        // The jump ends any run of resizes, which runs.tests checks.
         asked = earth.view()
+        earth.jump_to(asked)
         print.viewport = any_viewport(edit rng)
         earth.resize(print.viewport)
       }

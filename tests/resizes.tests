@@ -100,7 +100,7 @@ test "a spin that has waited at a side for months goes on from there when a resi
   expect shows(earth, 0.0, 73.43, 2.0) and earth.is_moving()
 }
 
-test "with no sides, a spin keeps time through a resize, and keeps the view that it mended" {
+test "with no sides, a spin keeps time through a resize, and gets its view back" {
   ring = Bounds { ..sweep, west: -180.0, east: 180.0 }
   var earth = panorama(ring, view_of(3.0, 0.0, 2.0))
   earth.spin(10.0, 0s)
@@ -108,7 +108,7 @@ test "with no sides, a spin keeps time through a resize, and keeps the view that
   earth.resize(phone)
   earth.resize(screen)
   _ = earth.advance(20s)
-  expect shows(earth, 0.0, -160.0, 3.748) and earth.is_moving()
+  expect shows(earth, 3.0, -160.0, 2.0) and earth.is_moving()
 }
 
 test "after any resize, a spin goes on as a new one from the screen would" (seed: u32) {
