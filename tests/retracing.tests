@@ -1,9 +1,10 @@
 // Two fingers that come back the way they went.
 
-import globe { Globe, Options }
-import ../src/helpers { screen }
-import ./hand { by_turns, grab, miss }
-import ./photograph { at }
+import globe { Globe, Options, Point, View }
+import random { Rng }
+import ../src/helpers { any_place, any_point, between, lenses, screen }
+import ./hand { any_point_on, by_turns, grab, line_by, miss, pixels_between, turn_between }
+import ./photograph { Print, any_print, at }
 
 test "a free pinch that went past the minimum zoom, or twisted off the rim, has its places again" {
   (start, end, pixels) = each(
@@ -26,4 +27,101 @@ test "a free pinch that went past the minimum zoom, or twisted off the rim, has 
   }
 
   expect miss(earth, held[0], start[0]) < 1e-6 and miss(earth, held[1], start[1]) < 1e-6
+}
+
+// These have any lens, with north up or not, and some are photographs.
+fn any_sphere(edit rng: Rng) -> Globe {
+  if rng.chance(0.15) {
+    return Print { ..any_print(edit rng), viewport: screen }.any_globe(edit rng)
+  }
+
+  options = Options {
+    lens: lenses[rng.below(lenses.size)],
+    is_mirrored: rng.chance(0.5),
+    north_up: rng.chance(0.4),
+    max_zoom: if rng.chance(0.5) { 2.0 } else { 1000.0 },
+  }
+
+  Globe(screen, options, View { center: any_place(edit rng), zoom: between(edit rng, 0.5, 2.0) })
+}
+
+fn any_grab(edit earth: Globe, edit rng: Rng) -> [Point; 2] {
+  start = [any_point_on(earth, edit rng, 0.99), any_point_on(earth, edit rng, 0.99)]
+  for id, point in start { earth.pointer_down(id, point, 0s) }
+  start
+}
+
+fn is_same(a: View, b: View) -> Bool {
+  turn_between(a, b) < 1e-9 and (a.zoom / b.zoom).is_near(1.0, 1e-12)
+}
+
+// The way out was no jump, so neither is this.
+test "any pinch that is played backward goes back through the same views" (seed: u32) {
+  var rng = random.new(seed), earth = any_sphere(edit rng), fingers = any_grab(edit earth, edit rng)
+  var undoing = List<(Int, Point, View)>()
+  for _ in 0..=rng.below(3) {
+    ends = [any_point(edit rng), any_point(edit rng)]
+    for (id, to) in by_turns(fingers, ends, between(edit rng, 3.0, 60.0)) {
+      undoing.push((id, fingers[id], earth.view()))
+      fingers[id] = to
+      earth.pointer_move(id, to, 0s)
+    }
+  }
+
+  for (id, to, view) in undoing.reversed() {
+    earth.pointer_move(id, to, 0s)
+    expect is_same(earth.view(), view)
+  }
+}
+
+// Takes each finger through its own corners, at its own speed and in any order.
+fn wander(edit earth: Globe, edit rng: Rng, corners: [List<Point>; 2]) {
+  var paths = [List<Point>(), List<Point>()]
+  for id, points in corners {
+    pixels = between(edit rng, 3.0, 60.0)
+    for i in 1..points.size { paths[id] += line_by(points[i - 1], points[i], pixels) }
+    paths[id].reverse()
+  }
+
+  var last = [corners[0][0], corners[1][0]]
+  while paths.any(path => not path.is_empty()) {
+    id = rng.below(2)
+    to = paths[id].pop() else continue
+
+    // The last thousandth of a pixel shows a jump that was saved up for getting there.
+    share = min(1e-3 / pixels_between(last[id], to), 1.0)
+    earth.pointer_move(
+      id,
+      at(to.x + (last[id].x - to.x) * share, to.y + (last[id].y - to.y) * share),
+      0s,
+    )
+    before = earth.view()
+    earth.pointer_move(id, to, 0s)
+    expect turn_between(before, earth.view()) < 1.0
+    expect (earth.view().zoom / before.zoom).is_near(1.0, 0.02)
+    last[id] = to
+  }
+}
+
+test "fingers that each retrace their way have the first view again, at any speeds and in any order" (
+  seed: u32,
+) {
+  var rng = random.new(seed), earth = any_sphere(edit rng)
+  (first, start) = (earth.view(), any_grab(edit earth, edit rng))
+  var corners: [List<Point>; 2] = [[start[0]], [start[1]]]
+  for _ in 0..=rng.below(4) {
+    // Some go back over their own way already.
+    edit points = corners[rng.below(2)]
+    points.push(
+      if points.size > 1 and rng.chance(0.3) {
+        points[points.size - 2]
+      } else {
+        any_point(edit rng)
+      }
+    )
+  }
+
+  wander(edit earth, edit rng, corners)
+  wander(edit earth, edit rng, [corners[0].reversed(), corners[1].reversed()])
+  expect is_same(earth.view(), first)
 }
