@@ -15,9 +15,12 @@ pub type Grip {
   pub readonly place: Place,
   route: Route,
   // Only a drag has one, since the same points of a pinch may come at another zoom.
-  track: Track? = none,
+  track: Track<Sight>? = none,
   slip: Slip = Slip {},
 }
+
+// All that a drag has to put back when it comes back to a point.
+data Sight { view: View, slip: Slip = Slip {} }
 
 // What is left over from leaving the rim, or the place's reach.
 pub data Slip {
@@ -43,7 +46,8 @@ pub fn Grip.at(camera: Camera, offset: Offset) -> Grip? {
 
 // Does the same for a drag with one pointer.
 pub fn Grip.for_drag(camera: Camera, offset: Offset) -> Grip? {
-  Grip { ..try Grip.at(camera, offset), track: Track(Footprint { offset, view: camera.view }) }
+  start = Footprint { offset, state: Sight { view: camera.view } }
+  Grip { ..try Grip.at(camera, offset), track: Track(start) }
 }
 
 // Returns the view after a pointer has moved, while north is up.
@@ -69,13 +73,13 @@ pub fn Grip.moved(edit self, camera: Camera, limits: Limits, pull: Pull) -> View
 
   // The track has the last word. That's no jump, since the way out took as many pixels.
   if edit @track is some(track) and track.rewind(pull.to) is some(next) {
-    if next.slip.is_easing { @slip.is_easing = true }
+    if next.state.slip.is_easing { @slip.is_easing = true }
     view = if @slip.is_easing {
       pace = Pace { gone: (pull.to - pull.from).length(), left: (next.offset - pull.to).length() }
-      upright.paced(camera, limits, view, next.view, pace)
+      upright.paced(camera, limits, view, next.state.view, pace)
     } else {
       rest = Pull(camera, limits, pull.to, next.offset)
-      upright.within(camera.view, view, limits, next.view, rest)
+      upright.within(camera.view, view, limits, next.state.view, rest)
     }
   }
 
@@ -89,8 +93,8 @@ pub fn Grip.moved(edit self, camera: Camera, limits: Limits, pull: Pull) -> View
   }
 
   if edit @track is some(track) {
-    track.add(Footprint { offset: pull.to, view, slip: @slip })
-    @slip = track.end().slip
+    track.add(Footprint { offset: pull.to, state: Sight { view, slip: @slip } })
+    @slip = track.end().state.slip
   }
 
   side = @slip.left_on else upright.side_of(view, @place)

@@ -2,11 +2,11 @@ import vectors { vec2 }
 
 fn Track.go(edit self, x: F64, y: F64) -> Offset? {
   next = @rewind(vec2(x, y))
-  @add(Footprint { offset: vec2(x, y), view: View {} })
+  @add(Footprint { ..@end(), offset: vec2(x, y) })
   next?.offset
 }
 
-fn at_middle() -> Track { Track(Footprint { offset: vec2(0.0, 0.0), view: View {} }) }
+fn at_middle() -> Track<Int> { Track(Footprint { offset: vec2(0.0, 0.0), state: 0 }) }
 
 test "only a move on the very same line goes back over a step" {
   var track = at_middle()
