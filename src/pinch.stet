@@ -99,9 +99,18 @@ pub fn Pinch.move(edit self, camera: Camera, limits: Limits, from: Fingers, to: 
   turn = drag.at_most(wanted.turn, drag.allowance_for(camera, limits, travel))
   most = (limits.options.max_gain * travel / min(from.spread(), to.spread())).exp()
   view = view_of(rough.view.rotation().times(turn), wanted.zoom.clamp(zoom / most, zoom * most))
-  @zoom_per_pixel = view.zoom / to.spread()
-  @middle = Grip.at(camera.showing(view), to.middle())
+  @go_on_from(camera.showing(view), limits, to)
   view
+}
+
+// Takes a view that has been corrected as the one that these fingers stand for.
+fn Pinch.go_on_from(edit self, camera: Camera, limits: Limits, fingers: Fingers) {
+  // Fingers that have gone beyond a zoom limit have to come back before the zoom leaves it.
+  if camera.view.zoom != limits.limit_zoom(@zoom_per_pixel * fingers.spread()) {
+    @zoom_per_pixel = camera.view.zoom / fingers.spread()
+  }
+
+  @middle = Grip.at(camera, fingers.middle())
 }
 
 // Returns the view after it has turned about the fingers' middle as far as they have.

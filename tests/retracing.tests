@@ -29,6 +29,18 @@ test "a free pinch that went past the minimum zoom, or twisted off the rim, has 
   expect miss(earth, held[0], start[0]) < 1e-6 and miss(earth, held[1], start[1]) < 1e-6
 }
 
+test "past the minimum zoom, fingers that come back a little to one side have their places too" {
+  var earth = Globe(screen, Options { north_up: false })
+  (start, end) = ([at(370.0, 200.0), at(610.0, 200.0)], [at(470.0, 200.0), at(510.0, 200.0)])
+  held = [grab(edit earth, 0, start[0]), grab(edit earth, 1, start[1])]
+  aside = [at(470.0, 202.0), at(510.0, 202.0)]
+  for (id, to) in by_turns(start, end, 1.0) + by_turns(aside, start, 1.0) {
+    earth.pointer_move(id, to, 0s)
+  }
+
+  expect miss(earth, held[0], start[0]) < 1e-6 and miss(earth, held[1], start[1]) < 1e-6
+}
+
 // These have any lens, with north up or not, and some are photographs.
 fn any_sphere(edit rng: Rng) -> Globe {
   if rng.chance(0.15) {
