@@ -11,7 +11,8 @@
 
 ## Rules that must always hold
 1. The place that I grabbed stays under my pointer, wherever the limits allow. When I bring the
-   pointer back exactly the way it went, it's there again, with no jump.
+   pointer back exactly the way it went, it's there again, with no jump. So are the places of two
+   fingers, on a free globe too.
 2. With north held up, the view never flips over a pole, and a sideways drag never swings it from
    one pole to the other.
 3. A place beyond the horizon is reported as hidden, and any other is where the screen shows it.
@@ -45,6 +46,8 @@
   view waits until the pointer is back, even off the rim.
 - With north up, a drag changes course each time it stops getting further from its last corner.
   Going back exactly over a stretch isn't a change of course, and takes back those that it undoes.
+- Each finger of a pinch has its own changes of course. One that goes back over its way undoes what
+  the pinch did there, which comes before catching up with a place that had slipped.
 - Zooming magnifies the picture, and doesn't move the eye of a perspective lens.
 - A viewport that is less than a pixel across counts as one pixel. For bounds, one with no width
   or no height at all is just its middle.

@@ -155,24 +155,28 @@ A dragged place catches up with the pointer once that is moving within them agai
   further one within 3 pixels carries on with that place, until it's under the pointer again. A zoom
   out, a zoom elsewhere, a press or any other change to the picture ends that. A place past the pole
   comes around to the near side if it has to, unless that takes more than a quarter turn.
-- **With north up, a drag that is retracing its way** keeps to the views of its way out, as the next
-  section says, even where another view would hold the place.
+- **A pinch that is retracing its way, or such a drag with north up,** keeps to the views of its way
+  out, as the next section says, even where another view would hold the place.
 - **A pinch with north up** holds the place between the fingers. A free sphere holds both fingers'
   places, except at a zoom limit, off the rim, or toward the edge of a wide view from within. After
   the rim or the edge they catch up, which moves the picture up to five times as fast as the hand.
 
-## Coming back, with north up
-A drag that comes back exactly the way it went has its place again, at any speed, however near its
-stretches pass to each other or to the press. Each move back undoes the way out, so a drag that
-comes back through the same points has the same views there, apart from any stretch that it had
-already undone. It remembers its last 100 changes of course.
+## Coming back
+Two fingers that each come back exactly the way they went have the view that they began with, and
+so their places. That holds with north up or not, at any speeds, and whichever finger moves first.
+Each remembers its last 100 changes of course. On a free sphere, fingers that come back to one side
+of their way catch up as they do after the rim, and may not have done so by the end.
+
+The rest of this section is about north up. A drag that comes back exactly the way it went has its
+place again, at any speed, however near its stretches pass to each other or to the press. Each move
+back undoes the way out, so a drag that comes back through the same points has the same views there,
+apart from any stretch that it had already undone. It remembers its last 100 changes of course.
 
 If a drag left the sphere or its place's reach, a hand that's up to 20 pixels to one side is guided
 by those views too, and so is a pinch, which may take several times the gain to keep up. For those,
 a stretch is forgotten once they have come back along it and set out again. A place that takes the
-whole gain to hold can still end up some pixels off, after a drag that comes back to one side, or a
-pinch that isn't straight or only zooms. That's mostly a place beside a pole, or a gesture that
-doubles back past its press.
+whole gain to hold can still end up some pixels off, after a drag or a pinch that comes back to one
+side. That's mostly a place beside a pole, or a gesture that doubles back past its press.
 
 A place can often be held on either side of the pole. Coming back along its way out, it takes the
 side that it had there. **Where the path can't tell, it takes the side that needs the least turn,**
@@ -252,6 +256,7 @@ These run on generated input, with every lens that the rule applies to, as well 
 | The grip, with north up | Each move of a drag, a pinch or a wheel has to reach a view that holds the place, or go toward one as far as the gain and the limits allow. A wheel that turns its full 15 degrees is tested below. | grip.tests |
 | The grip, on a free sphere | Each finger keeps its place, and has it again after it has slipped. | drag.tests, pinch.tests |
 | Coming back | A drag has its place again, even if it ran beside or over its own way, and goes back through the same views. Over the rim no move turns 5 degrees more than it did going out. | coming_back.tests |
+| A pinch coming back | Played backward, it goes through the same views. At other speeds and in any order, it ends on its first view, and saves up no jump for the end of a move. | retracing.tests |
 | Catching up | A place that has slipped at the rim or the edge comes back at a bounded rate. | coming_back.tests, pinch.tests |
 | The wheel | With north up, a zoom keeps to its limit, turns as far as that allows, and is unchanged within it. A place on the near side of the pole comes back under a shaky pointer. | wheel.tests, and src/wheel.tests |
 | A throw | A coast is no faster than the hand allows, however brief the drag or close the eye. | coast.tests |

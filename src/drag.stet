@@ -48,9 +48,9 @@ pub fn Pull.roll(self) -> Offset { @to_arc - @from_arc }
 pub data Pace { gone: F64, left: F64 }
 
 // Returns how many pixels the picture may be from that view, given how many it was before the move.
-// The rest can then be made up at the rate of catching up, or else at an even pace.
-pub fn Pace.most_apart(self, before: F64) -> F64 {
-  if @left == 0.0 { 0.0 } else { max(catch_up_gain, before / (@gone + @left)) * @left }
+// The rest can then be made up at a gain, or else at an even pace.
+pub fn Pace.most_apart(self, before: F64, gain: F64) -> F64 {
+  if @left == 0.0 { 0.0 } else { max(gain, before / (@gone + @left)) * @left }
 }
 
 // Returns the view after a pointer has moved. If it holds no place, the sphere just rolls along.

@@ -14,7 +14,7 @@ import ./upright { Side }
 pub type Grip {
   pub readonly place: Place,
   route: Route,
-  // Only a drag has one, since the same points of a pinch may come at another zoom.
+  // Only a drag has one. A pinch keeps a history of both its fingers instead.
   track: Track<Sight>? = none,
   slip: Slip = Slip {},
 }
@@ -37,17 +37,51 @@ pub data Slip {
   is_easing: Bool = false,
 }
 
+// All of a grip that a pinch has to put back.
+pub data Hold { place: Place, slip: Slip = Slip {} }
+
+pub fn Grip.new(hold: Hold, view: View, offset: Offset) -> Grip {
+  start = Mark { offset, view, side: upright.side_of(view, hold.place) }
+  Grip { place: hold.place, route: Route(start), slip: hold.slip }
+}
+
 // Grabs the place at an offset, unless that's off the rim.
 pub fn Grip.at(camera: Camera, offset: Offset) -> Grip? {
-  place = try camera.place_at(offset)
-  start = Mark { offset, view: camera.view, side: upright.side_of(camera.view, place) }
-  Grip { place, route: Route(start) }
+  Grip(Hold { place: try camera.place_at(offset) }, camera.view, offset)
 }
 
 // Does the same for a drag with one pointer.
 pub fn Grip.for_drag(camera: Camera, offset: Offset) -> Grip? {
   start = Footprint { offset, state: Sight { view: camera.view } }
   Grip { ..try Grip.at(camera, offset), track: Track(start) }
+}
+
+pub fn Grip.hold(self) -> Hold { Hold { place: @place, slip: @slip } }
+
+// Takes note that the last move ended otherwise than `moved` had it.
+pub fn Grip.overrule(edit self, hold: Hold, view: View) {
+  @place = hold.place
+  @slip = hold.slip
+  @route.overrule(view, hold.slip.left_on else upright.side_of(view, hold.place))
+}
+
+// Returns the wanted view, or the nearest that lets a pinch that's going back keep pace with an
+// earlier one. It only has to be gentle where a drag would be.
+pub fn Grip.paced(
+  edit self,
+  camera: Camera,
+  limits: Limits,
+  wanted: View,
+  earlier: View,
+  pace: Pace,
+) -> View {
+  extra = if limits.has_sides() { 0.0 } else { drag.allowance_for(camera, limits, camera.scale()) }
+  view = upright.paced(camera, limits, wanted, earlier, pace, catch_up_gain + extra)
+  if view != wanted {
+    @overrule(Hold { place: @place, slip: Slip { ..@slip, is_easing: limits.has_sides() } }, view)
+  }
+
+  view
 }
 
 // Returns the view after a pointer has moved, while north is up.
@@ -76,7 +110,7 @@ pub fn Grip.moved(edit self, camera: Camera, limits: Limits, pull: Pull) -> View
     if next.state.slip.is_easing { @slip.is_easing = true }
     view = if @slip.is_easing {
       pace = Pace { gone: (pull.to - pull.from).length(), left: (next.offset - pull.to).length() }
-      upright.paced(camera, limits, view, next.state.view, pace)
+      upright.paced(camera, limits, view, next.state.view, pace, catch_up_gain)
     } else {
       rest = Pull(camera, limits, pull.to, next.offset)
       upright.within(camera.view, view, limits, next.state.view, rest)

@@ -2,17 +2,19 @@
 //
 // The place between them is dragged along, and the zoom follows their spread. That is all that
 // north up leaves room for. A free sphere also twists, and is then corrected for its curvature, so
-// that each finger keeps its own place.
+// that each finger keeps its own place. Fingers that go back over their way undo it.
 
 import vectors { vec3 }
 import extra/space
 import ./camera { Camera, Rotation, View, Zoom, direction_along, view_of }
 import ./drag
-import ./grip { Grip }
+import ./grip { Grip, Hold }
+import ./history { History, Return }
 import ./lens { Offset }
 import ./limits { Limits }
 import ./rim
 import ./sphere { Place, Vector }
+import ./upright
 
 pub data Fingers { first: Offset, second: Offset }
 
@@ -27,6 +29,14 @@ fn Fingers.aims(self, camera: Camera) -> (Vector, Vector) {
 
 fn Fingers.places(self, camera: Camera) -> (Place, Place)? {
   (try camera.place_at(@first), try camera.place_at(@second))
+}
+
+fn Fingers.hold(self, camera: Camera, ends: (Place, Place)) -> Bool {
+  is_under(camera, ends.0, @first) and is_under(camera, ends.1, @second)
+}
+
+fn is_under(camera: Camera, place: Place, offset: Offset) -> Bool {
+  upright.is_held(camera.view, place, rim.arc_at(camera, offset))
 }
 
 // Toward the edge of a wide view from within, zooming hardly changes the angle between two fingers,
@@ -57,17 +67,109 @@ pub type Pinch {
   ends: (Place, Place)?,
   // Lasts from when they can't be held until they're under the fingers again.
   is_catching_up: Bool = false,
+  history: History<Snapshot>,
+}
+
+// All that has to be put back when the fingers come back to where they were.
+data Snapshot {
+  view: View,
+  zoom_per_pixel: F64,
+  middle: Hold?,
+  ends: (Place, Place)?,
+  is_catching_up: Bool = false,
 }
 
 pub fn Pinch.new(camera: Camera, fingers: Fingers) -> Pinch {
-  Pinch {
-    zoom_per_pixel: camera.view.zoom / fingers.spread(),
-    middle: Grip.at(camera, fingers.middle()),
-    ends: fingers.grab(camera),
-  }
+  zoom_per_pixel = camera.view.zoom / fingers.spread()
+  (middle, ends) = (Grip.at(camera, fingers.middle()), fingers.grab(camera))
+  start = Snapshot { view: camera.view, zoom_per_pixel, middle: middle?.hold(), ends }
+  Pinch { zoom_per_pixel, middle, ends, history: History(fingers, start) }
 }
 
 pub fn Pinch.move(edit self, camera: Camera, limits: Limits, from: Fingers, to: Fingers) -> View {
+  var view = @followed(camera, limits, from, to)
+  if @history.move(to) is some(back) {
+    if back.pace.left == 0.0 {
+      view = back.state.view
+      @put_back(back.state, to)
+    } else if not @leads_back(camera.showing(view), limits, to, back) {
+      view = @paced(camera, limits, view, to, back)
+    }
+  }
+
+  @history.add(Snapshot {
+    view,
+    zoom_per_pixel: @zoom_per_pixel,
+    middle: @middle?.hold(),
+    ends: @ends,
+    is_catching_up: @is_catching_up,
+  })
+
+  view
+}
+
+fn Pinch.put_back(edit self, earlier: Snapshot, fingers: Fingers) {
+  @zoom_per_pixel = earlier.zoom_per_pixel
+  @ends = earlier.ends
+  @is_catching_up = earlier.is_catching_up
+  if earlier.middle is some(hold) and edit @middle is some(grip) {
+    grip.overrule(hold, earlier.view)
+  } else {
+    @middle = earlier.middle.map(hold => Grip(hold, earlier.view, fingers.middle()))
+  }
+}
+
+// Whether a view has the same grip as an earlier one, so that it will come back to that by itself.
+fn Pinch.leads_back(
+  self,
+  now: Camera,
+  limits: Limits,
+  fingers: Fingers,
+  back: Return<Snapshot>,
+) -> Bool {
+  then = now.showing(back.state.view)
+  if not limits.options.north_up {
+    return @ends is some(ends) and fingers.hold(now, ends) and back.fingers.hold(then, ends)
+  }
+
+  place = @middle?.place else return false
+  is_under(now, place, fingers.middle())
+    and is_under(then, place, back.fingers.middle())
+    and upright.side_of(now.view, place) == upright.side_of(then.view, place)
+}
+
+// Returns the wanted view, or the nearest that can be an earlier one when the fingers are back.
+fn Pinch.paced(
+  edit self,
+  camera: Camera,
+  limits: Limits,
+  wanted: View,
+  fingers: Fingers,
+  back: Return<Snapshot>,
+) -> View {
+  if limits.options.north_up {
+    edit grip = @middle else return upright.paced(
+      camera, limits, wanted, back.state.view, back.pace, drag.catch_up_gain,
+    )
+
+    return grip.paced(camera, limits, wanted, back.state.view, back.pace)
+  }
+
+  goal = camera.showing(back.state.view)
+  whole = Correction.between(goal.view, wanted)
+  before = Correction.between(goal.view, camera.view).pixels(goal)
+  (pixels, most) = (whole.pixels(goal), back.pace.most_apart(before, drag.catch_up_gain))
+  if pixels <= most { return wanted }
+
+  part = whole.part(goal, most / pixels)
+  view = view_of(goal.view.rotation().times(part.turn), part.zoom)
+  @is_catching_up = true
+  @go_on_from(camera.showing(view), limits, fingers)
+  view
+}
+
+// Returns the view that follows a move, whichever way the fingers came.
+fn Pinch.followed(edit self, camera: Camera, limits: Limits, from: Fingers, to: Fingers) -> View {
   // A pinch that began off the rim only takes hold well inside it. If it caught the very edge of a
   // globe that was growing under it, it would wrench that edge around.
   if @middle is none and camera.is_well_inside(from.middle()) {
@@ -128,6 +230,10 @@ fn twisted(camera: Camera, from: Fingers, to: Fingers) -> View {
 }
 
 data Correction { turn: Rotation, zoom: Zoom }
+
+fn Correction.between(from: View, to: View) -> Correction {
+  Correction { turn: from.rotation().inverse().times(to.rotation()), zoom: to.zoom }
+}
 
 // Returns how far this moves the picture. A twist or a zoom counts at the viewport's nearer edge.
 // So does a roll in a wide view, whose edge moves much further than its middle.

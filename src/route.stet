@@ -74,6 +74,11 @@ pub fn Route.add(edit self, mark: Mark, is_returning: Bool, has_strayed: Bool) {
   @latest = mark
 }
 
+// Changes what the latest move saw.
+pub fn Route.overrule(edit self, view: View, side: Side) {
+  @latest = Mark { ..@latest, view, side }
+}
+
 fn Leg.returning(self, from: Offset, to: Offset) -> Return? {
   progress = @distance(from) - @distance(to)
   if progress <= 0.0 { return none }

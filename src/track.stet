@@ -52,6 +52,8 @@ fn Track.turns_back(self, to: Offset) -> Bool {
     and min(distance_to_segment(to, start, end), distance_to_segment(start, end, to)) <= rounding
 }
 
+pub fn Track.start(self) -> Footprint<T> { @steps[0].footprint }
+
 pub fn Track.end(self) -> Footprint<T> { @steps[@steps.size - 1].footprint }
 
 fn Track.ends_at(self, offset: Offset) -> Bool { (offset - @end().offset).length() <= rounding }

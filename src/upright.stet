@@ -84,10 +84,17 @@ pub fn toward(camera: Camera, limits: Limits, wanted: View, most: F64) -> View {
 }
 
 // Returns the wanted view, or the nearest that lets a move back keep pace with an earlier one.
-pub fn paced(camera: Camera, limits: Limits, wanted: View, earlier: View, pace: Pace) -> View {
+pub fn paced(
+  camera: Camera,
+  limits: Limits,
+  wanted: View,
+  earlier: View,
+  pace: Pace,
+  gain: F64,
+) -> View {
   goal = camera.showing(View { ..earlier, zoom: wanted.zoom })
   before = turn_between(limits, goal.view, View { ..camera.view, zoom: wanted.zoom })
-  toward(goal, limits, wanted, pace.most_apart(pixels_for(goal, before)))
+  toward(goal, limits, wanted, pace.most_apart(pixels_for(goal, before), gain))
 }
 
 // Returns the spin and the tilt that just roll the sphere along with the pointer.

@@ -1,0 +1,32 @@
+import vectors { vec2 }
+
+fn fingers_at(first: F64, second: F64) -> Fingers {
+  Fingers { first: vec2(first, 0.0), second: vec2(second, 100.0) }
+}
+
+// Returns the state that a move leads back to, and how far that is.
+fn History.go(edit self, to: Fingers, state: T) -> (T, F64)? {
+  back = @move(to)
+  @add(state)
+  back.map(way => (way.state, way.pace.left))
+}
+
+test "a move back leads to the last moment that both fingers can come back to" {
+  var history = History(fingers_at(0.0, 0.0), 0)
+  expect history.go(fingers_at(10.0, 0.0), 1) is none
+  expect history.go(fingers_at(10.0, 20.0), 2) is none
+  expect history.go(fingers_at(10.0, 5.0), 3) == (1, 5.0)
+  expect history.go(fingers_at(0.0, 5.0), 4) == (0, 5.0)
+  expect history.go(fingers_at(0.0, 0.0), 5) == (0, 0.0)
+  expect history.moments.size == 1
+}
+
+test "a pinch that wanders for hours only keeps its last changes of course" {
+  var history = History(fingers_at(0.0, 0.0), 0)
+  for corner in 1..=500 {
+    first = vec2(F64(corner % 2) * 100.0, F64(corner))
+    _ = history.go(Fingers { ..fingers_at(0.0, 0.0), first }, corner)
+  }
+
+  expect history.moments.size == 102
+}
