@@ -1,9 +1,6 @@
 # Notes
 
 ## Open questions
-- What should a spin do on a photograph with sides? It's meant to go round and round, but rules 5
-  and 9 forbid that there. For now it waits at the side that it comes to, and still counts as
-  moving. It could instead end there, or turn back, which might suit a screen in a lobby.
 - On a star chart, a pointer that goes on through its place's reach comes to points where a view
   near the other pole could hold the place again. Rule 1 asks for that, and rule 2 forbids it. For
   now the place is only taken up there if that takes at most 45 degrees of tilt. Is that the right
@@ -28,7 +25,8 @@
 9. With bounds, nothing that I do ever shows a place outside the photograph, in any frame, beyond
    rounding. No drag, pinch, wheel, coast, flight or spin crosses the gap between its sides.
 10. With bounds, I can jump to any view that fits and is within the zoom limits.
-11. A spin shows the same view at the same time, at any frame rate.
+11. A spin shows the same view at the same time, at any frame rate. It turns back at each of a
+    photograph's sides, at once and at the same speed.
 12. A spin itself never changes the latitude, the heading or the zoom.
 13. Resizes in a row don't add up. At rest, the view is what a single resize to the last size would
     give. In a spin, so are the latitude and the zoom.
@@ -83,9 +81,10 @@
 - A flight that goes the other way around changes its latitude and its longitude in step.
 - After a resize, a coast or a flight carries on from the view on screen. A coast keeps that zoom. A
   flight still ends on time, at the goal that it set off for, mended for the viewport it has then.
-- A spin's longitude carries on from the screen too, as of the last frame. If it was waiting at a
-  side and the resize makes room, it goes on at its full rate from that frame. A resize has no time,
-  so only a jump could keep rule 11 there, and rule 5 wins.
+- A spin's longitude carries on from the screen too, as of the last frame, and so does its
+  direction. A resize has no time, so only a jump could keep rule 11 there, and rule 5 wins. One
+  that a resize pushes against a side only turns back if it's still there at the next frame.
+- A picture touches both sides if it has no more than a billionth of a degree of room each way.
 - `stop`, a spin at a rate of 0, a stray move or lift, and the same options again don't end a run of
   resizes. A resize while a pointer is down doesn't begin one.
 - A least zoom that is above the maximum gives way to the maximum while the viewer is hidden.

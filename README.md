@@ -93,8 +93,10 @@ rectilinear, north is up, and the latitude limits are -90 and 90.
   is back. Zooming out goes on down to the least zoom, and the edge pushes the view inward.
 - **A flight** follows the edge where its arc doesn't fit. If the shorter arc crosses the gap
   between the sides, it goes the other way around, in the same time. No gesture crosses that gap.
-- **A spin** only goes round and round if there are no sides. Otherwise it waits at the side that it
-  comes to, where it still counts as moving, and goes on if a resize makes room.
+- **A spin** only goes round and round if there are no sides. Otherwise it turns back at each side,
+  at once and at the same speed, and sweeps to and fro. One that starts against a side, heading into
+  it, sets off the other way. After a resize it goes on in the direction that it was going. If the
+  picture touches both sides, it stands still and counts as moving, until a resize makes room.
 - **In a viewport with no width or no height,** only the middle of the view has to be inside, so
   hiding a viewer doesn't disturb it.
 
@@ -195,8 +197,7 @@ doesn't count as going around, so a place that left on the near side comes back 
 - **A flight takes the time that it's given, at any zoom.** At zoom 1000, the default 1.5s can spin
   past a pole at 20 degrees a frame, or pass 600 pixels a frame. Give it longer if that's too fast.
 - **A resize has no time of its own,** so it counts as of the last frame. If it moves a photograph's
-  edge that a coast, a flight or a spin is up against, that goes on from the last frame, and so
-  depends on when that was.
+  edges, a coast, a flight or a spin goes on from the last frame, and so can depend on when that was.
 
 ## What's proved
 Each of these holds for any call that returns, whatever came before it. Two of the main rules are
@@ -223,7 +224,7 @@ only tested: that the grabbed place stays under the pointer, and that the view n
 - **Interruptions.** A press, a wheel, a jump, `stop` or different options end a coast, a flight or
   a spin. A lift or a cancel leaves it as it was, and so does a resize without bounds. After a
   resize with bounds, it still ends at the same time, a flight has the same goal, and a spin has the
-  same rate. That it carries on from the view on screen is only tested.
+  same speed. That it carries on from the view on screen, in the same direction, is only tested.
 - **Resizes.** At rest, one more resize and a frame make no difference to the next resize to a new
   size, and going to another size and back gives the same view. What ends a run, and what a run does
   in a spin, are only tested.
@@ -235,7 +236,7 @@ only tested: that the grabbed place stays under the pointer, and that the view n
 - **Spins.** A spin starts from the view on screen, and no frame ends it or changes the latitude,
   the heading or the zoom. Without bounds, the longitude changes by the rate for each second. A rate
   of 0 does exactly what `stop` does. Wrapping the longitude at the seam, rounding after months, and
-  keeping the rate on a photograph are only tested.
+  keeping the rate and turning back on a photograph are only tested.
 - **Flights.** When its time is up, a flight has stopped exactly on its view, if the options and any
   bounds allow that view. One to a place ends with the zoom and the heading that it began with, or,
   if it interrupts another flight, with those that the other was bound for. Bounds may mend that
@@ -269,7 +270,7 @@ These run on generated input, with every lens that the rule applies to, as well 
 | Leaving a side | In pixels of the picture, a dragged place catches up at most eight times as fast as the hand, and a pinch leaves hardly any faster than it came. | sides.tests |
 | The gap | A coast or a flight stays inside and doesn't jump, even after a resize. A flight keeps to its arc wherever that fits. | gap.tests, resizes.tests |
 | Runs of resizes | At rest or in a spin, any run gives what a single resize would, until one of the calls that end it. | runs.tests |
-| A spin | For months, it's within a tenth of a microsecond of the turn that whole numbers give. In a photograph it keeps its rate until the picture touches a side, and waits there. After a resize it goes on from the screen. | spin.tests, gap.tests, resizes.tests |
+| A spin | For months, it's within a tenth of a microsecond of the turn that whole numbers give. In a photograph it keeps its rate and turns back at each side, as a slow model does. After a resize it goes on from the screen. | spin.tests, sweep.tests, gap.tests, resizes.tests |
 | The seam | A gesture or a flight across it is the same as one half a turn away, and a flight keeps to the shorter arc. | seam.tests, flight.tests |
 
 The move-by-move test of the grip stops two pixels inside the rim. It leaves out a gesture that has

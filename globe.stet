@@ -81,22 +81,22 @@ fn Course.view_after(self, limits: Limits, seconds: F64) -> View {
   }
 }
 
-fn Course.resumed(self, limits: Limits, seconds: F64, view: View) -> Course {
+fn Course.resumed(self, earlier: Limits, limits: Limits, seconds: F64, view: View) -> Course {
   match self {
     :coast(coast) => :coast(coast.resumed(limits, seconds, view))
     :flight(flight) => :flight(flight.resumed(limits, seconds, view))
-    :spin(spin) => :spin(spin.resumed(seconds, view))
+    :spin(spin) => :spin(spin.resumed(earlier, seconds, view))
   }
 }
 
-// Whether a motion is as far on as another, ends when it does, and has the same goal or rate.
+// Whether a motion is as far on as another, ends when it does, and has the same goal or speed.
 spec fn Motion.carries_on(self, other: Motion) -> Bool {
   (@started, @elapsed) == (other.started, other.elapsed)
     and identical(@course.seconds(), other.course.seconds())
     and match other.course {
       :coast(_) => @course is :coast(_)
       :flight(first) => @course is :flight(second) and identical(second.to, first.to)
-      :spin(first) => @course is :spin(second) and second.rate == first.rate
+      :spin(first) => @course is :spin(second) and second.rate.abs() == first.rate.abs()
     }
 }
 
@@ -370,7 +370,7 @@ export fn Globe.fly_to_view(edit self, view: View, now: Duration, duration: Span
 
 // Turns the view about the poles, from where it was last seen, until something ends that as it
 // would a coast. Any pointers that are down lose their hold. A rate of 0 is the same as `stop`.
-// At a photograph's side it waits, and still counts as moving.
+// At a photograph's side it turns back, and if the picture touches both, it stands still.
 export fn Globe.spin(edit self, rate: SpinRate, now: Duration) {
   claim identical(@view(), (old self).view()) and @gesture.is_idle()
   claim identical(@limits, old @limits)
@@ -379,12 +379,13 @@ export fn Globe.spin(edit self, rate: SpinRate, now: Duration) {
   } else {
     @motion is some(Motion { course: :spin(spin), started, elapsed })
       and (started, elapsed) == (now, 0s)
-      and identical(spin, Spin { from: @view(), rate })
+      and identical(spin, Spin(@limits, @view(), rate))
+      and spin.rate.abs() == rate.abs()
   }
 
   if rate == 0.0 { return @stop() }
   @take_over()
-  @motion = Motion { course: :spin(Spin { from: @view(), rate }), started: now }
+  @motion = Motion { course: :spin(Spin(@limits, @view(), rate)), started: now }
 }
 
 // Stops any movement where it was last seen. Any pointers that are down lose their hold.
@@ -437,7 +438,7 @@ export fn Globe.resize(edit self, viewport: Viewport) {
   if viewport == @camera.viewport { return }
   (is_at_rest, is_spinning) = (@is_at_rest(), @is_spinning())
   (options, first) = (@limits.options, @before_resizes else @camera.view)
-  @limits = Limits(options, viewport)
+  earlier = replace(edit @limits, Limits(options, viewport))
   view = if options.bounds is none { @camera.view } else { @limits.limit(first) }
   @camera = Camera(options.lens, options.is_mirrored, viewport, view)
   @lag = none
@@ -449,7 +450,7 @@ export fn Globe.resize(edit self, viewport: Viewport) {
 
   // The edges have moved, so a motion that kept to its old way would jump on the next frame.
   if @motion is some(motion) {
-    course = motion.course.resumed(@limits, motion.elapsed.float_seconds(), view)
+    course = motion.course.resumed(earlier, @limits, motion.elapsed.float_seconds(), view)
     @motion = Motion { ..motion, course }
   }
 }

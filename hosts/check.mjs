@@ -48,6 +48,14 @@ panorama.jumpTo({ center: { latitude: 20, longitude: 175 }, zoom: 1 });
 assert.equal(panorama.view().center.longitude.toFixed(2), "-180.00");
 assert.equal(earth.leastZoom(), 0.5);
 
+// A spin turns back at its sides, and a panel that slides shut and opens again keeps its zoom.
+const sweep = { ...options, bounds: { south: -30, north: 30, west: -100, east: 100 } };
+const screen = new Globe({ width: 800, height: 600 }, sweep, { zoom: 3 });
+screen.spin(6, 0);
+assert.equal(screen.advance(86_400_000).center.longitude.toFixed(2), "23.75");
+for (const width of [100, 4, 0, 4, 800]) screen.resize({ width, height: 600 });
+assert.equal(screen.view().zoom, 3);
+
 for (const bad of [
   { lens: "orthographic" },
   { northUp: false },

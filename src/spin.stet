@@ -9,13 +9,22 @@ pub type SpinRate = F64 where -720.0 <= it <= 720.0, "must be from -720 to 720 d
 
 pub data Spin {
   from: View,
+  // As of that view. Each of a photograph's sides reverses it.
   rate: SpinRate,
   // The seconds that it had run when the view was `from`.
   done: F64 = 0.0,
 }
 
+// One that starts against a side, heading into it, sets off the other way.
+pub fn Spin.new(limits: Limits, from: View, rate: SpinRate) -> Spin {
+  claim identical(result.from, from) and identical(result.done, 0.0)
+  claim if limits.options.bounds is none { identical(result.rate, rate) }
+
+  Spin { from, rate: Spin { from, rate }.rate_after(limits, 0.0) }
+}
+
 // This works from the start each time, so the frame rate makes no difference, and rounding doesn't
-// build up over months. It can't cross the gap between a photograph's sides, so it waits at one.
+// build up over months. It can't cross the gap between a photograph's sides, so it turns back.
 pub fn Spin.view_after(self, limits: Limits, seconds: F64) -> View {
   claim result.is_spun_from(@from)
   claim if limits.allows(@from) { limits.allows(result) }
@@ -23,11 +32,25 @@ pub fn Spin.view_after(self, limits: Limits, seconds: F64) -> View {
     result.center.longitude == wrapped(@from.center.longitude + @rate * (seconds - @done))
   }
 
-  longitude = limits.spun(@from.center, @from.zoom, @rate * (seconds - @done))
+  (center, turn) = (@from.center, @rate * (seconds - @done))
+  longitude = if limits.leeway(center.latitude, @from.zoom) is some(leeway) {
+    leeway.swept(center.longitude, turn)
+  } else {
+    wrapped(center.longitude + turn)
+  }
+
   View { ..@from, center: Place { ..@from.center, longitude } }
 }
 
-// Returns the same spin, carrying on from the view that it has after some seconds.
-pub fn Spin.resumed(self, seconds: F64, view: View) -> Spin {
-  Spin { ..self, from: view, done: seconds }
+fn Spin.rate_after(self, limits: Limits, seconds: F64) -> SpinRate {
+  leeway = limits.leeway(@from.center.latitude, @from.zoom) else return @rate
+  degrees = @rate.abs() * (seconds - @done)
+  if leeway.has_turned(@from.center.longitude, @rate.sign(), degrees) { -@rate } else { @rate }
+}
+
+// Returns the same spin, carrying on from the view that it has after some seconds, in the direction
+// that it was going within its earlier limits. One that hasn't moved since then hasn't turned.
+pub fn Spin.resumed(self, earlier: Limits, seconds: F64, view: View) -> Spin {
+  rate = if seconds == @done { @rate } else { @rate_after(earlier, seconds) }
+  Spin { from: view, rate, done: seconds }
 }

@@ -123,24 +123,20 @@ test "a flight keeps to its arc wherever that fits" (seed: u32) {
   }
 }
 
-test "a spin waits at a side, however far apart the frames are" {
+test "a spin turns back at a side, however far apart the frames are" {
   way = each(1.0, -1.0)
   var earth = panorama(wide, view_of(0.0, 130.0 * way, 3.0))
   earth.spin(10.0 * way, 0s)
   expect earth.advance(1s) == view_of(0.0, 140.0 * way, 3.0)
   if each(false, true) {
     for ms in 1016..9000 by 16 {
-      expect 140.0 < earth.advance(1ms * ms).center.longitude * way < 146.05
+      expect 72.0 < earth.advance(1ms * ms).center.longitude * way < 146.05
     }
   }
 
-  // By each of these times, it would be back inside the photograph if it had gone on.
-  _ = earth.advance(each(10s, 36s, 400 * 24h))
-  expect shows(earth, 0.0, 146.04 * way, 3.0) and earth.is_moving()
-
-  earth.spin(-10.0 * way, 400 * 24h)
-  _ = earth.advance(400 * 24h + 1s)
-  expect shows(earth, 0.0, 136.04 * way, 3.0)
+  // By now, it would be back inside the photograph if it had gone on.
+  _ = earth.advance(10s)
+  expect shows(earth, 0.0, 62.08 * way, 3.0) and earth.is_moving()
 }
 
 test "a spin keeps its rate until the picture touches a side, and never goes past" (seed: u32) {
@@ -163,8 +159,15 @@ test "a spin keeps its rate until the picture touches a side, and never goes pas
     if not print.has_sides() {
       expect hand.centered(turn - wanted).abs() < 1e-6
     } else if not turn.is_near(wanted, 1e-9) {
-      further = view_of(view.center.latitude, view.center.longitude + 0.01 * rate.sign(), view.zoom)
-      expect -1e-9 < turn * rate.sign() < wanted.abs() and not print.fits(further)
+      // Where it is once it has turned back is for sweep.tests to check.
+      past = view_of(
+        start.center.latitude,
+        start.center.longitude + wanted + 0.01 * rate.sign(),
+        start.zoom,
+      )
+      is_in_gap =
+        (print.east_of_middle(start.center.longitude) + wanted).abs() > print.width() / 2.0
+      expect turn * rate.sign() < wanted.abs() and (is_in_gap or not print.fits(past))
     }
   }
 }

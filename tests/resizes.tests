@@ -88,16 +88,15 @@ test "after any resize, a motion carries on from the screen, inside, and ends on
   }
 }
 
-test "a spin that has waited at a side for months goes on from there when a resize makes room" {
+test "a spin that has swept for months goes on from the screen when a resize makes room" {
   var earth = panorama(sweep, view_of(0.0, 0.0, 2.0))
   earth.spin(5.0, 0s)
   later = 400 * 24h
-  expect earth.advance(later).center.longitude.is_near(66.31, 0.005)
+  (before, seen) =
+    (earth.advance(later - 1ms).center.longitude, earth.advance(later).center.longitude)
   earth.resize(Viewport { width: 600.0, height: 600.0 })
   _ = earth.advance(later + 1s)
-  expect shows(earth, 0.0, 71.31, 2.0)
-  _ = earth.advance(later + 9s)
-  expect shows(earth, 0.0, 73.43, 2.0) and earth.is_moving()
+  expect shows(earth, 0.0, seen + 5.0.copysign(seen - before), 2.0) and earth.is_moving()
 }
 
 test "with no sides, a spin keeps time through a resize, and gets its view back" {
@@ -118,12 +117,22 @@ test "after any resize, a spin goes on as a new one from the screen would" (seed
   for frame in 0..15 {
     print.viewport = if rng.chance(0.2) { hidden } else { any_viewport(edit rng) }
     earth.resize(print.viewport)
-    var fresh = Globe(print.viewport, earth.options(), earth.view())
-    fresh.spin(rate, 100ms * frame)
+
+    // Between two sides it may be on its way back, and sweep.tests checks which way it goes.
+    var fresh = (if print.has_sides() { [rate, -rate] } else { [rate, rate] }).map(way => {
+      var twin = Globe(print.viewport, earth.options(), earth.view())
+      twin.spin(way, 100ms * frame)
+      twin
+    })
+
     for now in [100ms * frame + 1us, 100ms * (frame + 1)] {
-      (view, expected) = (earth.advance(now), fresh.advance(now))
+      view = earth.advance(now)
       expect print.fits(view) and earth.is_moving()
-      expect degrees_apart(print, view, expected) < 1e-9 and view.zoom == expected.zoom
+      for edit twin in fresh { _ = twin.advance(now) }
+      fresh.retain(
+        twin => degrees_apart(print, view, twin.view()) < 1e-9 and view.zoom == twin.view().zoom
+      )
+      expect not fresh.is_empty()
     }
   }
 }

@@ -1,10 +1,10 @@
 // A spin in a photograph with sides, which sweeps to and fro between them.
 
-import globe { Bounds, Globe, View, Viewport }
+import globe { Bounds, Globe, Options, View, Viewport }
 import random
 import ../src/helpers { between, screen }
 import ./hand { centered }
-import ./photograph { Print, any_print, any_viewport, panorama, shows, sweep, view_of }
+import ./photograph { Print, any_print, any_viewport, panorama, shows, sweep, view_of, within }
 
 test "a spin turns back at each side, with or without frames in between" {
   var earth = panorama(sweep, view_of(0.0, 0.0, 3.0)), last = 0
@@ -61,20 +61,12 @@ test "a spin that a resize only pushes against a side for a moment doesn't turn 
   expect shows(earth, 0.0, 59.37, 3.0)
 }
 
-// Returns how far a view can go from the photograph's middle, by trying which ones fit.
+// Returns how far a view can go from the photograph's middle. A jump to the side is mended to just
+// that, as bounds.tests checks.
 fn room_for(print: Print, view: View) -> F64 {
-  var low = 0.0, high = print.width() / 2.0
-  for _ in 0..45 {
-    east = (low + high) / 2.0
-    longitude = print.bounds.west + print.width() / 2.0 + east
-    if print.fits(view_of(view.center.latitude, longitude, view.zoom)) {
-      low = east
-    } else {
-      high = east
-    }
-  }
-
-  low
+  at_side = view_of(view.center.latitude, print.bounds.east, view.zoom)
+  options = Options { ..within(print.bounds), max_zoom: 1e9 }
+  print.east_of_middle(Globe(print.viewport, options, at_side).view().center.longitude)
 }
 
 // A slow model of a spin, which goes from side to side one crossing at a time.
@@ -116,8 +108,8 @@ test "a spin sweeps from side to side at its rate, through any frames and resize
       var choppy = copy unseen
       expect choppy.advance(now) == view
 
-      if room > 1e-6 { model.run(room, gap.float_seconds()) }
-      expect centered(print.east_of_middle(view.center.longitude) - model.east).abs() < 1e-3
+      if room > 1e-9 { model.run(room, gap.float_seconds()) }
+      expect centered(print.east_of_middle(view.center.longitude) - model.east).abs() < 1e-6
     }
 
     print.viewport = any_viewport(edit rng)
