@@ -225,9 +225,10 @@ only tested: that the grabbed place stays under the pointer, and that the view n
   a spin. A lift or a cancel leaves it as it was, and so does a resize without bounds. After a
   resize with bounds, it still ends at the same time, a flight has the same goal, and a spin has the
   same speed. That it carries on from the view on screen, in the same direction, is only tested.
-- **Resizes.** At rest, one more resize and a frame make no difference to the next resize to a new
-  size, and going to another size and back gives the same view. What ends a run, and what a run does
-  in a spin, are only tested.
+- **Resizes.** At rest, one more resize and a frame make no difference to the next resize, if that's
+  to a size other than the last two. A run that goes to one other size and back ends on the view
+  that it began with. A size that comes round again later in a run, what ends a run, and what a run
+  does in a spin, are only tested.
 - **Time.** Left to itself, a coast, a flight or a spin shows the same view at the same time, and
   ends at the same time, at any frame rate. A call that interrupts it works from the last frame, as
   does a resize with bounds, so what follows those can depend on the frame rate. An earlier time
