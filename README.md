@@ -197,7 +197,8 @@ doesn't count as going around, so a place that left on the near side comes back 
 - **A flight takes the time that it's given, at any zoom.** At zoom 1000, the default 1.5s can spin
   past a pole at 20 degrees a frame, or pass 600 pixels a frame. Give it longer if that's too fast.
 - **A resize has no time of its own,** so it counts as of the last frame. If it moves a photograph's
-  edges, a coast, a flight or a spin goes on from the last frame, and so can depend on when that was.
+  edges, a coast, a flight or a spin goes on from the last frame, and so can depend on when that
+  was.
 
 ## What's proved
 Each of these holds for any call that returns, whatever came before it. Two of the main rules are
