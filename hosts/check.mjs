@@ -56,6 +56,21 @@ assert.equal(screen.advance(86_400_000).center.longitude.toFixed(2), "23.75");
 for (const width of [100, 4, 0, 4, 800]) screen.resize({ width, height: 600 });
 assert.equal(screen.view().zoom, 3);
 
+// A field that is left out gets its default, and not its present value.
+const viewer = new Globe({ width: 800, height: 600 }, sweep, {
+  center: { latitude: 10, longitude: 40 },
+  zoom: 4,
+});
+viewer.setOptions({ maxZoom: 3 });
+assert.deepEqual(viewer.options(), { ...earth.options(), maxZoom: 3 });
+assert.equal(viewer.options().lens, "orthographic");
+assert.equal(viewer.options().bounds ?? null, null);
+assert.deepEqual(viewer.view(), { center: { latitude: 10, longitude: 40 }, heading: 0, zoom: 3 });
+assert.equal(viewer.leastZoom(), 0.5);
+viewer.flyToView({ zoom: 2 }, 0);
+viewer.advance(1500);
+assert.deepEqual(viewer.view(), { center: { latitude: 0, longitude: 0 }, heading: 0, zoom: 2 });
+
 for (const bad of [
   { lens: "orthographic" },
   { northUp: false },

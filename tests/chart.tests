@@ -29,6 +29,21 @@ test "a sideways drag waits at the pole, and comes back" {
   expect shows(sky, 60.0 * north, 0.0, zoom)
 }
 
+test "a sideways drag waits at a latitude limit, and comes back" {
+  var sky = Globe(screen, Options { ..chart, max_latitude: 70.0 }, view_of(60.0, 0.0, 0.5))
+  (start, far) = (at(400.0, 300.0), at(700.0, 300.0))
+  _ = grab(edit sky, 1, start)
+  for step, point in line_by(start, far, 10.0) {
+    sky.pointer_move(1, point, 0s)
+    (x, latitude) = (410 + 10 * step, sky.view().center.latitude)
+    if x == 430 { expect latitude.is_near(69.75, 0.005) }
+    if x >= 440 { expect latitude.is_near(70.0, 0.005) }
+  }
+
+  _ = slide(edit sky, 1, line_by(far, start, 10.0))
+  expect shows(sky, 60.0, 0.0, 0.5)
+}
+
 test "a star that is out of reach follows a slanting drag up, and no further" {
   var sky = Globe(screen, chart, view_of(60.0, 0.0, 0.5))
   _ = grab(edit sky, 1, from_middle(0.0, 0.0))

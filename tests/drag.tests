@@ -2,6 +2,7 @@ import globe { Globe, Lens, Options, View }
 import random
 import ../src/helpers { any_point, from_middle, place, screen }
 import ./hand { any_globe, any_point_on, grab, line, miss, slide, turn_between }
+import ./photograph { at, shows }
 
 const free = Options { north_up: false }
 
@@ -16,6 +17,15 @@ test "a free sphere keeps the grabbed place under the pointer, wherever else it 
     earth.pointer_move(1, point, 0s)
     expect miss(earth, held, point) < 1e-4
   }
+}
+
+test "seen from 3 radii away, a drag turns the globe less, and the horizon is nearer" {
+  var earth = Globe(screen, Options { lens: :perspective(3.0) })
+  earth.pointer_down(1, at(400.0, 300.0), 0s)
+  earth.pointer_move(1, at(550.0, 300.0), 0s)
+  expect shows(earth, 0.0, -21.46, 1.0)
+  expect miss(earth, place(0.0, 49.0), at(700.0, 300.0)) < 0.01
+  expect earth.to_screen(place(0.0, 50.0)) is :hidden
 }
 
 test "a free sphere rolls straight over a pole" {

@@ -4,6 +4,7 @@ import ../src/helpers { any_place, any_point, between, from_middle, lenses, plac
 import ./hand {
   any_globe, any_point_on, astride, by_turns, grab, line, middle_of, miss, slide, turn_between,
 }
+import ./photograph { at, shows }
 
 const free = Options { north_up: false }
 
@@ -115,6 +116,17 @@ test "a third finger waits its turn, and the last one left drags" {
   earth.pointer_up(2, 0s)
   earth.pointer_move(3, from_middle(70.0, -20.0), 0s)
   expect miss(earth, held, from_middle(70.0, -20.0)) < 1e-6
+}
+
+test "when one finger is canceled, the other drags on at the zoom that they had" {
+  var earth = Globe(screen)
+  earth.pointer_down(1, at(300.0, 300.0), 0s)
+  earth.pointer_down(2, at(500.0, 300.0), 0s)
+  earth.pointer_move(2, at(600.0, 300.0), 0s)
+  expect shows(earth, 0.0, -6.38, 1.5)
+  earth.pointer_cancel(2, 0s)
+  earth.pointer_move(1, at(400.0, 300.0), 0s)
+  expect shows(earth, 0.0, -19.22, 1.5)
 }
 
 test "a wheel zooms about the pointer" {

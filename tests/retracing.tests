@@ -3,8 +3,9 @@
 import globe { Globe, Options, Point, View }
 import random { Rng }
 import ../src/helpers { any_place, any_point, between, lenses, screen }
-import ./hand { any_point_on, by_turns, grab, line_by, miss, pixels_between, turn_between }
-import ./photograph { Print, any_print, at }
+import ./hand { any_point_on, by_turns, grab, line, line_by, miss, pixels_between, slide }
+import ./hand { turn_between }
+import ./photograph { Print, any_print, at, shows }
 
 test "a free pinch that went past the minimum zoom, or twisted off the rim, has its places again" {
   (start, end, pixels) = each(
@@ -39,6 +40,27 @@ test "past the minimum zoom, fingers that come back a little to one side have th
   }
 
   expect miss(earth, held[0], start[0]) < 1e-6 and miss(earth, held[1], start[1]) < 1e-6
+}
+
+test "fingers that went out and back go on just as if they never had" {
+  var earth = Globe(screen, Options { north_up: false })
+  (start, end) = ([at(250.0, 100.0), at(700.0, 250.0)], [at(500.0, 500.0), at(250.0, 400.0)])
+  for id, point in start { earth.pointer_down(id, point, 0s) }
+  var direct = copy earth
+
+  paths = [[start[0]] + line(start[0], end[0], 10), [start[1]] + line(start[1], end[1], 10)]
+  for step in 1..=10 {
+    for id in [0, 1] { earth.pointer_move(id, paths[id][step], 0s) }
+  }
+
+  for step in reverse 0..10 {
+    for id in [1, 0] { earth.pointer_move(id, paths[id][step], 0s) }
+  }
+
+  onward = line(start[0], at(350.0, 100.0), 10)
+  _ = (slide(edit earth, 0, onward), slide(edit direct, 0, onward))
+  expect shows(earth, -12.76, -13.60, 0.803) and earth.view().heading.is_near(-7.33, 0.005)
+  expect is_same(earth.view(), direct.view())
 }
 
 // These have any lens, with north up or not, and some are photographs.

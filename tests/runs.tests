@@ -57,6 +57,22 @@ test "a phone that is turned upright and back has its zoom again, unless I zoome
   expect shows(earth, 0.0, 0.0, 4.123)
 }
 
+test "a stop doesn't end a run, and a flight does" {
+  var stopped = panorama(sweep, view_of(10.0, 40.0, 4.0))
+  stopped.resize(Viewport { ..screen, width: 200.0 })
+  expect shows(stopped, 0.0, 40.0, 5.196)
+  var flown = copy stopped
+
+  stopped.stop()
+  stopped.resize(screen)
+  expect shows(stopped, 10.0, 40.0, 4.0)
+
+  flown.fly_to(Place { latitude: 0.0, longitude: -20.0 }, 0s)
+  _ = flown.advance(1500ms)
+  flown.resize(screen)
+  expect shows(flown, 0.0, -20.0, 5.196)
+}
+
 fn any_size(edit rng: Rng) -> Viewport {
   if rng.chance(0.1) { Viewport { width: 0.0, height: 600.0 } } else { any_viewport(edit rng) }
 }

@@ -21,6 +21,16 @@ test "a spin turns back at each side, with or without frames in between" {
   }
 }
 
+test "a spin crosses the seam, and turns back at the sides on either side of it" {
+  across_seam = Bounds { south: -40.0, north: 40.0, west: 150.0, east: -150.0 }
+  var earth = panorama(across_seam, view_of(0.0, 175.0, 4.0))
+  earth.spin(6.0, 0s)
+  for (now, longitude) in [(1s, -179.0), (5s, 178.13), (8s, 176.74)] {
+    _ = earth.advance(now)
+    expect shows(earth, 0.0, longitude, 4.0)
+  }
+}
+
 test "after a resize, a spin goes on in the direction that it was going" {
   var earth = panorama(sweep, view_of(0.0, 0.0, 3.0))
   earth.spin(6.0, 0s)
