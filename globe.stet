@@ -71,7 +71,7 @@ fn Course.seconds_run(self, elapsed: Duration) -> F64 {
 
 fn Course.view_after(self, limits: Limits, seconds: F64) -> View {
   claim if self is :spin(spin) and limits.allows(spin.from) {
-    limits.allows(result) and result.is_spun_from(spin.from)
+    limits.allows(result) and result.is_panned_from(spin.from)
   }
 
   match self {
@@ -119,7 +119,7 @@ pub type Globe {
 
   // A spin is always on the parallel of the view on screen, with its heading and its zoom.
   claim if @motion is some(Motion { course: :spin(spin), .. }) {
-    @limits.allows(spin.from) and spin.from.is_spun_from(@camera.view)
+    @limits.allows(spin.from) and spin.from.is_panned_from(@camera.view)
   }
 
   // Nothing but a spin steers during a run of resizes.
@@ -275,7 +275,7 @@ export fn Globe.advance(edit self, now: Duration) -> View {
   claim if not (old self).is_moving() { identical(self, old self) }
 
   // No time ends a spin, and it changes nothing but the longitude.
-  claim if (old self).is_spinning() { @is_spinning() and result.is_spun_from((old self).view()) }
+  claim if (old self).is_spinning() { @is_spinning() and result.is_panned_from((old self).view()) }
   claim if old @motion is some(Motion { course: :spin(spin), started, elapsed }) {
     now - started <= elapsed or result == spin.view_after(@limits, (now - started).float_seconds())
   }
@@ -446,7 +446,7 @@ export fn Globe.resize(edit self, viewport: Viewport) {
   if options.bounds is none { return }
 
   if is_at_rest { @before_resizes = first }
-  if is_spinning { @before_resizes = first.spun_to(view) }
+  if is_spinning { @before_resizes = first.panned_to(view) }
 
   // The edges have moved, so a motion that kept to its old way would jump on the next frame.
   if @motion is some(motion) {
@@ -483,12 +483,12 @@ internal fn Globe.limit(self, view: View) -> View {
 }
 
 fn Globe.show(edit self, view: View) {
-  proved require if @is_spinning() { @limits.allows(view) and view.is_spun_from(@camera.view) }
+  proved require if @is_spinning() { @limits.allows(view) and view.is_panned_from(@camera.view) }
   proved require @before_resizes is none or @is_spinning()
 
   allowed = @limits.limit(view)
   if allowed != @camera.view { @lag = none }
-  if @before_resizes is some(first) { @before_resizes = first.spun_to(allowed) }
+  if @before_resizes is some(first) { @before_resizes = first.panned_to(allowed) }
 
   @camera = @camera.showing(allowed)
 }

@@ -98,27 +98,27 @@ pub fn Leeway.nearest(self, longitude: Degrees) -> F64 {
   if @position(longitude) < 0.0 { @west_end() } else { @east_end() }
 }
 
-// Returns the longitude after a spin, which stops at the end that it comes to, however long it is.
-pub fn Leeway.spun(self, longitude: Degrees, spin: F64) -> F64 {
+// Returns the longitude after a pan, which stops at the end that it comes to, however long it is.
+pub fn Leeway.panned(self, longitude: Degrees, pan: F64) -> F64 {
   claim -180.0 <= result < 180.0 and @has(result)
 
-  position = @position(longitude) + spin
+  position = @position(longitude) + pan
   end = if position < 0.0 { @west_end() } else { @east_end() }
-  @nearest(if position.abs() > @each_way { end } else { longitude + spin })
+  @nearest(if position.abs() > @each_way { end } else { longitude + pan })
 }
 
-// Returns the longitude after a spin that turns back at each end. With no room, it stands still.
-pub fn Leeway.swept(self, longitude: Degrees, spin: F64) -> F64 {
+// Returns the longitude after a spin, which turns back at each end. With no room, it stands still.
+pub fn Leeway.swept(self, longitude: Degrees, turn: F64) -> F64 {
   claim -180.0 <= result < 180.0 and @has(result)
 
   if @each_way <= rounding { return @nearest(longitude) }
-  if (@position(longitude) + spin).abs() <= @each_way { return @nearest(longitude + spin) }
-  way = spin.sign()
-  from_far_end = (@lap(longitude, way, spin.abs()) - 2.0 * @each_way).abs()
-  @spun(@middle, (@each_way - from_far_end) * way)
+  if (@position(longitude) + turn).abs() <= @each_way { return @nearest(longitude + turn) }
+  way = turn.sign()
+  from_far_end = (@lap(longitude, way, turn.abs()) - 2.0 * @each_way).abs()
+  @panned(@middle, (@each_way - from_far_end) * way)
 }
 
-// Whether such a spin is on its way back after some degrees, as it is once it touches the far end.
+// Whether a spin is on its way back after some degrees, as it is once it touches the far end.
 // Its way is 1 if it sets off east, and -1 if west.
 pub fn Leeway.has_turned(self, longitude: Degrees, way: F64, degrees: F64) -> Bool {
   @each_way > rounding and @lap(longitude, way, degrees + rounding) >= 2.0 * @each_way

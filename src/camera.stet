@@ -31,12 +31,12 @@ pub data View {
 }
 
 // Whether two views differ in nothing but their longitude.
-pub spec fn View.is_spun_from(self, other: View) -> Bool {
+pub spec fn View.is_panned_from(self, other: View) -> Bool {
   @center.latitude == other.center.latitude and @heading == other.heading and @zoom == other.zoom
 }
 
 // Returns this view, with another's longitude.
-pub fn View.spun_to(self, other: View) -> View {
+pub fn View.panned_to(self, other: View) -> View {
   View { ..self, center: Place { ..@center, longitude: other.center.longitude } }
 }
 
@@ -45,10 +45,10 @@ pub type Sighting = visible(Point) | hidden
 
 // Returns the rotation from the viewer's directions to the sphere's.
 pub fn View.rotation(self) -> Rotation {
-  spin = sphere.wrapped(@center.longitude) + 90.0
+  pan = sphere.wrapped(@center.longitude) + 90.0
   tilt = 90.0 - @center.latitude
   twist = -sphere.wrapped(@heading)
-  space.Quat.from_euler(:zxz, spin.to_radians(), tilt.to_radians(), twist.to_radians())
+  space.Quat.from_euler(:zxz, pan.to_radians(), tilt.to_radians(), twist.to_radians())
 }
 
 pub fn view_of(rotation: Rotation, zoom: Zoom) -> View {

@@ -1,6 +1,6 @@
 // Measures how fast a drag was turning the sphere when it ended, and lets that run down.
 //
-// A turn here is in radians. With north up, its x is a spin and its y is a tilt. Otherwise it's a
+// A turn here is in radians. With north up, its x is a pan and its y is a tilt. Otherwise it's a
 // rotation vector, relative to the viewer.
 
 import math { tau }

@@ -38,7 +38,7 @@ pub fn Pull.new(camera: Camera, limits: Limits, from: Offset, to: Offset) -> Pul
 }
 
 pub fn allowance_for(camera: Camera, limits: Limits, pixels: F64) -> F64 {
-  // Zooming in doesn't lower this, since spinning about a pole takes the same angle at any zoom.
+  // Zooming in doesn't lower this, since panning about a pole takes the same angle at any zoom.
   limits.options.max_gain * pixels / min(camera.scale(), camera.half_side())
 }
 

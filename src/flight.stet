@@ -17,13 +17,13 @@ pub type Flight {
   axis: Vector,
   arc: F64,
   // With north up, the degrees that it goes east. More than half a turn is the other way around.
-  spin: F64,
+  pan: F64,
   // The way's length on the screen at zoom 1, in shorter sides of the viewport.
   screens: F64,
   detour: Detour? = none,
 }
 
-// How far a resize left the view from where the flight would have it: a spin and a tilt, and a
+// How far a resize left the view from where the flight would have it: a pan and a tilt, and a
 // factor of zoom. That fades out over the part of the flight that was left.
 data Detour { turn: Offset, zoom: F64, left: F64 }
 
@@ -46,7 +46,7 @@ pub fn Flight.new(camera: Camera, limits: Limits, to: View, seconds: F64) -> Fli
   }
 
   screens = length / (2.0 * camera.lens.fitted_radius())
-  Flight { from, to, seconds, axis, arc, spin: turn.x, screens }
+  Flight { from, to, seconds, axis, arc, pan: turn.x, screens }
 }
 
 pub fn Flight.view_after(self, limits: Limits, seconds: F64) -> View {
@@ -85,7 +85,7 @@ fn Flight.planned(self, limits: Limits, seconds: F64) -> View {
 
   // Pulling back further than zoom 1 would show no more of a globe.
   zoom = limits.limit_zoom(max(wanted_zoom, min(min(@from.zoom, @to.zoom), 1.0)))
-  if @spin.abs() > 180.0 { return View { center: @center_going_around(part), zoom } }
+  if @pan.abs() > 180.0 { return View { center: @center_going_around(part), zoom } }
   if limits.options.north_up { return View { center: @upright_center(part), zoom } }
 
   // The arc alone would arrive with some heading, and a steady twist makes up the difference.
@@ -114,24 +114,25 @@ fn Flight.progress(self, time: F64) -> (F64, F64) {
   (first / @screens * done.sinh() / (start + done).cosh(), 1.0 / width)
 }
 
-// With north up, passing a pole spins the view by up to half a turn in almost no distance. So the
-// way is measured in degrees of arc plus degrees of spin, which slows the flight down to turn.
+// With north up, passing a pole pans the view by up to half a turn in almost no distance. So the
+// way is measured in degrees of arc plus degrees of pan, which slows the flight down to turn.
 fn Flight.upright_center(self, part: F64) -> Place {
-  goal = (@arc.to_degrees() + @spin.abs()) * part
+  goal = (@arc.to_degrees() + @pan.abs()) * part
 
   // Both grow steadily along the arc, so a bisection finds where their sum reaches the goal.
   var low = 0.0, high = 1.0
   for _ in 0..53 {
     middle = (low + high) / 2.0
-    spun = min(shorter_turn(@from.center.longitude, @place_at(middle).longitude).abs(), @spin.abs())
-    if @arc.to_degrees() * middle + spun <= goal { low = middle } else { high = middle }
+    panned =
+      min(shorter_turn(@from.center.longitude, @place_at(middle).longitude).abs(), @pan.abs())
+    if @arc.to_degrees() * middle + panned <= goal { low = middle } else { high = middle }
   }
 
-  // On the pole itself the arc has no longitude, so the spin is whatever the arc left of the goal.
-  spun = goal - @arc.to_degrees() * low
+  // On the pole itself the arc has no longitude, so the pan is whatever the arc left of the goal.
+  panned = goal - @arc.to_degrees() * low
   Place {
     latitude: @place_at(low).latitude,
-    longitude: @from.center.longitude + spun * @spin.sign(),
+    longitude: @from.center.longitude + panned * @pan.sign(),
   }
 }
 
@@ -142,7 +143,7 @@ fn Flight.center_going_around(self, part: F64) -> Place {
   Place {
     // Rounding mustn't take this past a pole.
     latitude: (first + (last - first) * part).clamp(min(first, last), max(first, last)),
-    longitude: @from.center.longitude + @spin * part,
+    longitude: @from.center.longitude + @pan * part,
   }
 }
 

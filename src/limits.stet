@@ -61,7 +61,7 @@ pub spec fn Limits.allows(self, view: View) -> Bool {
   }
 }
 
-// Whether a view has north up and an allowed zoom, so that a spin and a tilt can make it allowed.
+// Whether a view has north up and an allowed zoom, so that a pan and a tilt can make it allowed.
 pub spec fn Limits.can_turn(self, view: View) -> Bool {
   @options.north_up
     and view.heading == 0.0
@@ -110,12 +110,12 @@ pub fn Limits.latitudes(self, zoom: Zoom) -> (Latitude, Latitude) {
 
 pub fn Limits.has_sides(self) -> Bool { @options.bounds is some(bounds) and bounds.has_sides() }
 
-// Returns the longitude of a view's middle after a spin, which stops at a photograph's sides.
-pub fn Limits.spun(self, center: Place, zoom: Zoom, spin: F64) -> F64 {
+// Returns the longitude of a view's middle after a pan, which stops at a photograph's sides.
+pub fn Limits.panned(self, center: Place, zoom: Zoom, pan: F64) -> F64 {
   if @leeway(center.latitude, zoom) is some(leeway) {
-    leeway.spun(center.longitude, spin)
+    leeway.panned(center.longitude, pan)
   } else {
-    sphere.wrapped(center.longitude + spin)
+    sphere.wrapped(center.longitude + pan)
   }
 }
 

@@ -59,8 +59,8 @@ fn Fingers.grab(self, camera: Camera) -> (Place, Place)? {
 }
 
 pub type Pinch {
-  // Fingers report their moves one at a time, so a pan spreads and narrows them by turns. Zooming
-  // by each move's ratio would creep away from a zoom limit.
+  // Fingers report their moves one at a time, so moving together spreads and narrows them by turns.
+  // Zooming by each move's ratio would creep away from a zoom limit.
   zoom_per_pixel: F64,
   middle: Grip?,
   // Once these are grabbed they're kept, even while they can't be held.

@@ -44,14 +44,14 @@ export fn Place.degrees_to(self, other: Place) -> F64 {
 
 pub fn Place.direction(self) -> Vector {
   tilt = space.direction_from_degrees<F64>(@latitude)
-  spin = space.direction_from_degrees(wrapped(@longitude))
-  vec3(tilt.x * spin.x, tilt.x * spin.y, tilt.y)
+  around = space.direction_from_degrees(wrapped(@longitude))
+  vec3(tilt.x * around.x, tilt.x * around.y, tilt.y)
 }
 
 // At a pole, east and north are those of the meridian that the longitude names.
 pub fn Place.east(self) -> Vector {
-  spin = space.direction_from_degrees(wrapped(@longitude))
-  vec3(-spin.y, spin.x, 0.0)
+  around = space.direction_from_degrees(wrapped(@longitude))
+  vec3(-around.y, around.x, 0.0)
 }
 
 pub fn Place.north(self) -> Vector { @direction().cross(@east()) }

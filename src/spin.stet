@@ -26,7 +26,7 @@ pub fn Spin.new(limits: Limits, from: View, rate: SpinRate) -> Spin {
 // This works from the start each time, so the frame rate makes no difference, and rounding doesn't
 // build up over months. It can't cross the gap between a photograph's sides, so it turns back.
 pub fn Spin.view_after(self, limits: Limits, seconds: F64) -> View {
-  claim result.is_spun_from(@from)
+  claim result.is_panned_from(@from)
   claim if limits.allows(@from) { limits.allows(result) }
   claim if limits.options.bounds is none {
     result.center.longitude == wrapped(@from.center.longitude + @rate * (seconds - @done))

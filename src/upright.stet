@@ -1,7 +1,7 @@
-// Follows a pointer while north is held up. That leaves two ways to move: a spin, which changes the
+// Follows a pointer while north is held up. That leaves two ways to move: a pan, which changes the
 // view's longitude, and a tilt, which changes its latitude. Angles here are in degrees.
 //
-// A spin carries the held place around its parallel, and a tilt doesn't move it sideways. So the
+// A pan carries the held place around its parallel, and a tilt doesn't move it sideways. So the
 // pointer's x alone says where on that parallel the place must be, and then its y gives the tilt.
 
 import vectors { vec2, vec3 }
@@ -29,7 +29,7 @@ data Stance {
   latitude: F64,
 }
 
-// Returns a view after a spin (x) and a tilt (y). The tilt stops at the limits, and the spin at a
+// Returns a view after a pan (x) and a tilt (y). The tilt stops at the limits, and the pan at a
 // photograph's sides.
 pub fn turned(view: View, limits: Limits, turn: Offset) -> View {
   claim limits.latitudes(view.zoom).0 <= result.center.latitude <= limits.latitudes(view.zoom).1
@@ -37,37 +37,37 @@ pub fn turned(view: View, limits: Limits, turn: Offset) -> View {
   claim result.heading == view.heading and result.zoom == view.zoom
 
   latitude = limits.limit_latitude(view.center.latitude + turn.y, view.zoom)
-  longitude = limits.spun(Place { ..view.center, latitude }, view.zoom, turn.x)
+  longitude = limits.panned(Place { ..view.center, latitude }, view.zoom, turn.x)
   View { ..view, center: Place { latitude, longitude } }
 }
 
-// Returns the spin and the tilt from one view to another. The spin is the shorter one, unless that
+// Returns the pan and the tilt from one view to another. The pan is the shorter one, unless that
 // crosses the gap between a photograph's sides.
 pub fn turn_between(limits: Limits, from: View, to: View) -> Offset {
-  spin = if limits.leeway(to.center.latitude, to.zoom) is some(leeway) {
+  pan = if limits.leeway(to.center.latitude, to.zoom) is some(leeway) {
     leeway.position(to.center.longitude) - leeway.position(from.center.longitude)
   } else {
     shorter_turn(from.center.longitude, to.center.longitude)
   }
 
-  vec2(spin, to.center.latitude - from.center.latitude)
+  vec2(pan, to.center.latitude - from.center.latitude)
 }
 
-// Returns how many pixels a small spin and tilt move the picture. Toward a pole, a spin is less of
+// Returns how many pixels a small pan and tilt move the picture. Toward a pole, a pan is less of
 // a roll and more of a twist.
 pub fn pixels_for(camera: Camera, turn: Offset) -> F64 {
-  spin = space.direction_from_degrees<F64>(camera.view.center.latitude) * turn.x.to_radians()
-  camera.pixels_for(vec3(turn.y.to_radians(), spin.x, spin.y))
+  pan = space.direction_from_degrees<F64>(camera.view.center.latitude) * turn.x.to_radians()
+  camera.pixels_for(vec3(turn.y.to_radians(), pan.x, pan.y))
 }
 
 // Returns as much of the turn from the present view to another as stays within a pull's reach of a
-// third. Any view can be reached by spinning either way, so this stops at the edge that it comes
+// third. Any view can be reached by panning either way, so this stops at the edge that it comes
 // to.
 pub fn within(now: View, wanted: View, limits: Limits, anchor: View, pull: Pull) -> View {
   most = pull.roll().map(angle => (angle.abs() + pull.allowance).to_degrees())
   direct = turn_between(limits, anchor, wanted)
-  is_spin_free = direct.x.abs() <= most.x
-  turn = if is_spin_free {
+  is_pan_free = direct.x.abs() <= most.x
+  turn = if is_pan_free {
     direct
   } else {
     turn_between(limits, anchor, now) + turn_between(limits, now, wanted)
@@ -97,7 +97,7 @@ pub fn paced(
   toward(goal, limits, wanted, pace.most_apart(pixels_for(goal, before), gain))
 }
 
-// Returns the spin and the tilt that just roll the sphere along with the pointer.
+// Returns the pan and the tilt that just roll the sphere along with the pointer.
 pub fn rolling(pull: Pull) -> Offset { -pull.roll().map(angle => angle.to_degrees()) }
 
 pub fn side_of(view: View, place: Place) -> Side { side_at(stance_in(view, place).east) }
@@ -141,12 +141,12 @@ pub fn holding(camera: Camera, limits: Limits, place: Place, pull: Pull, side: S
   aim = direction_along(pull.to_arc)
   most = largest_turn(camera, limits, place, pull)
 
-  // The tilt goes with the spin that is really made, so the place keeps to the pointer's height
-  // even while the spin falls behind.
+  // The tilt goes with the pan that is really made, so the place keeps to the pointer's height
+  // even while the pan falls behind.
   east = wanted_east(camera, limits, place, aim, now, side)
-  spin = shorter_turn(east, now.east).clamp(-most.x, most.x)
-  tilt = stance_at(limits.options.lens, place, aim, now, now.east - spin).latitude - now.latitude
-  view = turned(camera.view, limits, vec2(spin, tilt.clamp(-most.y, most.y)))
+  pan = shorter_turn(east, now.east).clamp(-most.x, most.x)
+  tilt = stance_at(limits.options.lens, place, aim, now, now.east - pan).latitude - now.latitude
+  view = turned(camera.view, limits, vec2(pan, tilt.clamp(-most.y, most.y)))
   if limits.options.bounds is none { return view }
 
   // A side may be in the way of the hold itself, or push a view that's on its way there too hard.
@@ -154,10 +154,10 @@ pub fn holding(camera: Camera, limits: Limits, place: Place, pull: Pull, side: S
   wanted = Stance { east, latitude: limits.limit_latitude(level, view.zoom) }
   is_clear = wanted.fits(limits, camera.view, now)
     and turn_between(limits, camera.view, view).x.abs() <= most.x + rounding
-  if is_clear { view } else { sliding(camera.view, limits, place, pull, spin, most) }
+  if is_clear { view } else { sliding(camera.view, limits, place, pull, pan, most) }
 }
 
-// Returns the view that tilts toward a latitude, and spins a place as near to the pointer as it can
+// Returns the view that tilts toward a latitude, and pans a place as near to the pointer as it can
 // get from there.
 pub fn waiting(camera: Camera, limits: Limits, place: Place, pull: Pull, latitude: F64) -> View {
   (now, stop) = (stance_in(camera.view, place), limits.limit_latitude(latitude, camera.view.zoom))
@@ -175,15 +175,15 @@ pub fn tilt_to_hold(camera: Camera, limits: Limits, place: Place, arc: Offset) -
 }
 
 // Returns the view that keeps a place level with the pointer, when a photograph's side stops a
-// spin. The side slants, so a tilt changes the spin that's left, and that changes the tilt that's
+// pan. The side slants, so a tilt changes the pan that's left, and that changes the tilt that's
 // needed.
-fn sliding(from: View, limits: Limits, place: Place, pull: Pull, spin: F64, most: Offset) -> View {
+fn sliding(from: View, limits: Limits, place: Place, pull: Pull, pan: F64, most: Offset) -> View {
   claim result.zoom == from.zoom
   claim if limits.can_turn(from) { limits.allows(result) }
 
   lens = limits.options.lens
-  start = turned(from, limits, vec2(spin, 0.0))
-  most_spin = max(most.x, turn_between(limits, from, start).x.abs())
+  start = turned(from, limits, vec2(pan, 0.0))
+  most_pan = max(most.x, turn_between(limits, from, start).x.abs())
 
   // Where it slants steeply, that would run away. So this only tilts as this move itself calls for,
   // or as its zoom makes room for at the top or the bottom, and at most a few times as far.
@@ -196,9 +196,9 @@ fn sliding(from: View, limits: Limits, place: Place, pull: Pull, spin: F64, most
   var low = 0.0, high = 1.0, furthest = start
   for _ in 0..53 {
     middle = (low + high) / 2.0
-    view = turned(from, limits, vec2(spin, tilt * middle))
+    view = turned(from, limits, vec2(pan, tilt * middle))
     is_short = (level_in(view, lens, place, pull.to_arc) - view.center.latitude) * tilt >= 0.0
-    if is_short and turn_between(limits, from, view).x.abs() <= most_spin {
+    if is_short and turn_between(limits, from, view).x.abs() <= most_pan {
       low = middle
       furthest = view
     } else {
@@ -209,19 +209,19 @@ fn sliding(from: View, limits: Limits, place: Place, pull: Pull, spin: F64, most
   furthest
 }
 
-// Returns the latitude that would bring a place level with where a pointer aims, with no spin.
+// Returns the latitude that would bring a place level with where a pointer aims, with no pan.
 fn level_in(view: View, lens: Lens, place: Place, arc: Offset) -> F64 {
   now = stance_in(view, place)
   stance_at(lens, place, direction_along(arc), now, now.east).latitude
 }
 
-// A spin hardly moves a place that is beside a pole, and a tilt hardly moves one at the far left or
+// A pan hardly moves a place that is beside a pole, and a tilt hardly moves one at the far left or
 // right. An exact grip would whirl or lurch there, so each allowance fades with its leverage.
 fn largest_turn(camera: Camera, limits: Limits, place: Place, pull: Pull) -> Offset {
   pixels_from_axis = place.latitude.to_radians().cos() * camera.scale()
-  spin_leverage = pixels_from_axis * drag.allowance_for(camera, limits, 1.0)
+  pan_leverage = pixels_from_axis * drag.allowance_for(camera, limits, 1.0)
   tilt_leverage = 2.0 * (1.0 - direction_along(pull.to_arc).x.powi(2))
-  fade = vec2(min(spin_leverage.powi(2), 1.0), min(tilt_leverage, 1.0))
+  fade = vec2(min(pan_leverage.powi(2), 1.0), min(tilt_leverage, 1.0))
   (pull.roll().abs() + fade * pull.allowance).map(angle => angle.to_degrees())
 }
 
@@ -332,7 +332,7 @@ fn Stance.is_within(self, limits: Limits, zoom: Zoom) -> Bool {
   lowest - rounding <= @latitude <= highest + rounding
 }
 
-// Whether a view can also spin here from its own stance, without passing a photograph's side.
+// Whether a view can also pan here from its own stance, without passing a photograph's side.
 fn Stance.fits(self, limits: Limits, view: View, now: Stance) -> Bool {
   if not @is_within(limits, view.zoom) { return false }
   leeway = limits.leeway(@latitude, view.zoom) else return true
@@ -340,9 +340,9 @@ fn Stance.fits(self, limits: Limits, view: View, now: Stance) -> Bool {
   position.abs() <= leeway.each_way + rounding
 }
 
-// A small spin counts for little, so that a place going around its parallel carries on past the
+// A small pan counts for little, so that a place going around its parallel carries on past the
 // widest point. A half turn counts for more than any tilt between the two sides. That tilt shrinks
-// with the parallel, so the spin's weight does too.
+// with the parallel, so the pan's weight does too.
 fn Stance.effort_from(self, now: Stance, place: Place) -> F64 {
   weight = min(2.0 * radius_of(place), 1.0) / 90.0
   weight * shorter_turn(now.east, @east).powi(2) + (@latitude - now.latitude).abs()

@@ -73,9 +73,9 @@ fn largest_turn(from: Zoom, to: Zoom) -> F64 {
 
 // Returns the angle of the one rotation between the views of two places, with north up.
 fn angle_between(from: Place, to: Place) -> F64 {
-  spin = shorter_turn(from.longitude, to.longitude).to_radians() / 2.0
+  pan = shorter_turn(from.longitude, to.longitude).to_radians() / 2.0
   tilt = (to.latitude - from.latitude).to_radians() / 2.0
-  2.0 * spin.sin().hypot(spin.cos() * tilt.sin()).atan2(spin.cos() * tilt.cos()).to_degrees()
+  2.0 * pan.sin().hypot(pan.cos() * tilt.sin()).atan2(pan.cos() * tilt.cos()).to_degrees()
 }
 
 // Returns the view that has turned as far toward another as an angle allows. A photograph's edge
@@ -89,7 +89,7 @@ fn held_back(from: View, wanted: View, limits: Limits, angle: F64) -> View {
 
   if angle_between(from.center, wanted.center) <= angle { return wanted }
 
-  // The angle grows with the share of the spin and the tilt, so a bisection finds that share.
+  // The angle grows with the share of the pan and the tilt, so a bisection finds that share.
   turn = upright.turn_between(limits, from, wanted)
   var low = 0.0, high = 1.0, furthest = from
   for _ in 0..53 {

@@ -113,10 +113,10 @@ fn expect_mended(print: Print, earth: Globe, asked: View) {
     }
   }
 
-  spin = centered(asked.center.longitude - view.center.longitude).abs() - 1e-4
-  if spin > 0.0 {
+  pan = centered(asked.center.longitude - view.center.longitude).abs() - 1e-4
+  if pan > 0.0 {
     for part in [-1.0, -0.5, 0.0, 0.5, 1.0] {
-      nearer = view_of(view.center.latitude, asked.center.longitude + spin * part, view.zoom)
+      nearer = view_of(view.center.latitude, asked.center.longitude + pan * part, view.zoom)
       expect print.excess(nearer) > 0.0
     }
   }

@@ -1,7 +1,7 @@
 import globe { Globe, Options, Point, View }
 import random
 import ../src/helpers { any_point, between, from_middle, place, screen }
-import ./hand { any_globe, any_magnified, miss, pixels_between, spin_between, swipe, turn_between }
+import ./hand { any_globe, any_magnified, miss, pixels_between, pan_between, swipe, turn_between }
 
 // Returns a globe that was let go at 100 ms, while it was being dragged left at 300 pixels a
 // second.
@@ -153,7 +153,7 @@ fn let_go(moves: [(F64, Duration)], options: Options = Options {}) -> Globe {
 // Returns the pixels that the middle of the view goes east by a time.
 fn pixels_by(take earth: Globe, time: Duration) -> F64 {
   start = earth.view()
-  spin_between(start, earth.advance(time)).to_radians() * earth.frame().scale
+  pan_between(start, earth.advance(time)).to_radians() * earth.frame().scale
 }
 
 test "a coast loses 63% of its speed in its coast time, and stops at 3 pixels a second" {
@@ -198,7 +198,7 @@ test "the hardest throw is two turns a second" {
   expect turn_between(start, earth.advance(11ms)).is_near(0.72, 0.002)
 }
 
-test "with north up, a coast that reaches a latitude limit goes on spinning" {
+test "with north up, a coast that reaches a latitude limit goes on panning" {
   var limited = Globe(screen, Options { max_latitude: 25.0 }), plain = Globe(screen)
   swipe(edit limited, from_middle(0.0, 0.0), from_middle(-60.0, -60.0))
   swipe(edit plain, from_middle(0.0, 0.0), from_middle(-60.0, -60.0))

@@ -140,7 +140,7 @@ test "a place that comes back over the rim by another route catches up without a
   expect_gentle_return(seed)
 }
 
-test "the roll at the rim doesn't buy a faster spin near a pole" {
+test "the roll at the rim doesn't buy a faster pan near a pole" {
   expect_gentle_return(2_258_642_704)
 }
 
@@ -222,7 +222,7 @@ test "a straight drag from near the widest point of a parallel has its place aga
   }
 }
 
-// Each move back can spin the view a long way, but it takes several to make a half turn.
+// Each move back can pan the view a long way, but it takes several to make a half turn.
 test "a fast drag past a pole has its place again, at a low gain" (seed: u32) {
   var rng = random.new(seed)
   for _ in 0..100 {

@@ -4,9 +4,7 @@ import globe { Bounds, Globe, Options, Place, Point, View }
 import random { Rng }
 import ../src/helpers { any_point, between, screen }
 import ./hand { grab, line, line_by, miss, pixels_between, slide, turn_between }
-import ./photograph {
-  Print, any_point_of, any_print, at, most_for, panorama, shows, spin_in, sweep,
-}
+import ./photograph { Print, any_point_of, any_print, at, most_for, panorama, shows, pan_in, sweep }
 import ./photograph { view_of, within }
 
 test "a drag stops at a side, and waits there until the pointer is back" {
@@ -21,7 +19,7 @@ test "a drag stops at a side, and waits there until the pointer is back" {
   expect turns[..49].sum() < 1e-9 and shows(earth, 0.0, 70.0, 3.0)
 }
 
-test "at the least zoom, a slanting drag only spins" {
+test "at the least zoom, a slanting drag only pans" {
   var earth = panorama(sweep)
   _ = grab(edit earth, 1, at(400.0, 200.0))
   _ = slide(edit earth, 1, line(at(400.0, 200.0), at(600.0, 150.0), 20))
@@ -69,7 +67,7 @@ test "a drag never leaves the photograph or jumps, and going back undoes it" (se
     earth.pointer_move(1, there_and_back[i], 0s)
     most = most_for(print, earth, pixels_between(there_and_back[i - 1], there_and_back[i])) + 1e-9
     expect print.fits(earth.view()) and earth.view().zoom == first.zoom
-    expect spin_in(print, before, earth.view()).abs() <= most
+    expect pan_in(print, before, earth.view()).abs() <= most
     expect (earth.view().center.latitude - before.center.latitude).abs() <= most
   }
 
@@ -86,13 +84,13 @@ fn expect_grip_along_guide(seed: u32) {
   press = any_point_of(print.viewport, edit rng)
   (held, _) = (grab(edit earth, 1, press), grab(edit unbounded, 1, press))
   step = (5.0 / earth.frame().scale).to_degrees()
-  (spin, tilt) = (step * rng.normal(), step * rng.normal())
+  (pan, tilt) = (step * rng.normal(), step * rng.normal())
   for _ in 0..60 {
     View { center, zoom, .. } = guide.view()
     guide.jump_to(
-      view_of((center.latitude + tilt).clamp(-90.0, 90.0), center.longitude + spin, zoom)
+      view_of((center.latitude + tilt).clamp(-90.0, 90.0), center.longitude + pan, zoom)
     )
-    if spin_in(print, earth.view(), guide.view()).abs() > 90.0 { break }
+    if pan_in(print, earth.view(), guide.view()).abs() > 90.0 { break }
     :visible(point) = guide.to_screen(held) else break
     earth.pointer_move(1, point, 0s)
     unbounded.pointer_move(1, point, 0s)

@@ -32,20 +32,20 @@ test "a flight keeps to the shorter arc, never turns back, and arrives exactly" 
   expect not earth.is_moving()
 }
 
-test "a flight is smooth, and with north up it spins no more than half a turn" (seed: u32) {
+test "a flight is smooth, and with north up it pans no more than half a turn" (seed: u32) {
   var rng = random.new(seed), earth = any_globe(edit rng, north_up: rng.chance(0.5))
   earth.jump_to(View { ..earth.view(), zoom: 1.0 })
   views = flown(edit earth, View { center: any_place(edit rng), heading: 360.0 * rng.float() })
   turns = turns_of(views)
   expect turns.all(turn => turn < 4.0) and turns[0] < 0.05 and turns[199] < 0.05
 
-  var spin = 0.0
+  var pan = 0.0
   for i in 1..views.size {
     change = (views[i].center.longitude - views[i - 1].center.longitude).abs()
-    spin += min(change, 360.0 - change)
+    pan += min(change, 360.0 - change)
   }
 
-  if earth.options().north_up { expect spin <= 180.0 + 1e-9 }
+  if earth.options().north_up { expect pan <= 180.0 + 1e-9 }
 }
 
 test "a flight across the seam goes the short way" {

@@ -5,7 +5,7 @@ import globe { Globe, Options, Point, View }
 import random { Rng }
 import ../src/helpers { any_point, between, from_middle, lenses, place, screen }
 import ./hand {
-  any_upright, astride, by_turns, line_by, middle_of, miss, pixels_inside_rim, spin_between,
+  any_upright, astride, by_turns, line_by, middle_of, miss, pixels_inside_rim, pan_between,
   without_pointers,
 }
 
@@ -70,7 +70,7 @@ test "a drag along the middle line only tilts the view, and never against the ha
     for point in line_by(at, any_on_the_middle_line(edit rng), [3.0, 20.0, 900.0][rng.below(3)]) {
       before = without_pointers(earth)
       earth.pointer_move(1, point, 0s)
-      expect spin_between(start, earth.view()).abs() < 1e-6
+      expect pan_between(start, earth.view()).abs() < 1e-6
       expect_tilt_with_hand(before, at, earth, point)
       at = point
     }
@@ -90,7 +90,7 @@ test "a pinch along the middle line only tilts the view, and never against the h
       (before, from) = (without_pointers(earth), middle_of(at))
       at[finger] = point
       earth.pointer_move(finger, point, 0s)
-      expect spin_between(start, earth.view()).abs() < 1e-6
+      expect pan_between(start, earth.view()).abs() < 1e-6
 
       // A place that lags after the rim goes on catching up, whichever way the fingers jitter.
       to = middle_of(at)
@@ -107,12 +107,12 @@ test "a wheel on the middle line only tilts the view, and never against the hand
   for _ in 0..30 {
     (before, point) = (without_pointers(earth), any_on_the_middle_line(edit rng))
     earth.zoom_at(point, between(edit rng, -1.0, 1.0).exp())
-    expect spin_between(before.view(), earth.view()).abs() < 1e-6
+    expect pan_between(before.view(), earth.view()).abs() < 1e-6
     expect_tilt_with_hand(before, point, earth, point)
   }
 }
 
-test "wherever it points, a notch of the wheel never spins the view a quarter turn" (seed: u32) {
+test "wherever it points, a notch of the wheel never pans the view a quarter turn" (seed: u32) {
   var rng = random.new(seed)
   for _ in 0..20 {
     var earth = any_zoomed(edit rng)
@@ -120,7 +120,7 @@ test "wherever it points, a notch of the wheel never spins the view a quarter tu
     for _ in 0..10 {
       before = earth.view()
       earth.zoom_at(point, factor)
-      expect spin_between(before, earth.view()).abs() < 90.0
+      expect pan_between(before, earth.view()).abs() < 90.0
     }
   }
 }
@@ -142,7 +142,7 @@ test "a pinch that zooms while it pulls a place across the pole doesn't flip the
   for finger, point in from { earth.pointer_down(finger, point, 0s) }
   for (finger, point) in by_turns(from, to, between(edit rng, 1.0, 10.0)) {
     earth.pointer_move(finger, point, 0s)
-    expect spin_between(start, earth.view()).abs() < 90.0
+    expect pan_between(start, earth.view()).abs() < 90.0
   }
 
   expect earth.view().center.latitude == 90.0 * north

@@ -4,7 +4,7 @@ import globe { Bounds, Globe, Options, View }
 import random
 import ../src/helpers { between, place }
 import ./hand { swipe, turn_between }
-import ./photograph { Print, any_print, at, degrees_apart, panorama, set_off, shows, spin_in }
+import ./photograph { Print, any_print, at, degrees_apart, panorama, set_off, shows, pan_in }
 import ./photograph { sweep, view_of }
 
 const wide = Bounds { south: -30.0, north: 30.0, west: -170.0, east: 170.0 }
@@ -111,7 +111,7 @@ test "a flight keeps to its arc wherever that fits" (seed: u32) {
   print = any_print(edit rng)
   var earth = print.any_globe(edit rng), landed = copy earth
   landed.jump_to(print.any_view(edit rng, earth.least_zoom()))
-  if spin_in(print, earth.view(), landed.view()).abs() > 179.0 { return }
+  if pan_in(print, earth.view(), landed.view()).abs() > 179.0 { return }
 
   options = Options { ..earth.options(), bounds: none, min_zoom: earth.least_zoom() }
   var unbounded = Globe(print.viewport, options, earth.view())
@@ -155,7 +155,7 @@ test "a spin keeps its rate until the picture touches a side, and never goes pas
     var choppy = copy unseen
     expect choppy.advance(now) == view
 
-    (turn, wanted) = (spin_in(print, start, view), rate * now.float_seconds())
+    (turn, wanted) = (pan_in(print, start, view), rate * now.float_seconds())
     if not print.has_sides() {
       expect hand.centered(turn - wanted).abs() < 1e-6
     } else if not turn.is_near(wanted, 1e-9) {

@@ -8,14 +8,14 @@ import globe { Globe, Options, Place, Point, View }
 import random { Rng }
 import ../src/helpers { any_point, between, from_middle, lenses, place, screen }
 import ./hand { any_point_on, any_upright, astride, by_turns, centered, line_by, middle_of, miss }
-import ./hand { pixels_between, pixels_inside_rim, spin_between, turn_between, wheel_limit }
+import ./hand { pixels_between, pixels_inside_rim, pan_between, turn_between, wheel_limit }
 import ./textbook
 
 // In degrees. Beside the widest point of a parallel, an angle loses half of its digits.
 const rounding = 1e-5
 
-// A spin and a tilt, in degrees.
-data Turn { spin: F64, tilt: F64 }
+// A pan and a tilt, in degrees.
+data Turn { pan: F64, tilt: F64 }
 
 // Where a point aims, in a view of latitude 0 and longitude 0.
 data Aim {
@@ -36,7 +36,7 @@ fn aim_at(options: Options, zoom: F64, point: Point) -> Aim {
   Aim {
     across: way.angle.sin() * east,
     height: (way.angle.sin() * north).atan2(way.angle.cos()).to_degrees(),
-    roll: Turn { spin: way.angle.to_degrees() * east, tilt: way.angle.to_degrees() * north },
+    roll: Turn { pan: way.angle.to_degrees() * east, tilt: way.angle.to_degrees() * north },
     way,
   }
 }
@@ -60,34 +60,34 @@ fn Move.new(held: Place, before: View, from: Point, after: Globe, to: Point) -> 
 
 fn Move.made(self) -> Turn {
   view = @after.view()
-  Turn { spin: spin_between(@before, view), tilt: view.center.latitude - @before.center.latitude }
+  Turn { pan: pan_between(@before, view), tilt: view.center.latitude - @before.center.latitude }
 }
 
 // Returns the radius of the place's parallel.
 fn Move.parallel(self) -> F64 { @held.latitude.to_radians().cos() }
 
-// Returns how many degrees east of the middle the place is after a spin.
-fn Move.east(self, spin: F64) -> F64 { centered(@held.longitude - @before.center.longitude - spin) }
+// Returns how many degrees east of the middle the place is after a pan.
+fn Move.east(self, pan: F64) -> F64 { centered(@held.longitude - @before.center.longitude - pan) }
 
 // Returns the degrees that the gain allows, on top of a plain roll.
 fn Move.full_gain(self) -> F64 {
   (@after.options().max_gain * @pixels / min(@after.frame().scale, 300.0)).to_degrees()
 }
 
-// A spin gets less of that for a place beside a pole, and a tilt at the far left and right.
+// A pan gets less of that for a place beside a pole, and a tilt at the far left and right.
 fn Move.faded_gain(self) -> Turn {
   scale = @after.frame().scale
   beside_pole = min(scale, 300.0) / @after.options().max_gain
   Turn {
-    spin: @full_gain() * min(@parallel() * scale / beside_pole, 1.0).powi(2),
+    pan: @full_gain() * min(@parallel() * scale / beside_pole, 1.0).powi(2),
     tilt: @full_gain() * min(2.0 * (1.0 - @to.across.powi(2)), 1.0),
   }
 }
 
-// Returns the tilt that would bring the place level with the pointer after a spin. It's none if
+// Returns the tilt that would bring the place level with the pointer after a pan. It's none if
 // they're over a half turn apart, where flips.tests says which way to go.
-fn Move.tilt_after(self, spin: F64) -> F64? {
-  depth = @parallel() * @east(spin).to_radians().cos()
+fn Move.tilt_after(self, pan: F64) -> F64? {
+  depth = @parallel() * @east(pan).to_radians().cos()
   height = @held.latitude.to_radians().sin().atan2(depth).to_degrees() - @before.center.latitude
   is_chart = @after.options().lens is :stereographic
   tilt = (if is_chart { centered(height) } else { height }) - @to.height
@@ -103,25 +103,25 @@ fn Move.limited(self, tilt: F64) -> F64 {
   (latitude + tilt).clamp(options.min_latitude, options.max_latitude) - latitude
 }
 
-// Returns the spins that put the place at the pointer's x, on the near side and on the far side.
-fn Move.spins(self) -> List<F64> {
+// Returns the pans that put the place at the pointer's x, on the near side and on the far side.
+fn Move.pans(self) -> List<F64> {
   if @to.across.abs() > @parallel() { return [] }
   east = (@to.across / @parallel()).asin().to_degrees()
   [centered(@east(0.0) - east), centered(@east(0.0) - (180.0 - east))]
 }
 
-// Returns the turn that holds the place with this spin, unless the limits rule it out.
-fn Move.hold_with(self, spin: F64) -> Turn? {
-  tilt = try @tilt_after(spin)
-  if @limited(tilt).is_near(tilt, rounding) { Turn { spin, tilt } } else { none }
+// Returns the turn that holds the place with this pan, unless the limits rule it out.
+fn Move.hold_with(self, pan: F64) -> Turn? {
+  tilt = try @tilt_after(pan)
+  if @limited(tilt).is_near(tilt, rounding) { Turn { pan, tilt } } else { none }
 }
 
-// Whether the place is past the pole after a spin.
-fn Move.is_past_pole(self, spin: F64) -> Bool { @east(spin).abs() > 90.0 + 1e-9 }
+// Whether the place is past the pole after a pan.
+fn Move.is_past_pole(self, pan: F64) -> Bool { @east(pan).abs() > 90.0 + 1e-9 }
 
-// Returns the one of `spins` that is on the side of the pole that a spin leaves the place on.
-fn Move.spin_beside(self, spin: F64) -> F64? {
-  @spins().get(if @is_past_pole(spin) { 1 } else { 0 })
+// Returns the one of `pans` that is on the side of the pole that a pan leaves the place on.
+fn Move.pan_beside(self, pan: F64) -> F64? {
+  @pans().get(if @is_past_pole(pan) { 1 } else { 0 })
 }
 
 // Whether a turn went all the way to what was wanted, or toward it by at least this much.
@@ -131,45 +131,45 @@ fn goes_toward(made: F64, wanted: F64, least: F64) -> Bool {
 
 // Whether a drag may leave its place behind on a chart, since no tilt of up to 45 degrees holds it.
 fn Move.is_beyond_chart(self) -> Bool {
-  tilts = @spins().filter_map(spin => @tilt_after(spin))
+  tilts = @pans().filter_map(pan => @tilt_after(pan))
   @after.options().lens is :stereographic
     and not tilts.any(tilt => tilt.abs() <= 45.0 and (@before.center.latitude + tilt).abs() <= 90.0)
 }
 
 fn Move.expect_within_gain(self) {
   (made, gain) = (@made(), @faded_gain())
-  expect made.spin.abs() <= (@to.roll.spin - @from.roll.spin).abs() + gain.spin + rounding
+  expect made.pan.abs() <= (@to.roll.pan - @from.roll.pan).abs() + gain.pan + rounding
   expect made.tilt.abs() <= (@to.roll.tilt - @from.roll.tilt).abs() + gain.tilt + rounding
 }
 
 fn Move.expect_best_grip(self) {
   (made, gain) = (@made(), @faded_gain())
   @expect_within_gain()
-  if @tilt_after(made.spin) is some(tilt) {
+  if @tilt_after(made.pan) is some(tilt) {
     expect goes_toward(made.tilt, @limited(tilt), gain.tilt)
   }
 
-  own = @spin_beside(0.0) else return
-  if @spins().any(spin => @tilt_after(spin) is none) { return }
-  holds = @spins().filter_map(spin => @hold_with(spin))
-  if holds.any(hold => made.spin.is_near(hold.spin, 1e-7) and made.tilt.is_near(hold.tilt, 1e-7)) {
+  own = @pan_beside(0.0) else return
+  if @pans().any(pan => @tilt_after(pan) is none) { return }
+  holds = @pans().filter_map(pan => @hold_with(pan))
+  if holds.any(hold => made.pan.is_near(hold.pan, 1e-7) and made.tilt.is_near(hold.tilt, 1e-7)) {
     expect miss(@after, @held, @point) < 1e-4
   }
 
   nearest = holds.filter(hold => not holds.any(other => is_less(other, hold)))
-  if nearest.any(hold => goes_toward(made.spin, hold.spin, gain.spin)) { return }
+  if nearest.any(hold => goes_toward(made.pan, hold.pan, gain.pan)) { return }
 
-  // It didn't spin toward a hold, so a limit must be in the way on its own side of the pole. That
+  // It didn't pan toward a hold, so a limit must be in the way on its own side of the pole. That
   // may be by less than the rounding that `hold_with` allows.
   expect @tilt_after(own) is some(tilt) and not @limited(tilt).is_near(tilt, 1e-10)
   @expect_no_swing(own)
 }
 
 fn is_less(a: Turn, b: Turn) -> Bool {
-  a.spin.abs() + rounding < b.spin.abs() and a.tilt.abs() + rounding < b.tilt.abs()
+  a.pan.abs() + rounding < b.pan.abs() and a.tilt.abs() + rounding < b.tilt.abs()
 }
 
-// The view may spin at a limit, but only to bring the place nearer to the pointer, and never by so
+// The view may pan at a limit, but only to bring the place nearer to the pointer, and never by so
 // much that it's swung across the pole. A hidden place isn't seen to be swung.
 fn Move.expect_no_swing(self, own: F64) {
   if textbook.course(@before.center, @held).angle > textbook.horizon(@after.options().lens) {
@@ -177,16 +177,16 @@ fn Move.expect_no_swing(self, own: F64) {
   }
 
   made = @made()
-  expect made.spin.abs() <= 90.0 or @is_past_pole(made.spin) == @is_past_pole(0.0)
+  expect made.pan.abs() <= 90.0 or @is_past_pole(made.pan) == @is_past_pole(0.0)
   is_waiting = @tilt_after(own) is some(tilt) and @limited(tilt) == 0.0
   if is_waiting {
-    expect @degrees_off(made.spin) <= @degrees_off(0.0) + rounding
+    expect @degrees_off(made.pan) <= @degrees_off(0.0) + rounding
   }
 }
 
-// Returns how far the place would be from where the pointer aims, after a spin and no tilt.
-fn Move.degrees_off(self, spin: F64) -> F64 {
-  center = Place { ..@before.center, longitude: @before.center.longitude + spin }
+// Returns how far the place would be from where the pointer aims, after a pan and no tilt.
+fn Move.degrees_off(self, pan: F64) -> F64 {
+  center = Place { ..@before.center, longitude: @before.center.longitude + pan }
   textbook.course(textbook.destination(center, @to.way), @held).angle.to_degrees()
 }
 
@@ -222,8 +222,7 @@ fn Watch.move(edit self, finger: Int, point: Point, to: Point) {
     if move.is_beyond_chart() { move.expect_within_gain() } else { move.expect_best_grip() }
   }
 
-  is_in_reach =
-    move.spin_beside(move.made().spin) is some(spin) and move.hold_with(spin) is not none
+  is_in_reach = move.pan_beside(move.made().pan) is some(pan) and move.hold_with(pan) is not none
   if not is_in_reach { @has_left_reach = true }
   @path.push(to)
 }
@@ -264,16 +263,16 @@ fn expect_grip_along_guide(seed: u32) {
   earth = Globe(screen, options, View { center: place(latitude, longitude), zoom })
   press = any_point_on(earth, edit rng, 0.8)
   var watch = Watch(earth, [press], press)
-  (spin, tilt) = (rng.normal(), rng.normal())
+  (pan, tilt) = (rng.normal(), rng.normal())
   for _ in 0..60 {
     latitude = (latitude + tilt).clamp(-90.0, 90.0)
-    longitude += spin
+    longitude += pan
     guide = Globe(screen, options, View { center: place(latitude, longitude), zoom })
     :visible(point) = guide.to_screen(watch.held) else break
     if not is_clear_of_rim(guide, point) or pixels_between(point, press) > 1000.0 { break }
 
     to_guide = Move(watch.held, watch.earth.view(), watch.at(), guide, point)
-    expect to_guide.spins().any(found => found.is_near(to_guide.made().spin, 1e-3))
+    expect to_guide.pans().any(found => found.is_near(to_guide.made().pan, 1e-3))
     watch.drag(point)
   }
 }

@@ -64,7 +64,7 @@ pub fn without_pointers(earth: Globe) -> Globe { Globe(screen, earth.options(), 
 pub fn centered(degrees: F64) -> F64 { degrees - 360.0 * (degrees / 360.0).round() }
 
 // Returns the degrees that a view's middle went east.
-pub fn spin_between(a: View, b: View) -> F64 { centered(b.center.longitude - a.center.longitude) }
+pub fn pan_between(a: View, b: View) -> F64 { centered(b.center.longitude - a.center.longitude) }
 
 // Returns the degrees of the rotation between two views.
 pub fn turn_between(a: View, b: View) -> F64 {

@@ -56,7 +56,7 @@ fn scaled(point: Point, ratio: F64) -> Point {
   from_middle((point.x - middle.x) * ratio, (middle.y - point.y) * ratio)
 }
 
-// Returns the radians that the gain allows for some pixels. With north up, the spin and the tilt
+// Returns the radians that the gain allows for some pixels. With north up, the pan and the tilt
 // each get that much.
 fn gain_for(earth: Globe, pixels: F64) -> F64 {
   axes = if earth.options().north_up { 2.0 } else { 1.0 }

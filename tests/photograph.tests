@@ -144,12 +144,12 @@ pub fn any_point_of(viewport: Viewport, edit rng: Rng, times: F64 = 1.0) -> Poin
 }
 
 // Returns the degrees that a view went east, without crossing any gap.
-pub fn spin_in(print: Print, from: View, to: View) -> F64 {
-  if not print.has_sides() { return hand.spin_between(from, to) }
+pub fn pan_in(print: Print, from: View, to: View) -> F64 {
+  if not print.has_sides() { return hand.pan_between(from, to) }
   print.east_of_middle(to.center.longitude) - print.east_of_middle(from.center.longitude)
 }
 
-// Returns the degrees of spin, or of tilt, that a plain roll and the gain allow for some pixels.
+// Returns the degrees of pan, or of tilt, that a plain roll and the gain allow for some pixels.
 pub fn most_for(print: Print, earth: Globe, pixels: F64) -> F64 {
   (scale, half_side) = (earth.frame().scale, min(print.viewport.width, print.viewport.height) / 2.0)
   (pixels / scale + earth.options().max_gain * pixels / min(scale, half_side)).to_degrees()
@@ -172,5 +172,5 @@ pub fn set_off(print: Print, edit earth: Globe, edit rng: Rng) -> View? {
 }
 
 pub fn degrees_apart(print: Print, a: View, b: View) -> F64 {
-  spin_in(print, a, b).hypot(b.center.latitude - a.center.latitude)
+  pan_in(print, a, b).hypot(b.center.latitude - a.center.latitude)
 }

@@ -199,7 +199,7 @@ test "a third finger that comes and goes makes no difference to a pinch" (seed: 
   }
 }
 
-test "two fingers that pan a free sphere to its edge and back have their places again" {
+test "two fingers that drag a free sphere to its edge and back have their places again" {
   var earth = Globe(screen, Options { ..free, lens: lenses[each(0..4)] })
   (start, far) =
     (astride(from_middle(0.0, 0.0), 100.0, 0.0), astride(from_middle(340.0, 250.0), 100.0, 0.0))

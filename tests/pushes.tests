@@ -6,7 +6,7 @@ import ../src/helpers { between }
 import ./hand {
   astride, by_turns, grab, middle_of, miss, pixels_between, turn_between, wheel_limit,
 }
-import ./photograph { any_point_of, any_print, at, most_for, panorama, shows, spin_in, sweep }
+import ./photograph { any_point_of, any_print, at, most_for, panorama, shows, pan_in, sweep }
 import ./photograph { view_of }
 
 const narrow_strip = Bounds { south: -90.0, north: 90.0, west: 0.0, east: 10.0 }
@@ -48,7 +48,7 @@ test "a wheel stays inside, and only the push of a zoom out exceeds its limit" (
     earth.zoom_at(point, factor)
     view = earth.view()
     expect print.fits(view) and view.zoom == (before.zoom * factor).clamp(earth.least_zoom(), 1e9)
-    expect spin_in(print, before, view).abs() <= 180.0
+    expect pan_in(print, before, view).abs() <= 180.0
     if turn_between(before, view) > wheel_limit(before, view) + 1e-9 {
       expect factor < 1.0 and view == pushed(earth, before, view.zoom)
     }
@@ -104,7 +104,7 @@ test "a pinch stays inside, and only the push exceeds its gain" (seed: u32) {
       carried = pixels_between(from, middle) * (view.zoom / before.zoom - 1.0).abs()
       most = most_for(print, earth, 5.0 * (carried + travel / 2.0) + 2.0 * travel) + 1e-9
       push = pushed(earth, before, view.zoom)
-      expect spin_in(print, push, view).abs() <= most + spin_in(print, before, push).abs()
+      expect pan_in(print, push, view).abs() <= most + pan_in(print, before, push).abs()
       expect (view.center.latitude - push.center.latitude).abs() <= most
     }
   }

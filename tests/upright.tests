@@ -52,7 +52,7 @@ test "a shaky hand on the pole itself tilts the view, and doesn't whirl it" {
   expect earth.view().center.latitude.is_near(60.0, 0.5)
 }
 
-test "circling the pole spins the view like a turntable" {
+test "circling the pole turns the view like a turntable" {
   var earth = looking_at(90.0)
   earth.pointer_down(1, from_middle(0.0, -150.0), 0s)
   for degrees in 1..=720 {
@@ -76,7 +76,7 @@ test "an exact circle about the pole holds its place all the way around" {
   }
 }
 
-test "circling the pole spins the view like a turntable when it's zoomed in" {
+test "circling the pole turns the view like a turntable when it's zoomed in" {
   var earth = Globe(screen, Options {}, View { center: place(90.0, 0.0), zoom: 100.0 })
   earth.pointer_down(1, from_middle(0.0, -150.0), 0s)
   for degrees in 7..=720 by 7 {
@@ -86,7 +86,7 @@ test "circling the pole spins the view like a turntable when it's zoomed in" {
   }
 }
 
-test "any circle about a pole spins the view with the hand, at any zoom and speed" (seed: u32) {
+test "any circle about a pole turns the view with the hand, at any zoom and speed" (seed: u32) {
   var rng = random.new(seed), angle = between(edit rng, 0.0, 6.3)
   options = Options { lens: lenses[rng.below(lenses.size)], is_mirrored: rng.chance(0.5) }
   pole = place(90.0.copysign(rng.normal()), between(edit rng, -180.0, 180.0))
@@ -135,8 +135,8 @@ test "a panorama that can't tilt still follows the pointer sideways" {
   var room = Globe(screen, options)
   room.pointer_down(1, from_middle(-360.0, 0.0), 0s)
   room.pointer_move(1, from_middle(300.0, 120.0), 0s)
-  spin = 45.0 + 1.2.atan().to_degrees()
-  expect turn_between(room.view(), View { center: place(0.0, -spin) }) < 1e-9
+  pan = 45.0 + 1.2.atan().to_degrees()
+  expect turn_between(room.view(), View { center: place(0.0, -pan) }) < 1e-9
 }
 
 test "a pointer that leaves on one side and comes back on the other has its place again" {

@@ -3,7 +3,7 @@
 import globe { Globe, Lens, Options, Place, Point, View, Viewport }
 import random { Rng }
 import ../src/helpers { any_point, between, lenses, place, screen }
-import ./hand { any_upright, miss, spin_between, turn_between, wheel_limit, without_pointers }
+import ./hand { any_upright, miss, pan_between, turn_between, wheel_limit, without_pointers }
 
 fn looking_at(latitude: F64, lens: Lens = :orthographic) -> Globe {
   Globe(screen, Options { lens }, View { center: place(latitude, 0.0) })
@@ -195,7 +195,7 @@ test "a place that is right across the pole slips, since bringing it back would 
   (start, point) = (earth.view(), Point { x: 400.0 + each(0.0, 10.0, -30.0), y: 3.0 })
   expect notch(edit earth, point).is_near(15.0, 1e-9)
   for _ in 0..30 { earth.zoom_at(point, 1.1) }
-  expect earth.view().center.latitude == 90.0 and spin_between(start, earth.view()).abs() < 5.0
+  expect earth.view().center.latitude == 90.0 and pan_between(start, earth.view()).abs() < 5.0
 }
 
 // At this zoom, the few pixels that the place slips are no more than rounding is at zoom 1.
