@@ -9,7 +9,7 @@ import ./limits { Limits }
 import ./route { Mark, Return, Route }
 import ./sphere { Place }
 import ./track { Footprint, Track }
-import ./upright { Side }
+import ./upright { Branch }
 
 pub type Grip {
   pub readonly place: Place,
@@ -27,8 +27,8 @@ pub data Slip {
   // Off the rim, the degrees of tilt that a latitude limit has refused. The pointer has to take
   // them back before the view leaves the limit, or the view would be out of step at the rim.
   overshoot: F64 = 0.0,
-  // The side that the place was on when the pointer left the rim, until it's held again.
-  left_on: Side? = none,
+  // The branch that the place was on when the pointer left the rim, until it's held again.
+  left_on: Branch? = none,
   // Lasts until the place is held well inside the rim, since holding it at the rim can be a lurch.
   is_catching_up: Bool = false,
   // On a chart, the zone that the place waits in while it can't follow the pointer.
@@ -41,7 +41,7 @@ pub data Slip {
 pub data Hold { place: Place, slip: Slip = Slip {} }
 
 pub fn Grip.new(hold: Hold, view: View, offset: Offset) -> Grip {
-  start = Mark { offset, view, side: upright.side_of(view, hold.place) }
+  start = Mark { offset, view, branch: upright.branch_of(view, hold.place) }
   Grip { place: hold.place, route: Route(start), slip: hold.slip }
 }
 
@@ -62,7 +62,7 @@ pub fn Grip.hold(self) -> Hold { Hold { place: @place, slip: @slip } }
 pub fn Grip.overrule(edit self, hold: Hold, view: View) {
   @place = hold.place
   @slip = hold.slip
-  @route.overrule(view, hold.slip.left_on else upright.side_of(view, hold.place))
+  @route.overrule(view, hold.slip.left_on else upright.branch_of(view, hold.place))
 }
 
 // Returns the wanted view, or the nearest that lets a pinch that's going back keep pace with an
@@ -93,7 +93,7 @@ pub fn Grip.moved(edit self, camera: Camera, limits: Limits, pull: Pull) -> View
     latitude = chart.waiting_latitude(camera, @place, pull, zone)
     upright.waiting(camera, limits, @place, pull, latitude)
   } else if is_on_sphere {
-    @held(camera, limits, pull, if back is some(way) { way.side } else { none })
+    @held(camera, limits, pull, if back is some(way) { way.branch } else { none })
   } else {
     @rolled(camera, limits, pull)
   }
@@ -131,11 +131,11 @@ pub fn Grip.moved(edit self, camera: Camera, limits: Limits, pull: Pull) -> View
     @slip = track.end().state.slip
   }
 
-  side = @slip.left_on else upright.side_of(view, @place)
+  branch = @slip.left_on else upright.branch_of(view, @place)
   is_in_reach = is_on_sphere
     and @slip.left_in is none
     and upright.is_in_reach(view, limits, @place, pull.to_arc)
-  @route.add(Mark { offset: pull.to, view, side }, back is not none, not is_in_reach)
+  @route.add(Mark { offset: pull.to, view, branch }, back is not none, not is_in_reach)
   view
 }
 
@@ -143,7 +143,7 @@ fn Grip.rolled(edit self, camera: Camera, limits: Limits, pull: Pull) -> View {
   view = camera.view
   if camera.is_on_sphere(pull.from) {
     @slip.overshoot = upright.overshoot(view, limits, @place, pull.from_arc)
-    @slip.left_on = @slip.left_on else upright.side_of(view, @place)
+    @slip.left_on = @slip.left_on else upright.branch_of(view, @place)
     @slip.is_catching_up = true
   }
 
@@ -157,12 +157,12 @@ fn Grip.rolled(edit self, camera: Camera, limits: Limits, pull: Pull) -> View {
   upright.turned(view, limits, turn)
 }
 
-fn Grip.held(self, camera: Camera, limits: Limits, pull: Pull, side: Side?) -> View {
+fn Grip.held(self, camera: Camera, limits: Limits, pull: Pull, branch: Branch?) -> View {
   // Rolling carries a place past the pole, but the hand didn't take it around. One that left on the
-  // far side comes back there too, but is then free to come around, since it may not fit there.
+  // far branch comes back there too, but is then free to come around, since it may not fit there.
   is_bound = @slip.left_on is some(:near) or not camera.is_on_sphere(pull.from)
   by_default = if is_bound { @slip.left_on } else { none }
-  view = upright.holding(camera, limits, @place, pull, side else by_default)
+  view = upright.holding(camera, limits, @place, pull, branch else by_default)
   if not @slip.is_catching_up { return view }
 
   turn = upright.turn_between(limits, camera.view, view)

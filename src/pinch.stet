@@ -135,7 +135,7 @@ fn Pinch.leads_back(
   place = @middle?.place else return false
   is_under(now, place, fingers.middle())
     and is_under(then, place, back.fingers.middle())
-    and upright.side_of(now.view, place) == upright.side_of(then.view, place)
+    and upright.branch_of(now.view, place) == upright.branch_of(then.view, place)
 }
 
 // Returns the wanted view, or the nearest that can be an earlier one when the fingers are back.

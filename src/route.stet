@@ -6,7 +6,7 @@
 
 import ./camera { View, Zoom }
 import ./lens { Offset }
-import ./upright { Side }
+import ./upright { Branch }
 
 // In pixels, how far to one side of its way out a pointer still counts as coming back along it.
 // Until it has strayed, the grip can follow any other path, so only the very same line counts.
@@ -20,14 +20,14 @@ pub const remembered_legs = 100
 const rounding = 1e-6
 
 // Where the pointer was, and what it saw there.
-pub data Mark { offset: Offset, view: View, side: Side }
+pub data Mark { offset: Offset, view: View, branch: Branch }
 
 // A move back along the way out.
 pub data Return {
   // The view has to be this mark's when the pointer gets there.
   mark: Mark,
-  // The side of the pole that the place belongs on, if the move says.
-  side: Side?,
+  // The branch that the place belongs on, if the move says.
+  branch: Branch?,
   // The zoom after the move out that this one is undoing.
   zoom_going_out: Zoom,
 }
@@ -75,8 +75,8 @@ pub fn Route.add(edit self, mark: Mark, is_returning: Bool, has_strayed: Bool) {
 }
 
 // Changes what the latest move saw.
-pub fn Route.overrule(edit self, view: View, side: Side) {
-  @latest = Mark { ..@latest, view, side }
+pub fn Route.overrule(edit self, view: View, branch: Branch) {
+  @latest = Mark { ..@latest, view, branch }
 }
 
 fn Leg.returning(self, from: Offset, to: Offset) -> Return? {
@@ -91,12 +91,12 @@ fn Leg.returning(self, from: Offset, to: Offset) -> Return? {
   // A leg that hasn't strayed is left to itself, so long as it ends where it began.
   zoom_going_out = outer.view.zoom
   if not @has_strayed {
-    return Return { mark: @marks[0], side: none, zoom_going_out }
+    return Return { mark: @marks[0], branch: none, zoom_going_out }
   }
 
   // A circle also begins to come back at its furthest point, but not within 45 degrees of head on.
   is_head_on = progress > 0.7 * (to - from).length()
-  Return { mark: inner, side: if is_head_on { inner.side } else { none }, zoom_going_out }
+  Return { mark: inner, branch: if is_head_on { inner.branch } else { none }, zoom_going_out }
 }
 
 fn Leg.corridor(self) -> F64 {

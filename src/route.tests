@@ -4,7 +4,7 @@ import ./helpers { between }
 
 // Each mark's heading says which it is.
 fn mark(x: F64, y: F64, heading: F64 = 0.0) -> Mark {
-  Mark { offset: vec2(x, y), view: View { heading }, side: :near }
+  Mark { offset: vec2(x, y), view: View { heading }, branch: :near }
 }
 
 // Goes right from the middle to 100 pixels, with a mark at every tenth.
@@ -25,10 +25,10 @@ test "a pointer is coming back within 20 pixels of a way that strayed, or else o
   expect (route.returning(vec2(31.0, aside)) is not none) == is_back
 }
 
-test "only a pointer that comes back head on is told the side of the pole" {
+test "only a pointer that comes back head on is told the branch" {
   var route = way_out(true)
-  expect route.returning(vec2(90.0, 5.0)) is some(way) and way.side == :near
-  expect route.returning(vec2(95.0, 15.0)) is some(way) and way.side is none
+  expect route.returning(vec2(90.0, 5.0)) is some(way) and way.branch == :near
+  expect route.returning(vec2(95.0, 15.0)) is some(way) and way.branch is none
 }
 
 test "a stretch is forgotten once the pointer has come back along it and set out again" {

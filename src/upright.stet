@@ -18,8 +18,9 @@ pub const rounding = 1e-9
 // Along a photograph's side, the view tilts at most this many times as fast as the hand.
 const slide_gain = 3.0
 
-// A parallel passes the pointer's x twice: on the viewer's side of the pole, and past it.
-pub type Side = near | far
+// A parallel passes the pointer's x twice. Its near branch is in front of the pole, and its far
+// branch is past it.
+pub type Branch = near | far
 
 // A way to view the held place.
 data Stance {
@@ -100,21 +101,21 @@ pub fn paced(
 // Returns the pan and the tilt that just roll the sphere along with the pointer.
 pub fn rolling(pull: Pull) -> Offset { -pull.roll().map(angle => angle.to_degrees()) }
 
-pub fn side_of(view: View, place: Place) -> Side { side_at(stance_in(view, place).east) }
+pub fn branch_of(view: View, place: Place) -> Branch { branch_at(stance_in(view, place).east) }
 
 // Whether a place is exactly where a pointer aims.
 pub fn is_held(view: View, place: Place, arc: Offset) -> Bool {
   (view.rotation().rotate(direction_along(arc)) - place.direction()).length() < rounding
 }
 
-// Whether the limits let a place be where a pointer aims, on the side that it's on.
+// Whether the limits let a place be where a pointer aims, on the branch that it's on.
 pub fn is_in_reach(view: View, limits: Limits, place: Place, arc: Offset) -> Bool {
   (now, aim) = (stance_in(view, place), direction_along(arc))
   aim.x.abs() <= radius_of(place) + rounding
-    and stance_on(limits.options.lens, side_at(now.east), place, aim, now).fits(limits, view, now)
+    and stance_on(limits.options.lens, branch_at(now.east), place, aim, now).fits(limits, view, now)
 }
 
-// Whether a place can only be where a pointer aims by coming around to the near side of the pole.
+// Whether a place can only be where a pointer aims by coming around to the near branch.
 // That doesn't count if it takes more than a quarter turn, which would be a flip.
 pub fn must_come_around(view: View, limits: Limits, place: Place, arc: Offset) -> Bool {
   now = stance_in(view, place)
@@ -132,8 +133,8 @@ pub fn overshoot(view: View, limits: Limits, place: Place, arc: Offset) -> F64 {
 }
 
 // Returns the view that has a place under the pointer, or that comes as near as the limits allow.
-// Unless a side is given, the place may go around the pole.
-pub fn holding(camera: Camera, limits: Limits, place: Place, pull: Pull, side: Side?) -> View {
+// Unless a branch is given, the place may go around the pole.
+pub fn holding(camera: Camera, limits: Limits, place: Place, pull: Pull, branch: Branch?) -> View {
   claim result.zoom == camera.view.zoom
   claim if limits.can_turn(camera.view) { limits.allows(result) }
 
@@ -143,7 +144,7 @@ pub fn holding(camera: Camera, limits: Limits, place: Place, pull: Pull, side: S
 
   // The tilt goes with the pan that is really made, so the place keeps to the pointer's height
   // even while the pan falls behind.
-  east = wanted_east(camera, limits, place, aim, now, side)
+  east = wanted_east(camera, limits, place, aim, now, branch)
   pan = shorter_turn(east, now.east).clamp(-most.x, most.x)
   tilt = stance_at(limits.options.lens, place, aim, now, now.east - pan).latitude - now.latitude
   view = turned(camera.view, limits, vec2(pan, tilt.clamp(-most.y, most.y)))
@@ -225,20 +226,20 @@ fn largest_turn(camera: Camera, limits: Limits, place: Place, pull: Pull) -> Off
   (pull.roll().abs() + fade * pull.allowance).map(angle => angle.to_degrees())
 }
 
-// Returns the stance that holds the place on the side that it should be on.
+// Returns the stance that holds the place on the branch that it should be on.
 fn wanted_stance(
   camera: Camera,
   limits: Limits,
   place: Place,
   aim: Vector,
   now: Stance,
-  side: Side?,
+  branch: Branch?,
 ) -> Stance {
   near = stance_on(limits.options.lens, :near, place, aim, now)
   far = stance_on(limits.options.lens, :far, place, aim, now)
-  (own, other) = if (side else side_at(now.east)) == :far { (far, near) } else { (near, far) }
+  (own, other) = if (branch else branch_at(now.east)) == :far { (far, near) } else { (near, far) }
   is_easier = other.effort_from(now, place) < own.effort_from(now, place)
-  if side is none and is_easier and other.fits(limits, camera.view, now) { other } else { own }
+  if branch is none and is_easier and other.fits(limits, camera.view, now) { other } else { own }
 }
 
 // Returns how far east of the view's middle the place should be.
@@ -248,13 +249,13 @@ fn wanted_east(
   place: Place,
   aim: Vector,
   now: Stance,
-  side: Side?,
+  branch: Branch?,
 ) -> F64 {
-  wanted = wanted_stance(camera, limits, place, aim, now, side)
+  wanted = wanted_stance(camera, limits, place, aim, now, branch)
   if wanted.is_within(limits, camera.view.zoom) { return wanted.east }
 
   // A place that has rolled over the horizon isn't seen to be past the pole, so it may come around.
-  if side is none and camera.to_screen(place) is :hidden {
+  if branch is none and camera.to_screen(place) is :hidden {
     return stance_on(limits.options.lens, :near, place, aim, now).east
   }
 
@@ -268,16 +269,16 @@ fn nearest_east(place: Place, aim: Vector, now: Stance, latitude: F64) -> F64 {
   from_axis = vec2(aim.z * stop.x - aim.y * stop.y, aim.x)
   if from_axis.length() < radius_of(place) / 2.0 { return now.east }
   east = space.angle_of(from_axis).to_degrees()
-  is_across = side_at(east) != side_at(now.east)
+  is_across = branch_at(east) != branch_at(now.east)
   if is_across and shorter_turn(now.east, east).abs() > 90.0 { now.east } else { east }
 }
 
-// Returns the stance that holds the place on one side of the pole. If its parallel doesn't reach
-// the pointer's x, both sides give the widest point.
-fn stance_on(lens: Lens, side: Side, place: Place, aim: Vector, now: Stance) -> Stance {
+// Returns the stance that holds the place on one branch. If its parallel doesn't reach the
+// pointer's x, both branches give the widest point.
+fn stance_on(lens: Lens, branch: Branch, place: Place, aim: Vector, now: Stance) -> Stance {
   radius = radius_of(place)
   depth = max((radius - aim.x) * (radius + aim.x), 0.0).sqrt()
-  east = aim.x.atan2(if side == :far { -depth } else { depth }).to_degrees()
+  east = aim.x.atan2(if branch == :far { -depth } else { depth }).to_degrees()
   stance_at(lens, place, aim, now, east)
 }
 
@@ -320,9 +321,9 @@ fn stance_in(view: View, place: Place) -> Stance {
   }
 }
 
-// A place that's out of reach waits at the widest point. That's the near side, however it's
+// A place that's out of reach waits at the widest point. That's the near branch, however it's
 // rounded.
-fn side_at(east: F64) -> Side {
+fn branch_at(east: F64) -> Branch {
   if east.abs() > 90.0 + rounding { :far } else { :near }
 }
 
@@ -341,8 +342,8 @@ fn Stance.fits(self, limits: Limits, view: View, now: Stance) -> Bool {
 }
 
 // A small pan counts for little, so that a place going around its parallel carries on past the
-// widest point. A half turn counts for more than any tilt between the two sides. That tilt shrinks
-// with the parallel, so the pan's weight does too.
+// widest point. A half turn counts for more than any tilt between the two branches. That tilt
+// shrinks with the parallel, so the pan's weight does too.
 fn Stance.effort_from(self, now: Stance, place: Place) -> F64 {
   weight = min(2.0 * radius_of(place), 1.0) / 90.0
   weight * shorter_turn(now.east, @east).powi(2) + (@latitude - now.latitude).abs()

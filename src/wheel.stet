@@ -49,11 +49,11 @@ pub fn zoomed(
   if not unturned.is_on_sphere(offset) { return (unturned.view, lag) }
   place = (lag?.place else camera.place_at(offset)) else return (unturned.view, none)
 
-  // Zooming in on a place that is past the pole soon puts it out of reach on that side.
+  // Zooming in on a place that is past the pole soon puts it out of reach on that branch.
   pull = Pull(unturned, limits, offset * (zoom / camera.view.zoom), offset)
   must_come_around = goes_on and upright.must_come_around(unturned.view, limits, place, pull.to_arc)
-  side = if must_come_around { some(upright.Side.near) } else { none }
-  wanted = upright.holding(unturned, limits, place, pull, side)
+  branch = if must_come_around { some(upright.Branch.near) } else { none }
+  wanted = upright.holding(unturned, limits, place, pull, branch)
   view = held_back(unturned.view, wanted, limits, largest_turn(camera.view.zoom, zoom))
 
   if is_out { return (view, none) }

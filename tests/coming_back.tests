@@ -201,7 +201,7 @@ test "a straight drag that comes back has its place again, for any lens and spee
   }
 }
 
-// Such a place changes sides on the way out, and holding it takes the most gain.
+// Such a place changes branches on the way out, and holding it takes the most gain.
 test "a straight drag from near the widest point of a parallel has its place again, at any gain" (
   seed: u32,
 ) {

@@ -1,8 +1,9 @@
 // Checks each move of a gesture with north up against the documented limits of the grip.
 //
-// At most two views with north up have a place under the pointer, one for each side of the pole. A
-// move has to reach the nearer one, or go toward it as far as the gain allows. Where the limits
-// allow neither, the view has to go to the limit and wait there.
+// At most two views with north up have a place under the pointer, one for each branch of its
+// parallel: in front of the pole, and past it. A move has to reach the nearer one, or go toward it
+// as far as the gain allows. Where the limits allow neither, the view has to go to the limit and
+// wait there.
 
 import globe { Globe, Options, Place, Point, View }
 import random { Rng }
@@ -103,7 +104,7 @@ fn Move.limited(self, tilt: F64) -> F64 {
   (latitude + tilt).clamp(options.min_latitude, options.max_latitude) - latitude
 }
 
-// Returns the pans that put the place at the pointer's x, on the near side and on the far side.
+// Returns the pans that put the place at the pointer's x, on the near branch and on the far one.
 fn Move.pans(self) -> List<F64> {
   if @to.across.abs() > @parallel() { return [] }
   east = (@to.across / @parallel()).asin().to_degrees()
@@ -119,7 +120,7 @@ fn Move.hold_with(self, pan: F64) -> Turn? {
 // Whether the place is past the pole after a pan.
 fn Move.is_past_pole(self, pan: F64) -> Bool { @east(pan).abs() > 90.0 + 1e-9 }
 
-// Returns the one of `pans` that is on the side of the pole that a pan leaves the place on.
+// Returns the one of `pans` that is on the branch that a pan leaves the place on.
 fn Move.pan_beside(self, pan: F64) -> F64? {
   @pans().get(if @is_past_pole(pan) { 1 } else { 0 })
 }
@@ -159,8 +160,8 @@ fn Move.expect_best_grip(self) {
   nearest = holds.filter(hold => not holds.any(other => is_less(other, hold)))
   if nearest.any(hold => goes_toward(made.pan, hold.pan, gain.pan)) { return }
 
-  // It didn't pan toward a hold, so a limit must be in the way on its own side of the pole. That
-  // may be by less than the rounding that `hold_with` allows.
+  // It didn't pan toward a hold, so a limit must be in the way on its own branch. That may
+  // be by less than the rounding that `hold_with` allows.
   expect @tilt_after(own) is some(tilt) and not @limited(tilt).is_near(tilt, 1e-10)
   @expect_no_swing(own)
 }

@@ -21,7 +21,7 @@ test "a spin turns back at each side, with or without frames in between" {
   }
 }
 
-test "a spin crosses the seam, and turns back at the sides on either side of it" {
+test "a spin crosses the seam, and turns back at each side" {
   across_seam = Bounds { south: -40.0, north: 40.0, west: 150.0, east: -150.0 }
   var earth = panorama(across_seam, view_of(0.0, 175.0, 4.0))
   earth.spin(6.0, 0s)

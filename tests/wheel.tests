@@ -81,7 +81,7 @@ test "whatever the wheel does, it turns the view at most 15 degrees for each fac
   }
 }
 
-test "a place on this side of the pole comes back as the wheel goes on, under a shaky hand" (
+test "a place in front of the pole comes back as the wheel goes on, under a shaky hand" (
   seed: u32,
 ) {
   var rng = random.new(seed)
