@@ -1,4 +1,5 @@
-// Keeps a drag on a star chart, with north up, from swinging the view to the other pole.
+// What is special to a star chart with north up. Both its cases keep the view from swinging to the
+// other pole: which way a tilt goes, and leaving a place behind.
 //
 // A chart shows the whole sphere, so the points where a place can't be held don't go on forever.
 // For a northern place they make a wall in the shape of a U: a disc around each of the two points
@@ -7,13 +8,14 @@
 // pointer that goes into the wall leaves its place behind, and has to go over the top to take it
 // to the other zone.
 
-import vectors { vec2 }
+import vectors { vec2, vec3 }
 import extra/space
-import ./camera { Camera }
+import ./camera { Camera, View, direction_along }
 import ./drag { Pull }
 import ./lens { Offset }
 import ./limits { Limits }
-import ./sphere { Place }
+import ./sphere { Place, Vector, rounding, shorter_turn, wrapped }
+import ./stance { nearest_east, stance_in }
 import ./upright
 
 // The wall is thin near its top, and for a place near the equator. A place follows the pointer
@@ -35,13 +37,32 @@ pub fn left_in(camera: Camera, limits: Limits, place: Place, pull: Pull, earlier
   if is_clear and zone == :inner { return none }
 
   // In the outer zone, a place that can't be held may be brought level by way of the other pole.
-  tilt = upright.tilt_to_hold(camera, limits, place, pull.to_arc) else return zone
+  tilt = tilt_to_hold(camera, limits, place, pull.to_arc) else return zone
   if is_clear or tilt.abs() <= small_tilt { none } else { zone }
+}
+
+// Returns the tilt that `upright.holding` would hold a place with, or none if that goes over a
+// pole.
+fn tilt_to_hold(camera: Camera, limits: Limits, place: Place, arc: Offset) -> F64? {
+  (now, aim) = (stance_in(camera.view, place), direction_along(arc))
+  wanted = upright.wanted_stance(camera, limits, place, aim, now, none)
+  if wanted.latitude.abs() <= 90.0 + rounding { wanted.latitude - now.latitude } else { none }
+}
+
+// Returns the view while a place is left behind. It tilts toward the latitude that it waits at, and
+// pans the place as near to the pointer as it can get from there.
+pub fn waiting(camera: Camera, limits: Limits, place: Place, pull: Pull, zone: Zone) -> View {
+  latitude = waiting_latitude(camera, place, pull, zone)
+  (now, stop) = (stance_in(camera.view, place), limits.limit_latitude(latitude, camera.view.zoom))
+  east = nearest_east(place, direction_along(pull.to_arc), now, stop)
+  most = upright.largest_turn(camera, limits, place, pull)
+  turn = vec2(shorter_turn(east, now.east), latitude - now.latitude)
+  upright.turned(camera.view, limits, turn.max(-most).min(most))
 }
 
 // Returns the latitude that a view waits at while its place is left behind. A sideways move doesn't
 // change it.
-pub fn waiting_latitude(camera: Camera, place: Place, pull: Pull, zone: Zone) -> F64 {
+fn waiting_latitude(camera: Camera, place: Place, pull: Pull, zone: Zone) -> F64 {
   wall = Wall(camera, place)
   (from, to) = (wall.point_at(pull.from), wall.point_at(pull.to))
   (now, level) = (camera.view.center.latitude * wall.north, wall.latitude_at(to, zone))
@@ -57,6 +78,23 @@ pub fn waiting_latitude(camera: Camera, place: Place, pull: Pull, zone: Zone) ->
   }
 
   latitude * wall.north
+}
+
+// A chart shows the whole sphere, so a tilt either way could bring a place level with the pointer.
+// This takes the one that carries it across the screen toward the pointer. The shorter one may lead
+// behind the viewer, and would send a view that is waiting at one pole to the other.
+pub fn tilt_to_level(direction: Vector, aim: Vector, latitude: F64) -> F64 {
+  height = wrapped(direction.z.atan2(direction.x).to_degrees() - latitude)
+  tilt = height - aim.y.atan2(aim.z).to_degrees()
+  if tilt.abs() <= 180.0 { return tilt }
+
+  // One is above the middle and the other below. A tilt turns the picture about the two points a
+  // quarter turn to the left and right, so beyond those it carries a place the opposite way.
+  around = space.direction_from_degrees<F64>(height) * direction.x.hypot(direction.z)
+  seen = vec3(direction.y, around.y, around.x)
+  crossing = seen * aim.y.abs() + aim * seen.y.abs()
+  is_beyond = crossing.x.abs() >= aim.y.abs() + seen.y.abs() + crossing.z
+  if is_beyond { wrapped(tilt) } else { tilt }
 }
 
 // The cosine and the sine are of the place's latitude. For a southern place, north is -1, and the
@@ -97,7 +135,7 @@ fn Wall.zone_beside(self, point: Offset) -> Zone {
 
 // Returns none for a point in the wall.
 fn Wall.zone_at(self, point: Offset) -> Zone? {
-  is_in_wall = @beyond(point).abs() < @half_width(point) - upright.rounding
+  is_in_wall = @beyond(point).abs() < @half_width(point) - rounding
   if is_in_wall { none } else { @zone_beside(point) }
 }
 

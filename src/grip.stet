@@ -8,8 +8,9 @@ import ./lens { Offset }
 import ./limits { Limits }
 import ./route { Mark, Return, Route }
 import ./sphere { Place }
+import ./stance { Branch }
 import ./track { Footprint, Track }
-import ./upright { Branch }
+import ./upright
 
 pub type Grip {
   pub readonly place: Place,
@@ -41,7 +42,7 @@ pub data Slip {
 pub data Hold { place: Place, slip: Slip = Slip {} }
 
 pub fn Grip.new(hold: Hold, view: View, offset: Offset) -> Grip {
-  start = Mark { offset, view, branch: upright.branch_of(view, hold.place) }
+  start = Mark { offset, view, branch: stance.branch_of(view, hold.place) }
   Grip { place: hold.place, route: Route(start), slip: hold.slip }
 }
 
@@ -62,7 +63,7 @@ pub fn Grip.hold(self) -> Hold { Hold { place: @place, slip: @slip } }
 pub fn Grip.overrule(edit self, hold: Hold, view: View) {
   @place = hold.place
   @slip = hold.slip
-  @route.overrule(view, hold.slip.left_on else upright.branch_of(view, hold.place))
+  @route.overrule(view, hold.slip.left_on else stance.branch_of(view, hold.place))
 }
 
 // Returns the wanted view, or the nearest that lets a pinch that's going back keep pace with an
@@ -90,8 +91,7 @@ pub fn Grip.moved(edit self, camera: Camera, limits: Limits, pull: Pull) -> View
   is_on_sphere = camera.is_on_sphere(pull.to)
   @slip.left_in = chart.left_in(camera, limits, @place, pull, @slip.left_in)
   var view = if @slip.left_in is some(zone) {
-    latitude = chart.waiting_latitude(camera, @place, pull, zone)
-    upright.waiting(camera, limits, @place, pull, latitude)
+    chart.waiting(camera, limits, @place, pull, zone)
   } else if is_on_sphere {
     @held(camera, limits, pull, if back is some(way) { way.branch } else { none })
   } else {
@@ -131,10 +131,9 @@ pub fn Grip.moved(edit self, camera: Camera, limits: Limits, pull: Pull) -> View
     @slip = track.end().state.slip
   }
 
-  branch = @slip.left_on else upright.branch_of(view, @place)
-  is_in_reach = is_on_sphere
-    and @slip.left_in is none
-    and upright.is_in_reach(view, limits, @place, pull.to_arc)
+  branch = @slip.left_on else stance.branch_of(view, @place)
+  is_in_reach =
+    is_on_sphere and @slip.left_in is none and stance.is_in_reach(view, limits, @place, pull.to_arc)
   @route.add(Mark { offset: pull.to, view, branch }, back is not none, not is_in_reach)
   view
 }
@@ -143,13 +142,13 @@ fn Grip.rolled(edit self, camera: Camera, limits: Limits, pull: Pull) -> View {
   view = camera.view
   if camera.is_on_sphere(pull.from) {
     @slip.overshoot = upright.overshoot(view, limits, @place, pull.from_arc)
-    @slip.left_on = @slip.left_on else upright.branch_of(view, @place)
+    @slip.left_on = @slip.left_on else stance.branch_of(view, @place)
     @slip.is_catching_up = true
   }
 
   // Retracing may have taken the view off its limit, and going back there would be a jump.
   pulled = limits.limit_latitude(view.center.latitude + @slip.overshoot, view.zoom)
-  if (pulled - view.center.latitude).abs() > upright.rounding { @slip.overshoot = 0.0 }
+  if (pulled - view.center.latitude).abs() > sphere.rounding { @slip.overshoot = 0.0 }
 
   turn = upright.rolling(pull) + vec2(0.0, @slip.overshoot)
   latitude = view.center.latitude + turn.y

@@ -14,6 +14,7 @@ import ./lens { Offset }
 import ./limits { Limits }
 import ./rim
 import ./sphere { Place, Vector }
+import ./stance
 import ./upright
 
 pub data Fingers { first: Offset, second: Offset }
@@ -135,7 +136,7 @@ fn Pinch.leads_back(
   place = @middle?.place else return false
   is_under(now, place, fingers.middle())
     and is_under(then, place, back.fingers.middle())
-    and upright.branch_of(now.view, place) == upright.branch_of(then.view, place)
+    and stance.branch_of(now.view, place) == stance.branch_of(then.view, place)
 }
 
 // Returns the wanted view, or the nearest that can be an earlier one when the fingers are back.

@@ -6,7 +6,7 @@
 
 import ./camera { View, Zoom }
 import ./lens { Offset }
-import ./upright { Branch }
+import ./stance { Branch }
 
 // In pixels, how far to one side of its way out a pointer still counts as coming back along it.
 // Until it has strayed, the grip can follow any other path, so only the very same line counts.

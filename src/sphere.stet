@@ -11,6 +11,9 @@ pub type Latitude = F64 where -90.0 <= it <= 90.0, "must be from -90 to 90 degre
 // An angle that wraps around, so that 190 and -170 mean the same.
 pub type Degrees = F64 where it.is_finite(), "must be finite"
 
+// Far more than rounding can add to an angle or a direction, and far less than can be seen.
+pub const rounding = 1e-9
+
 type Remainder = F64 where 0.0 <= it < 360.0
 
 // A place on the sphere, in degrees north and east.

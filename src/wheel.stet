@@ -9,6 +9,7 @@ import ./grip { Grip }
 import ./lens { Offset }
 import ./limits { Limits }
 import ./sphere { Place, shorter_turn }
+import ./stance
 import ./upright
 
 // With north up, each zoom by this factor, in or out, may turn the view this far.
@@ -51,8 +52,8 @@ pub fn zoomed(
 
   // Zooming in on a place that is past the pole soon puts it out of reach on that branch.
   pull = Pull(unturned, limits, offset * (zoom / camera.view.zoom), offset)
-  must_come_around = goes_on and upright.must_come_around(unturned.view, limits, place, pull.to_arc)
-  branch = if must_come_around { some(upright.Branch.near) } else { none }
+  must_come_around = goes_on and stance.must_come_around(unturned.view, limits, place, pull.to_arc)
+  branch = if must_come_around { some(stance.Branch.near) } else { none }
   wanted = upright.holding(unturned, limits, place, pull, branch)
   view = held_back(unturned.view, wanted, limits, largest_turn(camera.view.zoom, zoom))
 
