@@ -161,7 +161,7 @@ export fn Globe.least_zoom(self) -> Zoom {
 // The view's longitude and heading are from -180 up to 180.
 export fn Globe.view(self) -> View {
   claim @limits.allows(result)
-  claim if @options().bounds is none { @options().allows(result) }
+  claim if @options().bounds is none { @options().allows_ignoring_bounds(result) }
   claim if @options().north_up {
     result.heading == 0.0 and result.center.latitude.abs() <= 90.0
   }

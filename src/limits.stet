@@ -5,7 +5,7 @@ import ./bounds { Leeway }
 import ./camera { View, Viewport, Zoom }
 import ./lens { Offset }
 import ./options { Options }
-import ./sphere { Latitude, Place }
+import ./sphere { Latitude, Place, wrapped }
 
 pub type Limits {
   pub readonly options: Options,
@@ -48,7 +48,7 @@ fn reach_of(viewport: Viewport, zoom: F64) -> Offset {
 
 pub spec fn Limits.allows(self, view: View) -> Bool {
   if @options.bounds is none {
-    @options.allows(view)
+    @options.allows_ignoring_bounds(view)
   } else {
     (lowest, highest) = @latitudes(view.zoom)
     @least_zoom <= view.zoom <= max(@options.max_zoom, @least_zoom)
@@ -72,18 +72,37 @@ pub spec fn Limits.can_turn(self, view: View) -> Bool {
 pub fn Limits.limit(self, view: View) -> View {
   claim @allows(result)
   claim if @allows(view) { result == view }
-  claim if @options.bounds is none { identical(result, @options.limit(view)) }
+  claim if @options.bounds is none { identical(result, limit_without_bounds(@options, view)) }
 
-  if @options.bounds is none { return @options.limit(view) }
+  if @options.bounds is none { return limit_without_bounds(@options, view) }
   zoom = @limit_zoom(view.zoom)
   latitude = @limit_latitude(view.center.latitude, zoom)
   longitude = if @leeway(latitude, zoom) is some(leeway) {
     leeway.nearest(view.center.longitude)
   } else {
-    sphere.wrapped(view.center.longitude)
+    wrapped(view.center.longitude)
   }
 
   View { center: Place { latitude, longitude }, zoom }
+}
+
+fn limit_without_bounds(options: Options, view: View) -> View {
+  proved require options.bounds is none
+
+  claim options.allows_ignoring_bounds(result)
+  claim if options.allows_ignoring_bounds(view) { result == view }
+
+  (latitude, heading) = if options.north_up {
+    (view.center.latitude.clamp(options.min_latitude, options.max_latitude), 0.0)
+  } else {
+    (view.center.latitude, wrapped(view.heading))
+  }
+
+  View {
+    center: Place { latitude, longitude: wrapped(view.center.longitude) },
+    heading,
+    zoom: view.zoom.clamp(options.min_zoom, options.max_zoom),
+  }
 }
 
 // A least zoom that is above the maximum is the only zoom.
@@ -115,7 +134,7 @@ pub fn Limits.panned(self, center: Place, zoom: Zoom, pan: F64) -> F64 {
   if @leeway(center.latitude, zoom) is some(leeway) {
     leeway.panned(center.longitude, pan)
   } else {
-    sphere.wrapped(center.longitude + pan)
+    wrapped(center.longitude + pan)
   }
 }
 

@@ -1,9 +1,9 @@
-// What the caller chooses, and the limits that those choices put on the view.
+// What the caller chooses. limits.stet keeps the view to those choices.
 
 import ./bounds { Bounds }
 import ./camera { View, Zoom }
 import ./lens { Lens }
-import ./sphere { Latitude, Place, wrapped }
+import ./sphere { Latitude }
 
 pub type Gain = F64 where 1.0 <= it <= 1e6, "must be from 1 to 1e6"
 
@@ -36,30 +36,11 @@ pub data Options {
     bounds is none or min_latitude == -90.0 and max_latitude == 90.0,
     "bounds need latitude limits of -90 and 90"
 
-pub spec fn Options.allows(self, view: View) -> Bool {
+// Bounds depend on the viewport, so `Limits.allows` has the whole rule.
+pub spec fn Options.allows_ignoring_bounds(self, view: View) -> Bool {
   @min_zoom <= view.zoom <= @max_zoom
     and -180.0 <= view.center.longitude < 180.0
     and -180.0 <= view.heading < 180.0
     and (not @north_up
       or view.heading == 0.0 and @min_latitude <= view.center.latitude <= @max_latitude)
 }
-
-// Returns the nearest view that the options allow, apart from any bounds. Those depend on the
-// viewport, so limits.stet applies them.
-pub fn Options.limit(self, view: View) -> View {
-  claim @allows(result)
-  claim if @allows(view) { result == view }
-
-  latitude = if @north_up { @limit_latitude(view.center.latitude) } else { view.center.latitude }
-  View {
-    center: Place { latitude, longitude: wrapped(view.center.longitude) },
-    heading: if @north_up { 0.0 } else { wrapped(view.heading) },
-    zoom: @limit_zoom(view.zoom),
-  }
-}
-
-pub fn Options.limit_latitude(self, latitude: F64) -> Latitude {
-  latitude.clamp(@min_latitude, @max_latitude)
-}
-
-pub fn Options.limit_zoom(self, zoom: F64) -> Zoom { zoom.clamp(@min_zoom, @max_zoom) }

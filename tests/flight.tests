@@ -173,7 +173,7 @@ test "however often the place changes, a flight leaves from the screen and keeps
   seed: u32,
 ) {
   var rng = random.new(seed), earth = any_globe(edit rng, north_up: rng.chance(0.5)), now = 0s
-  var goal = earth.options().limit(any_camera(edit rng).view)
+  var goal = Globe(screen, earth.options(), any_camera(edit rng).view).view()
   earth.fly_to_view(goal, now, 1s)
   for _ in 0..5 {
     now += 1ms * rng.below(1200)
