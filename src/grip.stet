@@ -6,22 +6,20 @@ import ./chart { Zone }
 import ./drag { Pace, Pull, catch_up_gain }
 import ./lens { Offset }
 import ./limits { Limits }
-import ./route { Mark, Return, Route }
+import ./memory { Mark, Snapshot }
+import ./route { Route }
 import ./sphere { Place }
 import ./stance { Branch }
-import ./track { Footprint, Track }
+import ./track { Track }
 import ./upright
 
 pub type Grip {
   pub readonly place: Place,
   route: Route,
   // Only a drag has one. A pinch keeps a history of both its fingers instead.
-  track: Track<Sight>? = none,
+  track: Track<Snapshot<Slip>>? = none,
   slip: Slip = Slip {},
 }
-
-// All that a drag has to put back when it comes back to a point.
-data Sight { view: View, slip: Slip = Slip {} }
 
 // What is left over from leaving the rim, or the place's reach.
 pub data Slip {
@@ -42,7 +40,7 @@ pub data Slip {
 pub data Hold { place: Place, slip: Slip = Slip {} }
 
 pub fn Grip.new(hold: Hold, view: View, offset: Offset) -> Grip {
-  start = Mark { offset, view, branch: stance.branch_of(view, hold.place) }
+  start = Mark { offset, kept: Snapshot { view, state: stance.branch_of(view, hold.place) } }
   Grip { place: hold.place, route: Route(start), slip: hold.slip }
 }
 
@@ -53,7 +51,7 @@ pub fn Grip.at(camera: Camera, offset: Offset) -> Grip? {
 
 // Does the same for a drag with one pointer.
 pub fn Grip.for_drag(camera: Camera, offset: Offset) -> Grip? {
-  start = Footprint { offset, state: Sight { view: camera.view } }
+  start = Mark { offset, kept: Snapshot { view: camera.view, state: Slip {} } }
   Grip { ..try Grip.at(camera, offset), track: Track(start) }
 }
 
@@ -63,7 +61,10 @@ pub fn Grip.hold(self) -> Hold { Hold { place: @place, slip: @slip } }
 pub fn Grip.overrule(edit self, hold: Hold, view: View) {
   @place = hold.place
   @slip = hold.slip
-  @route.overrule(view, hold.slip.left_on else stance.branch_of(view, hold.place))
+  @route.overrule(Snapshot {
+    view,
+    state: hold.slip.left_on else stance.branch_of(view, hold.place),
+  })
 }
 
 // Returns the wanted view, or the nearest that lets a pinch that's going back keep pace with an
@@ -98,7 +99,7 @@ pub fn Grip.moved(edit self, camera: Camera, limits: Limits, pull: Pull) -> View
     @rolled(camera, limits, pull)
   }
 
-  if back is some(way) { view = @in_step(camera, limits, pull, view, way) }
+  if back is some(way) { view = @route.in_step(camera, limits, pull, view, way) }
   if limits.has_sides() and not upright.is_held(view, @place, pull.to_arc) {
     @slip.is_easing = true
   }
@@ -107,13 +108,13 @@ pub fn Grip.moved(edit self, camera: Camera, limits: Limits, pull: Pull) -> View
 
   // The track has the last word. That's no jump, since the way out took as many pixels.
   if edit @track is some(track) and track.rewind(pull.to) is some(next) {
-    if next.state.slip.is_easing { @slip.is_easing = true }
+    if next.kept.state.is_easing { @slip.is_easing = true }
     view = if @slip.is_easing {
       pace = Pace { gone: (pull.to - pull.from).length(), left: (next.offset - pull.to).length() }
-      upright.paced(camera, limits, view, next.state.view, pace, catch_up_gain)
+      upright.paced(camera, limits, view, next.kept.view, pace, catch_up_gain)
     } else {
       rest = Pull(camera, limits, pull.to, next.offset)
-      upright.within(camera.view, view, limits, next.state.view, rest)
+      upright.within(camera.view, view, limits, next.kept.view, rest)
     }
   }
 
@@ -127,14 +128,18 @@ pub fn Grip.moved(edit self, camera: Camera, limits: Limits, pull: Pull) -> View
   }
 
   if edit @track is some(track) {
-    track.add(Footprint { offset: pull.to, state: Sight { view, slip: @slip } })
-    @slip = track.end().state.slip
+    track.add(Mark { offset: pull.to, kept: Snapshot { view, state: @slip } })
+    @slip = track.end().kept.state
   }
 
   branch = @slip.left_on else stance.branch_of(view, @place)
   is_in_reach =
     is_on_sphere and @slip.left_in is none and stance.is_in_reach(view, limits, @place, pull.to_arc)
-  @route.add(Mark { offset: pull.to, view, branch }, back is not none, not is_in_reach)
+  @route.add(
+    Mark { offset: pull.to, kept: Snapshot { view, state: branch } },
+    back is not none,
+    not is_in_reach,
+  )
   view
 }
 
@@ -180,21 +185,4 @@ fn eased(camera: Camera, limits: Limits, pull: Pull, wanted: View) -> View {
   edge = upright.pixels_for(camera, upright.turn_between(limits, pushed, wanted))
   most = catch_up_gain * (pull.to - hand).length() + (pull.from - hand).length() + edge
   upright.toward(camera.showing(limits.limit(camera.view)), limits, wanted, most)
-}
-
-// Keeps a view near enough to a mark's that it can be there when the pointer is. So coming back
-// undoes each move out, even where the place had slipped.
-fn Grip.in_step(self, camera: Camera, limits: Limits, pull: Pull, view: View, way: Return) -> View {
-  rest = Pull(camera, limits, pull.to, way.mark.offset * (view.zoom / way.mark.view.zoom))
-  wanted = upright.within(camera.view, view, limits, way.mark.view, rest)
-
-  // That mustn't be a jump. But two fingers move by turns, and between their moves the zoom isn't
-  // what it was on the way out. The difference counts twice: it let the last view drift from its
-  // mark, and it gave the move out a different allowance. A pinch that has really zoomed since then
-  // has a difference however little it moves, so no more counts than a move like this could leave.
-  difference = (pull.from - @route.pointer() * (view.zoom / way.zoom_going_out)).length()
-  travel = (pull.to - pull.from).length() + (pull.to - @route.pointer()).length()
-  extra = drag.allowance_for(camera, limits, min(difference, 2.0 * travel))
-  allowance = pull.allowance + 2.0 * extra
-  upright.within(camera.view, wanted, limits, camera.view, Pull { ..pull, allowance })
 }

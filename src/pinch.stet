@@ -9,7 +9,7 @@ import extra/space
 import ./camera { Camera, Rotation, View, Zoom, direction_along, view_of }
 import ./drag
 import ./grip { Grip, Hold }
-import ./history { History, Return }
+import ./history { History, Rewind }
 import ./lens { Offset }
 import ./limits { Limits }
 import ./rim
@@ -91,8 +91,8 @@ pub fn Pinch.move(edit self, camera: Camera, limits: Limits, from: Fingers, to: 
   var view = @followed(camera, limits, from, to)
   if @history.move(to) is some(back) {
     if back.pace.left == 0.0 {
-      view = back.state.view
-      @put_back(back.state, to)
+      view = back.kept.view
+      @put_back(back.kept, to)
     } else if not @leads_back(camera.showing(view), limits, to, back) {
       view = @paced(camera, limits, view, to, back)
     }
@@ -126,9 +126,9 @@ fn Pinch.leads_back(
   now: Camera,
   limits: Limits,
   fingers: Fingers,
-  back: Return<Snapshot>,
+  back: Rewind<Snapshot>,
 ) -> Bool {
-  then = now.showing(back.state.view)
+  then = now.showing(back.kept.view)
   if not limits.options.north_up {
     return @ends is some(ends) and fingers.hold(now, ends) and back.fingers.hold(then, ends)
   }
@@ -146,17 +146,17 @@ fn Pinch.paced(
   limits: Limits,
   wanted: View,
   fingers: Fingers,
-  back: Return<Snapshot>,
+  back: Rewind<Snapshot>,
 ) -> View {
   if limits.options.north_up {
     edit grip = @middle else return upright.paced(
-      camera, limits, wanted, back.state.view, back.pace, drag.catch_up_gain,
+      camera, limits, wanted, back.kept.view, back.pace, drag.catch_up_gain,
     )
 
-    return grip.paced(camera, limits, wanted, back.state.view, back.pace)
+    return grip.paced(camera, limits, wanted, back.kept.view, back.pace)
   }
 
-  goal = camera.showing(back.state.view)
+  goal = camera.showing(back.kept.view)
   whole = Correction.between(goal.view, wanted)
   before = Correction.between(goal.view, camera.view).pixels(goal)
   (pixels, most) = (whole.pixels(goal), back.pace.most_apart(before, drag.catch_up_gain))

@@ -2,30 +2,32 @@
 //
 // The way is kept in legs, each of which only gets further from its own start. That distance says
 // how far along a leg the pointer is. So a hand that turns around in a small loop, and comes back a
-// little to one side, is still matched with its way out.
+// little to one side, is still matched with its way out. memory.stet says who uses this.
 
-import ./camera { View, Zoom }
+import ./camera { Camera, View, Zoom }
+import ./drag { Pull }
 import ./lens { Offset }
+import ./limits { Limits }
+import ./memory { Mark, Snapshot, distance_to_segment, remembered_legs }
 import ./stance { Branch }
+import ./upright
 
 // In pixels, how far to one side of its way out a pointer still counts as coming back along it.
 // Until it has strayed, the grip can follow any other path, so only the very same line counts.
 const wide_corridor = 20.0
 const narrow_corridor = 0.01
 
-// No hand retraces more than this, and a pointer whose release was lost may wander for hours.
-pub const remembered_legs = 100
-
 // The same point may be worked out with different rounding on the way back.
 const rounding = 1e-6
 
-// Where the pointer was, and what it saw there.
-pub data Mark { offset: Offset, view: View, branch: Branch }
+// A route keeps the view at each point, and the branch that the place was on.
+pub type RouteMark = Mark<Snapshot<Branch>>
 
-// A move back along the way out.
-pub data Return {
-  // The view has to be this mark's when the pointer gets there.
-  mark: Mark,
+// What the way out says about a move back along it.
+pub data Guide {
+  // The view has to be this one when the pointer gets to this offset.
+  offset: Offset,
+  view: View,
   // The branch that the place belongs on, if the move says.
   branch: Branch?,
   // The zoom after the move out that this one is undoing.
@@ -34,20 +36,20 @@ pub data Return {
 
 // The marks are in order of their distance from the first. A leg has strayed if it left the sphere
 // or its place's reach.
-type Leg { marks: List<Mark>, has_strayed: Bool = false }
+type Leg { marks: List<RouteMark>, has_strayed: Bool = false }
 
-pub type Route { leg: Leg, earlier: Deque<Leg>, latest: Mark }
+pub type Route { leg: Leg, earlier: Deque<Leg>, latest: RouteMark }
   claim @earlier.size <= 100
 
-pub fn Route.new(start: Mark) -> Route {
+pub fn Route.new(start: RouteMark) -> Route {
   Route { leg: Leg { marks: [start] }, earlier: Deque(), latest: start }
 }
 
-pub fn Route.pointer(self) -> Offset { @latest.offset }
+fn Route.pointer(self) -> Offset { @latest.offset }
 
 // Returns none unless a move to this offset comes back along the way out. One that turns back down
 // the leg before takes that leg up again.
-pub fn Route.returning(edit self, to: Offset) -> Return? {
+pub fn Route.returning(edit self, to: Offset) -> Guide? {
   if @earlier.last() is some(leg)
       and leg.ends_within(leg.corridor(), @pointer())
       and leg.returning(@pointer(), to) is not none {
@@ -57,8 +59,32 @@ pub fn Route.returning(edit self, to: Offset) -> Return? {
   @leg.returning(@pointer(), to)
 }
 
+// Keeps a view near enough to a guide's that it can be there when the pointer is. So coming back
+// undoes each move out, even where the place had slipped.
+pub fn Route.in_step(
+  self,
+  camera: Camera,
+  limits: Limits,
+  pull: Pull,
+  view: View,
+  guide: Guide,
+) -> View {
+  rest = Pull(camera, limits, pull.to, guide.offset * (view.zoom / guide.view.zoom))
+  wanted = upright.within(camera.view, view, limits, guide.view, rest)
+
+  // That mustn't be a jump. But two fingers move by turns, and between their moves the zoom isn't
+  // what it was on the way out. The difference counts twice: it let the last view drift from its
+  // mark, and it gave the move out a different allowance. A pinch that has really zoomed since then
+  // has a difference however little it moves, so no more counts than a move like this could leave.
+  difference = (pull.from - @pointer() * (view.zoom / guide.zoom_going_out)).length()
+  travel = (pull.to - pull.from).length() + (pull.to - @pointer()).length()
+  extra = drag.allowance_for(camera, limits, min(difference, 2.0 * travel))
+  allowance = pull.allowance + 2.0 * extra
+  upright.within(camera.view, wanted, limits, camera.view, Pull { ..pull, allowance })
+}
+
 // Takes note of a move.
-pub fn Route.add(edit self, mark: Mark, is_returning: Bool, has_strayed: Bool) {
+pub fn Route.add(edit self, mark: RouteMark, is_returning: Bool, has_strayed: Bool) {
   if @leg.distance(mark.offset) > @leg.distance(@pointer()) {
     @leg.marks.truncate(@leg.count_up_to(@pointer()))
 
@@ -75,11 +101,9 @@ pub fn Route.add(edit self, mark: Mark, is_returning: Bool, has_strayed: Bool) {
 }
 
 // Changes what the latest move saw.
-pub fn Route.overrule(edit self, view: View, branch: Branch) {
-  @latest = Mark { ..@latest, view, branch }
-}
+pub fn Route.overrule(edit self, snapshot: Snapshot<Branch>) { @latest.kept = snapshot }
 
-fn Leg.returning(self, from: Offset, to: Offset) -> Return? {
+fn Leg.returning(self, from: Offset, to: Offset) -> Guide? {
   progress = @distance(from) - @distance(to)
   if progress <= 0.0 { return none }
 
@@ -89,14 +113,16 @@ fn Leg.returning(self, from: Offset, to: Offset) -> Return? {
   if distance_to_segment(to, inner.offset, outer.offset) > @corridor() { return none }
 
   // A leg that hasn't strayed is left to itself, so long as it ends where it began.
-  zoom_going_out = outer.view.zoom
-  if not @has_strayed {
-    return Return { mark: @marks[0], branch: none, zoom_going_out }
-  }
+  goal = if @has_strayed { inner } else { @marks[0] }
 
   // A circle also begins to come back at its furthest point, but not within 45 degrees of head on.
   is_head_on = progress > 0.7 * (to - from).length()
-  Return { mark: inner, branch: if is_head_on { inner.branch } else { none }, zoom_going_out }
+  Guide {
+    offset: goal.offset,
+    view: goal.kept.view,
+    branch: if @has_strayed and is_head_on { goal.kept.state } else { none },
+    zoom_going_out: outer.kept.view.zoom,
+  }
 }
 
 fn Leg.corridor(self) -> F64 {
@@ -113,10 +139,4 @@ fn Leg.distance(self, offset: Offset) -> F64 { (offset - @marks[0].offset).lengt
 fn Leg.count_up_to(self, offset: Offset) -> Int {
   furthest = @distance(offset) + rounding
   @marks.partition_point(mark => @distance(mark.offset) <= furthest)
-}
-
-pub fn distance_to_segment(point: Offset, start: Offset, end: Offset) -> F64 {
-  along = (end - start).normalize_or_zero()
-  nearest = start + along * (point - start).dot(along).clamp(0.0, (end - start).length())
-  (point - nearest).length()
 }

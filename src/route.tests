@@ -3,8 +3,8 @@ import vectors { vec2 }
 import ./helpers { between }
 
 // Each mark's heading says which it is.
-fn mark(x: F64, y: F64, heading: F64 = 0.0) -> Mark {
-  Mark { offset: vec2(x, y), view: View { heading }, branch: :near }
+fn mark(x: F64, y: F64, heading: F64 = 0.0) -> RouteMark {
+  Mark { offset: vec2(x, y), kept: Snapshot { view: View { heading }, state: Branch.near } }
 }
 
 // Goes right from the middle to 100 pixels, with a mark at every tenth.
@@ -36,8 +36,8 @@ test "a stretch is forgotten once the pointer has come back along it and set out
   route.add(mark(40.0, 0.0), true, true)
   route.add(mark(65.0, 0.0, -1.0), false, true)
   route.add(mark(90.0, 0.0, -2.0), false, true)
-  expect route.returning(vec2(80.0, 0.0)) is some(way) and way.mark.view.heading == -1.0
-  expect route.returning(vec2(60.0, 0.0)) is some(way) and way.mark.view.heading == 4.0
+  expect route.returning(vec2(80.0, 0.0)) is some(way) and way.view.heading == -1.0
+  expect route.returning(vec2(60.0, 0.0)) is some(way) and way.view.heading == 4.0
 }
 
 test "wherever a pointer sets out again, it's coming back when it returns there" (seed: u32) {
@@ -48,5 +48,6 @@ test "wherever a pointer sets out again, it's coming back when it returns there"
 
   (pixels, angle) = (between(edit rng, 100.0, 300.0), between(edit rng, 0.0, 6.3))
   route.add(mark(pixels * angle.cos(), pixels * angle.sin()), false, true)
-  expect route.returning(turn.offset) is some(way) and way.mark == turn
+  expect route.returning(turn.offset) is some(way)
+    and (way.offset, way.view) == (turn.offset, turn.kept.view)
 }

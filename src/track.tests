@@ -2,11 +2,11 @@ import vectors { vec2 }
 
 fn Track.go(edit self, x: F64, y: F64) -> Offset? {
   next = @rewind(vec2(x, y))
-  @add(Footprint { ..@end(), offset: vec2(x, y) })
+  @add(Mark { ..@end(), offset: vec2(x, y) })
   next?.offset
 }
 
-fn at_middle() -> Track<Int> { Track(Footprint { offset: vec2(0.0, 0.0), state: 0 }) }
+fn at_middle() -> Track<Int> { Track(Mark { offset: vec2(0.0, 0.0), kept: 0 }) }
 
 test "only a move on the very same line goes back over a step" {
   var track = at_middle()
@@ -32,5 +32,5 @@ test "a track keeps its last 100 changes of course, and the way into them" {
   }
 
   expect track.steps.size == 1 + 2 * 101
-  expect track.steps[0].footprint.offset == vec2(100.0, 399.0)
+  expect track.steps[0].mark.offset == vec2(100.0, 399.0)
 }
