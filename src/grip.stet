@@ -37,16 +37,16 @@ pub data Slip {
 }
 
 // All of a grip that a pinch has to put back.
-pub data Hold { place: Place, slip: Slip = Slip {} }
+pub data GripState { place: Place, slip: Slip = Slip {} }
 
-pub fn Grip.new(hold: Hold, view: View, offset: Offset) -> Grip {
-  start = Mark { offset, kept: Snapshot { view, state: stance.branch_of(view, hold.place) } }
-  Grip { place: hold.place, route: Route(start), slip: hold.slip }
+pub fn Grip.new(state: GripState, view: View, offset: Offset) -> Grip {
+  start = Mark { offset, kept: Snapshot { view, state: stance.branch_of(view, state.place) } }
+  Grip { place: state.place, route: Route(start), slip: state.slip }
 }
 
 // Grabs the place at an offset, unless that's off the rim.
 pub fn Grip.at(camera: Camera, offset: Offset) -> Grip? {
-  Grip(Hold { place: try camera.place_at(offset) }, camera.view, offset)
+  Grip(GripState { place: try camera.place_at(offset) }, camera.view, offset)
 }
 
 // Does the same for a drag with one pointer.
@@ -55,15 +55,15 @@ pub fn Grip.for_drag(camera: Camera, offset: Offset) -> Grip? {
   Grip { ..try Grip.at(camera, offset), track: Track(start) }
 }
 
-pub fn Grip.hold(self) -> Hold { Hold { place: @place, slip: @slip } }
+pub fn Grip.state(self) -> GripState { GripState { place: @place, slip: @slip } }
 
 // Takes note that the last move ended otherwise than `moved` had it.
-pub fn Grip.overrule(edit self, hold: Hold, view: View) {
-  @place = hold.place
-  @slip = hold.slip
+pub fn Grip.overrule(edit self, state: GripState, view: View) {
+  @place = state.place
+  @slip = state.slip
   @route.overrule(Snapshot {
     view,
-    state: hold.slip.left_on else stance.branch_of(view, hold.place),
+    state: state.slip.left_on else stance.branch_of(view, state.place),
   })
 }
 
@@ -80,7 +80,10 @@ pub fn Grip.paced(
   extra = if limits.has_sides() { 0.0 } else { drag.allowance_for(camera, limits, camera.scale()) }
   view = upright.paced(camera, limits, wanted, earlier, pace, catch_up_gain + extra)
   if view != wanted {
-    @overrule(Hold { place: @place, slip: Slip { ..@slip, is_easing: limits.has_sides() } }, view)
+    @overrule(
+      GripState { place: @place, slip: Slip { ..@slip, is_easing: limits.has_sides() } },
+      view,
+    )
   }
 
   view

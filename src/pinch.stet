@@ -8,10 +8,11 @@ import vectors { vec3 }
 import extra/space
 import ./camera { Camera, Rotation, View, Zoom, direction_along, view_of }
 import ./drag
-import ./grip { Grip, Hold }
+import ./grip { Grip, GripState }
 import ./history { History, Rewind }
 import ./lens { Offset }
 import ./limits { Limits }
+import ./memory { Snapshot }
 import ./rim
 import ./sphere { Place, Vector }
 import ./stance
@@ -59,34 +60,33 @@ fn Fingers.grab(self, camera: Camera) -> (Place, Place)? {
   if @response(camera) is none { none } else { @places(camera) }
 }
 
-pub type Pinch {
+// Coming back puts back the whole state, so anything that a move may change belongs in there.
+pub type Pinch { state: PinchState, middle: Grip?, history: History<PinchSnapshot> }
+
+data PinchState {
   // Fingers report their moves one at a time, so moving together spreads and narrows them by turns.
   // Zooming by each move's ratio would creep away from a zoom limit.
   zoom_per_pixel: F64,
-  middle: Grip?,
   // Once these are grabbed they're kept, even while they can't be held.
   ends: (Place, Place)?,
   // Lasts from when they can't be held until they're under the fingers again.
   is_catching_up: Bool = false,
-  history: History<Snapshot>,
 }
 
-// All that has to be put back when the fingers come back to where they were.
-data Snapshot {
-  view: View,
-  zoom_per_pixel: F64,
-  middle: Hold?,
-  ends: (Place, Place)?,
-  is_catching_up: Bool = false,
+type PinchSnapshot = Snapshot<(PinchState, GripState?)>
+
+fn snapshot_of(view: View, state: PinchState, middle: Grip?) -> PinchSnapshot {
+  Snapshot { view, state: (state, middle?.state()) }
 }
 
 pub fn Pinch.new(camera: Camera, fingers: Fingers) -> Pinch {
   zoom_per_pixel = camera.view.zoom / fingers.spread()
-  (middle, ends) = (Grip.at(camera, fingers.middle()), fingers.grab(camera))
-  start = Snapshot { view: camera.view, zoom_per_pixel, middle: middle?.hold(), ends }
-  Pinch { zoom_per_pixel, middle, ends, history: History(fingers, start) }
+  state = PinchState { zoom_per_pixel, ends: fingers.grab(camera) }
+  middle = Grip.at(camera, fingers.middle())
+  Pinch { state, middle, history: History(fingers, snapshot_of(camera.view, state, middle)) }
 }
 
+// Follows the fingers, and then lets the history overrule that if they're going back.
 pub fn Pinch.move(edit self, camera: Camera, limits: Limits, from: Fingers, to: Fingers) -> View {
   var view = @followed(camera, limits, from, to)
   if @history.move(to) is some(back) {
@@ -98,25 +98,19 @@ pub fn Pinch.move(edit self, camera: Camera, limits: Limits, from: Fingers, to: 
     }
   }
 
-  @history.add(Snapshot {
-    view,
-    zoom_per_pixel: @zoom_per_pixel,
-    middle: @middle?.hold(),
-    ends: @ends,
-    is_catching_up: @is_catching_up,
-  })
-
+  @history.add(snapshot_of(view, @state, @middle))
   view
 }
 
-fn Pinch.put_back(edit self, earlier: Snapshot, fingers: Fingers) {
-  @zoom_per_pixel = earlier.zoom_per_pixel
-  @ends = earlier.ends
-  @is_catching_up = earlier.is_catching_up
-  if earlier.middle is some(hold) and edit @middle is some(grip) {
-    grip.overrule(hold, earlier.view)
+fn Pinch.put_back(edit self, earlier: PinchSnapshot, fingers: Fingers) {
+  (state, middle) = earlier.state
+  @state = state
+
+  // A grip that is still there keeps its route.
+  if middle is some(held) and edit @middle is some(grip) {
+    grip.overrule(held, earlier.view)
   } else {
-    @middle = earlier.middle.map(hold => Grip(hold, earlier.view, fingers.middle()))
+    @middle = middle.map(held => Grip(held, earlier.view, fingers.middle()))
   }
 }
 
@@ -126,11 +120,11 @@ fn Pinch.leads_back(
   now: Camera,
   limits: Limits,
   fingers: Fingers,
-  back: Rewind<Snapshot>,
+  back: Rewind<PinchSnapshot>,
 ) -> Bool {
   then = now.showing(back.kept.view)
   if not limits.options.north_up {
-    return @ends is some(ends) and fingers.hold(now, ends) and back.fingers.hold(then, ends)
+    return @state.ends is some(ends) and fingers.hold(now, ends) and back.fingers.hold(then, ends)
   }
 
   place = @middle?.place else return false
@@ -146,7 +140,7 @@ fn Pinch.paced(
   limits: Limits,
   wanted: View,
   fingers: Fingers,
-  back: Rewind<Snapshot>,
+  back: Rewind<PinchSnapshot>,
 ) -> View {
   if limits.options.north_up {
     edit grip = @middle else return upright.paced(
@@ -164,7 +158,7 @@ fn Pinch.paced(
 
   part = whole.part(goal, most / pixels)
   view = view_of(goal.view.rotation().times(part.turn), part.zoom)
-  @is_catching_up = true
+  @state.is_catching_up = true
   @go_on_from(camera.showing(view), limits, fingers)
   view
 }
@@ -177,26 +171,28 @@ fn Pinch.followed(edit self, camera: Camera, limits: Limits, from: Fingers, to: 
     @middle = Grip.at(camera, from.middle())
   }
 
-  zoom = limits.limit_zoom(@zoom_per_pixel * to.spread())
+  zoom = limits.limit_zoom(@state.zoom_per_pixel * to.spread())
   zoomed = drag.zoomed(camera, limits, edit @middle, from.middle(), to.middle(), zoom)
   if limits.options.north_up { return zoomed }
 
-  if @ends is none and camera.is_well_inside(from.first) and camera.is_well_inside(from.second) {
-    @ends = from.grab(camera)
+  if @state.ends is none
+      and camera.is_well_inside(from.first)
+      and camera.is_well_inside(from.second) {
+    @state.ends = from.grab(camera)
   }
 
   rough = camera.showing(twisted(camera.showing(zoomed), from, to))
-  ends = @ends else return rough.view
+  ends = @state.ends else return rough.view
   exact = holding_both(rough, limits, ends, to) else {
-    @is_catching_up = true
+    @state.is_catching_up = true
     return rough.view
   }
 
   // Each finger carries the pinch half as far as it moves itself.
   travel = (to.first - from.first).length() + (to.second - from.second).length()
   (pixels, gentle) = (exact.pixels(rough), drag.catch_up_gain * travel / 2.0)
-  @is_catching_up = @is_catching_up and pixels > gentle
-  wanted = if @is_catching_up { exact.part(rough, gentle / pixels) } else { exact }
+  @state.is_catching_up = @state.is_catching_up and pixels > gentle
+  wanted = if @state.is_catching_up { exact.part(rough, gentle / pixels) } else { exact }
 
   // Holding on near the rim can take any amount of turn and zoom, so the gain limits both.
   turn = drag.at_most(wanted.turn, drag.allowance_for(camera, limits, travel))
@@ -209,8 +205,8 @@ fn Pinch.followed(edit self, camera: Camera, limits: Limits, from: Fingers, to: 
 // Takes a view that has been corrected as the one that these fingers stand for.
 fn Pinch.go_on_from(edit self, camera: Camera, limits: Limits, fingers: Fingers) {
   // Fingers that have gone beyond a zoom limit have to come back before the zoom leaves it.
-  if camera.view.zoom != limits.limit_zoom(@zoom_per_pixel * fingers.spread()) {
-    @zoom_per_pixel = camera.view.zoom / fingers.spread()
+  if camera.view.zoom != limits.limit_zoom(@state.zoom_per_pixel * fingers.spread()) {
+    @state.zoom_per_pixel = camera.view.zoom / fingers.spread()
   }
 
   @middle = Grip.at(camera, fingers.middle())
