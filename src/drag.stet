@@ -9,10 +9,6 @@ import ./rim
 import ./sphere { Place }
 import ./upright
 
-// A place that is catching up turns the view at most this many times as fast as a drag in the
-// middle. That's about as fast as the sphere rolls at the rim.
-pub const catch_up_gain = 5.0
-
 // One move of a pointer.
 pub data Pull {
   from: Offset,
@@ -43,15 +39,6 @@ pub fn allowance_for(camera: Camera, limits: Limits, pixels: F64) -> F64 {
 }
 
 pub fn Pull.roll(self) -> Offset { @to_arc - @from_arc }
-
-// A move back toward an earlier view: the pixels that it went, and those that are left to go.
-pub data Pace { gone: F64, left: F64 }
-
-// Returns how many pixels the picture may be from that view, given how many it was before the move.
-// The rest can then be made up at a gain, or else at an even pace.
-pub fn Pace.most_apart(self, before: F64, gain: F64) -> F64 {
-  if @left == 0.0 { 0.0 } else { max(gain, before / (@gone + @left)) * @left }
-}
 
 // Returns the view after a pointer has moved. If it holds no place, the sphere just rolls along.
 pub fn dragged(camera: Camera, limits: Limits, edit held: Grip?, from: Offset, to: Offset) -> View {

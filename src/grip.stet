@@ -2,8 +2,9 @@
 
 import vectors { vec2 }
 import ./camera { Camera, View }
+import ./catch_up { Pace }
 import ./chart { Zone }
-import ./drag { Pace, Pull, catch_up_gain }
+import ./drag { Pull }
 import ./lens { Offset }
 import ./limits { Limits }
 import ./memory { Mark, Snapshot }
@@ -67,26 +68,12 @@ pub fn Grip.overrule(edit self, state: GripState, view: View) {
   })
 }
 
-// Returns the wanted view, or the nearest that lets a pinch that's going back keep pace with an
-// earlier one. It only has to be gentle where a drag would be.
-pub fn Grip.paced(
-  edit self,
-  camera: Camera,
-  limits: Limits,
-  wanted: View,
-  earlier: View,
-  pace: Pace,
-) -> View {
-  extra = if limits.has_sides() { 0.0 } else { drag.allowance_for(camera, limits, camera.scale()) }
-  view = upright.paced(camera, limits, wanted, earlier, pace, catch_up_gain + extra)
-  if view != wanted {
-    @overrule(
-      GripState { place: @place, slip: Slip { ..@slip, is_easing: limits.has_sides() } },
-      view,
-    )
-  }
-
-  view
+// Takes note that it ended on another view, which has let the place slip.
+pub fn Grip.slip_to(edit self, limits: Limits, view: View) {
+  @overrule(
+    GripState { place: @place, slip: Slip { ..@slip, is_easing: limits.has_sides() } },
+    view,
+  )
 }
 
 // Returns the view after a pointer has moved, while north is up.
@@ -107,14 +94,14 @@ pub fn Grip.moved(edit self, camera: Camera, limits: Limits, pull: Pull) -> View
     @slip.is_easing = true
   }
 
-  if @slip.is_easing { view = eased(camera, limits, pull, view) }
+  if @slip.is_easing { view = catch_up.in_photograph(camera, limits, pull, view) }
 
   // The track has the last word. That's no jump, since the way out took as many pixels.
   if edit @track is some(track) and track.rewind(pull.to) is some(next) {
     if next.kept.state.is_easing { @slip.is_easing = true }
     view = if @slip.is_easing {
       pace = Pace { gone: (pull.to - pull.from).length(), left: (next.offset - pull.to).length() }
-      upright.paced(camera, limits, view, next.kept.view, pace, catch_up_gain)
+      catch_up.going_back(camera, limits, view, next.kept.view, pace)
     } else {
       rest = Pull(camera, limits, pull.to, next.offset)
       upright.within(camera.view, view, limits, next.kept.view, rest)
@@ -170,22 +157,5 @@ fn Grip.held(self, camera: Camera, limits: Limits, pull: Pull, branch: Branch?) 
   is_bound = @slip.left_on is some(:near) or not camera.is_on_sphere(pull.from)
   by_default = if is_bound { @slip.left_on } else { none }
   view = upright.holding(camera, limits, @place, pull, branch else by_default)
-  if not @slip.is_catching_up { return view }
-
-  turn = upright.turn_between(limits, camera.view, view)
-  (roll, most) = (pull.roll().length().to_degrees(), catch_up_gain * (pull.to - pull.from).length())
-  pixels = upright.pixels_for(camera, turn)
-  if turn.length() <= roll or pixels <= most { return view }
-  upright.turned(camera.view, limits, turn * max(roll / turn.length(), most / pixels))
-}
-
-// Lets a place that slipped between a photograph's sides catch up gradually. The gain is no bound
-// there, since at a high zoom it allows hundreds of pixels. A pinch may also make up for what its
-// zoom does, which is to carry the place and to move the edges.
-fn eased(camera: Camera, limits: Limits, pull: Pull, wanted: View) -> View {
-  hand = pull.from * (pull.from_zoom / camera.view.zoom)
-  pushed = limits.limit(View { ..wanted, zoom: pull.from_zoom })
-  edge = upright.pixels_for(camera, upright.turn_between(limits, pushed, wanted))
-  most = catch_up_gain * (pull.to - hand).length() + (pull.from - hand).length() + edge
-  upright.toward(camera.showing(limits.limit(camera.view)), limits, wanted, most)
+  if @slip.is_catching_up { catch_up.after_rim(camera, limits, pull, view) } else { view }
 }

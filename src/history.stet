@@ -5,7 +5,7 @@
 // that they went. An entry is forgotten once either has gone back beyond it. So the last one is
 // always the next that both can come back to, and any path and its reverse leave just the first.
 
-import ./drag { Pace }
+import ./catch_up { Pace }
 import ./memory { Mark }
 import ./pinch { Fingers }
 import ./track { Track }

@@ -7,6 +7,7 @@
 import vectors { vec3 }
 import extra/space
 import ./camera { Camera, Rotation, View, Zoom, direction_along, view_of }
+import ./catch_up
 import ./drag
 import ./grip { Grip, GripState }
 import ./history { History, Rewind }
@@ -94,7 +95,11 @@ pub fn Pinch.move(edit self, camera: Camera, limits: Limits, from: Fingers, to: 
       view = back.kept.view
       @put_back(back.kept, to)
     } else if not @leads_back(camera.showing(view), limits, to, back) {
-      view = @paced(camera, limits, view, to, back)
+      view = if limits.options.north_up {
+        @paced_upright(camera, limits, view, back)
+      } else {
+        @paced_freely(camera, limits, view, to, back)
+      }
     }
   }
 
@@ -134,7 +139,23 @@ fn Pinch.leads_back(
 }
 
 // Returns the wanted view, or the nearest that can be an earlier one when the fingers are back.
-fn Pinch.paced(
+fn Pinch.paced_upright(
+  edit self,
+  camera: Camera,
+  limits: Limits,
+  wanted: View,
+  back: Rewind<PinchSnapshot>,
+) -> View {
+  // A grip may use `max_gain` too, as it does in a drag, except where that would be a lurch.
+  is_gentle = @middle is none or limits.has_sides()
+  extra_gain = if is_gentle { 0.0 } else { drag.allowance_for(camera, limits, camera.scale()) }
+  view = catch_up.going_back(camera, limits, wanted, back.kept.view, back.pace, extra_gain)
+  if view != wanted and edit @middle is some(grip) { grip.slip_to(limits, view) }
+  view
+}
+
+// Does the same on a free sphere.
+fn Pinch.paced_freely(
   edit self,
   camera: Camera,
   limits: Limits,
@@ -142,18 +163,10 @@ fn Pinch.paced(
   fingers: Fingers,
   back: Rewind<PinchSnapshot>,
 ) -> View {
-  if limits.options.north_up {
-    edit grip = @middle else return upright.paced(
-      camera, limits, wanted, back.kept.view, back.pace, drag.catch_up_gain,
-    )
-
-    return grip.paced(camera, limits, wanted, back.kept.view, back.pace)
-  }
-
   goal = camera.showing(back.kept.view)
   whole = Correction.between(goal.view, wanted)
   before = Correction.between(goal.view, camera.view).pixels(goal)
-  (pixels, most) = (whole.pixels(goal), back.pace.most_apart(before, drag.catch_up_gain))
+  (pixels, most) = (whole.pixels(goal), back.pace.most_apart(before))
   if pixels <= most { return wanted }
 
   part = whole.part(goal, most / pixels)
@@ -190,7 +203,7 @@ fn Pinch.followed(edit self, camera: Camera, limits: Limits, from: Fingers, to: 
 
   // Each finger carries the pinch half as far as it moves itself.
   travel = (to.first - from.first).length() + (to.second - from.second).length()
-  (pixels, gentle) = (exact.pixels(rough), drag.catch_up_gain * travel / 2.0)
+  (pixels, gentle) = (exact.pixels(rough), catch_up.gain * travel / 2.0)
   @state.is_catching_up = @state.is_catching_up and pixels > gentle
   wanted = if @state.is_catching_up { exact.part(rough, gentle / pixels) } else { exact }
 

@@ -7,7 +7,7 @@
 import vectors { vec2, vec3 }
 import extra/space
 import ./camera { Camera, View, direction_along }
-import ./drag { Pace, Pull }
+import ./drag { Pull }
 import ./lens { Offset }
 import ./limits { Limits }
 import ./sides
@@ -61,27 +61,6 @@ pub fn within(now: View, wanted: View, limits: Limits, anchor: View, pull: Pull)
   }
 
   turned(wanted, limits, turn.max(-most).min(most) - turn)
-}
-
-// Returns the view that has turned from a camera's toward another by at most some pixels.
-pub fn toward(camera: Camera, limits: Limits, wanted: View, most: F64) -> View {
-  turn = turn_between(limits, camera.view, wanted)
-  pixels = pixels_for(camera, turn)
-  if pixels <= most { wanted } else { turned(camera.view, limits, turn * (most / pixels)) }
-}
-
-// Returns the wanted view, or the nearest that lets a move back keep pace with an earlier one.
-pub fn paced(
-  camera: Camera,
-  limits: Limits,
-  wanted: View,
-  earlier: View,
-  pace: Pace,
-  gain: F64,
-) -> View {
-  goal = camera.showing(View { ..earlier, zoom: wanted.zoom })
-  before = turn_between(limits, goal.view, View { ..camera.view, zoom: wanted.zoom })
-  toward(goal, limits, wanted, pace.most_apart(pixels_for(goal, before), gain))
 }
 
 // Returns the pan and the tilt that just roll the sphere along with the pointer.
