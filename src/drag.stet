@@ -46,7 +46,7 @@ pub fn dragged(camera: Camera, limits: Limits, edit held: Grip?, from: Offset, t
 }
 
 fn pulled(camera: Camera, limits: Limits, edit held: Grip?, pull: Pull) -> View {
-  if not limits.options.north_up { return freely(camera, held?.place, pull) }
+  if not limits.options.north_up { return freely(camera, held?.state.place, pull) }
   if edit held is some(grip) {
     grip.moved(camera, limits, pull)
   } else {

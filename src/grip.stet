@@ -1,6 +1,5 @@
-// A grabbed place, and what a drag with north up has to remember to bring it back to the pointer.
+// A grabbed place, and the steps that keep it under the pointer while north is up.
 
-import vectors { vec2 }
 import ./camera { Camera, View }
 import ./catch_up { Pace }
 import ./chart { Zone }
@@ -8,6 +7,7 @@ import ./drag { Pull }
 import ./lens { Offset }
 import ./limits { Limits }
 import ./memory { Mark, Snapshot }
+import ./rim_slip { RimSlip }
 import ./route { Route }
 import ./sphere { Place }
 import ./stance { Branch }
@@ -15,34 +15,26 @@ import ./track { Track }
 import ./upright
 
 pub type Grip {
-  pub readonly place: Place,
+  pub readonly state: GripState,
   route: Route,
   // Only a drag has one. A pinch keeps a history of both its fingers instead.
-  track: Track<Snapshot<Slip>>? = none,
-  slip: Slip = Slip {},
+  track: Track<Snapshot<GripState>>? = none,
 }
 
-// What is left over from leaving the rim, or the place's reach.
-pub data Slip {
-  // Off the rim, the degrees of tilt that a latitude limit has refused. The pointer has to take
-  // them back before the view leaves the limit, or the view would be out of step at the rim.
-  overshoot: F64 = 0.0,
-  // The branch that the place was on when the pointer left the rim, until it's held again.
-  left_on: Branch? = none,
-  // Lasts until the place is held well inside the rim, since holding it at the rim can be a lurch.
-  is_catching_up: Bool = false,
-  // On a chart, the zone that the place waits in while it can't follow the pointer.
-  left_in: Zone? = none,
-  // In a photograph with sides, lasts from when the place slips until it's held again.
-  is_easing: Bool = false,
+// All that coming back has to put back. A place slips in its own way on a globe, on a chart and in
+// a photograph, so a grip only ever uses one of the last three fields.
+pub data GripState {
+  place: Place,
+  rim_slip: RimSlip = RimSlip {},
+  // The zone of a chart that the place waits in, while it can't follow the pointer.
+  left_in_chart: Zone? = none,
+  // If the photograph has sides, this lasts from when the place slips until it's held again.
+  is_loose_in_photograph: Bool = false,
 }
-
-// All of a grip that a pinch has to put back.
-pub data GripState { place: Place, slip: Slip = Slip {} }
 
 pub fn Grip.new(state: GripState, view: View, offset: Offset) -> Grip {
-  start = Mark { offset, kept: Snapshot { view, state: stance.branch_of(view, state.place) } }
-  Grip { place: state.place, route: Route(start), slip: state.slip }
+  start = Snapshot { view, state: stance.branch_of(view, state.place) }
+  Grip { state, route: Route(Mark { offset, kept: start }) }
 }
 
 // Grabs the place at an offset, unless that's off the rim.
@@ -52,110 +44,122 @@ pub fn Grip.at(camera: Camera, offset: Offset) -> Grip? {
 
 // Does the same for a drag with one pointer.
 pub fn Grip.for_drag(camera: Camera, offset: Offset) -> Grip? {
-  start = Mark { offset, kept: Snapshot { view: camera.view, state: Slip {} } }
-  Grip { ..try Grip.at(camera, offset), track: Track(start) }
+  var grip = try Grip.at(camera, offset)
+  grip.track = Track(Mark { offset, kept: Snapshot { view: camera.view, state: grip.state } })
+  grip
 }
 
-pub fn Grip.state(self) -> GripState { GripState { place: @place, slip: @slip } }
-
-// Takes note that the last move ended otherwise than `moved` had it.
-pub fn Grip.overrule(edit self, state: GripState, view: View) {
-  @place = state.place
-  @slip = state.slip
-  @route.overrule(Snapshot {
-    view,
-    state: state.slip.left_on else stance.branch_of(view, state.place),
-  })
-}
-
-// Takes note that it ended on another view, which has let the place slip.
-pub fn Grip.slip_to(edit self, limits: Limits, view: View) {
-  @overrule(
-    GripState { place: @place, slip: Slip { ..@slip, is_easing: limits.has_sides() } },
-    view,
-  )
-}
-
-// Returns the view after a pointer has moved, while north is up.
+// Returns the view after a pointer has moved, while north is up. Each step may change the view that
+// the one before it chose, so they go from the weakest to the strongest.
 pub fn Grip.moved(edit self, camera: Camera, limits: Limits, pull: Pull) -> View {
-  back = @route.returning(pull.to)
-  is_on_sphere = camera.is_on_sphere(pull.to)
-  @slip.left_in = chart.left_in(camera, limits, @place, pull, @slip.left_in)
-  var view = if @slip.left_in is some(zone) {
-    chart.waiting(camera, limits, @place, pull, zone)
-  } else if is_on_sphere {
-    @held(camera, limits, pull, if back is some(way) { way.branch } else { none })
+  // 1. Follow the pointer. If it's coming back, the route may say which branch the place was on.
+  guide = @route.returning(pull.to)
+  followed = @state.followed(camera, limits, pull, guide?.branch)
+
+  // 2. Keep in step with the way out. That outranks the grip, since a view that holds the place now
+  // may be too far from the one that has to hold it later.
+  guided = if guide is some(way) {
+    @route.in_step(camera, limits, pull, followed, way)
   } else {
-    @rolled(camera, limits, pull)
+    followed
   }
 
-  if back is some(way) { view = @route.in_step(camera, limits, pull, view, way) }
-  if limits.has_sides() and not upright.is_held(view, @place, pull.to_arc) {
-    @slip.is_easing = true
-  }
+  // 3. Slow down in a photograph. Both of those steps may use all of `max_gain`, which would be a
+  // lurch there, so this has to come after them.
+  slowed = @state.slowed(camera, limits, pull, guided)
 
-  if @slip.is_easing { view = catch_up.in_photograph(camera, limits, pull, view) }
+  // 4. Undo a move that the pointer goes exactly back over. This is last because it has to arrive
+  // at the earlier view. That's no jump, since the way out took as many pixels.
+  view = @undone(camera, limits, pull, slowed)
 
-  // The track has the last word. That's no jump, since the way out took as many pixels.
-  if edit @track is some(track) and track.rewind(pull.to) is some(next) {
-    if next.kept.state.is_easing { @slip.is_easing = true }
-    view = if @slip.is_easing {
-      pace = Pace { gone: (pull.to - pull.from).length(), left: (next.offset - pull.to).length() }
-      catch_up.going_back(camera, limits, view, next.kept.view, pace)
-    } else {
-      rest = Pull(camera, limits, pull.to, next.offset)
-      upright.within(camera.view, view, limits, next.kept.view, rest)
-    }
-  }
-
-  if @slip.is_easing {
-    @slip.is_easing = not upright.is_held(view, @place, pull.to_arc)
-  }
-
-  if @slip.is_catching_up and is_on_sphere and upright.is_held(view, @place, pull.to_arc) {
-    @slip.left_on = none
-    @slip.is_catching_up = not camera.is_well_inside(pull.to)
-  }
-
-  if edit @track is some(track) {
-    track.add(Mark { offset: pull.to, kept: Snapshot { view, state: @slip } })
-    @slip = track.end().kept.state
-  }
-
-  branch = @slip.left_on else stance.branch_of(view, @place)
-  is_in_reach =
-    is_on_sphere and @slip.left_in is none and stance.is_in_reach(view, limits, @place, pull.to_arc)
-  @route.add(
-    Mark { offset: pull.to, kept: Snapshot { view, state: branch } },
-    back is not none,
-    not is_in_reach,
-  )
+  // Only now is it known whether the place is held, and what there is to remember.
+  @state.settle(camera, pull, view)
+  @remember(camera, limits, pull, view, is_returning: guide is not none)
   view
 }
 
-fn Grip.rolled(edit self, camera: Camera, limits: Limits, pull: Pull) -> View {
-  view = camera.view
-  if camera.is_on_sphere(pull.from) {
-    @slip.overshoot = upright.overshoot(view, limits, @place, pull.from_arc)
-    @slip.left_on = @slip.left_on else stance.branch_of(view, @place)
-    @slip.is_catching_up = true
+// Returns the view that this move calls for by itself.
+fn GripState.followed(
+  edit self,
+  camera: Camera,
+  limits: Limits,
+  pull: Pull,
+  branch: Branch?,
+) -> View {
+  @left_in_chart = chart.left_in(camera, limits, @place, pull, @left_in_chart)
+  if @left_in_chart is some(zone) {
+    chart.waiting(camera, limits, @place, pull, zone)
+  } else if camera.is_on_sphere(pull.to) {
+    @rim_slip.held(camera, limits, @place, pull, branch)
+  } else {
+    @rim_slip.rolled(camera, limits, @place, pull)
   }
-
-  // Retracing may have taken the view off its limit, and going back there would be a jump.
-  pulled = limits.limit_latitude(view.center.latitude + @slip.overshoot, view.zoom)
-  if (pulled - view.center.latitude).abs() > sphere.rounding { @slip.overshoot = 0.0 }
-
-  turn = upright.rolling(pull) + vec2(0.0, @slip.overshoot)
-  latitude = view.center.latitude + turn.y
-  @slip.overshoot = latitude - limits.limit_latitude(latitude, view.zoom)
-  upright.turned(view, limits, turn)
 }
 
-fn Grip.held(self, camera: Camera, limits: Limits, pull: Pull, branch: Branch?) -> View {
-  // Rolling carries a place past the pole, but the hand didn't take it around. One that left on the
-  // far branch comes back there too, but is then free to come around, since it may not fit there.
-  is_bound = @slip.left_on is some(:near) or not camera.is_on_sphere(pull.from)
-  by_default = if is_bound { @slip.left_on } else { none }
-  view = upright.holding(camera, limits, @place, pull, branch else by_default)
-  if @slip.is_catching_up { catch_up.after_rim(camera, limits, pull, view) } else { view }
+// Returns as much of the wanted view as a place that is loose in a photograph may catch up to.
+fn GripState.slowed(edit self, camera: Camera, limits: Limits, pull: Pull, wanted: View) -> View {
+  if not limits.has_sides() { return wanted }
+  if not @is_loose_in_photograph and upright.is_held(wanted, @place, pull.to_arc) { return wanted }
+  @is_loose_in_photograph = true
+  catch_up.in_photograph(camera, limits, pull, wanted)
+}
+
+// Returns the wanted view, or the nearest that can be the track's next when the pointer is there.
+fn Grip.undone(edit self, camera: Camera, limits: Limits, pull: Pull, wanted: View) -> View {
+  edit track = @track else return wanted
+  next = track.rewind(pull.to) else return wanted
+
+  // A place that is loose at either end of the step keeps to the slower pace all along it.
+  if @state.is_loose_in_photograph or next.kept.state.is_loose_in_photograph {
+    @state.is_loose_in_photograph = true
+    pace = Pace { gone: (pull.to - pull.from).length(), left: (next.offset - pull.to).length() }
+    catch_up.going_back(camera, limits, wanted, next.kept.view, pace)
+  } else {
+    rest = Pull(camera, limits, pull.to, next.offset)
+    upright.within(camera.view, wanted, limits, next.kept.view, rest)
+  }
+}
+
+// Ends a slip if the view that a move ended on holds the place. A chart's ends in `followed`.
+fn GripState.settle(edit self, camera: Camera, pull: Pull, view: View) {
+  @rim_slip.settle(camera, @place, pull, view)
+  if @is_loose_in_photograph and upright.is_held(view, @place, pull.to_arc) {
+    @is_loose_in_photograph = false
+  }
+}
+
+// Adds a move to both memories. One that came back to a mark of the track takes up the state that
+// was kept there, so the track goes first.
+fn Grip.remember(
+  edit self,
+  camera: Camera,
+  limits: Limits,
+  pull: Pull,
+  view: View,
+  is_returning: Bool,
+) {
+  if edit @track is some(track) {
+    track.add(Mark { offset: pull.to, kept: Snapshot { view, state: @state } })
+    @state = track.end().kept.state
+  }
+
+  is_in_reach = camera.is_on_sphere(pull.to)
+    and @state.left_in_chart is none
+    and stance.is_in_reach(view, limits, @state.place, pull.to_arc)
+  @route.add(Mark { offset: pull.to, kept: @for_route(view) }, is_returning, not is_in_reach)
+}
+
+fn Grip.for_route(self, view: View) -> Snapshot<Branch> {
+  Snapshot { view, state: @state.rim_slip.branch_of(view, @state.place) }
+}
+
+// Takes note that a pinch's history ended the last move otherwise than `moved` had it.
+pub fn Grip.overrule(edit self, state: GripState, view: View) {
+  @state = state
+  @route.overrule(@for_route(view))
+}
+
+// Does the same when the history has only changed the view, which lets the place slip.
+pub fn Grip.slip_to(edit self, limits: Limits, view: View) {
+  @overrule(GripState { ..@state, is_loose_in_photograph: limits.has_sides() }, view)
 }

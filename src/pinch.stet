@@ -77,7 +77,7 @@ data PinchState {
 type PinchSnapshot = Snapshot<(PinchState, GripState?)>
 
 fn snapshot_of(view: View, state: PinchState, middle: Grip?) -> PinchSnapshot {
-  Snapshot { view, state: (state, middle?.state()) }
+  Snapshot { view, state: (state, middle?.state) }
 }
 
 pub fn Pinch.new(camera: Camera, fingers: Fingers) -> Pinch {
@@ -132,7 +132,7 @@ fn Pinch.leads_back(
     return @state.ends is some(ends) and fingers.hold(now, ends) and back.fingers.hold(then, ends)
   }
 
-  place = @middle?.place else return false
+  place = @middle?.state.place else return false
   is_under(now, place, fingers.middle())
     and is_under(then, place, back.fingers.middle())
     and stance.branch_of(now.view, place) == stance.branch_of(then.view, place)

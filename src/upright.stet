@@ -12,9 +12,7 @@ import ./lens { Offset }
 import ./limits { Limits }
 import ./sides
 import ./sphere { Place, Vector, rounding, shorter_turn }
-import ./stance {
-  Branch, Stance, branch_at, level_in, nearest_east, stance_at, stance_in, stance_on,
-}
+import ./stance { Branch, Stance, branch_at, nearest_east, stance_at, stance_in, stance_on }
 
 // Returns a view after a pan (x) and a tilt (y). The tilt stops at the limits, and the pan at a
 // photograph's sides.
@@ -69,13 +67,6 @@ pub fn rolling(pull: Pull) -> Offset { -pull.roll().map(angle => angle.to_degree
 // Whether a place is exactly where a pointer aims.
 pub fn is_held(view: View, place: Place, arc: Offset) -> Bool {
   (view.rotation().rotate(direction_along(arc)) - place.direction()).length() < rounding
-}
-
-// If a view is waiting at a latitude limit, returns how much further it would have to tilt to bring
-// a place level with the pointer.
-pub fn overshoot(view: View, limits: Limits, place: Place, arc: Offset) -> F64 {
-  (level, latitude) = (level_in(view, limits.options.lens, place, arc), view.center.latitude)
-  if limits.limit_latitude(level, view.zoom) == latitude { level - latitude } else { 0.0 }
 }
 
 // Returns the view that has a place under the pointer, or that comes as near as the limits allow.

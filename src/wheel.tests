@@ -25,8 +25,8 @@ test "a wheel does what a drag's zoom would, or as much of that as the limit all
     if options.north_up and held is some(grip) {
       unturned = before.showing(View { ..before.view, zoom })
       pull = Pull(unturned, limits, offset * (zoom / before.view.zoom), offset)
-      if chart.left_in(unturned, limits, grip.place, pull, none) is not none {
-        unlimited = upright.holding(unturned, limits, grip.place, pull, none)
+      if chart.left_in(unturned, limits, grip.state.place, pull, none) is not none {
+        unlimited = upright.holding(unturned, limits, grip.state.place, pull, none)
       }
     }
 
