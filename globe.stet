@@ -5,14 +5,16 @@
 
 pub module
 
+part src/workings, src/for_proofs
+
 import vectors { vec3 }
 import ./src/bounds
 import ./src/camera { Camera }
-import ./src/coast { Coast }
 import ./src/flight { Flight }
 import ./src/gesture { Gesture }
 import ./src/lens
 import ./src/limits { Limits }
+import ./src/motion { Motion }
 import ./src/options
 import ./src/sphere
 import ./src/spin { Spin }
@@ -49,55 +51,6 @@ pub data Frame {
   scale: F64,
   // The radius of the sphere's outline in pixels. From within, it has none.
   rim: F64?,
-}
-
-// A movement that goes on by itself.
-type Motion { course: Course, started: Duration, elapsed: Duration = 0s }
-type Course = coast(Coast) | flight(Flight) | spin(Spin)
-
-fn Course.seconds(self) -> F64 {
-  match self {
-    :coast(coast) => coast.seconds
-    :flight(flight) => flight.seconds
-    :spin(_) => F64.infinity()
-  }
-}
-
-fn Course.is_over(self, elapsed: Duration) -> Bool { elapsed.float_seconds() >= @seconds() }
-
-fn Course.seconds_run(self, elapsed: Duration) -> F64 {
-  if @is_over(elapsed) { @seconds() } else { elapsed.float_seconds() }
-}
-
-fn Course.view_after(self, limits: Limits, seconds: F64) -> View {
-  claim if self is :spin(spin) and limits.allows(spin.from) {
-    limits.allows(result) and result.is_panned_from(spin.from)
-  }
-
-  match self {
-    :coast(coast) => coast.view_after(limits, seconds)
-    :flight(flight) => flight.view_after(limits, seconds)
-    :spin(spin) => spin.view_after(limits, seconds)
-  }
-}
-
-fn Course.resumed(self, earlier: Limits, limits: Limits, seconds: F64, view: View) -> Course {
-  match self {
-    :coast(coast) => :coast(coast.resumed(limits, seconds, view))
-    :flight(flight) => :flight(flight.resumed(limits, seconds, view))
-    :spin(spin) => :spin(spin.resumed(earlier, seconds, view))
-  }
-}
-
-// Whether a motion is as far on as another, ends when it does, and has the same goal or speed.
-spec fn Motion.carries_on(self, other: Motion) -> Bool {
-  (@started, @elapsed) == (other.started, other.elapsed)
-    and identical(@course.seconds(), other.course.seconds())
-    and match other.course {
-      :coast(_) => @course is :coast(_)
-      :flight(first) => @course is :flight(second) and identical(second.to, first.to)
-      :spin(first) => @course is :spin(second) and second.rate.abs() == first.rate.abs()
-    }
 }
 
 pub type Globe {
@@ -180,8 +133,6 @@ export fn Globe.frame(self) -> Frame {
   }
 }
 
-fn components(vector: sphere.Vector) -> [F64; 3] { [vector.x, vector.y, vector.z] }
-
 // Returns where a place is drawn, or that it's hidden beyond the horizon.
 export fn Globe.to_screen(self, place: Place) -> Sighting {
   claim (result is :hidden) == (@camera.seen(place).z < @camera.lens.horizon())
@@ -248,25 +199,6 @@ export fn Globe.pointer_cancel(edit self, id: Int, now: Duration) {
 
 // Whether the view will change by itself, so that it's worth drawing another frame.
 export fn Globe.is_moving(self) -> Bool { @motion is not none }
-
-internal fn Globe.is_flying(self) -> Bool {
-  claim if result { @is_moving() }
-
-  @motion is some(Motion { course: :flight(_), .. })
-}
-
-// Whether neither a hand nor a motion is steering.
-internal fn Globe.is_at_rest(self) -> Bool { @motion is none and @gesture.is_idle() }
-
-internal fn Globe.viewport(self) -> Viewport {
-  claim identical(@limits, Limits(@options(), result))
-
-  @limits.viewport
-}
-
-internal fn Globe.is_in_run(self) -> Bool { @before_resizes is not none }
-
-internal fn Globe.is_spinning(self) -> Bool { @motion is some(Motion { course: :spin(_), .. }) }
 
 // Moves the view on to a time, and returns it. Call this before drawing each frame. Going back in
 // time doesn't move the view back.
@@ -396,12 +328,6 @@ export fn Globe.stop(edit self) {
   @motion = none
 }
 
-// Stops, and ends any run of resizes, so that what comes next goes on from the view on screen.
-fn Globe.take_over(edit self) {
-  @before_resizes = none
-  @stop()
-}
-
 // Stops, and shows a view at once.
 export fn Globe.jump_to(edit self, view: View) {
   claim @view() == @limits.limit(view) and not @is_moving() and @gesture.is_idle()
@@ -448,11 +374,7 @@ export fn Globe.resize(edit self, viewport: Viewport) {
   if is_at_rest { @before_resizes = first }
   if is_spinning { @before_resizes = first.panned_to(view) }
 
-  // The edges have moved, so a motion that kept to its old way would jump on the next frame.
-  if @motion is some(motion) {
-    course = motion.course.resumed(earlier, @limits, motion.elapsed.float_seconds(), view)
-    @motion = Motion { ..motion, course }
-  }
+  if @motion is some(motion) { @motion = motion.resumed(earlier, @limits, view) }
 }
 
 // Different options end any movement, but pointers that are down carry on.
@@ -473,33 +395,4 @@ export fn Globe.set_options(edit self, options: Options) {
   }
 
   @gesture.regrip()
-}
-
-// Returns the view that a jump to this one would show.
-internal fn Globe.limit(self, view: View) -> View {
-  claim if identical(view, @view()) { result == view }
-
-  @limits.limit(view)
-}
-
-fn Globe.show(edit self, view: View) {
-  proved require if @is_spinning() { @limits.allows(view) and view.is_panned_from(@camera.view) }
-  proved require @before_resizes is none or @is_spinning()
-
-  allowed = @limits.limit(view)
-  if allowed != @camera.view { @lag = none }
-  if @before_resizes is some(first) { @before_resizes = first.panned_to(allowed) }
-
-  @camera = @camera.showing(allowed)
-}
-
-// Once a coast or a flight is over, it stays over. proved.stet can't see a Globe's fields, so this
-// tells it.
-internal proof fn Globe.a_motion_stays_over(self, early: Duration, late: Duration) {
-  require early <= late
-
-  claim if @motion is some(was) {
-    spec (first, last) = (early - was.started, late - was.started)
-    first <= last and (not was.course.is_over(first) or was.course.is_over(last))
-  }
 }
