@@ -16,6 +16,7 @@ import ./src/lens
 import ./src/limits { Limits }
 import ./src/motion { Motion }
 import ./src/options
+import ./src/run { Run }
 import ./src/sphere
 import ./src/spin { Spin }
 import ./src/wheel { Lag }
@@ -58,10 +59,10 @@ pub type Globe {
   camera: Camera,
   gesture: Gesture = Gesture(),
   motion: Motion? = none,
+  // The place that a wheel has yet to bring back to the pointer.
   lag: Lag? = none,
-  // The view that a run of resizes began with, which each of them mends afresh. A spin keeps its
-  // longitude up to date.
-  before_resizes: View? = none,
+  // Only `resize` keeps up a run of resizes, and only `interrupt` ends one.
+  run: Run? = none,
 }
   claim @limits.allows(@camera.view)
   claim @camera.lens == @limits.options.lens and @camera.is_mirrored == @limits.options.is_mirrored
@@ -71,12 +72,10 @@ pub type Globe {
   claim @motion is none or @gesture.is_idle()
 
   // A spin is always on the parallel of the view on screen, with its heading and its zoom.
-  claim if @motion is some(Motion { course: :spin(spin), .. }) {
-    @limits.allows(spin.from) and spin.from.is_panned_from(@camera.view)
-  }
+  claim if @motion is some(motion) { motion.suits(@limits, @camera.view) }
 
   // Nothing but a spin steers during a run of resizes.
-  claim if @before_resizes is not none {
+  claim if @run is not none {
     @gesture.is_idle() and (@motion is none or @motion is some(Motion { course: :spin(_), .. }))
   }
 
@@ -164,9 +163,8 @@ export fn Globe.pointer_down(edit self, id: Int, point: Point, now: Duration) {
   claim identical(@view(), (old self).view()) and not @is_moving()
   claim @gesture.is_down(id) and @lag is none
 
-  @motion = none
+  @interrupt()
   @lag = none
-  @before_resizes = none
   @gesture.press(id, point, now)
 }
 
@@ -211,6 +209,10 @@ export fn Globe.advance(edit self, now: Duration) -> View {
   claim if old @motion is some(Motion { course: :spin(spin), started, elapsed }) {
     now - started <= elapsed or result == spin.view_after(@limits, (now - started).float_seconds())
   }
+
+  // A flight stays bound for a goal that the limits allow, and ends there.
+  spec goal = (old self).bound_for()
+  claim if (old self).is_flying() and @limits.allows(goal) { @bound_for() == goal }
 
   // The view depends on the time since the motion began, and not on the frames in between.
   claim identical(@limits, old @limits)
@@ -261,8 +263,7 @@ export fn Globe.zoom_at(edit self, point: Point, factor: F64) {
 
   zoom = @limits.limit_zoom(@camera.view.zoom * factor)
   (view, lag) = wheel.zoomed(@camera, @limits, @lag, @camera.offset_of(point), zoom)
-  @motion = none
-  @before_resizes = none
+  @interrupt()
   @show(view)
   @lag = lag
   @gesture.regrip()
@@ -272,18 +273,20 @@ export fn Globe.zoom_at(edit self, point: Point, factor: F64) {
 // the present zoom and heading, or those that the flight that it interrupts was bound for. Any
 // pointers that are down lose their hold.
 export fn Globe.fly_to(edit self, place: Place, now: Duration, duration: Span = 1.5s) {
+  claim @bound_for() == @limits.limit(View { ..(old self).bound_for(), center: place })
+  claim @limits.allows(@bound_for()) and @is_flying() == (duration > 0s)
   claim if old @motion is some(Motion { course: :flight(first), .. }) and duration > 0s {
     @motion is some(Motion { course: :flight(second), .. })
       and identical(second.to, @limits.limit(View { ..first.to, center: place }))
   }
 
-  goal = if @motion is some(Motion { course: :flight(flight), .. }) { flight.to } else { @view() }
-  @fly_to_view(View { ..goal, center: place }, now, duration)
+  @fly_to_view(View { ..@bound_for(), center: place }, now, duration)
 }
 
 // Does the same, and changes the zoom and the heading on the way.
 export fn Globe.fly_to_view(edit self, view: View, now: Duration, duration: Span = 1.5s) {
-  claim duration == 0s or identical(@view(), (old self).view()) and @is_moving()
+  claim duration == 0s or identical(@view(), (old self).view()) and @is_flying()
+  claim @bound_for() == @limits.limit(view) and @limits.allows(@bound_for())
   claim identical(@limits, old @limits)
   claim if duration == 0s {
     @view() == @limits.limit(view) and not @is_moving()
@@ -320,7 +323,8 @@ export fn Globe.spin(edit self, rate: SpinRate, now: Duration) {
   @motion = Motion { course: :spin(Spin(@limits, @view(), rate)), started: now }
 }
 
-// Stops any movement where it was last seen. Any pointers that are down lose their hold.
+// Stops any movement where it was last seen. Any pointers that are down lose their hold, and a run
+// of resizes goes on.
 export fn Globe.stop(edit self) {
   claim identical(@view(), (old self).view()) and not @is_moving() and @gesture.is_idle()
 
@@ -344,7 +348,7 @@ export fn Globe.resize(edit self, viewport: Viewport) {
   claim @camera.viewport == viewport
   claim if @options().bounds is none { identical(@view(), (old self).view()) }
 
-  spec began = (old @before_resizes) else (old self).view()
+  spec began = (old self).view_to_mend()
   claim if viewport == old @camera.viewport {
     identical(self, old self)
   } else {
@@ -352,7 +356,7 @@ export fn Globe.resize(edit self, viewport: Viewport) {
       and if @options().bounds is not none {
         @view() == @limits.limit(began)
           and if (old self).is_at_rest() {
-            identical(@before_resizes, some(began)) and @is_at_rest()
+            identical(@run, some(Run.at_rest(began))) and @is_at_rest()
           }
       }
   }
@@ -362,19 +366,14 @@ export fn Globe.resize(edit self, viewport: Viewport) {
   claim if old @motion is some(was) { @motion is some(next) and next.carries_on(was) }
 
   if viewport == @camera.viewport { return }
-  (is_at_rest, is_spinning) = (@is_at_rest(), @is_spinning())
-  (options, first) = (@limits.options, @before_resizes else @camera.view)
-  earlier = replace(edit @limits, Limits(options, viewport))
-  view = if options.bounds is none { @camera.view } else { @limits.limit(first) }
-  @camera = Camera(options.lens, options.is_mirrored, viewport, view)
-  @lag = none
-  @gesture.regrip()
-  if options.bounds is none { return }
+  limits = Limits(@limits.options, viewport)
+  if limits.options.bounds is none { return @reframe(limits, @camera.view, @motion) }
 
-  if is_at_rest { @before_resizes = first }
-  if is_spinning { @before_resizes = first.panned_to(view) }
-
-  if @motion is some(motion) { @motion = motion.resumed(earlier, @limits, view) }
+  // A photograph's edges move with the viewport.
+  unmended = @view_to_mend()
+  view = limits.limit(unmended)
+  @run = @run_from(unmended)
+  @reframe(limits, view, @motion.map(motion => motion.resumed(@limits, limits, view)))
 }
 
 // Different options end any movement, but pointers that are down carry on.
@@ -387,12 +386,7 @@ export fn Globe.set_options(edit self, options: Options) {
   }
 
   if options == @limits.options { return }
-  fresh = Globe(@camera.viewport, options, @camera.view)
-  self = Globe {
-    ..fresh,
-    gesture: @gesture,
-    lag: if fresh.camera.is_same(@camera) { @lag } else { none },
-  }
-
-  @gesture.regrip()
+  @interrupt()
+  limits = Limits(options, @limits.viewport)
+  @reframe(limits, limits.limit(@camera.view), motion: none)
 }

@@ -43,6 +43,7 @@ pub fn a_flight_arrives(
   earth.fly_to_view(to, start, duration)
   view = earth.advance(now)
   prove not earth.is_moving()
+  prove earth.bound_for() == goal
   prove view == goal
   view == goal and not earth.is_moving()
 }
@@ -65,6 +66,7 @@ pub fn a_flight_to_a_place_arrives(
   earth.fly_to(place, start, duration)
   view = earth.advance(now)
   prove not earth.is_moving()
+  prove earth.bound_for() == goal
   prove view == goal
   view == goal and not earth.is_moving()
 }
@@ -87,11 +89,19 @@ pub fn a_second_place_keeps_the_first_view(
 
   prove duration.float_seconds() <= (now - start).float_seconds()
   goal = earth.limit(View { ..earth.limit(first), center: place })
+  spec first_goal = earth.limit(first)
   earth.fly_to_view(first, first_start, first_duration)
+  prove earth.bound_for() == first_goal
   _ = earth.advance(last_frame)
+  prove earth.bound_for() == first_goal
+  prove earth.limit(View { ..earth.bound_for(), center: place }) == goal
   earth.fly_to(place, start, duration)
+  prove earth.bound_for() == goal
+  spec second_goal = earth.bound_for()
   view = earth.advance(now)
+  prove earth.bound_for() == second_goal
   prove not earth.is_moving()
+  prove earth.bound_for() == goal
   prove view == goal
   view == goal and not earth.is_moving()
 }

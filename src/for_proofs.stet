@@ -1,5 +1,4 @@
-// What proved.stet needs to know about a Globe, whose fields it can't see. Nothing else calls
-// these.
+// What proved.stet needs to know about a Globe, whose fields it can't see. No call uses these.
 
 part of globe
 
@@ -15,7 +14,7 @@ internal fn Globe.viewport(self) -> Viewport {
   @limits.viewport
 }
 
-internal fn Globe.is_in_run(self) -> Bool { @before_resizes is not none }
+internal fn Globe.is_in_run(self) -> Bool { @run is not none }
 
 // Returns the view that a jump to this one would show.
 internal fn Globe.limit(self, view: View) -> View {

@@ -60,3 +60,8 @@ pub spec fn Motion.carries_on(self, other: Motion) -> Bool {
       :spin(first) => @course is :spin(second) and second.rate.abs() == first.rate.abs()
     }
 }
+
+// Whether a motion can go on from a view. A spin may only differ from it in longitude.
+pub spec fn Motion.suits(self, limits: Limits, view: View) -> Bool {
+  if @course is :spin(spin) { limits.allows(spin.from) and spin.from.is_panned_from(view) }
+}
