@@ -1,5 +1,11 @@
 import random
-import ./helpers { any_camera, any_place, any_point, from_middle, miss, place, screen }
+import ./helpers { any_camera, any_place, any_point, from_middle, place, screen }
+
+// Returns how many pixels from a point a place is drawn, which is infinite if it's hidden.
+fn miss(camera: Camera, target: Place, point: Point) -> F64 {
+  :visible(drawn) = camera.to_screen(target) else return F64.infinity()
+  (drawn.x - point.x).hypot(drawn.y - point.y)
+}
 
 test "east is to the right from outside, and to the left from within unless it's mirrored" {
   east = place(0.0, 30.0)

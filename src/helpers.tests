@@ -7,9 +7,12 @@ import ./sphere { Place }
 
 // At zoom 1, a globe in this viewport has a radius of 300 pixels.
 pub const screen = Viewport { width: 800.0, height: 600.0 }
+pub const middle = Point { x: 400.0, y: 300.0 }
 pub const lenses: List<Lens> = [:orthographic, :perspective(2.5), :rectilinear, :stereographic]
 
 pub fn place(latitude: F64, longitude: F64) -> Place { Place { latitude, longitude } }
+
+pub fn at(x: F64, y: F64) -> Point { Point { x, y } }
 
 // Returns the point that is this far to the right of the screen's middle, and this far above it.
 pub fn from_middle(right: F64, up: F64) -> Point { Point { x: 400.0 + right, y: 300.0 - up } }
@@ -39,10 +42,4 @@ pub fn any_camera(edit rng: Rng) -> Camera {
 
 pub fn any_point(edit rng: Rng) -> Point {
   Point { x: between(edit rng, 0.0, screen.width), y: between(edit rng, 0.0, screen.height) }
-}
-
-// Returns how many pixels from a point a place is drawn, which is infinite if it's hidden.
-pub fn miss(camera: Camera, target: Place, point: Point) -> F64 {
-  :visible(drawn) = camera.to_screen(target) else return F64.infinity()
-  (drawn.x - point.x).hypot(drawn.y - point.y)
 }

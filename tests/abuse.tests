@@ -2,9 +2,9 @@
 
 import globe { Bounds, Globe, Options, Place, Point, Span, SpinRate, View, Viewport }
 import random { Rng }
-import ../src/helpers { between }
-import ./hand { turn_between }
-import ./photograph { Print, any_print }
+import ../src/helpers { any_point, between }
+import ./support/hand { any_globe, turn_between }
+import ./support/photograph { Print, any_print }
 
 type Finger = Int where 0 <= it <= 2
 type Factor = F64 where it > 0.0
@@ -152,11 +152,11 @@ fn coarse(edit rng: Rng) -> F64 {
 }
 
 test "whatever came before, the least move of a finger barely changes the view" (seed: u32) {
-  var rng = random.new(seed), earth = hand.any_globe(edit rng, north_up: rng.chance(0.5))
+  var rng = random.new(seed), earth = any_globe(edit rng, north_up: rng.chance(0.5))
   var at = [Point { x: 0.0, y: 0.0 }; 3]
   for _ in 0..50 {
     finger = rng.below(3)
-    at[finger] = helpers.any_point(edit rng)
+    at[finger] = any_point(edit rng)
     match rng.below(6) {
       0..=1 => earth.pointer_down(finger, at[finger], 0s)
       2 => earth.pointer_up(finger, 0s)

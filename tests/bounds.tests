@@ -4,9 +4,9 @@ import globe { Bounds, Globe, Lens, Options, View, Viewport }
 import random
 import sim
 import tasks
-import ../src/helpers { any_place, screen }
-import ./hand { centered }
-import ./photograph { Print, any_print, any_viewport, panorama, shows, sweep, view_of, within }
+import ../src/helpers { any_place, from_middle, screen }
+import ./support/hand { centered, shows, view_of }
+import ./support/photograph { Print, any_print, any_viewport, panorama, sweep, within }
 
 test "a first view and a jump are brought inside the photograph" {
   var earth = panorama(sweep)
@@ -51,7 +51,7 @@ test "a least zoom that is above the maximum is the only zoom" {
   var earth = Globe(screen, Options { ..within(sweep), max_zoom: 1.5 }, view_of(0.0, 50.0, 9.0))
   before = earth.view()
   expect shows(earth, 0.0, 50.0, 1.732) and earth.least_zoom() == before.zoom
-  earth.zoom_at(helpers.from_middle(100.0, 50.0), each(0.5, 2.0))
+  earth.zoom_at(from_middle(100.0, 50.0), each(0.5, 2.0))
   expect earth.view() == before
   earth.resize(Viewport { width: 800.0, height: 0.0 })
   earth.resize(screen)

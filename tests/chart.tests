@@ -2,9 +2,8 @@
 
 import globe { Globe, Options, Place, Point, View, Viewport }
 import random { Rng }
-import ../src/helpers { any_point, between, from_middle, lenses, screen }
-import ./hand { any_point_on, grab, line_by, miss, slide }
-import ./photograph { at, shows, view_of }
+import ../src/helpers { any_point, at, between, from_middle, lenses, screen }
+import ./support/hand { any_point_on, grab, line_by, miss, shows, slide, view_of }
 
 const chart = Options { lens: :stereographic }
 

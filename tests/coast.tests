@@ -1,7 +1,9 @@
 import globe { Globe, Options, Point, View }
 import random
 import ../src/helpers { any_point, between, from_middle, place, screen }
-import ./hand { any_globe, any_magnified, miss, pixels_between, pan_between, swipe, turn_between }
+import ./support/hand {
+  any_globe, any_magnified, pan_between, pixels_between, shift_since, swipe, turn_between,
+}
 
 // Returns a globe that was let go at 100 ms, while it was being dragged left at 300 pixels a
 // second.
@@ -266,7 +268,7 @@ test "at any magnification, a coast moves the picture at most three times as fas
   swipe(edit earth, from, to)
   earth.pointer_up(1, 100ms)
 
-  was_in_middle = earth.view().center
+  before = earth.view()
   _ = earth.advance(101ms)
-  expect miss(earth, was_in_middle, from_middle(0.0, 0.0)) < 3.01 * pixels_between(from, to) / 100.0
+  expect shift_since(earth, before) < 3.01 * pixels_between(from, to) / 100.0
 }

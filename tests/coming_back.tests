@@ -2,12 +2,11 @@
 
 import globe { Globe, Lens, Options, Place, Point, View }
 import random { Rng }
-import ../src/helpers { any_point, between, from_middle, lenses, place, screen }
-import ./hand {
-  any_magnified, any_point_on, any_upright, line, line_by, miss, pixels_between, turn_between,
+import ../src/helpers { any_point, at, between, from_middle, lenses, middle, place }
+import ./support/hand {
+  any_magnified, any_point_on, any_upright, line, line_by, looking_at, miss, pixels_between,
+  shift_since, turn_between,
 }
-
-const middle = Point { x: 400.0, y: 300.0 }
 
 // One finger at a point, or two on either side of it, which move by turns.
 type Hand { earth: Globe, fingers: List<Point>, at: Point, held: Place, start: View }
@@ -17,12 +16,9 @@ const two_fingers: List<Point> = [Point { x: -50.0, y: 0.0 }, Point { x: 50.0, y
 
 const outside_lenses: List<Lens> = [:orthographic, :perspective(1.5), :perspective(3.0)]
 
-// What one move did: the degrees that the view turned, and that its latitude rose.
-data Move { turn: F64, tilt: F64 }
-
-fn looking_at(latitude: F64, options: Options = Options {}) -> Globe {
-  Globe(screen, options, View { center: place(latitude, 0.0) })
-}
+// What one move did: the degrees that the view turned and that its latitude rose, and the pixels
+// that the picture shifted.
+data Move { turn: F64, tilt: F64, shift: F64 }
 
 fn any_fingers(edit rng: Rng) -> List<Point> {
   if rng.chance(0.5) { one_finger } else { two_fingers }
@@ -52,7 +48,11 @@ fn Hand.move(edit self, to: Point) -> Move {
   for id, finger in @fingers { @earth.pointer_move(id, shifted(to, finger), 0s) }
   @at = to
   after = @earth.view()
-  Move { turn: turn_between(before, after), tilt: after.center.latitude - before.center.latitude }
+  Move {
+    turn: turn_between(before, after),
+    tilt: after.center.latitude - before.center.latitude,
+    shift: shift_since(@earth, before),
+  }
 }
 
 // Goes in a straight line, in equal moves of about this many pixels.
@@ -280,13 +280,11 @@ test "a fast drag that doubles back beside its press has its place again" {
   hand.expect_back()
 }
 
-fn point_at(x: F64, y: F64) -> Point { Point { x, y } }
-
 test "a drag that doubles back beside its press, or its first stretch, has its place again" {
   (latitude, start, first, second, moves) = each(
-    (-45.0, point_at(150.0, 320.0), point_at(70.0, 300.0), point_at(150.0, 310.0), 100),
-    (55.0, point_at(430.0, 80.0), point_at(600.0, -60.0), point_at(190.0, 310.0), 40),
-    (-65.0, point_at(440.0, 490.0), point_at(700.0, 620.0), point_at(170.0, 380.0), 40),
+    (-45.0, at(150.0, 320.0), at(70.0, 300.0), at(150.0, 310.0), 100),
+    (55.0, at(430.0, 80.0), at(600.0, -60.0), at(190.0, 310.0), 40),
+    (-65.0, at(440.0, 490.0), at(700.0, 620.0), at(170.0, 380.0), 40),
   )
 
   var hand = Hand(looking_at(latitude), start)
@@ -335,7 +333,7 @@ fn any_hand(edit rng: Rng) -> Hand {
 // Returns a point that is from a hundredth of a pixel to 30 pixels from another.
 fn any_point_beside(edit rng: Rng, point: Point) -> Point {
   (pixels, angle) = (10.0.pow(between(edit rng, -2.0, 1.5)), between(edit rng, 0.0, 6.3))
-  shifted(point, point_at(pixels * angle.cos(), pixels * angle.sin()))
+  shifted(point, at(pixels * angle.cos(), pixels * angle.sin()))
 }
 
 test "however near its stretches pass, a retraced drag goes back through the same views" (
@@ -379,7 +377,7 @@ test "a drag that runs over its own way has its place again, at any speeds" (see
     (side, rows) = (between(edit rng, 10.0, 200.0), rng.below(2))
     for _ in 0..8 {
       (column, row) = (rng.below(5) - 2, rng.below(2 * rows + 1) - rows)
-      corners.push(shifted(hand.at, point_at(side * F64(column), side * F64(row))))
+      corners.push(shifted(hand.at, at(side * F64(column), side * F64(row))))
     }
 
     for corner in corners + corners.reversed() { _ = hand.go(corner, hand.any_speed(edit rng)) }
@@ -425,12 +423,7 @@ test "seen from close by, a place catches up no faster than it does on a whole g
   var hand = Hand(looking_at(50.0, Options { lens: :perspective(1.1) }), middle)
   for degrees in 0..=180 by 10 { _ = hand.go(around(350.0, F64(degrees))) }
   _ = hand.go(from_middle(-285.0, 0.0), 1.0)
-  for point in line_by(hand.at, middle, 1.0) {
-    was_in_middle = hand.earth.view().center
-    _ = hand.move(point)
-    expect miss(hand.earth, was_in_middle, middle) < 5.01
-  }
-
+  expect hand.go(middle, 1.0).all(move => move.shift < 5.01)
   hand.expect_back()
 }
 
@@ -449,8 +442,7 @@ test "at any magnification, catching up moves the picture at most five times as 
   _ = hand.go(from)
   for point in line_by(from, to, 2.0) {
     if miss(hand.earth, hand.held, hand.at) < 0.01 { break }
-    (was_in_middle, pixels) = (hand.earth.view().center, pixels_between(hand.at, point))
-    _ = hand.move(point)
-    expect miss(hand.earth, was_in_middle, middle) < 5.1 * pixels
+    pixels = pixels_between(hand.at, point)
+    expect hand.move(point).shift < 5.1 * pixels
   }
 }

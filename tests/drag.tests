@@ -1,8 +1,7 @@
 import globe { Globe, Lens, Options, View }
 import random
-import ../src/helpers { any_point, from_middle, place, screen }
-import ./hand { any_globe, any_point_on, grab, line, miss, slide, turn_between }
-import ./photograph { at, shows }
+import ../src/helpers { any_point, at, from_middle, place, screen }
+import ./support/hand { any_globe, any_point_on, grab, line, miss, shows, slide, turn_between }
 
 const free = Options { north_up: false }
 

@@ -2,10 +2,13 @@
 
 import globe { Bounds, Globe, Options, Place, Point, View }
 import random { Rng }
-import ../src/helpers { any_point, between, screen }
-import ./hand { grab, line, line_by, miss, pixels_between, slide, turn_between }
-import ./photograph { Print, any_point_of, any_print, at, most_for, panorama, shows, pan_in, sweep }
-import ./photograph { view_of, within }
+import ../src/helpers { any_point, at, between, screen }
+import ./support/hand {
+  grab, line, line_by, miss, pixels_between, shows, slide, turn_between, view_of,
+}
+import ./support/photograph {
+  Print, any_point_of, any_print, most_for, pan_in, panorama, sweep, within,
+}
 
 test "a drag stops at a side, and waits there until the pointer is back" {
   var earth = panorama(sweep, view_of(0.0, 70.0, 3.0))

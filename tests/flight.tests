@@ -1,7 +1,7 @@
 import globe { Globe, Options, Place, View }
 import random
 import ../src/helpers { any_camera, any_place, from_middle, place, screen }
-import ./hand { any_globe, miss, turn_between }
+import ./support/hand { any_globe, miss, turn_between }
 
 // Flies for a second, and returns the view at the start and after each of 200 frames.
 fn flown(edit earth: Globe, to: View) -> List<View> {

@@ -4,8 +4,8 @@
 import globe { Globe, Options, Point, View }
 import random { Rng }
 import ../src/helpers { any_point, between, from_middle, lenses, place, screen }
-import ./hand {
-  any_upright, astride, by_turns, line_by, middle_of, miss, pixels_inside_rim, pan_between,
+import ./support/hand {
+  any_upright, astride, by_turns, line_by, middle_of, miss, pan_between, pixels_inside_rim,
   without_pointers,
 }
 

@@ -2,10 +2,9 @@
 
 import globe { Bounds, Globe, Options, View }
 import random
-import ../src/helpers { between, place }
-import ./hand { swipe, turn_between }
-import ./photograph { Print, any_print, at, degrees_apart, panorama, set_off, shows, pan_in }
-import ./photograph { sweep, view_of }
+import ../src/helpers { at, between, place }
+import ./support/hand { shows, swipe, turn_between, view_of }
+import ./support/photograph { Print, any_print, degrees_apart, pan_in, panorama, set_off, sweep }
 
 const wide = Bounds { south: -30.0, north: 30.0, west: -170.0, east: 170.0 }
 

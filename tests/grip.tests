@@ -8,9 +8,11 @@
 import globe { Globe, Options, Place, Point, View }
 import random { Rng }
 import ../src/helpers { any_point, between, from_middle, lenses, place, screen }
-import ./hand { any_point_on, any_upright, astride, by_turns, centered, line_by, middle_of, miss }
-import ./hand { pixels_between, pixels_inside_rim, pan_between, turn_between, wheel_limit }
-import ./textbook
+import ./support/hand {
+  any_point_on, any_upright, astride, by_turns, centered, line_by, middle_of, miss, pan_between,
+  pixels_between, pixels_inside_rim, turn_between, wheel_limit, without_pointers,
+}
+import ./support/textbook
 
 // In degrees. Beside the widest point of a parallel, an angle loses half of its digits.
 const rounding = 1e-5
@@ -51,7 +53,7 @@ fn Move.new(held: Place, before: View, from: Point, after: Globe, to: Point) -> 
   Move {
     held,
     before,
-    after: hand.without_pointers(after),
+    after: without_pointers(after),
     from: aim_at(after.options(), zoom, start),
     to: aim_at(after.options(), zoom, to),
     point: to,
@@ -353,7 +355,7 @@ test "a wheel holds the place under it wherever the limits allow" (seed: u32) {
 
     // A zoom that turned as far as the wheel may lets its place slip, which wheel.tests checks.
     if turn_between(before, earth.view()).is_near(wheel_limit(before, earth.view()), 1e-9) {
-      earth = hand.without_pointers(earth)
+      earth = without_pointers(earth)
     } else {
       Move(held, before, point, earth, point).expect_best_grip()
     }

@@ -3,7 +3,7 @@
 import globe { Globe, Options, View, Viewport }
 import random
 import ../src/helpers { any_point, between, from_middle, place, screen }
-import ./hand { any_globe, swipe }
+import ./support/hand { any_globe, swipe }
 
 type Change = wheel | other_lens | other_north | other_size
 

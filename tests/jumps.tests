@@ -2,11 +2,11 @@
 
 import globe { Globe, Options, Point, View }
 import random { Rng }
-import ../src/helpers { any_point, between, from_middle }
-import ./hand { any_globe, any_point_on, astride, by_turns, line_by, middle_of, pixels_between }
-import ./hand { turn_between }
-
-const middle = Point { x: 400.0, y: 300.0 }
+import ../src/helpers { any_point, between, from_middle, middle }
+import ./support/hand {
+  any_globe, any_point_on, astride, by_turns, line_by, middle_of, pixels_between, turn_between,
+  without_pointers,
+}
 
 // Rounding, in radians or as a fraction of the zoom.
 const rounding = 1e-9
@@ -26,7 +26,7 @@ fn Hand.lift(edit self, finger: Int) {
 }
 
 fn Hand.move(edit self, finger: Int, to: Point) {
-  before = hand.without_pointers(@earth)
+  before = without_pointers(@earth)
   from = copy @points
   @points[finger] = to
   @earth.pointer_move(@ids[finger], to, 0s)
@@ -41,7 +41,7 @@ fn Hand.move(edit self, finger: Int, to: Point) {
 }
 
 fn Hand.wheel(edit self, point: Point, factor: F64) {
-  before = hand.without_pointers(@earth)
+  before = without_pointers(@earth)
   @earth.zoom_at(point, factor)
   carried = scaled(point, @earth.view().zoom / before.view().zoom)
   expect turn_of(before, @earth) <= largest_drag(@earth, carried, point, 1.0) + rounding

@@ -3,9 +3,9 @@
 import globe { Globe, Lens, Options, Point, View, Viewport }
 import math { tau }
 import random { Rng }
-import ../src/helpers { any_camera, any_place, between, lenses }
-import ./hand { pixels_between }
-import ./textbook { Course }
+import ../src/helpers { any_camera, any_place, between, lenses, screen }
+import ./support/hand { pixels_between }
+import ./support/textbook { Course }
 
 data Picture { earth: Globe, options: Options, viewport: Viewport, view: View }
 
@@ -17,7 +17,7 @@ fn any_picture(edit rng: Rng) -> Picture {
   viewport = Viewport { width: between(edit rng, 1.0, 2e3), height: between(edit rng, 1.0, 2e3) }
   view = View { ..any_camera(edit rng).view, zoom: 2.0.pow(between(edit rng, -1.0, 6.0)) }
 
-  var earth = Globe(helpers.screen)
+  var earth = Globe(screen)
   earth.set_options(options)
   earth.jump_to(view)
   earth.resize(viewport)

@@ -1,10 +1,9 @@
 import globe { Globe, Lens, Options, Place, Point, View }
 import random { Rng }
-import ../src/helpers { any_place, any_point, between, from_middle, lenses, place, screen }
-import ./hand {
-  any_globe, any_point_on, astride, by_turns, grab, line, middle_of, miss, slide, turn_between,
+import ../src/helpers { any_place, any_point, at, between, from_middle, lenses, place, screen }
+import ./support/hand {
+  any_globe, astride, by_turns, grab, line, middle_of, miss, shows, slide, turn_between,
 }
-import ./photograph { at, shows }
 
 const free = Options { north_up: false }
 

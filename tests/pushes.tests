@@ -2,12 +2,12 @@
 
 import globe { Bounds, Globe, Options, View }
 import random
-import ../src/helpers { between }
-import ./hand {
-  astride, by_turns, grab, middle_of, miss, pixels_between, turn_between, wheel_limit,
+import ../src/helpers { at, between }
+import ./support/hand {
+  astride, by_turns, grab, middle_of, miss, pixels_between, shows, turn_between, view_of,
+  wheel_limit,
 }
-import ./photograph { any_point_of, any_print, at, most_for, panorama, shows, pan_in, sweep }
-import ./photograph { view_of }
+import ./support/photograph { any_point_of, any_print, most_for, pan_in, panorama, sweep }
 
 const narrow_strip = Bounds { south: -90.0, north: 90.0, west: 0.0, east: 10.0 }
 

@@ -2,10 +2,11 @@
 
 import globe { Bounds, Globe, Viewport }
 import random
-import ../src/helpers { between, place, screen }
-import ./hand { swipe }
-import ./photograph { Print, any_print, any_viewport, at, degrees_apart, panorama, set_off, shows }
-import ./photograph { sweep, view_of }
+import ../src/helpers { at, between, place, screen }
+import ./support/hand { shows, swipe, view_of }
+import ./support/photograph {
+  Print, any_print, any_viewport, degrees_apart, panorama, set_off, sweep, within,
+}
 
 const phone = Viewport { width: 390.0, height: 844.0 }
 const hidden = Viewport { width: 800.0, height: 0.0 }
@@ -37,7 +38,7 @@ test "a coast that was waiting at a side goes on from there when a resize makes 
 }
 
 test "a flight that was held at the least zoom doesn't snap to a lower one" {
-  var earth = Globe(phone, photograph.within(sweep), view_of(0.0, -80.0, 4.0))
+  var earth = Globe(phone, within(sweep), view_of(0.0, -80.0, 4.0))
   earth.fly_to(place(0.0, 80.0), 0s)
   expect earth.advance(750ms).zoom == earth.least_zoom()
   earth.resize(screen)

@@ -2,10 +2,11 @@
 
 import globe { Globe, Options, Point, View }
 import random { Rng }
-import ../src/helpers { any_place, any_point, between, lenses, screen }
-import ./hand { any_point_on, by_turns, grab, line, line_by, miss, pixels_between, slide }
-import ./hand { turn_between }
-import ./photograph { Print, any_print, at, shows }
+import ../src/helpers { any_place, any_point, at, between, lenses, screen }
+import ./support/hand {
+  any_point_on, by_turns, grab, line, line_by, miss, pixels_between, shows, slide, turn_between,
+}
+import ./support/photograph { Print, any_print }
 
 test "a free pinch that went past the minimum zoom, or twisted off the rim, has its places again" {
   (start, end, pixels) = each(

@@ -2,10 +2,9 @@
 
 import globe { Globe, Options, Place, Viewport }
 import random { Rng }
-import ../src/helpers { between, screen }
-import ./photograph {
-  any_print, any_viewport, at, panorama, set_off, shows, sweep, view_of, within,
-}
+import ../src/helpers { at, between, screen }
+import ./support/hand { shows, view_of }
+import ./support/photograph { any_print, any_viewport, panorama, set_off, sweep, within }
 
 const sliding: List<F64> = [400.0, 100.0, 20.0, 4.0, 0.0, 4.0, 20.0, 100.0, 400.0]
 

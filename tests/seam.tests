@@ -3,7 +3,7 @@
 import globe { Globe, Options, Place, Point, View }
 import random { Rng }
 import ../src/helpers { any_point, between, lenses, place, screen }
-import ./hand { astride, by_turns, line_by, turn_between }
+import ./support/hand { astride, by_turns, line_by, turn_between }
 
 // Two globes that get the same calls. One starts beside the seam, and the other half a turn away.
 type Twins { at_seam: Globe, away: Globe }

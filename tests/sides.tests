@@ -2,17 +2,19 @@
 
 import globe { Bounds, Globe, Point }
 import random { Rng }
-import ../src/helpers { any_point, between, screen }
-import ./hand { astride, by_turns, grab, line, line_by, miss, pixels_between }
-import ./photograph { Print, at, panorama, shows, sweep, view_of }
+import ../src/helpers { any_point, at, between, screen }
+import ./support/hand {
+  astride, by_turns, grab, line, line_by, miss, pixels_between, shift_since, shows, view_of,
+}
+import ./support/photograph { Print, panorama, sweep }
 
 const half = Bounds { south: -90.0, north: 90.0, west: -90.0, east: 90.0 }
 
 // Moves a pointer, and returns how many pixels that carries the place in the middle.
 fn shift(edit earth: Globe, id: Int, to: Point) -> F64 {
-  was_in_middle = earth.view().center
+  before = earth.view()
   earth.pointer_move(id, to, 0s)
-  miss(earth, was_in_middle, at(400.0, 300.0))
+  shift_since(earth, before)
 }
 
 test "a pinch eases off a side as it eased along it, whichever finger comes back first" {

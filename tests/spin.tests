@@ -2,9 +2,8 @@
 
 import globe { Globe, Options, SpinRate, View, Viewport }
 import random { Rng }
-import ../src/helpers { between, from_middle, place, screen }
-import ./hand { any_globe, centered, swipe }
-import ./photograph { at, shows, view_of }
+import ../src/helpers { at, between, from_middle, place, screen }
+import ./support/hand { any_globe, centered, shows, swipe, view_of }
 
 const day = 24h
 

@@ -3,8 +3,8 @@
 import globe { Bounds, Globe, Options, View, Viewport }
 import random
 import ../src/helpers { between, screen }
-import ./hand { centered }
-import ./photograph { Print, any_print, any_viewport, panorama, shows, sweep, view_of, within }
+import ./support/hand { centered, shows, view_of }
+import ./support/photograph { Print, any_print, any_viewport, panorama, sweep, within }
 
 test "a spin turns back at each side, with or without frames in between" {
   var earth = panorama(sweep, view_of(0.0, 0.0, 3.0)), last = 0

@@ -1,11 +1,7 @@
 import globe { Globe, Lens, Options, View }
 import random
 import ../src/helpers { any_point, between, from_middle, lenses, place, screen }
-import ./hand { any_globe, any_point_on, grab, line, miss, slide, turn_between }
-
-fn looking_at(latitude: F64, longitude: F64 = 0.0) -> Globe {
-  Globe(screen, Options {}, View { center: place(latitude, longitude) })
-}
+import ./support/hand { any_globe, grab, line, looking_at, miss, slide, turn_between }
 
 test "however the pointer wanders, a pixel never turns the view far" (seed: u32) {
   var rng = random.new(seed), earth = any_globe(edit rng, north_up: true)
@@ -23,7 +19,7 @@ test "however the pointer wanders, a pixel never turns the view far" (seed: u32)
 
 test "a drag stops at the pole, and holds the place again on the way back" {
   north = each(1.0, -1.0)
-  var earth = looking_at(70.0 * north, 25.0)
+  var earth = looking_at(70.0 * north, longitude: 25.0)
   (start, end) = (from_middle(0.0, 0.0), from_middle(0.0, -390.0 * north))
   held = grab(edit earth, 1, start)
   _ = slide(edit earth, 1, line(start, end, 100))
@@ -104,7 +100,7 @@ test "any circle about a pole turns the view with the hand, at any zoom and spee
 }
 
 test "a drag across the seam takes small steps" {
-  var earth = looking_at(0.0, 170.0)
+  var earth = looking_at(0.0, longitude: 170.0)
   earth.pointer_down(1, from_middle(0.0, 0.0), 0s)
   turns = slide(edit earth, 1, line(from_middle(0.0, 0.0), from_middle(-150.0, 0.0), 150))
   expect turns.all(turn => turn < 0.23)

@@ -3,10 +3,8 @@
 import globe { Globe, Lens, Options, Place, Point, View, Viewport }
 import random { Rng }
 import ../src/helpers { any_point, between, lenses, place, screen }
-import ./hand { any_upright, miss, pan_between, turn_between, wheel_limit, without_pointers }
-
-fn looking_at(latitude: F64, lens: Lens = :orthographic) -> Globe {
-  Globe(screen, Options { lens }, View { center: place(latitude, 0.0) })
+import ./support/hand {
+  any_upright, looking_at, miss, pan_between, shows, turn_between, wheel_limit, without_pointers,
 }
 
 fn place_under(earth: Globe, point: Point) -> Place {
@@ -18,13 +16,6 @@ fn notch(edit earth: Globe, point: Point, factor: F64 = 1.1) -> F64 {
   before = earth.view()
   earth.zoom_at(point, factor)
   turn_between(before, earth.view())
-}
-
-fn expect_view(earth: Globe, latitude: F64, longitude: F64, zoom: F64) {
-  view = earth.view()
-  expect view.center.latitude.is_near(latitude, 0.005)
-  expect view.center.longitude.is_near(longitude, 0.005)
-  expect view.zoom.is_near(zoom, 0.0005)
 }
 
 // From latitude 50, holding the place here through one notch would take a turn of 29 degrees.
@@ -40,7 +31,7 @@ test "a notch turns the view at most 15 degrees, and further ones bring the plac
   held = place_under(earth, point)
   expect notch(edit earth, point).is_near(15.0, 1e-9)
   for _ in 1..notches { expect notch(edit earth, point) < 15.0 + 1e-9 }
-  expect_view(earth, end.latitude, end.longitude, zoom)
+  expect shows(earth, end.latitude, end.longitude, zoom)
   expect miss(earth, held, point) < 1e-6
 }
 
@@ -54,11 +45,11 @@ test "a zoom elsewhere doesn't make up the lost turn" {
 test "a notch that is within the limit holds its place" {
   var earth = looking_at(40.0)
   earth.zoom_at(Point { x: 500.0, y: 250.0 }, 1.1)
-  expect_view(earth, 40.31, 2.84, 1.1)
+  expect shows(earth, 40.31, 2.84, 1.1)
 }
 
 test "zooming out of a star chart has the same limit" {
-  var sky = looking_at(70.0, :stereographic)
+  var sky = looking_at(70.0, Options { lens: :stereographic })
   expect notch(edit sky, Point { x: 610.0, y: 220.0 }, 0.8).is_near(35.1, 0.05)
   expect sky.view().zoom == 0.8
 }
@@ -86,7 +77,8 @@ test "a place in front of the pole comes back as the wheel goes on, under a shak
 ) {
   var rng = random.new(seed)
   for _ in 0..50 {
-    var earth = looking_at(between(edit rng, -90.0, 90.0), lenses[rng.below(lenses.size)])
+    latitude = between(edit rng, -90.0, 90.0)
+    var earth = looking_at(latitude, Options { lens: lenses[rng.below(lenses.size)] })
     (point, factor) = (any_point(edit rng), between(edit rng, 1.02, 1.3))
     held = earth.place_at(point) else continue
     before = earth.view()
@@ -131,7 +123,7 @@ test "once the place is under the pointer again, the next notch takes a new one"
 }
 
 test "a zoom out that was held back isn't made up" {
-  var sky = looking_at(70.0, :stereographic)
+  var sky = looking_at(70.0, Options { lens: :stereographic })
   point = Point { x: 610.0, y: 220.0 }
   sky.zoom_at(point, 0.8)
   expect not carries_on(sky, point)

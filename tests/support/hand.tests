@@ -1,8 +1,16 @@
-// Works a Globe through its public calls, as a hand would.
+// Makes a Globe, works it through its public calls as a hand would, and measures what it shows.
 
 import globe { Globe, Lens, Options, Place, Point, View }
 import random { Rng }
-import ../src/helpers { any_camera, any_place, between, from_middle, place, screen }
+import ../../src/helpers { any_camera, any_place, between, from_middle, middle, place, screen }
+
+pub fn view_of(latitude: F64, longitude: F64, zoom: F64) -> View {
+  View { center: place(latitude, longitude), zoom }
+}
+
+pub fn looking_at(latitude: F64, options: Options = Options {}, longitude: F64 = 0.0) -> Globe {
+  Globe(screen, options, View { center: place(latitude, longitude) })
+}
 
 pub fn any_globe(edit rng: Rng, north_up: Bool) -> Globe {
   camera = any_camera(edit rng)
@@ -52,9 +60,20 @@ pub fn miss(earth: Globe, target: Place, point: Point) -> F64 {
   pixels_between(drawn, point)
 }
 
+// Returns how many pixels the place in the middle of an earlier view has been carried.
+pub fn shift_since(earth: Globe, before: View) -> F64 { miss(earth, before.center, middle) }
+
+// Whether a globe has this view, to a hundredth of a degree and a thousandth of the zoom.
+pub fn shows(earth: Globe, latitude: F64, longitude: F64, zoom: F64) -> Bool {
+  view = earth.view()
+  view.center.latitude.is_near(latitude, 0.005)
+    and view.center.longitude.is_near(longitude, 0.005)
+    and view.zoom.is_near(zoom, 0.0005)
+}
+
 // This is negative off the rim. From within, there's none.
 pub fn pixels_inside_rim(earth: Globe, point: Point) -> F64? {
-  earth.frame().rim.map(rim => rim - pixels_between(point, from_middle(0.0, 0.0)))
+  earth.frame().rim.map(rim => rim - pixels_between(point, middle))
 }
 
 // Returns a globe that shows the same picture, to compare with after a move.
@@ -111,9 +130,9 @@ pub fn by_turns(from: [Point; 2], to: [Point; 2], pixels: F64) -> List<(Int, Poi
 }
 
 // Returns two fingers on either side of a point, along a direction given in degrees.
-pub fn astride(middle: Point, spread: F64, degrees: F64) -> [Point; 2] {
+pub fn astride(center: Point, spread: F64, degrees: F64) -> [Point; 2] {
   (x, y) = (spread / 2.0 * degrees.to_radians().cos(), spread / 2.0 * degrees.to_radians().sin())
-  [Point { x: middle.x - x, y: middle.y - y }, Point { x: middle.x + x, y: middle.y + y }]
+  [Point { x: center.x - x, y: center.y - y }, Point { x: center.x + x, y: center.y + y }]
 }
 
 pub fn middle_of(fingers: [Point; 2]) -> Point {

@@ -3,8 +3,8 @@
 
 import globe { Bounds, Globe, Options, Place, Point, View, Viewport }
 import random { Rng }
-import ../src/helpers { between, place, screen }
-import ./hand { centered, swipe }
+import ../../src/helpers { at, between, screen }
+import ./hand { centered, pan_between, swipe, view_of }
 import ./textbook
 
 pub const sweep = Bounds { south: -30.0, north: 30.0, west: -100.0, east: 100.0 }
@@ -13,22 +13,8 @@ pub fn within(bounds: Bounds) -> Options {
   Options { lens: :rectilinear, is_mirrored: true, bounds }
 }
 
-pub fn at(x: F64, y: F64) -> Point { Point { x, y } }
-
-pub fn view_of(latitude: F64, longitude: F64, zoom: F64) -> View {
-  View { center: place(latitude, longitude), zoom }
-}
-
 pub fn panorama(bounds: Bounds, view: View = View {}) -> Globe {
   Globe(screen, within(bounds), view)
-}
-
-// Whether a globe has this view, to the digits that the ticket's cases give.
-pub fn shows(earth: Globe, latitude: F64, longitude: F64, zoom: F64) -> Bool {
-  view = earth.view()
-  view.center.latitude.is_near(latitude, 0.005)
-    and view.center.longitude.is_near(longitude, 0.005)
-    and view.zoom.is_near(zoom, 0.0005)
 }
 
 // A photograph in a viewport.
@@ -145,7 +131,7 @@ pub fn any_point_of(viewport: Viewport, edit rng: Rng, times: F64 = 1.0) -> Poin
 
 // Returns the degrees that a view went east, without crossing any gap.
 pub fn pan_in(print: Print, from: View, to: View) -> F64 {
-  if not print.has_sides() { return hand.pan_between(from, to) }
+  if not print.has_sides() { return pan_between(from, to) }
   print.east_of_middle(to.center.longitude) - print.east_of_middle(from.center.longitude)
 }
 
