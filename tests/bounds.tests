@@ -134,7 +134,7 @@ test "a view that fits is kept, and any other changes as little as it must" (see
         _ = earth.advance(1s)
       }
       2 => {
-        // The jump ends any run of resizes, which runs.tests checks.
+        // The jump ends any run of resizes, which resizes.tests checks.
         asked = earth.view()
         earth.jump_to(asked)
         print.viewport = any_viewport(edit rng)

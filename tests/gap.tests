@@ -1,12 +1,12 @@
-// Coasts, flights and spins in a photograph, which never cross the gap between its sides.
+// Coasts and flights in a photograph, which never cross the gap between its sides.
 
 import globe { Bounds, Globe, Options, View }
 import random
-import ../src/helpers { at, between, place }
+import ../src/helpers { at, place }
 import ./support/hand { shows, swipe, turn_between, view_of }
-import ./support/photograph { Print, any_print, degrees_apart, pan_in, panorama, set_off, sweep }
-
-const wide = Bounds { south: -30.0, north: 30.0, west: -170.0, east: 170.0 }
+import ./support/photograph {
+  Print, any_print, degrees_apart, pan_in, panorama, set_off, sweep, wide,
+}
 
 test "a flight whose shorter arc crosses the gap goes the other way, in the same time" {
   var earth = panorama(wide, view_of(0.0, -140.0, 3.0)), longitude = -140.0
@@ -119,54 +119,5 @@ test "a flight keeps to its arc wherever that fits" (seed: u32) {
   for frame in 1..=30 {
     landed.jump_to(unbounded.advance(50ms * frame))
     expect turn_between(earth.advance(50ms * frame), landed.view()) < 1e-6
-  }
-}
-
-test "a spin turns back at a side, however far apart the frames are" {
-  way = each(1.0, -1.0)
-  var earth = panorama(wide, view_of(0.0, 130.0 * way, 3.0))
-  earth.spin(10.0 * way, 0s)
-  expect earth.advance(1s) == view_of(0.0, 140.0 * way, 3.0)
-  if each(false, true) {
-    for ms in 1016..9000 by 16 {
-      expect 72.0 < earth.advance(1ms * ms).center.longitude * way < 146.05
-    }
-  }
-
-  // By now, it would be back inside the photograph if it had gone on.
-  _ = earth.advance(10s)
-  expect shows(earth, 0.0, 62.08 * way, 3.0) and earth.is_moving()
-}
-
-test "a spin keeps its rate until the picture touches a side, and never goes past" (seed: u32) {
-  var rng = random.new(seed), now = 0s
-  print = any_print(edit rng)
-  var earth = print.any_globe(edit rng)
-  (start, rate) = (earth.view(), 720.0 * 10.0.pow(between(edit rng, -3.0, 0.0)) * each(1.0, -1.0))
-  earth.spin(rate, now)
-  unseen = copy earth
-  for frame in 0..30 {
-    now += 1us * rng.between(1, 2.pow(frame + 1))
-    view = earth.advance(now)
-    expect print.fits(view) and earth.is_moving()
-    expect view == view_of(start.center.latitude, view.center.longitude, start.zoom)
-
-    var choppy = copy unseen
-    expect choppy.advance(now) == view
-
-    (turn, wanted) = (pan_in(print, start, view), rate * now.float_seconds())
-    if not print.has_sides() {
-      expect hand.centered(turn - wanted).abs() < 1e-6
-    } else if not turn.is_near(wanted, 1e-9) {
-      // Where it is once it has turned back is for sweep.tests to check.
-      past = view_of(
-        start.center.latitude,
-        start.center.longitude + wanted + 0.01 * rate.sign(),
-        start.zoom,
-      )
-      is_in_gap =
-        (print.east_of_middle(start.center.longitude) + wanted).abs() > print.width() / 2.0
-      expect turn * rate.sign() < wanted.abs() and (is_in_gap or not print.fits(past))
-    }
   }
 }

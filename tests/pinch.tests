@@ -128,22 +128,6 @@ test "when one finger is canceled, the other drags on at the zoom that they had"
   expect shows(earth, 0.0, -19.22, 1.5)
 }
 
-test "a wheel zooms about the pointer" {
-  options = Options { lens: lenses[each(0..4)], north_up: each(false, true) }
-  var earth = Globe(screen, options, View { center: place(40.0, -179.0) })
-  point = from_middle(-110.0, -60.0)
-  held = earth.place_at(point) else panic("that's on the sphere")
-  (factor, zoom) = each((0.8, 0.8), (1.1, 1.1), (F64.infinity(), 1000.0))
-  earth.zoom_at(point, factor)
-  expect miss(earth, held, point) < 1e-6 and earth.view().zoom == zoom
-}
-
-test "a wheel off the rim zooms about the middle" {
-  var earth = Globe(screen, Options { north_up: each(false, true) })
-  earth.zoom_at(from_middle(each(250.0, 350.0), 0.0), 0.5)
-  expect turn_between(earth.view(), View {}) < 1e-9 and earth.view().zoom == 0.5
-}
-
 test "a pinch that starts off the rim takes hold once it's within 80% of the rim" {
   north_up = each(false, true)
   var earth = Globe(screen, Options { north_up })

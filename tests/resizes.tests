@@ -1,15 +1,115 @@
-// A resize moves a photograph's edges under a coast, a flight or a spin.
+// Resizing a photograph moves its edges. Resizes in a row don't add up, and a coast or a flight
+// carries on through them. sweep.tests has what they do to a spin.
 
-import globe { Bounds, Globe, Viewport }
+import globe { Globe, Options, Viewport }
 import random
-import ../src/helpers { at, between, place, screen }
+import ../src/helpers { at, place, screen }
 import ./support/hand { shows, swipe, view_of }
 import ./support/photograph {
-  Print, any_print, any_viewport, degrees_apart, panorama, set_off, sweep, within,
+  Print, any_print, any_size, any_viewport, degrees_apart, do_nothing, no_height, panorama, phone,
+  set_off, sliding, sweep, within,
 }
 
-const phone = Viewport { width: 390.0, height: 844.0 }
-const hidden = Viewport { width: 800.0, height: 0.0 }
+test "a panorama that slides shut and opens again has its view back" {
+  var earth = panorama(sweep, view_of(10.0, 40.0, 4.0))
+  is_width = each(true, false)
+  for i, size in sliding {
+    earth.resize(
+      if is_width {
+        Viewport { ..screen, width: size }
+      } else {
+        Viewport { ..screen, height: size }
+      }
+    )
+    _ = earth.advance(100ms * i)
+    if is_width and size == 400.0 { expect shows(earth, 9.44, 40.0, 4.0) }
+  }
+
+  earth.resize(screen)
+  expect earth.advance(1s) == view_of(10.0, 40.0, 4.0)
+}
+
+test "a phone that is turned upright and back has its zoom again, unless I zoomed meanwhile" {
+  sideways = Viewport { width: phone.height, height: phone.width }
+  var earth = Globe(sideways, within(sweep))
+  expect shows(earth, 0.0, 0.0, 1.732)
+  earth.resize(phone)
+  expect shows(earth, 0.0, 0.0, 3.748)
+  earth.resize(sideways)
+  expect shows(earth, 0.0, 0.0, 1.732)
+
+  earth.resize(phone)
+  earth.zoom_at(at(195.0, 422.0), 1.1)
+  expect shows(earth, 0.0, 0.0, 4.123)
+  earth.resize(sideways)
+  expect shows(earth, 0.0, 0.0, 4.123)
+}
+
+test "a stop doesn't end a run, and a flight does" {
+  var stopped = panorama(sweep, view_of(10.0, 40.0, 4.0))
+  stopped.resize(Viewport { ..screen, width: 200.0 })
+  expect shows(stopped, 0.0, 40.0, 5.196)
+  var flown = copy stopped
+
+  stopped.stop()
+  stopped.resize(screen)
+  expect shows(stopped, 10.0, 40.0, 4.0)
+
+  flown.fly_to(place(0.0, -20.0), 0s)
+  _ = flown.advance(1500ms)
+  flown.resize(screen)
+  expect shows(flown, 0.0, -20.0, 5.196)
+}
+
+test "at rest, any run of resizes gives what one resize to the last size would" (seed: u32) {
+  var rng = random.new(seed), print = any_print(edit rng), earth = print.any_globe(edit rng)
+  (first, start) = (print.viewport, copy earth)
+  for step in 0..12 {
+    print.viewport = if rng.chance(0.2) { first } else { any_size(edit rng) }
+    var straight = copy start
+    straight.resize(print.viewport)
+    earth.resize(print.viewport)
+    do_nothing(edit earth, edit rng, 100ms * step)
+    expect earth.view() == straight.view() and print.fits(earth.view())
+  }
+}
+
+test "whatever ends a run goes on from the view on screen" (seed: u32) {
+  var rng = random.new(seed), print = any_print(edit rng), earth = print.any_globe(edit rng)
+  if rng.chance(0.5) { earth.spin(30.0, 0s) }
+  earth.resize(any_size(edit rng))
+  match each(0..6) {
+    0 => {
+      earth.pointer_down(1, at(5.0, 5.0), 0s)
+      earth.pointer_up(1, 0s)
+    }
+    1 => earth.zoom_at(at(5.0, 5.0), 1.0)
+    2 => earth.jump_to(earth.view())
+    3 => {
+      earth.fly_to(earth.view().center, 0s)
+      _ = earth.advance(2s)
+    }
+    4 => earth.spin(-10.0, 0s)
+    else => earth.set_options(Options { ..earth.options(), max_gain: 3.0 })
+  }
+
+  expected = Globe(print.viewport, earth.options(), earth.view())
+  earth.resize(print.viewport)
+  expect earth.view() == expected.view()
+}
+
+test "in a drag, a coast or a flight, and after it, a resize mends the view on screen" (seed: u32) {
+  var rng = random.new(seed), print = any_print(edit rng), earth = print.any_globe(edit rng)
+  if each(false, true) { _ = set_off(print, edit earth, edit rng) }
+  if not earth.is_moving() { earth.pointer_down(1, at(5.0, 5.0), 0s) }
+  for step in 0..4 {
+    if step == 3 { earth.stop() }
+    print.viewport = any_size(edit rng)
+    expected = Globe(print.viewport, earth.options(), earth.view())
+    earth.resize(print.viewport)
+    expect earth.view() == expected.view()
+  }
+}
 
 fn thrown_east() -> Globe {
   var earth = panorama(sweep, view_of(0.0, 0.0, 2.0))
@@ -51,7 +151,7 @@ test "hiding a viewer between two frames doesn't disturb a coast or a flight" {
   if each(false, true) { earth.fly_to_view(view_of(20.0, -90.0, 6.0), 100ms) }
   _ = earth.advance(each(150ms, 700ms))
   var undisturbed = copy earth
-  earth.resize(hidden)
+  earth.resize(no_height)
   earth.resize(screen)
   for now in [800ms, 1200ms, 9s] {
     (view, expected) = (earth.advance(now), undisturbed.advance(now))
@@ -69,7 +169,7 @@ test "after any resize, a motion carries on from the screen, inside, and ends on
     expect print.fits(earth.advance(now))
     if rng.chance(0.7) { continue }
 
-    print.viewport = if rng.chance(0.2) { hidden } else { any_viewport(edit rng) }
+    print.viewport = if rng.chance(0.2) { no_height } else { any_viewport(edit rng) }
     earth.resize(print.viewport)
     (seen, _) = (earth.view(), undisturbed.advance(now))
     expect print.fits(seen) and earth.is_moving() == undisturbed.is_moving()
@@ -86,54 +186,5 @@ test "after any resize, a motion carries on from the screen, inside, and ends on
   if goal is some(end) {
     expect not earth.is_moving()
     expect earth.view() == Globe(print.viewport, earth.options(), end).view()
-  }
-}
-
-test "a spin that has swept for months goes on from the screen when a resize makes room" {
-  var earth = panorama(sweep, view_of(0.0, 0.0, 2.0))
-  earth.spin(5.0, 0s)
-  later = 400 * 24h
-  (before, seen) =
-    (earth.advance(later - 1ms).center.longitude, earth.advance(later).center.longitude)
-  earth.resize(Viewport { width: 600.0, height: 600.0 })
-  _ = earth.advance(later + 1s)
-  expect shows(earth, 0.0, seen + 5.0.copysign(seen - before), 2.0) and earth.is_moving()
-}
-
-test "with no sides, a spin keeps time through a resize, and gets its view back" {
-  ring = Bounds { ..sweep, west: -180.0, east: 180.0 }
-  var earth = panorama(ring, view_of(3.0, 0.0, 2.0))
-  earth.spin(10.0, 0s)
-  _ = earth.advance(each(0s, 1s, 19s))
-  earth.resize(phone)
-  earth.resize(screen)
-  _ = earth.advance(20s)
-  expect shows(earth, 3.0, -160.0, 2.0) and earth.is_moving()
-}
-
-test "after any resize, a spin goes on as a new one from the screen would" (seed: u32) {
-  var rng = random.new(seed), print = any_print(edit rng), earth = print.any_globe(edit rng)
-  rate = between(edit rng, 1.0, 200.0) * each(1.0, -1.0)
-  earth.spin(rate, 0s)
-  for frame in 0..15 {
-    print.viewport = if rng.chance(0.2) { hidden } else { any_viewport(edit rng) }
-    earth.resize(print.viewport)
-
-    // Between two sides it may be on its way back, and sweep.tests checks which way it goes.
-    var fresh = (if print.has_sides() { [rate, -rate] } else { [rate, rate] }).map(way => {
-      var twin = Globe(print.viewport, earth.options(), earth.view())
-      twin.spin(way, 100ms * frame)
-      twin
-    })
-
-    for now in [100ms * frame + 1us, 100ms * (frame + 1)] {
-      view = earth.advance(now)
-      expect print.fits(view) and earth.is_moving()
-      for edit twin in fresh { _ = twin.advance(now) }
-      fresh.retain(
-        twin => degrees_apart(print, view, twin.view()) < 1e-9 and view.zoom == twin.view().zoom
-      )
-      expect not fresh.is_empty()
-    }
   }
 }

@@ -1,10 +1,13 @@
-// A spin in a photograph with sides, which sweeps to and fro between them.
+// A spin in a photograph, which sweeps to and fro if there are sides, and goes on through resizes.
 
-import globe { Bounds, Globe, Options, View, Viewport }
+import globe { Bounds, Globe, Options, Place, View, Viewport }
 import random
 import ../src/helpers { between, screen }
 import ./support/hand { centered, shows, view_of }
-import ./support/photograph { Print, any_print, any_viewport, panorama, sweep, within }
+import ./support/photograph {
+  Print, any_print, any_size, any_viewport, degrees_apart, do_nothing, no_height, pan_in, panorama,
+  phone, sliding, sweep, wide, within,
+}
 
 test "a spin turns back at each side, with or without frames in between" {
   var earth = panorama(sweep, view_of(0.0, 0.0, 3.0)), last = 0
@@ -19,6 +22,22 @@ test "a spin turns back at each side, with or without frames in between" {
     expect shows(earth, 0.0, longitude, 3.0) and earth.is_moving()
     last = ms
   }
+}
+
+test "a spin turns back at a side, however far apart the frames are" {
+  way = each(1.0, -1.0)
+  var earth = panorama(wide, view_of(0.0, 130.0 * way, 3.0))
+  earth.spin(10.0 * way, 0s)
+  expect earth.advance(1s) == view_of(0.0, 140.0 * way, 3.0)
+  if each(false, true) {
+    for ms in 1016..9000 by 16 {
+      expect 72.0 < earth.advance(1ms * ms).center.longitude * way < 146.05
+    }
+  }
+
+  // By now, it would be back inside the photograph if it had gone on.
+  _ = earth.advance(10s)
+  expect shows(earth, 0.0, 62.08 * way, 3.0) and earth.is_moving()
 }
 
 test "a spin crosses the seam, and turns back at each side" {
@@ -69,6 +88,58 @@ test "a spin that a resize only pushes against a side for a moment doesn't turn 
   earth.resize(screen)
   _ = earth.advance(2s)
   expect shows(earth, 0.0, 59.37, 3.0)
+}
+
+test "a spin that has swept for months goes on from the screen when a resize makes room" {
+  var earth = panorama(sweep, view_of(0.0, 0.0, 2.0))
+  earth.spin(5.0, 0s)
+  later = 400 * 24h
+  (before, seen) =
+    (earth.advance(later - 1ms).center.longitude, earth.advance(later).center.longitude)
+  earth.resize(Viewport { width: 600.0, height: 600.0 })
+  _ = earth.advance(later + 1s)
+  expect shows(earth, 0.0, seen + 5.0.copysign(seen - before), 2.0) and earth.is_moving()
+}
+
+test "with no sides, a spin keeps time through a resize, and gets its view back" {
+  ring = Bounds { ..sweep, west: -180.0, east: 180.0 }
+  var earth = panorama(ring, view_of(3.0, 0.0, 2.0))
+  earth.spin(10.0, 0s)
+  _ = earth.advance(each(0s, 1s, 19s))
+  earth.resize(phone)
+  earth.resize(screen)
+  _ = earth.advance(20s)
+  expect shows(earth, 3.0, -160.0, 2.0) and earth.is_moving()
+}
+
+test "a spin that slides shut and opens again has its latitude and its zoom back, and has kept time" {
+  var earth = panorama(sweep, view_of(10.0, 0.0, 4.0))
+  earth.spin(6.0, 0s)
+  for i, width in sliding + [800.0] {
+    _ = earth.advance(100ms * (i + 1))
+    earth.resize(Viewport { ..screen, width })
+  }
+
+  _ = earth.advance(2s)
+  expect shows(earth, 10.0, 12.0, 4.0) and earth.is_moving()
+}
+
+test "in a spin, resizes don't add up, and the longitude is the screen's" (seed: u32) {
+  var rng = random.new(seed), print = any_print(edit rng), earth = print.any_globe(edit rng)
+  start = earth.view()
+  earth.spin(between(edit rng, -200.0, 200.0), 0s)
+  for step in 0..12 {
+    do_nothing(edit earth, edit rng, 100ms * step)
+    center = Place { ..start.center, longitude: earth.view().center.longitude }
+
+    // A spin that stops isn't over with its run, and doesn't go back to an earlier longitude.
+    if step == 11 { earth.stop() }
+    print.viewport = any_size(edit rng)
+    earth.resize(print.viewport)
+    expected =
+      Globe(print.viewport, earth.options(), view_of(center.latitude, center.longitude, start.zoom))
+    expect earth.view() == expected.view() and print.fits(earth.view())
+  }
 }
 
 // Returns how far a view can go from the photograph's middle. A jump to the side is mended to just
@@ -124,5 +195,65 @@ test "a spin sweeps from side to side at its rate, through any frames and resize
 
     print.viewport = any_viewport(edit rng)
     earth.resize(print.viewport)
+  }
+}
+
+test "a spin keeps its rate until the picture touches a side, and never goes past" (seed: u32) {
+  var rng = random.new(seed), now = 0s
+  print = any_print(edit rng)
+  var earth = print.any_globe(edit rng)
+  (start, rate) = (earth.view(), 720.0 * 10.0.pow(between(edit rng, -3.0, 0.0)) * each(1.0, -1.0))
+  earth.spin(rate, now)
+  unseen = copy earth
+  for frame in 0..30 {
+    now += 1us * rng.between(1, 2.pow(frame + 1))
+    view = earth.advance(now)
+    expect print.fits(view) and earth.is_moving()
+    expect view == view_of(start.center.latitude, view.center.longitude, start.zoom)
+
+    var choppy = copy unseen
+    expect choppy.advance(now) == view
+
+    (turn, wanted) = (pan_in(print, start, view), rate * now.float_seconds())
+    if not print.has_sides() {
+      expect hand.centered(turn - wanted).abs() < 1e-6
+    } else if not turn.is_near(wanted, 1e-9) {
+      // Where it is once it has turned back is for sweep.tests to check.
+      past = view_of(
+        start.center.latitude,
+        start.center.longitude + wanted + 0.01 * rate.sign(),
+        start.zoom,
+      )
+      is_in_gap =
+        (print.east_of_middle(start.center.longitude) + wanted).abs() > print.width() / 2.0
+      expect turn * rate.sign() < wanted.abs() and (is_in_gap or not print.fits(past))
+    }
+  }
+}
+
+test "after any resize, a spin goes on as a new one from the screen would" (seed: u32) {
+  var rng = random.new(seed), print = any_print(edit rng), earth = print.any_globe(edit rng)
+  rate = between(edit rng, 1.0, 200.0) * each(1.0, -1.0)
+  earth.spin(rate, 0s)
+  for frame in 0..15 {
+    print.viewport = if rng.chance(0.2) { no_height } else { any_viewport(edit rng) }
+    earth.resize(print.viewport)
+
+    // Between two sides it may be on its way back, and sweep.tests checks which way it goes.
+    var fresh = (if print.has_sides() { [rate, -rate] } else { [rate, rate] }).map(way => {
+      var twin = Globe(print.viewport, earth.options(), earth.view())
+      twin.spin(way, 100ms * frame)
+      twin
+    })
+
+    for now in [100ms * frame + 1us, 100ms * (frame + 1)] {
+      view = earth.advance(now)
+      expect print.fits(view) and earth.is_moving()
+      for edit twin in fresh { _ = twin.advance(now) }
+      fresh.retain(
+        twin => degrees_apart(print, view, twin.view()) < 1e-9 and view.zoom == twin.view().zoom
+      )
+      expect not fresh.is_empty()
+    }
   }
 }

@@ -1,8 +1,9 @@
-// With north up, the wheel only turns the view so far, and makes up the rest as it zooms on in.
+// The wheel zooms about the pointer. With north up, it only turns the view so far, and makes up the
+// rest as it zooms on in.
 
 import globe { Globe, Lens, Options, Place, Point, View, Viewport }
 import random { Rng }
-import ../src/helpers { any_point, between, lenses, place, screen }
+import ../src/helpers { any_point, between, from_middle, lenses, place, screen }
 import ./support/hand {
   any_upright, looking_at, miss, pan_between, shows, turn_between, wheel_limit, without_pointers,
 }
@@ -16,6 +17,22 @@ fn notch(edit earth: Globe, point: Point, factor: F64 = 1.1) -> F64 {
   before = earth.view()
   earth.zoom_at(point, factor)
   turn_between(before, earth.view())
+}
+
+test "a wheel zooms about the pointer" {
+  options = Options { lens: lenses[each(0..4)], north_up: each(false, true) }
+  var earth = Globe(screen, options, View { center: place(40.0, -179.0) })
+  point = from_middle(-110.0, -60.0)
+  held = earth.place_at(point) else panic("that's on the sphere")
+  (factor, zoom) = each((0.8, 0.8), (1.1, 1.1), (F64.infinity(), 1000.0))
+  earth.zoom_at(point, factor)
+  expect miss(earth, held, point) < 1e-6 and earth.view().zoom == zoom
+}
+
+test "a wheel off the rim zooms about the middle" {
+  var earth = Globe(screen, Options { north_up: each(false, true) })
+  earth.zoom_at(from_middle(each(250.0, 350.0), 0.0), 0.5)
+  expect turn_between(earth.view(), View {}) < 1e-9 and earth.view().zoom == 0.5
 }
 
 // From latitude 50, holding the place here through one notch would take a turn of 29 degrees.

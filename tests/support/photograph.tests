@@ -8,6 +8,13 @@ import ./hand { centered, pan_between, swipe, view_of }
 import ./textbook
 
 pub const sweep = Bounds { south: -30.0, north: 30.0, west: -100.0, east: 100.0 }
+pub const wide = Bounds { south: -30.0, north: 30.0, west: -170.0, east: 170.0 }
+
+pub const phone = Viewport { width: 390.0, height: 844.0 }
+pub const no_height = Viewport { width: 800.0, height: 0.0 }
+
+// The sizes that a panel goes through as it slides shut and opens again.
+pub const sliding: List<F64> = [400.0, 100.0, 20.0, 4.0, 0.0, 4.0, 20.0, 100.0, 400.0]
 
 pub fn within(bounds: Bounds) -> Options {
   Options { lens: :rectilinear, is_mirrored: true, bounds }
@@ -28,6 +35,11 @@ pub fn any_viewport(edit rng: Rng) -> Viewport {
     width: least * (1500.0 / least).pow(rng.float()),
     height: between(edit rng, least, 1500.0),
   }
+}
+
+// Does the same, and one in ten has no width.
+pub fn any_size(edit rng: Rng) -> Viewport {
+  if rng.chance(0.1) { Viewport { width: 0.0, height: 600.0 } } else { any_viewport(edit rng) }
 }
 
 // Many reach a pole, go all the way around, are narrow, or leave only a thin gap.
@@ -159,4 +171,15 @@ pub fn set_off(print: Print, edit earth: Globe, edit rng: Rng) -> View? {
 
 pub fn degrees_apart(print: Print, a: View, b: View) -> F64 {
   pan_in(print, a, b).hypot(b.center.latitude - a.center.latitude)
+}
+
+// Makes a call that isn't meant to end a run of resizes.
+pub fn do_nothing(edit earth: Globe, edit rng: Rng, now: Duration) {
+  match rng.below(5) {
+    0 => earth.pointer_move(1, at(5.0, 5.0), now)
+    1 => earth.pointer_up(1, now)
+    2 => earth.set_options(earth.options())
+    3 => if not earth.is_moving() { earth.stop() }
+    else => _ = earth.advance(now)
+  }
 }
