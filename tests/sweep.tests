@@ -1,7 +1,7 @@
 // A spin in a photograph, which sweeps to and fro if there are sides, and goes on through resizes.
 
 import globe { Bounds, Globe, Options, Place, View, Viewport }
-import random
+import random { Rng }
 import ../src/helpers { between, screen }
 import ./support/hand { centered, shows, view_of }
 import ./support/photograph {
@@ -153,7 +153,14 @@ fn room_for(print: Print, view: View) -> F64 {
 // A slow model of a spin, which goes from side to side one crossing at a time.
 data Sweeper { east: F64, rate: F64 }
 
+// One that starts against a side, heading into it, has turned before any frame.
+fn Sweeper.set_off(edit self, room: F64) {
+  if room > 1e-9 and @east * @rate.sign() >= room - 1e-9 { @rate = -@rate }
+}
+
+// With no room, it stands still.
 fn Sweeper.run(edit self, room: F64, seconds: F64) {
+  if room <= 1e-9 { return }
   var left = seconds
   loop {
     side = room.copysign(@rate)
@@ -166,94 +173,79 @@ fn Sweeper.run(edit self, room: F64, seconds: F64) {
   @east += @rate * left
 }
 
-test "a spin sweeps from side to side at its rate, through any frames and resizes" (seed: u32) {
-  var rng = random.new(seed)
-  var print = any_print(edit rng)
-  var earth = print.any_globe(edit rng)
-  var now = 0s
-  if not print.has_sides() { return }
-  rate = 720.0 * 10.0.pow(between(edit rng, -2.0, 0.0)) * each(1.0, -1.0)
-  var model = Sweeper { east: 0.0, rate }
-  earth.spin(rate, now)
-  for _ in 0..4 {
-    (start, unseen) = (earth.view(), copy earth)
-    room = room_for(print, start)
-    model.east = print.east_of_middle(start.center.longitude)
-    for _ in 0..5 {
-      gap = 1us * rng.between(1, 2.pow(rng.between(10, 23)))
-      now += gap
-      view = earth.advance(now)
-      expect print.fits(view) and earth.is_moving()
-      expect view == view_of(start.center.latitude, view.center.longitude, start.zoom)
+// A stretch of a spin, from its start or from a resize, with a copy that draws no frames.
+data Stretch { print: Print, unseen: Globe, began: Duration, rate: F64 }
 
-      var choppy = copy unseen
-      expect choppy.advance(now) == view
+// Draws a frame, and expects all that can be told of it without a model.
+fn Stretch.draw(self, edit earth: Globe, now: Duration) -> View {
+  (start, view) = (@unseen.view(), earth.advance(now))
+  expect @print.fits(view) and earth.is_moving()
+  expect view == view_of(start.center.latitude, view.center.longitude, start.zoom)
 
-      if room > 1e-9 { model.run(room, gap.float_seconds()) }
-      expect centered(print.east_of_middle(view.center.longitude) - model.east).abs() < 1e-6
-    }
+  var choppy = copy @unseen
+  expect choppy.advance(now) == view
 
-    print.viewport = any_viewport(edit rng)
-    earth.resize(print.viewport)
+  // It only falls short of its rate if going on would have taken the picture past a side.
+  (turn, wanted) = (pan_in(@print, start, view), @rate * (now - @began).float_seconds())
+  if not @print.has_sides() {
+    expect centered(turn - wanted).abs() < 1e-6
+  } else if not turn.is_near(wanted, 1e-9) {
+    beyond = start.center.longitude + wanted + 0.01 * @rate.sign()
+    is_in_gap =
+      (@print.east_of_middle(start.center.longitude) + wanted).abs() > @print.width() / 2.0
+    expect turn * @rate.sign() < wanted.abs()
+    expect is_in_gap or not @print.fits(view_of(start.center.latitude, beyond, start.zoom))
   }
+
+  view
 }
 
+fn any_rate(edit rng: Rng) -> F64 { 720.0 * 10.0.pow(between(edit rng, -3.0, 0.0)) }
+
+// These frames are up to 18 minutes apart, which is too many crossings for the model.
 test "a spin keeps its rate until the picture touches a side, and never goes past" (seed: u32) {
   var rng = random.new(seed), now = 0s
   print = any_print(edit rng)
   var earth = print.any_globe(edit rng)
-  (start, rate) = (earth.view(), 720.0 * 10.0.pow(between(edit rng, -3.0, 0.0)) * each(1.0, -1.0))
+  rate = any_rate(edit rng) * each(1.0, -1.0)
   earth.spin(rate, now)
-  unseen = copy earth
+  stretch = Stretch { print, unseen: earth, began: now, rate }
   for frame in 0..30 {
     now += 1us * rng.between(1, 2.pow(frame + 1))
-    view = earth.advance(now)
-    expect print.fits(view) and earth.is_moving()
-    expect view == view_of(start.center.latitude, view.center.longitude, start.zoom)
-
-    var choppy = copy unseen
-    expect choppy.advance(now) == view
-
-    (turn, wanted) = (pan_in(print, start, view), rate * now.float_seconds())
-    if not print.has_sides() {
-      expect hand.centered(turn - wanted).abs() < 1e-6
-    } else if not turn.is_near(wanted, 1e-9) {
-      // Where it is once it has turned back is for sweep.tests to check.
-      past = view_of(
-        start.center.latitude,
-        start.center.longitude + wanted + 0.01 * rate.sign(),
-        start.zoom,
-      )
-      is_in_gap =
-        (print.east_of_middle(start.center.longitude) + wanted).abs() > print.width() / 2.0
-      expect turn * rate.sign() < wanted.abs() and (is_in_gap or not print.fits(past))
-    }
+    _ = stretch.draw(edit earth, now)
   }
 }
 
-test "after any resize, a spin goes on as a new one from the screen would" (seed: u32) {
+test "a spin sweeps from side to side at its rate, through any frames and resizes" (seed: u32) {
   var rng = random.new(seed), print = any_print(edit rng), earth = print.any_globe(edit rng)
-  rate = between(edit rng, 1.0, 200.0) * each(1.0, -1.0)
-  earth.spin(rate, 0s)
-  for frame in 0..15 {
-    print.viewport = if rng.chance(0.2) { no_height } else { any_viewport(edit rng) }
-    earth.resize(print.viewport)
+  var model = Sweeper { east: 0.0, rate: any_rate(edit rng) * each(1.0, -1.0) }, now = 0s
+  earth.spin(model.rate, now)
+  model.east = print.east_of_middle(earth.view().center.longitude)
+  if print.has_sides() { model.set_off(room_for(print, earth.view())) }
 
-    // Between two sides it may be on its way back, and sweep.tests checks which way it goes.
-    var fresh = (if print.has_sides() { [rate, -rate] } else { [rate, rate] }).map(way => {
-      var twin = Globe(print.viewport, earth.options(), earth.view())
-      twin.spin(way, 100ms * frame)
-      twin
-    })
+  for count in 0..15 {
+    if count > 0 or rng.chance(0.5) {
+      print.viewport = if rng.chance(0.2) { no_height } else { any_viewport(edit rng) }
+      earth.resize(print.viewport)
+    }
 
-    for now in [100ms * frame + 1us, 100ms * (frame + 1)] {
-      view = earth.advance(now)
-      expect print.fits(view) and earth.is_moving()
-      for edit twin in fresh { _ = twin.advance(now) }
-      fresh.retain(
-        twin => degrees_apart(print, view, twin.view()) < 1e-9 and view.zoom == twin.view().zoom
-      )
-      expect not fresh.is_empty()
+    // It goes on just as a new spin from the screen would, the way that the model is going.
+    stretch = Stretch { print, unseen: earth, began: now, rate: model.rate }
+    var fresh = Globe(print.viewport, earth.options(), earth.view())
+    fresh.spin(model.rate, now)
+
+    room = room_for(print, earth.view())
+    model.east = print.east_of_middle(earth.view().center.longitude)
+    for frame in 0..6 {
+      gap = if frame == 0 { 1us } else { 1us * rng.between(1, 2.pow(rng.between(10, 23))) }
+      now += gap
+      view = stretch.draw(edit earth, now)
+      expect degrees_apart(print, view, fresh.advance(now)) < 1e-9
+        and view.zoom == fresh.view().zoom
+      if print.has_sides() {
+        model.run(room, gap.float_seconds())
+        expect centered(print.east_of_middle(view.center.longitude) - model.east).abs() < 1e-6
+      }
     }
   }
 }
