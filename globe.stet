@@ -348,7 +348,12 @@ export fn Globe.resize(edit self, viewport: Viewport) {
   claim @camera.viewport == viewport
   claim if @options().bounds is none { identical(@view(), (old self).view()) }
 
-  spec began = (old self).view_to_mend()
+  spec began = match old @run {
+    some(:at_rest(first)) => first
+    some(:in_spin(first)) => first.panned_to((old self).view())
+    none => (old self).view()
+  }
+
   claim if viewport == old @camera.viewport {
     identical(self, old self)
   } else {
