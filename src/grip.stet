@@ -23,6 +23,7 @@ pub type Grip {
 
 // All that coming back has to put back. A place slips in its own way on a globe, on a chart and in
 // a photograph, so a grip only ever uses one of the last three fields.
+// It's replaced and never edited, which saves JavaScript from copying it into every mark.
 pub data GripState {
   place: Place,
   rim_slip: RimSlip = RimSlip {},
@@ -54,7 +55,7 @@ pub fn Grip.for_drag(camera: Camera, offset: Offset) -> Grip? {
 pub fn Grip.moved(edit self, camera: Camera, limits: Limits, pull: Pull) -> View {
   // 1. Follow the pointer. If it's coming back, the route may say which branch the place was on.
   guide = @route.returning(pull.to)
-  followed = @state.followed(camera, limits, pull, guide?.branch)
+  followed = @followed(camera, limits, pull, guide?.branch)
 
   // 2. Keep in step with the way out. That outranks the grip, since a view that holds the place now
   // may be too far from the one that has to hold it later.
@@ -66,41 +67,39 @@ pub fn Grip.moved(edit self, camera: Camera, limits: Limits, pull: Pull) -> View
 
   // 3. Slow down in a photograph. Both of those steps may use all of `max_gain`, which would be a
   // lurch there, so this has to come after them.
-  slowed = @state.slowed(camera, limits, pull, guided)
+  slowed = @slowed(camera, limits, pull, guided)
 
   // 4. Undo a move that the pointer goes exactly back over. This is last because it has to arrive
   // at the earlier view. That's no jump, since the way out took as many pixels.
   view = @undone(camera, limits, pull, slowed)
 
   // Only now is it known whether the place is held, and what there is to remember.
-  @state.settle(camera, pull, view)
+  @settle(camera, pull, view)
   @remember(camera, limits, pull, view, is_returning: guide is not none)
   view
 }
 
 // Returns the view that this move calls for by itself.
-fn GripState.followed(
-  edit self,
-  camera: Camera,
-  limits: Limits,
-  pull: Pull,
-  branch: Branch?,
-) -> View {
-  @left_in_chart = chart.left_in(camera, limits, @place, pull, @left_in_chart)
-  if @left_in_chart is some(zone) {
-    chart.waiting(camera, limits, @place, pull, zone)
-  } else if camera.is_on_sphere(pull.to) {
-    @rim_slip.held(camera, limits, @place, pull, branch)
-  } else {
-    @rim_slip.rolled(camera, limits, @place, pull)
+fn Grip.followed(edit self, camera: Camera, limits: Limits, pull: Pull, branch: Branch?) -> View {
+  left_in_chart = chart.left_in(camera, limits, @state.place, pull, @state.left_in_chart)
+  if left_in_chart != @state.left_in_chart { @state = GripState { ..@state, left_in_chart } }
+  if left_in_chart is some(zone) {
+    return chart.waiting(camera, limits, @state.place, pull, zone)
   }
+
+  if camera.is_on_sphere(pull.to) {
+    return @state.rim_slip.held(camera, limits, @state.place, pull, branch)
+  }
+
+  (view, rim_slip) = @state.rim_slip.rolled(camera, limits, @state.place, pull)
+  @state = GripState { ..@state, rim_slip }
+  view
 }
 
 // Returns as much of the wanted view as a place that is loose in a photograph may catch up to.
-fn GripState.slowed(edit self, camera: Camera, limits: Limits, pull: Pull, wanted: View) -> View {
-  if not limits.has_sides() { return wanted }
-  if not @is_loose_in_photograph and upright.is_held(wanted, @place, pull.to_arc) { return wanted }
-  @is_loose_in_photograph = true
+fn Grip.slowed(edit self, camera: Camera, limits: Limits, pull: Pull, wanted: View) -> View {
+  if limits.has_sides() and not @is_held(wanted, pull) { @set_loose(true) }
+  if not @state.is_loose_in_photograph { return wanted }
   catch_up.in_photograph(camera, limits, pull, wanted)
 }
 
@@ -111,7 +110,7 @@ fn Grip.undone(edit self, camera: Camera, limits: Limits, pull: Pull, wanted: Vi
 
   // A place that is loose at either end of the step keeps to the slower pace all along it.
   if @state.is_loose_in_photograph or next.kept.state.is_loose_in_photograph {
-    @state.is_loose_in_photograph = true
+    @set_loose(true)
     pace = Pace { gone: (pull.to - pull.from).length(), left: (next.offset - pull.to).length() }
     catch_up.going_back(camera, limits, wanted, next.kept.view, pace)
   } else {
@@ -121,11 +120,19 @@ fn Grip.undone(edit self, camera: Camera, limits: Limits, pull: Pull, wanted: Vi
 }
 
 // Ends a slip if the view that a move ended on holds the place. A chart's ends in `followed`.
-fn GripState.settle(edit self, camera: Camera, pull: Pull, view: View) {
-  @rim_slip.settle(camera, @place, pull, view)
-  if @is_loose_in_photograph and upright.is_held(view, @place, pull.to_arc) {
-    @is_loose_in_photograph = false
+fn Grip.settle(edit self, camera: Camera, pull: Pull, view: View) {
+  if @state.is_loose_in_photograph and @is_held(view, pull) { @set_loose(false) }
+  if @state.rim_slip.is_catching_up and camera.is_on_sphere(pull.to) and @is_held(view, pull) {
+    @state = GripState { ..@state, rim_slip: @state.rim_slip.caught_up(camera, pull.to) }
   }
+}
+
+fn Grip.is_held(self, view: View, pull: Pull) -> Bool {
+  upright.is_held(view, @state.place, pull.to_arc)
+}
+
+fn Grip.set_loose(edit self, is_loose_in_photograph: Bool) {
+  @state = GripState { ..@state, is_loose_in_photograph }
 }
 
 // Adds a move to both memories. One that came back to a mark of the track takes up the state that

@@ -21,25 +21,34 @@ pub data RimSlip {
   is_catching_up: Bool = false,
 }
 
-// Returns the view after a move that ends off the rim, where the sphere just rolls along.
-pub fn RimSlip.rolled(edit self, camera: Camera, limits: Limits, place: Place, pull: Pull) -> View {
+// Returns the view after a move that ends off the rim, where the sphere just rolls along, and
+// what's left over then.
+pub fn RimSlip.rolled(
+  self,
+  camera: Camera,
+  limits: Limits,
+  place: Place,
+  pull: Pull,
+) -> (View, RimSlip) {
   view = camera.view
-  if camera.is_on_sphere(pull.from) {
-    self = RimSlip {
+  slip = if camera.is_on_sphere(pull.from) {
+    RimSlip {
       overshoot: overshoot_in(view, limits, place, pull.from_arc),
       left_on: @branch_of(view, place),
       is_catching_up: true,
     }
+  } else {
+    self
   }
 
   // Retracing may have taken the view off its limit, and going back there would be a jump.
-  pulled = limits.limit_latitude(view.center.latitude + @overshoot, view.zoom)
-  if (pulled - view.center.latitude).abs() > rounding { @overshoot = 0.0 }
+  pulled = limits.limit_latitude(view.center.latitude + slip.overshoot, view.zoom)
+  refused = if (pulled - view.center.latitude).abs() > rounding { 0.0 } else { slip.overshoot }
 
-  turn = upright.rolling(pull) + vec2(0.0, @overshoot)
+  turn = upright.rolling(pull) + vec2(0.0, refused)
   latitude = view.center.latitude + turn.y
-  @overshoot = latitude - limits.limit_latitude(latitude, view.zoom)
-  upright.turned(view, limits, turn)
+  overshoot = latitude - limits.limit_latitude(latitude, view.zoom)
+  (upright.turned(view, limits, turn), RimSlip { ..slip, overshoot })
 }
 
 // If a view is waiting at a latitude limit, returns how much further it would have to tilt to bring
@@ -67,13 +76,9 @@ pub fn RimSlip.held(
   if @is_catching_up { catch_up.after_rim(camera, limits, pull, view) } else { view }
 }
 
-// Forgets what no longer matters, if the view that a move ended on holds the place.
-pub fn RimSlip.settle(edit self, camera: Camera, place: Place, pull: Pull, view: View) {
-  if not (@is_catching_up and camera.is_on_sphere(pull.to)) { return }
-  if upright.is_held(view, place, pull.to_arc) {
-    @left_on = none
-    @is_catching_up = not camera.is_well_inside(pull.to)
-  }
+// Returns what's left over once the place is held again, with the pointer at an offset.
+pub fn RimSlip.caught_up(self, camera: Camera, offset: Offset) -> RimSlip {
+  RimSlip { ..self, left_on: none, is_catching_up: not camera.is_well_inside(offset) }
 }
 
 // Returns the branch that a place belongs on, wherever rolling has carried it.

@@ -101,7 +101,9 @@ pub fn Route.add(edit self, mark: RouteMark, is_returning: Bool, has_strayed: Bo
 }
 
 // Changes what the latest move saw.
-pub fn Route.overrule(edit self, snapshot: Snapshot<Branch>) { @latest.kept = snapshot }
+pub fn Route.overrule(edit self, snapshot: Snapshot<Branch>) {
+  @latest = Mark { ..@latest, kept: snapshot }
+}
 
 fn Leg.returning(self, from: Offset, to: Offset) -> Guide? {
   progress = @distance(from) - @distance(to)
