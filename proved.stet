@@ -44,7 +44,6 @@ pub fn a_flight_arrives(
   view = earth.advance(now)
   prove not earth.is_moving()
   prove earth.bound_for() == goal
-  prove view == goal
   view == goal and not earth.is_moving()
 }
 
@@ -67,7 +66,6 @@ pub fn a_flight_to_a_place_arrives(
   view = earth.advance(now)
   prove not earth.is_moving()
   prove earth.bound_for() == goal
-  prove view == goal
   view == goal and not earth.is_moving()
 }
 
